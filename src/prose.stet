@@ -1,0 +1,158 @@
+// Splits a teacher's text into words, and reads her two kinds of mark: [square brackets] around
+// what must stay whole, and {word|alternative} for the other answers that she accepts.
+import unicode
+
+pub type Bracket = outside | first_word | later_word
+
+pub data Word {
+  // The spaces and punctuation since the word before.
+  before: Text,
+  text: Text,
+  alternatives: List<Text> = [],
+  bracket: Bracket = :outside,
+}
+
+// `tail` is whatever follows the last word.
+pub data Prose { words: List<Word>, tail: Text }
+
+pub table Mistake     | message: Str {
+  unclosed_bracket    | "a [ has no ] after it"
+  unclosed_brace      | "a \{ has no } after it"
+  unopened            | "a ] or a } has nothing to close"
+  not_whole_word      | "braces go around one whole word, as in \{colour|color}"
+  invalid_alternative | "each alternative has to be one word, with no spaces"
+}
+
+// `near` is the text from the mistake on, shortened, so that the teacher can find it.
+pub data InvalidMarkup { mistake: Mistake, near: Text }
+
+fn invalid(mistake: Mistake, rest: Str) -> InvalidMarkup {
+  InvalidMarkup { mistake, near: rest.cut('\n').0.first_chars(30) }
+}
+
+pub fn parse(source: Str) -> Prose {
+  text = tidy(source)
+  var words = List<Word>(), before = "", rest = text[..], bracket = Bracket.outside
+  var unclosed = InvalidMarkup { mistake: :unclosed_bracket, near: "" }
+  loop {
+    (between, next) = unicode.split_prefix_where(rest, c => not is_word_char(c) and not is_mark(c))
+    before.add(between)
+    rest = next
+    match rest.get(0) else break {
+      '[' => {
+        if bracket is not :outside { fail unclosed }
+        unclosed = invalid(:unclosed_bracket, rest)
+        bracket = :first_word
+        rest = rest[1..]
+      }
+      ']' if bracket is not :outside => {
+        bracket = :outside
+        rest = rest[1..]
+      }
+      ']' | '}' => fail invalid(:unopened, rest)
+      else => {
+        is_attached = before.is_empty() and not words.is_empty()
+        (spellings, size) = read_spellings(rest, is_attached)
+        words.push(Word {
+          before: replace(edit before, ""),
+          text: spellings[0],
+          alternatives: copy spellings[1..],
+          bracket,
+        })
+
+        if bracket is :first_word { bracket = :later_word }
+        rest = rest[size..]
+      }
+    }
+  }
+
+  if bracket is not :outside { fail unclosed }
+  Prose { words, tail: before }
+}
+
+// Reads the word that `rest` starts with. Returns it and then its alternatives, and the number of
+// bytes that they took up.
+fn read_spellings(rest: Str, is_attached: Bool) -> (List<Text>, Size) {
+  braced = rest.strip_prefix("\{") else {
+    size = word_size(rest)
+    return ([rest[..size]], size)
+  }
+
+  (inside, some(after)) = braced.cut('}') else fail invalid(:unclosed_brace, rest)
+  if inside.has('{') { fail invalid(:unclosed_brace, rest) }
+
+  spellings: List<Text> = inside.split('|').map(spelling => Text(spelling.trim()))
+  is_one_word = not spellings[0].is_empty() and word_size(spellings[0]) == spellings[0].size
+  if not is_one_word or is_attached or word_size(after) > 0 { fail invalid(:not_whole_word, rest) }
+
+  // Space moves to the next gap, so a student couldn't type an alternative that has one.
+  if spellings.any(spelling => unicode.words(spelling).size != 1 or spelling.has_controls()) {
+    fail invalid(:invalid_alternative, rest)
+  }
+
+  (spellings, inside.size + 2)
+}
+
+// Returns the size of the word that `text` starts with. "don't", "well-known" and "3.5" are each
+// one word.
+fn word_size(text: Str) -> Size {
+  var size = 0, is_after_joiner = true
+  for (at, c) in unicode.char_indices(text) {
+    if is_word_char(c) {
+      (size, is_after_joiner) = (at + c.utf8_size(), false)
+    } else if is_joiner(c) and not is_after_joiner {
+      is_after_joiner = true
+    } else {
+      break
+    }
+  }
+
+  size
+}
+
+fn is_mark(c: Char) -> Bool { c is '[' | ']' | '{' | '}' }
+
+// Persian and the scripts of India have the last two, which are invisible, inside their words.
+fn is_joiner(c: Char) -> Bool {
+  c is '\'' | '’' | '-' | '‐' | '‑' | '.' | '\u{200c}' | '\u{200d}'
+}
+
+fn is_word_char(c: Char) -> Bool {
+  unicode.is_letter(c)
+    or is_numeral(c)
+    or unicode.category(c) is :nonspacing_mark | :spacing_mark | :enclosing_mark
+}
+
+pub fn is_numeral(c: Char) -> Bool {
+  unicode.category(c) is :decimal_number | :letter_number | :other_number
+}
+
+// Joins the lines of each paragraph, since the screen has its own width, and drops the soft hyphens
+// that come with text from a word processor.
+fn tidy(source: Str) -> Text {
+  text = unicode.nfc(source.replace("\u{ad}", ""))
+  var tidied = "", is_new_paragraph = false
+  for line in text.lines() {
+    pieces = unicode.words(line)
+    if pieces.is_empty() {
+      is_new_paragraph = true
+      continue
+    }
+
+    if not tidied.is_empty() {
+      tidied.add(if is_new_paragraph { "\n\n" } else { " " })
+    }
+
+    tidied.add(pieces.join(" "))
+    is_new_paragraph = false
+  }
+
+  tidied
+}
+
+// Two spellings are the same word if they have the same key. Case and the shape of an apostrophe or
+// a hyphen don't matter. Accents do.
+pub fn key(spelling: Str) -> Text {
+  plain = spelling.replace("’", "'").replace("‐", "-").replace("‑", "-")
+  unicode.nfc(unicode.lower(plain))
+}

@@ -1,0 +1,63 @@
+fn texts(source: Str) -> List<Text> { parse(source).words.map(word => word.text) }
+
+fn rejoined(source: Str) -> Text {
+  parsed = parse(source)
+  parsed.words.map(word => word.before + word.text).join("") + parsed.tail
+}
+
+test "apostrophes, hyphens and dots join a word only from the inside" {
+  expect texts("'Don’t,' said the well-known man--twice. It's 3.5 m...or so")
+    == ["Don’t", "said", "the", "well-known", "man", "twice", "It's", "3.5", "m", "or", "so"]
+}
+
+test "words in other scripts keep their marks" {
+  expect texts("cafe\u{301} привет हिन्दी") == ["café", "привет", "हिन्दी"]
+}
+
+test "lines are joined, and paragraphs are kept" {
+  expect rejoined("\n One\r\n\ttwo,  th\u{ad}ree.\n \n\nFour!\n") == "One two, three.\n\nFour!"
+}
+
+test "braces give alternatives, and brackets are noted on their words" {
+  source = "a \{ colour | color|hue}, [van Gogh] [too]."
+  expect parse(source).words == [
+    Word { before: "", text: "a" },
+    Word { before: " ", text: "colour", alternatives: ["color", "hue"] },
+    Word { before: ", ", text: "van", bracket: :first_word },
+    Word { before: " ", text: "Gogh", bracket: :later_word },
+    Word { before: " ", text: "too", bracket: :first_word },
+  ]
+  expect rejoined(source) == "a colour, van Gogh too."
+}
+
+test "a mistake in the marks is refused, with the text near it" {
+  expect parse("a [b c") fails InvalidMarkup { mistake: :unclosed_bracket, near: "[b c" }
+  expect parse("[a [b]") fails InvalidMarkup { mistake: :unclosed_bracket, near: "[a [b]" }
+  expect parse(each(`a {b|c`, `{a {b|c}`)) fails InvalidMarkup { mistake: :unclosed_brace, .. }
+  expect parse(each("a] b", "a} b")) fails InvalidMarkup { mistake: :unopened, .. }
+}
+
+test "braces hold one whole word, and alternatives that can be typed" {
+  expect parse(each(`colo{ur|r}`, `{colour|color}s`, `{a b|c}`, `{|c}`, `{}`)) fails InvalidMarkup {
+    mistake: :not_whole_word,
+    ..,
+  }
+
+  expect parse(each(`{don't|do not}`, `{a|}`)) fails InvalidMarkup {
+    mistake: :invalid_alternative,
+    ..,
+  }
+}
+
+test "no text is lost or added" (source: Text) {
+  plain = unicode.split_where(source, c => is_mark(c)).join("")
+  expect rejoined(plain) == tidy(plain)
+}
+
+test "any text is read or refused" (source: Text) {
+  parsed = parse(source) catch _ { return }
+  expect parsed.words.all(word => not word.text.is_empty())
+}
+
+expect key("L’E\u{301}TÉ") == key("l'été")
+expect key("ete") != key("été") and key("masse") != key("Maße")
