@@ -110,6 +110,11 @@ fn word_size(text: Str) -> Size {
   size
 }
 
+// Splits a word where it's joined, so "twenty-one" has two parts.
+pub fn parts(word: Str) -> List<Text> {
+  unicode.split_where(word, c => is_joiner(c)).map(part => Text(part))
+}
+
 fn is_mark(c: Char) -> Bool { c is '[' | ']' | '{' | '}' }
 
 // Persian and the scripts of India have the last two, which are invisible, inside their words.

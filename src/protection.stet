@@ -1,0 +1,128 @@
+// Finds the words that must stay whole: names, numbers, one-letter words and the opening sentence.
+// Where it can't be sure, it protects the word.
+import unicode
+import ./prose { Word }
+
+// Only an ordinary word may be cut. A marked one is in brackets, or on the course's list.
+pub type Kind = ordinary | one_letter | number | name | marked
+
+pub data Rules {
+  // The keys of the words that the teacher has listed.
+  never_cut: Set<Text> = Set(),
+  // For German, where every noun has a capital. The teacher then marks the names herself.
+  cuts_capitals: Bool = false,
+}
+
+fn word_set(text: Str) -> Set<Text> { Set.of(text.words().map(word => Text(word))) }
+
+const number_words = word_set("""
+  zero nought one two three four five six seven eight nine ten eleven twelve thirteen fourteen
+  fifteen sixteen seventeen eighteen nineteen twenty thirty forty fifty sixty seventy eighty ninety
+  hundred thousand million billion trillion dozen tens hundreds thousands millions billions dozens
+  twenties thirties forties fifties sixties seventies eighties nineties
+  first second third fourth fifth sixth seventh eighth ninth tenth eleventh twelfth thirteenth
+  fourteenth fifteenth sixteenth seventeenth eighteenth nineteenth twentieth thirtieth fortieth
+  fiftieth sixtieth seventieth eightieth ninetieth hundredth thousandth millionth
+  """)
+
+// Words in lower case that can be inside a name, as in "Leonardo da Vinci".
+const name_particles =
+  word_set("al bin da das de del della den der di do dos du ibn la le of van von")
+
+// A full stop after one of these doesn't end a sentence.
+const abbreviations =
+  word_set("capt dr dra fr hr jr mlle mme mr mrs ms mt nr prof rev sr sra srta st vs")
+
+// Returns the kind of each word.
+pub fn kinds(words: [Word], rules: Rules) -> List<Kind> {
+  claim result.size == words.size
+
+  // A name that's in brackets once is a name throughout its passage.
+  marked_names = Set.of(
+    words
+      .filter(word => word.bracket is not :outside and has_capital(word.text))
+      .map(word => word.text)
+  )
+  List.filled_by(words.size, at => {
+    word = words[at]
+    parts = prose.parts(word.text)
+    keys = (parts + [word.text]).map(part => prose.key(part))
+    if unicode.grapheme_count(word.text) < 2 {
+      :one_letter
+    } else if word.text.chars.any(c => prose.is_numeral(c))
+        or keys.any(key => number_words.has(key)) {
+      :number
+    } else if word.bracket is not :outside or keys.any(key => rules.never_cut.has(key)) {
+      :marked
+    } else if (parts + [word.text]).any(part => marked_names.has(part))
+        or looks_like_name(words, at, rules) {
+      :name
+    } else {
+      :ordinary
+    }
+  })
+}
+
+fn looks_like_name(words: [Word], at: Size, rules: Rules) -> Bool {
+  text = words[at].text
+
+  // That covers "bbc.co.uk" and "e.g".
+  if text.has('.') { return true }
+
+  // "NATO", "XIV" and "McDonald" aren't ordinary nouns in any language.
+  if rules.cuts_capitals {
+    return prose.parts(text).any(part => has_capital(part[part.first_chars(1).size..]))
+  }
+
+  has_capital(text) or is_inside_name(words, at)
+}
+
+fn is_inside_name(words: [Word], at: Size) -> Bool {
+  if not name_particles.has(words[at].text) { return false }
+  first = words[..at].find_last_where(word => not name_particles.has(word.text)) else return false
+  ahead = words[at..].find_where(word => not name_particles.has(word.text)) else return false
+  last = at + ahead
+  has_capital(words[first].text)
+    and has_capital(words[last].text)
+    and words[first + 1..=last].all(word => word.before == " ")
+}
+
+fn has_capital(text: Str) -> Bool {
+  text.chars.any(c => unicode.is_upper(c) or unicode.category(c) is :titlecase_letter)
+}
+
+// Returns the number of words in the opening sentence.
+pub fn opening_size(words: [Word]) -> Size {
+  claim result <= words.size
+
+  for at in 1..words.size {
+    if starts_sentence(words[at], words[at - 1].text) { return at }
+  }
+
+  words.size
+}
+
+fn starts_sentence(word: Word, previous: Str) -> Bool {
+  if word.bracket is :later_word or not word.before.chars.any(c => is_stop(c)) { return false }
+  if word.before.has('\n') { return true }
+
+  // The sentence goes on in `"Stop!" she said`.
+  first_letter = word.text.first_chars(1)
+  if first_letter.chars.any(c => unicode.is_lower(c)) and not has_capital(word.text) {
+    return false
+  }
+
+  not (word.before.starts_with(".") and is_abbreviation(previous))
+}
+
+fn is_stop(c: Char) -> Bool {
+  c is '.' | '!' | '?' | '…' | '؟' | '۔' | '।' | '։' | '።' | '。'
+}
+
+fn is_abbreviation(text: Str) -> Bool {
+  is_initial = text.char_count() == 1 and has_capital(text) and text != "I"
+  has_dots = text.has('.') and text.split('.').all(part => part.char_count() <= 2)
+  is_initial
+    or (has_dots and not text.chars.any(c => prose.is_numeral(c)))
+    or abbreviations.has(prose.key(text))
+}

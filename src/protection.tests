@@ -1,0 +1,63 @@
+fn of_kind(kind: Kind, source: Str, rules: Rules = Rules {}) -> Text {
+  words = prose.parse(source).words
+  var found = List<Text>()
+  for at, each_kind in kinds(words, rules) {
+    if each_kind == kind { found.push(words[at].text) }
+  }
+
+  found.join(" ")
+}
+
+fn opening(source: Str) -> Text {
+  words = prose.parse(source).words
+  words[..opening_size(words)].map(word => word.text).join(" ")
+}
+
+test "a word with a capital is a name, even if it starts a sentence and is also a word" {
+  expect of_kind(:name, "Will will mark Mark's iPhone. Émile saw l'Italie on bbc.co.uk")
+    == "Will Mark's iPhone Émile l'Italie bbc.co.uk"
+}
+
+test "the small words inside a name belong to it" {
+  source = "Leonardo da Vinci met Jan van der Berg, of York, out of Rome"
+  expect of_kind(:ordinary, source) == "met of out of"
+}
+
+test "numbers are found in digits and in English words" {
+  expect of_kind(:number, "twenty-one men, 1,500 3rd-year ٣٤ 2½ and someone's ninth")
+    == "twenty-one 500 3rd-year ٣٤ 2½ ninth"
+}
+
+test "a letter with its marks is one letter" {
+  expect of_kind(:one_letter, "a I à e\u{301} я है an") == "a I à é я है"
+}
+
+test "the teacher's brackets and list protect anything else" {
+  rules = Rules { never_cut: Set.of(["vingt"]) }
+  expect of_kind(:marked, "[bell hooks] a vingt-deux ans", rules) == "bell hooks vingt-deux"
+}
+
+test "where capitals are cut, a name needs brackets once" {
+  source = "[Anna] hat ein Haus in der Ost-Stadt. Dort liest Anna von Ludwig XIV"
+  expect of_kind(:ordinary, source, Rules { cuts_capitals: true })
+    == "hat ein Haus in der Ost-Stadt Dort liest von Ludwig"
+}
+
+test "the opening sentence ends at its stop" {
+  expect opening("It rains. We stay in.") == "It rains"
+  expect opening("\"Who is it?\" Nobody knew.") == "Who is it"
+  expect opening("So do I. We agree.") == "So do I"
+  expect opening("It costs 3.50. We pay.") == "It costs 3.50"
+  expect opening("Hola. ¿Qué tal?") == "Hola"
+  expect opening("It broke. iPhones do.") == "It broke"
+  expect opening("It is plan B.\n\nWe go.") == "It is plan B"
+}
+
+test "titles, initials, quotations and brackets don't end it early" {
+  expect opening("Dr. Lee met J. Smith of the U.S. Army. Then")
+    == "Dr Lee met J Smith of the U.S Army"
+  expect opening("\"Stop!\" she said. Then") == "Stop she said"
+  expect opening("Es ist der [3. Mai] heute. Dann") == "Es ist der 3 Mai heute"
+  expect opening("Dear Sam,\n\nHow are you? I") == "Dear Sam How are you"
+  expect opening("no stop at all") == "no stop at all" and opening("") == ""
+}
