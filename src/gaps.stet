@@ -1,0 +1,89 @@
+// Cuts the ending off every second word, and marks what a student types in its place.
+import unicode
+import ./prose { Word }
+import ./protection { Kind }
+
+pub data Gap {
+  // Which word of the passage this is, from 0.
+  position: Size,
+  // The part that's shown.
+  stem: Text,
+  word: Text,
+  alternatives: List<Text> = [],
+}
+
+// `opening_size` is the number of words in the opening sentence.
+pub fn cut(words: [Word], kinds: [Kind], opening_size: Size) -> List<Gap> {
+  require kinds.size == words.size
+
+  // Names, numbers, one-letter words and the opening sentence are never cut.
+  claim every gap in result {
+    opening_size <= gap.position < words.size and kinds[gap.position] is :ordinary
+  }
+
+  // After the opening sentence, one word is left, the next is cut, and so on. A cut that falls on a
+  // protected word moves to the next ordinary one.
+  claim every at in opening_size + 1..words.size {
+    is_cut(result, at) == (kinds[at] is :ordinary and not is_cut(result, at - 1))
+  }
+
+  claim not is_cut(result, opening_size)
+
+  // Each gap carries the word that it replaces, and all of that word's alternatives.
+  claim every gap in result {
+    gap.word == words[gap.position].text and gap.alternatives == words[gap.position].alternatives
+  }
+
+  var gaps = List<Gap>(), next_due = opening_size + 1
+  for position, word in words {
+    invariant every gap in gaps { opening_size < gap.position < position }
+    invariant (position >= next_due) == (position > opening_size and not is_cut(gaps, position - 1))
+    invariant next_due <= max(position, opening_size) + 1
+    invariant every at in opening_size + 1..position {
+      is_cut(gaps, at) == (kinds[at] is :ordinary and not is_cut(gaps, at - 1))
+    }
+
+    if position >= next_due and kinds[position] is :ordinary {
+      gaps.push(Gap {
+        position,
+        stem: first_half(word.text),
+        word: word.text,
+        alternatives: word.alternatives,
+      })
+
+      next_due = position + 2
+    }
+  }
+
+  gaps
+}
+
+spec fn is_cut(gaps: [Gap], position: Int) -> Bool {
+  any gap in gaps { gap.position == position }
+}
+
+// A word with an odd number of letters loses the larger half, as is usual in such tests.
+fn first_half(word: Str) -> Text {
+  unicode.first_graphemes(word, unicode.grapheme_count(word) / 2)
+}
+
+pub fn Gap.missing_letters(self) -> Int {
+  unicode.grapheme_count(@word) - unicode.grapheme_count(@stem)
+}
+
+// Typing the whole word counts too, since an alternative may not begin with the stem.
+pub fn Gap.accepts(self, typed: Str) -> Bool {
+  // The text's own word and the teacher's alternatives are always accepted, and nothing else is.
+  claim result
+    == (spells(self, typed, @word) or any other in @alternatives { spells(self, typed, other) })
+
+  completed = prose.key(@stem + typed)
+  whole = prose.key(typed)
+  prose.key(@word) == completed
+    or prose.key(@word) == whole
+    or @alternatives.any(other => prose.key(other) == completed or prose.key(other) == whole)
+}
+
+spec fn spells(gap: Gap, typed: Str, answer: Str) -> Bool {
+  prose.key(gap.stem + typed) == prose.key(answer) or prose.key(typed) == prose.key(answer)
+}

@@ -1,0 +1,69 @@
+fn gaps_of(words: [Word]) -> List<Gap> {
+  cut(words, protection.kinds(words, protection.Rules {}), protection.opening_size(words))
+}
+
+fn shown(source: Str) -> Text {
+  parsed = prose.parse(source)
+  var texts = parsed.words.map(word => word.text)
+  for gap in gaps_of(parsed.words) {
+    texts[gap.position] = gap.stem + "_".repeat(gap.missing_letters())
+  }
+
+  var text = ""
+  for at, word in parsed.words { text.add(word.before + texts[at]) }
+  text + parsed.tail
+}
+
+test "every second word after the opening sentence loses its second half" {
+  expect shown("Tom has a little dog. The dog is very small, and it sleeps all day.")
+    == "Tom has a little dog. The d__ is ve__ small, a__ it sle___ all d__."
+}
+
+test "a cut that falls on a protected word moves to the next word" {
+  expect shown("It rained. We met Anna at noon with 12 friends and a tall man.")
+    == "It rained. We m__ Anna a_ noon wi__ 12 fri____ and a ta__ man."
+  expect shown("Look. Then Anna Lee waved twenty times.")
+    == "Look. Then Anna Lee wa___ twenty ti___."
+}
+
+test "a letter is never parted from its accent" {
+  expect shown("Oui. Un e\u{301}te\u{301} très x\u{301}y\u{301}") == "Oui. Un é__ très x\u{301}_"
+}
+
+test "a text of one sentence has no gaps" {
+  expect gaps_of(prose.parse(each("", "Only one sentence is here.")).words).is_empty()
+}
+
+test "an ending is right if it spells the word or an alternative" {
+  gap = Gap {
+    position: 0,
+    stem: "col",
+    word: "colour",
+    alternatives: ["color", "colouring", "hue"],
+  }
+
+  expect gap.accepts(each("our", "OUR", "or", "ouring", "colour", "hue"))
+  expect not gap.accepts(each("", "ou", "ours", "óur", "ue"))
+}
+
+test "any keyboard's apostrophes and accents will do" {
+  expect Gap { position: 0, stem: "do", word: "don’t" }.accepts("n't")
+  expect Gap { position: 0, stem: "ca", word: "café" }.accepts("fe\u{301}")
+  expect Gap { position: 0, stem: "κα", word: "καλός" }.accepts("ΛΌΣ")
+}
+
+test "whatever the words, a gap shows some letters, hides some, and takes its answers" (
+  spellings: List<(Text, Text)>,
+) {
+  var words = prose.parse("Look. Here").words
+  for (source, alternative) in spellings {
+    parsed = prose.parse(source) catch _ { continue }
+    for word in parsed.words { words.push(Word { ..word, alternatives: [alternative] }) }
+  }
+
+  for gap in gaps_of(words) {
+    ending = gap.word.strip_prefix(gap.stem) else panic("the stem isn't the word's start")
+    expect not gap.stem.is_empty() and ending.char_count() >= gap.missing_letters() > 0
+    expect gap.accepts(ending) and gap.accepts(gap.alternatives[0])
+  }
+}
