@@ -1,0 +1,173 @@
+// A teacher's course: its levels, its passages and its common words, read from the text of her
+// files.
+import codec
+import json { Json }
+import sha256
+import unicode
+import ./gaps { Gap }
+import ./prose { Prose }
+import ./protection { Rules }
+
+pub const settings_file = "course.txt"
+pub const word_list_file = "common-words.txt"
+pub const passage_folder = "passages"
+
+pub type Percent = Int where 1 <= it <= 100
+
+// `fingerprint` is a hash of the words, without their case, punctuation or marks.
+pub data PassageId is Json { file: Text, fingerprint: Text }
+
+// A passage is still the same one after its file is renamed, or after its text is corrected.
+pub fn PassageId.is_same(self, other: PassageId) -> Bool {
+  @file == other.file or @fingerprint == other.fingerprint
+}
+
+// `level` is a position in the course's levels.
+pub data Passage { id: PassageId, level: Size, text: Prose, gaps: List<Gap> }
+  where not gaps.is_empty()
+
+pub data Course {
+  // The easiest is first.
+  levels: List<Text>,
+  pass_mark: Percent,
+  passages: List<Passage>,
+  common_words: Set<Text>,
+  // If she gave no list, the common words were worked out from the passages.
+  has_word_list: Bool,
+}
+
+// Each problem starts with its file's name.
+pub data InvalidCourse { problems: List<Text> }
+
+type Problem { message: Text }
+
+type Settings { levels: List<Text> = [], pass_mark: Percent = 60, rules: Rules = Rules {} }
+
+// `files` has each passage's file name and text. All of their problems are reported together.
+pub fn parse(settings_text: Str, word_list: Str?, files: [(Text, Text)]) -> Course {
+  settings = parse_settings(settings_text) catch e {
+    fail InvalidCourse { problems: ["{settings_file}: {e.message}"] }
+  }
+
+  var passages = List<Passage>(), problems = List<Text>()
+  if files.is_empty() {
+    problems.push("{passage_folder}: there are no .txt files in it")
+  }
+
+  for (file, text) in files {
+    passages.push(parse_passage(file, text, settings) catch e {
+      problems.push("{passage_folder}/{file}: {e.message}")
+      continue
+    })
+  }
+
+  if not problems.is_empty() { fail InvalidCourse { problems } }
+
+  common_words = if word_list is some(list) {
+    listed_words(list)
+  } else {
+    widespread_words(passages)
+  }
+
+  Course {
+    levels: settings.levels,
+    pass_mark: settings.pass_mark,
+    passages,
+    common_words,
+    has_word_list: word_list is not none,
+  }
+}
+
+pub fn Course.is_common(self, word: Str) -> Bool { @common_words.has(prose.key(word)) }
+
+pub fn find_level(levels: [Text], name: Str) -> Size? {
+  levels.find_where(level => unicode.name_key(level) == unicode.name_key(name))
+}
+
+fn parse_settings(text: Str) -> Settings {
+  var settings = Settings {}
+  for line in text.lines() {
+    if line.is_blank() or line.starts_with("#") { continue }
+    (name, value) = split_setting(line)
+      else fail Problem { message: "\"{line}\" isn't a setting, such as \"Levels: A1, A2, B1\"" }
+
+    match name {
+      "levels" => for level in value.split(',') {
+        add_level(edit settings.levels, unicode.trim(level))
+      }
+      "pass mark" => settings.pass_mark = parse_percent(value)
+        else fail Problem { message: "the pass mark has to be a whole number from 1 to 100" }
+      "never cut" => settings.rules.never_cut.add_all(listed_words(value))
+      "cut capitals" => settings.rules.cuts_capitals = match value.lower_ascii() {
+        "yes" => true
+        "no" => false
+        else => fail Problem { message: "\"Cut capitals\" has to be yes or no" }
+      }
+      else => fail Problem {
+        message: "\"{name}\" isn't one of Levels, Pass mark, Never cut and Cut capitals",
+      }
+    }
+  }
+
+  if settings.levels.is_empty() {
+    fail Problem { message: "list the levels, easiest first, as in \"Levels: A1, A2, B1\"" }
+  }
+
+  settings
+}
+
+fn split_setting(line: Str) -> (Text, Str)? {
+  (name, value) = line.cut(':')
+  (unicode.name_key(name), unicode.trim(try value))
+}
+
+fn add_level(edit levels: List<Text>, name: Str) {
+  if name.is_empty() { fail Problem { message: "a level has no name" } }
+  if find_level(levels, name) is not none { fail Problem { message: "{name} is listed twice" } }
+  levels.push(name)
+}
+
+fn parse_percent(text: Str) -> Percent? { Percent.of(try text.trim_suffix("%").trim().to_int()) }
+
+fn parse_passage(file: Str, source: Str, settings: Settings) -> Passage {
+  (label, body) = source.trim_start().cut('\n')
+  some(("level", level_name)) = split_setting(label) else fail Problem {
+    message: "its first line has to give its level, as in \"Level: {settings.levels[0]}\"",
+  }
+
+  level = find_level(settings.levels, level_name)
+    else fail Problem { message: "\"{level_name}\" isn't one of the levels in {settings_file}" }
+
+  text = prose.parse(body else "") catch e {
+    fail Problem { message: "{e.mistake.message}, at \"{e.near}\"" }
+  }
+
+  kinds = protection.kinds(text.words, settings.rules)
+  cuts = gaps.cut(text.words, kinds, protection.opening_size(text.words))
+  if cuts.is_empty() {
+    fail Problem { message: "it has no word to cut after its opening sentence" }
+  }
+
+  keys = text.words.map(word => prose.key(word.text))
+  fingerprint = codec.hex(sha256.sha256(keys.join(" ")))
+  Passage { id: PassageId { file, fingerprint }, level, text, gaps: cuts }
+}
+
+fn listed_words(list: Str) -> Set<Text> {
+  Set.of(
+    unicode.split_where(list, c => c.is_space() or c is ',' | ';').map(word => prose.key(word))
+  )
+}
+
+// Returns the words that are in at least two passages, and in at least a fifth of them.
+fn widespread_words(passages: [Passage]) -> Set<Text> {
+  var counts = Map<Text, Int>()
+  for passage in passages {
+    for key in Set.of(passage.text.words.map(word => prose.key(word.text))) {
+      counts.increment(key)
+    }
+  }
+
+  counts.retain((_, count) => count >= 2 and count * 5 >= passages.size)
+  Set.of(counts.keys())
+}

@@ -1,0 +1,70 @@
+const cat = "Level: A1\nLook here. The cat sat on the warm mat."
+const dog = "\r\nlevel : a2\r\n\r\nListen. The dog ran to the\r\nriver."
+
+fn problems(settings: Str, files: [(Text, Text)] = [("cat.txt", cat)]) -> List<Text> {
+  _ = parse(settings, none, files) catch e { return e.problems }
+  []
+}
+
+test "passages are labeled with the course's levels, and cut" {
+  course = parse("Levels: A1, A2", none, [("cat.txt", cat), ("dog.txt", dog)])
+  expect course.levels == ["A1", "A2"] and course.pass_mark == 60
+  expect course.passages.map(passage => passage.level) == [0, 1]
+  expect course.passages[1].gaps.map(gap => gap.word) == ["dog", "to", "river"]
+}
+
+test "the settings change the pass mark and what's cut" {
+  settings = "# German\nLevels: A1\n\nPass mark: 75%\nNever cut: Jan Ott, zwei\nCut capitals: Yes"
+  course = parse(settings, none, [("a.txt", "Level: A1\nSo. Da Jan zwei Hunde hat")])
+  expect course.pass_mark == 75
+  expect course.passages[0].gaps.map(gap => gap.word) == ["Hunde"]
+}
+
+test "a mistake in the settings is named" {
+  expect problems("") == [`course.txt: list the levels, easiest first, as in "Levels: A1, A2, B1"`]
+  expect problems("Levels: A1, a1") == ["course.txt: a1 is listed twice"]
+  expect problems("Levels: A1,") == ["course.txt: a level has no name"]
+  expect problems("A1 A2")[0].contains(`"A1 A2" isn't a setting`)
+  expect problems("Level: A1")[0].contains(`"level" isn't one of Levels`)
+  expect problems("Levels: A1\nCut capitals: ja")[0].contains("yes or no")
+  expect problems("Levels: A1\nPass mark: {each("0", "101", "half")}")[0].contains("1 to 100")
+}
+
+test "every faulty passage is reported at once" {
+  files: List<(Text, Text)> = [
+    ("a.txt", "No label. It has none."),
+    ("b.txt", dog),
+    ("c.txt", cat),
+    ("d.txt", "Level: A1\nOne sentence only."),
+    ("e.txt", "Level: A1\nSee [Anna run."),
+  ]
+  expect problems("Levels: A1", files) == [
+    `passages/a.txt: its first line has to give its level, as in "Level: A1"`,
+    `passages/b.txt: "a2" isn't one of the levels in course.txt`,
+    "passages/d.txt: it has no word to cut after its opening sentence",
+    `passages/e.txt: a [ has no ] after it, at "[Anna run."`,
+  ]
+  expect problems("Levels: A1", []) == ["passages: there are no .txt files in it"]
+}
+
+test "common words come from her list, or else from the passages" {
+  files: List<(Text, Text)> = [("cat.txt", cat), ("dog.txt", dog)]
+  listed = parse("Levels: A1, A2", "Cat\ndon’t, on", files)
+  expect listed.is_common("cat") and listed.is_common("Don't") and not listed.is_common("the")
+  expect parse("Levels: A1, A2", none, files).common_words == Set.of(["the"])
+
+  // Two passages in eleven are less than a fifth.
+  many = List.filled_by(11, n => (Text("{n}.txt"), Text(if n < 2 { cat } else { dog })))
+  worked_out = parse("Levels: A1, A2", none, many)
+  expect worked_out.is_common("dog") and not worked_out.is_common("cat")
+}
+
+test "a passage is the same after it's renamed, marked up or corrected" {
+  ids = parse("Levels: A1, A2", none, [
+    ("cat.txt", cat),
+    ("renamed.txt", cat.replace("A1", "A2").replace("mat.", `{mat|map}!`)),
+    ("cat.txt", cat.replace("warm", "soft")),
+    ("dog.txt", dog),
+  ]).passages.map(passage => passage.id)
+  expect ids.map(id => id.is_same(ids[0])) == [true, true, true, false]
+}
