@@ -1,0 +1,130 @@
+// Climbs and descends the levels, and places a student by the results. A level is a position in the
+// course's list, where 0 is the easiest.
+
+// The second passage at a level is what confirms the first, or conflicts with it.
+const tries_per_level = 2
+
+pub data Outcome { level: Size, passed: Bool }
+
+// Returns the level of the next passage, or none if the test is over. `has_unseen` says, for each
+// level, whether it has a passage that's new to the student.
+pub fn next_level(outcomes: [Outcome], has_unseen: [Bool]) -> Size? {
+  require outcomes.all(outcome => outcome.level < has_unseen.size)
+
+  claim if result is some(level) { level < has_unseen.size and has_unseen[level] }
+
+  // Passing never leads to an easier passage, and failing never leads to a harder one.
+  claim if result is some(level) and outcomes.last() is some(last) {
+    if last.passed { level >= last.level } else { level <= last.level }
+  }
+
+  // A pass climbs one level and a fail descends one, whenever that level can still be tried.
+  claim if outcomes.last() is some(last) {
+    every level in 0..has_unseen.size {
+      if level == last.level + (if last.passed { 1 } else { -1 })
+          and has_unseen[level]
+          and outcomes.count(outcome => outcome.level == level) < 2 {
+        result == level
+      }
+    }
+  }
+
+  // No level is tried a third time, so a test can't go on and on.
+  claim if result is some(level) { outcomes.count(outcome => outcome.level == level) < 2 }
+
+  last = outcomes.last() else return first_level(has_unseen)
+
+  // A level that was never tried, and can't be, is stepped over. At either end of the ladder, the
+  // same level comes again.
+  target = if last.passed {
+    rung_above(last.level, outcomes, has_unseen)
+  } else {
+    rung_below(last.level, outcomes, has_unseen)
+  }
+
+  level = target else last.level
+  if has_unseen[level] and tries(outcomes, level) < tries_per_level { level } else { none }
+}
+
+// A test starts in the middle, or as near to it as there's a passage. Easier is the kinder start.
+fn first_level(has_unseen: [Bool]) -> Size? {
+  middle = (has_unseen.size + 1) / 2
+  if has_unseen[..middle].find_last_where(has => has) is some(level) { return level }
+  has_unseen.find_where(has => has)
+}
+
+fn rung_above(start: Size, outcomes: [Outcome], has_unseen: [Bool]) -> Size? {
+  for level in start + 1..has_unseen.size {
+    if has_unseen[level] or tries(outcomes, level) > 0 { return level }
+  }
+
+  none
+}
+
+fn rung_below(start: Size, outcomes: [Outcome], has_unseen: [Bool]) -> Size? {
+  for level in reverse 0..start {
+    if has_unseen[level] or tries(outcomes, level) > 0 { return level }
+  }
+
+  none
+}
+
+fn tries(outcomes: [Outcome], level: Size) -> Size {
+  outcomes.count(outcome => outcome.level == level)
+}
+
+pub const below_easiest = -1
+
+// The hardest level that the student can read is from `low` to `high`.
+pub data Placement {
+  // This is `below_easiest` if nothing was passed.
+  hardest_passed: Int,
+  // This is the number of levels if nothing was failed.
+  easiest_failed: Int,
+}
+
+pub fn Placement.low(self) -> Int { min(@hardest_passed, @easiest_failed - 1) }
+pub fn Placement.high(self) -> Int { max(@hardest_passed, @easiest_failed - 1) }
+pub fn Placement.has_conflict(self) -> Bool { @hardest_passed >= @easiest_failed }
+
+pub fn place(outcomes: [Outcome], level_count: Size) -> Placement {
+  require outcomes.all(outcome => outcome.level < level_count)
+
+  // Results conflict if a passage was failed, and one at least as hard was passed.
+  claim result.has_conflict() == any good in outcomes {
+    good.passed and any bad in outcomes { not bad.passed and bad.level <= good.level }
+  }
+
+  // Conflicting results always give a range.
+  claim if result.has_conflict() { result.low() < result.high() }
+
+  // No result is overruled: the range reaches every level that was passed, and starts below every
+  // level that was failed.
+  claim every outcome in outcomes {
+    if outcome.passed { outcome.level <= result.high() } else { result.low() < outcome.level }
+  }
+
+  // Its ends are no wider apart than the results make them.
+  claim result.hardest_passed == below_easiest
+    or any outcome in outcomes { outcome.passed and outcome.level == result.hardest_passed }
+  claim result.easiest_failed == level_count or any outcome in outcomes {
+    not outcome.passed and outcome.level == result.easiest_failed
+  }
+
+  claim below_easiest <= result.low() <= result.high() < level_count
+
+  var hardest_passed: Int = below_easiest, easiest_failed: Int = level_count
+  for at, outcome in outcomes {
+    invariant every done in outcomes[..at] {
+      if done.passed { done.level <= hardest_passed } else { easiest_failed <= done.level }
+    }
+
+    if outcome.passed {
+      hardest_passed = max(hardest_passed, outcome.level)
+    } else {
+      easiest_failed = min(easiest_failed, outcome.level)
+    }
+  }
+
+  Placement { hardest_passed, easiest_failed }
+}
