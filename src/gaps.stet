@@ -1,9 +1,10 @@
 // Cuts the ending off every second word, and marks what a student types in its place.
+import json { Json }
 import unicode
 import ./prose { Word }
 import ./protection { Kind }
 
-pub data Gap {
+pub data Gap is Json {
   // Which word of the passage this is, from 0.
   position: Size,
   // The part that's shown.

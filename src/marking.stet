@@ -1,0 +1,61 @@
+// Scores the answers to a passage. Only what was typed is saved, and it's marked afresh each time,
+// so an alternative that the teacher adds later counts for earlier students too.
+import json { Json }
+import ./course { Course, PassageId }
+import ./gaps { Gap }
+
+// `gap` is as the student saw it, in case its passage is changed or removed.
+pub data Answer is Json { gap: Gap, typed: Text }
+
+pub data Mark { answer: Answer, is_right: Bool, is_common: Bool }
+
+pub data Tally { right: Size, total: Size }
+
+pub data Score { all: Tally, common: Tally, rarer: Tally }
+
+pub fn mark(answers: [Answer], id: PassageId, course: Course) -> List<Mark> {
+  claim result.size == answers.size
+
+  answers.map(answer => {
+    gap = Gap { ..answer.gap, alternatives: current_alternatives(answer.gap, id, course) }
+    Mark { answer, is_right: gap.accepts(answer.typed), is_common: course.is_common(gap.word) }
+  })
+}
+
+// The word has to be in the same place, since an alternative may fit only one sentence. If it's no
+// longer there, the alternatives stay as they were.
+fn current_alternatives(gap: Gap, id: PassageId, course: Course) -> List<Text> {
+  passage = course.passages.first_where(passage => passage.id.file == id.file)
+    else course.passages.first_where(passage => passage.id.is_same(id))
+    else return gap.alternatives
+  word = passage.text.words.get(gap.position) else return gap.alternatives
+  if word.text == gap.word { word.alternatives } else { gap.alternatives }
+}
+
+pub fn score(marks: [Mark]) -> Score {
+  // Each answer counts once, as a common word or as a rarer one.
+  claim result.all.total == marks.size
+  claim result.common.total + result.rarer.total == result.all.total
+  claim result.common.right + result.rarer.right == result.all.right
+
+  Score {
+    all: Tally { right: marks.count(mark => mark.is_right), total: marks.size },
+    common: Tally {
+      right: marks.count(mark => mark.is_common and mark.is_right),
+      total: marks.count(mark => mark.is_common),
+    },
+    rarer: Tally {
+      right: marks.count(mark => not mark.is_common and mark.is_right),
+      total: marks.count(mark => not mark.is_common),
+    },
+  }
+}
+
+// This rounds down, so that a fail is never shown as the pass mark.
+pub fn Tally.percent(self) -> Int? {
+  if @total == 0 { none } else { @right * 100 / @total }
+}
+
+pub fn Tally.reaches(self, pass_mark: Int) -> Bool {
+  @percent() is some(percent) and percent >= pass_mark
+}

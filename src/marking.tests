@@ -1,0 +1,46 @@
+const text = "Level: A1\nLook. Her hat is grey and the coat is grey too."
+
+fn course_with(file: Str, source: Str) -> Course {
+  course.parse("Levels: A1", "the is", [(Text(file), Text(source))])
+}
+
+// Answers the gaps of `source` (hat, grey, the, is, too), and marks them against a later course.
+fn marks(source: Str, typed: [Str], later: Course) -> List<Mark> {
+  passage = course_with("a.txt", source).passages[0]
+  answers = List.filled_by(typed.size, at => Answer { gap: passage.gaps[at], typed: typed[at] })
+  mark(answers, passage.id, later)
+}
+
+fn is_gray_right(source: Str, later: Course) -> Bool {
+  marks(source, ["", "ay"], later)[1].is_right
+}
+
+test "common and rarer words are scored apart" {
+  expect score(marks(text, ["at", "ay", "he", "", "oo"], course_with("a.txt", text))) == Score {
+    all: Tally { right: 3, total: 5 },
+    common: Tally { right: 1, total: 2 },
+    rarer: Tally { right: 2, total: 3 },
+  }
+}
+
+test "an alternative that's added later counts, even if the file was renamed" {
+  amended = text.replace_first("grey", `{grey|gray}`)
+  expect is_gray_right(text, course_with(each("a.txt", "b.txt"), amended))
+  expect not is_gray_right(amended, course_with("a.txt", text))
+}
+
+test "an alternative counts only in its own place" {
+  expect not is_gray_right(text, course_with("a.txt", text.replace("grey too", `{grey|gray} too`)))
+}
+
+test "alternatives outlast their passage" {
+  amended = text.replace_first("grey", `{grey|gray}`)
+  other = each("Level: A1\nNew. Short text", "Level: A1\nNew. This text has other words in it.")
+  expect is_gray_right(amended, course_with(each("a.txt", "b.txt"), other))
+}
+
+test "the pass mark itself passes, and nothing is rounded up to it" {
+  expect Tally { right: 3, total: 5 }.reaches(60)
+  expect not Tally { right: 599, total: 1000 }.reaches(60)
+  expect not Tally { right: 0, total: 0 }.reaches(1)
+}
