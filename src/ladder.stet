@@ -85,7 +85,13 @@ pub data Placement {
 
 pub fn Placement.low(self) -> Int { min(@hardest_passed, @easiest_failed - 1) }
 pub fn Placement.high(self) -> Int { max(@hardest_passed, @easiest_failed - 1) }
-pub fn Placement.has_conflict(self) -> Bool { @hardest_passed >= @easiest_failed }
+
+pub fn Placement.has_conflict(self) -> Bool {
+  // Conflicting results always give a range.
+  claim if result { @low() < @high() }
+
+  @hardest_passed >= @easiest_failed
+}
 
 pub fn place(outcomes: [Outcome], level_count: Size) -> Placement {
   require outcomes.all(outcome => outcome.level < level_count)
@@ -94,9 +100,6 @@ pub fn place(outcomes: [Outcome], level_count: Size) -> Placement {
   claim result.has_conflict() == any good in outcomes {
     good.passed and any bad in outcomes { not bad.passed and bad.level <= good.level }
   }
-
-  // Conflicting results always give a range.
-  claim if result.has_conflict() { result.low() < result.high() }
 
   // No result is overruled: the range reaches every level that was passed, and starts below every
   // level that was failed.
