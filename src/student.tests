@@ -1,0 +1,81 @@
+import ./samples { endings, small_course, take_passages }
+
+fn Student.files(self) -> List<Text> { @attempts.map(attempt => attempt.passage.file) }
+
+fn Student.open(edit self, from_course: Course = small_course(), luck: Size = 0) -> Passage? {
+  @open_next(from_course, luck, Moment.epoch())
+}
+
+test "scores decide which passage comes next, and when the test ends" {
+  var ana = Student.new("Ana")
+  take_passages(edit ana, [3, 2, 5])
+  expect ana.is_mid_test() and ana.finished_tests == 0
+  take_passages(edit ana, [0])
+  expect ana.files() == ["A2-Monday.txt", "B1-Monday.txt", "A2-Friday.txt", "B1-Friday.txt"]
+  expect not ana.is_mid_test() and ana.finished_tests == 1
+}
+
+test "a passage that's left is used up, and doesn't move the student" {
+  var ana = Student.new("Ana")
+  take_passages(edit ana, [none, 5])
+  expect ana.files() == ["A2-Monday.txt", "A2-Friday.txt"]
+  expect ana.outcomes(0, small_course()) == [Outcome { level: 1, passed: true }]
+}
+
+test "a second test starts afresh, on the passages that are left" {
+  var ana = Student.new("Ana")
+  take_passages(edit ana, [3, 2, 5, 0, 5, 5])
+  expect ana.attempts_in(1).map(attempt => attempt.level) == ["A1", "A1"]
+  expect ana.open() is none and ana.finished_tests == 2
+}
+
+test "a test ends if its last passage is left" {
+  var ana = Student.new("Ana")
+  take_passages(edit ana, [3, 2, 5, none])
+  expect ana.open() is none and ana.finished_tests == 1
+}
+
+test "luck picks among a level's passages" {
+  var ana = Student.new("Ana")
+  expect ana.open(luck: 7)?.id.file == "A2-Friday.txt"
+}
+
+test "handing in twice is the same as once" {
+  var ana = Student.new("Ana")
+  take_passages(edit ana, [3, 2, 5])
+  passage = ana.open() else panic("no passage")
+  ana.hand_in(passage, endings(passage, 1), small_course())
+  once = copy ana
+  ana.hand_in(passage, endings(passage, 1), small_course())
+  expect ana == once
+}
+
+test "a passage that was never opened can't be handed in" {
+  var ana = Student.new("Ana")
+  passage = small_course().passages[0]
+  expect ana.hand_in(passage, endings(passage, 5), small_course()) fails NotOpened {}
+}
+
+type Step = answer(right: u8, luck: u8) | leave | rename_files | save_and_load
+
+test "no text is shown twice, whatever happens" (steps: List<Step>) {
+  var ana = Student.new("Ana"), files = samples.passage_files(), current = small_course()
+  var shown = Set<Text>()
+  for step in steps.first_items(20) {
+    match step {
+      :rename_files => {
+        for edit file in files { file.0 = "new-{file.0}" }
+        current = course.parse(samples.settings, none, files)
+      }
+      :save_and_load => ana = json.decode_saved<Student>(json.encode(ana))
+      :leave | :answer(_, _) => {
+        passage = ana.open(current, if step is :answer(_, luck) { luck } else { 0 }) else continue
+        expect shown.add(passage.text.words.map(word => word.text).join(" "))
+        if step is :answer(right, _) { ana.hand_in(passage, endings(passage, right % 6), current) }
+      }
+    }
+  }
+}
+
+expect name_key("  ANA  Lo\u{301}pez") == name_key("ana lópez")
+expect Student.new(" Ana  López ").name == "Ana López"
