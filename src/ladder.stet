@@ -93,6 +93,11 @@ pub fn Placement.has_conflict(self) -> Bool {
   @hardest_passed >= @easiest_failed
 }
 
+// Returns whether another result disagrees with this one.
+pub fn Placement.conflicts_with(self, outcome: Outcome) -> Bool {
+  if outcome.passed { outcome.level >= @easiest_failed } else { outcome.level <= @hardest_passed }
+}
+
 pub fn place(outcomes: [Outcome], level_count: Size) -> Placement {
   require outcomes.all(outcome => outcome.level < level_count)
 

@@ -3,7 +3,7 @@ import json { Json }
 import unicode
 import ./course { Course, Passage, PassageId, find_level }
 import ./ladder { Outcome }
-import ./marking { Answer }
+import ./marking { Answer, Mark }
 
 pub data Attempt {
   // Which of the student's tests this was part of, from 0.
@@ -48,9 +48,13 @@ pub fn Student.is_mid_test(self) -> Bool {
   @attempts.any(attempt => attempt.test_number == @finished_tests)
 }
 
+pub fn Attempt.marks(self, course: Course) -> List<Mark>? {
+  marking.mark(try @answers, @passage, course)
+}
+
 // Returns none if the passage wasn't handed in, or if its level is no longer in the course.
 pub fn Attempt.outcome(self, course: Course) -> Outcome? {
-  score = marking.score(marking.mark(try @answers, @passage, course))
+  score = marking.score(try @marks(course))
   Outcome {
     level: try find_level(course.levels, @level),
     passed: score.all.reaches(course.pass_mark),
