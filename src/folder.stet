@@ -1,0 +1,145 @@
+// The course's folder on disk. The teacher's files are only read. Each student has a file in
+// results/, so several terminals can share a folder.
+import codec
+import io
+import json
+import sha256
+import unicode
+import ./course { Course, InvalidCourse, Passage, passage_folder, settings_file, word_list_file }
+import ./student { Student, name_key }
+
+const results_folder = "results"
+
+// How long to wait for another terminal that's saving the same student.
+const longest_wait = 10s
+
+pub data Trouble { message: Text }
+
+// Fails with InvalidCourse.
+pub fn load_course(folder: Path) -> Course {
+  {
+    settings = read_text("{folder}/{settings_file}")
+    word_list: Text? = read_text(
+      "{folder}/{word_list_file}"
+    ) catch io.Error { reason: :missing, .. } {
+      none
+    }
+
+    var files = List<(Text, Text)>()
+    for name in names_ending("{folder}/{passage_folder}", ".txt") {
+      files.push((name, read_text("{folder}/{passage_folder}/{name}")))
+    }
+
+    course.parse(settings, word_list, files)
+  } catch io.Error(e) {
+    fail InvalidCourse { problems: [e.unquoted()] }
+  }
+}
+
+// Windows editors put a byte-order mark first.
+fn read_text(path: Path) -> Text { io.read_text(path).trim_prefix("\u{feff}") }
+
+fn names_ending(folder: Path, extension: Str) -> List<Text> {
+  io.list_names(folder)
+    .filter(name => name.lower_ascii().ends_with(extension) and not name.starts_with("."))
+}
+
+// The hash tells students apart. The letters are only there to help the teacher find a file.
+fn file_name(name: Str) -> Text {
+  key = name_key(name)
+  letters = unicode.nfd(key).replace(" ", "-").bytes.filter(byte => byte is 'a'..='z' | '-')
+  hint = letters.first_items(30).utf8_lossy()
+  "{hint.trim_chars("-")}_{codec.hex(sha256.sha256(key)[..8])}.json"
+}
+
+// A damaged file is never taken for a new student, who could then be shown a passage again.
+fn decode(file: Str, contents: [u8]) -> Student {
+  json.decode_saved<Student>(contents) catch e {
+    fail Trouble { message: "{results_folder}/{file} is damaged: {e}" }
+  }
+}
+
+fn read_student(folder: Path, file: Str) -> Student? {
+  contents = io.read("{folder}/{results_folder}/{file}") catch e {
+    if e.reason is :missing { return none }
+    fail Trouble { message: e.unquoted() }
+  }
+
+  decode(file, contents)
+}
+
+pub fn find_student(folder: Path, name: Str) -> Student? { read_student(folder, file_name(name)) }
+
+// `passage` is none if the student has no next one.
+pub data Opened { record: Student, passage: Passage? }
+
+// A passage is returned only once it's saved as seen.
+pub fn open_next(folder: Path, name: Str, from_course: Course) -> Opened {
+  luck = Random.below(1 << 30)
+  now = Clock.now()
+  (record, passage) =
+    update_student(folder, name, (edit draft) => draft.open_next(from_course, luck, now))
+  Opened { record, passage }
+}
+
+// Returns the student's record, once the answers are saved in it.
+pub fn hand_in(
+  folder: Path,
+  name: Str,
+  passage: Passage,
+  typed: [Text],
+  from_course: Course,
+) -> Student {
+  update_student(folder, name, (edit draft) => {
+    draft.hand_in(passage, typed, from_course) catch _ {
+      fail Trouble { message: "this passage is no longer in {results_folder}/{file_name(name)}" }
+    }
+  }).0
+}
+
+// Changes a record as it is on disk now, since another terminal may have changed it.
+fn update_student<R: Owned>(
+  folder: Path,
+  name: Str,
+  change: readonly fn(edit Student) -> R fails Trouble,
+) -> (Student, R) {
+  file = file_name(name)
+  var changed: (Student, R)? = none
+  {
+    io.make_folders("{folder}/{results_folder}")
+    io.update("{folder}/{results_folder}/{file}", wait: longest_wait, contents => {
+      var record = if contents is some(saved) { decode(file, saved) } else { Student.new(name) }
+      returned = change(edit record)
+      encoded = json.encode(record)
+      changed = (record, returned)
+      encoded.into_bytes()
+    })
+  } catch io.Error(e) {
+    fail Trouble { message: e.unquoted() }
+  }
+
+  changed else panic("an update that succeeds has called its closure")
+}
+
+// `problems` names the files that couldn't be read.
+pub data Roster { students: List<Student> = [], problems: List<Text> = [] }
+
+pub fn load_roster(folder: Path) -> Roster {
+  files = names_ending("{folder}/{results_folder}", ".json") catch e {
+    return if e.reason is :missing { Roster {} } else { Roster { problems: [e.unquoted()] } }
+  }
+
+  var roster = Roster {}
+  for file in files {
+    found = read_student(folder, file) catch e {
+      roster.problems.push(e.message)
+      continue
+    }
+
+    if found is some(record) and not record.attempts.is_empty() { roster.students.push(record) }
+  }
+
+  // Taking the accents apart puts "Émile" among the Es.
+  roster.students.sort_by(record => unicode.nfd(name_key(record.name)))
+  roster
+}

@@ -1,0 +1,77 @@
+import system { FakeDisk, FakeLog }
+import ./samples { endings, small_course }
+
+fn sample_disk() -> FakeDisk {
+  var disk = FakeDisk.new()
+  disk.files["c/course.txt"] = concat(["\u{feff}", samples.settings])
+  for (name, text) in samples.passage_files() {
+    disk.files["c/passages/{name}"] = concat(["\u{feff}", text])
+  }
+
+  disk
+}
+
+with Fs, Disk, FileInfo, FileControl = sample_disk(), Log = FakeLog.new()
+
+fn open_one(name: Str) -> Student { open_next("c", name, small_course()).record }
+
+test "a course is read from its folder, and other files are left out" {
+  Fs.files["c/passages/._A1-Monday.txt"] = [0xff]
+  Fs.files["c/passages/picture.png"] = [0xff]
+  expect load_course("c").passages.size == 6 and not load_course("c").has_word_list
+
+  Fs.files["c/common-words.txt"] = concat(["\u{feff}sunny"])
+  expect load_course("c").common_words == Set.of(["sunny"])
+}
+
+test "a file that can't be read is named" {
+  expect load_course("d") fails InvalidCourse { problems: ["d/course.txt: no such file or folder"] }
+  name = each("common-words.txt", "passages/latin.txt")
+  Fs.files["c/{name}"] = [0xe9]
+  _ = load_course("c") catch e {
+    expect e.problems[0].starts_with("c/{name}: ")
+    return
+  }
+
+  panic("it was read")
+}
+
+test "a student is found again by their name, however it's typed" {
+  expect find_student("c", "Ana López") is none
+  _ = open_one("Ana López")
+  again = open_one(" ana  LÓPEZ")
+  expect again.name == "Ana López" and again.attempts.size == 2
+  expect find_student("c", "Ana López") == again and find_student("c", "Ana Lopez") is none
+  expect file_name("Ana López").starts_with("ana-lopez_")
+}
+
+test "any name can be saved, and the roster is in order" {
+  names: List<Text> = ["../..", "Ben", "Émile", "x".repeat(5000), "Zoe", "李", "王"]
+  for name in names.reversed() { _ = open_one(name) }
+  expect load_roster("c").students.map(record => record.name) == names
+}
+
+test "a damaged record is left alone, and stops nobody else" {
+  once = json.encode(open_one("Ana"))
+
+  // One passage, seen twice.
+  twice = json.encode(open_one("Ana")).replace("A2-Friday", "A2-Monday")
+  damaged = each("", once[..once.size - 1], twice)
+  path = "c/results/{file_name("Ana")}"
+  Fs.files[path] = copy damaged.bytes
+  expect open_one("Ana") fails Trouble { .. }
+  expect Fs.files[path] == damaged
+
+  _ = open_one("Ben")
+  roster = load_roster("c")
+  expect roster.students.size == 1 and roster.problems[0].contains("is damaged")
+}
+
+test "answers are saved in the record, unless it has been removed" {
+  passage = open_next("c", "Ana", small_course()).passage else panic("no passage")
+  record = hand_in("c", "Ana", passage, endings(passage, 5), small_course())
+  expect record.outcomes(0, small_course()).size == 1 and find_student("c", "Ana") == record
+
+  io.remove("c/results/{file_name("Ana")}")
+  expect hand_in("c", "Ana", passage, endings(passage, 5), small_course()) fails Trouble { .. }
+}
