@@ -1,0 +1,101 @@
+// A passage that a student is filling in, and the widget that shows it and takes their keys.
+import unicode
+import extra/term_ui as ui
+import extra/tui { Run, Style }
+import ./course { Passage }
+
+pub type Sheet {
+  pub readonly passage: Passage,
+  // What has been typed in each gap.
+  pub readonly typed: List<Text>,
+  pub readonly current: Size = 0,
+}
+  claim @typed.size == @passage.gaps.size and @current < @typed.size
+
+pub fn Sheet.new(passage: Passage) -> Sheet {
+  Sheet { passage, typed: List.filled(passage.gaps.size, Text()) }
+}
+
+pub fn Sheet.blank_count(self) -> Size { @typed.count(ending => ending.is_empty()) }
+
+// A gap takes any number of letters, since an alternative may be longer than the text's own word.
+fn Sheet.type_char(edit self, c: Char) {
+  if not c.is_space() and unicode.category(c) is not :control { @typed[@current].push_char(c) }
+}
+
+fn Sheet.erase_letter(edit self) {
+  edit ending = @typed[@current]
+  if not ending.is_empty() {
+    ending.truncate(unicode.grapheme_start(ending, ending.size - 1))
+  }
+}
+
+// The first gap comes after the last.
+fn Sheet.move_by(edit self, step: Int) { @current = (@current + step).floor_mod(@typed.size) }
+
+// Returns whether the event was one of the sheet's.
+fn Sheet.handle(edit self, event: tui.Event) -> Bool {
+  match event {
+    :key(:tab | :right | :down | :char(' '), :plain) => @move_by(1)
+    :key(:tab, :shift) | :key(:left | :up, :plain) => @move_by(-1)
+    // At the last gap, Enter is left for the screen, which offers to hand in.
+    :key(:enter, :plain) if @current + 1 < @typed.size => @move_by(1)
+    :key(:home, :plain) => @current = 0
+    :key(:end, :plain) => @current = @typed.size - 1
+    :key(:backspace, _) => @erase_letter()
+    :key(:delete, :plain) | :key(:char('u'), :ctrl) => @typed[@current].clear()
+    :key(:char(c), :plain) => @type_char(c)
+    // A student may have to paste a letter that their keyboard lacks.
+    :paste(text) => for c in text.chars { @type_char(c) }
+    else => return false
+  }
+
+  true
+}
+
+const gap_style = Style { color: :cyan, bold: true }
+const current_style = Style { color: :cyan, bold: true, reverse: true }
+
+fn Sheet.runs(self) -> List<Run> {
+  var runs = List<Run>(), plain = "", next_gap = 0
+  for position, word in @passage.text.words {
+    plain.add(word.before)
+    if @passage.gaps.get(next_gap) is some(gap) and gap.position == position {
+      ending = @typed[next_gap]
+      blanks = "_".repeat(max(gap.missing_letters() - unicode.grapheme_count(ending), 0))
+      runs.push(Run { text: replace(edit plain, "") + gap.stem })
+      runs.push(Run {
+        text: ending + blanks,
+        style: if next_gap == @current { current_style } else { gap_style },
+      })
+
+      next_gap += 1
+    } else {
+      plain.add(word.text)
+    }
+  }
+
+  runs + [Run { text: plain + @passage.text.tail }]
+}
+
+// Longer lines are hard to read.
+const widest_line = 76
+
+pub fn show(edit sheet: Sheet) {
+  ui.with_size((columns, height) => {
+    // One column is left for the scrollbar.
+    rows = tui.wrap(sheet.runs(), (columns - 1).clamp(1, widest_line))
+    ui.scroll_list("passage", rows.size, takes_focus: false, at => {
+      ui.canvas(height: :fixed(1), (edit frame) => frame.put_row(0, 0, rows[at]))
+    })
+
+    // Page Up and Page Down can scroll away from the gap, until it's next used.
+    if ui.has_changed("gap", "{sheet.current} {sheet.typed[sheet.current]} {columns} {height}") {
+      row = rows.find_last_where(runs => runs.any(run => run.style == current_style))
+        else panic("the current gap has a blank or a letter")
+      ui.scroll_to("passage", max(row - height / 2, 0))
+    }
+  })
+
+  ui.on_event(event => sheet.handle(event))
+}
