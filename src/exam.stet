@@ -1,0 +1,90 @@
+// Where a student is in their test, and the steps from one screen to the next.
+import ./course { Course }
+import ./folder
+import ./report { Line }
+import ./sheet { Sheet }
+import ./student { Student }
+
+// How the student came to be waiting for a passage.
+pub type Arrival = newcomer | retaking | resuming | handed_in
+
+pub type Question = hand_in | leave
+
+pub type Screen =
+  | signing_in
+  | ready(Arrival)
+  | working(Sheet)
+  | finished(List<Line>)
+  | out_of_passages
+
+pub data Exam {
+  screen: Screen = :signing_in,
+  name: Text = "",
+  test_number: Size = 0,
+  // The passages of this test that have been opened.
+  passage_count: Size = 0,
+  question: Question? = none,
+  // Why the last step didn't work. The student can try it again.
+  trouble: Text? = none,
+}
+
+pub fn Exam.sign_in(edit self, place: Path) {
+  if student.name_key(@name).is_empty() { return }
+  found = folder.find_student(place, @name) catch e {
+    @trouble = "Your record can't be read: {e.message}"
+    return
+  }
+
+  record = found else Student.new(@name)
+  arrival: Arrival = if record.is_mid_test() {
+    :resuming
+  } else if record.attempts.is_empty() {
+    :newcomer
+  } else {
+    :retaking
+  }
+
+  self = Exam.at(:ready(arrival), record)
+}
+
+pub fn Exam.open_passage(edit self, place: Path, course: Course) {
+  opened = folder.open_next(place, @name, course) catch e {
+    @trouble = "The passage can't be opened, since your record can't be saved: {e.message}"
+    return
+  }
+
+  screen: Screen = if opened.passage is some(passage) {
+    :working(Sheet.new(passage))
+  } else {
+    @result_in(opened.record, course) else :out_of_passages
+  }
+
+  self = Exam.at(screen, opened.record)
+}
+
+// If the answers can't be saved, they stay on the screen.
+pub fn Exam.hand_in(edit self, place: Path, course: Course) {
+  @question = none
+  :working(filled) = @screen else panic("only a passage can be handed in")
+  record = folder.hand_in(place, @name, filled.passage, filled.typed, course) catch e {
+    @trouble = "Not saved. Call your teacher, and then hand in again: {e.message}"
+    return
+  }
+
+  self = Exam.at(@result_in(record, course) else :ready(:handed_in), record)
+}
+
+// Returns the last screen, if the test that was under way has ended.
+fn Exam.result_in(self, record: Student, course: Course) -> Screen? {
+  if @test_number >= record.finished_tests { return none }
+  :finished(report.summary(record, @test_number, course))
+}
+
+fn Exam.at(screen: Screen, record: Student) -> Exam {
+  Exam {
+    screen,
+    name: record.name,
+    test_number: record.finished_tests,
+    passage_count: record.attempts_in(record.finished_tests).size,
+  }
+}
