@@ -34,8 +34,8 @@ pub fn next_level(outcomes: [Outcome], has_unseen: [Bool]) -> Size? {
 
   last = outcomes.last() else return first_level(has_unseen)
 
-  // A level that was never tried, and can't be, is stepped over. At either end of the ladder, the
-  // same level comes again.
+  // A level that can't be tried is stepped over, unless it has already turned the student back. At
+  // either end of the ladder, the same level comes again.
   target = if last.passed {
     rung_above(last.level, outcomes, has_unseen)
   } else {
@@ -43,7 +43,7 @@ pub fn next_level(outcomes: [Outcome], has_unseen: [Bool]) -> Size? {
   }
 
   level = target else last.level
-  if has_unseen[level] and tries(outcomes, level) < tries_per_level { level } else { none }
+  if can_try(level, outcomes, has_unseen) { level } else { none }
 }
 
 // A test starts in the middle, or as near to it as there's a passage. Easier is the kinder start.
@@ -55,7 +55,9 @@ fn first_level(has_unseen: [Bool]) -> Size? {
 
 fn rung_above(start: Size, outcomes: [Outcome], has_unseen: [Bool]) -> Size? {
   for level in start + 1..has_unseen.size {
-    if has_unseen[level] or tries(outcomes, level) > 0 { return level }
+    if can_try(level, outcomes, has_unseen) or outcomes.has(Outcome { level, passed: false }) {
+      return level
+    }
   }
 
   none
@@ -63,14 +65,16 @@ fn rung_above(start: Size, outcomes: [Outcome], has_unseen: [Bool]) -> Size? {
 
 fn rung_below(start: Size, outcomes: [Outcome], has_unseen: [Bool]) -> Size? {
   for level in reverse 0..start {
-    if has_unseen[level] or tries(outcomes, level) > 0 { return level }
+    if can_try(level, outcomes, has_unseen) or outcomes.has(Outcome { level, passed: true }) {
+      return level
+    }
   }
 
   none
 }
 
-fn tries(outcomes: [Outcome], level: Size) -> Size {
-  outcomes.count(outcome => outcome.level == level)
+fn can_try(level: Size, outcomes: [Outcome], has_unseen: [Bool]) -> Bool {
+  has_unseen[level] and outcomes.count(outcome => outcome.level == level) < tries_per_level
 }
 
 pub const below_easiest = -1

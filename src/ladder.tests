@@ -49,6 +49,13 @@ test "a level with no passages is stepped over, and stays in the range" {
   expect range(outcomes, 6) == (1, 2) and not place(outcomes, 6).has_conflict()
 }
 
+// Results can come in this order if a student has passages open at several terminals.
+test "a level that's used up doesn't end the test, if its results point the same way" {
+  passed = each(true, false)
+  outcomes = [1, 1, if passed { 0 } else { 2 }].map(level => Outcome { level, passed })
+  expect next_level(outcomes, [true, false, true]) == if passed { 2 } else { 0 }
+}
+
 test "a test can start wherever there's a passage" {
   expect next_level([], [false, false, false, true, true]) == 3
   expect next_level([], [true, false, false, false, false]) == 0

@@ -1,7 +1,9 @@
 // These tests run the real main on a simulated machine, and type into it.
+import sim
 import extra/tui
 import server/scenarios {
-  CommandResult, HostProcess, becomes_true, run_command, set_disk_fault, start_command, write_file,
+  CommandResult, HostProcess, becomes_true, power_loss, run_command, set_disk_fault, start_command,
+  wait, write_file,
 }
 import ./samples
 
@@ -107,5 +109,95 @@ test "it says so if there's no terminal" with scenarios {
   with_course(() => {
     ended = run_command("student c")
     expect ended.exit_code == 1 and ended.stderr.contains("can't use the terminal")
+  })
+}
+
+// Returns the opening sentence on the screen, which tells the sample's passages apart.
+fn passage_on(app: HostProcess) -> Text? {
+  shown = screen(app)
+  (_, rest) = shown.cut_text("It is ")
+  sentence = (try rest).cut('.').0
+  if sentence == "raining" { none } else { sentence }
+}
+
+// Types into every terminal at the same moment.
+fn press_all(apps: [HostProcess], keys: Str, expected: Str) {
+  for app in apps { app.type_text(keys) }
+  for app in apps { press(app, "", expected) }
+}
+
+test "three terminals that open a passage at once, under one name, get different ones"
+    with scenarios {
+  with_course(() => {
+    // The simulator's own delays could otherwise add up to more than `press` waits for.
+    sim.set_max_delay(5ms)
+    apps = [sign_in("Ana"), sign_in("ANA"), sign_in("ana")]
+    simulate(only: [], () => press_all(apps, "\r", "gap 1 of 5"))
+    expect Set.of(apps.filter_map(app => passage_on(app))).size == 3
+
+    simulate(only: [], () => press_all(apps, "{all_right}\x04y", "Your answers are saved"))
+    app = sign_in("Ana")
+    answer(app, "B1", all_right)
+    answer(app, "B1", all_right, "25/25 100%")
+  })
+}
+
+test "a passage isn't shown until it's saved as seen" with scenarios {
+  with_course(() => {
+    app = sign_in("Ana")
+    set_disk_fault(:full)
+    press(app, "\r", "The passage can't be opened")
+    expect not app.terminal_output().contains("sunny")
+    set_disk_fault(:ok)
+    press(app, "\r", "sunny")
+  })
+}
+
+test "answers that can't be saved stay on the screen, to be handed in again" with scenarios {
+  with_course(() => {
+    app = sign_in("Ana")
+    press(app, "\r", "sunny")
+    set_disk_fault(:full)
+    press(app, "{all_right}\x04y", "Not saved")
+    expect screen(app).contains("Our cats like the sunny garden")
+    set_disk_fault(:ok)
+    press(app, "\x04y", "Your answers are saved")
+    press(app, "\r", "in B1.")
+  })
+}
+
+test "whatever fails, a passage that was shown and answers that were saved are remembered"
+    with scenarios {
+  with_course(() => {
+    first = sign_in("Ana")
+    var shown: Text? = none
+    simulate(() => {
+      first.type_text("\r")
+      if becomes_true(2s, () => passage_on(first) is not none) {
+        shown = passage_on(first)
+        first.type_text("{all_right}\x04y")
+        wait(2s)
+      }
+    })
+
+    was_saved = screen(first).contains("Your answers are saved")
+    power_loss()
+    second = sign_in("Ana")
+    press(second, "\r", if was_saved { "in B1." } else { "gap 1 of 5" })
+    expect passage_on(second) != shown
+  })
+}
+
+test "a signal stops the program, and the open passage stays used" with scenarios {
+  with_course(() => {
+    first = sign_in("Ana")
+    press(first, "\r", "sunny")
+    shown = passage_on(first)
+    first.signal(:term)
+    expect first.wait_for_exit(6s) == 143
+
+    second = sign_in("Ana", "Your test goes on")
+    press(second, "\r", "in A2.")
+    expect passage_on(second) != shown
   })
 }
