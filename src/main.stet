@@ -1,4 +1,4 @@
-// reading-level student COURSE
+// reading-level student|teacher COURSE
 //
 // A placement test, which cuts the endings off words in a teacher's own passages.
 import cli
@@ -11,12 +11,14 @@ import ./course { Course }
 import ./exam { Exam }
 import ./exam_view
 import ./folder
+import ./teacher { Desk }
 
 // A placement test. COURSE is a folder that holds course.txt and passages/.
 data Options { command: Command }
 
 type Command =
   | student(course: cli.File)  // let students take the test, one after another
+  | teacher(course: cli.File)  // browse the reports, and check how the passages were cut
 
 Options is cli.Cli { command as "COMMAND" }
 
@@ -49,6 +51,13 @@ fn test_students(place: Path, course: Course) -> u8 {
   })
 }
 
+fn browse(place: Path, course: Course) -> u8 {
+  run_on_screen(
+    Desk.open(place, course),
+    (edit desk, edit provider) => with ui.View = edit provider { teacher.show(edit desk, place) },
+  )
+}
+
 fn print_problems(problems: [Text]) {
   for problem in problems {
     io.print_error("reading-level: {printf.replace_control_chars(problem)}")
@@ -57,12 +66,17 @@ fn print_problems(problems: [Text]) {
 
 fn main() -> u8 {
   options = cli.read<Options>("reading-level") catch e { return cli.report(e) }
-  :student(file) = options.command
-  place = file.path()
+  place = match options.command {
+    :student(file) | :teacher(file) => file.path()
+  }
+
   course = folder.load_course(place) catch e {
     print_problems(e.problems)
     return 1
   }
 
-  test_students(place, course)
+  match options.command {
+    :student(_) => test_students(place, course)
+    :teacher(_) => browse(place, course)
+  }
 }

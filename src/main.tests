@@ -2,8 +2,8 @@
 import sim
 import extra/tui
 import server/scenarios {
-  CommandResult, HostProcess, becomes_true, power_loss, run_command, set_disk_fault, start_command,
-  wait, write_file,
+  CommandResult, HostProcess, becomes_true, power_loss, remove_file, run_command, set_disk_fault,
+  start_command, wait, write_file,
 }
 import ./samples
 
@@ -199,5 +199,47 @@ test "a signal stops the program, and the open passage stays used" with scenario
     second = sign_in("Ana", "Your test goes on")
     press(second, "\r", "in A2.")
     expect passage_on(second) != shown
+  })
+}
+
+test "the teacher sees a wrong answer, accepts it, and the level changes" with scenarios {
+  with_course(() => {
+    desk = start_command("teacher c", has_terminal: true)
+    press(desk, "", "Nobody has taken the test yet")
+
+    app = sign_in("Ana")
+    answer(app, "A2", all_right)
+    answer(app, "B1", "ts he lic")
+    answer(app, "A2", all_right)
+    answer(app, "B1", "ts he lic", "Likely level: A2")
+    press(desk, "r", "Ana")
+    press(desk, "\r", "Rarer words missed: garden (garlic), summer")
+
+    for (name, text) in samples.passage_files() {
+      write_file("c/passages/{name}", text.replace("garden", `{garden|garlic}`))
+    }
+
+    press(desk, escape, "Latest test")
+    press(desk, "r\r", "Likely level: B1")
+    desk.type_text("q")
+    expect desk.wait_for_exit(1s) == 0
+  })
+}
+
+test "the teacher previews her passages, and a faulty edit is named" with scenarios {
+  with_course(() => {
+    write_file("c/passages/z.txt", "Level: A1\nLook. The \{big|large} dog.")
+    desk = start_command("teacher c", has_terminal: true)
+    press(desk, "\t", "z.txt")
+    press(desk, "\x1b[B\x1b[B\r", "Look. The big (or large) dog.")
+    expect screen(desk).contains(`"large" doesn't begin with "b", so it has to be typed in full.`)
+
+    write_file("c/passages/z.txt", "Level: A1\nLook. The [big dog.")
+    press(desk, escape, "Common gaps")
+    press(desk, "r", "Not reloaded. passages/z.txt: a [ has no ] after it")
+    write_file("c/results/x.json", "?")
+    remove_file("c/passages/z.txt")
+    press(desk, "r", "results/x.json is damaged")
+    expect not screen(desk).contains("z.txt")
   })
 }

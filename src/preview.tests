@@ -1,0 +1,20 @@
+import ./samples { small_course }
+
+test "the endings that students won't see are underlined" {
+  shown = runs(small_course().passages[0], small_course())
+  expect shown.filter(run => run.style == common_style).map(run => run.text)
+    == ["common", "he", "n"]
+  expect shown.filter(run => run.style == rarer_style).map(run => run.text)
+    == ["rarer", "ts", "den", "mer"]
+}
+
+test "she's told of thin levels, a missing word list and a passage that's there twice" {
+  expect course_advice(small_course()).is_empty()
+  expect passage_advice(small_course().passages[0], small_course()).is_empty()
+
+  text = samples.passage_files()[0].1
+  thin = course.parse(samples.settings, none, [("a.txt", text), ("b.txt", text)])
+  expect course_advice(thin)[0].ends_with("Add more at A2, B1.")
+  expect course_advice(thin)[1].contains("no common-words.txt")
+  expect passage_advice(thin.passages[0], thin)[0].starts_with("b.txt has the same words")
+}

@@ -1,0 +1,156 @@
+// The teacher's screens: her students' reports, and her passages as they were cut.
+import time
+import extra/term_ui as ui
+import ./course { Course, Passage }
+import ./folder { Roster }
+import ./preview
+import ./report { Line }
+import ./student { Student }
+import ./widgets { alarm, muted }
+
+type Page = lists | report(name: Text, lines: List<Line>) | passage(Passage)
+
+const students_tab = 0
+
+// The state is copied at each key, so its large parts are shared.
+pub type Desk {
+  course: Frozen<Course>,
+  roster: Frozen<Roster>,
+  // Why the last reload didn't give a new course.
+  course_problems: List<Text> = [],
+  page: Page = :lists,
+  tab: Size = students_tab,
+  selected_student: Size = 0,
+  selected_passage: Size = 0,
+}
+
+pub fn Desk.open(place: Path, take loaded: Course) -> Desk {
+  loaded.passages.sort_by(passage => passage.level)
+  Desk { course: Frozen.of(loaded), roster: Frozen.of(folder.load_roster(place)) }
+}
+
+fn Desk.reload(edit self, place: Path) {
+  loaded = folder.load_course(place) catch e {
+    @course_problems = e.problems
+    return
+  }
+
+  fresh = Desk.open(place, loaded)
+  (@course, @roster, @course_problems) = (fresh.course, fresh.roster, [])
+}
+
+pub fn show(edit desk: Desk, place: Path) {
+  ui.column(height: :fill, padding: (1, 0), () => {
+    match desk.page {
+      :lists => lists(edit desk, place)
+      :report(name, lines) => {
+        widgets.title_bar("Report", name)
+        widgets.report_lines(lines)
+      }
+      :passage(passage) => passage_page(passage, desk.course)
+    }
+
+    if desk.page is not :lists and ui.is_pressed(:escape, help: "back") { desk.page = :lists }
+    if ui.is_pressed(:char('q'), help: "quit") { ui.quit() }
+    ui.key_help()
+  })
+}
+
+fn lists(edit desk: Desk, place: Path) {
+  widgets.title_bar("Find Your Reading Level", desk.course.levels.join(" < "))
+  ui.column(height: :fill, gap: 1, () => {
+    ui.tabs("tabs", ["Students", "Passages"], edit desk.tab, takes_focus: false)
+    if desk.tab == students_tab { student_list(edit desk) } else { passage_list(edit desk) }
+  })
+
+  problems = desk.course_problems + desk.roster.problems
+  if problems.first() is some(first) {
+    more = if problems.size > 1 { " (and {problems.size - 1} more)" } else { "" }
+    ui.text(
+      "{if desk.course_problems.is_empty() { "" } else { "Not reloaded. " }}{first}{more}",
+      style: alarm,
+    )
+  }
+
+  if ui.is_pressed(:tab, help: "other list") { desk.tab = 1 - desk.tab }
+  if ui.is_pressed(:char('r'), help: "reload") { desk.reload(place) }
+}
+
+const student_columns = [
+  ui.TableColumn { title: "Name" },
+  ui.TableColumn { title: "Latest test", width: :fixed(12) },
+  ui.TableColumn { title: "Result" },
+]
+
+fn student_list(edit desk: Desk) {
+  students = desk.roster.students
+  if students.is_empty() {
+    ui.text("Nobody has taken the test yet.")
+    return ui.spacer()
+  }
+
+  selected = ui.table_list(
+    "students",
+    student_columns,
+    students.size,
+    desk.selected_student,
+    (row, column) => { ui.label(student_cell(students[row], column, desk.course)) },
+  )
+  if ui.is_pressed(:enter, help: "open") {
+    desk.page = :report(students[selected].name, report.full(students[selected], desk.course))
+  }
+
+  desk.selected_student = selected
+}
+
+fn student_cell(record: Student, column: Size, course: Course) -> Text {
+  latest = record.attempts.last() else panic("the roster has only students who opened a passage")
+  match column {
+    0 => record.name
+    1 => "{time.date(latest.shown_at)}"
+    else => report.verdict(record, latest.test_number, course)
+  }
+}
+
+const passage_columns = [
+  ui.TableColumn { title: "File" },
+  ui.TableColumn { title: "Level", width: :percent(25) },
+  ui.TableColumn { title: "Common gaps", width: :fixed(11), align: :right },
+  ui.TableColumn { title: "Rarer gaps", width: :fixed(11), align: :right },
+]
+
+fn passage_list(edit desk: Desk) {
+  passages = desk.course.passages
+  selected = ui.table_list(
+    "passages",
+    passage_columns,
+    passages.size,
+    desk.selected_passage,
+    (row, column) => {
+      ui.label(
+        passage_cell(passages[row], column, desk.course),
+        align: passage_columns[column].align,
+      )
+    },
+  )
+  for advice in preview.course_advice(desk.course) { ui.text(advice, style: muted) }
+  if ui.is_pressed(:enter, help: "open") { desk.page = :passage(passages[selected]) }
+  desk.selected_passage = selected
+}
+
+fn passage_cell(passage: Passage, column: Size, course: Course) -> Text {
+  match column {
+    0 => passage.id.file
+    1 => course.levels[passage.level]
+    2 => "{passage.gaps.count(gap => course.is_common(gap.word))}"
+    else => "{passage.gaps.count(gap => not course.is_common(gap.word))}"
+  }
+}
+
+fn passage_page(passage: Passage, course: Course) {
+  widgets.title_bar(passage.id.file, course.levels[passage.level])
+  ui.scroll("preview", () => ui.column(gap: 1, () => {
+    ui.styled_text(preview.runs(passage, course))
+    for advice in preview.passage_advice(passage, course) { ui.text(advice, style: alarm) }
+  }))
+}
