@@ -1,4 +1,4 @@
-// reading-level student|teacher COURSE
+// reading-level student|teacher|report COURSE
 //
 // A placement test, which cuts the endings off words in a teacher's own passages.
 import cli
@@ -11,6 +11,7 @@ import ./course { Course }
 import ./exam { Exam }
 import ./exam_view
 import ./folder
+import ./report
 import ./teacher { Desk }
 
 // A placement test. COURSE is a folder that holds course.txt and passages/.
@@ -19,6 +20,7 @@ data Options { command: Command }
 type Command =
   | student(course: cli.File)  // let students take the test, one after another
   | teacher(course: cli.File)  // browse the reports, and check how the passages were cut
+  | report(course: cli.File)   // print every student's report
 
 Options is cli.Cli { command as "COMMAND" }
 
@@ -58,6 +60,19 @@ fn browse(place: Path, course: Course) -> u8 {
   )
 }
 
+fn print_reports(place: Path, course: Course) -> u8 {
+  roster = folder.load_roster(place)
+  for at, record in roster.students {
+    if at > 0 { Console.print("\n{"=".repeat(72)}\n") }
+    for line in report.full(record, course) {
+      Console.print(printf.replace_control_chars(line.text))
+    }
+  }
+
+  print_problems(roster.problems)
+  if roster.problems.is_empty() { 0 } else { 1 }
+}
+
 fn print_problems(problems: [Text]) {
   for problem in problems {
     io.print_error("reading-level: {printf.replace_control_chars(problem)}")
@@ -67,7 +82,7 @@ fn print_problems(problems: [Text]) {
 fn main() -> u8 {
   options = cli.read<Options>("reading-level") catch e { return cli.report(e) }
   place = match options.command {
-    :student(file) | :teacher(file) => file.path()
+    :student(file) | :teacher(file) | :report(file) => file.path()
   }
 
   course = folder.load_course(place) catch e {
@@ -78,5 +93,6 @@ fn main() -> u8 {
   match options.command {
     :student(_) => test_students(place, course)
     :teacher(_) => browse(place, course)
+    :report(_) => print_reports(place, course)
   }
 }

@@ -243,3 +243,19 @@ test "the teacher previews her passages, and a faulty edit is named" with scenar
     expect not screen(desk).contains("z.txt")
   })
 }
+
+test "the reports can be printed, and a damaged one is named" with scenarios {
+  with_course(() => {
+    expect run_command("report c") == CommandResult {}
+    answer(sign_in("Ben"), "A2", all_right)
+    answer(sign_in("Ana"), "A2", "ts")
+    printed = run_command("report c")
+    expect printed.exit_code == 0 and printed.stdout.starts_with("Ana, test 1, ")
+    expect printed.stdout.contains("=\n\nBen, test 1, ")
+
+    write_file("c/results/x.json", "?")
+    again = run_command("report c")
+    expect again.exit_code == 1 and again.stdout == printed.stdout
+    expect again.stderr.starts_with("reading-level: results/x.json is damaged")
+  })
+}
