@@ -68,3 +68,13 @@ test "a passage is the same after it's renamed, marked up or corrected" {
   ]).passages.map(passage => passage.id)
   expect ids.map(id => id.is_same(ids[0])) == [true, true, true, false]
 }
+
+const example_settings: [u8] = embed "../example/course.txt"
+const example_passages = embed "../example/passages/"
+
+test "the example course has two passages of a useful length at each level" {
+  files = example_passages.map(((name, text)) => (Text(name), text.utf8_lossy()))
+  example = parse(example_settings.utf8_lossy(), none, files)
+  expect example.passages.map(passage => passage.level) == [0, 0, 1, 1, 2, 2, 3, 3, 4, 4, 5, 5]
+  expect example.passages.all(passage => 20 <= passage.gaps.size <= 30)
+}
