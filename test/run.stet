@@ -2,6 +2,7 @@
 import exec
 import io
 import net
+import random
 import settings
 import tasks
 import extra/tui
@@ -14,8 +15,8 @@ fn wait_for(terminal: net.Conn, edit screen: tui.Pane, text: Str) {
   }
 }
 
-fn main() {
-  program = settings.program("PROGRAM") else panic("PROGRAM isn't set")
+// Types each step's keys and waits for its text. The last step has to end at a result.
+fn take_test(command: Command, steps: [(Str, Str)]) {
   options = exec.Start {
     input: :terminal,
     output: :terminal,
@@ -24,28 +25,83 @@ fn main() {
     input_permit: exec.any_input(),
   }
 
-  io.make_folders("course/passages")
-  io.save("course/course.txt", "Levels: A1")
-  io.save("course/passages/cat.txt", "Level: A1\nLook here. The cat sat on the café mat.")
-
-  :started(child) = exec.start("{program} student course", options) else panic("it didn't start")
+  :started(child) = exec.start(command, options) else panic("it didn't start")
   terminal = Exec.stream(child, :input) else panic("it has no terminal")
   var screen = tui.Pane.new(80, 24, 0)
-  for (keys, expected) in [
-    ("", "Type your full name"),
-    ("Ana\r", "Welcome"),
-    ("\r", "The c__ sat o_ the ca__ mat."),
-    ("at n fé\r", "Every gap has an answer"),
-    ("y", "Likely level: A1"),
-    ("\x1b", "Type your full name"),
-  ] {
+  wait_for(terminal, edit screen, "Type your full name")
+  for (keys, expected) in steps {
     terminal.add(keys.bytes)
     wait_for(terminal, edit screen, expected)
   }
 
   terminal.add("\x1b".bytes)
+  wait_for(terminal, edit screen, "Type your full name")
+  terminal.add("\x1b".bytes)
 
   // Read to the end, since it can't end while the terminal's buffer is full.
   while tasks.limit_waits(10s, () => terminal.next()) is not none {}
   if not exec.wait_for_end(child) is :exited(0) { panic("it didn't end cleanly") }
+}
+
+fn small_course(program: Command) {
+  io.make_folders("small/passages")
+  io.save("small/course.txt", "Levels: A1")
+  io.save("small/passages/cat.txt", "Level: A1\nLook here. The cat sat on the café mat.")
+  take_test("{program} student small", [
+    ("Ana\r", "Welcome"),
+    ("\r", "The c__ sat o_ the ca__ mat."),
+    ("at n fé\r", "Every gap has an answer"),
+    ("y", "Likely level: A1"),
+  ])
+}
+
+fn save_passage(name: Str, level: Str, word_count: Size, edit rng: random.Rng) {
+  var text = "Level: {level}\nIt begins. Then"
+  for _ in 0..word_count {
+    text.add(" é" + List.filled_by(4, _ => u8(97 + rng.below(6))).utf8_lossy())
+  }
+
+  io.save("large/passages/{name}.txt", text + ".", durable: false)
+}
+
+// This is far more than a school has: 2,000 passages, one of 10,000 words, and 1,000 students.
+fn large_course(program: Command) {
+  io.make_folders("large/passages")
+  io.save("large/course.txt", "Levels: A1, A2, B1")
+  var rng = random.new(1)
+  for number in 0..2000 {
+    save_passage("{number}", if number % 2 == 0 { "A1" } else { "B1" }, 100, edit rng)
+  }
+
+  save_passage("long", "A2", 10_000, edit rng)
+
+  take_test("{program} student large", [
+    ("Ana\r\r", "gap 1 of 5000"),
+    ("\x1b[Dxyz", "xyz"),
+    ("\x04y\r\x04y\r\x04y", "Likely level: below A1"),
+    ("\x1b", "Type your full name"),
+    ("Ben\r\r\x03y", "Type your full name"),
+    ("Ben\r\r\x04y\r\x04y", "Likely level: below A1"),
+  ])
+
+  // Ben left the long passage, so his record is of the usual size.
+  file = io.list_names("large/results").first_where(name => name.starts_with("ben_"))
+    else panic("Ben has no file")
+  record = io.read_text("large/results/{file}")
+  for number in 0..998 {
+    io.save(
+      "large/results/{number}.json",
+      record.replace("Ben", "Student {number}"),
+      durable: false,
+    )
+  }
+
+  reports = exec.output("{program} report large", timeout: 60s)
+  if reports.count("Likely level: below A1") != 1000 { panic("some reports are missing") }
+}
+
+fn main() {
+  program = settings.program("PROGRAM") else panic("PROGRAM isn't set")
+  small_course(program)
+  large_course(program)
 }
