@@ -3,6 +3,7 @@
 import json { Json }
 import ./course { Course, PassageId }
 import ./gaps { Gap }
+import ./prose { Word }
 
 // `gap` is as the student saw it, in case its passage is changed or removed.
 pub data Answer is Json { gap: Gap, typed: Text }
@@ -16,19 +17,19 @@ pub data Score { all: Tally, common: Tally, rarer: Tally }
 pub fn mark(answers: [Answer], id: PassageId, course: Course) -> List<Mark> {
   claim result.size == answers.size
 
+  passage = course.passages.first_where(passage => passage.id.file == id.file)
+    else course.passages.first_where(passage => passage.id.is_same(id))
+  words: [Word] = if passage is some(found) { found.text.words } else { [] }
   answers.map(answer => {
-    gap = Gap { ..answer.gap, alternatives: current_alternatives(answer.gap, id, course) }
+    gap = Gap { ..answer.gap, alternatives: current_alternatives(answer.gap, words) }
     Mark { answer, is_right: gap.accepts(answer.typed), is_common: course.is_common(gap.word) }
   })
 }
 
 // The word has to be in the same place, since an alternative may fit only one sentence. If it's no
 // longer there, the alternatives stay as they were.
-fn current_alternatives(gap: Gap, id: PassageId, course: Course) -> List<Text> {
-  passage = course.passages.first_where(passage => passage.id.file == id.file)
-    else course.passages.first_where(passage => passage.id.is_same(id))
-    else return gap.alternatives
-  word = passage.text.words.get(gap.position) else return gap.alternatives
+fn current_alternatives(gap: Gap, words: [Word]) -> List<Text> {
+  word = words.get(gap.position) else return gap.alternatives
   if word.text == gap.word { word.alternatives } else { gap.alternatives }
 }
 
