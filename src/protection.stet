@@ -30,8 +30,10 @@ const name_particles =
   word_set("al bin da das de del della den der di do dos du ibn la le of van von")
 
 // A full stop after one of these doesn't end a sentence.
-const abbreviations =
-  word_set("capt dr dra fr hr jr mlle mme mr mrs ms mt nr prof rev sr sra srta st vs")
+const abbreviations = word_set("""
+  capt col dr dra fr gen gov hr jr lt mlle mme mr mrs ms mt prof rev sen sgt sr sra srta st
+  jan feb apr aug sep sept oct nov dec approx ca cf nr pp vol vs
+  """)
 
 // Returns the kind of each word.
 pub fn kinds(words: [Word], rules: Rules) -> List<Kind> {

@@ -56,6 +56,7 @@ test "the opening sentence ends at its stop" {
 test "titles, initials, quotations and brackets don't end it early" {
   expect opening("Dr. Lee met J. Smith of the U.S. Army. Then")
     == "Dr Lee met J Smith of the U.S Army"
+  expect opening("On Feb. 3 Gen. Lee left. Then") == "On Feb 3 Gen Lee left"
   expect opening("\"Stop!\" she said. Then") == "Stop she said"
   expect opening("Es ist der [3. Mai] heute. Dann") == "Es ist der 3 Mai heute"
   expect opening("Dear Sam,\n\nHow are you? I") == "Dear Sam How are you"
