@@ -18,3 +18,30 @@
 5. Passing never gets me an easier passage, and failing never gets me a harder one.
 6. If my results conflict, I get a range that covers both sides, and I'm shown why.
 7. Answers that I've handed in aren't lost, and each counts once, as a common word or a rarer one.
+
+## Other rules
+- A word with an odd number of letters loses the larger half. "don't" and "well-known" are one word.
+- Words are found by spaces and punctuation, so Chinese, Japanese and Thai aren't supported.
+- The opening sentence goes on past an initial, a known abbreviation, a stop inside brackets, and a
+  stop that's followed by a word in lower case.
+- A gap shows a blank for each missing letter, and takes more or fewer. Case doesn't count, and
+  accents do. Typing the whole word is right too. An alternative can't have a space in it.
+- A test starts at the middle level, and ends when the level that's due has had two passages handed
+  in, or has no unseen one. A level that can't be tried is stepped over, unless the student was
+  already turned back there. At the top or the bottom, the same level comes again.
+- A level with no result, between a pass and a fail or beyond the last of them, widens the range.
+- A passage is used up once it's opened. If it isn't handed in, it isn't scored, what was typed in
+  it is lost, and the report lists it.
+- A student who stops carries on with the same test next time. One who finished starts a new test.
+- Two passages are the same if they have the same file name or the same words. One that's both
+  renamed and reworded is new.
+- Names that differ only in case or spacing are one student.
+- Reports use today's alternatives, common words and pass mark. A later alternative counts only if
+  its word is still at the same place in the passage. A passage keeps the level that it was taken
+  at, and doesn't count if that level has been renamed or removed.
+- Without common-words.txt, a word is common if it's in two passages or more, and in at least a
+  fifth of them.
+- A student's terminal reads the course when it starts. The teacher's reads it again at `r`.
+- One faulty passage stops the course from loading, and every faulty one is named.
+- A student whose file is damaged can't take the test until it's mended or removed.
+- A student's report has scores only. Wrong answers are for the teacher. Dates are in UTC.
