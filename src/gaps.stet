@@ -40,6 +40,8 @@ pub fn cut(words: [Word], kinds: [Kind], opening_size: Size) -> List<Gap> {
     invariant every gap in gaps { opening_size < gap.position < position }
     invariant (position >= next_due) == (position > opening_size and not is_cut(gaps, position - 1))
     invariant next_due <= max(position, opening_size) + 1
+
+    // The words so far already follow the rule of every second word.
     invariant every at in opening_size + 1..position {
       is_cut(gaps, at) == (kinds[at] is :ordinary and not is_cut(gaps, at - 1))
     }
