@@ -43,7 +43,7 @@ A passage has its level and then its text, with no title. About 60 words give 25
 
     Level: A2
 
-    Maria lost her bag. It was {grey|gray}, and it held a book by [bell hooks].
+    Maria lost her bag. It was dark {grey|gray}, and it held a book by [bell hooks].
 
 - `{grey|gray}` has the text's word first, and then other answers to accept. You can add one after
   a test, and the reports are marked again.

@@ -42,7 +42,7 @@ pub fn kinds(words: [Word], rules: Rules) -> List<Kind> {
   // A name that's in brackets once is a name throughout its passage.
   marked_names = Set.of(
     words
-      .filter(word => word.bracket is not :outside and has_capital(word.text))
+      .filter(word => word.bracket is not :outside and not is_in_lower_case(word.text))
       .map(word => word.text)
   )
   List.filled_by(words.size, at => {
@@ -91,6 +91,11 @@ fn is_inside_name(words: [Word], at: Size) -> Bool {
 
 fn has_capital(text: Str) -> Bool {
   text.chars.any(c => unicode.is_upper(c) or unicode.category(c) is :titlecase_letter)
+}
+
+// This is false in a script that has no capitals, where any word may be a name.
+fn is_in_lower_case(text: Str) -> Bool {
+  text.chars.any(c => unicode.is_lower(c)) and not has_capital(text)
 }
 
 // Returns the number of words in the opening sentence.

@@ -43,6 +43,11 @@ test "where capitals are cut, a name needs brackets once" {
     == "hat ein Haus in der Ost-Stadt Dort liest von Ludwig"
 }
 
+test "in a script with no capitals too, a name needs brackets once" {
+  expect of_kind(:ordinary, "[राम] घर गया और राम सोया") == "घर गया और सोया"
+  expect of_kind(:ordinary, "[bell hooks] rang the bell") == "rang the bell"
+}
+
 test "the opening sentence ends at its stop" {
   expect opening("It rains. We stay in.") == "It rains"
   expect opening("\"Who is it?\" Nobody knew.") == "Who is it"
