@@ -37,8 +37,9 @@
   renamed and reworded is new.
 - Names that differ only in case or spacing are one student.
 - Reports use today's alternatives, common words and pass mark. A later alternative counts only if
-  its word is still at the same place in the passage. A passage keeps the level that it was taken
-  at, and doesn't count if that level has been renamed or removed.
+  its word is still at the same place in the passage, in any file that counts as that passage. A
+  passage keeps the level that it was taken at, and doesn't count if that level has been renamed or
+  removed.
 - Without common-words.txt, a word is common if it's in two passages or more, and in at least a
   fifth of them.
 - A student's terminal reads the course when it starts. The teacher's reads it again at `r`.

@@ -17,20 +17,33 @@ pub data Score { all: Tally, common: Tally, rarer: Tally }
 pub fn mark(answers: [Answer], id: PassageId, course: Course) -> List<Mark> {
   claim result.size == answers.size
 
-  passage = course.passages.first_where(passage => passage.id.file == id.file)
-    else course.passages.first_where(passage => passage.id.is_same(id))
-  words: [Word] = if passage is some(found) { found.text.words } else { [] }
-  answers.map(answer => {
-    gap = Gap { ..answer.gap, alternatives: current_alternatives(answer.gap, words) }
-    Mark { answer, is_right: gap.accepts(answer.typed), is_common: course.is_common(gap.word) }
+  // There can be several, if the passage was copied, or if another has taken its old file name.
+  versions: List<[Word]> = course.passages.filter_map(passage => if passage.id.is_same(id) {
+    passage.text.words[..]
+  } else {
+    none
+  })
+
+  answers.map(answer => Mark {
+    answer,
+    is_right: is_accepted(answer, versions),
+    is_common: course.is_common(answer.gap.word),
   })
 }
 
 // The word has to be in the same place, since an alternative may fit only one sentence. If it's no
-// longer there, the alternatives stay as they were.
-fn current_alternatives(gap: Gap, words: [Word]) -> List<Text> {
-  word = words.get(gap.position) else return gap.alternatives
-  if word.text == gap.word { word.alternatives } else { gap.alternatives }
+// longer there in any version of the passage, the alternatives stay as they were.
+fn is_accepted(answer: Answer, versions: [[Word]]) -> Bool {
+  gap = answer.gap
+  var is_in_place = false
+  for words in versions {
+    if words.get(gap.position) is some(word) and word.text == gap.word {
+      if Gap { ..gap, alternatives: word.alternatives }.accepts(answer.typed) { return true }
+      is_in_place = true
+    }
+  }
+
+  not is_in_place and gap.accepts(answer.typed)
 }
 
 pub fn score(marks: [Mark]) -> Score {

@@ -29,6 +29,22 @@ test "an alternative that's added later counts, even if the file was renamed" {
   expect not is_gray_right(amended, course_with("a.txt", text))
 }
 
+test "a later alternative counts when another passage has taken the old file name" {
+  amended = text.replace_first("grey", `{grey|gray}`)
+  newcomer = each("Level: A1\nNew. Short text", "Level: A1\nSee. The sky is grey today.")
+  files: List<(Text, Text)> = [("a.txt", newcomer), ("b.txt", amended)]
+  expect is_gray_right(text, course.parse("Levels: A1", none, files))
+}
+
+test "a later alternative counts in either copy of a passage" {
+  amended = text.replace_first("grey", `{grey|gray}`)
+  (first, second) = each((amended, Text(text)), (Text(text), amended))
+  expect is_gray_right(text, course.parse("Levels: A1", none, [
+    ("a.txt", first),
+    ("b.txt", second),
+  ]))
+}
+
 test "an alternative counts only in its own place" {
   expect not is_gray_right(text, course_with("a.txt", text.replace("grey too", `{grey|gray} too`)))
 }
