@@ -87,6 +87,9 @@ pub fn Gap.accepts(self, typed: Str) -> Bool {
     or @alternatives.any(other => prose.key(other) == completed or prose.key(other) == whole)
 }
 
-spec fn spells(gap: Gap, typed: Str, answer: Str) -> Bool {
-  prose.key(gap.stem + typed) == prose.key(answer) or prose.key(typed) == prose.key(answer)
+// The test of size is true of any text that a program can hold.
+pub spec fn spells(gap: Gap, typed: Str, answer: Str) -> Bool {
+  completed = gap.stem + typed
+  (completed.size <= Size.max_items() and prose.key(completed) == prose.key(answer))
+    or prose.key(typed) == prose.key(answer)
 }

@@ -1,9 +1,9 @@
 // Scores the answers to a passage. Only what was typed is saved, and it's marked afresh each time,
 // so an alternative that the teacher adds later counts for earlier students too.
 import json { Json }
-import ./course { Course, PassageId }
-import ./gaps { Gap }
-import ./prose { Word }
+import ./course { Course, Passage, PassageId }
+import ./gaps { Gap, spells }
+import ./prose
 
 // `gap` is as the student saw it, in case its passage is changed or removed.
 pub data Answer is Json { gap: Gap, typed: Text }
@@ -17,27 +17,85 @@ pub data Score { all: Tally, common: Tally, rarer: Tally }
 pub fn mark(answers: [Answer], id: PassageId, course: Course) -> List<Mark> {
   claim result.size == answers.size
 
+  // Each answer gets its own mark, and is common or rarer by the text's word.
+  claim every at, answer in answers {
+    result[at].answer == answer
+      and result[at].is_common == course.common_words.has(prose.key(answer.gap.word))
+  }
+
+  // An answer is right if it spells the text's word or one of the teacher's alternatives, and is
+  // wrong otherwise.
+  claim every at, answer in answers { result[at].is_right == is_right(answer, id, course) }
+
+  // However spellings are compared, nobody loses a mark for restoring the text letter for letter.
+  claim every at, answer in answers {
+    if answer.gap.stem + answer.typed == answer.gap.word { result[at].is_right }
+  }
+
   // There can be several, if the passage was copied, or if another has taken its old file name.
-  versions: List<[Word]> = course.passages.filter_map(passage => if passage.id.is_same(id) {
-    passage.text.words[..]
-  } else {
-    none
-  })
+  var versions = List<Size>()
+  for at, passage in course.passages {
+    invariant every version in versions { version < at and course.passages[version].id.is_same(id) }
+    invariant every done in 0..at {
+      if course.passages[done].id.is_same(id) { versions.has(done) }
+    }
+
+    if passage.id.is_same(id) { versions.push(at) }
+  }
 
   answers.map(answer => Mark {
     answer,
-    is_right: is_accepted(answer, versions),
+    is_right: is_accepted(answer, course.passages, versions),
     is_common: course.is_common(answer.gap.word),
   })
 }
 
+// The alternatives are today's, or else those that the gap had, if its word has gone.
+pub spec fn is_right(answer: Answer, id: PassageId, course: Course) -> Bool {
+  spells(answer.gap, answer.typed, answer.gap.word)
+    or if any passage in course.passages {
+      passage.id.is_same(id) and has_word(passage, answer.gap)
+    } {
+      any passage in course.passages { passage.id.is_same(id) and allows(passage, answer) }
+    } else {
+      spells_any(answer, answer.gap.alternatives)
+    }
+}
+
+spec fn has_word(passage: Passage, gap: Gap) -> Bool {
+  gap.position < passage.text.words.size and passage.text.words[gap.position].text == gap.word
+}
+
+spec fn allows(passage: Passage, answer: Answer) -> Bool {
+  has_word(passage, answer.gap)
+    and spells_any(answer, passage.text.words[answer.gap.position].alternatives)
+}
+
+spec fn spells_any(answer: Answer, alternatives: [Text]) -> Bool {
+  any other in alternatives { spells(answer.gap, answer.typed, other) }
+}
+
 // The word has to be in the same place, since an alternative may fit only one sentence. If it's no
 // longer there in any version of the passage, the alternatives stay as they were.
-fn is_accepted(answer: Answer, versions: [[Word]]) -> Bool {
+fn is_accepted(answer: Answer, passages: [Passage], versions: [Size]) -> Bool {
+  require versions.all(version => version < passages.size)
+
+  claim result
+    == (spells(answer.gap, answer.typed, answer.gap.word)
+      or if any version in versions { has_word(passages[version], answer.gap) } {
+        any version in versions { allows(passages[version], answer) }
+      } else {
+        spells_any(answer, answer.gap.alternatives)
+      })
+
   gap = answer.gap
   var is_in_place = false
-  for words in versions {
-    if words.get(gap.position) is some(word) and word.text == gap.word {
+  for at, version in versions {
+    invariant is_in_place == any done in versions[..at] { has_word(passages[done], gap) }
+    invariant every done in versions[..at] { not allows(passages[done], answer) }
+    invariant if is_in_place { not spells(gap, answer.typed, gap.word) }
+
+    if passages[version].text.words.get(gap.position) is some(word) and word.text == gap.word {
       if Gap { ..gap, alternatives: word.alternatives }.accepts(answer.typed) { return true }
       is_in_place = true
     }
