@@ -29,6 +29,8 @@
 - A test starts at the middle level, and ends when the level that's due has had two passages handed
   in, or has no unseen one. A level that can't be tried is stepped over, unless the student was
   already turned back there. At the top or the bottom, the same level comes again.
+- If a student has passages open at two terminals, the one that's handed in last decides which comes
+  next. One that's handed in after its test has ended counts in that test, and not in the next.
 - A level with no result, between a pass and a fail or beyond the last of them, widens the range.
 - A passage is used up once it's opened. If it isn't handed in, it isn't scored, what was typed in
   it is lost, and the report lists it.

@@ -6,20 +6,22 @@ const tries_per_level = 2
 
 pub data Outcome { level: Size, passed: Bool }
 
-// Returns the level of the next passage, or none if the test is over. `has_unseen` says, for each
-// level, whether it has a passage that's new to the student.
-pub fn next_level(outcomes: [Outcome], has_unseen: [Bool]) -> Size? {
+// Returns the level of the next passage, or none if the test is over. `latest` is the outcome that
+// was handed in last. `has_unseen` says, for each level, whether it has a passage that's new to the
+// student.
+pub fn next_level(outcomes: [Outcome], latest: Outcome?, has_unseen: [Bool]) -> Size? {
   require outcomes.all(outcome => outcome.level < has_unseen.size)
+  require if latest is some(last) { outcomes.has(last) } else { outcomes.is_empty() }
 
   claim if result is some(level) { level < has_unseen.size and has_unseen[level] }
 
   // Passing never leads to an easier passage, and failing never leads to a harder one.
-  claim if result is some(level) and outcomes.last() is some(last) {
+  claim if result is some(level) and latest is some(last) {
     if last.passed { level >= last.level } else { level <= last.level }
   }
 
   // A pass climbs one level and a fail descends one, whenever that level can still be tried.
-  claim if outcomes.last() is some(last) {
+  claim if latest is some(last) {
     every level in 0..has_unseen.size {
       if level == last.level + (if last.passed { 1 } else { -1 })
           and has_unseen[level]
@@ -32,7 +34,7 @@ pub fn next_level(outcomes: [Outcome], has_unseen: [Bool]) -> Size? {
   // No level is tried a third time, so a test can't go on and on.
   claim if result is some(level) { outcomes.count(outcome => outcome.level == level) < 2 }
 
-  last = outcomes.last() else return first_level(has_unseen)
+  last = latest else return first_level(has_unseen)
 
   // A level that can't be tried is stepped over, unless it has already turned the student back. At
   // either end of the ladder, the same level comes again.

@@ -2,7 +2,7 @@
 // level and the number of passages so far.
 fn sit(stock: [Int], passes: fn(Size, Size) -> Bool) -> List<Outcome> {
   var outcomes = List<Outcome>(), left = copy stock
-  while next_level(outcomes, left.map(count => count > 0)) is some(level) {
+  while next_level(outcomes, outcomes.last(), left.map(count => count > 0)) is some(level) {
     left[level] -= 1
     outcomes.push(Outcome { level, passed: passes(level, outcomes.size) })
   }
@@ -53,13 +53,13 @@ test "a level with no passages is stepped over, and stays in the range" {
 test "a level that's used up doesn't end the test, if its results point the same way" {
   passed = each(true, false)
   outcomes = [1, 1, if passed { 0 } else { 2 }].map(level => Outcome { level, passed })
-  expect next_level(outcomes, [true, false, true]) == if passed { 2 } else { 0 }
+  expect next_level(outcomes, outcomes[2], [true, false, true]) == if passed { 2 } else { 0 }
 }
 
 test "a test can start wherever there's a passage" {
-  expect next_level([], [false, false, false, true, true]) == 3
-  expect next_level([], [true, false, false, false, false]) == 0
-  expect next_level([], [false, false]) is none and next_level([], []) is none
+  expect next_level([], none, [false, false, false, true, true]) == 3
+  expect next_level([], none, [true, false, false, false, false]) == 0
+  expect next_level([], none, [false, false]) is none and next_level([], none, []) is none
 }
 
 type Stock = Int where 0 <= it <= 3

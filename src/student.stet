@@ -20,6 +20,9 @@ pub type Student {
   pub readonly attempts: List<Attempt> = [],
   // This is also the number of the test that's under way, or that comes next.
   pub readonly finished_tests: Size = 0,
+  // A position in `attempts`. Passages that are open at two terminals can come back in either
+  // order.
+  last_handed_in: Size? = none,
 }
   // No student sees a passage twice.
   // allow(slow-guard): a student takes a handful of passages in each test.
@@ -65,13 +68,26 @@ pub fn Student.outcomes(self, test_number: Size, course: Course) -> List<Outcome
   @attempts_in(test_number).filter_map(attempt => attempt.outcome(course))
 }
 
+// Returns the result that the next passage follows from. A record from before `last_handed_in` was
+// saved goes by the order in which its passages were opened.
+fn Student.latest_outcome(self, course: Course) -> Outcome? {
+  if @last_handed_in is some(at)
+      and @attempts.get(at) is some(attempt)
+      and attempt.test_number == @finished_tests
+      and attempt.outcome(course) is some(outcome) {
+    return outcome
+  }
+
+  @outcomes(@finished_tests, course).last()
+}
+
 fn Student.next_level(self, course: Course) -> Size? {
   var has_unseen = List.filled(course.levels.size, false)
   for passage in course.passages {
     if not @has_seen(passage.id) { has_unseen[passage.level] = true }
   }
 
-  ladder.next_level(@outcomes(@finished_tests, course), has_unseen)
+  ladder.next_level(@outcomes(@finished_tests, course), @latest_outcome(course), has_unseen)
 }
 
 // Chooses the next passage, and records it as seen. If there's none, this ends any test that's
@@ -117,6 +133,7 @@ pub fn Student.hand_in(edit self, passage: Passage, typed: [Text], course: Cours
   at = @attempts.find_where(attempt => attempt.passage == passage.id) else fail NotOpened {}
   @attempts[at].answers =
     List.filled_by(typed.size, i => Answer { gap: passage.gaps[i], typed: typed[i] })
+  if @attempts[at].test_number == @finished_tests { @last_handed_in = at }
   if @next_level(course) is none { @finish_test() }
 }
 

@@ -50,6 +50,26 @@ test "handing in twice is the same as once" {
   expect ana == once
 }
 
+test "with two passages open, the one that's handed in last decides which comes next" {
+  var ana = Student.new("Ana")
+  first = ana.open() else panic("no passage")
+  second = ana.open() else panic("no passage")
+  (right, next_level) = each((5, 2), (0, 0))
+  ana.hand_in(second, endings(second, 5 - right), small_course())
+  ana.hand_in(first, endings(first, right), small_course())
+  ana = json.decode_saved<Student>(json.encode(ana))
+  expect ana.open()?.level == next_level
+}
+
+test "a record that doesn't say what was handed in last goes on from what was opened last" {
+  var ana = Student.new("Ana")
+  take_passages(edit ana, [0, 5])
+  saved = json.encode(ana)
+  expect saved.ends_with(`,"last_handed_in":1}`)
+  ana = json.decode_saved<Student>(saved.replace(`,"last_handed_in":1`, ""))
+  expect ana.open()?.level == 1
+}
+
 test "a passage that was never opened can't be handed in" {
   var ana = Student.new("Ana")
   passage = small_course().passages[0]
