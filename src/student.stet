@@ -2,6 +2,7 @@
 import json { Json }
 import unicode
 import ./course { Course, Passage, PassageId, find_level }
+import ./gaps { Gap }
 import ./ladder { Outcome }
 import ./marking { Answer, Mark }
 
@@ -31,6 +32,15 @@ pub type Student {
       not @attempts[earlier].passage.is_same(@attempts[later].passage)
     }
   }
+  // Nothing that's done to a record removes a passage from it, or takes back a hand-in.
+  claim every method { keeps_history(old @attempts, @attempts) }
+
+spec fn keeps_history(before: [Attempt], after: [Attempt]) -> Bool {
+  before.size <= after.size and every at, was in before {
+    after[at] == Attempt { ..was, answers: after[at].answers }
+      and (was.answers is none or after[at].answers is not none)
+  }
+}
 
 pub Student is Json { is_saved = true }
 
@@ -130,11 +140,30 @@ pub fn Student.hand_in(edit self, passage: Passage, typed: [Text], course: Cours
   claim @attempts.size == (old @attempts).size
   claim every at in 0..@attempts.size { @attempts[at].passage == (old @attempts)[at].passage }
 
+  // Any passage that was opened can be handed in, and a refusal changes nothing.
+  claim succeeds == any attempt in old @attempts { attempt.passage == passage.id }
+  claim if fails { self == old self }
+
+  // What was typed is stored gap by gap, and every other passage keeps its answers.
+  claim every at, attempt in @attempts {
+    if attempt.passage == passage.id {
+      holds_answers(attempt, passage.gaps, typed)
+    } else {
+      attempt == (old @attempts)[at]
+    }
+  }
+
   at = @attempts.find_where(attempt => attempt.passage == passage.id) else fail NotOpened {}
   @attempts[at].answers =
     List.filled_by(typed.size, i => Answer { gap: passage.gaps[i], typed: typed[i] })
   if @attempts[at].test_number == @finished_tests { @last_handed_in = at }
   if @next_level(course) is none { @finish_test() }
+}
+
+pub spec fn holds_answers(attempt: Attempt, gaps: [Gap], typed: [Text]) -> Bool {
+  attempt.answers is some(answers)
+    and answers.size == gaps.size == typed.size
+    and every at, answer in answers { answer.gap == gaps[at] and answer.typed == typed[at] }
 }
 
 fn Student.finish_test(edit self) {
