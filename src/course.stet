@@ -45,6 +45,17 @@ type Settings { levels: List<Text> = [], pass_mark: Percent = 60, rules: Rules =
 
 // `files` has each passage's file name and text. All of their problems are reported together.
 pub fn parse(settings_text: Str, word_list: Str?, files: [(Text, Text)]) -> Course {
+  // A record names its levels, so each name has to lead back to its own level.
+  claim if succeeds {
+    every level, name in result.levels {
+      if find_level(result.levels, name) returns found { found == level }
+    }
+  }
+
+  claim if succeeds {
+    every passage in result.passages { passage.level < result.levels.size }
+  }
+
   settings = parse_settings(settings_text) catch e {
     fail InvalidCourse { problems: ["{settings_file}: {e.message}"] }
   }
@@ -55,6 +66,8 @@ pub fn parse(settings_text: Str, word_list: Str?, files: [(Text, Text)]) -> Cour
   }
 
   for (file, text) in files {
+    invariant every passage in passages { passage.level < settings.levels.size }
+
     passages.push(parse_passage(file, text, settings) catch e {
       problems.push("{passage_folder}/{file}: {e.message}")
       continue
@@ -84,15 +97,29 @@ pub fn find_level(levels: [Text], name: Str) -> Size? {
   levels.find_where(level => unicode.name_key(level) == unicode.name_key(name))
 }
 
+spec fn are_distinct(levels: [Text]) -> Bool {
+  every later in 0..levels.size {
+    every earlier in 0..later {
+      unicode.name_key(levels[earlier]) != unicode.name_key(levels[later])
+    }
+  }
+}
+
 fn parse_settings(text: Str) -> Settings {
+  claim if succeeds { are_distinct(result.levels) }
+
   var settings = Settings {}
   for line in text.lines() {
+    invariant are_distinct(settings.levels)
+
     if line.is_blank() or line.starts_with("#") { continue }
     (name, value) = split_setting(line)
       else fail Problem { message: "\"{line}\" isn't a setting, such as \"Levels: A1, A2, B1\"" }
 
     match name {
       "levels" => for level in value.split(',') {
+        invariant are_distinct(settings.levels)
+
         add_level(edit settings.levels, unicode.trim(level))
       }
       "pass mark" => settings.pass_mark = parse_percent(value)
@@ -122,6 +149,8 @@ fn split_setting(line: Str) -> (Text, Str)? {
 }
 
 fn add_level(edit levels: List<Text>, name: Str) {
+  claim if are_distinct(old levels) { are_distinct(levels) }
+
   if name.is_empty() { fail Problem { message: "a level has no name" } }
   if find_level(levels, name) is not none { fail Problem { message: "{name} is listed twice" } }
   levels.push(name)
@@ -130,6 +159,8 @@ fn add_level(edit levels: List<Text>, name: Str) {
 fn parse_percent(text: Str) -> Percent? { Percent.of(try text.trim_suffix("%").trim().to_int()) }
 
 fn parse_passage(file: Str, source: Str, settings: Settings) -> Passage {
+  claim if succeeds { result.level < settings.levels.size }
+
   (label, body) = source.trim_start().cut('\n')
   some(("level", level_name)) = split_setting(label) else fail Problem {
     message: "its first line has to give its level, as in \"Level: {settings.levels[0]}\"",

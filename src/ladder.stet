@@ -31,6 +31,9 @@ pub fn next_level(outcomes: [Outcome], latest: Outcome?, has_unseen: [Bool]) -> 
     }
   }
 
+  // A test can start as long as there's an unseen passage.
+  claim if latest is none and has_unseen.has(true) { result is not none }
+
   // No level is tried a third time, so a test can't go on and on.
   claim if result is some(level) { outcomes.count(outcome => outcome.level == level) < 2 }
 

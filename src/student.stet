@@ -67,7 +67,23 @@ pub fn Attempt.marks(self, course: Course) -> List<Mark>? {
 
 // Returns none if the passage wasn't handed in, or if its level is no longer in the course.
 pub fn Attempt.outcome(self, course: Course) -> Outcome? {
-  score = marking.score(try @marks(course))
+  claim (result is not none)
+    == (@answers is not none and find_level(course.levels, @level) is not none)
+
+  // It's a pass, at the level that it was taken at, if enough of the answers are right.
+  claim if result is some(outcome) and @answers is some(answers) {
+    right = answers.count(answer => marking.is_right(answer, @passage, course))
+    find_level(course.levels, @level) == outcome.level
+      and outcome.passed == (answers.size > 0 and right * 100 >= course.pass_mark * answers.size)
+  }
+
+  marks = try @marks(course)
+  prove if @answers is some(answers) {
+    marks.count(mark => mark.is_right)
+      == answers.count(answer => marking.is_right(answer, @passage, course))
+  }
+
+  score = marking.score(marks)
   Outcome {
     level: try find_level(course.levels, @level),
     passed: score.all.reaches(course.pass_mark),
@@ -75,12 +91,29 @@ pub fn Attempt.outcome(self, course: Course) -> Outcome? {
 }
 
 pub fn Student.outcomes(self, test_number: Size, course: Course) -> List<Outcome> {
+  // These are the results of that test, all of them and no others.
+  claim every attempt in @attempts {
+    if attempt.test_number == test_number and attempt.outcome(course) is some(outcome) {
+      result.has(outcome)
+    }
+  }
+
+  claim every outcome in result {
+    any attempt in @attempts {
+      attempt.test_number == test_number and attempt.outcome(course) == outcome
+    }
+  }
+
   @attempts_in(test_number).filter_map(attempt => attempt.outcome(course))
 }
 
 // Returns the result that the next passage follows from. A record from before `last_handed_in` was
 // saved goes by the order in which its passages were opened.
 fn Student.latest_outcome(self, course: Course) -> Outcome? {
+  claim if @outcomes(@finished_tests, course) returns outcomes {
+    if result is some(outcome) { outcomes.has(outcome) } else { outcomes.is_empty() }
+  }
+
   if @last_handed_in is some(at)
       and @attempts.get(at) is some(attempt)
       and attempt.test_number == @finished_tests
@@ -91,12 +124,51 @@ fn Student.latest_outcome(self, course: Course) -> Outcome? {
   @outcomes(@finished_tests, course).last()
 }
 
-fn Student.next_level(self, course: Course) -> Size? {
+// Says for each level whether it has a passage that's new to the student.
+fn Student.unseen_levels(self, course: Course) -> List<Bool> {
+  claim result.size == course.levels.size
+  claim every level, has_unseen in result {
+    has_unseen
+      == any passage in course.passages { passage.level == level and not @has_seen(passage.id) }
+  }
+
+  claim every passage in course.passages { @has_seen(passage.id) or passage.level < result.size }
+
   var has_unseen = List.filled(course.levels.size, false)
-  for passage in course.passages {
+  for at, passage in course.passages {
+    invariant has_unseen.size == course.levels.size
+    invariant every done in course.passages[..at] {
+      @has_seen(done.id) or done.level < has_unseen.size
+    }
+
+    invariant every level, has in has_unseen {
+      has == any done in course.passages[..at] { done.level == level and not @has_seen(done.id) }
+    }
+
     if not @has_seen(passage.id) { has_unseen[passage.level] = true }
   }
 
+  has_unseen
+}
+
+fn Student.next_level(self, course: Course) -> Size? {
+  // A test can start as long as there's an unseen passage. After that, the next level up or down is
+  // due if it has one, and has fewer than two results.
+  claim every passage in course.passages {
+    if not @has_seen(passage.id) {
+      match @latest_outcome(course) {
+        none => result is not none
+        some(last) => if passage.level == last.level + (if last.passed { 1 } else { -1 })
+            and @outcomes(@finished_tests, course).count(outcome => outcome.level == passage.level)
+              < 2 {
+          result == passage.level
+        }
+      }
+    }
+  }
+
+  has_unseen = @unseen_levels(course)
+  prove every passage in course.passages { @has_seen(passage.id) or has_unseen[passage.level] }
   ladder.next_level(@outcomes(@finished_tests, course), @latest_outcome(course), has_unseen)
 }
 
@@ -112,12 +184,43 @@ pub fn Student.open_next(edit self, course: Course, luck: Size, now: Moment) -> 
 
   claim @attempts.starts_with(old @attempts)
 
+  // A passage is opened whenever a level is due. It's one of the course's at that level, and is
+  // recorded under that level's name, in the test that's under way.
+  claim (result is none) == ((old self).next_level(course) is none)
+  claim if result is some(passage) {
+    course.passages.has(passage)
+      and (old self).next_level(course) == passage.level
+      and @attempts.last() == Attempt {
+        test_number: old @finished_tests,
+        passage: passage.id,
+        level: course.levels[passage.level],
+        shown_at: now,
+      }
+      and @finished_tests == old @finished_tests
+  }
+
+  claim if result is none {
+    @attempts == old @attempts
+      and @finished_tests == old @finished_tests + (if (old self).is_mid_test() { 1 } else { 0 })
+  }
+
+  // Only handing in changes which passage the next one follows from.
+  claim @last_handed_in == old @last_handed_in
+
+  // Passing never gets me an easier passage, and failing never gets me a harder one.
+  claim if result is some(passage) and (old self).latest_outcome(course) is some(last) {
+    if last.passed { passage.level >= last.level } else { passage.level <= last.level }
+  }
+
   level = @next_level(course) else {
     @finish_test()
     return none
   }
 
   unseen = course.passages.filter(passage => passage.level == level and not @has_seen(passage.id))
+
+  // The level that's due always has a passage, so the next line can't panic.
+  prove unseen.size > 0
   passage = unseen[luck % unseen.size]
   @attempts.push(Attempt {
     test_number: @finished_tests,
@@ -151,6 +254,21 @@ pub fn Student.hand_in(edit self, passage: Passage, typed: [Text], course: Cours
     } else {
       attempt == (old @attempts)[at]
     }
+  }
+
+  // If the test goes on, it's this passage's result that the next one follows from.
+  claim every attempt in @attempts {
+    if attempt.passage == passage.id
+        and attempt.test_number == old @finished_tests == @finished_tests
+        and attempt.outcome(course) is some(outcome) {
+      @latest_outcome(course) == outcome
+    }
+  }
+
+  // The test ends here if no level is due, and only then.
+  claim if succeeds and (old self).is_mid_test() {
+    is_over = Student { ..self, finished_tests: old @finished_tests }.next_level(course) is none
+    @finished_tests == old @finished_tests + (if is_over { 1 } else { 0 })
   }
 
   at = @attempts.find_where(attempt => attempt.passage == passage.id) else fail NotOpened {}

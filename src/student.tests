@@ -97,5 +97,52 @@ test "no text is shown twice, whatever happens" (steps: List<Step>) {
   }
 }
 
+type Right = Int where 0 <= it <= 5
+type Terminal = one | two | three
+type Turns = List<(Terminal, Right)> where it.size <= 40
+
+fn long_course() -> Course {
+  files = ["a", "b", "c"].flat_map(
+    set => samples.passage_files()
+      .map(((name, text)) => (Text("{set}{name}"), Text("{text} {set}")))
+  )
+  course.parse(samples.settings, none, files)
+}
+
+// At each turn, a terminal hands in its passage, or opens one if it has none.
+fn check_turns(turns: [(Terminal, Right)]) {
+  long = long_course()
+  var ana = Student.new("Ana"), open = Map<Terminal, (Passage, Size)>()
+  var stored = Map<Text, List<Text>>(), latest = Map<Size, Outcome>()
+  for (terminal, right) in turns {
+    if open.swap_remove(terminal) is some((passage, test_number)) {
+      ana.hand_in(passage, endings(passage, right), long)
+      stored[passage.id.file] = endings(passage, right)
+      latest[test_number] = Outcome { level: passage.level, passed: right >= 3 }
+    } else if ana.open(long, right) is some(passage) {
+      open[terminal] = (passage, ana.finished_tests)
+      if latest.get(ana.finished_tests) is some(last) {
+        expect if last.passed { passage.level >= last.level } else { passage.level <= last.level }
+      }
+    }
+
+    ana = json.decode_saved<Student>(json.encode(ana))
+    for attempt in ana.attempts {
+      typed = attempt.answers.map(answers => answers.map(answer => answer.typed))
+      expect typed == stored.get(attempt.passage.file)
+    }
+  }
+}
+
+test "at three terminals, answers are kept, and the last result decides the way" (turns: Turns) {
+  check_turns(turns)
+}
+
+test "a passage that's handed in after its test has ended doesn't steer the next test" {
+  first_test: List<(Terminal, Right)> = List.filled(6, (:two, 5))
+  second_test: List<(Terminal, Right)> = [(:two, 0), (:three, 0), (:three, 0), (:two, 5)]
+  check_turns([(:one, 0)] + first_test + second_test + [(:one, 0), (:two, 0)])
+}
+
 expect name_key("  ANA  Lo\u{301}pez") == name_key("ana lópez")
 expect Student.new(" Ana  López ").name == "Ana López"
