@@ -6,6 +6,12 @@ const tries_per_level = 2
 
 pub data Outcome { level: Size, passed: Bool }
 
+// One was failed, and the other was passed and is at least as hard.
+pub spec fn disagree(a: Outcome, b: Outcome) -> Bool {
+  (a.passed and not b.passed and b.level <= a.level)
+    or (b.passed and not a.passed and a.level <= b.level)
+}
+
 // Returns the level of the next passage, or none if the test is over. `latest` is the outcome that
 // was handed in last. `has_unseen` says, for each level, whether it has a passage that's new to the
 // student.
@@ -89,7 +95,7 @@ pub data Placement {
   // This is `below_easiest` if nothing was passed.
   hardest_passed: Int,
   // This is the number of levels if nothing was failed.
-  easiest_failed: Int,
+  easiest_failed: Size,
 }
 
 pub fn Placement.low(self) -> Int { min(@hardest_passed, @easiest_failed - 1) }
@@ -98,6 +104,14 @@ pub fn Placement.high(self) -> Int { max(@hardest_passed, @easiest_failed - 1) }
 pub fn Placement.has_conflict(self) -> Bool {
   // Conflicting results always give a range.
   claim if result { @low() < @high() }
+
+  // One end of the range is the hardest pass, and the other is just below the easiest fail.
+  claim (@low(), @high())
+    == if result {
+      (@easiest_failed - 1, @hardest_passed)
+    } else {
+      (@hardest_passed, @easiest_failed - 1)
+    }
 
   @hardest_passed >= @easiest_failed
 }
@@ -115,6 +129,11 @@ pub fn place(outcomes: [Outcome], level_count: Size) -> Placement {
     good.passed and any bad in outcomes { not bad.passed and bad.level <= good.level }
   }
 
+  // The results that are shown as the conflict are just those that another one disagrees with.
+  claim every outcome in outcomes {
+    result.conflicts_with(outcome) == any other in outcomes { disagree(outcome, other) }
+  }
+
   // No result is overruled: the range reaches every level that was passed, and starts below every
   // level that was failed.
   claim every outcome in outcomes {
@@ -128,9 +147,18 @@ pub fn place(outcomes: [Outcome], level_count: Size) -> Placement {
     not outcome.passed and outcome.level == result.easiest_failed
   }
 
+  // The levels that a report names are the hardest passed and the easiest failed.
+  claim every outcome in outcomes {
+    if outcome.passed {
+      outcome.level <= result.hardest_passed
+    } else {
+      result.easiest_failed <= outcome.level
+    }
+  }
+
   claim below_easiest <= result.low() <= result.high() < level_count
 
-  var hardest_passed: Int = below_easiest, easiest_failed: Int = level_count
+  var hardest_passed: Int = below_easiest, easiest_failed: Size = level_count
   for at, outcome in outcomes {
     invariant every done in outcomes[..at] {
       if done.passed { done.level <= hardest_passed } else { easiest_failed <= done.level }

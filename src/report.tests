@@ -75,3 +75,46 @@ test "the teacher gets each test, the latest first, and what was typed" {
     Rarer words missed: cats (cars), garden
     """)
 }
+
+// Sits a test in which the bits of `luck` say which passages are passed.
+fn sit(edit ana: Student, luck: Int, long: Course) -> List<(Int, Bool)> {
+  var results = List<(Int, Bool)>()
+  test_number = ana.finished_tests
+  while ana.finished_tests == test_number {
+    passage = ana.open_next(long, 0, Moment.epoch()) else panic("no passage")
+    passed = ((luck >> results.size) & 1) == 1
+    ana.hand_in(passage, samples.endings(passage, if passed { 3 } else { 2 }), long)
+    results.push((passage.level, passed))
+  }
+
+  results
+}
+
+test "for every run of passes and fails, the printed range and conflicts are that test's own" {
+  long = samples.long_course()
+  luck = each(0..64)
+  var ana = Student.new("Ana")
+  tests = [sit(edit ana, luck, long), sit(edit ana, 63 - luck, long)]
+  names = ["below A1", "A1", "A2", "B1"]
+  for test_number, results in tests {
+    // Each result is a bound on the level: a pass from below, and a fail from above.
+    at_least = results.filter(result => result.1).map(result => result.0).max() else -1
+    at_most = results.filter(result => not result.1).map(result => result.0 - 1).min() else 2
+    (low, high) = (names[min(at_least, at_most) + 1], names[max(at_least, at_most) + 1])
+    expected: Text = if low == high { low } else { "{low} to {high}" }
+    lines = summary(ana, test_number, long).map(line => line.text)
+    expect lines[0].ends_with(": {expected}") and verdict(ana, test_number, long) == expected
+    expect lines[1].starts_with("The results conflict") == (at_least > at_most)
+    for at, (level, passed) in results {
+      is_at_odds = if passed { level > at_most } else { level <= at_least }
+      expect lines[4 + at].starts_with("{at + 1}  {names[level + 1]} ")
+      expect lines[4 + at].contains(if passed { "passed" } else { "failed" })
+      expect lines[4 + at].ends_with("(conflict)") == is_at_odds
+    }
+  }
+}
+
+test "the teacher is told of a passage that wasn't handed in" {
+  expect joined(full(ana_after([none]), small_course()))
+    .ends_with("1. A2-Monday.txt\nNot handed in.")
+}

@@ -20,6 +20,14 @@ pub fn passage_files() -> List<(Text, Text)> {
 
 pub fn small_course() -> Course { course.parse(settings, word_list, passage_files()) }
 
+// This has six passages at each level, which is enough for three tests.
+pub fn long_course() -> Course {
+  files = ["a", "b", "c"].flat_map(
+    set => passage_files().map(((name, text)) => (Text("{set}{name}"), Text("{text} {set}")))
+  )
+  course.parse(settings, none, files)
+}
+
 // Returns endings of which the first `right` are right, and the rest are blank.
 pub fn endings(passage: Passage, right: Int) -> List<Text> {
   List.filled_by(passage.gaps.size, at => {

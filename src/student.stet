@@ -4,7 +4,7 @@ import unicode
 import ./course { Course, Passage, PassageId, find_level }
 import ./gaps { Gap }
 import ./ladder { Outcome }
-import ./marking { Answer, Mark }
+import ./marking { Answer, Mark, Score }
 
 pub data Attempt {
   // Which of the student's tests this was part of, from 0.
@@ -83,7 +83,11 @@ pub fn Attempt.outcome(self, course: Course) -> Outcome? {
       == answers.count(answer => marking.is_right(answer, @passage, course))
   }
 
-  score = marking.score(marks)
+  @outcome_with(marking.score(marks), course)
+}
+
+// The same, for a caller that has already marked it.
+pub fn Attempt.outcome_with(self, score: Score, course: Course) -> Outcome? {
   Outcome {
     level: try find_level(course.levels, @level),
     passed: score.all.reaches(course.pass_mark),

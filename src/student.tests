@@ -101,17 +101,9 @@ type Right = Int where 0 <= it <= 5
 type Terminal = one | two | three
 type Turns = List<(Terminal, Right)> where it.size <= 40
 
-fn long_course() -> Course {
-  files = ["a", "b", "c"].flat_map(
-    set => samples.passage_files()
-      .map(((name, text)) => (Text("{set}{name}"), Text("{text} {set}")))
-  )
-  course.parse(samples.settings, none, files)
-}
-
 // At each turn, a terminal hands in its passage, or opens one if it has none.
 fn check_turns(turns: [(Terminal, Right)]) {
-  long = long_course()
+  long = samples.long_course()
   var ana = Student.new("Ana"), open = Map<Terminal, (Passage, Size)>()
   var stored = Map<Text, List<Text>>(), latest = Map<Size, Outcome>()
   for (terminal, right) in turns {
