@@ -56,6 +56,12 @@ pub fn parse(settings_text: Str, word_list: Str?, files: [(Text, Text)]) -> Cour
     every passage in result.passages { passage.level < result.levels.size }
   }
 
+  // Every file gives a passage, which is cut by the rules in the teacher's settings.
+  claim if succeeds { result.passages.size == files.size }
+  claim if succeeds and parse_settings(settings_text) returns given {
+    every passage in result.passages { is_cut_by(passage, given.rules) }
+  }
+
   settings = parse_settings(settings_text) catch e {
     fail InvalidCourse { problems: ["{settings_file}: {e.message}"] }
   }
@@ -65,8 +71,10 @@ pub fn parse(settings_text: Str, word_list: Str?, files: [(Text, Text)]) -> Cour
     problems.push("{passage_folder}: there are no .txt files in it")
   }
 
-  for (file, text) in files {
+  for at, (file, text) in files {
     invariant every passage in passages { passage.level < settings.levels.size }
+    invariant every passage in passages { is_cut_by(passage, settings.rules) }
+    invariant if problems.is_empty() { passages.size == at }
 
     passages.push(parse_passage(file, text, settings) catch e {
       problems.push("{passage_folder}/{file}: {e.message}")
@@ -88,6 +96,26 @@ pub fn parse(settings_text: Str, word_list: Str?, files: [(Text, Text)]) -> Cour
     passages,
     common_words,
     has_word_list: word_list is not none,
+  }
+}
+
+// These are rules 1 and 2, for a whole passage.
+spec fn is_cut_by(passage: Passage, rules: Rules) -> Bool {
+  words = passage.text.words
+  opening = protection.opening_size(words)
+  kinds = protection.kinds(words, rules)
+  are_gaps_fair = every gap in passage.gaps {
+    opening < gap.position < words.size
+      and protection.may_be_cut(words[gap.position], rules)
+      and not protection.is_bracketed_name(gap.word, words)
+      and gap.word == words[gap.position].text
+      and gap.alternatives == words[gap.position].alternatives
+      and gaps.is_first_half(gap.stem, gap.word)
+  }
+
+  are_gaps_fair and every at in opening + 1..words.size {
+    gaps.is_cut(passage.gaps, at)
+      == (kinds[at] is :ordinary and not gaps.is_cut(passage.gaps, at - 1))
   }
 }
 
@@ -160,6 +188,7 @@ fn parse_percent(text: Str) -> Percent? { Percent.of(try text.trim_suffix("%").t
 
 fn parse_passage(file: Str, source: Str, settings: Settings) -> Passage {
   claim if succeeds { result.level < settings.levels.size }
+  claim if succeeds { is_cut_by(result, settings.rules) }
 
   (label, body) = source.trim_start().cut('\n')
   some(("level", level_name)) = split_setting(label) else fail Problem {

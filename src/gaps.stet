@@ -35,6 +35,12 @@ pub fn cut(words: [Word], kinds: [Kind], opening_size: Size) -> List<Gap> {
     gap.word == words[gap.position].text and gap.alternatives == words[gap.position].alternatives
   }
 
+  // What's shown is the start of the word: half of its letters, rounded down.
+  claim every gap in result { is_first_half(gap.stem, gap.word) }
+
+  // The gaps are in the order of the text, which is how the screen finds them.
+  claim every at in 1..result.size { result[at - 1].position < result[at].position }
+
   var gaps = List<Gap>(), next_due = opening_size + 1
   for position, word in words {
     invariant every gap in gaps { opening_size < gap.position < position }
@@ -61,12 +67,22 @@ pub fn cut(words: [Word], kinds: [Kind], opening_size: Size) -> List<Gap> {
   gaps
 }
 
-spec fn is_cut(gaps: [Gap], position: Int) -> Bool {
+pub spec fn is_cut(gaps: [Gap], position: Int) -> Bool {
   any gap in gaps { gap.position == position }
+}
+
+pub spec fn is_first_half(stem: Str, word: Str) -> Bool {
+  word.starts_with(stem) and stem == unicode.first_graphemes(word, unicode.grapheme_count(word) / 2)
 }
 
 // A word with an odd number of letters loses the larger half, as is usual in such tests.
 fn first_half(word: Str) -> Text {
+  claim if unicode.grapheme_count(word) >= 2 { result.size > 0 }
+
+  // The library's claims don't say enough about where a letter ends to prove these.
+  tested claim if unicode.grapheme_count(word) >= 2 { result.size < word.size }
+  tested claim if word.bytes.all(byte => byte.is_letter()) { result.size == word.size / 2 }
+
   unicode.first_graphemes(word, unicode.grapheme_count(word) / 2)
 }
 

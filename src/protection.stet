@@ -39,6 +39,29 @@ const abbreviations = word_set("""
 pub fn kinds(words: [Word], rules: Rules) -> List<Kind> {
   claim result.size == words.size
 
+  // A word is ordinary only if it passes every test for a name, a number or a single letter.
+  claim every at, word in words {
+    if result[at] is :ordinary { may_be_cut(word, rules) }
+  }
+
+  // A name that's in brackets anywhere in the passage is protected everywhere in it.
+  claim every at, word in words {
+    if is_bracketed_name(word.text, words) { result[at] is not :ordinary }
+  }
+
+  // Nothing is protected without a reason, so a plain word in lower case can always be cut.
+  claim every at, word in words {
+    if result[at] is not :ordinary {
+      not may_be_cut(word, rules)
+        or is_bracketed_name(word.text, words)
+        or (any part in prose.parts(word.text) { is_bracketed_name(part, words) })
+        or word.text.has('.')
+        or is_capitalized(word.text)
+        or (any part in prose.parts(word.text) { is_capitalized(part[part.first_chars(1).size..]) })
+        or name_particles.has(word.text)
+    }
+  }
+
   // A name that's in brackets once is a name throughout its passage.
   marked_names = Set.of(
     words
@@ -63,6 +86,36 @@ pub fn kinds(words: [Word], rules: Rules) -> List<Kind> {
       :ordinary
     }
   })
+}
+
+// This is rule 1, as far as it can be told from the word alone.
+pub spec fn may_be_cut(word: Word, rules: Rules) -> Bool {
+  unicode.grapheme_count(word.text) >= 2
+    and word.bracket is :outside
+    and not is_listed(word.text, rules)
+    and (every part in prose.parts(word.text) { not is_listed(part, rules) })
+    and (rules.cuts_capitals or not is_capitalized(word.text))
+    and every c in word.text.chars {
+      unicode.category(c) is not :decimal_number | :letter_number | :other_number
+    }
+}
+
+spec fn is_capitalized(text: Str) -> Bool {
+  any c in text.chars {
+    unicode.is_upper(c) or unicode.category(c) is :titlecase_letter
+  }
+}
+
+spec fn is_listed(text: Str, rules: Rules) -> Bool {
+  number_words.has(prose.key(text)) or rules.never_cut.has(prose.key(text))
+}
+
+pub spec fn is_bracketed_name(text: Str, words: [Word]) -> Bool {
+  any word in words {
+    word.text == text
+      and word.bracket is not :outside
+      and (is_capitalized(text) or every c in text.chars { not unicode.is_lower(c) })
+  }
 }
 
 fn looks_like_name(words: [Word], at: Size, rules: Rules) -> Bool {
@@ -101,6 +154,14 @@ fn is_in_lower_case(text: Str) -> Bool {
 // Returns the number of words in the opening sentence.
 pub fn opening_size(words: [Word]) -> Size {
   claim result <= words.size
+
+  // It has at least one word, and never ends except at a stop.
+  claim words.is_empty() or result >= 1
+  claim result == words.size or any c in words[result].before.chars { is_stop(c) }
+
+  // It ends at the first word that starts a sentence.
+  claim result == words.size or starts_sentence(words[result], words[result - 1].text)
+  claim every at in 1..result { not starts_sentence(words[at], words[at - 1].text) }
 
   for at in 1..words.size {
     if starts_sentence(words[at], words[at - 1].text) { return at }
