@@ -22,6 +22,9 @@
 ## Other rules
 - A word with an odd number of letters loses the larger half. "don't" and "well-known" are one word.
 - Words are found by spaces and punctuation, so Chinese, Japanese and Thai aren't supported.
+- Punctuation in `Never cut` or common-words.txt only separates words, so "St. Gallen" is two.
+- Ordinals, fractions and plurals such as "fifths" and "sixes" are numbers. "half", "quarter", "once",
+  "twice", "ones" and "seconds" aren't.
 - The opening sentence goes on past an initial, a known abbreviation, a stop inside brackets, and a
   stop that's followed by a word in lower case.
 - A gap shows a blank for each missing letter, and takes more or fewer. Case doesn't count, and

@@ -214,9 +214,7 @@ fn parse_passage(file: Str, source: Str, settings: Settings) -> Passage {
 }
 
 fn listed_words(list: Str) -> Set<Text> {
-  Set.of(
-    unicode.split_where(list, c => c.is_space() or c is ',' | ';').map(word => prose.key(word))
-  )
+  Set.of(prose.words_in(list).map(word => prose.key(word)))
 }
 
 // Returns the words that are in at least two passages, and in at least a fifth of them.

@@ -20,6 +20,21 @@ test "the settings change the pass mark and what's cut" {
   expect course.passages[0].gaps.map(gap => gap.word) == ["Hunde"]
 }
 
+test "a listed word is found whatever punctuation is around it" {
+  list =
+    each("St. Gallen, zwei.", `"St. Gallen" (zwei)`, "St/Gallen/zwei", "St Gal\u{ad}len [zwei]")
+  settings = "Levels: A1\nCut capitals: yes\nNever cut: {list}"
+  course = parse(settings, list, [("a.txt", "Level: A1\nSo. In St. Gallen zwei Hunde")])
+  expect course.passages[0].gaps.map(gap => gap.word) == ["Hunde"]
+  expect course.common_words == Set.of(["st", "gallen", "zwei"])
+}
+
+test "capitals are cut only if the last such setting says yes" {
+  settings = "Levels: A1\n{each("", "Cut capitals: no", "Cut capitals: yes\nCut capitals: No")}"
+  course = parse(settings, none, [("a.txt", "Level: A1\nSo. Da Hunde bellen")])
+  expect course.passages[0].gaps.map(gap => gap.word) == ["bellen"]
+}
+
 test "a mistake in the settings is named" {
   expect problems("") == [`course.txt: list the levels, easiest first, as in "Levels: A1, A2, B1"`]
   expect problems("Levels: A1, a1") == ["course.txt: a1 is listed twice"]

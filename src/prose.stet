@@ -110,6 +110,19 @@ fn word_size(text: Str) -> Size {
   size
 }
 
+// Returns the words of a list, found as they are in a passage. Marks mean nothing here.
+pub fn words_in(list: Str) -> List<Text> {
+  text = tidy(list)
+  var words = List<Text>(), rest = text[..]
+  loop {
+    rest = unicode.split_prefix_where(rest, c => not is_word_char(c)).1
+    if rest.is_empty() { return words }
+    size = word_size(rest)
+    words.push(rest[..size])
+    rest = rest[size..]
+  }
+}
+
 // Splits a word where it's joined, so "twenty-one" has two parts.
 pub fn parts(word: Str) -> List<Text> {
   unicode.split_where(word, c => is_joiner(c)).map(part => Text(part))

@@ -54,6 +54,11 @@ test "no text is lost or added" (source: Text) {
   expect rejoined(plain) == tidy(plain)
 }
 
+test "a list has the same words as a passage of that text" (source: Text) {
+  plain = unicode.split_where(source, c => is_mark(c)).join(" ")
+  expect words_in(source) == texts(plain)
+}
+
 test "any text is read or refused" (source: Text) {
   parsed = parse(source) catch _ { return }
   expect parsed.words.all(word => not word.text.is_empty())

@@ -21,11 +21,17 @@ test "a word with a capital is a name, even if it starts a sentence and is also 
 test "the small words inside a name belong to it" {
   source = "Leonardo da Vinci met Jan van der Berg, of York, out of Rome"
   expect of_kind(:ordinary, source) == "met of out of"
+  expect of_kind(:ordinary, "of Rome, and Rome of") == "of and of"
 }
 
 test "numbers are found in digits and in English words" {
   expect of_kind(:number, "twenty-one men, 1,500 3rd-year ٣٤ 2½ and someone's ninth")
     == "twenty-one 500 3rd-year ٣٤ 2½ ninth"
+}
+
+test "so are fractions, and the plurals of numbers" {
+  source = "two thirds, three fifths, nine tenths, a billionth, in twos and sixes, for seconds"
+  expect of_kind(:ordinary, source) == "in and for seconds"
 }
 
 test "a letter with its marks is one letter" {
