@@ -48,6 +48,17 @@ pub fn Exam.sign_in(edit self, place: Path) {
 }
 
 pub fn Exam.open_passage(edit self, place: Path, course: Course) {
+  // A passage goes on the screen only once it's saved as seen, and then it always does.
+  claim @screen == old @screen or folder.open_next returned _
+  claim every folder.open_next(_, name, _) returned opened {
+    name == old @name
+      and if opened.passage is some(passage) {
+        @screen is :working(filled) and filled.passage == passage
+      } else {
+        @screen is not :working(_)
+      }
+  }
+
   opened = folder.open_next(place, @name, course) catch e {
     @trouble = "The passage can't be opened, since your record can't be saved: {e.message}"
     return
@@ -64,6 +75,15 @@ pub fn Exam.open_passage(edit self, place: Path, course: Course) {
 
 // If the answers can't be saved, they stay on the screen.
 pub fn Exam.hand_in(edit self, place: Path, course: Course) {
+  claim before folder.hand_in(_, name, passage, typed, _) {
+    old @screen is :working(filled)
+      and name == old @name
+      and passage == filled.passage
+      and typed == filled.typed
+  }
+
+  claim folder.hand_in returned _ or (@screen == old @screen and @trouble is not none)
+
   @question = none
   :working(filled) = @screen else panic("only a passage can be handed in")
   record = folder.hand_in(place, @name, filled.passage, filled.typed, course) catch e {

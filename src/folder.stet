@@ -75,6 +75,9 @@ pub data Opened { record: Student, passage: Passage? }
 
 // A passage is returned only once it's saved as seen.
 pub fn open_next(folder: Path, name: Str, from_course: Course) -> Opened {
+  claim if succeeds { io.update returned _ }
+  claim if succeeds and result.passage is some(passage) { result.record.has_seen(passage.id) }
+
   luck = Random.below(1 << 30)
   now = Clock.now()
   (record, passage) =
@@ -90,6 +93,13 @@ pub fn hand_in(
   typed: [Text],
   from_course: Course,
 ) -> Student {
+  claim if succeeds { io.update returned _ }
+  claim if succeeds {
+    any attempt in result.attempts {
+      attempt.passage == passage.id and student.holds_answers(attempt, passage.gaps, typed)
+    }
+  }
+
   update_student(folder, name, (edit draft) => {
     draft.hand_in(passage, typed, from_course) catch _ {
       fail Trouble { message: "this passage is no longer in {results_folder}/{file_name(name)}" }

@@ -24,6 +24,10 @@ type Command =
 
 Options is cli.Cli { command as "COMMAND" }
 
+// A record changes only by opening a passage or handing one in, and nothing else is written.
+claim never uses files except [files.read, folder.update_student]
+claim never uses folder.update_student except [folder.open_next, folder.hand_in]
+
 // How long the program has to finish after a signal such as SIGTERM.
 const time_to_stop = 5s
 

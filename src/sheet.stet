@@ -11,6 +11,11 @@ pub type Sheet {
   pub readonly current: Size = 0,
 }
   claim @typed.size == @passage.gaps.size and @current < @typed.size
+  // A key changes only the gap that the student is in.
+  claim every method {
+    @passage == old @passage
+      and every at, ending in @typed { at == old @current or ending == (old @typed)[at] }
+  }
 
 pub fn Sheet.new(passage: Passage) -> Sheet {
   Sheet { passage, typed: List.filled(passage.gaps.size, Text()) }

@@ -63,3 +63,57 @@ test "any keys can be typed on a screen of any size" (keys: Text, columns: u8, r
   _ = press(edit sheet, edit session, keys)
   expect sheet.typed.all(ending => not ending.has_controls())
 }
+
+// Each kind of word: as it is in a file, as it is shown whole and cut, and its right answers.
+table Piece    | written: Str        | whole: Str   | cut: Str? | endings: Str {
+  short        | "it"                | "it"         | "i_"      | "t"
+  odd          | "apple"             | "apple"      | "ap___"   | "ple"
+  accented     | "e\u{301}te\u{301}" | "été"        | "é__"     | "té"
+  joined       | "don’t"             | "don’t"      | "do___"   | "n't"
+  with_others  | `{grey|gray|ashen}` | "grey"       | "gr__"    | "ey ay ashen"
+  letter       | "a"                 | "a"          | none      | ""
+  digits       | "3rd"               | "3rd"        | none      | ""
+  number       | "twenty-one"        | "twenty-one" | none      | ""
+  capitalized  | "Will"              | "Will"       | none      | ""
+  listed       | "deux"              | "deux"       | none      | ""
+  bracketed    | "[bell]"            | "bell"       | none      | ""
+  long_bracket | "[bell hooks]"      | "bell hooks" | none      | ""
+}
+
+table Spacing | text: Str {
+  space       | " "
+  comma       | ", "
+  stop        | ". "
+  dash        | "—"
+  paragraph   | "!\n\n"
+}
+
+type Pieces = List<(Spacing, Piece)> where it.size <= 30
+
+test "from the file to the screen, the right words are cut, and take their answers" (
+  pieces: Pieces,
+) {
+  // The opening sentence is left whole, and so is the first word after it.
+  var source = "Dr. Lee reads this aloud. Then stop", shown = "Dr. Lee reads this aloud. Then st__"
+  var answers: List<Str> = ["op"], is_due = false
+  for (spacing, piece) in pieces {
+    source.add(spacing.text + piece.written)
+    shown.add(spacing.text)
+    if is_due and piece.cut is some(cut) {
+      shown.add(cut)
+      answers.push(piece.endings)
+      is_due = false
+    } else {
+      shown.add(piece.whole)
+      is_due = true
+    }
+  }
+
+  loaded = course.parse("Levels: A1\nNever cut: deux", none, [("a.txt", "Level: A1\n{source}")])
+  sheet = Sheet.new(loaded.passages[0])
+  expect sheet.runs().map(run => run.text).join("") == shown
+  for at, gap in sheet.passage.gaps {
+    expect answers[at].words().all(ending => gap.accepts(ending))
+    expect not gap.accepts("") and not gap.accepts("{answers[at]}x")
+  }
+}
