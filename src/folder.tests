@@ -1,4 +1,5 @@
 import system { FakeDisk, FakeLog }
+import tasks
 import ./samples { endings, small_course }
 
 fn sample_disk() -> FakeDisk {
@@ -74,4 +75,36 @@ test "answers are saved in the record, unless it has been removed" {
 
   io.remove("c/results/{file_name("Ana")}")
   expect hand_in("c", "Ana", passage, endings(passage, 5), small_course()) fails Trouble { .. }
+}
+
+test "three terminals that work at once, under one name, lose nobody's answers" {
+  long = samples.long_course()
+  var handed_in = List<(Passage, List<Text>)>()
+  simulate(only: [], () => {
+    handed_in = tasks.map([1, 3, 5], right => {
+      passage = open_next("c", "Ana", long).passage else panic("no passage")
+      _ = hand_in("c", "Ana", passage, endings(passage, right), long)
+      (passage, endings(passage, right))
+    })
+  })
+
+  record = find_student("c", "Ana") else panic("no record")
+  expect record.attempts.size == 3
+  for (passage, typed) in handed_in {
+    attempt =
+      record.attempts.first_where(attempt => attempt.passage == passage.id) else panic("it's lost")
+    expect attempt.answers.map(answers => answers.map(answer => answer.typed)) == typed
+  }
+}
+
+test "a record that can't be read isn't taken for a new student" {
+  io.make_folders("c/results/{file_name("Ana")}")
+  expect find_student("c", "Ana") fails Trouble { .. }
+  expect open_one("Ana") fails Trouble { .. }
+  expect load_roster("c").problems.size == 1
+}
+
+test "results that can't be listed aren't taken for an empty class" {
+  Fs.files["c/results"] = []
+  expect load_roster("c").problems.size == 1
 }

@@ -142,6 +142,16 @@ test "three terminals that open a passage at once, under one name, get different
   })
 }
 
+test "a pass at one terminal climbs, after a fail at another" with scenarios {
+  with_course(() => {
+    first = sign_in("Ana")
+    press(first, "\r", "in A2.")
+    answer(sign_in("Ana"), "A2", "")
+    press(first, "{all_right}\x04y", "Your answers are saved")
+    press(first, "\r", "in B1.")
+  })
+}
+
 test "a passage isn't shown until it's saved as seen" with scenarios {
   with_course(() => {
     app = sign_in("Ana")
