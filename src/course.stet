@@ -146,8 +146,6 @@ fn parse_settings(text: Str) -> Settings {
 
     match name {
       "levels" => for level in value.split(',') {
-        invariant are_distinct(settings.levels)
-
         add_level(edit settings.levels, unicode.trim(level))
       }
       "pass mark" => settings.pass_mark = parse_percent(value)

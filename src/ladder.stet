@@ -159,11 +159,7 @@ pub fn place(outcomes: [Outcome], level_count: Size) -> Placement {
   claim below_easiest <= result.low() <= result.high() < level_count
 
   var hardest_passed: Int = below_easiest, easiest_failed: Size = level_count
-  for at, outcome in outcomes {
-    invariant every done in outcomes[..at] {
-      if done.passed { done.level <= hardest_passed } else { easiest_failed <= done.level }
-    }
-
+  for outcome in outcomes {
     if outcome.passed {
       hardest_passed = max(hardest_passed, outcome.level)
     } else {

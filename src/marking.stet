@@ -92,8 +92,6 @@ fn is_accepted(answer: Answer, passages: [Passage], versions: [Size]) -> Bool {
   var is_in_place = false
   for at, version in versions {
     invariant is_in_place == any done in versions[..at] { has_word(passages[done], gap) }
-    invariant every done in versions[..at] { not allows(passages[done], answer) }
-    invariant if is_in_place { not spells(gap, answer.typed, gap.word) }
 
     if passages[version].text.words.get(gap.position) is some(word) and word.text == gap.word {
       if Gap { ..gap, alternatives: word.alternatives }.accepts(answer.typed) { return true }

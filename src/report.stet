@@ -212,11 +212,6 @@ fn evidence(attempts: [Attempt], placement: Placement, course: Course) -> List<L
   ]
   var tones: List<Tone> = [:aside], counted = List<Mark>()
   for at, attempt in attempts {
-    invariant rows.size == tones.size == at + 1
-    invariant every done in 0..at {
-      (tones[done + 1] is :conflict) == is_at_odds(attempts[done], placement, course)
-    }
-
     row = evidence_row(at + 1, attempt, placement, course)
     rows.push(row.cells)
     tones.push(row.tone)

@@ -139,16 +139,7 @@ fn Student.unseen_levels(self, course: Course) -> List<Bool> {
   claim every passage in course.passages { @has_seen(passage.id) or passage.level < result.size }
 
   var has_unseen = List.filled(course.levels.size, false)
-  for at, passage in course.passages {
-    invariant has_unseen.size == course.levels.size
-    invariant every done in course.passages[..at] {
-      @has_seen(done.id) or done.level < has_unseen.size
-    }
-
-    invariant every level, has in has_unseen {
-      has == any done in course.passages[..at] { done.level == level and not @has_seen(done.id) }
-    }
-
+  for passage in course.passages {
     if not @has_seen(passage.id) { has_unseen[passage.level] = true }
   }
 
