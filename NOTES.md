@@ -6,6 +6,9 @@
   the teacher says that she marks the names herself.
 - **What happens to "every second word" at a word that can't be cut?** The cut moves on to the next
   word that can be, and the count starts again from there.
+- **Where does the opening sentence end in `"Stop!" Tom said.`?** That can't be told from `"Who is
+  it?" Nobody knew.`, so it ends at the quotation. Brackets, as in `["Stop!" Tom said.]`, keep it
+  whole.
 - **What does "your level" mean?** It's the hardest level that the student can already read, and not
   the class to join next.
 - **Who is the same student?** There are no accounts. A student is the name that they type.
@@ -23,8 +26,8 @@
 - A word with an odd number of letters loses the larger half. "don't" and "well-known" are one word.
 - Words are found by spaces and punctuation, so Chinese, Japanese and Thai aren't supported.
 - Punctuation in `Never cut` or common-words.txt only separates words, so "St. Gallen" is two.
-- Ordinals, fractions and plurals such as "fifths" and "sixes" are numbers. "half", "quarter", "once",
-  "twice", "ones" and "seconds" aren't.
+- Ordinals, fractions and plurals such as "fifths" and "sixes" are numbers. "half", "quarter",
+  "once", "twice", "ones" and "seconds" aren't.
 - The opening sentence goes on past an initial, a known abbreviation, a stop inside brackets, and a
   stop that's followed by a word in lower case.
 - A gap shows a blank for each missing letter, and takes more or fewer. Case doesn't count, and

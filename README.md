@@ -53,20 +53,50 @@ A passage has its level and then its text, with no title. About 60 words give 25
   passage, or under `Never cut`. Do that too in a script that has no capitals.
 
 ## What's proved
-- No word that was found to be a name, a number or one letter long is cut, nor one in what was found
-  to be the opening sentence. Of the rest, every second one is. Finding them, and where a word is
-  halved, are only tested.
-- A gap accepts its word and each of its alternatives, and nothing else. Reading the alternatives
-  from a file, and ignoring case, are only tested.
-- A student's record never has the same passage twice. A passage that's opened is new to the record,
-  and is added to it, and neither opening nor handing in removes one. Telling whether two passages
-  or two names are the same is only tested.
-- The level that's chosen after a pass is never easier, nor after a fail harder. It's the next one
-  up or down, if that has an unseen passage and fewer than two results.
-- Results that conflict give a range. It reaches every level that was passed, and starts below every
-  level that was failed.
-- Common and rarer words add up to the whole score.
+The numbers are those of the rules in NOTES.md.
 
-The rest is only tested: the screens, the report's wording, which words are common, turning scores
-into passes, and saving, including on a full disk, after a power cut and from three terminals at
-once. A saved record is checked for repeated passages each time it's read.
+- **What stays whole (1).** In a loaded passage, no word is cut that has a digit, has one letter, is
+  in brackets, or is on the `Never cut` list or the list of English numbers. Nor is a word with a
+  capital, unless `Cut capitals` is on, nor a name that's in brackets elsewhere in the passage. Nor
+  is the opening sentence, which ends only at a stop or at the end of the text.
+  - Only tested: reading the words, brackets and settings from their files, which characters are
+    stops and which stops end a sentence, and names such as "da Vinci" and "bbc.co.uk".
+- **What's cut (2).** Of the words that aren't protected, every second one is cut. A word is
+  protected only for one of the reasons above, or for a dot, an inner capital or being a particle
+  such as "van". A gap shows the first half of its word's letters, rounded down, and at least one.
+  The unicode library counts and takes the letters, so it's only tested that some are always hidden.
+- **Marking (3).** An answer is right if it spells the text's word or one of the teacher's
+  alternatives, and is wrong otherwise. Those are today's alternatives, or the ones that the gap had
+  if its word is no longer in that place. A passage is passed exactly when its right answers reach
+  the pass mark.
+  - Only tested: reading alternatives from a file, and which spellings count as the same.
+- **No repeats (4).** A record never has the same passage twice, and nothing removes one from it. A
+  passage that's opened is new to the record, and goes on the screen only after a save has
+  succeeded. The program writes files only to open a passage or to hand one in.
+  - Only tested: telling whether two passages or two names are the same.
+- **Climbing (5).** A passage is opened whenever a level is due, and is at that level. Within a
+  test, it's never easier if the passage handed in last was passed, nor harder if that was failed.
+  It's the next level up or down, if that has an unseen passage and fewer than two results. A test
+  can start as long as there's an unseen passage.
+  - Only tested: where a test starts, stepping over a level, and that a late hand-in from an earlier
+    test doesn't steer the next.
+- **Conflicts (6).** A finished test's level or range comes from all of its own results, and no
+  others. The range reaches every level that was passed, and starts below every level that was
+  failed. Results that conflict give a range, and a sentence that names the hardest pass and the
+  easiest fail. A passage's row is marked as a conflict exactly when another result disagrees with
+  it.
+  - Only tested: which test a screen reports on, laying the rows out as a table, its total, and the
+    rest of the report's wording.
+- **Answers (7).** Typing changes only the current gap. Any passage that was opened can be handed
+  in. That stores what was typed, gap by gap, and leaves the answers to every other passage as they
+  were. If it can't be saved, the answers stay on the screen. Each answer counts once, as a common
+  word if it's among the course's common words and otherwise as a rarer one, and each of the two
+  scores counts its own right answers.
+  - Only tested: reading or working out the common words.
+
+The proofs are about calls that return, so they don't rule out a panic, and they trust Stet's
+libraries. They stop at the screen and at the disk. Drawing, keys, and that a saved record reads
+back the same are only tested, including on a full disk, after a power cut and from three terminals
+at once. It's also only tested that a valid course loads.
+
+Checked at run time: a saved record is refused if it has a passage twice, each time that it's read.

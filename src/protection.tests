@@ -69,6 +69,7 @@ test "titles, initials, quotations and brackets don't end it early" {
     == "Dr Lee met J Smith of the U.S Army"
   expect opening("On Feb. 3 Gen. Lee left. Then") == "On Feb 3 Gen Lee left"
   expect opening("\"Stop!\" she said. Then") == "Stop she said"
+  expect opening(`["Stop!" Tom said.] Then`) == "Stop Tom said"
   expect opening("Es ist der [3. Mai] heute. Dann") == "Es ist der 3 Mai heute"
   expect opening("Dear Sam,\n\nHow are you? I") == "Dear Sam How are you"
   expect opening("no stop at all") == "no stop at all" and opening("") == ""
