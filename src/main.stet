@@ -12,6 +12,7 @@ import ./exam { Exam }
 import ./exam_view
 import ./folder
 import ./report
+import ./sheet
 import ./teacher { Desk }
 
 // A placement test. COURSE is a folder that holds course.txt and passages/.
@@ -27,6 +28,9 @@ Options is cli.Cli { command as "COMMAND" }
 // A record changes only by opening a passage or handing one in, and nothing else is written.
 claim never uses files except [files.read, folder.update_student]
 claim never uses folder.update_student except [folder.open_next, folder.hand_in]
+
+// Opening a passage, which saves it as seen, is the only way to put one in front of a student.
+claim never uses sheet.Sheet.new except [Exam.open_passage]
 
 // How long the program has to finish after a signal such as SIGTERM.
 const time_to_stop = 5s

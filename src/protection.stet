@@ -23,8 +23,8 @@ const number_words = word_set("""
   first second third fourth fifth sixth seventh eighth ninth tenth eleventh twelfth thirteenth
   fourteenth fifteenth sixteenth seventeenth eighteenth nineteenth twentieth thirtieth fortieth
   fiftieth sixtieth seventieth eightieth ninetieth hundredth thousandth millionth billionth
-  trillionth trillions zeros zeroes twos threes fours fives sixes sevens eights nines elevens twelves
-  thirds fourths fifths sixths sevenths eighths ninths tenths elevenths twelfths sixteenths
+  trillionth trillions zeros zeroes twos threes fours fives sixes sevens eights nines elevens
+  twelves thirds fourths fifths sixths sevenths eighths ninths tenths elevenths twelfths sixteenths
   twentieths hundredths thousandths millionths billionths
   """)
 
