@@ -236,6 +236,22 @@ test "the teacher sees a wrong answer, accepts it, and the level changes" with s
   })
 }
 
+test "an alternative that's added while a student's terminal is running counts there"
+    with scenarios {
+  with_course(() => {
+    app = sign_in("Ana")
+    press(app, "\r", "in A2.")
+    for (name, text) in samples.passage_files() {
+      write_file("c/passages/{name}", text.replace("garden", `{garden|garlic}`))
+    }
+
+    press(app, "ts he lic\x04y", "Your answers are saved")
+    answer(app, "B1", "")
+    answer(app, "A2", "ts he lic")
+    answer(app, "B1", "", "Likely level: A2")
+  })
+}
+
 test "the teacher previews her passages, and a faulty edit is named" with scenarios {
   with_course(() => {
     write_file("c/passages/z.txt", "Level: A1\nLook. The \{big|large} dog.")
