@@ -47,6 +47,11 @@ pub fn Exam.sign_in(edit self, place: Path) {
   self = Exam.at(:ready(arrival), record)
 }
 
+// A step that marks answers reads the teacher's files first, and goes by them if they load.
+spec fn is_up_to_date(used: Course) -> Bool {
+  folder.load_course called and every folder.load_course(_) returned loaded { used == loaded }
+}
+
 pub fn Exam.open_passage(edit self, place: Path, course: Course) {
   // A passage goes on the screen only once it's saved as seen, and then it always does.
   claim @screen == old @screen or folder.open_next returned _
@@ -58,6 +63,8 @@ pub fn Exam.open_passage(edit self, place: Path, course: Course) {
         @screen is not :working(_)
       }
   }
+
+  claim before folder.open_next(_, _, used) { is_up_to_date(used) }
 
   opened = folder.open_next(place, @name, course) catch e {
     @trouble = "The passage can't be opened, since your record can't be saved: {e.message}"
@@ -82,6 +89,7 @@ pub fn Exam.hand_in(edit self, place: Path, course: Course) {
       and typed == filled.typed
   }
 
+  claim before folder.hand_in(_, _, _, _, used) { is_up_to_date(used) }
   claim folder.hand_in returned _ or (@screen == old @screen and @trouble is not none)
 
   @question = none
