@@ -50,7 +50,8 @@
   removed.
 - Without common-words.txt, a word is common if it's in two passages or more, and in at least a
   fifth of them.
-- A student's terminal reads the course when it starts. The teacher's reads it again at `r`.
+- A student's terminal reads the course again whenever a passage is opened or handed in. If it's
+  faulty then, the last one that loaded is used. The teacher's terminal reads it again at `r`.
 - One faulty passage stops the course from loading, and every faulty one is named.
 - A student whose file is damaged can't take the test until it's mended or removed.
 - A student's report has scores only. Wrong answers are for the teacher. Dates are in UTC.

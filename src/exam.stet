@@ -47,12 +47,18 @@ pub fn Exam.sign_in(edit self, place: Path) {
   self = Exam.at(:ready(arrival), record)
 }
 
+// The teacher may have added an alternative since the last step. If she's halfway through an edit,
+// the student carries on with the course that last loaded.
+fn reload(edit course: Frozen<Course>, place: Path) {
+  course = Frozen.of(folder.load_course(place) catch _ { return })
+}
+
 // A step that marks answers reads the teacher's files first, and goes by them if they load.
 spec fn is_up_to_date(used: Course) -> Bool {
   folder.load_course called and every folder.load_course(_) returned loaded { used == loaded }
 }
 
-pub fn Exam.open_passage(edit self, place: Path, course: Course) {
+pub fn Exam.open_passage(edit self, place: Path, edit course: Frozen<Course>) {
   // A passage goes on the screen only once it's saved as seen, and then it always does.
   claim @screen == old @screen or folder.open_next returned _
   claim every folder.open_next(_, name, _) returned opened {
@@ -66,6 +72,7 @@ pub fn Exam.open_passage(edit self, place: Path, course: Course) {
 
   claim before folder.open_next(_, _, used) { is_up_to_date(used) }
 
+  reload(edit course, place)
   opened = folder.open_next(place, @name, course) catch e {
     @trouble = "The passage can't be opened, since your record can't be saved: {e.message}"
     return
@@ -81,7 +88,7 @@ pub fn Exam.open_passage(edit self, place: Path, course: Course) {
 }
 
 // If the answers can't be saved, they stay on the screen.
-pub fn Exam.hand_in(edit self, place: Path, course: Course) {
+pub fn Exam.hand_in(edit self, place: Path, edit course: Frozen<Course>) {
   claim before folder.hand_in(_, name, passage, typed, _) {
     old @screen is :working(filled)
       and name == old @name
@@ -94,6 +101,7 @@ pub fn Exam.hand_in(edit self, place: Path, course: Course) {
 
   @question = none
   :working(filled) = @screen else panic("only a passage can be handed in")
+  reload(edit course, place)
   record = folder.hand_in(place, @name, filled.passage, filled.typed, course) catch e {
     @trouble = "Not saved. Call your teacher, and then hand in again: {e.message}"
     return

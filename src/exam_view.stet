@@ -7,7 +7,7 @@ import ./exam { Arrival, Exam, Question }
 import ./sheet
 import ./widgets { alarm, muted }
 
-pub fn show(edit exam: Exam, place: Path, course: Course) {
+pub fn show(edit exam: Exam, place: Path, edit course: Frozen<Course>) {
   ui.column(height: :fill, padding: (1, 0), () => {
     widgets.title_bar("Find Your Reading Level", status(exam))
     ui.column(height: :fill, gap: 1, () => match edit exam.screen {
@@ -29,8 +29,8 @@ pub fn show(edit exam: Exam, place: Path, course: Course) {
     ui.key_help()
   })
 
-  handle_keys(edit exam, place, course)
-  if exam.question is some(question) { ask(question, edit exam, place, course) }
+  handle_keys(edit exam, place, edit course)
+  if exam.question is some(question) { ask(question, edit exam, place, edit course) }
 }
 
 fn status(exam: Exam) -> Text {
@@ -42,7 +42,7 @@ fn status(exam: Exam) -> Text {
   }
 }
 
-fn handle_keys(edit exam: Exam, place: Path, course: Course) {
+fn handle_keys(edit exam: Exam, place: Path, edit course: Frozen<Course>) {
   match exam.screen {
     :signing_in => {
       // The input would take Enter first, and `key_help` wouldn't list it.
@@ -54,7 +54,7 @@ fn handle_keys(edit exam: Exam, place: Path, course: Course) {
       if ui.is_pressed(:escape, help: "quit") { ui.quit() }
     }
     :ready(_) => {
-      if ui.is_pressed(:enter, help: "open the passage") { exam.open_passage(place, course) }
+      if ui.is_pressed(:enter, help: "open the passage") { exam.open_passage(place, edit course) }
       if ui.is_pressed(:escape, help: "stop for now") { exam = Exam {} }
     }
     :working(_) => {
@@ -102,7 +102,7 @@ fn instructions(arrival: Arrival) {
   ui.text("Each passage can be opened only once.")
 }
 
-fn ask(question: Question, edit exam: Exam, place: Path, course: Course) {
+fn ask(question: Question, edit exam: Exam, place: Path, edit course: Frozen<Course>) {
   :working(filled) = exam.screen else panic("questions are only asked about a passage")
   blanks = filled.blank_count()
   title = if question is :hand_in { "Hand in this passage?" } else { "Leave this passage?" }
@@ -114,7 +114,7 @@ fn ask(question: Question, edit exam: Exam, place: Path, course: Course) {
     })
 
     if ui.is_pressed(:char('y'), help: "yes") or ui.is_pressed(:char('Y')) {
-      if question is :hand_in { exam.hand_in(place, course) } else { exam = Exam {} }
+      if question is :hand_in { exam.hand_in(place, edit course) } else { exam = Exam {} }
     }
 
     if ui.is_pressed(:char('n'), help: "no, go back") or ui.is_pressed(:escape) {

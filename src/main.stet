@@ -56,8 +56,9 @@ fn run_on_screen<S: Copy + Owned>(
 }
 
 fn test_students(place: Path, course: Course) -> u8 {
-  run_on_screen(Exam {}, (edit exam, edit provider) => with ui.View = edit provider {
-    exam_view.show(edit exam, place, course)
+  initial = (Exam {}, Frozen.of(course))
+  run_on_screen(initial, (edit state, edit provider) => with ui.View = edit provider {
+    exam_view.show(edit state.0, place, edit state.1)
   })
 }
 

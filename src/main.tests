@@ -252,6 +252,21 @@ test "an alternative that's added while a student's terminal is running counts t
   })
 }
 
+test "a student carries on with the last course that loaded, while a file is faulty"
+    with scenarios {
+  with_course(() => {
+    app = sign_in("Ana")
+    for (name, text) in samples.passage_files() {
+      write_file("c/passages/{name}", text.replace("garden", `{garden|garlic}`))
+    }
+
+    press(app, "\r", "in A2.")
+    write_file("c/passages/z.txt", "Level: A1\nLook. The [big dog.")
+    press(app, "ts he lic\x04y", "Your answers are saved")
+    press(app, "\r", "in B1.")
+  })
+}
+
 test "the teacher previews her passages, and a faulty edit is named" with scenarios {
   with_course(() => {
     write_file("c/passages/z.txt", "Level: A1\nLook. The \{big|large} dog.")
