@@ -52,6 +52,26 @@ test "any keyboard's apostrophes and accents will do" {
   expect Gap { position: 0, stem: "κα", word: "καλός" }.accepts("ΛΌΣ")
 }
 
+// Returns the first gap of a text that has these words after its opening sentence.
+fn gap_in(source: Str) -> Gap { gaps_of(prose.parse("Look. The {source}").words)[0] }
+
+test "a ligature from a PDF is the letters that it stands for" {
+  expect gap_in("bene\u{fb01}t").accepts("efit")
+  expect shown("Look. The \u{fb01}ve bene\u{fb01}t") == "Look. The five ben____"
+}
+
+test "a word is right as the student's keyboard writes it" {
+  (word, typed) = each(
+    ("пам\u{2bc}ять", "'ять"),
+    ("don't", "n´t"),
+    ("garden", "ｄｅｎ"),
+    ("garden", "den\u{200b}"),
+    ("kapı", "PI"),
+    ("gibi", "Bİ"),
+  )
+  expect gap_in(word).accepts(typed)
+}
+
 test "whatever the words, a gap shows some letters, hides some, and takes its answers" (
   spellings: List<(Text, Text)>,
 ) {
