@@ -72,6 +72,27 @@ test "a word is right as the student's keyboard writes it" {
   expect gap_in(word).accepts(typed)
 }
 
+// Each row has the ways to write one thing, and no two rows are the same thing.
+table Sign   | in_text: Str             | typed: Str {
+  fi         | "fi \u{fb01}"            | "fi FI Fİ \u{fb01} ｆｉ"
+  ffl        | "ffl \u{fb04} \u{fb00}l" | "ffl FFL"
+  plain_e    | "e"                      | "e E ｅ e\u{200b} \u{feff}e"
+  acute_e    | "é e\u{301}"             | "é É E\u{301}"
+  apostrophe | "' ’ \u{2bc} \u{2bb}"    | "' ’ ‘ ´ ` \u{2bc}"
+  hyphen     | "- ‐ ‑"                  | "- ‐ ‑ －"
+  dotted_i   | "i"                      | "i İ"
+  dotless_i  | "ı"                      | "ı"
+}
+
+test "however a sign is written and typed, it's right for itself and for no other" {
+  (in_text, typed) = (each(Sign.all), each(Sign.all))
+  for written in in_text.in_text.words() {
+    gap = gap_in("abcdef{written}s")
+    ending = "abcdef"[gap.stem.size..]
+    for keys in typed.typed.words() { expect gap.accepts("{ending}{keys}s") == (in_text == typed) }
+  }
+}
+
 test "whatever the words, a gap shows some letters, hides some, and takes its answers" (
   spellings: List<(Text, Text)>,
 ) {
