@@ -32,6 +32,8 @@
   stop that's followed by a word in lower case.
 - A gap shows a blank for each missing letter, and takes more or fewer. Case doesn't count, and
   accents do. Typing the whole word is right too. An alternative can't have a space in it.
+- Ligatures, full-width letters and the shape of an apostrophe or a hyphen don't count. A capital I
+  is right for both i and Turkish ı.
 - A test starts at the middle level, and ends when the level that's due has had two passages handed
   in, or has no unseen one. A level that can't be tried is stepped over, unless the student was
   already turned back there. At the top or the bottom, the same level comes again.

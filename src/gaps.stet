@@ -96,16 +96,17 @@ pub fn Gap.accepts(self, typed: Str) -> Bool {
   claim result
     == (spells(self, typed, @word) or any other in @alternatives { spells(self, typed, other) })
 
-  completed = prose.key(@stem + typed)
-  whole = prose.key(typed)
-  prose.key(@word) == completed
-    or prose.key(@word) == whole
-    or @alternatives.any(other => prose.key(other) == completed or prose.key(other) == whole)
+  completed = @stem + typed
+  prose.is_same_word(completed, @word)
+    or prose.is_same_word(typed, @word)
+    or @alternatives.any(
+      other => prose.is_same_word(completed, other) or prose.is_same_word(typed, other)
+    )
 }
 
 // The test of size is true of any text that a program can hold.
 pub spec fn spells(gap: Gap, typed: Str, answer: Str) -> Bool {
   completed = gap.stem + typed
-  (completed.size <= Size.max_items() and prose.key(completed) == prose.key(answer))
-    or prose.key(typed) == prose.key(answer)
+  (completed.size <= Size.max_items() and prose.is_same_word(completed, answer))
+    or prose.is_same_word(typed, answer)
 }

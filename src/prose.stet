@@ -145,10 +145,10 @@ pub fn is_numeral(c: Char) -> Bool {
   unicode.category(c) is :decimal_number | :letter_number | :other_number
 }
 
-// Joins the lines of each paragraph, since the screen has its own width, and drops the soft hyphens
-// that come with text from a word processor.
+// Joins the lines of each paragraph, since the screen has its own width, and undoes the soft
+// hyphens and ligatures that come with text from a word processor.
 fn tidy(source: Str) -> Text {
-  text = unicode.nfc(source.replace("\u{ad}", ""))
+  text = unicode.nfc(without_ligatures(source.replace("\u{ad}", "")))
   var tidied = "", is_new_paragraph = false
   for line in text.lines() {
     pieces = unicode.words(line)
@@ -168,9 +168,35 @@ fn tidy(source: Str) -> Text {
   tidied
 }
 
-// Two spellings are the same word if they have the same key. Case and the shape of an apostrophe or
-// a hyphen don't matter. Accents do.
-pub fn key(spelling: Str) -> Text {
-  plain = spelling.replace("’", "'").replace("‐", "-").replace("‑", "-")
-  unicode.nfc(unicode.lower(plain))
+// Text from a PDF may have one character for "fi" or "ffl".
+fn without_ligatures(text: Str) -> Text {
+  var plain = ""
+  for c in text.chars {
+    if c is '\u{fb00}'..='\u{fb06}' { plain.add(unicode.nfkc("{c}")) } else { plain.push_char(c) }
+  }
+
+  plain
 }
+
+// Two spellings are the same word if they have the same key. Case, width, stray invisible
+// characters and the shape of an apostrophe or a hyphen don't matter. Accents do.
+pub fn key(spelling: Str) -> Text {
+  var plain = ""
+  for c in spelling.chars {
+    match c {
+      '’' | '‘' | '´' | '`' | '\u{2bb}' | '\u{2bc}' => plain.push('\'')
+      '‐' | '‑' => plain.push('-')
+      else => if not is_stray(c) { plain.push_char(c) }
+    }
+  }
+
+  unicode.nfc(unicode.lower(unicode.nfkc(plain)))
+}
+
+// Such a character can't be seen and is no part of a spelling, but may come with a paste.
+pub fn is_stray(c: Char) -> Bool { unicode.is_default_ignorable(c) and not is_joiner(c) }
+
+// No key can do this alone, since I is the capital of i in English, and of ı in Turkish.
+pub fn is_same_word(a: Str, b: Str) -> Bool { key(a) == key(b) or turkish_key(a) == turkish_key(b) }
+
+fn turkish_key(spelling: Str) -> Text { key(spelling.replace("I", "ı").replace("İ", "i")) }
