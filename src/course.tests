@@ -84,6 +84,13 @@ test "a passage is the same after it's renamed, marked up or corrected" {
   expect ids.map(id => id.is_same(ids[0])) == [true, true, true, false]
 }
 
+test "brackets around a name don't split the word that it's part of" {
+  source = "Level: A1\nLook. Then [John]'ll come"
+  files: List<(Text, Text)> = [("a.txt", source), ("b.txt", source.replace("[John]", "John"))]
+  passages = parse("Levels: A1", none, files).passages
+  expect passages[0].gaps == passages[1].gaps and passages[0].id.is_same(passages[1].id)
+}
+
 const example_settings: [u8] = embed "../example/course.txt"
 const example_passages = embed "../example/passages/"
 

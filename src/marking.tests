@@ -45,6 +45,11 @@ test "a later alternative counts in either copy of a passage" {
   ]))
 }
 
+test "an alternative that's added to one part of a joined word counts" {
+  later = course_with("a.txt", "Level: A1\nLook. A well-\{known|read} man")
+  expect marks("Level: A1\nLook. A well-known man", ["read"], later)[0].is_right
+}
+
 test "an alternative counts only in its own place" {
   expect not is_gray_right(text, course_with("a.txt", text.replace("grey too", `{grey|gray} too`)))
 }
