@@ -59,6 +59,35 @@ test "a list has the same words as a passage of that text" (source: Text) {
   expect words_in(source) == texts(plain)
 }
 
+type Marking = unmarked | brackets | braces
+type Marked = List<(Marking, Separator)> where it.size <= 8
+
+table Separator | text: Str {
+  space         | " "
+  comma         | ", "
+  hyphen        | "-"
+  apostrophe    | "’"
+  dot           | "."
+  dash          | "--"
+  quotation     | " '"
+}
+
+test "marks never change what the words are" (pieces: Marked) {
+  var plain = "", source = ""
+  for (marking, separator) in pieces {
+    plain.add("ab" + separator.text)
+    source.add(match marking {
+      :unmarked => "ab"
+      :brackets => "[ab]"
+      :braces => `{ab|cd}`
+    })
+
+    source.add(separator.text)
+  }
+
+  expect texts(source) == texts(plain) and rejoined(source) == rejoined(plain)
+}
+
 test "any text is read or refused" (source: Text) {
   parsed = parse(source) catch _ { return }
   expect parsed.words.all(word => not word.text.is_empty())
