@@ -46,7 +46,7 @@ A passage has its level and then its text, with no title. About 60 words give 25
     Maria lost her bag. It was dark {grey|gray}, and it held a book by [bell hooks].
 
 - `{grey|gray}` has the text's word first, and then other answers to accept. You can add one after
-  a test, and the reports are marked again.
+  a test, and the reports are marked again. `well-{known|read}` works too.
 - `[bell hooks]` is never cut. Nor is a word with a capital or a digit, a one-letter word, or a
   number in English words. List another language's number words under `Never cut`.
 - For German, `Cut capitals: yes` lets nouns be cut. Then put each name in brackets, once in each

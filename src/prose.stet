@@ -53,7 +53,7 @@ pub fn parse(source: Str) -> Prose {
       else => {
         is_attached = before.is_empty() and not words.is_empty()
         (spellings, size) = read_spellings(rest, is_attached)
-        words.push(Word {
+        add_word(edit words, Word {
           before: replace(edit before, ""),
           text: spellings[0],
           alternatives: copy spellings[1..],
@@ -69,6 +69,24 @@ pub fn parse(source: Str) -> Prose {
   if bracket is not :outside { fail unclosed }
   Prose { words, tail: before }
 }
+
+// A mark may go around just a part of a word, as in "[York]-based" or "well-{known|read}".
+fn add_word(edit words: List<Word>, take word: Word) {
+  is_joined = word.before.char_count() == 1 and word.before.chars.all(c => is_joiner(c))
+  if words.is_empty() or not is_joined { return words.push(word) }
+
+  edit start = words[words.size - 1]
+  var spellings = List<Text>()
+  for left in start.spellings() {
+    for right in word.spellings() { spellings.push(left + word.before + right) }
+  }
+
+  start.text = spellings.remove(0)
+  start.alternatives = spellings
+  if start.bracket is :outside { start.bracket = word.bracket }
+}
+
+fn Word.spellings(self) -> List<Text> { [@text] + @alternatives }
 
 // Reads the word that `rest` starts with. Returns it and then its alternatives, and the number of
 // bytes that they took up.

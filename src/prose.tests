@@ -30,6 +30,17 @@ test "braces give alternatives, and brackets are noted on their words" {
   expect rejoined(source) == "a colour, van Gogh too."
 }
 
+test "marks around a part of a word count for the whole word" {
+  expect parse(`l'[Italie] {grey|gray}-{eyed|haired}`).words == [
+    Word { before: "", text: "l'Italie", bracket: :first_word },
+    Word {
+      before: " ",
+      text: "grey-eyed",
+      alternatives: ["grey-haired", "gray-eyed", "gray-haired"],
+    },
+  ]
+}
+
 test "a mistake in the marks is refused, with the text near it" {
   expect parse("a [b c") fails InvalidMarkup { mistake: :unclosed_bracket, near: "[b c" }
   expect parse("[a [b]") fails InvalidMarkup { mistake: :unclosed_bracket, near: "[a [b]" }

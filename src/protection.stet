@@ -68,8 +68,9 @@ pub fn kinds(words: [Word], rules: Rules) -> List<Kind> {
   // A name that's in brackets once is a name throughout its passage.
   marked_names = Set.of(
     words
-      .filter(word => word.bracket is not :outside and not is_in_lower_case(word.text))
-      .map(word => word.text)
+      .filter(word => word.bracket is not :outside)
+      .flat_map(word => prose.parts(word.text) + [word.text])
+      .filter(text => not is_in_lower_case(text))
   )
   List.filled_by(words.size, at => {
     word = words[at]
@@ -115,7 +116,7 @@ spec fn is_listed(text: Str, rules: Rules) -> Bool {
 
 pub spec fn is_bracketed_name(text: Str, words: [Word]) -> Bool {
   any word in words {
-    word.text == text
+    (word.text == text or prose.parts(word.text).has(text))
       and word.bracket is not :outside
       and (is_capitalized(text) or every c in text.chars { not unicode.is_lower(c) })
   }

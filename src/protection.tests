@@ -49,6 +49,11 @@ test "where capitals are cut, a name needs brackets once" {
     == "hat ein Haus in der Ost-Stadt Dort liest von Ludwig"
 }
 
+test "that's so too if the name is only a part of its word" {
+  source = "{each("[Jean-Paul]'s", "[Jean-Paul's]", "[Jean-Paul]")} Hund sah Jean und Jean-Paul's"
+  expect of_kind(:ordinary, source, Rules { cuts_capitals: true }) == "Hund sah und"
+}
+
 test "in a script with no capitals too, a name needs brackets once" {
   expect of_kind(:ordinary, "[राम] घर गया और राम सोया") == "घर गया और सोया"
   expect of_kind(:ordinary, "[bell hooks] rang the bell") == "rang the bell"
