@@ -59,6 +59,16 @@ test "in a script with no capitals too, a name needs brackets once" {
   expect of_kind(:ordinary, "[bell hooks] rang the bell") == "rang the bell"
 }
 
+test "the words in lower case of a bracketed name stay whole when it comes again" {
+  expect of_kind(:ordinary, "[bell hooks] wrote, and bell hooks taught") == "wrote and taught"
+  source = "[Otto von Bismarck] kam von dort, sagte Otto von Bismarck"
+  expect of_kind(:ordinary, source, Rules { cuts_capitals: true }) == "kam von dort sagte"
+}
+
+test "a name's small words belong to it after a title or an initial too" {
+  expect of_kind(:ordinary, "Dr. de Souza met J. van der Berg") == "met"
+}
+
 test "the opening sentence ends at its stop" {
   expect opening("It rains. We stay in.") == "It rains"
   expect opening("\"Who is it?\" Nobody knew.") == "Who is it"
