@@ -69,6 +69,31 @@ test "a name's small words belong to it after a title or an initial too" {
   expect of_kind(:ordinary, "Dr. de Souza met J. van der Berg") == "met"
 }
 
+table NamePart | text: Str {
+  capitalized  | "Otto"
+  lower_case   | "hooks"
+  particle     | "von"
+  joined       | "al-Rashid"
+  caseless     | "राम"
+}
+
+type Name = List<NamePart> where 1 <= it.size <= 4
+
+test "whatever a name is made of, brackets around it once keep it whole everywhere" (
+  name: Name,
+  cuts_capitals: Bool,
+) {
+  text = name.map(part => part.text).join(" ")
+  source = "so {text} came, [{text}] saw, and {text}'s dog met {text}"
+  expect of_kind(:ordinary, source, Rules { cuts_capitals }) == "so came saw and dog met"
+}
+
+test "a name's small words stay whole, whatever part of the name comes before them" {
+  start = each("Jan", "Jan Ott", "J.", "J.R.", "Dr.", "Mrs.", "Mrs", "Prof. J.")
+  particles = each("de", "van der", "de la")
+  expect of_kind(:ordinary, "we met {start} {particles} Berg there") == "we met there"
+}
+
 test "the opening sentence ends at its stop" {
   expect opening("It rains. We stay in.") == "It rains"
   expect opening("\"Who is it?\" Nobody knew.") == "Who is it"
