@@ -47,8 +47,9 @@ A passage has its level and then its text, with no title. About 60 words give 25
 
 - `{grey|gray}` has the text's word first, and then other answers to accept. You can add one after
   a test, and the reports are marked again. `well-{known|read}` works too.
-- `[bell hooks]` is never cut. Nor is a word with a capital or a digit, a one-letter word, or a
-  number in English words. List another language's number words under `Never cut`.
+- `[bell hooks]` is never cut, here or elsewhere in the passage. Nor is a word with a capital or a
+  digit, a one-letter word, or a number in English words. List another language's number words
+  under `Never cut`.
 - For German, `Cut capitals: yes` lets nouns be cut. Then put each name in brackets, once in each
   passage, or under `Never cut`. Do that too in a script that has no capitals.
 

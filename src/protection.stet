@@ -62,16 +62,13 @@ pub fn kinds(words: [Word], rules: Rules) -> List<Kind> {
         or is_capitalized(word.text)
         or (any part in prose.parts(word.text) { is_capitalized(part[part.first_chars(1).size..]) })
         or name_particles.has(word.text)
+        or find_repeats(words)[at]
     }
   }
 
   // A name that's in brackets once is a name throughout its passage.
-  marked_names = Set.of(
-    words
-      .filter(word => word.bracket is not :outside)
-      .flat_map(word => prose.parts(word.text) + [word.text])
-      .filter(text => not is_in_lower_case(text))
-  )
+  marked_names = bracketed_names(words)
+  is_repeat = find_repeats(words)
   List.filled_by(words.size, at => {
     word = words[at]
     parts = prose.parts(word.text)
@@ -84,6 +81,7 @@ pub fn kinds(words: [Word], rules: Rules) -> List<Kind> {
     } else if word.bracket is not :outside or keys.any(key => rules.never_cut.has(key)) {
       :marked
     } else if (parts + [word.text]).any(part => marked_names.has(part))
+        or is_repeat[at]
         or looks_like_name(words, at, rules) {
       :name
     } else {
@@ -122,6 +120,53 @@ pub spec fn is_bracketed_name(text: Str, words: [Word]) -> Bool {
   }
 }
 
+fn bracketed_names(words: [Word]) -> Set<Text> {
+  claim every text: Text { result.has(text) == is_bracketed_name(text, words) }
+
+  var names = Set<Text>()
+  for at, word in words {
+    invariant every text: Text { names.has(text) == is_bracketed_name(text, words[..at]) }
+
+    if word.bracket is :outside { continue }
+    names.extend((prose.parts(word.text) + [word.text]).filter(text => not is_in_lower_case(text)))
+  }
+
+  names
+}
+
+// Says for each word whether it's in a run of words that are in brackets somewhere. So after
+// "[bell hooks]", "bell hooks" is a name, and "bell" by itself isn't.
+fn find_repeats(words: [Word]) -> List<Bool> {
+  claim result.size == words.size
+
+  // Either word may have more parts than the other, as "hooks's" has.
+  outlines: List<Text> = words.map(word => Text("-{prose.parts(word.text).join("-")}-"))
+  var is_repeat = List.filled(words.size, false)
+  for first, word in words {
+    if word.bracket is not :first_word { continue }
+    rest = words[first + 1..]
+    size = 1 + (rest.find_where(later => later.bracket is not :later_word) else rest.size)
+    for start in 0..=words.size - size {
+      if overlap(outlines[start..start + size], outlines[first..first + size]) {
+        for at in start..start + size { is_repeat[at] = true }
+      }
+    }
+  }
+
+  is_repeat
+}
+
+// Returns whether, at each position, one of the two texts is inside the other.
+fn overlap(these: [Text], those: [Text]) -> Bool {
+  require these.size == those.size
+
+  for at, text in these {
+    if not (text.contains(those[at]) or those[at].contains(text)) { return false }
+  }
+
+  true
+}
+
 fn looks_like_name(words: [Word], at: Size, rules: Rules) -> Bool {
   text = words[at].text
 
@@ -141,9 +186,11 @@ fn is_inside_name(words: [Word], at: Size) -> Bool {
   first = words[..at].find_last_where(word => not name_particles.has(word.text)) else return false
   ahead = words[at..].find_where(word => not name_particles.has(word.text)) else return false
   last = at + ahead
+  spacing = words[first + 1].before
   has_capital(words[first].text)
     and has_capital(words[last].text)
-    and words[first + 1..=last].all(word => word.before == " ")
+    and (spacing == " " or (spacing == ". " and is_abbreviation(words[first].text)))
+    and words[first + 2..=last].all(word => word.before == " ")
 }
 
 fn has_capital(text: Str) -> Bool {

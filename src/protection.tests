@@ -69,6 +69,8 @@ test "a name's small words belong to it after a title or an initial too" {
   expect of_kind(:ordinary, "Dr. de Souza met J. van der Berg") == "met"
 }
 
+expect of_kind(:ordinary, "[von al-Rashid] met von al-Rashid's dog") == "met dog"
+
 table NamePart | text: Str {
   capitalized  | "Otto"
   lower_case   | "hooks"
