@@ -91,6 +91,11 @@ test "brackets around a name don't split the word that it's part of" {
   expect passages[0].gaps == passages[1].gaps and passages[0].id.is_same(passages[1].id)
 }
 
+test "a passage in Georgian loads" {
+  source = "Level: A1\nმე ვარ მასწავლებელი. ჩემი სახლი დიდია."
+  expect parse("Levels: A1", none, [("a.txt", source)]).passages[0].gaps[0].word == "სახლი"
+}
+
 const example_settings: [u8] = embed "../example/course.txt"
 const example_passages = embed "../example/passages/"
 
