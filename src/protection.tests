@@ -106,6 +106,21 @@ test "the opening sentence ends at its stop" {
   expect opening("It is plan B.\n\nWe go.") == "It is plan B"
 }
 
+test "in any script with no capitals, a stop ends the sentence, and brackets mark a name" {
+  // Georgian's letters are the only ones of these that Unicode calls lower case.
+  (first, last) = each(
+    ("راما", "بيت"),
+    ("רמה", "בית"),
+    ("राम", "घर"),
+    ("ራማ", "ቤት"),
+    ("라마", "하늘"),
+    ("ராமன்", "வீடு"),
+    ("შოთა", "სახლი"),
+  )
+  expect opening("{first}. {last}") == first
+  expect of_kind(:ordinary, "[{first} {last}] came, and {last} left") == "came and left"
+}
+
 test "titles, initials, quotations and brackets don't end it early" {
   expect opening("Dr. Lee met J. Smith of the U.S. Army. Then")
     == "Dr Lee met J Smith of the U.S Army"
