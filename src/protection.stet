@@ -116,7 +116,7 @@ pub spec fn is_bracketed_name(text: Str, words: [Word]) -> Bool {
   any word in words {
     (word.text == text or prose.parts(word.text).has(text))
       and word.bracket is not :outside
-      and (is_capitalized(text) or every c in text.chars { not unicode.is_lower(c) })
+      and (is_capitalized(text) or every c in text.chars { not is_small_letter(c) })
   }
 }
 
@@ -199,8 +199,11 @@ fn has_capital(text: Str) -> Bool {
 
 // This is false in a script that has no capitals, where any word may be a name.
 fn is_in_lower_case(text: Str) -> Bool {
-  text.chars.any(c => unicode.is_lower(c)) and not has_capital(text)
+  text.chars.any(c => is_small_letter(c)) and not has_capital(text)
 }
+
+// Unicode calls Georgian's letters lower case, but its names and sentences start with them too.
+fn is_small_letter(c: Char) -> Bool { unicode.is_lower(c) and unicode.script(c) is not :georgian }
 
 // Returns the number of words in the opening sentence.
 pub fn opening_size(words: [Word]) -> Size {
@@ -227,9 +230,7 @@ fn starts_sentence(word: Word, previous: Str) -> Bool {
 
   // The sentence goes on in `"Stop!" she said`.
   first_letter = word.text.first_chars(1)
-  if first_letter.chars.any(c => unicode.is_lower(c)) and not has_capital(word.text) {
-    return false
-  }
+  if first_letter.chars.any(c => is_small_letter(c)) and not has_capital(word.text) { return false }
 
   not (word.before.starts_with(".") and is_abbreviation(previous))
 }
