@@ -34,6 +34,10 @@ test "so are fractions, and the plurals of numbers" {
   expect of_kind(:ordinary, source) == "in and for seconds"
 }
 
+test "fifteenths and thirtieths are numbers, as sixteenths and twentieths are" {
+  expect of_kind(:ordinary, "two fifteenths, or four thirtieths") == "or"
+}
+
 test "a letter with its marks is one letter" {
   expect of_kind(:one_letter, "a I à e\u{301} я है an") == "a I à é я है"
 }
