@@ -38,6 +38,29 @@ test "fifteenths and thirtieths are numbers, as sixteenths and twentieths are" {
   expect of_kind(:ordinary, "two fifteenths, or four thirtieths") == "or"
 }
 
+const cardinals = """
+  zero three four five six seven eight nine ten eleven twelve thirteen fourteen fifteen sixteen
+  seventeen eighteen nineteen twenty thirty forty fifty sixty seventy eighty ninety hundred thousand
+  million billion trillion quadrillion
+  """
+
+test "every number's plural, ordinal and fraction is a number too" {
+  for cardinal in cardinals.words() {
+    base: Text = if cardinal.strip_suffix("y") is some(stem) { "{stem}ie" } else { cardinal }
+    plural: Text = if cardinal == "six" { "sixes" } else { "{base}s" }
+    ordinal: Text = match cardinal {
+      "three" => "third"
+      "five" => "fifth"
+      "eight" => "eighth"
+      "nine" => "ninth"
+      "twelve" => "twelfth"
+      else => "{base}th"
+    }
+
+    expect of_kind(:ordinary, "{cardinal} {plural} {ordinal} {ordinal}s") == ""
+  }
+}
+
 test "a letter with its marks is one letter" {
   expect of_kind(:one_letter, "a I à e\u{301} я है an") == "a I à é я है"
 }
