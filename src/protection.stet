@@ -15,18 +15,28 @@ pub data Rules {
 
 fn word_set(text: Str) -> Set<Text> { Set.of(text.words().map(word => Text(word))) }
 
-const number_words = word_set("""
+const singular_numbers = word_set("""
   zero nought one two three four five six seven eight nine ten eleven twelve thirteen fourteen
   fifteen sixteen seventeen eighteen nineteen twenty thirty forty fifty sixty seventy eighty ninety
-  hundred thousand million billion trillion dozen tens hundreds thousands millions billions dozens
-  twenties thirties forties fifties sixties seventies eighties nineties
-  first second third fourth fifth sixth seventh eighth ninth tenth eleventh twelfth thirteenth
-  fourteenth fifteenth sixteenth seventeenth eighteenth nineteenth twentieth thirtieth fortieth
-  fiftieth sixtieth seventieth eightieth ninetieth hundredth thousandth millionth billionth
-  trillionth trillions zeros zeroes twos threes fours fives sixes sevens eights nines elevens
-  twelves thirds fourths fifths sixths sevenths eighths ninths tenths elevenths twelfths sixteenths
-  twentieths hundredths thousandths millionths billionths
+  hundred thousand million billion trillion quadrillion dozen
+  zeroth first second third fourth fifth sixth seventh eighth ninth tenth eleventh twelfth
+  thirteenth fourteenth fifteenth sixteenth seventeenth eighteenth nineteenth twentieth thirtieth
+  fortieth fiftieth sixtieth seventieth eightieth ninetieth hundredth thousandth millionth
+  billionth trillionth quadrillionth
   """)
+
+const number_words = with_plurals(singular_numbers)
+
+fn with_plurals(numbers: Set<Text>) -> Set<Text> {
+  var forms = numbers.union(word_set("zeroes sixes"))
+  for number in numbers {
+    // "ones" and "seconds" are ordinary words.
+    if number is "one" | "second" { continue }
+    forms.add(if number.strip_suffix("y") is some(stem) { "{stem}ies" } else { "{number}s" })
+  }
+
+  forms
+}
 
 // Words in lower case that can be inside a name, as in "Leonardo da Vinci".
 const name_particles =
