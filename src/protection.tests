@@ -158,3 +158,9 @@ test "titles, initials, quotations and brackets don't end it early" {
   expect opening("Dear Sam,\n\nHow are you? I") == "Dear Sam How are you"
   expect opening("no stop at all") == "no stop at all" and opening("") == ""
 }
+
+test "an address, a date or a company's name doesn't end it early" {
+  expect opening("He lives at No. 10 in town. Then") == "He lives at No 10 in town"
+  expect opening("On Mar. 3 we left. Then") == "On Mar 3 we left"
+  expect opening("The Apple Inc. CEO spoke. Then") == "The Apple Inc CEO spoke"
+}
