@@ -164,3 +164,13 @@ test "an address, a date or a company's name doesn't end it early" {
   expect opening("On Mar. 3 we left. Then") == "On Mar 3 we left"
   expect opening("The Apple Inc. CEO spoke. Then") == "The Apple Inc CEO spoke"
 }
+
+test "no month or reference ends it before a number, and a word that looks like one still does" {
+  months = "Jan Feb Mar Apr Jun Jul Aug Sep Sept Oct Nov Dec"
+  for short in "{months} No no Nos Nr Fig fig Ch Art p pp Vol".words() {
+    expect opening("See {short}. 3 today. Then") == "See {short} 3 today"
+  }
+
+  word = each("no", "mar", "fig", "art")
+  expect opening("It is {word}. Then") == "It is {word}"
+}
