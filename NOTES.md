@@ -28,8 +28,9 @@
 - Punctuation in `Never cut` or common-words.txt only separates words, so "St. Gallen" is two.
 - Ordinals, fractions and plurals such as "fifths" and "sixes" are numbers. "half", "quarter",
   "once", "twice", "ones" and "seconds" aren't.
-- The opening sentence goes on past an initial, a known abbreviation, a stop inside brackets, and a
-  stop that's followed by a word in lower case.
+- The opening sentence goes on past an initial, a known abbreviation, a stop between two words in
+  one pair of brackets, and a stop that's followed by a word in lower case. "No." and "Mar." are
+  abbreviations only before a number.
 - A gap shows a blank for each missing letter, and takes more or fewer. Case doesn't count, and
   accents do. Typing the whole word is right too. An alternative can't have a space in it.
 - Ligatures, full-width letters and the shape of an apostrophe or a hyphen don't count. A capital I

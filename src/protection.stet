@@ -45,8 +45,11 @@ const name_particles =
 // A full stop after one of these doesn't end a sentence.
 const abbreviations = word_set("""
   capt col dr dra fr gen gov hr jr lt mlle mme mr mrs ms mt prof rev sen sgt sr sra srta st
-  jan feb apr aug sep sept oct nov dec approx ca cf nr pp vol vs
+  jan feb apr aug sep sept oct nov dec approx ca cf nr pp vol vs bros co corp inc ltd messrs
   """)
+
+// Nor does one after these, if a number follows. Most of them are words too.
+const abbreviations_before_numbers = word_set("art ch fig jul jun mar no nos p")
 
 // Returns the kind of each word.
 pub fn kinds(words: [Word], rules: Rules) -> List<Kind> {
@@ -242,7 +245,9 @@ fn starts_sentence(word: Word, previous: Str) -> Bool {
   first_letter = word.text.first_chars(1)
   if first_letter.chars.any(c => is_small_letter(c)) and not has_capital(word.text) { return false }
 
-  not (word.before.starts_with(".") and is_abbreviation(previous))
+  is_reference = abbreviations_before_numbers.has(prose.key(previous))
+    and first_letter.chars.any(c => prose.is_numeral(c))
+  not (word.before.starts_with(".") and (is_abbreviation(previous) or is_reference))
 }
 
 fn is_stop(c: Char) -> Bool {
