@@ -50,6 +50,11 @@ test "an alternative that's added to one part of a joined word counts" {
   expect marks("Level: A1\nLook. A well-known man", ["read"], later)[0].is_right
 }
 
+test "a later alternative counts after a word is added earlier in the passage" {
+  amended = text.replace("Look.", "Look here.").replace_first("grey", `{grey|gray}`)
+  expect is_gray_right(text, course_with("a.txt", amended))
+}
+
 test "an alternative counts only in its own place" {
   expect not is_gray_right(text, course_with("a.txt", text.replace("grey too", `{grey|gray} too`)))
 }
