@@ -27,6 +27,13 @@ pub fn mark(answers: [Answer], id: PassageId, course: Course) -> List<Mark> {
   // wrong otherwise.
   claim every at, answer in answers { result[at].is_right == is_right(answer, id, course) }
 
+  // However the text has been edited, an alternative counts if it's wherever the gap's word is.
+  claim every at, answer in answers {
+    every passage in course.passages {
+      if passage.id.is_same(id) and allows_everywhere(passage, answer) { result[at].is_right }
+    }
+  }
+
   // However spellings are compared, nobody loses a mark for restoring the text letter for letter.
   claim every at, answer in answers {
     if answer.gap.stem + answer.typed == answer.gap.word { result[at].is_right }
@@ -69,6 +76,13 @@ spec fn has_word(passage: Passage, gap: Gap) -> Bool {
 spec fn allows(passage: Passage, answer: Answer) -> Bool {
   has_word(passage, answer.gap)
     and spells_any(answer, passage.text.words[answer.gap.position].alternatives)
+}
+
+spec fn allows_everywhere(passage: Passage, answer: Answer) -> Bool {
+  (any word in passage.text.words { word.text == answer.gap.word })
+    and every word in passage.text.words {
+      if word.text == answer.gap.word { spells_any(answer, word.alternatives) }
+    }
 }
 
 spec fn spells_any(answer: Answer, alternatives: [Text]) -> Bool {

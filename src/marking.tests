@@ -55,6 +55,27 @@ test "a later alternative counts after a word is added earlier in the passage" {
   expect is_gray_right(text, course_with("a.txt", amended))
 }
 
+const story = """
+  Look. Her hat is grey and the coat is grey too, but the scarf that she wore to the station was
+  brown and the gloves in her pocket were grey as well
+  """
+
+test "wherever words are added or removed, an alternative counts for its own gap and no other" {
+  passage = course_with("a.txt", "Level: A1\n{story}").passages[0]
+  answers = passage.gaps.map(gap => Answer { gap, typed: "zz" })
+  (chosen, at) = (each(0..passage.gaps.size), each(1..passage.text.words.size))
+  (added, removed) = each((1, 0), (2, 0), (5, 0), (30, 0), (0, 1), (2, 1))
+  position = passage.gaps[chosen].position
+  if at <= position < at + removed { return }
+
+  var words: List<Text> = story.words().map(word => Text(word))
+  words[position] = "\{{passage.gaps[chosen].word}|zz}"
+  edited = words[..at] + List.filled(added, Text("New")) + words[at + removed..]
+  later = course_with("a.txt", "Level: A1\n{edited.join(" ")}")
+  expect mark(answers, passage.id, later).map(marked => marked.is_right)
+    == List.filled_by(answers.size, gap => gap == chosen)
+}
+
 test "an alternative counts only in its own place" {
   expect not is_gray_right(text, course_with("a.txt", text.replace("grey too", `{grey|gray} too`)))
 }
