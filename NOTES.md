@@ -47,10 +47,12 @@
 - Two passages are the same if they have the same file name or the same words. One that's both
   renamed and reworded is new.
 - Names that differ only in case or spacing are one student.
-- Reports use today's alternatives, common words and pass mark. A later alternative counts only if
-  its word is still at the same place in the passage, in any file that counts as that passage. A
-  passage keeps the level that it was taken at, and doesn't count if that level has been renamed or
-  removed.
+- Reports use today's alternatives, common words and pass mark. A later alternative counts for its
+  own gap, in any file that counts as that passage. If the text has been edited, the gap's word is
+  found by the words around it, and if it was removed, the same word elsewhere stands in for it.
+  Once it has moved, the alternatives that it had can't be withdrawn.
+- A passage keeps the level that it was taken at, and doesn't count if that level has been renamed
+  or removed.
 - Without common-words.txt, a word is common if it's in two passages or more, and in at least a
   fifth of them.
 - A student's terminal reads the course again whenever a passage is opened or handed in. If it's

@@ -25,7 +25,7 @@ pub fn mark(answers: [Answer], id: PassageId, course: Course) -> List<Mark> {
 
   // An answer is right if it spells the text's word or one of the teacher's alternatives, and is
   // wrong otherwise.
-  claim every at, answer in answers { result[at].is_right == is_right(answer, id, course) }
+  claim every at, answer in answers { result[at].is_right == is_right(answer, answers, id, course) }
 
   // However the text has been edited, an alternative counts if it's wherever the gap's word is.
   claim every at, answer in answers {
@@ -52,30 +52,26 @@ pub fn mark(answers: [Answer], id: PassageId, course: Course) -> List<Mark> {
 
   answers.map(answer => Mark {
     answer,
-    is_right: is_accepted(answer, course.passages, versions),
+    is_right: is_accepted(answer, answers, id, course.passages, versions),
     is_common: course.is_common(answer.gap.word),
   })
 }
 
-// The alternatives are today's, or else those that the gap had, if its word has gone.
-pub spec fn is_right(answer: Answer, id: PassageId, course: Course) -> Bool {
+// The alternatives are today's. Those that the gap had count too, if its word has moved or gone.
+// `answers` has all that were handed in with this one.
+pub spec fn is_right(answer: Answer, answers: [Answer], id: PassageId, course: Course) -> Bool {
   spells(answer.gap, answer.typed, answer.gap.word)
-    or if any passage in course.passages {
-      passage.id.is_same(id) and has_word(passage, answer.gap)
-    } {
-      any passage in course.passages { passage.id.is_same(id) and allows(passage, answer) }
-    } else {
-      spells_any(answer, answer.gap.alternatives)
-    }
+    or (any passage in course.passages {
+      passage.id.is_same(id) and allows(passage, answer, answers, id)
+    })
+    or (spells_any(answer, answer.gap.alternatives) and not any passage in course.passages {
+      passage.id.is_same(id) and find_word(passage, answer.gap, answers, id) == answer.gap.position
+    })
 }
 
-spec fn has_word(passage: Passage, gap: Gap) -> Bool {
-  gap.position < passage.text.words.size and passage.text.words[gap.position].text == gap.word
-}
-
-spec fn allows(passage: Passage, answer: Answer) -> Bool {
-  has_word(passage, answer.gap)
-    and spells_any(answer, passage.text.words[answer.gap.position].alternatives)
+spec fn allows(passage: Passage, answer: Answer, answers: [Answer], id: PassageId) -> Bool {
+  find_word(passage, answer.gap, answers, id) is some(position)
+    and spells_any(answer, passage.text.words[position].alternatives)
 }
 
 spec fn allows_everywhere(passage: Passage, answer: Answer) -> Bool {
@@ -89,31 +85,75 @@ spec fn spells_any(answer: Answer, alternatives: [Text]) -> Bool {
   any other in alternatives { spells(answer.gap, answer.typed, other) }
 }
 
-// The word has to be in the same place, since an alternative may fit only one sentence. If it's no
-// longer there in any version of the passage, the alternatives stay as they were.
-fn is_accepted(answer: Answer, passages: [Passage], versions: [Size]) -> Bool {
+// An alternative may fit only one sentence, so it counts only for its own gap.
+fn is_accepted(
+  answer: Answer,
+  answers: [Answer],
+  id: PassageId,
+  passages: [Passage],
+  versions: [Size],
+) -> Bool {
   require versions.all(version => version < passages.size)
 
   claim result
     == (spells(answer.gap, answer.typed, answer.gap.word)
-      or if any version in versions { has_word(passages[version], answer.gap) } {
-        any version in versions { allows(passages[version], answer) }
-      } else {
-        spells_any(answer, answer.gap.alternatives)
-      })
+      or (any version in versions { allows(passages[version], answer, answers, id) })
+      or (spells_any(answer, answer.gap.alternatives) and not any version in versions {
+        find_word(passages[version], answer.gap, answers, id) == answer.gap.position
+      }))
 
   gap = answer.gap
   var is_in_place = false
   for at, version in versions {
-    invariant is_in_place == any done in versions[..at] { has_word(passages[done], gap) }
+    invariant is_in_place
+      == any done in versions[..at] { find_word(passages[done], gap, answers, id) == gap.position }
 
-    if passages[version].text.words.get(gap.position) is some(word) and word.text == gap.word {
-      if Gap { ..gap, alternatives: word.alternatives }.accepts(answer.typed) { return true }
-      is_in_place = true
-    }
+    position = find_word(passages[version], gap, answers, id) else continue
+    alternatives = passages[version].text.words[position].alternatives
+    if Gap { ..gap, alternatives }.accepts(answer.typed) { return true }
+    if position == gap.position { is_in_place = true }
   }
 
   not is_in_place and gap.accepts(answer.typed)
+}
+
+// How many words away another gap can be, and still help to tell where a word has moved to.
+const neighborhood = 8
+
+// Returns where the gap's word is in `passage`, which is today's version of the passage `id`. If
+// the text has been edited and has that word several times, it's the one around which most of the
+// nearby gaps still have their words.
+fn find_word(passage: Passage, gap: Gap, answers: [Answer], id: PassageId) -> Size? {
+  claim match result {
+    some(position) => has_word(passage, position, gap.word)
+    none => every word in passage.text.words { word.text != gap.word }
+  }
+
+  claim if passage.id.fingerprint == id.fingerprint and has_word(passage, gap.position, gap.word) {
+    result == gap.position
+  }
+
+  if passage.id.fingerprint == id.fingerprint and has_word(passage, gap.position, gap.word) {
+    return gap.position
+  }
+
+  var places = List<Size>()
+  for position, word in passage.text.words {
+    if word.text == gap.word { places.push(position) }
+  }
+
+  nearby = answers.filter(other => (other.gap.position - gap.position).abs() <= neighborhood)
+  places.max_by(position => {
+    shift = position - gap.position
+    (
+      nearby.count(other => has_word(passage, other.gap.position + shift, other.gap.word)),
+      -shift.abs(),
+    )
+  })
+}
+
+fn has_word(passage: Passage, position: Int, text: Str) -> Bool {
+  passage.text.words.get(position) is some(word) and word.text == text
 }
 
 pub fn score(marks: [Mark]) -> Score {

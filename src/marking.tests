@@ -69,11 +69,17 @@ test "wherever words are added or removed, an alternative counts for its own gap
   if at <= position < at + removed { return }
 
   var words: List<Text> = story.words().map(word => Text(word))
+  words[0].add("\n\n")  // The opening sentence then ends here, whichever word comes next.
   words[position] = "\{{passage.gaps[chosen].word}|zz}"
   edited = words[..at] + List.filled(added, Text("New")) + words[at + removed..]
   later = course_with("a.txt", "Level: A1\n{edited.join(" ")}")
-  expect mark(answers, passage.id, later).map(marked => marked.is_right)
-    == List.filled_by(answers.size, gap => gap == chosen)
+  for marked in mark(answers, passage.id, later) {
+    gap = marked.answer.gap
+
+    // A word that was removed can't be told from one that moved to where the chosen word is.
+    if at <= gap.position < at + removed and gap.word == passage.gaps[chosen].word { continue }
+    expect marked.is_right == (gap.position == position)
+  }
 }
 
 test "an alternative counts only in its own place" {

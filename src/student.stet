@@ -72,7 +72,7 @@ pub fn Attempt.outcome(self, course: Course) -> Outcome? {
 
   // It's a pass, at the level that it was taken at, if enough of the answers are right.
   claim if result is some(outcome) and @answers is some(answers) {
-    right = answers.count(answer => marking.is_right(answer, @passage, course))
+    right = answers.count(answer => marking.is_right(answer, answers, @passage, course))
     find_level(course.levels, @level) == outcome.level
       and outcome.passed == (answers.size > 0 and right * 100 >= course.pass_mark * answers.size)
   }
@@ -80,7 +80,7 @@ pub fn Attempt.outcome(self, course: Course) -> Outcome? {
   marks = try @marks(course)
   prove if @answers is some(answers) {
     marks.count(mark => mark.is_right)
-      == answers.count(answer => marking.is_right(answer, @passage, course))
+      == answers.count(answer => marking.is_right(answer, answers, @passage, course))
   }
 
   @outcome_with(marking.score(marks), course)
