@@ -46,6 +46,18 @@ test "a student is found again by their name, however it's typed" {
   expect file_name("Ana López").starts_with("ana-lopez_")
 }
 
+test "a Turkish name in another case, or another apostrophe, isn't a new student" {
+  (first, second) = each(("İpek", "ipek"), ("Yılmaz", "YILMAZ"), ("O’Brien", "O'Brien"))
+  _ = open_one(first)
+  expect open_one(second).attempts.size == 2
+}
+
+test "a record that was restored under another file name is still its student's" {
+  _ = open_one("Ana")
+  io.rename("c/results/{file_name("Ana")}", "c/results/Ana (restored).json")
+  expect open_one("Ana").attempts.size == 2
+}
+
 test "any name can be saved, and the roster is in order" {
   names: List<Text> = ["../..", "Ben", "Émile", "x".repeat(5000), "Zoe", "李", "王"]
   for name in names.reversed() { _ = open_one(name) }
