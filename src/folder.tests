@@ -58,6 +58,33 @@ test "a record that was restored under another file name is still its student's"
   expect open_one("Ana").attempts.size == 2
 }
 
+// Each row has the ways in which one student might type their name.
+table Person | spellings: Str {
+  ipek       | "İpek Işık,ipek ışık,İPEK IŞIK,Ipek Işık"
+  strauss    | "Jo Strauß,JO STRAUSS,jo strauß"
+  nikos      | "Νίκος,ΝΊΚΟΣ,νίκος"
+  sean       | "Seán O’Brien,SEÁN O'BRIEN,Sea\u{301}n  O´Brien"
+  unaccented | "Sean O'Brien,sean o’brien"
+  yui        | "Yui Sato,Ｙｕｉ\u{3000}Ｓａｔｏ,Yui Sato\u{200e}"
+}
+
+test "a student has one record, however they type their name and whatever its file is called" {
+  (person, is_renamed) = (each(Person.all), each(false, true))
+  spellings = person.spellings.split(',').list()
+  for other in Person.all {
+    if other != person { _ = open_one(other.spellings.cut(',').0) }
+  }
+
+  for visits, name in spellings {
+    opened = open_one(name)
+    expect opened.attempts.size == visits + 1 and opened.name == spellings[0]
+    expect find_student("c", name) == opened
+    if is_renamed and visits == 0 { io.rename("c/results/{file_name(name)}", "c/results/x.json") }
+  }
+
+  expect load_roster("c").students.size == Person.all.size
+}
+
 test "any name can be saved, and the roster is in order" {
   names: List<Text> = ["../..", "Ben", "Émile", "x".repeat(5000), "Zoe", "李", "王"]
   for name in names.reversed() { _ = open_one(name) }
