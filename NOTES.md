@@ -46,7 +46,8 @@
 - A student who stops carries on with the same test next time. One who finished starts a new test.
 - Two passages are the same if they have the same file name or the same words. One that's both
   renamed and reworded is new.
-- Names that differ only in case or spacing are one student.
+- Names that differ only in case, spacing, the shape of an apostrophe or the dot on an i are one
+  student. Accents count. A record is still found if its file is renamed within results/.
 - Reports use today's alternatives, common words and pass mark. A later alternative counts for its
   own gap, in any file that counts as that passage. If the text has been edited, the gap's word is
   found by the words around it, and if it was removed, the same word elsewhere stands in for it.

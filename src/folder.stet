@@ -68,7 +68,31 @@ fn read_student(folder: Path, file: Str) -> Student? {
   decode(file, contents)
 }
 
-pub fn find_student(folder: Path, name: Str) -> Student? { read_student(folder, file_name(name)) }
+// Returns the file that has the student's record, or that will have it. The teacher may have
+// renamed it, or it may have been named by an earlier `name_key`.
+fn find_file(folder: Path, name: Str) -> Text {
+  usual = file_name(name)
+  files = result_files(folder)
+  if files.has(usual) { return usual }
+  for file in files {
+    // There's no telling whose a damaged file is, and it mustn't stop every new student.
+    found = read_student(folder, file) catch _ { continue }
+    if found is some(record) and name_key(record.name) == name_key(name) { return file }
+  }
+
+  usual
+}
+
+fn result_files(folder: Path) -> List<Text> {
+  names_ending("{folder}/{results_folder}", ".json") catch e {
+    if e.reason is :missing { return [] }
+    fail Trouble { message: e.unquoted() }
+  }
+}
+
+pub fn find_student(folder: Path, name: Str) -> Student? {
+  read_student(folder, find_file(folder, name))
+}
 
 // `passage` is none if the student has no next one.
 pub data Opened { record: Student, passage: Passage? }
@@ -102,7 +126,7 @@ pub fn hand_in(
 
   update_student(folder, name, (edit draft) => {
     draft.hand_in(passage, typed, from_course) catch _ {
-      fail Trouble { message: "this passage is no longer in {results_folder}/{file_name(name)}" }
+      fail Trouble { message: "this passage is no longer in your file in {results_folder}/" }
     }
   }).0
 }
@@ -113,7 +137,7 @@ fn update_student<R: Owned>(
   name: Str,
   change: readonly fn(edit Student) -> R fails Trouble,
 ) -> (Student, R) {
-  file = file_name(name)
+  file = find_file(folder, name)
   var changed: (Student, R)? = none
   {
     io.make_folders("{folder}/{results_folder}")
@@ -135,10 +159,7 @@ fn update_student<R: Owned>(
 pub data Roster { students: List<Student> = [], problems: List<Text> = [] }
 
 pub fn load_roster(folder: Path) -> Roster {
-  files = names_ending("{folder}/{results_folder}", ".json") catch e {
-    return if e.reason is :missing { Roster {} } else { Roster { problems: [e.unquoted()] } }
-  }
-
+  files = result_files(folder) catch e { return Roster { problems: [e.message] } }
   var roster = Roster {}
   for file in files {
     found = read_student(folder, file) catch e {

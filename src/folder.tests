@@ -120,14 +120,14 @@ test "three terminals that work at once, under one name, lose nobody's answers" 
   long = samples.long_course()
   var handed_in = List<(Passage, List<Text>)>()
   simulate(only: [], () => {
-    handed_in = tasks.map([1, 3, 5], right => {
-      passage = open_next("c", "Ana", long).passage else panic("no passage")
-      _ = hand_in("c", "Ana", passage, endings(passage, right), long)
+    handed_in = tasks.map([("İpek", 1), ("ipek", 3), ("IPEK", 5)], ((name, right)) => {
+      passage = open_next("c", name, long).passage else panic("no passage")
+      _ = hand_in("c", name, passage, endings(passage, right), long)
       (passage, endings(passage, right))
     })
   })
 
-  record = find_student("c", "Ana") else panic("no record")
+  record = find_student("c", "İpek") else panic("no record")
   expect record.attempts.size == 3
   for (passage, typed) in handed_in {
     attempt =

@@ -5,6 +5,7 @@ import ./course { Course, Passage, PassageId, find_level }
 import ./gaps { Gap }
 import ./ladder { Outcome }
 import ./marking { Answer, Mark, Score }
+import ./prose
 
 pub data Attempt {
   // Which of the student's tests this was part of, from 0.
@@ -46,8 +47,13 @@ pub Student is Json { is_saved = true }
 
 pub fn Student.new(name: Str) -> Student { Student { name: unicode.words(name).join(" ") } }
 
-// Names that differ only in case or spacing are one student.
-pub fn name_key(name: Str) -> Text { unicode.name_key(unicode.words(name).join(" ")) }
+// Names that differ only in case, in spacing or in how a keyboard writes them are one student.
+pub fn name_key(name: Str) -> Text {
+  key = unicode.name_key(unicode.words(prose.key(name)).join(" "))
+
+  // In Turkish, I is the capital of ı, and İ is the capital of i.
+  key.replace("ı", "i").replace("i\u{307}", "i")
+}
 
 pub fn Student.has_seen(self, id: PassageId) -> Bool {
   @attempts.any(attempt => attempt.passage.is_same(id))
