@@ -37,6 +37,13 @@ test "a file that can't be read is named" {
   panic("it was read")
 }
 
+test "a passage that isn't UTF-8 doesn't hide the next one" {
+  for name in ["a", "b"] { Fs.files["c/passages/{name}.txt"] = [0xe9] }
+  expect load_course("c") fails InvalidCourse {
+    problems: ["c/passages/a.txt: it isn't UTF-8 text", "c/passages/b.txt: it isn't UTF-8 text"],
+  }
+}
+
 test "a student is found again by their name, however it's typed" {
   expect find_student("c", "Ana López") is none
   _ = open_one("Ana López")
