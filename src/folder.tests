@@ -44,6 +44,31 @@ test "a passage that isn't UTF-8 doesn't hide the next one" {
   }
 }
 
+type Fault = sound | not_utf8 | is_folder | no_level | bad_mark
+
+test "whatever is wrong with the passages, just the faulty ones are named, once each" {
+  faults = [each(Fault.all), each(Fault.all), each(Fault.all)]
+  io.remove_tree("c/passages")
+  io.make_folders("c/passages")
+  for at, fault in faults {
+    path: Path = "c/passages/{at}.txt"
+    match fault {
+      :sound => io.save(path, samples.passage_files()[at].1)
+      :not_utf8 => io.save(path, [0xe9])
+      :is_folder => io.make_folders(path)
+      :no_level => io.save(path, "Look. The dog ran.")
+      :bad_mark => io.save(path, "Level: A1\nLook. The [dog ran.")
+    }
+  }
+
+  var problems = List<Text>()
+  _ = load_course("c") catch e { problems = e.problems }
+  expect problems.size == faults.count(fault => fault is not :sound)
+  for at, fault in faults {
+    expect problems.any(problem => problem.contains("/{at}.txt: ")) == (fault is not :sound)
+  }
+}
+
 test "a student is found again by their name, however it's typed" {
   expect find_student("c", "Ana López") is none
   _ = open_one("Ana López")
