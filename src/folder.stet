@@ -25,12 +25,24 @@ pub fn load_course(folder: Path) -> Course {
       none
     }
 
-    var files = List<(Text, Text)>()
+    var files = List<(Text, Text)>(), problems = List<Text>()
     for name in names_ending("{folder}/{passage_folder}", ".txt") {
-      files.push((name, read_text("{folder}/{passage_folder}/{name}")))
+      text = read_text("{folder}/{passage_folder}/{name}") catch e {
+        problems.push(e.unquoted())
+        continue
+      }
+
+      files.push((name, text))
     }
 
-    course.parse(settings, word_list, files)
+    if problems.is_empty() { return course.parse(settings, word_list, files) }
+
+    // The passages that could be read may have mistakes too.
+    if not files.is_empty() {
+      _ = course.parse(settings, word_list, files) catch e { problems.append(e.problems) }
+    }
+
+    fail InvalidCourse { problems }
   } catch io.Error(e) {
     fail InvalidCourse { problems: [e.unquoted()] }
   }
