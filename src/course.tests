@@ -74,6 +74,11 @@ test "common words come from her list, or else from the passages" {
   expect worked_out.is_common("dog") and not worked_out.is_common("cat")
 }
 
+test "a copy of a passage doesn't make its words common" {
+  files: List<(Text, Text)> = [("cat.txt", cat), ("cat copy.txt", cat), ("dog.txt", dog)]
+  expect parse("Levels: A1, A2", none, files).common_words == Set.of(["the"])
+}
+
 test "a passage is the same after it's renamed, marked up or corrected" {
   ids = parse("Levels: A1, A2", none, [
     ("cat.txt", cat),

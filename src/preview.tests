@@ -18,3 +18,9 @@ test "she's told of thin levels, a missing word list and a passage that's there 
   expect course_advice(thin)[1].contains("no common-words.txt")
   expect passage_advice(thin.passages[0], thin)[0].starts_with("b.txt has the same words")
 }
+
+test "a passage and its copy aren't enough to confirm a level" {
+  text = samples.passage_files()[0].1
+  copied = course.parse("Levels: A1", "the", [("a.txt", text), ("b.txt", text)])
+  expect course_advice(copied) == ["It takes two passages to confirm a level. Add more at A1."]
+}
