@@ -24,3 +24,15 @@ test "a passage and its copy aren't enough to confirm a level" {
   copied = course.parse("Levels: A1", "the", [("a.txt", text), ("b.txt", text)])
   expect course_advice(copied) == ["It takes two passages to confirm a level. Add more at A1."]
 }
+
+type Choice = Int where 0 <= it <= 5
+type Choices = List<Choice> where 1 <= it.size <= 15
+
+test "copies change neither the common words nor the advice" (choices: Choices) {
+  originals = samples.passage_files()
+  files = List.filled_by(choices.size, at => (Text("{at}.txt"), originals[choices[at]].1))
+  copied = course.parse(samples.settings, none, files)
+  plain = course.parse(samples.settings, none, Set.of(choices).map(choice => originals[choice]))
+  expect copied.common_words == plain.common_words
+  expect course_advice(copied) == course_advice(plain)
+}
