@@ -55,7 +55,7 @@
 - A passage keeps the level that it was taken at, and doesn't count if that level has been renamed
   or removed.
 - Without common-words.txt, a word is common if it's in two passages or more, and in at least a
-  fifth of them.
+  fifth of them. Copies count once.
 - A student's terminal reads the course again whenever a passage is opened or handed in. If it's
   faulty then, the last one that loaded is used. The teacher's terminal reads it again at `r`.
 - One faulty passage stops the course from loading, and every faulty one is named.

@@ -217,13 +217,14 @@ fn listed_words(list: Str) -> Set<Text> {
 
 // Returns the words that are in at least two passages, and in at least a fifth of them.
 fn widespread_words(passages: [Passage]) -> Set<Text> {
-  var counts = Map<Text, Int>()
+  var counts = Map<Text, Int>(), fingerprints = Set<Text>()
   for passage in passages {
+    if not fingerprints.add(passage.id.fingerprint) { continue }  // A copy doesn't count.
     for key in Set.of(passage.text.words.map(word => prose.key(word.text))) {
       counts.increment(key)
     }
   }
 
-  counts.retain((_, count) => count >= 2 and count * 5 >= passages.size)
+  counts.retain((_, count) => count >= 2 and count * 5 >= fingerprints.size)
   Set.of(counts.keys())
 }

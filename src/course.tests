@@ -69,7 +69,7 @@ test "common words come from her list, or else from the passages" {
   expect parse("Levels: A1, A2", none, files).common_words == Set.of(["the"])
 
   // Two passages in eleven are less than a fifth.
-  many = List.filled_by(11, n => (Text("{n}.txt"), Text(if n < 2 { cat } else { dog })))
+  many = List.filled_by(11, n => (Text("{n}.txt"), Text("{if n < 2 { cat } else { dog }} {n}")))
   worked_out = parse("Levels: A1, A2", none, many)
   expect worked_out.is_common("dog") and not worked_out.is_common("cat")
 }

@@ -58,7 +58,13 @@ fn stem_advice(gap: Gap) -> List<Text> {
 pub fn course_advice(course: Course) -> List<Text> {
   var advice = List<Text>(), short = List<Text>()
   for level, name in course.levels {
-    if course.passages.count(passage => passage.level == level) < 2 { short.push(name) }
+    fingerprints = course.passages.filter_map(passage => if passage.level == level {
+      passage.id.fingerprint
+    } else {
+      none
+    })
+
+    if Set.of(fingerprints).size < 2 { short.push(name) }
   }
 
   if not short.is_empty() {

@@ -14,7 +14,7 @@ test "she's told of thin levels, a missing word list and a passage that's there 
 
   text = samples.passage_files()[0].1
   thin = course.parse(samples.settings, none, [("a.txt", text), ("b.txt", text)])
-  expect course_advice(thin)[0].ends_with("Add more at A2, B1.")
+  expect course_advice(thin)[0].ends_with("Add more at A1, A2, B1.")
   expect course_advice(thin)[1].contains("no common-words.txt")
   expect passage_advice(thin.passages[0], thin)[0].starts_with("b.txt has the same words")
 }
