@@ -49,6 +49,10 @@ test "a paste goes into one gap, without its spaces" {
   expect typed("\x1b[200~é \r\n\x1b[201~")[0] == "é"
 }
 
+test "a gap doesn't vanish when an accent or an invisible character is typed in it" {
+  expect after_keys("\t\t\t{each("\u{301}", "\u{200b}")}").1.text().contains("_ Anna's")
+}
+
 test "a long passage scrolls to the gap, and Page Up scrolls away from it" {
   var sheet = sheet_of("Start here. " + "Word after word. ".repeat(60) + "The very finish")
   var session = ui.Session.new((30, 6))
