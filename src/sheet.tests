@@ -53,6 +53,28 @@ test "a gap doesn't vanish when an accent or an invisible character is typed in 
   expect after_keys("\t\t\t{each("\u{301}", "\u{200b}")}").1.text().contains("_ Anna's")
 }
 
+type Keystrokes = List<Keystroke> where it.size <= 6
+
+table Keystroke | text: Str  | letters: Int {
+  letter        | "x"        | 1
+  accented      | "é"        | 1
+  accent        | "\u{301}"  | 0
+  vowel_sign    | "\u{93e}"  | 0
+  joiner        | "\u{200c}" | 0
+  invisible     | "\u{200b}" | 0
+  direction     | "\u{200e}" | 0
+}
+
+test "only a letter fills a blank" (keystrokes: Keystrokes) {
+  var sheet = sheet_of("Look. The garden")
+  for keystroke in keystrokes {
+    for c in keystroke.text.chars { sheet.type_char(c) }
+  }
+
+  shown = sheet.runs().map(run => run.text).join("")
+  expect shown.count("_") == max(3 - keystrokes.sum(keystroke => keystroke.letters), 0)
+}
+
 test "a long passage scrolls to the gap, and Page Up scrolls away from it" {
   var sheet = sheet_of("Start here. " + "Word after word. ".repeat(60) + "The very finish")
   var session = ui.Session.new((30, 6))
