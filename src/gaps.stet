@@ -86,8 +86,9 @@ fn first_half(word: Str) -> Text {
   unicode.first_graphemes(word, unicode.grapheme_count(word) / 2)
 }
 
-pub fn Gap.missing_letters(self) -> Int {
-  unicode.grapheme_count(@word) - unicode.grapheme_count(@stem)
+// An accent that's typed first joins the stem's last letter, so the two are counted together.
+pub fn Gap.missing_letters(self, typed: Str = "") -> Int {
+  unicode.grapheme_count(@word) - unicode.grapheme_count(@stem + typed)
 }
 
 // Typing the whole word counts too, since an alternative may not begin with the stem.

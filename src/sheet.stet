@@ -3,6 +3,7 @@ import unicode
 import extra/term_ui as ui
 import extra/tui { Run, Style }
 import ./course { Passage }
+import ./prose
 
 pub type Sheet {
   pub readonly passage: Passage,
@@ -25,7 +26,8 @@ pub fn Sheet.blank_count(self) -> Size { @typed.count(ending => ending.is_empty(
 
 // A gap takes any number of letters, since an alternative may be longer than the text's own word.
 fn Sheet.type_char(edit self, c: Char) {
-  if not c.is_space() and unicode.category(c) is not :control { @typed[@current].push_char(c) }
+  if c.is_space() or unicode.category(c) is :control or prose.is_stray(c) { return }
+  @typed[@current].push_char(c)
 }
 
 fn Sheet.erase_letter(edit self) {
@@ -67,7 +69,7 @@ fn Sheet.runs(self) -> List<Run> {
     plain.add(word.before)
     if @passage.gaps.get(next_gap) is some(gap) and gap.position == position {
       ending = @typed[next_gap]
-      blanks = "_".repeat(max(gap.missing_letters() - unicode.grapheme_count(ending), 0))
+      blanks = "_".repeat(max(gap.missing_letters(ending), 0))
       runs.push(Run { text: replace(edit plain, "") + gap.stem })
       runs.push(Run {
         text: ending + blanks,
