@@ -80,6 +80,20 @@ test "handing in and leaving both ask first" with scenarios {
   })
 }
 
+test "both questions can be answered either way with Caps Lock on" with scenarios {
+  with_course(() => {
+    app = sign_in("Ana")
+    press(app, "\r", "sunny")
+    (key, question, after_yes) = each(
+      ("\x04", "Hand in this passage?", "Your answers are saved"),
+      ("\x03", "Leave this passage?", "Type your full name"),
+    )
+    press(app, key, question)
+    press(app, "NTS", "Our caTS like")
+    press(app, "{key}Y", after_yes)
+  })
+}
+
 test "a student who has seen everything is told so" with scenarios {
   with_course(() => {
     app = sign_in("Ana")
