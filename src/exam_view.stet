@@ -117,7 +117,9 @@ fn ask(question: Question, edit exam: Exam, place: Path, edit course: Frozen<Cou
       if question is :hand_in { exam.hand_in(place, edit course) } else { exam = Exam {} }
     }
 
-    if ui.is_pressed(:char('n'), help: "no, go back") or ui.is_pressed(:escape) {
+    if ui.is_pressed(:char('n'), help: "no, go back")
+        or ui.is_pressed(:char('N'))
+        or ui.is_pressed(:escape) {
       exam.question = none
     }
 
