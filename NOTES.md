@@ -3,15 +3,31 @@
 ## Open questions about the spec
 - **How is a name known?** A program can't tell "Will" or "Rose" at the start of a sentence from an
   ordinary word. "Never cut" is taken as the stronger rule, so no word with a capital is cut, unless
-  the teacher says that she marks the names herself.
+  the teacher says that she marks the names herself. Without brackets, these are still cut: "the" in
+  "Alexander the Great", "van" in a bare "van Gogh", and "anna" in "anna@school.org". So is "Annas"
+  after `[Anna]`, if capitals are cut. Guessing more widely would leave ordinary words whole.
+- **Are "tenfold", "nil" and "xiv" numbers?** They're cut, unless they're under `Never cut`.
 - **What happens to "every second word" at a word that can't be cut?** The cut moves on to the next
   word that can be, and the count starts again from there.
 - **Where does the opening sentence end in `"Stop!" Tom said.`?** That can't be told from `"Who is
   it?" Nobody knew.`, so it ends at the quotation. Brackets, as in `["Stop!" Tom said.]`, keep it
-  whole.
+  whole. It also ends early in "Well... I think", "Am 3. Mai" and "1. Maria lost her bag". The
+  alternative is to have the teacher mark every opening sentence.
+- **Is a passage new once it has been both renamed and corrected?** It's taken to be, even if one
+  word changed and the two edits were weeks apart, so a student can then see it twice. Treating
+  similar texts as one would stop that, but could also merge an easy and a hard version of a story.
+- **Is an empty gap right if an alternative is just the letters that are shown?** It is, as with
+  `{into|in}`, so a student who skips it gets the mark. Otherwise "in" would need typing in full.
+- **Should results follow a level that's renamed?** They stop counting, and show "unknown level",
+  until it has its old name again. Going by position would be wrong once a level was inserted.
 - **What does "your level" mean?** It's the hardest level that the student can already read, and not
   the class to join next.
-- **Who is the same student?** There are no accounts. A student is the name that they type.
+- **Who is the same student?** There are no accounts. A student is the name that they type. So
+  namesakes share a record, and anyone can carry on another's test and see its result. "Νίκος" and
+  "ΝΙΚΟΣ" are two students, since an accent differs, and can be given the same passage.
+- **What if a student's test ends at another terminal while theirs offers a next passage?** Enter
+  starts a new test without saying so, and the teacher's list then shows "not finished", though her
+  report still has the result. The alternative is to show the finished test's result.
 
 ## Rules that must always hold
 1. A name, a number or a one-letter word is never cut, and nor is the opening sentence.
@@ -44,8 +60,7 @@
 - A passage is used up once it's opened. If it isn't handed in, it isn't scored, what was typed in
   it is lost, and the report lists it.
 - A student who stops carries on with the same test next time. One who finished starts a new test.
-- Two passages are the same if they have the same file name or the same words. One that's both
-  renamed and reworded is new.
+- Two passages are the same if they have the same file name or the same words.
 - Names that differ only in case, spacing, the shape of an apostrophe or the dot on an i are one
   student. Accents count. A record is still found if its file is renamed within results/.
 - Reports use today's alternatives, common words and pass mark. A later alternative counts for its
@@ -59,5 +74,6 @@
 - A student's terminal reads the course again whenever a passage is opened or handed in. If it's
   faulty then, the last one that loaded is used. The teacher's terminal reads it again at `r`.
 - One faulty passage stops the course from loading, and every faulty one is named.
-- A student whose file is damaged can't take the test until it's mended or removed.
+- A student whose file is damaged can't take the test until it's mended or removed. If it's
+  removed, or has been renamed too, they start afresh and can be given the same passages.
 - A student's report has scores only. Wrong answers are for the teacher. Dates are in UTC.

@@ -51,30 +51,36 @@ A passage has its level and then its text, with no title. About 60 words give 25
   digit, a one-letter word, or a number in English words. List another language's number words
   under `Never cut`.
 - For German, `Cut capitals: yes` lets nouns be cut. Then put each name in brackets, once in each
-  passage, or under `Never cut`. Do that too in a script that has no capitals.
+  passage, or under `Never cut`. Do that too in a script that has no capitals. Another form of a
+  name, such as "Annas", needs its own brackets.
 
 ## What's proved
 The numbers are those of the rules in NOTES.md.
 
 - **What stays whole (1).** In a loaded passage, no word is cut that has a digit, has one letter, is
   in brackets, or is on the `Never cut` list or the list of English numbers. Nor is a word with a
-  capital, unless `Cut capitals` is on, nor a name that's in brackets elsewhere in the passage. Nor
-  is the opening sentence, which ends only at a stop or at the end of the text.
-  - Only tested: reading the words, brackets and settings from their files, which characters are
-    stops and which stops end a sentence, and names such as "da Vinci" and "bbc.co.uk".
+  capital, unless `Cut capitals` is on. Even then, it isn't cut if it's in brackets elsewhere in the
+  passage. Nor is the opening sentence, which ends only at a stop or at the end of the text.
+  - Only tested: reading the words, brackets and settings from their files, what's on the list of
+    English numbers, which stops end a sentence, names such as "Leonardo da Vinci" and "bbc.co.uk",
+    and that bracketed words in lower case stay whole elsewhere.
 - **What's cut (2).** Of the words that aren't protected, every second one is cut. A word is
-  protected only for one of the reasons above, or for a dot, an inner capital or being a particle
-  such as "van". A gap shows the first half of its word's letters, rounded down, and at least one.
-  The unicode library counts and takes the letters, so it's only tested that some are always hidden.
+  protected only for one of the reasons above, or for a dot, an inner capital, being a particle such
+  as "van", or repeating what's in brackets. A gap shows the first half of its word's letters,
+  rounded down, and at least one.
+  - Only tested: that some letters are always hidden, and finding the repeats.
 - **Marking (3).** An answer is right if it spells the text's word or one of the teacher's
-  alternatives, and is wrong otherwise. Those are today's alternatives, or the ones that the gap had
-  if its word is no longer in that place. A passage is passed exactly when its right answers reach
-  the pass mark.
-  - Only tested: reading alternatives from a file, and which spellings count as the same.
+  alternatives, and is wrong otherwise. Those are today's alternatives, and also the ones that the
+  gap had if its word has moved or gone. Opening or handing in a passage reads the teacher's files
+  again, and goes by them if they load. A passage is passed exactly when its right answers reach the
+  pass mark.
+  - Only tested: reading alternatives from a file, which spellings count as the same, and which word
+    is the gap's if an edited text has that word several times.
 - **No repeats (4).** A record never has the same passage twice, and nothing removes one from it. A
   passage that's opened is new to the record, and goes on the screen only after a save has
   succeeded. The program writes files only to open a passage or to hand one in.
-  - Only tested: telling whether two passages or two names are the same.
+  - Only tested: telling whether two passages or two names are the same, and finding a student's
+    record.
 - **Climbing (5).** A passage is opened whenever a level is due, and is at that level. Within a
   test, it's never easier if the passage handed in last was passed, nor harder if that was failed.
   It's the next level up or down, if that has an unseen passage and fewer than two results. A test
