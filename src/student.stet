@@ -84,6 +84,13 @@ pub fn Attempt.outcome(self, course: Course) -> Outcome? {
   }
 
   marks = try @marks(course)
+
+  // Without this step, the next is only proved by a long search.
+  prove if @answers is some(answers) {
+    marks.map(mark => mark.is_right)
+      == answers.map(answer => marking.is_right(answer, answers, @passage, course))
+  }
+
   prove if @answers is some(answers) {
     marks.count(mark => mark.is_right)
       == answers.count(answer => marking.is_right(answer, answers, @passage, course))
