@@ -5,13 +5,14 @@ import ./student { Student }
 pub const settings = "Levels: A1, A2, B1"
 pub const word_list = "the in"
 
-// Each has five gaps: ca__, t__, gar___, i_ and sum___.
+// Each has five gaps: ca__, t__, gar___, i_ and sum___. The day and the level come twice, since
+// texts that differed by one word would be a passage and its correction.
 pub fn passage_files() -> List<(Text, Text)> {
   var files = List<(Text, Text)>()
   for level in ["A1", "A2", "B1"] {
     for day in ["Monday", "Friday"] {
       text = "It is {day} in {level}. Our cats like the sunny garden, especially in late \{summer|sumer}."
-      files.push(("{level}-{day}.txt", "Level: {level}\n{text}"))
+      files.push(("{level}-{day}.txt", "Level: {level}\n{text} {day} {level}"))
     }
   }
 
@@ -23,7 +24,7 @@ pub fn small_course() -> Course { course.parse(settings, word_list, passage_file
 // This has six passages at each level, which is enough for three tests.
 pub fn long_course() -> Course {
   files = ["a", "b", "c"].flat_map(
-    set => passage_files().map(((name, text)) => (Text("{set}{name}"), Text("{text} {set}")))
+    set => passage_files().map(((name, text)) => (Text("{set}{name}"), Text("{text} {set} {set}")))
   )
   course.parse(settings, none, files)
 }
