@@ -314,3 +314,86 @@ test "the reports can be printed, and a damaged one is named" with scenarios {
     expect again.stderr.starts_with("reading-level: results/x.json is damaged")
   })
 }
+
+const bag = "Maria lost her bag. It was small and grey, and her passport was inside it."
+const seen_all = "You've seen every passage"
+
+// Runs the story with a course in the folder c, which has the one level A1 and no passages yet.
+fn with_one_level(story: fn()) {
+  scenarios.run(main, autostart: false, files: [("c/course.txt", "Levels: A1")], story)
+}
+
+fn write_passage(name: Str, text: Str) { write_file("c/passages/{name}.txt", "Level: A1\n{text}") }
+
+fn rename_bag(text: Str) {
+  remove_file("c/passages/bag.txt")
+  write_passage("lost-bag", text)
+}
+
+// Takes a test that has just one passage, which starts with `opening`.
+fn take_only_passage(name: Str, opening: Str, keys: Str = "") {
+  app = sign_in(name)
+  press(app, "\r", opening)
+  press(app, "{keys}\x04y", "Likely level")
+}
+
+test "a passage that's renamed and corrected doesn't come back" with scenarios {
+  with_one_level(() => {
+    write_passage("bag", bag)
+    take_only_passage("Ana", "Maria lost")
+    (was, now) = each(("grey", "green"), ("her bag", "her old bag"), (" it.", "."))
+    rename_bag(bag.replace(was, now))
+    press(sign_in("Ana"), "\r", seen_all)
+    press(sign_in("Ben"), "\r", "Maria lost")
+  })
+}
+
+test "a passage is new if it's renamed, and more than one word in ten is changed" with scenarios {
+  with_one_level(() => {
+    write_passage("bag", bag)
+    take_only_passage("Ana", "Maria lost")
+    rename_bag(
+      each(
+        bag.replace("grey", "green").replace("small", "large"),
+        Text(
+          "Maria lost her bag. Having retraced every step, she reluctantly informed the police."
+        ),
+      )
+    )
+    press(sign_in("Ana"), "\r", "Maria lost")
+  })
+}
+
+test "a student gets only one of a passage and its corrected copy" with scenarios {
+  with_one_level(() => {
+    write_passage("bag", bag)
+    write_passage("bag-v2", bag.replace("grey", "green"))
+    take_only_passage("Ana", "Maria lost")
+  })
+}
+
+// The program wrote this before records had their passages' words.
+const two_bags: [u8] = embed "old_records/two-bags.json"
+
+test "an older record keeps both a passage and its corrected copy" with scenarios {
+  with_one_level(() => {
+    write_passage("bag", bag)
+    write_passage("renamed", bag.replace("grey", "green"))
+    write_file("c/results/ana.json", two_bags)
+    press(sign_in("Ana"), "\r", seen_all)
+    printed = run_command("report c")
+    expect printed.exit_code == 0
+    expect printed.stdout.contains("1  A1      4/5  80%")
+    expect printed.stdout.contains("2  A1      5/5 100%")
+  })
+}
+
+test "a later alternative counts in a passage that's renamed and corrected" with scenarios {
+  with_one_level(() => {
+    write_passage("bag", bag)
+    take_only_passage("Ana", "Maria lost", "as nd nd book ide")
+    expect run_command("report c").stdout.contains("Total   4/5")
+    rename_bag(bag.replace("grey", "green").replace("passport", `{passport|passbook}`))
+    expect run_command("report c").stdout.contains("Total   5/5")
+  })
+}
