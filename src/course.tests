@@ -79,6 +79,13 @@ test "a copy of a passage doesn't make its words common" {
   expect parse("Levels: A1, A2", none, files).common_words == Set.of(["the"])
 }
 
+test "a corrected copy is another passage when the common words are worked out" {
+  longer: Text = "{cat} It slept."
+  files: List<(Text, Text)> = [("a.txt", longer), ("b.txt", longer.replace("warm", "soft"))]
+  copied = parse("Levels: A1", none, files)
+  expect copied.is_common("cat") and not copied.is_common("warm")
+}
+
 test "a passage is the same after it's renamed, marked up or corrected" {
   ids = parse("Levels: A1, A2", none, [
     ("cat.txt", cat),

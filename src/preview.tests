@@ -25,6 +25,15 @@ test "a passage and its copy aren't enough to confirm a level" {
   expect course_advice(copied) == ["It takes two passages to confirm a level. Add more at A1."]
 }
 
+test "she's told that a passage and its corrected copy count as one" {
+  text = samples.passage_files()[0].1
+  files: List<(Text, Text)> = [("a.txt", text), ("b.txt", text.replace("sunny", "shady"))]
+  copied = course.parse("Levels: A1", "the", files)
+  expect course_advice(copied) == ["It takes two passages to confirm a level. Add more at A1."]
+  expect passage_advice(copied.passages[0], copied)
+    == ["b.txt has nearly the same words, so a student gets only one of the two."]
+}
+
 type Choice = Int where 0 <= it <= 5
 type Choices = List<Choice> where 1 <= it.size <= 15
 

@@ -1,3 +1,4 @@
+import random
 import ./samples { endings, small_course, take_passages }
 
 fn Student.files(self) -> List<Text> { @attempts.map(attempt => attempt.passage.file) }
@@ -94,6 +95,56 @@ test "no text is shown twice, whatever happens" (steps: List<Step>) {
         if step is :answer(right, _) { ana.hand_in(passage, endings(passage, right % 6), current) }
       }
     }
+  }
+}
+
+// The fewest words to add, remove or replace, worked out for every pair of beginnings.
+fn changes_between(a: [Text], b: [Text]) -> Int {
+  var fewest = List.filled_by(a.size + 1, i => List.filled_by(b.size + 1, j => Int(i + j)))
+  for i, left in a {
+    for j, right in b {
+      replacing = fewest[i][j] + (if left == right { 0 } else { 1 })
+      fewest[i + 1][j + 1] = min(replacing, min(fewest[i][j + 1], fewest[i + 1][j]) + 1)
+    }
+  }
+
+  fewest[a.size][b.size]
+}
+
+type WordCount = Int where 0 <= it <= 70
+type Vocabulary = Int where 2 <= it <= 50
+
+test "each draft of a text is given just if it's far enough from every draft that was seen" (
+  size: WordCount,
+  vocabulary: Vocabulary,
+  seed: u32,
+) {
+  var rng = random.new(seed), ana = Student.new("Ana"), seen = List<List<Text>>()
+  var rest = List.filled_by(size, _ => Text("w{rng.below(vocabulary)}"))
+  opening: List<Text> = ["look", "then", "come"]
+  for draft in 0..8 {
+    for _ in 0..rng.below(size / 10 + 3) {
+      at = rng.below(rest.size + 1)
+      if rng.below(3) > 0 and at < rest.size { _ = rest.remove(at) }
+      if rng.below(3) > 0 { rest.insert(at, "w{rng.below(vocabulary)}") }
+    }
+
+    written = rest.map(word => match rng.below(8) {
+      0 => unicode.upper(word)
+      1 => "{word},"
+      2 => "[{word}]"
+      3 => "\{{word}|other}"
+      else => word
+    })
+
+    source: Text = "Level: A1\nLook. Then come {written.join(" ")}"
+    current = course.parse("Levels: A1", none, [(Text("{draft}.txt"), source)])
+    words = opening + rest
+    is_new =
+      seen.all(earlier => changes_between(earlier, words) * 10 > max(earlier.size, words.size))
+    expect (ana.open(current) is not none) == is_new
+    if is_new { seen.push(words) }
+    ana = json.decode_saved<Student>(json.encode(ana))
   }
 }
 
