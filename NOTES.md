@@ -13,9 +13,6 @@
   it?" Nobody knew.`, so it ends at the quotation. Brackets, as in `["Stop!" Tom said.]`, keep it
   whole. It also ends early in "Well... I think", "Am 3. Mai" and "1. Maria lost her bag". The
   alternative is to have the teacher mark every opening sentence.
-- **Is a passage new once it has been both renamed and corrected?** It's taken to be, even if one
-  word changed and the two edits were weeks apart, so a student can then see it twice. Treating
-  similar texts as one would stop that, but could also merge an easy and a hard version of a story.
 - **Is an empty gap right if an alternative is just the letters that are shown?** It is, as with
   `{into|in}`, so a student who skips it gets the mark. Otherwise "in" would need typing in full.
 - **Should results follow a level that's renamed?** They stop counting, and show "unknown level",
@@ -37,6 +34,8 @@
 5. Passing never gets me an easier passage, and failing never gets me a harder one.
 6. If my results conflict, I get a range that covers both sides, and I'm shown why.
 7. Answers that I've handed in aren't lost, and each counts once, as a common word or a rarer one.
+8. A record that an earlier version could open still opens, with all of its answers, even if it has
+   two passages that now count as one.
 
 ## Other rules
 - A word with an odd number of letters loses the larger half. "don't" and "well-known" are one word.
@@ -60,7 +59,6 @@
 - A passage is used up once it's opened. If it isn't handed in, it isn't scored, what was typed in
   it is lost, and the report lists it.
 - A student who stops carries on with the same test next time. One who finished starts a new test.
-- Two passages are the same if they have the same file name or the same words.
 - Names that differ only in case, spacing, the shape of an apostrophe or the dot on an i are one
   student. Accents count. A record is still found if its file is renamed within results/.
 - Reports use today's alternatives, common words and pass mark. A later alternative counts for its
@@ -70,7 +68,8 @@
 - A passage keeps the level that it was taken at, and doesn't count if that level has been renamed
   or removed.
 - Without common-words.txt, a word is common if it's in two passages or more, and in at least a
-  fifth of them. Copies count once.
+  fifth of them. Exact copies count once, and a corrected copy counts as another passage.
+- The teacher is told which passages count as one, and they aren't enough to confirm a level.
 - A student's terminal reads the course again whenever a passage is opened or handed in. If it's
   faulty then, the last one that loaded is used. The teacher's terminal reads it again at `r`.
 - One faulty passage stops the course from loading, and every faulty one is named.

@@ -54,6 +54,16 @@ A passage has its level and then its text, with no title. About 60 words give 25
   passage, or under `Never cut`. Do that too in a script that has no capitals. Another form of a
   name, such as "Annas", needs its own brackets.
 
+## Which passages a student has seen
+Two passages are the same if they have the same file name, or if adding, removing or replacing at
+most one word in ten turns one into the other. Case, punctuation, brackets and alternatives don't
+count, and the comparison is with the text as the student saw it. There are two limits:
+
+- The longer text's words are counted, and rounded down, so 15 words allow one change and 60 allow
+  six. A passage that's renamed and changed by more than that is new, and can be given again.
+- A passage that was opened before the program had this rule is known only by its file name and its
+  exact words. If you both rename and correct it, that student can be given it again.
+
 ## What's proved
 The numbers are those of the rules in NOTES.md.
 

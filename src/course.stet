@@ -7,6 +7,7 @@ import unicode
 import ./gaps { Gap }
 import ./prose { Prose }
 import ./protection { Rules }
+import ./wording { Wording }
 
 pub const settings_file = "course.txt"
 pub const word_list_file = "common-words.txt"
@@ -14,11 +15,18 @@ pub const passage_folder = "passages"
 
 pub type Percent = Int where 1 <= it <= 100
 
-// `fingerprint` is a hash of the words, without their case, punctuation or marks.
-pub data PassageId is Json { file: Text, fingerprint: Text }
+// `fingerprint` is a hash of the words, without their case, punctuation or marks. `wording` is none
+// only in a record from before it was saved.
+pub data PassageId is Json { file: Text, fingerprint: Text, wording: Wording? = none }
 
-// A passage is still the same one after its file is renamed, or after its text is corrected.
+// A passage is still the same one after its file is renamed, or after its text is corrected. If
+// both were done, it's the same so long as few of its words changed.
 pub fn PassageId.is_same(self, other: PassageId) -> Bool {
+  @shares_file_or_text(other)
+    or (@wording is some(these) and other.wording is some(those) and these.is_close_to(those))
+}
+
+pub fn PassageId.shares_file_or_text(self, other: PassageId) -> Bool {
   @file == other.file or @fingerprint == other.fingerprint
 }
 
@@ -208,7 +216,8 @@ fn parse_passage(file: Str, source: Str, settings: Settings) -> Passage {
 
   keys = text.words.map(word => prose.key(word.text))
   fingerprint = codec.hex(sha256.sha256(keys.join(" ")))
-  Passage { id: PassageId { file, fingerprint }, level, text, gaps: cuts }
+  id = PassageId { file, fingerprint, wording: Wording.new(keys) }
+  Passage { id, level, text, gaps: cuts }
 }
 
 fn listed_words(list: Str) -> Set<Text> {

@@ -112,7 +112,9 @@ pub data Opened { record: Student, passage: Passage? }
 // A passage is returned only once it's saved as seen.
 pub fn open_next(folder: Path, name: Str, from_course: Course) -> Opened {
   claim if succeeds { io.update returned _ }
-  claim if succeeds and result.passage is some(passage) { result.record.has_seen(passage.id) }
+  claim if succeeds and result.passage is some(passage) {
+    any attempt in result.record.attempts { attempt.passage == passage.id }
+  }
 
   luck = Random.below(1 << 30)
   now = Clock.now()

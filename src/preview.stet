@@ -40,7 +40,13 @@ pub fn passage_advice(passage: Passage, course: Course) -> List<Text> {
   var advice = passage.gaps.flat_map(gap => stem_advice(gap))
   for other in course.passages {
     if other.id.file != passage.id.file and other.id.is_same(passage.id) {
-      advice.push("{other.id.file} has the same words, so a student gets only one of the two.")
+      alike = if other.id.fingerprint == passage.id.fingerprint {
+        "the same"
+      } else {
+        "nearly the same"
+      }
+
+      advice.push("{other.id.file} has {alike} words, so a student gets only one of the two.")
     }
   }
 
@@ -58,13 +64,7 @@ fn stem_advice(gap: Gap) -> List<Text> {
 pub fn course_advice(course: Course) -> List<Text> {
   var advice = List<Text>(), short = List<Text>()
   for level, name in course.levels {
-    fingerprints = course.passages.filter_map(passage => if passage.level == level {
-      passage.id.fingerprint
-    } else {
-      none
-    })
-
-    if Set.of(fingerprints).size < 2 { short.push(name) }
+    if not has_two_passages(course, level) { short.push(name) }
   }
 
   if not short.is_empty() {
@@ -78,4 +78,11 @@ pub fn course_advice(course: Course) -> List<Text> {
   }
 
   advice
+}
+
+fn has_two_passages(course: Course, level: Size) -> Bool {
+  course.passages.any(
+    one => one.level == level
+      and course.passages.any(other => other.level == level and not one.id.is_same(other.id))
+  )
 }

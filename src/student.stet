@@ -26,11 +26,19 @@ pub type Student {
   // order.
   last_handed_in: Size? = none,
 }
-  // No student sees a passage twice.
+  // No file and no text is in a record twice. This is also tested whenever a record is read.
   // allow(slow-guard): a student takes a handful of passages in each test.
   claim every later in 0..@attempts.size {
     every earlier in 0..later {
-      not @attempts[earlier].passage.is_same(@attempts[later].passage)
+      not @attempts[earlier].passage.shares_file_or_text(@attempts[later].passage)
+    }
+  }
+  // No student sees a passage twice, even a corrected one under another name.
+  claim every method {
+    every later in (old @attempts).size..@attempts.size {
+      every earlier in 0..later {
+        not @attempts[earlier].passage.is_same(@attempts[later].passage)
+      }
     }
   }
   // Nothing that's done to a record removes a passage from it, or takes back a hand-in.
