@@ -397,3 +397,17 @@ test "a later alternative counts in a passage that's renamed and corrected" with
     expect run_command("report c").stdout.contains("Total   5/5")
   })
 }
+
+test "a name without its accents or its hyphen is the same student" with scenarios {
+  with_one_level(() => {
+    (first, later) =
+      each(("José García", "Jose Garcia"), ("Νίκος", "ΝΙΚΟΣ"), ("Anne-Marie Roy", "Anne Marie Roy"))
+    write_passage("bag", bag)
+    take_only_passage(first, "Maria lost")
+    printed = run_command("report c")
+    app = sign_in(later, "Welcome back")
+    expect screen(app).contains(first)
+    press(app, "\r", seen_all)
+    expect run_command("report c") == printed
+  })
+}
