@@ -74,7 +74,7 @@ test "a student is found again by their name, however it's typed" {
   _ = open_one("Ana López")
   again = open_one(" ana  LÓPEZ")
   expect again.name == "Ana López" and again.attempts.size == 2
-  expect find_student("c", "Ana López") == again and find_student("c", "Ana Lopez") is none
+  expect find_student("c", "Ana López") == again and find_student("c", "Ana Lopez") == again
   expect file_name("Ana López").starts_with("ana-lopez_")
 }
 
@@ -94,9 +94,20 @@ test "a record that was restored under another file name is still its student's"
 table Person | spellings: Str {
   ipek       | "İpek Işık,ipek ışık,İPEK IŞIK,Ipek Işık"
   strauss    | "Jo Strauß,JO STRAUSS,jo strauß"
-  nikos      | "Νίκος,ΝΊΚΟΣ,νίκος"
-  sean       | "Seán O’Brien,SEÁN O'BRIEN,Sea\u{301}n  O´Brien"
-  unaccented | "Sean O'Brien,sean o’brien"
+  nikos      | "Νίκος,ΝΊΚΟΣ,νίκος,ΝΙΚΟΣ"
+  herod      | "Ἡρῴδης,ΗΡΩΔΗΣ,ἩΡΏΙΔΗΣ"
+  sean       | "Seán O’Brien,SEÁN O'BRIEN,Sea\u{301}n  O´Brien,Sean O'Brien,sean o’brien"
+  anne       | "Anne-Marie Roy,Anne Marie Roy,anne‑marie roy,Anne - Marie-Roy"
+  nguyen     | "Nguyen Thi,Nguyễn Thị,NGUYÊN THI"
+  soren      | "Søren Łoś,SØREN ŁOS"
+  plain_o    | "Soren Łoś"
+  plain_l    | "Søren Loś"
+  ram        | "राम"
+  rama       | "रमा"
+  andrei     | "Андрей José,АНДРЕЙ JOSE"
+  no_breve   | "Андреи José"
+  gaku       | "がく"
+  kaku       | "かく"
   yui        | "Yui Sato,Ｙｕｉ\u{3000}Ｓａｔｏ,Yui Sato\u{200e}"
 }
 
@@ -115,6 +126,59 @@ test "a student has one record, however they type their name and whatever its fi
   }
 
   expect load_roster("c").students.size == Person.all.size
+}
+
+// Writes a record as another course might have. It has the sample's passage `at`, opened that many
+// days after the first.
+fn copy_in(file: Str, name: Str, at: Size) {
+  var record = Student.new(name)
+  alone = Course { ..small_course(), passages: [small_course().passages[at]] }
+  _ = record.open_next(alone, 0, Moment.epoch() + 24h * at)
+  io.make_folders("c/results")
+  io.save("c/results/{file}", json.encode(record))
+}
+
+fn record_in(file: Str) -> Student { read_student("c", file) else panic("there's no {file}") }
+
+test "each spelling goes on in its own record, and any other in the oldest spelling's" {
+  // The first two are the file names from when accents counted.
+  records = [
+    ("jose-garcia_067d473adf5ff8d0.json", "José García"),
+    ("jose-garcia_9296e1d84b951e31.json", "Jose Garcia"),
+    ("renamed.json", "José-García"),
+  ]
+  oldest = each(0..3)
+  for at, (file, name) in records {
+    copy_in(file, name, if at == oldest { 0 } else { 1 })
+  }
+
+  copy_in("a-copy.json", "José García", if oldest == 0 { 0 } else { 1 })
+
+  (typed, expected) =
+    each(("JOSÉ GARCÍA", 0), ("jose garcia", 1), ("josé-garcía", 2), ("Jose García", oldest))
+  for visits in 1..=2 {
+    opened = open_one(typed)
+    expect opened.attempts.size == 1 + visits and opened == record_in(records[expected].0)
+    expect find_student("c", typed) == opened and find_student("c", opened.name) == opened
+  }
+
+  expect load_roster("c").students.size == 4
+}
+
+test "a student whose record is damaged doesn't start afresh under another spelling" {
+  spellings = ["José García", "Jose Garcia", "Jose - García"]
+  first = spellings[each(0..3)]
+  _ = open_one(first)
+  Fs.files["c/results/{file_name(first)}"] = []
+  for name in spellings { expect open_one(name) fails Trouble { .. } }
+}
+
+test "three spellings of a new name, at three terminals at once, make one record" {
+  simulate(only: [], () => {
+    _ = tasks.map(["José García", "Jose Garcia", "José-Garcia"], name => open_one(name))
+  })
+
+  expect load_roster("c").students.map(record => record.attempts.size) == [3]
 }
 
 test "any name can be saved, and the roster is in order" {

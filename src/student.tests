@@ -187,5 +187,15 @@ test "a passage that's handed in after its test has ended doesn't steer the next
   check_turns([(:one, 0)] + first_test + second_test + [(:one, 0), (:two, 0)])
 }
 
+test "whatever Unicode can take off a letter counts in a name, unless it's Latin or Greek" {
+  for code in 0x80..0x3100 {
+    letter = Char.of(u32(code)) else panic("it's below the surrogates")
+    parts = unicode.nfd("{letter}")
+    if not unicode.is_letter(letter) or parts.char_count() == 1 { continue }
+    expect (name_key("Jo {letter}") == name_key("Jo {parts.first_chars(1)}"))
+      == (unicode.script(letter) is :latin | :greek)
+  }
+}
+
 expect name_key("  ANA  Lo\u{301}pez") == name_key("ana lópez")
 expect Student.new(" Ana  López ").name == "Ana López"
