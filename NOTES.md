@@ -20,8 +20,7 @@
 - **What does "your level" mean?** It's the hardest level that the student can already read, and not
   the class to join next.
 - **Who is the same student?** There are no accounts. A student is the name that they type. So
-  namesakes share a record, and anyone can carry on another's test and see its result. "Νίκος" and
-  "ΝΙΚΟΣ" are two students, since an accent differs, and can be given the same passage.
+  namesakes share a record, and anyone can carry on another's test and see its result.
 - **What if a student's test ends at another terminal while theirs offers a next passage?** Enter
   starts a new test without saying so, and the teacher's list then shows "not finished", though her
   report still has the result. The alternative is to show the finished test's result.
@@ -59,8 +58,11 @@
 - A passage is used up once it's opened. If it isn't handed in, it isn't scored, what was typed in
   it is lost, and the report lists it.
 - A student who stops carries on with the same test next time. One who finished starts a new test.
-- Names that differ only in case, spacing, the shape of an apostrophe or the dot on an i are one
-  student. Accents count. A record is still found if its file is renamed within results/.
+- The shape of an apostrophe and the dot on an i don't count in a name. A record is still found if
+  its file is renamed within results/.
+- A spelling that has a record goes on in it. If it has several, that's the file that the program
+  named, or else the first by file name. Any other spelling goes on where the spelling in the
+  student's oldest record does.
 - Reports use today's alternatives, common words and pass mark. A later alternative counts for its
   own gap, in any file that counts as that passage. If the text has been edited, the gap's word is
   found by the words around it, and if it was removed, the same word elsewhere stands in for it.
@@ -74,5 +76,7 @@
   faulty then, the last one that loaded is used. The teacher's terminal reads it again at `r`.
 - One faulty passage stops the course from loading, and every faulty one is named.
 - A student whose file is damaged can't take the test until it's mended or removed. If it's
-  removed, or has been renamed too, they start afresh and can be given the same passages.
+  removed, or has been renamed too, they start afresh and can be given the same passages. So they
+  can under another spelling, if the file is from when accents counted and its name had one, or a
+  hyphen.
 - A student's report has scores only. Wrong answers are for the teacher. Dates are in UTC.

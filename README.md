@@ -64,6 +64,14 @@ count, and the comparison is with the text as the student saw it. There are two 
 - A passage that was opened before the program had this rule is known only by its file name and its
   exact words. If you both rename and correct it, that student can be given it again.
 
+A student is the name that they type, and it's shown as they first typed it. Case, spacing and
+accents on Latin and Greek letters don't count, and a hyphen counts as a space. So "Jose Garcia" is
+José García, and "Anne Marie Roy" is Anne-Marie Roy. Letters such as ø and ł are letters of their
+own, and marks in other scripts count. Accents still count in answers.
+
+Two people whose names differ only in those ways are namesakes. Namesakes share a record, so one of
+them should add something to their name.
+
 ## What's proved
 The numbers are those of the rules in NOTES.md.
 

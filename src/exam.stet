@@ -29,7 +29,7 @@ pub data Exam {
 }
 
 pub fn Exam.sign_in(edit self, place: Path) {
-  if student.name_key(@name).is_empty() { return }
+  if student.spelling_key(@name).is_empty() { return }
   found = folder.find_student(place, @name) catch e {
     @trouble = "Your record can't be read: {e.message}"
     return

@@ -6,11 +6,11 @@ import json
 import sha256
 import unicode
 import ./course { Course, InvalidCourse, Passage, passage_folder, settings_file, word_list_file }
-import ./student { Student, name_key }
+import ./student { Student, name_key, spelling_key }
 
 const results_folder = "results"
 
-// How long to wait for another terminal that's saving the same student.
+// How long to wait for another terminal that's saving a record.
 const longest_wait = 10s
 
 pub data Trouble { message: Text }
@@ -56,13 +56,31 @@ fn names_ending(folder: Path, extension: Str) -> List<Text> {
     .filter(name => name.lower_ascii().ends_with(extension) and not name.starts_with("."))
 }
 
-// The hash tells students apart. The letters are only there to help the teacher find a file.
+// The last hash tells students apart, and the first tells one student's spellings apart.
 fn file_name(name: Str) -> Text {
-  key = name_key(name)
-  letters = unicode.nfd(key).replace(" ", "-").bytes.filter(byte => byte is 'a'..='z' | '-')
-  hint = letters.first_items(30).utf8_lossy()
-  "{hint.trim_chars("-")}_{codec.hex(sha256.sha256(key)[..8])}.json"
+  (key, spelling) = (name_key(name), spelling_key(name))
+  if key == spelling { return short_file_name(name) }
+  "{hint(key)}_{hash(spelling)}_{hash(key)}.json"
 }
+
+// Every record was named like this while each spelling was a student of its own.
+fn short_file_name(name: Str) -> Text {
+  spelling = spelling_key(name)
+  "{hint(spelling)}_{hash(spelling)}.json"
+}
+
+fn is_named_for(file: Str, name: Str) -> Bool {
+  key = name_key(name)
+  file.starts_with("{hint(key)}_") and file.ends_with("_{hash(key)}.json")
+}
+
+// These letters are there to help the teacher find a file.
+fn hint(key: Str) -> Text {
+  letters = unicode.nfd(key).replace(" ", "-").bytes.filter(byte => byte is 'a'..='z' | '-')
+  letters.first_items(30).utf8_lossy().trim_chars("-")
+}
+
+fn hash(key: Str) -> Text { codec.hex(sha256.sha256(key)[..8]) }
 
 // A damaged file is never taken for a new student, who could then be shown a passage again.
 fn decode(file: Str, contents: [u8]) -> Student {
@@ -80,19 +98,53 @@ fn read_student(folder: Path, file: Str) -> Student? {
   decode(file, contents)
 }
 
-// Returns the file that has the student's record, or that will have it. The teacher may have
-// renamed it, or it may have been named by an earlier `name_key`.
-fn find_file(folder: Path, name: Str) -> Text {
-  usual = file_name(name)
-  files = result_files(folder)
-  if files.has(usual) { return usual }
+data Filed { file: Text, record: Student }
+
+// Returns the student's records among the files that can be read.
+fn records_of(folder: Path, files: [Text], name: Str) -> List<Filed> {
+  var records = List<Filed>()
   for file in files {
-    // There's no telling whose a damaged file is, and it mustn't stop every new student.
+    // A damaged file mustn't stop every student.
     found = read_student(folder, file) catch _ { continue }
-    if found is some(record) and name_key(record.name) == name_key(name) { return file }
+    if found is some(record) and student.is_same_name(record.name, name) {
+      records.push(Filed { file, record })
+    }
   }
 
-  usual
+  records
+}
+
+// Returns the file that has the record that the student goes on in, or that will have it. The
+// teacher may have renamed it, and other spellings of the name may have records of their own.
+fn find_file(folder: Path, name: Str) -> Text {
+  files = result_files(folder)
+  if usual_file(files, name) is some(file) { return file }
+
+  records = records_of(folder, files, name)
+  if file_spelled(records, name) is some(file) { return file }
+
+  // A spelling that has no record follows the one that came first, which later tests can't change.
+  if records.min_by(filed => age_order(filed.record)) is some(oldest) {
+    return usual_file(files, oldest.record.name)
+      else file_spelled(records, oldest.record.name)
+      else panic("the oldest record has its own spelling")
+  }
+
+  // A damaged record is known only by its file's name.
+  files.first_where(file => is_named_for(file, name)) else file_name(name)
+}
+
+fn usual_file(files: [Text], name: Str) -> Text? {
+  [short_file_name(name), file_name(name)].first_where(file => files.has(file))
+}
+
+fn file_spelled(records: [Filed], name: Str) -> Text? {
+  records.first_where(filed => spelling_key(filed.record.name) == spelling_key(name))?.file
+}
+
+// A record that has no passages yet comes last.
+fn age_order(record: Student) -> (Bool, Moment) {
+  (record.attempts.is_empty(), record.attempts.first()?.shown_at else Moment.epoch())
 }
 
 fn result_files(folder: Path) -> List<Text> {
@@ -151,10 +203,13 @@ fn update_student<R: Owned>(
   name: Str,
   change: readonly fn(edit Student) -> R fails Trouble,
 ) -> (Student, R) {
-  file = find_file(folder, name)
   var changed: (Student, R)? = none
   {
     io.make_folders("{folder}/{results_folder}")
+
+    // Terminals take turns before they choose a file, or two spellings could each start a record.
+    _lock = io.lock("{folder}/{results_folder}/", longest_wait)
+    file = find_file(folder, name)
     io.update("{folder}/{results_folder}/{file}", wait: longest_wait, contents => {
       var record = if contents is some(saved) { decode(file, saved) } else { Student.new(name) }
       returned = change(edit record)
@@ -185,6 +240,6 @@ pub fn load_roster(folder: Path) -> Roster {
   }
 
   // Taking the accents apart puts "Émile" among the Es.
-  roster.students.sort_by(record => unicode.nfd(name_key(record.name)))
+  roster.students.sort_by(record => unicode.nfd(spelling_key(record.name)))
   roster
 }

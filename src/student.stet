@@ -55,8 +55,31 @@ pub Student is Json { is_saved = true }
 
 pub fn Student.new(name: Str) -> Student { Student { name: unicode.words(name).join(" ") } }
 
-// Names that differ only in case, in spacing or in how a keyboard writes them are one student.
+// One key won't do, since the mark under a Greek ῳ may be left out, or written as a capital Ι.
+pub fn is_same_name(a: Str, b: Str) -> Bool {
+  name_key(a) == name_key(b) or spelling_key(a) == spelling_key(b)
+}
+
+// Spellings that differ only in their accents, or by a hyphen for a space, are one student.
 pub fn name_key(name: Str) -> Text {
+  spelling_key(without_accents(prose.key(name)).replace("-", " "))
+}
+
+// In scripts other than Latin and Greek, a mark may be all that tells two names apart.
+fn without_accents(text: Str) -> Text {
+  var plain = "", drops_marks = false
+  for c in unicode.nfd(text).chars {
+    is_mark = unicode.category(c) is :nonspacing_mark
+    if not is_mark { drops_marks = unicode.script(c) is :latin | :greek }
+    if not (is_mark and drops_marks) { plain.push_char(c) }
+  }
+
+  plain
+}
+
+// Names that differ only in case, in spacing or in how a keyboard writes them are one spelling.
+// Records' file names are made from this key, so it can't change.
+pub fn spelling_key(name: Str) -> Text {
   key = unicode.name_key(unicode.words(prose.key(name)).join(" "))
 
   // In Turkish, I is the capital of ı, and İ is the capital of i.
