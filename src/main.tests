@@ -2,8 +2,8 @@
 import sim
 import extra/tui
 import server/scenarios {
-  CommandResult, HostProcess, becomes_true, power_loss, remove_file, run_command, set_disk_fault,
-  start_command, wait, write_file,
+  CommandResult, HostProcess, becomes_true, power_loss, read_file, remove_file, run_command,
+  set_disk_fault, start_command, wait, write_file,
 }
 import ./samples
 
@@ -316,6 +316,8 @@ test "the reports can be printed, and a damaged one is named" with scenarios {
 }
 
 const bag = "Maria lost her bag. It was small and grey, and her passport was inside it."
+const cat = "Tom has a cat. It likes warm milk and sleeps all day."
+const sea = "We live by the sea. The water is cold but we swim there."
 const seen_all = "You've seen every passage"
 
 // Runs the story with a course in the folder c, which has the one level A1 and no passages yet.
@@ -409,5 +411,48 @@ test "a name without its accents or its hyphen is the same student" with scenari
     expect screen(app).contains(first)
     press(app, "\r", seen_all)
     expect run_command("report c") == printed
+  })
+}
+
+test "a passage in a student's second record isn't given again" with scenarios {
+  with_one_level(() => {
+    write_passage("bag", bag)
+    take_only_passage("Ana", "Maria lost")
+
+    write_file("laptop/course.txt", "Levels: A1")
+    write_file("laptop/passages/cat.txt", "Level: A1\n{cat}")
+    laptop = start_command("student laptop", has_terminal: true)
+    press(laptop, "", "Type your full name")
+    press(laptop, "Ana\r\r\x04y", "Likely level")
+    copied = read_file("laptop/results/ana_24d4b96f58da6d4a.json") else panic("no record")
+
+    write_passage("cat", cat)
+    write_file("c/results/ana-laptop.json", copied)
+    press(sign_in("Ana"), "\r", seen_all)
+    write_passage("sea", sea)
+    take_only_passage("Ana", "We live")
+    expect read_file("c/results/ana-laptop.json") == copied
+    expect run_command("report c").stdout.count("Ana, test 1, ") == 2
+  })
+}
+
+// The program wrote these while accents counted. The first has `bag`, and the second has `cat`.
+const accented_jose: [u8] = embed "old_records/jose-garcia_067d473adf5ff8d0.json"
+const plain_jose: [u8] = embed "old_records/jose-garcia_9296e1d84b951e31.json"
+
+test "two spellings keep their older records, and share what they've seen" with scenarios {
+  with_one_level(() => {
+    accented = "c/results/jose-garcia_067d473adf5ff8d0.json"
+    plain = "c/results/jose-garcia_9296e1d84b951e31.json"
+    write_file(accented, accented_jose)
+    write_file(plain, plain_jose)
+    for (name, text) in [("bag", bag), ("cat", cat), ("sea", sea)] { write_passage(name, text) }
+
+    take_only_passage("Jose Garcia", "We live")
+    expect read_file(plain) is some(saved)
+      and saved.contains("cat.txt")
+      and saved.contains("sea.txt")
+    press(sign_in("José García"), "\r", seen_all)
+    expect read_file(accented) == accented_jose.utf8()
   })
 }
