@@ -181,6 +181,55 @@ test "three spellings of a new name, at three terminals at once, make one record
   expect load_roster("c").students.map(record => record.attempts.size) == [3]
 }
 
+// All but the last are one student.
+const visitors = ["José García", "Jose Garcia", "JOSÉ-GARCIA", "Josefa Garcia"]
+
+type Visitor = Int where 0 <= it <= 3
+type Sample = Int where 0 <= it <= 5
+type Event = visit(Visitor) | copy_record(Visitor, Sample) | copy_damaged
+type Events = List<Event> where it.size <= 12
+
+test "a student is given just the passages that are in none of their records" (events: Events) {
+  small = small_course()
+  var seen = [Set<Text>(), Set<Text>()]
+  for number, event in events {
+    match event {
+      :copy_damaged => Fs.files["c/results/{number}.json"] = []
+      :copy_record(visitor, at) => {
+        copy_in("{number}.json", visitors[visitor], at)
+        _ = seen[visitor / 3].add(small.passages[at].id.file)
+      }
+      :visit(visitor) => {
+        name = visitors[visitor]
+        edit theirs = seen[visitor / 3]
+        was_mid_test = find_student("c", name) is some(record) and record.is_mid_test()
+        var next = open_next("c", name, small).passage
+        expect was_mid_test or (next is none) == (theirs.size == small.passages.size)
+        while next is some(passage) {
+          expect theirs.add(passage.id.file)
+          if not hand_in("c", name, passage, endings(passage, number % 6), small).is_mid_test() {
+            break
+          }
+
+          // A test goes on after a hand-in only if there's a passage for it.
+          next = open_next("c", name, small).passage
+          expect next is not none
+        }
+      }
+    }
+  }
+}
+
+test "three terminals that open a passage at once, in three records, get different ones" {
+  names = visitors[..3].map(name => Text(name))
+  for at, name in names { copy_in("{at}.json", name, at) }
+  simulate(only: [], () => {
+    given = tasks.map(names, name => open_next("c", name, small_course()).passage)
+    expect Set.of(given.filter_map(passage => passage?.id.file))
+      == Set.of(small_course().passages[3..].map(passage => passage.id.file))
+  })
+}
+
 test "any name can be saved, and the roster is in order" {
   names: List<Text> = ["../..", "Ben", "Émile", "x".repeat(5000), "Zoe", "李", "王"]
   for name in names.reversed() { _ = open_one(name) }
