@@ -29,7 +29,8 @@
 1. A name, a number or a one-letter word is never cut, and nor is the opening sentence.
 2. Apart from those, every second word loses its second half.
 3. I'm never marked wrong for the text's own word, or for one of my teacher's alternatives.
-4. I never see a passage twice, even after a crash, on a later day or at a second terminal.
+4. I never see a passage twice, even after a crash, on a later day or at a second terminal. I'm
+   never given one that counts as the same as one in any of my readable records.
 5. Passing never gets me an easier passage, and failing never gets me a harder one.
 6. If my results conflict, I get a range that covers both sides, and I'm shown why.
 7. Answers that I've handed in aren't lost, and each counts once, as a common word or a rarer one.

@@ -72,6 +72,10 @@ own, and marks in other scripts count. Accents still count in answers.
 Two people whose names differ only in those ways are namesakes. Namesakes share a record, so one of
 them should add something to their name.
 
+You can copy a record from another computer into results/, under any name that ends in .json. A
+passage counts as seen if it's in any readable record with the student's name. The student goes on
+in just one record, and each keeps its own tests and its own report.
+
 ## What's proved
 The numbers are those of the rules in NOTES.md.
 

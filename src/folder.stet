@@ -114,6 +114,11 @@ fn records_of(folder: Path, files: [Text], name: Str) -> List<Filed> {
   records
 }
 
+fn other_records(folder: Path, name: Str, own_file: Str) -> List<Student> {
+  files = result_files(folder).filter(file => file != own_file)
+  records_of(folder, files, name).map(filed => filed.record)
+}
+
 // Returns the file that has the record that the student goes on in, or that will have it. The
 // teacher may have renamed it, and other spellings of the name may have records of their own.
 fn find_file(folder: Path, name: Str) -> Text {
@@ -168,10 +173,20 @@ pub fn open_next(folder: Path, name: Str, from_course: Course) -> Opened {
     any attempt in result.record.attempts { attempt.passage == passage.id }
   }
 
+  // The student's other records are looked for each time, and the passage is in none of them.
+  claim if succeeds and result.passage is some(passage) {
+    other_records returned _ and every other_records(_, whose, _) returned others {
+      whose == name and every other in others { not other.has_seen(passage.id) }
+    }
+  }
+
   luck = Random.below(1 << 30)
   now = Clock.now()
-  (record, passage) =
-    update_student(folder, name, (edit draft) => draft.open_next(from_course, luck, now))
+  (record, passage) = update_student(
+    folder,
+    name,
+    (edit draft, others) => draft.open_next(from_course, others, luck, now),
+  )
   Opened { record, passage }
 }
 
@@ -190,29 +205,32 @@ pub fn hand_in(
     }
   }
 
-  update_student(folder, name, (edit draft) => {
-    draft.hand_in(passage, typed, from_course) catch _ {
+  update_student(folder, name, (edit draft, others) => {
+    draft.hand_in(passage, typed, from_course, others) catch _ {
       fail Trouble { message: "this passage is no longer in your file in {results_folder}/" }
     }
   }).0
 }
 
-// Changes a record as it is on disk now, since another terminal may have changed it.
+// Changes a record as it is on disk now, since another terminal may have changed it. `change` is
+// also given the student's other records.
 fn update_student<R: Owned>(
   folder: Path,
   name: Str,
-  change: readonly fn(edit Student) -> R fails Trouble,
+  change: readonly fn(edit Student, [Student]) -> R fails Trouble,
 ) -> (Student, R) {
   var changed: (Student, R)? = none
   {
     io.make_folders("{folder}/{results_folder}")
 
-    // Terminals take turns before they choose a file, or two spellings could each start a record.
+    // Terminals take turns on the whole folder. Otherwise two spellings of a name could each start
+    // a record, or two records could be given the same passage.
     _lock = io.lock("{folder}/{results_folder}/", longest_wait)
     file = find_file(folder, name)
+    others = other_records(folder, name, file)
     io.update("{folder}/{results_folder}/{file}", wait: longest_wait, contents => {
       var record = if contents is some(saved) { decode(file, saved) } else { Student.new(name) }
-      returned = change(edit record)
+      returned = change(edit record, others)
       encoded = json.encode(record)
       changed = (record, returned)
       encoded.into_bytes()

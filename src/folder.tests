@@ -133,7 +133,7 @@ test "a student has one record, however they type their name and whatever its fi
 fn copy_in(file: Str, name: Str, at: Size) {
   var record = Student.new(name)
   alone = Course { ..small_course(), passages: [small_course().passages[at]] }
-  _ = record.open_next(alone, 0, Moment.epoch() + 24h * at)
+  _ = record.open_next(alone, [], 0, Moment.epoch() + 24h * at)
   io.make_folders("c/results")
   io.save("c/results/{file}", json.encode(record))
 }

@@ -65,8 +65,8 @@ test "a test that's unfinished, or has no scores, gives no level" {
 
 test "the teacher gets each test, the latest first, and what was typed" {
   var ana = ana_after([4, 1, 3, 2])
-  passage = ana.open_next(small_course(), 0, Moment.epoch() + 24h) else panic("no passage")
-  ana.hand_in(passage, ["rs", "he", "", "t", "er"], small_course())
+  passage = ana.open_next(small_course(), [], 0, Moment.epoch() + 24h) else panic("no passage")
+  ana.hand_in(passage, ["rs", "he", "", "t", "er"], small_course(), [])
   text = joined(full(ana, small_course()))
   expect text.starts_with("Ana, test 2, 1970-01-02") and text.contains("Ana, test 1, 1970-01-01")
   expect text.contains("""
@@ -81,9 +81,9 @@ fn sit(edit ana: Student, luck: Int, long: Course) -> List<(Int, Bool)> {
   var results = List<(Int, Bool)>()
   test_number = ana.finished_tests
   while ana.finished_tests == test_number {
-    passage = ana.open_next(long, 0, Moment.epoch()) else panic("no passage")
+    passage = ana.open_next(long, [], 0, Moment.epoch()) else panic("no passage")
     passed = ((luck >> results.size) & 1) == 1
-    ana.hand_in(passage, samples.endings(passage, if passed { 3 } else { 2 }), long)
+    ana.hand_in(passage, samples.endings(passage, if passed { 3 } else { 2 }), long, [])
     results.push((passage.level, passed))
   }
 

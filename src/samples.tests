@@ -40,9 +40,10 @@ pub fn endings(passage: Passage, right: Int) -> List<Text> {
 // Takes a passage for each score. A score of none leaves its passage unfinished.
 pub fn take_passages(edit student: Student, scores: [Int?], from_course: Course = small_course()) {
   for score in scores {
-    passage = student.open_next(from_course, 0, Moment.epoch()) else panic("no passage came next")
+    passage =
+      student.open_next(from_course, [], 0, Moment.epoch()) else panic("no passage came next")
     if score is some(right) {
-      student.hand_in(passage, endings(passage, right), from_course)
+      student.hand_in(passage, endings(passage, right), from_course, [])
     }
   }
 }

@@ -90,6 +90,11 @@ pub fn Student.has_seen(self, id: PassageId) -> Bool {
   @attempts.any(attempt => attempt.passage.is_same(id))
 }
 
+// `others` has the student's other records, here and below.
+fn Student.is_new(self, id: PassageId, others: [Student]) -> Bool {
+  not @has_seen(id) and not others.any(other => other.has_seen(id))
+}
+
 pub fn Student.attempts_in(self, test_number: Size) -> List<Attempt> {
   @attempts.filter(attempt => attempt.test_number == test_number)
 }
@@ -173,28 +178,30 @@ fn Student.latest_outcome(self, course: Course) -> Outcome? {
 }
 
 // Says for each level whether it has a passage that's new to the student.
-fn Student.unseen_levels(self, course: Course) -> List<Bool> {
+fn Student.unseen_levels(self, course: Course, others: [Student]) -> List<Bool> {
   claim result.size == course.levels.size
   claim every level, has_unseen in result {
     has_unseen
-      == any passage in course.passages { passage.level == level and not @has_seen(passage.id) }
+      == any passage in course.passages { passage.level == level and @is_new(passage.id, others) }
   }
 
-  claim every passage in course.passages { @has_seen(passage.id) or passage.level < result.size }
+  claim every passage in course.passages {
+    not @is_new(passage.id, others) or passage.level < result.size
+  }
 
   var has_unseen = List.filled(course.levels.size, false)
   for passage in course.passages {
-    if not @has_seen(passage.id) { has_unseen[passage.level] = true }
+    if @is_new(passage.id, others) { has_unseen[passage.level] = true }
   }
 
   has_unseen
 }
 
-fn Student.next_level(self, course: Course) -> Size? {
+fn Student.next_level(self, course: Course, others: [Student]) -> Size? {
   // A test can start as long as there's an unseen passage. After that, the next level up or down is
   // due if it has one, and has fewer than two results.
   claim every passage in course.passages {
-    if not @has_seen(passage.id) {
+    if @is_new(passage.id, others) {
       match @latest_outcome(course) {
         none => result is not none
         some(last) => if passage.level == last.level + (if last.passed { 1 } else { -1 })
@@ -206,14 +213,23 @@ fn Student.next_level(self, course: Course) -> Size? {
     }
   }
 
-  has_unseen = @unseen_levels(course)
-  prove every passage in course.passages { @has_seen(passage.id) or has_unseen[passage.level] }
+  has_unseen = @unseen_levels(course, others)
+  prove every passage in course.passages {
+    not @is_new(passage.id, others) or has_unseen[passage.level]
+  }
+
   ladder.next_level(@outcomes(@finished_tests, course), @latest_outcome(course), has_unseen)
 }
 
 // Chooses the next passage, and records it as seen. If there's none, this ends any test that's
 // under way. `luck` picks among a level's passages, so that neighbours get different ones.
-pub fn Student.open_next(edit self, course: Course, luck: Size, now: Moment) -> Passage? {
+pub fn Student.open_next(
+  edit self,
+  course: Course,
+  others: [Student],
+  luck: Size,
+  now: Moment,
+) -> Passage? {
   // The passage is new to the student, and is on the record from now on, with all the earlier ones.
   claim if result is some(passage) {
     not (old self).has_seen(passage.id)
@@ -223,12 +239,17 @@ pub fn Student.open_next(edit self, course: Course, luck: Size, now: Moment) -> 
 
   claim @attempts.starts_with(old @attempts)
 
+  // It's in none of their other records either.
+  claim if result is some(passage) {
+    every other in others { not other.has_seen(passage.id) }
+  }
+
   // A passage is opened whenever a level is due. It's one of the course's at that level, and is
   // recorded under that level's name, in the test that's under way.
-  claim (result is none) == ((old self).next_level(course) is none)
+  claim (result is none) == ((old self).next_level(course, others) is none)
   claim if result is some(passage) {
     course.passages.has(passage)
-      and (old self).next_level(course) == passage.level
+      and (old self).next_level(course, others) == passage.level
       and @attempts.last() == Attempt {
         test_number: old @finished_tests,
         passage: passage.id,
@@ -251,12 +272,12 @@ pub fn Student.open_next(edit self, course: Course, luck: Size, now: Moment) -> 
     if last.passed { passage.level >= last.level } else { passage.level <= last.level }
   }
 
-  level = @next_level(course) else {
+  level = @next_level(course, others) else {
     @finish_test()
     return none
   }
 
-  unseen = course.passages.filter(passage => passage.level == level and not @has_seen(passage.id))
+  unseen = course.passages.filter(passage => passage.level == level and @is_new(passage.id, others))
 
   // The level that's due always has a passage, so the next line can't panic.
   prove unseen.size > 0
@@ -275,7 +296,13 @@ pub data NotOpened {}
 
 // `typed` has an entry for each gap. The test ends here if no passage comes next. It's safe to call
 // this again after a save that may have failed.
-pub fn Student.hand_in(edit self, passage: Passage, typed: [Text], course: Course) {
+pub fn Student.hand_in(
+  edit self,
+  passage: Passage,
+  typed: [Text],
+  course: Course,
+  others: [Student],
+) {
   require typed.size == passage.gaps.size
 
   // Handing in never makes a passage new again.
@@ -306,7 +333,8 @@ pub fn Student.hand_in(edit self, passage: Passage, typed: [Text], course: Cours
 
   // The test ends here if no level is due, and only then.
   claim if succeeds and (old self).is_mid_test() {
-    is_over = Student { ..self, finished_tests: old @finished_tests }.next_level(course) is none
+    is_over =
+      Student { ..self, finished_tests: old @finished_tests }.next_level(course, others) is none
     @finished_tests == old @finished_tests + (if is_over { 1 } else { 0 })
   }
 
@@ -314,7 +342,7 @@ pub fn Student.hand_in(edit self, passage: Passage, typed: [Text], course: Cours
   @attempts[at].answers =
     List.filled_by(typed.size, i => Answer { gap: passage.gaps[i], typed: typed[i] })
   if @attempts[at].test_number == @finished_tests { @last_handed_in = at }
-  if @next_level(course) is none { @finish_test() }
+  if @next_level(course, others) is none { @finish_test() }
 }
 
 pub spec fn holds_answers(attempt: Attempt, gaps: [Gap], typed: [Text]) -> Bool {

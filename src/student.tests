@@ -4,7 +4,7 @@ import ./samples { endings, small_course, take_passages }
 fn Student.files(self) -> List<Text> { @attempts.map(attempt => attempt.passage.file) }
 
 fn Student.open(edit self, from_course: Course = small_course(), luck: Size = 0) -> Passage? {
-  @open_next(from_course, luck, Moment.epoch())
+  @open_next(from_course, [], luck, Moment.epoch())
 }
 
 test "scores decide which passage comes next, and when the test ends" {
@@ -45,9 +45,9 @@ test "handing in twice is the same as once" {
   var ana = Student.new("Ana")
   take_passages(edit ana, [3, 2, 5])
   passage = ana.open() else panic("no passage")
-  ana.hand_in(passage, endings(passage, 1), small_course())
+  ana.hand_in(passage, endings(passage, 1), small_course(), [])
   once = copy ana
-  ana.hand_in(passage, endings(passage, 1), small_course())
+  ana.hand_in(passage, endings(passage, 1), small_course(), [])
   expect ana == once
 }
 
@@ -56,8 +56,8 @@ test "with two passages open, the one that's handed in last decides which comes 
   first = ana.open() else panic("no passage")
   second = ana.open() else panic("no passage")
   (right, next_level) = each((5, 2), (0, 0))
-  ana.hand_in(second, endings(second, 5 - right), small_course())
-  ana.hand_in(first, endings(first, right), small_course())
+  ana.hand_in(second, endings(second, 5 - right), small_course(), [])
+  ana.hand_in(first, endings(first, right), small_course(), [])
   ana = json.decode_saved<Student>(json.encode(ana))
   expect ana.open()?.level == next_level
 }
@@ -74,7 +74,7 @@ test "a record that doesn't say what was handed in last goes on from what was op
 test "a passage that was never opened can't be handed in" {
   var ana = Student.new("Ana")
   passage = small_course().passages[0]
-  expect ana.hand_in(passage, endings(passage, 5), small_course()) fails NotOpened {}
+  expect ana.hand_in(passage, endings(passage, 5), small_course(), []) fails NotOpened {}
 }
 
 type Step = answer(right: u8, luck: u8) | leave | rename_files | save_and_load
@@ -92,7 +92,9 @@ test "no text is shown twice, whatever happens" (steps: List<Step>) {
       :leave | :answer(_, _) => {
         passage = ana.open(current, if step is :answer(_, luck) { luck } else { 0 }) else continue
         expect shown.add(passage.text.words.map(word => word.text).join(" "))
-        if step is :answer(right, _) { ana.hand_in(passage, endings(passage, right % 6), current) }
+        if step is :answer(right, _) {
+          ana.hand_in(passage, endings(passage, right % 6), current, [])
+        }
       }
     }
   }
@@ -159,7 +161,7 @@ fn check_turns(turns: [(Terminal, Right)]) {
   var stored = Map<Text, List<Text>>(), latest = Map<Size, Outcome>()
   for (terminal, right) in turns {
     if open.swap_remove(terminal) is some((passage, test_number)) {
-      ana.hand_in(passage, endings(passage, right), long)
+      ana.hand_in(passage, endings(passage, right), long, [])
       stored[passage.id.file] = endings(passage, right)
       latest[test_number] = Outcome { level: passage.level, passed: right >= 3 }
     } else if ana.open(long, right) is some(passage) {
