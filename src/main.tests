@@ -456,3 +456,20 @@ test "two spellings keep their older records, and share what they've seen" with 
     expect read_file(accented) == accented_jose.utf8()
   })
 }
+
+test "Enter shows the result of a test that has ended at another terminal" with scenarios {
+  with_one_level(() => {
+    for (name, text) in [("bag", bag), ("cat", cat), ("sea", sea)] { write_passage(name, text) }
+    first = sign_in("Ana")
+    press(first, "\r\x04y", "There's another passage when you're ready")
+    resuming = sign_in("Ana", "Your test goes on")
+    press(sign_in("Ana"), "\r\x04y", "Likely level: below A1")
+
+    printed = run_command("report c")
+    expect printed.stdout.count(".txt") == 2
+    press_all([first, resuming], "\r", "Likely level: below A1")
+    expect run_command("report c") == printed
+    press(start_command("teacher c", has_terminal: true), "", "below A1")
+    press(sign_in("Ana", "This is a new test"), "\r", "passage 1 · gap 1")
+  })
+}
