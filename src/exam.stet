@@ -70,6 +70,11 @@ pub fn Exam.open_passage(edit self, place: Path, edit course: Frozen<Course>) {
       }
   }
 
+  // A terminal that offered to go on with a test opens a passage only in that test.
+  claim if old @screen is :ready(:resuming | :handed_in) and @screen is :working(_) {
+    @test_number == old @test_number
+  }
+
   claim before folder.open_next(_, _, used) { is_up_to_date(used) }
 
   reload(edit course, place)
