@@ -21,9 +21,6 @@
   the class to join next.
 - **Who is the same student?** There are no accounts. A student is the name that they type. So
   namesakes share a record, and anyone can carry on another's test and see its result.
-- **What if a student's test ends at another terminal while theirs offers a next passage?** Enter
-  starts a new test without saying so, and the teacher's list then shows "not finished", though her
-  report still has the result. The alternative is to show the finished test's result.
 
 ## Rules that must always hold
 1. A name, a number or a one-letter word is never cut, and nor is the opening sentence.
@@ -36,6 +33,7 @@
 7. Answers that I've handed in aren't lost, and each counts once, as a common word or a rarer one.
 8. A record that an earlier version could open still opens, with all of its answers, even if it has
    two passages that now count as one.
+9. A terminal that offered to go on with my test never starts another.
 
 ## Other rules
 - A word with an odd number of letters loses the larger half. "don't" and "well-known" are one word.
@@ -59,6 +57,8 @@
 - A passage is used up once it's opened. If it isn't handed in, it isn't scored, what was typed in
   it is lost, and the report lists it.
 - A student who stops carries on with the same test next time. One who finished starts a new test.
+- If a terminal offers to go on with a test that has since ended at another, Enter shows its result.
+  If the record has been removed, Enter says so. A terminal that offered a new test still opens one.
 - The shape of an apostrophe and the dot on an i don't count in a name. A record is still found if
   its file is renamed within results/.
 - A spelling that has a record goes on in it. If it has several, that's the file that the program

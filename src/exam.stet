@@ -61,7 +61,7 @@ spec fn is_up_to_date(used: Course) -> Bool {
 pub fn Exam.open_passage(edit self, place: Path, edit course: Frozen<Course>) {
   // A passage goes on the screen only once it's saved as seen, and then it always does.
   claim @screen == old @screen or folder.open_next returned _
-  claim every folder.open_next(_, name, _) returned opened {
+  claim every folder.open_next(_, name, _, _) returned opened {
     name == old @name
       and if opened.passage is some(passage) {
         @screen is :working(filled) and filled.passage == passage
@@ -75,10 +75,11 @@ pub fn Exam.open_passage(edit self, place: Path, edit course: Frozen<Course>) {
     @test_number == old @test_number
   }
 
-  claim before folder.open_next(_, _, used) { is_up_to_date(used) }
+  claim before folder.open_next(_, _, used, _) { is_up_to_date(used) }
 
   reload(edit course, place)
-  opened = folder.open_next(place, @name, course) catch e {
+  only_test: Size? = if @screen is :ready(:resuming | :handed_in) { @test_number } else { none }
+  opened = folder.open_next(place, @name, course, only_test) catch e {
     @trouble = "The passage can't be opened, since your record can't be saved: {e.message}"
     return
   }

@@ -166,8 +166,9 @@ pub fn find_student(folder: Path, name: Str) -> Student? {
 // `passage` is none if the student has no next one.
 pub data Opened { record: Student, passage: Passage? }
 
-// A passage is returned only once it's saved as seen.
-pub fn open_next(folder: Path, name: Str, from_course: Course) -> Opened {
+// A passage is returned only once it's saved as seen. `only_test` is the number of a test to go on
+// with. No other test is then started, so there's no passage if that one has ended.
+pub fn open_next(folder: Path, name: Str, from_course: Course, only_test: Size? = none) -> Opened {
   claim if succeeds { io.update returned _ }
   claim if succeeds and result.passage is some(passage) {
     any attempt in result.record.attempts { attempt.passage == passage.id }
@@ -182,11 +183,18 @@ pub fn open_next(folder: Path, name: Str, from_course: Course) -> Opened {
 
   luck = Random.below(1 << 30)
   now = Clock.now()
-  (record, passage) = update_student(
-    folder,
-    name,
-    (edit draft, others) => draft.open_next(from_course, others, luck, now),
-  )
+  (record, passage) = update_student(folder, name, (edit draft, others) => {
+    if only_test is some(number) {
+      if draft.attempts_in(number).is_empty() {
+        fail Trouble { message: "this test is no longer in your file in {results_folder}/" }
+      }
+
+      if draft.finished_tests != number { return none }
+    }
+
+    draft.open_next(from_course, others, luck, now)
+  })
+
   Opened { record, passage }
 }
 
