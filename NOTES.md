@@ -1,26 +1,7 @@
 # Notes
 
 ## Open questions about the spec
-- **How is a name known?** A program can't tell "Will" or "Rose" at the start of a sentence from an
-  ordinary word. "Never cut" is taken as the stronger rule, so no word with a capital is cut, unless
-  the teacher says that she marks the names herself. Without brackets, these are still cut: "the" in
-  "Alexander the Great", "van" in a bare "van Gogh", and "anna" in "anna@school.org". So is "Annas"
-  after `[Anna]`, if capitals are cut. Guessing more widely would leave ordinary words whole.
-- **Are "tenfold", "nil" and "xiv" numbers?** They're cut, unless they're under `Never cut`.
-- **What happens to "every second word" at a word that can't be cut?** The cut moves on to the next
-  word that can be, and the count starts again from there.
-- **Where does the opening sentence end in `"Stop!" Tom said.`?** That can't be told from `"Who is
-  it?" Nobody knew.`, so it ends at the quotation. Brackets, as in `["Stop!" Tom said.]`, keep it
-  whole. It also ends early in "Well... I think", "Am 3. Mai" and "1. Maria lost her bag". The
-  alternative is to have the teacher mark every opening sentence.
-- **Is an empty gap right if an alternative is just the letters that are shown?** It is, as with
-  `{into|in}`, so a student who skips it gets the mark. Otherwise "in" would need typing in full.
-- **Should results follow a level that's renamed?** They stop counting, and show "unknown level",
-  until it has its old name again. Going by position would be wrong once a level was inserted.
-- **What does "your level" mean?** It's the hardest level that the student can already read, and not
-  the class to join next.
-- **Who is the same student?** There are no accounts. A student is the name that they type. So
-  namesakes share a record, and anyone can carry on another's test and see its result.
+None.
 
 ## Rules that must always hold
 1. A name, a number or a one-letter word is never cut, and nor is the opening sentence.
@@ -36,16 +17,24 @@
 9. A terminal that offered to go on with my test never starts another.
 
 ## Other rules
+- No word with a capital is cut, even "Will" at the start of a sentence, unless `Cut capitals` is
+  on. Without brackets, these can be cut: "the" in "Alexander the Great", "van" in a bare "van
+  Gogh", and "anna" in "anna@school.org". So can "Annas" after `[Anna]`, if capitals are cut.
+- At a word that can't be cut, the cut moves on to the next word that can be, and the count starts
+  again from there.
 - A word with an odd number of letters loses the larger half. "don't" and "well-known" are one word.
 - Words are found by spaces and punctuation, so Chinese, Japanese and Thai aren't supported.
 - Punctuation in `Never cut` or common-words.txt only separates words, so "St. Gallen" is two.
 - Ordinals, fractions and plurals such as "fifths" and "sixes" are numbers. "half", "quarter",
-  "once", "twice", "ones" and "seconds" aren't.
+  "once", "twice", "ones", "seconds", "tenfold", "nil" and "xiv" aren't.
 - The opening sentence goes on past an initial, a known abbreviation, a stop between two words in
   one pair of brackets, and a stop that's followed by a word in lower case. "No." and "Mar." are
   abbreviations only before a number.
+- Any other stop ends the opening sentence, so without brackets it ends early in `"Stop!" Tom said.`,
+  "Well... I think", "Am 3. Mai" and "1. Maria lost her bag".
 - A gap shows a blank for each missing letter, and takes more or fewer. Case doesn't count, and
   accents do. Typing the whole word is right too. An alternative can't have a space in it.
+- An empty gap is right if an alternative is just the letters that are shown, as with `{into|in}`.
 - Ligatures, full-width letters and the shape of an apostrophe or a hyphen don't count. A capital I
   is right for both i and Turkish ı.
 - A test starts at the middle level, and ends when the level that's due has had two passages handed
@@ -53,12 +42,15 @@
   already turned back there. At the top or the bottom, the same level comes again.
 - If a student has passages open at two terminals, the one that's handed in last decides which comes
   next. One that's handed in after its test has ended counts in that test, and not in the next.
+- A student's level is the hardest that they can already read, and not the class to join next.
 - A level with no result, between a pass and a fail or beyond the last of them, widens the range.
 - A passage is used up once it's opened. If it isn't handed in, it isn't scored, what was typed in
   it is lost, and the report lists it.
 - A student who stops carries on with the same test next time. One who finished starts a new test.
 - If a terminal offers to go on with a test that has since ended at another, Enter shows its result.
   If the record has been removed, Enter says so. A terminal that offered a new test still opens one.
+- There are no accounts. Namesakes share a record, and anyone who types a student's name can carry
+  on their test and see its result.
 - The shape of an apostrophe and the dot on an i don't count in a name. A record is still found if
   its file is renamed within results/.
 - A spelling that has a record goes on in it. If it has several, that's the file that the program
@@ -68,8 +60,8 @@
   own gap, in any file that counts as that passage. If the text has been edited, the gap's word is
   found by the words around it, and if it was removed, the same word elsewhere stands in for it.
   Once it has moved, the alternatives that it had can't be withdrawn.
-- A passage keeps the level that it was taken at, and doesn't count if that level has been renamed
-  or removed.
+- A passage keeps the level that it was taken at. If that level is renamed or removed, the result
+  stops counting and shows "unknown level", until the level has its old name again.
 - Without common-words.txt, a word is common if it's in two passages or more, and in at least a
   fifth of them. Exact copies count once, and a corrected copy counts as another passage.
 - The teacher is told which passages count as one, and they aren't enough to confirm a level.
@@ -77,7 +69,7 @@
   faulty then, the last one that loaded is used. The teacher's terminal reads it again at `r`.
 - One faulty passage stops the course from loading, and every faulty one is named.
 - A student whose file is damaged can't take the test until it's mended or removed. If it's
-  removed, or has been renamed too, they start afresh and can be given the same passages. So they
-  can under another spelling, if the file is from when accents counted and its name had one, or a
-  hyphen.
+  removed, or has been renamed too, they start afresh and can be given the same passages.
+  A spelling that goes on in another of their records isn't stopped. A damaged file from when
+  accents counted, for a name with an accent or a hyphen, stops only that spelling.
 - A student's report has scores only. Wrong answers are for the teacher. Dates are in UTC.

@@ -39,6 +39,8 @@ In course.txt, only `Levels` is needed, easiest first:
     Never cut: deux, trois, quatre
     Cut capitals: no
 
+If you rename a level, the results at that level stop counting, until it has its old name again.
+
 A passage has its level and then its text, with no title. About 60 words give 25 gaps.
 
     Level: A2
@@ -50,6 +52,8 @@ A passage has its level and then its text, with no title. About 60 words give 25
 - `[bell hooks]` is never cut, here or elsewhere in the passage. Nor is a word with a capital or a
   digit, a one-letter word, or a number in English words. List another language's number words
   under `Never cut`.
+- These need brackets: `[Am 3. Mai]`, or the opening sentence ends at "3.", and
+  `[Alexander the Great]` and `[anna@school.org]`, or "the" and "anna" can be cut.
 - For German, `Cut capitals: yes` lets nouns be cut. Then put each name in brackets, once in each
   passage, or under `Never cut`. Do that too in a script that has no capitals. Another form of a
   name, such as "Annas", needs its own brackets.

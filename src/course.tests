@@ -103,6 +103,20 @@ test "brackets around a name don't split the word that it's part of" {
   expect passages[0].gaps == passages[1].gaps and passages[0].id.is_same(passages[1].id)
 }
 
+test "the brackets that README.md shows are needed, and are enough" {
+  (text, word) = each(
+    ("[Am 3. Mai] kam sie an. Es war kalt.", "kam"),
+    ("Look. [Alexander the Great] rode on.", "the"),
+    ("Look. Ask [anna@school.org] for help.", "anna"),
+  )
+  files: List<(Text, Text)> = [
+    ("marked.txt", "Level: A1\n{text}"),
+    ("bare.txt", "Level: A1\n{text.replace("[", "").replace("]", "")}"),
+  ]
+  passages = parse("Levels: A1", none, files).passages
+  expect passages.map(passage => passage.gaps.any(gap => gap.word == word)) == [false, true]
+}
+
 test "a passage in Georgian loads" {
   source = "Level: A1\nმე ვარ მასწავლებელი. ჩემი სახლი დიდია."
   expect parse("Levels: A1", none, [("a.txt", source)]).passages[0].gaps[0].word == "სახლი"
