@@ -96,8 +96,19 @@ fn large_course(program: Command) {
     )
   }
 
+  // A tenth of the long passage's words are corrected, and it's renamed. It's still not given
+  // again, so Ana's second test has only two passages, at A1.
+  var pieces = io.read_text("large/passages/long.txt").split(' ').map(piece => Text(piece))
+  for at in 10..pieces.size by 10 { pieces[at] = "corrected" }
+  io.remove("large/passages/long.txt")
+  io.save("large/passages/renamed.txt", pieces.join(" "))
+  take_test("{program} student large", [
+    ("Ana\r\r", "gap 1 of 50"),
+    ("\x04y\r\x04y", "Likely level: below A1"),
+  ])
+
   reports = exec.output("{program} report large", timeout: 60s)
-  if reports.count("Likely level: below A1") != 1000 { panic("some reports are missing") }
+  if reports.count("Likely level: below A1") != 1001 { panic("some reports are missing") }
 }
 
 fn main() {
