@@ -102,11 +102,12 @@ The numbers are those of the rules in NOTES.md.
   pass mark.
   - Only tested: reading alternatives from a file, which spellings count as the same, and which word
     is the gap's if an edited text has that word several times.
-- **No repeats (4).** A record never has the same passage twice, and nothing removes one from it. A
-  passage that's opened is new to the record, and goes on the screen only after a save has
-  succeeded. The program writes files only to open a passage or to hand one in.
-  - Only tested: telling whether two passages or two names are the same, and finding a student's
-    record.
+- **No repeats (4).** A passage is never added to a record that has the same one, and nothing
+  removes one from it. A passage that's opened is also in none of the other records that were found
+  for the student, and goes on the screen only after a save has succeeded. The program writes files
+  only to open a passage or to hand one in.
+  - Only tested: telling whether two passages or two names are the same, which includes counting the
+    changed words, and finding a student's records and the one to go on in.
 - **Climbing (5).** A passage is opened whenever a level is due, and is at that level. Within a
   test, it's never easier if the passage handed in last was passed, nor harder if that was failed.
   It's the next level up or down, if that has an unseen passage and fewer than two results. A test
@@ -126,10 +127,15 @@ The numbers are those of the rules in NOTES.md.
   word if it's among the course's common words and otherwise as a rarer one, and each of the two
   scores counts its own right answers.
   - Only tested: reading or working out the common words.
+- **Going on (9).** A terminal that offered to go on with a test shows a passage only if the record
+  is still at that test's number.
+  - Only tested: that it otherwise shows the result and leaves the record as it was, and that it
+    starts nothing if the record has been removed.
 
 The proofs are about calls that return, so they don't rule out a panic, and they trust Stet's
 libraries. They stop at the screen and at the disk. Drawing, keys, and that a saved record reads
 back the same are only tested, including on a full disk, after a power cut and from three terminals
-at once. It's also only tested that a valid course loads.
+at once. It's also only tested that a valid course loads, and that older records open (8).
 
-Checked at run time: a saved record is refused if it has a passage twice, each time that it's read.
+Checked at run time: a saved record is refused if it has a file name or the exact words of a passage
+twice, each time that it's read.
