@@ -15,6 +15,12 @@ None.
 8. A record that an earlier version could open still opens, with all of its answers, even if it has
    two passages that now count as one.
 9. A terminal that offered to go on with my test never starts another.
+10. Accepting an answer adds it to its own gap and does nothing else. The passage still loads, with
+    the same text and gaps, even after a crash, and no right answer becomes wrong. It's the only
+    time that the program changes one of the teacher's files.
+11. The changes of level that the teacher is shown before she accepts are exactly those that her
+    reports then have.
+12. Dismissing an answer never changes a mark.
 
 ## Other rules
 - No word with a capital is cut, even "Will" at the start of a sentence, unless `Cut capitals` is
@@ -66,10 +72,25 @@ None.
   fifth of them. Exact copies count once, and a corrected copy counts as another passage.
 - The teacher is told which passages count as one, and they aren't enough to confirm a level.
 - A student's terminal reads the course again whenever a passage is opened or handed in. If it's
-  faulty then, the last one that loaded is used. The teacher's terminal reads it again at `r`.
+  faulty then, the last one that loaded is used. The teacher's terminal reads it again at `r`
+  and at `a`, and accepts nothing while it's faulty.
 - One faulty passage stops the course from loading, and every faulty one is named.
 - A student whose file is damaged can't take the test until it's mended or removed. If it's
   removed, or has been renamed too, they start afresh and can be given the same passages.
   A spelling that goes on in another of their records isn't stopped. A damaged file from when
   accents counted, for a name with an accent or a hyphen, stops only that spelling.
 - A student's report has scores only. Wrong answers are for the teacher. Dates are in UTC.
+- A row of Answers shows the first of its spellings by code point. A capital I is read as ı if its
+  word has an ı or an İ, or in the list, if someone gave that gap the spelling with ı.
+- A wrong answer is listed while its word is in the text, even if that word is no longer cut.
+- Each record has its own report, so a test that's in two records is listed as two changes.
+- A word with marks around a part of it is written out whole when an answer is accepted, so
+  `well-{known|read}` becomes `{well-known|well-read|well-made}`.
+- An answer with `|`, `{` or `}` can't be accepted. Nor can one for a word that touches another, as
+  in `[un]happy`.
+- `a` waits for another `a` only if the changes of level differ, and not if just the students do.
+- A dismissal holds in any text that counts as the one it was made in, and for the answers that were
+  given in such a text, wherever they go. If they come to share a row with others, it's dismissed.
+- The dismissed list has only answers that would otherwise be in the main list. Enter opens one
+  there too, and on that page `d` restores it.
+- While the dismissals can't be read, every wrong answer is listed, and can be accepted.
