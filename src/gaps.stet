@@ -91,6 +91,9 @@ pub fn Gap.missing_letters(self, typed: Str = "") -> Int {
   unicode.grapheme_count(@word) - unicode.grapheme_count(@stem + typed)
 }
 
+// Returns the word that the student meant. It's a guess, since an ending can begin like its stem.
+pub fn Gap.whole_word(self, typed: Str) -> Text { prose.with_start(typed, @stem) }
+
 // Typing the whole word counts too, since an alternative may not begin with the stem.
 pub fn Gap.accepts(self, typed: Str) -> Bool {
   // The text's own word and the teacher's alternatives are always accepted, and nothing else is.

@@ -108,3 +108,25 @@ test "whatever the words, a gap shows some letters, hides some, and takes its an
     expect gap.accepts(ending) and gap.accepts(gap.alternatives[0])
   }
 }
+
+test "an answer is the letters shown and then those typed, unless they were typed again" {
+  (stem, typed, expected) = each(
+    ("pass", "book", "passbook"),
+    ("pass", "PASSBOOK", "passbook"),
+    ("pass", "pas", "passpas"),
+    ("in", "in", "in"),
+    ("Ha", "hand", "hand"),
+    ("l’", "L'AN", "l'an"),
+    ("e", "\u{301}tait", "était"),
+    ("e", "e\u{301}", "eé"),
+    ("क", "कि", "ककि"),
+    ("kı", "KIRIK", "kırık"),
+    ("ke", "Dİ", "kedi"),
+  )
+  expect prose.lower(Gap { position: 0, stem, word: "" }.whole_word(typed)) == expected
+}
+
+test "whatever was typed is right once its whole word is an alternative" (typed: Text) {
+  gap = Gap { position: 0, stem: each("pa", "kı", "İs", "I", "πόσ"), word: "" }
+  expect Gap { ..gap, alternatives: [prose.lower(gap.whole_word(typed))] }.accepts(typed)
+}

@@ -217,4 +217,23 @@ pub fn is_stray(c: Char) -> Bool { unicode.is_default_ignorable(c) and not is_jo
 // No key can do this alone, since I is the capital of i in English, and of ı in Turkish.
 pub fn is_same_word(a: Str, b: Str) -> Bool { key(a) == key(b) or turkish_key(a) == turkish_key(b) }
 
-fn turkish_key(spelling: Str) -> Text { key(spelling.replace("I", "ı").replace("İ", "i")) }
+fn turkish_key(spelling: Str) -> Text { key(with_turkish_i(spelling)) }
+
+fn with_turkish_i(spelling: Str) -> Text { spelling.replace("I", "ı").replace("İ", "i") }
+
+// Puts `start` before the spelling, unless it already begins with those letters.
+pub fn with_start(spelling: Str, start: Str) -> Text {
+  if has_first_letters(key(spelling), key(start)) { return spelling }
+  turkish = with_turkish_i(spelling)
+  if has_first_letters(key(turkish), turkish_key(start)) { turkish } else { start + spelling }
+}
+
+fn has_first_letters(text: Str, letters: Str) -> Bool {
+  unicode.first_graphemes(text, unicode.grapheme_count(letters)) == letters
+}
+
+// Returns the same word, in lower case.
+pub fn lower(spelling: Str) -> Text {
+  is_turkish = spelling.chars.any(c => c is 'ı' | 'İ')
+  unicode.nfc(unicode.lower(if is_turkish { with_turkish_i(spelling) } else { Text(spelling) }))
+}

@@ -4,6 +4,7 @@ import unicode
 import ./course { Course }
 import ./ladder { Outcome, Placement, below_easiest }
 import ./marking { Mark, Score, Tally }
+import ./prose
 import ./student { Attempt, Student }
 
 pub type Tone = plain | heading | conflict | aside
@@ -245,7 +246,7 @@ fn wrong_answers(number: Int, attempt: Attempt, course: Course) -> List<Line> {
       if answer.typed.is_empty() {
         answer.gap.word
       } else {
-        "{answer.gap.word} ({answer.gap.stem}{answer.typed})"
+        "{answer.gap.word} ({prose.lower(answer.gap.whole_word(answer.typed))})"
       }
     })
 

@@ -76,6 +76,13 @@ test "the teacher gets each test, the latest first, and what was typed" {
     """)
 }
 
+test "a wrong answer is shown as a whole word, in lower case" {
+  var ana = Student.new("Ana")
+  passage = ana.open_next(small_course(), [], 0, Moment.epoch()) else panic("no passage")
+  ana.hand_in(passage, ["RS", "he", "Garlic", "n", "mer"], small_course(), [])
+  expect joined(full(ana, small_course())).ends_with("missed: cats (cars), garden (garlic)")
+}
+
 // Sits a test in which the bits of `luck` say which passages are passed.
 fn sit(edit ana: Student, luck: Int, long: Course) -> List<(Int, Bool)> {
   var results = List<(Int, Bool)>()
