@@ -5,7 +5,7 @@ import server/scenarios {
   CommandResult, HostProcess, becomes_true, power_loss, read_file, remove_file, run_command,
   set_disk_fault, start_command, wait, write_file,
 }
-import ./samples
+import ./samples { bag }
 
 const escape = "\x1b"
 const all_right = "ts he den n mer"
@@ -315,7 +315,6 @@ test "the reports can be printed, and a damaged one is named" with scenarios {
   })
 }
 
-const bag = "Maria lost her bag. It was small and grey, and her passport was inside it."
 const cat = "Tom has a cat. It likes warm milk and sleeps all day."
 const sea = "We live by the sea. The water is cold but we swim there."
 const seen_all = "You've seen every passage"
@@ -471,5 +470,61 @@ test "Enter shows the result of a test that has ended at another terminal" with 
     expect run_command("report c") == printed
     press(start_command("teacher c", has_terminal: true), "", "below A1")
     press(sign_in("Ana", "This is a new test"), "\r", "passage 1 · gap 1")
+  })
+}
+
+const bag_file = "c/passages/bag.txt"
+const ana_file = "c/results/ana_24d4b96f58da6d4a.json"
+const ana_keys = "as nd  book"
+
+const class_rows: List<Text> = [
+  "bag.txt passport passbook 2",
+  "bag.txt was went 1",
+  "bag.txt and all 1",
+  "bag.txt and all 1",
+  "bag.txt inside insect 1",
+]
+
+// Runs the story once three students have handed in bag.txt.
+fn with_class(story: fn()) {
+  with_one_level(() => {
+    write_passage("bag", bag)
+    take_only_passage("Ana", "Maria lost", ana_keys)
+    take_only_passage("Ben", "Maria lost", "as nd nd PASSBOOK ide")
+    take_only_passage("Cy", "Maria lost", "ent ll ll port ect")
+    story()
+  })
+}
+
+fn open_answers() -> HostProcess {
+  desk = start_command("teacher c", has_terminal: true)
+  press(desk, "\t\t", "Word")
+  desk
+}
+
+// Returns the rows of the list that's on the screen, with one space between their cells.
+fn rows_on(desk: HostProcess) -> List<Text> {
+  screen(desk)
+    .lines()
+    .filter(line => line.contains(".txt  "))
+    .map(line => line.words().list().join(" "))
+}
+
+test "the teacher's third list has the class's wrong answers" with scenarios {
+  with_class(() => {
+    desk = open_answers()
+    expect rows_on(desk) == class_rows
+
+    write_file("c/results/ana-laptop.json", read_file(ana_file) else panic("no record"))
+    press(desk, "r\t", "Latest test")
+    press(desk, "\x1b[B\x1b[B\r", "Ben, test 1")
+    expect screen(desk).contains("passport (passbook)")
+    press(desk, escape, "Latest test")
+    press(desk, "\t\t", "Word")
+    expect rows_on(desk) == class_rows
+
+    remove_file(bag_file)
+    write_passage("cat", cat)
+    press(desk, "r", "This list is empty")
   })
 }

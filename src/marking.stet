@@ -123,7 +123,7 @@ const neighborhood = 8
 // Returns where the gap's word is in `passage`, which is today's version of the passage `id`. If
 // the text has been edited and has that word several times, it's the one around which most of the
 // nearby gaps still have their words.
-fn find_word(passage: Passage, gap: Gap, answers: [Answer], id: PassageId) -> Size? {
+pub fn find_word(passage: Passage, gap: Gap, answers: [Answer], id: PassageId) -> Size? {
   claim match result {
     some(position) => has_word(passage, position, gap.word)
     none => every word in passage.text.words { word.text != gap.word }

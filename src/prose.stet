@@ -219,7 +219,7 @@ pub fn is_same_word(a: Str, b: Str) -> Bool { key(a) == key(b) or turkish_key(a)
 
 fn turkish_key(spelling: Str) -> Text { key(with_turkish_i(spelling)) }
 
-fn with_turkish_i(spelling: Str) -> Text { spelling.replace("I", "ı").replace("İ", "i") }
+pub fn with_turkish_i(spelling: Str) -> Text { spelling.replace("I", "ı").replace("İ", "i") }
 
 // Puts `start` before the spelling, unless it already begins with those letters.
 pub fn with_start(spelling: Str, start: Str) -> Text {

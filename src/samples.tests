@@ -47,3 +47,32 @@ pub fn take_passages(edit student: Student, scores: [Int?], from_course: Course 
     }
   }
 }
+
+// Its gaps are w__, a__, a__, pass____ and ins___.
+pub const bag = "Maria lost her bag. It was small and grey, and her passport was inside it."
+
+// A course that has the one level A1, from each passage's file name and text.
+pub fn one_level(files: [(Str, Str)]) -> Course {
+  sources = files.map(((name, text)) => (Text(name), Text("Level: A1\n{text}")))
+  course.parse("Levels: A1", none, sources)
+}
+
+// Returns the record of a new student who has handed in one passage.
+pub fn handed_in(
+  name: Str,
+  typed: [Text],
+  from_course: Course = one_level([("bag.txt", bag)]),
+) -> Student {
+  var record = Student.new(name)
+  passage = record.open_next(from_course, [], 0, Moment.epoch()) else panic("no passage")
+  record.hand_in(passage, typed, from_course, [])
+  record
+}
+
+pub fn bag_class() -> List<Student> {
+  [
+    handed_in("Ana", ["as", "nd", "", "book", ""]),
+    handed_in("Ben", ["as", "nd", "nd", "PASSBOOK", "ide"]),
+    handed_in("Cy", ["ent", "ll", "ll", "port", "ect"]),
+  ]
+}

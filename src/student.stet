@@ -60,6 +60,20 @@ pub fn is_same_name(a: Str, b: Str) -> Bool {
   name_key(a) == name_key(b) or spelling_key(a) == spelling_key(b)
 }
 
+// Gives each record a number, which it shares with its student's other records.
+pub fn student_numbers(records: [Student]) -> List<Size> {
+  var by_name = Map<Text, Size>(), by_spelling = Map<Text, Size>(), numbers = List<Size>()
+  for at, record in records {
+    (key, spelling) = (name_key(record.name), spelling_key(record.name))
+    number: Size = by_name.get(key) else by_spelling.get(spelling) else at
+    by_name[key] = number
+    by_spelling[spelling] = number
+    numbers.push(number)
+  }
+
+  numbers
+}
+
 // Spellings that differ only in their accents, or by a hyphen for a space, are one student.
 pub fn name_key(name: Str) -> Text {
   spelling_key(without_accents(prose.key(name)).replace("-", " "))

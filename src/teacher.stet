@@ -1,27 +1,34 @@
-// The teacher's screens: her students' reports, and her passages as they were cut.
+// The teacher's screens: her students' reports, her passages as they were cut, and wrong answers.
 import time
 import extra/term_ui as ui
 import ./course { Course, Passage }
 import ./folder { Roster }
 import ./preview
 import ./report { Line }
+import ./review { Row }
+import ./review_view
 import ./student { Student }
 import ./widgets { alarm, muted }
 
 type Page = lists | report(name: Text, lines: List<Line>) | passage(Passage)
 
+const tab_titles = ["Students", "Passages", "Answers"]
 const students_tab = 0
+const passages_tab = 1
 
 // The state is copied at each key, so its large parts are shared.
 pub type Desk {
   course: Frozen<Course>,
   roster: Frozen<Roster>,
+  // These take a marking of every record, so they aren't gathered until she asks for them.
+  answers: Frozen<List<Row>>? = none,
   // Why the last reload didn't give a new course.
   course_problems: List<Text> = [],
   page: Page = :lists,
   tab: Size = students_tab,
   selected_student: Size = 0,
   selected_passage: Size = 0,
+  selected_answer: Size = 0,
 }
 
 pub fn Desk.open(place: Path, take loaded: Course) -> Desk {
@@ -36,7 +43,7 @@ fn Desk.reload(edit self, place: Path) {
   }
 
   fresh = Desk.open(place, loaded)
-  (@course, @roster, @course_problems) = (fresh.course, fresh.roster, [])
+  (@course, @roster, @answers, @course_problems) = (fresh.course, fresh.roster, none, [])
 }
 
 pub fn show(edit desk: Desk, place: Path) {
@@ -59,8 +66,14 @@ pub fn show(edit desk: Desk, place: Path) {
 fn lists(edit desk: Desk, place: Path) {
   widgets.title_bar("Find Your Reading Level", desk.course.levels.join(" < "))
   ui.column(height: :fill, gap: 1, () => {
-    ui.tabs("tabs", ["Students", "Passages"], edit desk.tab, takes_focus: false)
-    if desk.tab == students_tab { student_list(edit desk) } else { passage_list(edit desk) }
+    ui.tabs("tabs", tab_titles, edit desk.tab, takes_focus: false)
+    if desk.tab == students_tab {
+      student_list(edit desk)
+    } else if desk.tab == passages_tab {
+      passage_list(edit desk)
+    } else {
+      answer_list(edit desk)
+    }
   })
 
   problems = desk.course_problems + desk.roster.problems
@@ -72,7 +85,7 @@ fn lists(edit desk: Desk, place: Path) {
     )
   }
 
-  if ui.is_pressed(:tab, help: "other list") { desk.tab = 1 - desk.tab }
+  if ui.is_pressed(:tab, help: "next list") { desk.tab = (desk.tab + 1) % tab_titles.size }
   if ui.is_pressed(:char('r'), help: "reload") { desk.reload(place) }
 }
 
@@ -153,4 +166,15 @@ fn passage_page(passage: Passage, course: Course) {
     ui.styled_text(preview.runs(passage, course))
     for advice in preview.passage_advice(passage, course) { ui.text(advice, style: alarm) }
   }))
+}
+
+fn answer_list(edit desk: Desk) {
+  rows = desk.answers else Frozen.of(review.rows(desk.roster.students, desk.course))
+  desk.answers = rows
+  if rows.is_empty() {
+    ui.text("This list is empty. There are no wrong answers to review.")
+    return ui.spacer()
+  }
+
+  desk.selected_answer = review_view.list(rows, desk.selected_answer)
 }

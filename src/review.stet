@@ -1,0 +1,93 @@
+// The class's wrong answers, gathered for the teacher to review.
+import ./course { Course }
+import ./marking
+import ./prose
+import ./student { Attempt, Student }
+
+// One wrong answer to one gap.
+pub data Row {
+  // These three are as they are today.
+  file: Text,
+  position: Size,
+  word: Text,
+  answer: Text,
+  // The names of those who gave it.
+  students: List<Text>,
+}
+
+// A position in the course's passages, and then one in that passage's words.
+type Home = (Size, Size)
+
+// `record` is a position in the records, and `spelling` is a whole word.
+data Given { home: Home, record: Size, spelling: Text }
+
+pub fn rows(records: [Student], course: Course) -> List<Row> {
+  var by_home = Map<Home, List<Given>>()
+  for at, record in records {
+    for attempt in record.attempts {
+      for given in wrong_answers(at, attempt, course) {
+        by_home.get_or_insert(given.home, []).push(given)
+      }
+    }
+  }
+
+  numbers = student.student_numbers(records)
+  var found = List<Row>()
+  for (passage, position), answers in by_home {
+    for _, alike in group_alike(answers) {
+      var counted = Set<Size>(), students = List<Text>()
+      for given in alike {
+        if counted.add(numbers[given.record]) { students.push(records[given.record].name) }
+      }
+
+      found.push(Row {
+        file: course.passages[passage].id.file,
+        position,
+        word: course.passages[passage].text.words[position].text,
+        answer: alike.map(given => given.spelling).min() else panic("a group is never empty"),
+        students,
+      })
+    }
+  }
+
+  found.sort_by(row => (-row.students.size, row.file[..], row.position, row.answer[..]))
+  found
+}
+
+// Each answer goes to the first file by name that counts as its passage and has its word.
+fn wrong_answers(record: Size, attempt: Attempt, course: Course) -> List<Given> {
+  answers = attempt.answers else return []
+  var versions = List<Size>(), found = List<Given>()
+  for at, passage in course.passages {
+    if passage.id.is_same(attempt.passage) { versions.push(at) }
+  }
+
+  versions.sort_by(version => course.passages[version].id.file[..])
+  for mark in marking.mark(answers, attempt.passage, course) {
+    (gap, typed) = (mark.answer.gap, mark.answer.typed)
+    if mark.is_right or typed.is_empty() { continue }
+    for version in versions {
+      position =
+        marking.find_word(course.passages[version], gap, answers, attempt.passage) else continue
+      found.push(Given { home: (version, position), record, spelling: gap.whole_word(typed) })
+      break
+    }
+  }
+
+  found
+}
+
+// Puts one gap's answers in lower case, and groups those that are marked alike. A capital I is
+// marked like both i and ı, so it goes with ı if anyone typed that.
+fn group_alike(answers: [Given]) -> Map<Text, List<Given>> {
+  keys = Set.of(answers.map(given => prose.key(given.spelling)))
+  lowered = answers.map(given => {
+    turkish = prose.with_turkish_i(given.spelling)
+    Given {
+      ..given,
+      spelling: prose.lower(if keys.has(prose.key(turkish)) { turkish } else { given.spelling }),
+    }
+  })
+
+  lowered.group_by(given => prose.key(given.spelling))
+}
