@@ -5,6 +5,7 @@ import json { Json }
 import sha256
 import unicode
 import ./gaps { Gap }
+import ./markup
 import ./prose { Prose }
 import ./protection { Rules }
 import ./wording { Wording }
@@ -30,9 +31,26 @@ pub fn PassageId.shares_file_or_text(self, other: PassageId) -> Bool {
   @file == other.file or @fingerprint == other.fingerprint
 }
 
-// `level` is a position in the course's levels.
-pub data Passage { id: PassageId, level: Size, text: Prose, gaps: List<Gap> }
+// `level` is a position in the course's levels, and `source` is all that the file held.
+pub data Passage { id: PassageId, level: Size, text: Prose, gaps: List<Gap>, source: Text }
   where not gaps.is_empty()
+
+// Returns none if the word at `position` can't have that alternative.
+pub fn Passage.with_alternative(self, position: Size, answer: Str) -> Passage? {
+  body = split_source(@source).1
+  amended = try markup.add_alternative(body, position, answer)
+  alternatives = amended.text.words[position].alternatives
+  Passage {
+    ..self,
+    text: amended.text,
+    gaps: @gaps.map(gap => if gap.position == position {
+      Gap { ..gap, alternatives }
+    } else {
+      gap
+    }),
+    source: @source[..@source.size - body.size] + amended.source,
+  }
+}
 
 pub data Course {
   // The easiest is first.
@@ -192,11 +210,20 @@ fn add_level(edit levels: List<Text>, name: Str) {
 
 fn parse_percent(text: Str) -> Percent? { Percent.of(try text.trim_suffix("%").trim().to_int()) }
 
+// Windows editors put a byte-order mark first.
+pub fn without_order_mark(text: Str) -> Str { text.trim_prefix("\u{feff}") }
+
+// Returns the line that gives a passage's level, and the rest of its file.
+fn split_source(source: Str) -> (Str, Str) {
+  (label, body) = without_order_mark(source).trim_start().cut('\n')
+  (label, body else "")
+}
+
 fn parse_passage(file: Str, source: Str, settings: Settings) -> Passage {
   claim if succeeds { result.level < settings.levels.size }
   claim if succeeds { is_cut_by(result, settings.rules) }
 
-  (label, body) = source.trim_start().cut('\n')
+  (label, body) = split_source(source)
   some(("level", level_name)) = split_setting(label) else fail Problem {
     message: "its first line has to give its level, as in \"Level: {settings.levels[0]}\"",
   }
@@ -204,7 +231,7 @@ fn parse_passage(file: Str, source: Str, settings: Settings) -> Passage {
   level = find_level(settings.levels, level_name)
     else fail Problem { message: "\"{level_name}\" isn't one of the levels in {settings_file}" }
 
-  text = prose.parse(body else "") catch e {
+  text = prose.parse(body) catch e {
     fail Problem { message: "{e.mistake.message}, at \"{e.near}\"" }
   }
 
@@ -217,7 +244,7 @@ fn parse_passage(file: Str, source: Str, settings: Settings) -> Passage {
   keys = text.words.map(word => prose.key(word.text))
   fingerprint = codec.hex(sha256.sha256(keys.join(" ")))
   id = PassageId { file, fingerprint, wording: Wording.new(keys) }
-  Passage { id, level, text, gaps: cuts }
+  Passage { id, level, text, gaps: cuts, source }
 }
 
 fn listed_words(list: Str) -> Set<Text> {

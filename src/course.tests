@@ -131,3 +131,16 @@ test "the example course has two passages of a useful length at each level" {
   expect example.passages.map(passage => passage.level) == [0, 0, 1, 1, 2, 2, 3, 3, 4, 4, 5, 5]
   expect example.passages.all(passage => 20 <= passage.gaps.size <= 30)
 }
+
+fn only_passage(source: Str) -> Passage {
+  parse("Levels: A1\nCut capitals: yes", none, [("a.txt", Text(source))]).passages[0]
+}
+
+test "a passage that's given an alternative is the one that its new source loads as" {
+  start = each("Level: A1\n", "\u{feff}\r\n Level: A1\r\n\r\n")
+  passage =
+    only_passage(start + `Level A1. [Anna] sah {den|einen} Hund, Anna-{Lena|Marie} sah 2 Hunde`)
+  amended = passage.with_alternative(each(0..passage.text.words.size), "zz") else panic("refused")
+  expect amended == only_passage(amended.source)
+  expect amended.source.starts_with(start) and amended.source.contains("|zz}")
+}

@@ -27,7 +27,7 @@ pub fn load_course(folder: Path) -> Course {
 
     var files = List<(Text, Text)>(), problems = List<Text>()
     for name in names_ending("{folder}/{passage_folder}", ".txt") {
-      text = read_text("{folder}/{passage_folder}/{name}") catch e {
+      text = io.read_text("{folder}/{passage_folder}/{name}") catch e {
         problems.push(e.unquoted())
         continue
       }
@@ -48,8 +48,7 @@ pub fn load_course(folder: Path) -> Course {
   }
 }
 
-// Windows editors put a byte-order mark first.
-fn read_text(path: Path) -> Text { io.read_text(path).trim_prefix("\u{feff}") }
+fn read_text(path: Path) -> Text { course.without_order_mark(io.read_text(path)) }
 
 fn names_ending(folder: Path, extension: Str) -> List<Text> {
   io.list_names(folder)

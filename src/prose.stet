@@ -31,7 +31,14 @@ fn invalid(mistake: Mistake, rest: Str) -> InvalidMarkup {
 }
 
 pub fn parse(source: Str) -> Prose {
-  text = tidy(source)
+  parse_tidied(tidy(source), (_, _) => {})
+}
+
+// Where a word is in a tidied text, with its braces. If it has marks inside, each part has a span.
+pub data Span { start: Size, end: Size }
+
+// `on_span` is given each word's position, with each of its spans.
+pub fn parse_tidied(text: Str, on_span: fn(Size, Span)) -> Prose {
   var words = List<Word>(), before = "", rest = text[..], bracket = Bracket.outside
   var unclosed = InvalidMarkup { mistake: :unclosed_bracket, near: "" }
   loop {
@@ -60,6 +67,8 @@ pub fn parse(source: Str) -> Prose {
           bracket,
         })
 
+        start = text.size - rest.size
+        on_span(words.size - 1, Span { start, end: start + size })
         if bracket is :first_word { bracket = :later_word }
         rest = rest[size..]
       }
@@ -86,7 +95,7 @@ fn add_word(edit words: List<Word>, take word: Word) {
   if start.bracket is :outside { start.bracket = word.bracket }
 }
 
-fn Word.spellings(self) -> List<Text> { [@text] + @alternatives }
+pub fn Word.spellings(self) -> List<Text> { [@text] + @alternatives }
 
 // Reads the word that `rest` starts with. Returns it and then its alternatives, and the number of
 // bytes that they took up.
@@ -165,7 +174,7 @@ pub fn is_numeral(c: Char) -> Bool {
 
 // Joins the lines of each paragraph, since the screen has its own width, and undoes the soft
 // hyphens and ligatures that come with text from a word processor.
-fn tidy(source: Str) -> Text {
+pub fn tidy(source: Str) -> Text {
   text = unicode.nfc(without_ligatures(source.replace("\u{ad}", "")))
   var tidied = "", is_new_paragraph = false
   for line in text.lines() {
