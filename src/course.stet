@@ -145,6 +145,22 @@ spec fn is_cut_by(passage: Passage, rules: Rules) -> Bool {
   }
 }
 
+pub fn Course.passage_in(self, file: Str) -> read Passage? {
+  @passages.first_where(passage => passage.id.file == file)
+}
+
+// Returns the course as it is once this passage has been saved in its file.
+pub fn Course.with_passage(self, saved: Passage) -> Course {
+  Course {
+    ..self,
+    passages: @passages.map(passage => if passage.id.file == saved.id.file {
+      saved
+    } else {
+      passage
+    }),
+  }
+}
+
 pub fn Course.is_common(self, word: Str) -> Bool { @common_words.has(prose.key(word)) }
 
 pub fn find_level(levels: [Text], name: Str) -> Size? {

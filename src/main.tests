@@ -528,3 +528,36 @@ test "the teacher's third list has the class's wrong answers" with scenarios {
     press(desk, "r", "This list is empty")
   })
 }
+
+fn changes_on(desk: HostProcess) -> List<Text> {
+  screen(desk).lines().filter(line => line.contains("→")).map(line => Text(line.trim()))
+}
+
+fn now_at_a1(names: [Str]) -> List<Text> {
+  names.map(name => Text("{name}, test 1: below A1 → A1"))
+}
+
+test "an answer's page has its text, its students and the results that it would change"
+    with scenarios {
+  with_class(() => {
+    desk = open_answers()
+    press(desk, "\r", "Given by Ana, Ben.")
+    expect screen(desk)
+      .contains("lost her bag. It was small and grey, and her passbook was inside it.")
+    expect changes_on(desk) == now_at_a1(["Ana"])
+    press(desk, escape, "Word")
+    expect rows_on(desk) == class_rows and read_file(bag_file) == "Level: A1\n{bag}"
+  })
+}
+
+test "the page has a change for a student whose empty gap would become right" with scenarios {
+  with_one_level(() => {
+    write_passage("tom", "Tom came home. He went right into town.")
+    take_only_passage("Ana", "Tom came", "nt in")
+    take_only_passage("Ben", "Tom came", "nt")
+    desk = open_answers()
+    expect rows_on(desk) == ["tom.txt into in 1"]
+    press(desk, "\r", "Given by Ana.")
+    expect changes_on(desk) == now_at_a1(["Ana", "Ben"])
+  })
+}

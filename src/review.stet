@@ -1,7 +1,8 @@
-// The class's wrong answers, gathered for the teacher to review.
-import ./course { Course }
+// The class's wrong answers, gathered for the teacher to review, and what accepting one would do.
+import ./course { Course, Passage }
 import ./marking
 import ./prose
+import ./report
 import ./student { Attempt, Student }
 
 // One wrong answer to one gap.
@@ -90,4 +91,39 @@ fn group_alike(answers: [Given]) -> Map<Text, List<Given>> {
   })
 
   lowered.group_by(given => prose.key(given.spelling))
+}
+
+// `before` and `after` are a test's level or range.
+pub data Change { student: Text, test_number: Size, before: Text, after: Text }
+
+// What accepting a row's answer would do. `amended` is none if it can't be an alternative.
+pub data Proposal { row: Row, passage: Passage, amended: Passage?, changes: List<Change> }
+
+pub fn propose(row: Row, records: [Student], course: Course) -> Proposal {
+  passage = course.passage_in(row.file) else panic("a row is in one of its course's passages")
+  amended = passage.with_alternative(row.position, row.answer)
+    else return Proposal { row, passage, amended: none, changes: [] }
+
+  Proposal {
+    row,
+    passage,
+    amended,
+    changes: changes_between(course, course.with_passage(amended), records),
+  }
+}
+
+// Every test is marked again, since an alternative can also make another answer right.
+fn changes_between(earlier: Course, later: Course, records: [Student]) -> List<Change> {
+  var changes = List<Change>()
+  for record in records {
+    for test_number in 0..record.finished_tests {
+      before = report.verdict(record, test_number, earlier)
+      after = report.verdict(record, test_number, later)
+      if before != after {
+        changes.push(Change { student: record.name, test_number, before, after })
+      }
+    }
+  }
+
+  changes
 }

@@ -89,3 +89,25 @@ test "an answer goes to the first file by name that has its word, or else isn't 
     == ["b.txt 11 passport passbook: Ana"]
   expect listed(records, [("bag.txt", without), ("new.txt", "Look. My passport")]).is_empty()
 }
+
+fn proposal_for(at: Size, records: [Student], loaded: Course) -> Proposal {
+  propose(rows(records, loaded)[at], records, loaded)
+}
+
+test "a proposal lists just the results that would change, in each record that has them" {
+  loaded = one_level([("bag.txt", bag)])
+  ana = Change { student: "Ana", test_number: 0, before: "below A1", after: "A1" }
+  expect proposal_for(0, bag_class(), loaded).changes == [ana]
+  expect proposal_for(0, bag_class() + bag_class(), loaded).changes == [ana, ana]
+  expect proposal_for(1, bag_class(), loaded).changes.is_empty()
+}
+
+test "a test is among the changes once it's finished, and a level can become a range" {
+  loaded = samples.small_course()
+  var ana = handed_in("Ana", ["ts", "he", "lic", "", ""], loaded)
+  expect proposal_for(0, [ana], loaded).changes.is_empty()
+
+  samples.take_passages(edit ana, [5, 0, 5])
+  expect proposal_for(0, [ana], loaded).changes
+    == [Change { student: "Ana", test_number: 0, before: "A1", after: "A1 to A2" }]
+}

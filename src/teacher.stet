@@ -5,12 +5,16 @@ import ./course { Course, Passage }
 import ./folder { Roster }
 import ./preview
 import ./report { Line }
-import ./review { Row }
+import ./review { Proposal, Row }
 import ./review_view
 import ./student { Student }
 import ./widgets { alarm, muted }
 
-type Page = lists | report(name: Text, lines: List<Line>) | passage(Passage)
+type Page =
+  | lists
+  | report(name: Text, lines: List<Line>)
+  | passage(Passage)
+  | answer(Frozen<Proposal>)
 
 const tab_titles = ["Students", "Passages", "Answers"]
 const students_tab = 0
@@ -55,6 +59,7 @@ pub fn show(edit desk: Desk, place: Path) {
         widgets.report_lines(lines)
       }
       :passage(passage) => passage_page(passage, desk.course)
+      :answer(proposal) => review_view.page(proposal)
     }
 
     if desk.page is not :lists and ui.is_pressed(:escape, help: "back") { desk.page = :lists }
@@ -177,4 +182,8 @@ fn answer_list(edit desk: Desk) {
   }
 
   desk.selected_answer = review_view.list(rows, desk.selected_answer)
+  row = rows[desk.selected_answer]
+  if ui.is_pressed(:enter, help: "open") {
+    desk.page = :answer(Frozen.of(review.propose(row, desk.roster.students, desk.course)))
+  }
 }
