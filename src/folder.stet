@@ -1,11 +1,12 @@
-// The course's folder on disk. The teacher's files are only read. Each student has a file in
-// results/, so several terminals can share a folder.
+// The course's folder on disk. A file of the teacher's is written only when she accepts an answer.
+// Each student has a file in results/, so several terminals can share a folder.
 import codec
 import io
 import json
 import sha256
 import unicode
 import ./course { Course, InvalidCourse, Passage, passage_folder, settings_file, word_list_file }
+import ./review { Proposal }
 import ./student { Student, name_key, spelling_key }
 
 const results_folder = "results"
@@ -228,11 +229,9 @@ fn update_student<R: Owned>(
 ) -> (Student, R) {
   var changed: (Student, R)? = none
   {
-    io.make_folders("{folder}/{results_folder}")
-
     // Terminals take turns on the whole folder. Otherwise two spellings of a name could each start
     // a record, or two records could be given the same passage.
-    _lock = io.lock("{folder}/{results_folder}/", longest_wait)
+    _lock = lock_results(folder)
     file = find_file(folder, name)
     others = other_records(folder, name, file)
     io.update("{folder}/{results_folder}/{file}", wait: longest_wait, contents => {
@@ -247,6 +246,11 @@ fn update_student<R: Owned>(
   }
 
   changed else panic("an update that succeeds has called its closure")
+}
+
+fn lock_results(folder: Path) -> io.Lock {
+  io.make_folders("{folder}/{results_folder}")
+  io.lock("{folder}/{results_folder}/", longest_wait)
 }
 
 // `problems` names the files that couldn't be read.
@@ -267,4 +271,58 @@ pub fn load_roster(folder: Path) -> Roster {
   // Taking the accents apart puts "Émile" among the Es.
   roster.students.sort_by(record => unicode.nfd(spelling_key(record.name)))
   roster
+}
+
+// `course` and `roster` are as they now are on disk. If there's a `revised` proposal, it has other
+// changes than the one that was shown, and nothing was written.
+pub data Acceptance { course: Course, roster: Roster, revised: Proposal? }
+
+pub fn accept(folder: Path, shown: Proposal) -> Acceptance {
+  // Nothing can be handed in, or accepted at another terminal, between the marking and the write.
+  _lock = lock_results(folder) catch e { fail Trouble { message: "Not accepted. {e.unquoted()}" } }
+  loaded = load_course(folder) catch e {
+    if not is_on_disk(folder, shown.passage) { fail has_changed(shown.passage) }
+    fail Trouble { message: "Not accepted, since the course doesn't load. {e.problems[0]}" }
+  }
+
+  if not (loaded.passage_in(shown.row.file) is some(now) and now.source == shown.passage.source) {
+    fail has_changed(shown.passage)
+  }
+
+  roster = load_roster(folder)
+  fresh = review.propose(shown.row, roster.students, loaded)
+  amended = fresh.amended else fail Trouble {
+    message: "Not accepted. An alternative can't have | or a brace in it, or be for a word that touches another.",
+  }
+
+  if fresh.changes != shown.changes { return Acceptance { course: loaded, roster, revised: fresh } }
+  replace_passage(folder, fresh.passage, amended)
+  Acceptance { course: loaded.with_passage(amended), roster, revised: none }
+}
+
+fn replace_passage(folder: Path, passage: Passage, amended: Passage) {
+  io.update("{folder}/{passage_folder}/{passage.id.file}", wait: longest_wait, contents => {
+    if not (contents is some(saved) and saved == passage.source.bytes) { fail has_changed(passage) }
+    copy amended.source.bytes
+  }) catch io.Error(e) {
+    // The disk can fail after the new file has taken the old one's place.
+    outcome = if is_on_disk(folder, amended) {
+      "Accepted, but the disk may not keep it. Go back and press r."
+    } else {
+      "Not accepted, since the file can't be written."
+    }
+
+    fail Trouble { message: "{outcome} {e.unquoted()}" }
+  }
+}
+
+fn is_on_disk(folder: Path, passage: Passage) -> Bool {
+  source = io.read_text("{folder}/{passage_folder}/{passage.id.file}") catch _ { return false }
+  source == passage.source
+}
+
+fn has_changed(passage: Passage) -> Trouble {
+  Trouble {
+    message: "Not accepted. {passage.id.file} has changed since it was loaded. Go back and press r.",
+  }
 }

@@ -25,9 +25,18 @@ type Command =
 
 Options is cli.Cli { command as "COMMAND" }
 
-// A record changes only by opening a passage or handing one in, and nothing else is written.
-claim never uses files except [files.read, folder.update_student]
+// A record changes only by opening a passage or handing one in, a passage only when the teacher
+// accepts an answer, and nothing else is written.
+claim never uses files except [
+  files.read,
+  folder.lock_results,
+  folder.update_student,
+  folder.replace_passage,
+]
+
 claim never uses folder.update_student except [folder.open_next, folder.hand_in]
+claim never uses folder.replace_passage except [folder.accept]
+claim never uses folder.accept except [Desk.accept]
 
 // Opening a passage, which saves it as seen, is the only way to put one in front of a student.
 claim never uses sheet.Sheet.new except [Exam.open_passage]

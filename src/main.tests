@@ -561,3 +561,146 @@ test "the page has a change for a student whose empty gap would become right" wi
     expect changes_on(desk) == now_at_a1(["Ana", "Ben"])
   })
 }
+
+const down = "\x1b[B"
+
+fn holds_bag(text: Str) -> Bool { read_file(bag_file) == "Level: A1\n{text}" }
+
+const with_passbook: Text = bag.replace("passport", `{passport|passbook}`)
+
+// Returns each report's total, such as "4/5".
+fn totals() -> List<Text> {
+  printed = run_command("report c").stdout
+  printed.lines().filter_map(line => if line.words().list() is ["Total", all, ..] {
+    some(Text(all))
+  } else {
+    none
+  })
+}
+
+test "an accepted answer is in the file, the lists, the reports and later tests" with scenarios {
+  with_class(() => {
+    record = read_file(ana_file)
+    desk = open_answers()
+    press(desk, "\r", "Given by")
+    press(desk, "a", "Word")
+    expect holds_bag(with_passbook) and rows_on(desk) == class_rows[1..]
+    press(desk, "\t", "Latest test")
+    expect screen(desk).lines().filter(line => line.contains("below A1")) is [only]
+      and only.contains("Cy")
+    expect totals() == ["3/5", "5/5", "1/5"] and read_file(ana_file) == record
+
+    press(sign_in("Ana"), "\r", seen_all)
+    di = sign_in("Di")
+    press(di, "\r", "It w__ small a__ grey, a__ her pass____ was ins___ it.")
+    press(di, "as nd nd book ide\x04y", "5/5 100%")
+  })
+}
+
+test "accepting keeps every other byte, and the teacher's place in the list" with scenarios {
+  with_class(() => {
+    start = "\u{feff}Level: A1\r\n\r\nMaria lost her bag.\r\nIt was small and grey,"
+    write_file(bag_file, "{start} and her passport was \{inside|insides} it.\r\n")
+    desk = open_answers()
+    press(desk, "{down.repeat(3)}\r", "No result would change.")
+    press(desk, "a", "Word")
+    expect rows_on(desk) == class_rows[..3] + class_rows[4..] and totals()[2] == "2/5"
+    press(desk, "\r", `"insect" for "inside"`)
+    expect changes_on(desk) == now_at_a1(["Cy"])
+    press(desk, "a", "Word")
+    expect read_file(bag_file)
+      == "{start} \{and|all} her passport was \{inside|insides|insect} it.\r\n"
+    press(desk, "\r", "small all grey")
+  })
+}
+
+test "nothing is accepted into a file that has changed, nor if it can't be an alternative"
+    with scenarios {
+  with_class(() => {
+    desk = open_answers()
+    press(desk, "\r", "Given by")
+    write_passage("bag", bag.replace("small", "tiny"))
+    press(desk, "a", "bag.txt has changed")
+    expect holds_bag(bag.replace("small", "tiny"))
+    press(desk, escape, "Word")
+    press(desk, "r\r", "tiny")
+    press(desk, "a", "Word")
+
+    take_only_passage("Di", "Maria lost", "a|b")
+    press(desk, "r", "wa|b")
+    press(desk, "\ra", "Not accepted. An alternative can't have |")
+    expect holds_bag(with_passbook.replace("small", "tiny"))
+  })
+}
+
+table Obstacle     | reason: Str {
+  removed          | "bag.txt has changed"
+  made_faulty      | "bag.txt has changed"
+  given_order_mark | "bag.txt has changed"
+  other_is_faulty  | "the course doesn't load. passages/cat.txt"
+  disk_is_full     | "the file can't be written"
+}
+
+test "the teacher is told what else stopped an answer from being accepted" with scenarios {
+  with_class(() => {
+    desk = open_answers()
+    press(desk, "\r", "Given by")
+    obstacle = each(Obstacle.all)
+    match obstacle {
+      :removed => rename_bag(bag)
+      :made_faulty => write_passage("bag", "[{bag}")
+      :given_order_mark => write_file(bag_file, "\u{feff}Level: A1\n{bag}")
+      :other_is_faulty => write_passage("cat", "[{cat}")
+      :disk_is_full => set_disk_fault(:full)
+    }
+
+    before = read_file(bag_file)
+    press(desk, "a", obstacle.reason)
+    expect read_file(bag_file) == before
+  })
+}
+
+test "a hand-in that alters the changes is shown before anything is accepted" with scenarios {
+  with_class(() => {
+    desk = open_answers()
+    press(desk, "\r", "Given by")
+    take_only_passage("Di", "Maria lost", ana_keys)
+    press(desk, "a", "Given by Ana, Ben, Di.")
+    expect holds_bag(bag) and changes_on(desk) == now_at_a1(["Ana", "Di"])
+
+    // This one alters nothing.
+    take_only_passage("Ed", "Maria lost", "as nd nd book ide")
+    press(desk, "a", "Word")
+    expect holds_bag(with_passbook)
+  })
+}
+
+test "so is a new pass mark, or an alternative in a copy of the passage" with scenarios {
+  with_class(() => {
+    desk = open_answers()
+    press(desk, "\r", "Given by")
+    if each(true, false) {
+      write_file("c/course.txt", "Levels: A1\nPass mark: 70")
+    } else {
+      write_passage("copy", with_passbook)
+    }
+
+    press(desk, "a", "No result would change.")
+    expect holds_bag(bag) and screen(desk).contains("Not accepted yet")
+    press(desk, "a", "Word")
+    expect holds_bag(with_passbook)
+  })
+}
+
+test "an answer is accepted for a word that has alternatives for one of its parts" with scenarios {
+  with_one_level(() => {
+    write_passage("tom", `Tom writes books. A well-{known|read} man sells them.`)
+    take_only_passage("Ana", "Tom writes", "made lls")
+    desk = open_answers()
+    expect rows_on(desk) == ["tom.txt well-known well-made 1"]
+    press(desk, "\ra", "This list is empty")
+    take_only_passage("Ben", "Tom writes", "known lls")
+    take_only_passage("Cy", "Tom writes", "read lls")
+    expect totals() == ["2/2", "2/2", "2/2"]
+  })
+}

@@ -93,6 +93,17 @@ fn group_alike(answers: [Given]) -> Map<Text, List<Given>> {
   lowered.group_by(given => prose.key(given.spelling))
 }
 
+// Returns the row with the students that it has in `later`, if any.
+pub fn Row.as_in(self, later: [Row]) -> Row {
+  found = later.first_where(
+    row => row.file == @file
+      and row.position == @position
+      and prose.key(row.answer) == prose.key(@answer)
+  ) else return Row { ..self, students: [] }
+
+  Row { ..found, answer: @answer }
+}
+
 // `before` and `after` are a test's level or range.
 pub data Change { student: Text, test_number: Size, before: Text, after: Text }
 

@@ -36,7 +36,12 @@ pub fn page(proposal: Proposal) {
     ui.column(gap: 1, () => {
       ui.text("\"{row.answer}\" for \"{row.word}\"", style: Style { bold: true })
       ui.styled_text(in_context(row, proposal.passage.text))
-      ui.text("Given by {row.students.join(", ")}.")
+      if row.students.is_empty() {
+        ui.text("It's no longer among the wrong answers to this gap.")
+      } else {
+        ui.text("Given by {row.students.join(", ")}.")
+      }
+
       ui.text(effect_text(proposal))
     })
   })

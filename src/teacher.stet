@@ -28,6 +28,8 @@ pub type Desk {
   answers: Frozen<List<Row>>? = none,
   // Why the last reload didn't give a new course.
   course_problems: List<Text> = [],
+  // Why the last key didn't do what she asked.
+  notice: Text? = none,
   page: Page = :lists,
   tab: Size = students_tab,
   selected_student: Size = 0,
@@ -36,8 +38,12 @@ pub type Desk {
 }
 
 pub fn Desk.open(place: Path, take loaded: Course) -> Desk {
+  Desk { course: by_level(loaded), roster: Frozen.of(folder.load_roster(place)) }
+}
+
+fn by_level(take loaded: Course) -> Frozen<Course> {
   loaded.passages.sort_by(passage => passage.level)
-  Desk { course: Frozen.of(loaded), roster: Frozen.of(folder.load_roster(place)) }
+  Frozen.of(loaded)
 }
 
 fn Desk.reload(edit self, place: Path) {
@@ -46,9 +52,33 @@ fn Desk.reload(edit self, place: Path) {
     return
   }
 
-  fresh = Desk.open(place, loaded)
-  (@course, @roster, @answers, @course_problems) = (fresh.course, fresh.roster, none, [])
+  @refresh(loaded, folder.load_roster(place))
 }
+
+fn Desk.refresh(edit self, take loaded: Course, take roster: Roster) {
+  (@course, @roster, @answers, @course_problems) = (by_level(loaded), Frozen.of(roster), none, [])
+}
+
+fn Desk.gather_answers(edit self) -> Frozen<List<Row>> {
+  rows = @answers else Frozen.of(review.rows(@roster.students, @course))
+  @answers = rows
+  rows
+}
+
+fn Desk.accept(edit self, take shown: Frozen<Proposal>, place: Path) {
+  found = folder.accept(place, shown) catch e {
+    @notice = e.message
+    return
+  }
+
+  @refresh(found.course, found.roster)
+  revised = found.revised else return @go_to(:lists)
+  row = revised.row.as_in(@gather_answers())
+  @page = :answer(Frozen.of(Proposal { ..revised, row }))
+  @notice = "Not accepted yet. The results above are different now, so look and press a again."
+}
+
+fn Desk.go_to(edit self, take page: Page) { (@page, @notice) = (page, none) }
 
 pub fn show(edit desk: Desk, place: Path) {
   ui.column(height: :fill, padding: (1, 0), () => {
@@ -59,10 +89,14 @@ pub fn show(edit desk: Desk, place: Path) {
         widgets.report_lines(lines)
       }
       :passage(passage) => passage_page(passage, desk.course)
-      :answer(proposal) => review_view.page(proposal)
+      :answer(proposal) => {
+        review_view.page(proposal)
+        if ui.is_pressed(:char('a'), help: "accept") { desk.accept(proposal, place) }
+      }
     }
 
-    if desk.page is not :lists and ui.is_pressed(:escape, help: "back") { desk.page = :lists }
+    if desk.page is :lists | :answer(_) { show_problems(desk) }
+    if desk.page is not :lists and ui.is_pressed(:escape, help: "back") { desk.go_to(:lists) }
     if ui.is_pressed(:char('q'), help: "quit") { ui.quit() }
     ui.key_help()
   })
@@ -81,6 +115,11 @@ fn lists(edit desk: Desk, place: Path) {
     }
   })
 
+  if ui.is_pressed(:tab, help: "next list") { desk.tab = (desk.tab + 1) % tab_titles.size }
+  if ui.is_pressed(:char('r'), help: "reload") { desk.reload(place) }
+}
+
+fn show_problems(desk: Desk) {
   problems = desk.course_problems + desk.roster.problems
   if problems.first() is some(first) {
     more = if problems.size > 1 { " (and {problems.size - 1} more)" } else { "" }
@@ -90,8 +129,7 @@ fn lists(edit desk: Desk, place: Path) {
     )
   }
 
-  if ui.is_pressed(:tab, help: "next list") { desk.tab = (desk.tab + 1) % tab_titles.size }
-  if ui.is_pressed(:char('r'), help: "reload") { desk.reload(place) }
+  if desk.notice is some(notice) { ui.text(notice, style: alarm) }
 }
 
 const student_columns = [
@@ -174,8 +212,7 @@ fn passage_page(passage: Passage, course: Course) {
 }
 
 fn answer_list(edit desk: Desk) {
-  rows = desk.answers else Frozen.of(review.rows(desk.roster.students, desk.course))
-  desk.answers = rows
+  rows = desk.gather_answers()
   if rows.is_empty() {
     ui.text("This list is empty. There are no wrong answers to review.")
     return ui.spacer()
