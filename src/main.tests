@@ -704,3 +704,23 @@ test "an answer is accepted for a word that has alternatives for one of its part
     expect totals() == ["2/2", "2/2", "2/2"]
   })
 }
+
+test "whatever fails, the passage is the old one or the new one, as the teacher was told"
+    with scenarios {
+  with_one_level(() => {
+    write_passage("bag", bag)
+    take_only_passage("Ana", "Maria lost", ana_keys)
+    desk = open_answers()
+    press(desk, "\r", "Given by")
+    simulate(() => {
+      desk.type_text("a")
+      wait(2s)
+    })
+
+    told = screen(desk)
+    if told.contains("Not accepted") { expect holds_bag(bag) }
+    power_loss()
+    expect holds_bag(with_passbook) or (holds_bag(bag) and not told.contains("This list is empty"))
+    expect totals() == [if holds_bag(bag) { "2/5" } else { "3/5" }]
+  })
+}
