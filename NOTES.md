@@ -89,8 +89,10 @@ None.
 - An answer with `|`, `{` or `}` can't be accepted. Nor can one for a word that touches another, as
   in `[un]happy`.
 - `a` waits for another `a` only if the changes of level differ, and not if just the students do.
-- A dismissal holds in any text that counts as the one it was made in, and for the answers that were
-  given in such a text, wherever they go. If they come to share a row with others, it's dismissed.
+- A dismissal follows its word from draft to draft, through those in the course or in a record. If
+  a text shares only its file name, half of the eight words on each side have to be there too.
+- If a dismissed gap's word is removed, its answers stay dismissed at the word that stands in for
+  it, until someone gives that answer for that word itself.
 - The dismissed list has only answers that would otherwise be in the main list. Enter opens one
   there too, and on that page `d` restores it.
 - While the dismissals can't be read, every wrong answer is listed, and can be accepted.

@@ -1,26 +1,33 @@
 // The class's wrong answers, gathered for the teacher to review, and what accepting one would do.
+import json { Json }
 import ./course { Course, Passage }
 import ./marking
 import ./prose
 import ./report
 import ./student { Attempt, Student }
 
+// A word's position in the text that has this fingerprint.
+pub data Spot is Json { fingerprint: Text, position: Size }
+
 // One wrong answer to one gap.
 pub data Row {
-  // These three are as they are today.
+  // These four are as they are today.
   file: Text,
+  fingerprint: Text,
   position: Size,
   word: Text,
   answer: Text,
   // The names of those who gave it.
   students: List<Text>,
+  // Its gap, in each text that they saw.
+  given_at: List<Spot>,
 }
 
 // A position in the course's passages, and then one in that passage's words.
 type Home = (Size, Size)
 
 // `record` is a position in the records, and `spelling` is a whole word.
-data Given { home: Home, record: Size, spelling: Text }
+data Given { home: Home, spot: Spot, record: Size, spelling: Text }
 
 pub fn rows(records: [Student], course: Course) -> List<Row> {
   var by_home = Map<Home, List<Given>>()
@@ -36,17 +43,20 @@ pub fn rows(records: [Student], course: Course) -> List<Row> {
   var found = List<Row>()
   for (passage, position), answers in by_home {
     for _, alike in group_alike(answers) {
-      var counted = Set<Size>(), students = List<Text>()
+      var counted = Set<Size>(), students = List<Text>(), given_at = List<Spot>()
       for given in alike {
         if counted.add(numbers[given.record]) { students.push(records[given.record].name) }
+        given_at.push_unique(given.spot)
       }
 
       found.push(Row {
         file: course.passages[passage].id.file,
+        fingerprint: course.passages[passage].id.fingerprint,
         position,
         word: course.passages[passage].text.words[position].text,
         answer: alike.map(given => given.spelling).min() else panic("a group is never empty"),
         students,
+        given_at,
       })
     }
   }
@@ -70,7 +80,8 @@ fn wrong_answers(record: Size, attempt: Attempt, course: Course) -> List<Given> 
     for version in versions {
       position =
         marking.find_word(course.passages[version], gap, answers, attempt.passage) else continue
-      found.push(Given { home: (version, position), record, spelling: gap.whole_word(typed) })
+      spot = Spot { fingerprint: attempt.passage.fingerprint, position: gap.position }
+      found.push(Given { home: (version, position), spot, record, spelling: gap.whole_word(typed) })
       break
     }
   }

@@ -6,6 +6,15 @@ test "an answer is shown in its place, with ten words on either side if there ar
     (11, `… b c d e f g h i j k ?, m n o p q r s t u v …`),
     (22, `…, m n o p q r s t u v ?."`),
   )
-  row = Row { file: "a.txt", position, word: "", answer: "?", students: [] }
+  row = Row {
+    file: "a.txt",
+    fingerprint: "",
+    position,
+    word: "",
+    answer: "?",
+    students: [],
+    given_at: [],
+  }
+
   expect in_context(row, text).map(run => run.text).join("") == expected
 }

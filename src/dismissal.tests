@@ -1,0 +1,98 @@
+import ./samples { bag, bag_class, handed_in, one_level }
+
+fn only(text: Str, file: Str = "bag.txt") -> Course { one_level([(file, text)]) }
+
+fn dismissing(position: Size, records: [Student], loaded: Course = only(bag)) -> Dismissals {
+  row = review.rows(records, loaded).first_where(row => row.position == position)
+    else panic("no row")
+  var dismissals = Dismissals.new()
+  dismissals.dismiss(row, loaded.passages[0].id)
+  json.decode_saved<Dismissals>(json.encode(dismissals))
+}
+
+fn Dismissals.rows(
+  self,
+  records: [Student],
+  loaded: Course,
+  wants_dismissed: Bool = true,
+) -> List<Row> {
+  @select(review.rows(records, loaded), known_drafts(records, loaded), wants_dismissed)
+}
+
+fn labels(rows: [Row]) -> List<Text> { rows.map(row => Text("{row.position} {row.answer}")) }
+
+// This student types the same in every gap.
+fn typing(typed: Str, loaded: Course, name: Str = "Di") -> Student {
+  handed_in(name, loaded.passages[0].gaps.map(_ => Text(typed)), loaded)
+}
+
+test "a dismissal takes one answer to one gap off the list" {
+  dismissals = dismissing(7, bag_class())
+  records = bag_class()
+    + [handed_in("Di", ["", "nt", "", "", ""]), handed_in("Ed", ["", "ＡLL", "", "", ""])]
+  expect labels(dismissals.rows(records, only(bag))) == ["7 all"]
+  expect labels(dismissals.rows(records, only(bag), false))
+    == ["11 passbook", "5 went", "7 ant", "9 all", "13 insect"]
+}
+
+const story = """
+  Look. Her hat is grey and the coat is grey too, but the scarf that she wore to the station was
+  brown and the gloves in her pocket were grey as well
+  """
+
+test "wherever words are added, a dismissal holds for later students at its own gap and no other" {
+  earlier = only(story)
+  position = earlier.passages[0].gaps[each(0..earlier.passages[0].gaps.size)].position
+  var dismissals = dismissing(position, [typing("zz", earlier)], earlier)
+
+  words = story.words().list()
+  at = each(2..=words.size)
+  later = only("{words[..at].join(" ")} very very {words[at..].join(" ")}", "renamed.txt")
+  records = [typing("zz", later)]
+  found = dismissals.rows(records, later)
+  expect found.map(row => row.position) == [if at <= position { position + 2 } else { position }]
+
+  dismissals.restore(found[0], known_drafts(records, later))
+  expect dismissals == Dismissals.new()
+}
+
+test "a dismissal lasts through several corrections, as long as its answers do" {
+  second = only(bag.replace("grey", "green"), "lost.txt")
+  third = only(bag.replace("grey", "green").replace("small", "tiny"), "lost.txt")
+  records = [typing("ent", second), typing("ent", third, "Ed")]
+  expect labels(dismissing(5, bag_class()).rows(records, third)) == ["5 went"]
+
+  other = only(bag.replace("small", "tiny"), "other.txt")
+  expect labels(dismissing(5, bag_class(), second).rows(bag_class(), other)) == ["5 went"]
+}
+
+test "if a dismissed gap's word is removed, its answers stay dismissed and hide no others" {
+  later = only(bag.replace("small and", "small,"))
+  just_first = [handed_in("Di", ["", "ll", "", "", ""])]
+  expect labels(dismissing(7, just_first).rows(just_first, later)) == ["8 all"]
+  expect dismissing(7, bag_class()).rows(bag_class(), later).is_empty()
+  expect labels(dismissing(9, bag_class()).rows(bag_class(), later)) == ["8 all"]
+}
+
+test "a dismissal hides nothing in an unrelated text that takes its file's name" {
+  later = only("Tom has a cat. It was asleep on the warm mat all day.")
+  expect dismissing(5, bag_class()).rows([typing("ent", later)], later).is_empty()
+}
+
+test "a dismissal holds when much is added to its text, or the row moves to a copy" {
+  longer = only("{bag} She was sad, so she went to the police and told them all about it.")
+  expect labels(dismissing(5, bag_class()).rows([typing("ent", longer)], longer)) == ["5 went"]
+
+  copied = one_level([("a.txt", bag.replace("grey", "green")), ("bag.txt", bag)])
+  expect dismissing(5, bag_class()).rows(bag_class(), copied).map(row => row.file) == ["a.txt"]
+}
+
+test "restoring one answer leaves the others dismissed" {
+  (records, loaded) = (bag_class(), only(bag))
+  rows = review.rows(records, loaded)
+  var dismissals = Dismissals.new()
+  for row in rows + rows { dismissals.dismiss(row, loaded.passages[0].id) }
+  chosen = rows[each(0..rows.size)]
+  dismissals.restore(chosen, known_drafts(records, loaded))
+  expect dismissals.rows(records, loaded, false) == [chosen]
+}
