@@ -6,10 +6,12 @@ import json
 import sha256
 import unicode
 import ./course { Course, InvalidCourse, Passage, passage_folder, settings_file, word_list_file }
+import ./dismissal { Dismissals }
 import ./review { Proposal }
 import ./student { Student, name_key, spelling_key }
 
 const results_folder = "results"
+const dismissal_file = "dismissed.json"
 
 // How long to wait for another terminal that's saving a record.
 const longest_wait = 10s
@@ -325,4 +327,33 @@ fn has_changed(passage: Passage) -> Trouble {
   Trouble {
     message: "Not accepted. {passage.id.file} has changed since it was loaded. Go back and press r.",
   }
+}
+
+pub fn load_dismissals(folder: Path) -> Dismissals {
+  contents = io.read("{folder}/{dismissal_file}") catch e {
+    if e.reason is :missing { return Dismissals.new() }
+    fail Trouble { message: e.unquoted() }
+  }
+
+  decode_dismissals(contents)
+}
+
+fn decode_dismissals(contents: [u8]) -> Dismissals {
+  json.decode_saved<Dismissals>(contents) catch e {
+    fail Trouble { message: "{dismissal_file} is damaged: {e}" }
+  }
+}
+
+// Changes the dismissals as they are on disk now, since another terminal may have changed them.
+pub fn update_dismissals(folder: Path, change: readonly fn(edit Dismissals)) -> Dismissals {
+  var changed = Dismissals.new()
+  io.update("{folder}/{dismissal_file}", wait: longest_wait, contents => {
+    changed = if contents is some(saved) { decode_dismissals(saved) } else { Dismissals.new() }
+    change(edit changed)
+    json.encode(changed).into_bytes()
+  }) catch io.Error(e) {
+    fail Trouble { message: e.unquoted() }
+  }
+
+  changed
 }

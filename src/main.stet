@@ -26,17 +26,19 @@ type Command =
 Options is cli.Cli { command as "COMMAND" }
 
 // A record changes only by opening a passage or handing one in, a passage only when the teacher
-// accepts an answer, and nothing else is written.
+// accepts an answer, and nothing else is written but her dismissals.
 claim never uses files except [
   files.read,
   folder.lock_results,
   folder.update_student,
   folder.replace_passage,
+  folder.update_dismissals,
 ]
 
 claim never uses folder.update_student except [folder.open_next, folder.hand_in]
 claim never uses folder.replace_passage except [folder.accept]
 claim never uses folder.accept except [Desk.accept]
+claim never uses folder.update_dismissals except [Desk.move_answer]
 
 // Opening a passage, which saves it as seen, is the only way to put one in front of a student.
 claim never uses sheet.Sheet.new except [Exam.open_passage]

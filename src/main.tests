@@ -724,3 +724,55 @@ test "whatever fails, the passage is the old one or the new one, as the teacher 
     expect totals() == [if holds_bag(bag) { "2/5" } else { "3/5" }]
   })
 }
+
+test "a dismissal outlasts a restart, another student and a corrected passage, and changes no mark"
+    with scenarios {
+  with_class(() => {
+    printed = run_command("report c")
+    first = open_answers()
+    press(first, "{down}{each("", "\r")}d\r", "small all grey")
+    first.type_text("q")
+    expect first.wait_for_exit(1s) == 0 and run_command("report c") == printed and holds_bag(bag)
+
+    take_only_passage("Di", "Maria lost", "ent")
+    rename_bag(bag.replace("grey", "green"))
+    others = class_rows.filter(row => not row.contains("went")).map(row => Text("lost-{row}"))
+    desk = open_answers()
+    expect rows_on(desk) == others and totals()[2] == "1/5"
+    press(desk, "s", "These answers are dismissed")
+    expect rows_on(desk) == ["lost-bag.txt was went 2"]
+    press(desk, "d", "There are no dismissed answers")
+    press(desk, "s", "passbook")
+    expect rows_on(desk) == [Text("lost-bag.txt was went 2")] + others
+    expect totals()[2] == "1/5"
+  })
+}
+
+test "two terminals that dismiss at once keep each other's dismissals" with scenarios {
+  with_class(() => {
+    sim.set_max_delay(5ms)
+    desks = [open_answers(), open_answers()]
+    desks[1].type_text(down)
+    simulate(only: [], () => press_all(desks, "ds", "These answers are dismissed"))
+    expect rows_on(open_answers()) == class_rows[2..]
+  })
+}
+
+test "dismissals that can't be read are left alone, and all else goes on" with scenarios {
+  with_class(() => {
+    damaged = each("", "?", `{}`, `{"entries":[],"newer":1}`)
+    write_file("c/dismissed.json", damaged)
+    desk = open_answers()
+    expect screen(desk).contains("Your dismissals can't be read")
+    press(desk, "d", "That can't be saved")
+    expect rows_on(desk) == class_rows and read_file("c/dismissed.json") == damaged
+
+    press(desk, "\ra\r", `"went" for "was"`)
+    take_only_passage("Di", "Maria lost", ana_keys)
+    expect run_command("report c").exit_code == 0 and totals()[3] == "3/5"
+
+    remove_file("c/dismissed.json")
+    press(desk, "d", "Word")
+    expect rows_on(desk) == class_rows[2..] and not screen(desk).contains("can't")
+  })
+}

@@ -2,6 +2,7 @@
 import time
 import extra/term_ui as ui
 import ./course { Course, Passage }
+import ./dismissal { Dismissals }
 import ./folder { Roster }
 import ./preview
 import ./report { Line }
@@ -26,6 +27,12 @@ pub type Desk {
   roster: Frozen<Roster>,
   // These take a marking of every record, so they aren't gathered until she asks for them.
   answers: Frozen<List<Row>>? = none,
+  dismissals: Frozen<Dismissals> = Frozen.of(Dismissals.new()),
+  // Why the dismissals couldn't be read. There are then none.
+  dismissal_problem: Text? = none,
+  shows_dismissed: Bool = false,
+  // Those of `answers` that are on the screen, once they've been worked out.
+  listed_answers: Frozen<List<Row>>? = none,
   // Why the last reload didn't give a new course.
   course_problems: List<Text> = [],
   // Why the last key didn't do what she asked.
@@ -35,10 +42,14 @@ pub type Desk {
   selected_student: Size = 0,
   selected_passage: Size = 0,
   selected_answer: Size = 0,
+  // Her place in whichever list of answers she isn't looking at.
+  other_selected_answer: Size = 0,
 }
 
 pub fn Desk.open(place: Path, take loaded: Course) -> Desk {
-  Desk { course: by_level(loaded), roster: Frozen.of(folder.load_roster(place)) }
+  var desk = Desk { course: by_level(loaded), roster: Frozen.of(folder.load_roster(place)) }
+  desk.load_dismissals(place)
+  desk
 }
 
 fn by_level(take loaded: Course) -> Frozen<Course> {
@@ -52,11 +63,23 @@ fn Desk.reload(edit self, place: Path) {
     return
   }
 
-  @refresh(loaded, folder.load_roster(place))
+  @refresh(loaded, folder.load_roster(place), place)
 }
 
-fn Desk.refresh(edit self, take loaded: Course, take roster: Roster) {
+fn Desk.refresh(edit self, take loaded: Course, take roster: Roster, place: Path) {
   (@course, @roster, @answers, @course_problems) = (by_level(loaded), Frozen.of(roster), none, [])
+  @load_dismissals(place)
+}
+
+fn Desk.load_dismissals(edit self, place: Path) {
+  @use_dismissals(folder.load_dismissals(place)) catch e {
+    @use_dismissals(Dismissals.new())
+    @dismissal_problem = e.message
+  }
+}
+
+fn Desk.use_dismissals(edit self, take found: Dismissals) {
+  (@dismissals, @dismissal_problem, @listed_answers, @notice) = (Frozen.of(found), none, none, none)
 }
 
 fn Desk.gather_answers(edit self) -> Frozen<List<Row>> {
@@ -65,13 +88,39 @@ fn Desk.gather_answers(edit self) -> Frozen<List<Row>> {
   rows
 }
 
-fn Desk.accept(edit self, take shown: Frozen<Proposal>, place: Path) {
+fn Desk.list_answers(edit self) -> Frozen<List<Row>> {
+  if @listed_answers is some(known) { return known }
+  all = @gather_answers()
+  drafts = dismissal.known_drafts(@roster.students, @course)
+  rows = Frozen.of(@dismissals.select(all, drafts, @shows_dismissed))
+  @listed_answers = rows
+  rows
+}
+
+// Dismisses a row of the main list, or restores one of the other.
+fn Desk.move_answer(edit self, row: Row, place: Path) {
+  saved = folder.update_dismissals(place, (edit draft) => {
+    if @shows_dismissed {
+      draft.restore(row, dismissal.known_drafts(@roster.students, @course))
+    } else {
+      draft.dismiss(row, @course.passage_in(row.file)?.id else panic("a row has a passage"))
+    }
+  }) catch e {
+    @notice = "That can't be saved. {e.message}"
+    return
+  }
+
+  @use_dismissals(saved)
+  @go_to(:lists)
+}
+
+fn Desk.accept(edit self, shown: Proposal, place: Path) {
   found = folder.accept(place, shown) catch e {
     @notice = e.message
     return
   }
 
-  @refresh(found.course, found.roster)
+  @refresh(found.course, found.roster, place)
   revised = found.revised else return @go_to(:lists)
   row = revised.row.as_in(@gather_answers())
   @page = :answer(Frozen.of(Proposal { ..revised, row }))
@@ -89,10 +138,7 @@ pub fn show(edit desk: Desk, place: Path) {
         widgets.report_lines(lines)
       }
       :passage(passage) => passage_page(passage, desk.course)
-      :answer(proposal) => {
-        review_view.page(proposal)
-        if ui.is_pressed(:char('a'), help: "accept") { desk.accept(proposal, place) }
-      }
+      :answer(proposal) => answer_page(edit desk, proposal, place)
     }
 
     if desk.page is :lists | :answer(_) { show_problems(desk) }
@@ -111,7 +157,7 @@ fn lists(edit desk: Desk, place: Path) {
     } else if desk.tab == passages_tab {
       passage_list(edit desk)
     } else {
-      answer_list(edit desk)
+      answer_list(edit desk, place)
     }
   })
 
@@ -127,6 +173,10 @@ fn show_problems(desk: Desk) {
       "{if desk.course_problems.is_empty() { "" } else { "Not reloaded. " }}{first}{more}",
       style: alarm,
     )
+  }
+
+  if desk.dismissal_problem is some(problem) {
+    ui.text("Your dismissals can't be read. {problem}", style: alarm)
   }
 
   if desk.notice is some(notice) { ui.text(notice, style: alarm) }
@@ -211,16 +261,35 @@ fn passage_page(passage: Passage, course: Course) {
   }))
 }
 
-fn answer_list(edit desk: Desk) {
-  rows = desk.gather_answers()
+fn answer_list(edit desk: Desk, place: Path) {
+  rows = desk.list_answers()
   if rows.is_empty() {
-    ui.text("This list is empty. There are no wrong answers to review.")
-    return ui.spacer()
+    kind = if desk.shows_dismissed { "dismissed answers" } else { "wrong answers to review" }
+    ui.text("This list is empty. There are no {kind}.")
+    ui.spacer()
+  } else {
+    if desk.shows_dismissed { ui.text("These answers are dismissed.") }
+    desk.selected_answer = review_view.list(rows, desk.selected_answer)
+    row = rows[desk.selected_answer]
+    if ui.is_pressed(:enter, help: "open") {
+      desk.go_to(:answer(Frozen.of(review.propose(row, desk.roster.students, desk.course))))
+    }
+
+    if is_move_pressed(desk) { desk.move_answer(row, place) }
   }
 
-  desk.selected_answer = review_view.list(rows, desk.selected_answer)
-  row = rows[desk.selected_answer]
-  if ui.is_pressed(:enter, help: "open") {
-    desk.page = :answer(Frozen.of(review.propose(row, desk.roster.students, desk.course)))
+  if ui.is_pressed(:char('s'), help: if desk.shows_dismissed { "main list" } else { "dismissed" }) {
+    (desk.shows_dismissed, desk.listed_answers) = (not desk.shows_dismissed, none)
+    swap(edit desk.selected_answer, edit desk.other_selected_answer)
   }
+}
+
+fn answer_page(edit desk: Desk, take proposal: Frozen<Proposal>, place: Path) {
+  review_view.page(proposal)
+  if ui.is_pressed(:char('a'), help: "accept") { desk.accept(proposal, place) }
+  if is_move_pressed(desk) { desk.move_answer(proposal.row, place) }
+}
+
+fn is_move_pressed(desk: Desk) -> Bool {
+  ui.is_pressed(:char('d'), help: if desk.shows_dismissed { "restore" } else { "dismiss" })
 }
