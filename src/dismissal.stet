@@ -75,7 +75,7 @@ fn Dismissal.spots(self, drafts: [PassageId]) -> List<Spot> {
   var reached: List<(PassageId, Size)> = [(@passage, @position)], done = 0
   while done < reached.size {
     for draft in drafts {
-      if not draft.is_same(reached[done].0) or reached.any(((id, _)) => id == draft) { continue }
+      if reached.any(((id, _)) => id == draft) or not draft.is_same(reached[done].0) { continue }
       position = follow(reached[done].0, reached[done].1, draft) else continue
       reached.push((draft, position))
     }

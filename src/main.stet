@@ -73,7 +73,7 @@ fn test_students(place: Path, course: Course) -> u8 {
   })
 }
 
-fn browse(place: Path, course: Course) -> u8 {
+fn browse(place: Path, take course: Course) -> u8 {
   run_on_screen(
     Desk.open(place, course),
     (edit desk, edit provider) => with ui.View = edit provider { teacher.show(edit desk, place) },

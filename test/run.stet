@@ -15,8 +15,8 @@ fn wait_for(terminal: net.Conn, edit screen: tui.Pane, text: Str) {
   }
 }
 
-// Types each step's keys and waits for its text. The last step has to end at a result.
-fn take_test(command: Command, steps: [(Str, Str)]) {
+// Types each step's keys and waits for its text, and then ends the program with `last_key`.
+fn play(command: Command, steps: [(Str, Str)], last_key: Str) {
   options = exec.Start {
     input: :terminal,
     output: :terminal,
@@ -28,19 +28,22 @@ fn take_test(command: Command, steps: [(Str, Str)]) {
   :started(child) = exec.start(command, options) else panic("it didn't start")
   terminal = Exec.stream(child, :input) else panic("it has no terminal")
   var screen = tui.Pane.new(80, 24, 0)
-  wait_for(terminal, edit screen, "Type your full name")
   for (keys, expected) in steps {
     terminal.add(keys.bytes)
     wait_for(terminal, edit screen, expected)
   }
 
-  terminal.add("\x1b".bytes)
-  wait_for(terminal, edit screen, "Type your full name")
-  terminal.add("\x1b".bytes)
+  terminal.add(last_key.bytes)
 
   // Read to the end, since it can't end while the terminal's buffer is full.
   while tasks.limit_waits(10s, () => terminal.next()) is not none {}
   if not exec.wait_for_end(child) is :exited(0) { panic("it didn't end cleanly") }
+}
+
+// The last step has to end at a result.
+fn take_test(command: Command, steps: [(Str, Str)]) {
+  prompt = "Type your full name"
+  play(command, [("", prompt)] + steps + [("\x1b", prompt)], "\x1b")
 }
 
 fn small_course(program: Command) {
@@ -109,6 +112,24 @@ fn large_course(program: Command) {
 
   reports = exec.output("{program} report large", timeout: 60s)
   if reports.count("Likely level: below A1") != 1001 { panic("some reports are missing") }
+
+  // Ana's one wrong answer has followed its word, to the end of the long passage.
+  play(
+    "{program} teacher large",
+    [
+      ("", "Latest test"),
+      ("\t\t", "xyz"),
+      ("d", "no wrong answers"),
+      ("sd", "no dismissed answers"),
+      ("s\r", "Given by Ana."),
+      ("a", "no wrong answers"),
+    ],
+    "q",
+  )
+
+  word = copy pieces[pieces.size - 2]  // The last word isn't cut.
+  pieces[pieces.size - 2] = "\{{word}|{word.first_chars(2)}xyz}"
+  if io.read_text("large/passages/renamed.txt") != pieces.join(" ") { panic("it wasn't accepted") }
 }
 
 fn main() {
