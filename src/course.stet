@@ -37,8 +37,24 @@ pub data Passage { id: PassageId, level: Size, text: Prose, gaps: List<Gap>, sou
 
 // Returns none if the word at `position` can't have that alternative.
 pub fn Passage.with_alternative(self, position: Size, answer: Str) -> Passage? {
+  // It's the same passage, with the same text and gaps, but for that one alternative.
+  claim if result is some(later) {
+    later.id == @id
+      and later.level == @level
+      and markup.gains_alternative(@text, later.text, position, prose.tidy(answer))
+      and later.gaps.size == @gaps.size
+      and every at, gap in @gaps {
+        later.gaps[at]
+          == if gap.position == position {
+            Gap { ..gap, alternatives: later.text.words[position].alternatives }
+          } else {
+            gap
+          }
+      }
+  }
+
   body = split_source(@source).1
-  amended = try markup.add_alternative(body, position, answer)
+  amended = try markup.add_alternative(body, @text, position, answer)
   alternatives = amended.text.words[position].alternatives
   Passage {
     ..self,

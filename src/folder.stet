@@ -280,6 +280,34 @@ pub fn load_roster(folder: Path) -> Roster {
 pub data Acceptance { course: Course, roster: Roster, revised: Proposal? }
 
 pub fn accept(folder: Path, shown: Proposal) -> Acceptance {
+  // A file is written only with the answer that was shown, and only if the changes that were shown
+  // are just those that this makes, in the course and the records as they've now been read.
+  claim before replace_passage(_, passage, amended) {
+    passage.source == shown.passage.source
+      and passage.id.file == shown.row.file
+      and passage.with_alternative(shown.row.position, shown.row.answer) == amended
+      and any load_course(_) returned earlier {
+        any load_roster(_) returned found {
+          review.are_the_changes(
+            shown.changes,
+            earlier,
+            earlier.with_passage(amended),
+            found.students,
+          )
+        }
+      }
+  }
+
+  claim if succeeds { (result.revised is none) == (replace_passage returned _) }
+
+  // The teacher's lists and reports then come from those same records, and that amended course.
+  claim if succeeds {
+    (every load_roster(_) returned found { result.roster == found })
+      and every replace_passage(_, _, amended) returned _ {
+        every load_course(_) returned earlier { result.course == earlier.with_passage(amended) }
+      }
+  }
+
   // Nothing can be handed in, or accepted at another terminal, between the marking and the write.
   _lock = lock_results(folder) catch e { fail Trouble { message: "Not accepted. {e.unquoted()}" } }
   loaded = load_course(folder) catch e {

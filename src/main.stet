@@ -67,6 +67,9 @@ fn run_on_screen<S: Copy + Owned>(
 }
 
 fn test_students(place: Path, course: Course) -> u8 {
+  claim never uses folder.accept
+  claim never uses folder.load_dismissals
+
   initial = (Exam {}, Frozen.of(course))
   run_on_screen(initial, (edit state, edit provider) => with ui.View = edit provider {
     exam_view.show(edit state.0, place, edit state.1)
@@ -81,6 +84,8 @@ fn browse(place: Path, take course: Course) -> u8 {
 }
 
 fn print_reports(place: Path, course: Course) -> u8 {
+  claim never uses folder.load_dismissals
+
   roster = folder.load_roster(place)
   for at, record in roster.students {
     if at > 0 { Console.print("\n{"=".repeat(72)}\n") }

@@ -69,6 +69,38 @@ pub spec fn is_right(answer: Answer, answers: [Answer], id: PassageId, course: C
     })
 }
 
+// No right answer becomes wrong when a passage gains alternatives.
+pub proof fn more_alternatives_lose_no_mark(
+  answer: Answer,
+  answers: [Answer],
+  id: PassageId,
+  earlier: Course,
+  later: Course,
+) {
+  require later.passages.size == earlier.passages.size
+  require every at, passage in earlier.passages { only_gains(passage, later.passages[at]) }
+
+  claim if is_right(answer, answers, id, earlier) { is_right(answer, answers, id, later) }
+
+  prove every at, passage in earlier.passages {
+    spellings_in(passage) == spellings_in(later.passages[at])
+  }
+
+  prove every at, passage in earlier.passages {
+    find_word(passage, answer.gap, answers, id)
+      == find_word(later.passages[at], answer.gap, answers, id)
+  }
+}
+
+pub spec fn only_gains(earlier: Passage, later: Passage) -> Bool {
+  later.id == earlier.id
+    and later.text.words.size == earlier.text.words.size
+    and every at, word in earlier.text.words {
+      later.text.words[at].text == word.text
+        and later.text.words[at].alternatives.starts_with(word.alternatives)
+    }
+}
+
 spec fn allows(passage: Passage, answer: Answer, answers: [Answer], id: PassageId) -> Bool {
   find_word(passage, answer.gap, answers, id) is some(position)
     and spells_any(answer, passage.text.words[position].alternatives)
@@ -133,23 +165,61 @@ pub fn find_word(passage: Passage, gap: Gap, answers: [Answer], id: PassageId) -
     result == gap.position
   }
 
+  // Otherwise it's the first of the places that fit best, so alternatives play no part.
+  claim if result is some(position)
+      and not (passage.id.fingerprint == id.fingerprint
+        and has_word(passage, gap.position, gap.word)) {
+    every other in 0..passage.text.words.size {
+      if has_word(passage, other, gap.word) {
+        fits_as_well(spellings_in(passage), position, other, gap, answers)
+      }
+    }
+  }
+
   if passage.id.fingerprint == id.fingerprint and has_word(passage, gap.position, gap.word) {
     return gap.position
   }
 
   var places = List<Size>()
   for position, word in passage.text.words {
+    invariant every place in places { place < position and has_word(passage, place, gap.word) }
+    invariant every done in 0..position {
+      not has_word(passage, done, gap.word) or places.has(done)
+    }
+
+    invariant every later in 0..places.size {
+      every earlier in 0..later { places[earlier] < places[later] }
+    }
+
     if word.text == gap.word { places.push(position) }
   }
 
   nearby = answers.filter(other => (other.gap.position - gap.position).abs() <= neighborhood)
   places.max_by(position => {
     shift = position - gap.position
-    (
-      nearby.count(other => has_word(passage, other.gap.position + shift, other.gap.word)),
-      -shift.abs(),
-    )
+    (count_in_place(passage, nearby, shift), -shift.abs())
   })
+}
+
+fn count_in_place(passage: Passage, nearby: [Answer], shift: Int) -> Int {
+  claim result == agreement(spellings_in(passage), nearby, shift)
+
+  nearby.count(other => has_word(passage, other.gap.position + shift, other.gap.word))
+}
+
+spec fn spellings_in(passage: Passage) -> [Text] { passage.text.words.map(word => word.text) }
+
+spec fn agreement(words: [Text], nearby: [Answer], shift: Int) -> Int {
+  nearby.count(other => words.get(other.gap.position + shift) == other.gap.word)
+}
+
+spec fn fits_as_well(words: [Text], one: Int, other: Int, gap: Gap, answers: [Answer]) -> Bool {
+  nearby = answers.filter(near => (near.gap.position - gap.position).abs() <= neighborhood)
+  (shift, other_shift) = (one - gap.position, other - gap.position)
+  lead = agreement(words, nearby, shift) - agreement(words, nearby, other_shift)
+  lead > 0
+    or (lead == 0
+      and (shift.abs() < other_shift.abs() or (shift.abs() == other_shift.abs() and one <= other)))
 }
 
 fn has_word(passage: Passage, position: Int, text: Str) -> Bool {

@@ -5,27 +5,52 @@ import ./prose { Prose, Span, Word }
 // A text as it's written, and as it reads.
 pub data Amended { source: Text, text: Prose }
 
-// Returns none if the word at `position` can't have that alternative.
-pub fn add_alternative(source: Str, position: Size, answer: Str) -> Amended? {
-  tidied = prose.tidy(source)
-  var spans = List<Span>()
-  var wanted = prose.parse_tidied(tidied, (at, span) => {
-    if at == position { spans.push(span) }
-  }) catch _ {
-    return none
+// `text` is how `source` reads. Returns none if the word at `position` can't have that alternative.
+pub fn add_alternative(source: Str, text: Prose, position: Size, answer: Str) -> Amended? {
+  require position < text.words.size
+
+  // The new source reads as the old text, with that one alternative more.
+  claim if result is some(amended) {
+    prose.parse(amended.source) returns reread
+      and reread == amended.text
+      and gains_alternative(text, amended.text, position, prose.tidy(answer))
   }
 
-  if position >= wanted.words.size { return none }
   alternative = prose.tidy(answer)
-  rewritten = rewrite(source, tidied, spans, wanted.words[position], alternative)
+  var wanted = copy text
   wanted.words[position].alternatives.push(alternative)
 
-  // An answer can have marks in it, so the new text has to be seen to mean what it should.
-  text = prose.parse(rewritten) catch _ { return none }
-  if text == wanted { Amended { source: rewritten, text } } else { none }
+  // An answer can have marks in it, so the new source has to be seen to mean what it should.
+  rewritten = rewrite(source, position, alternative) catch _ { return none }
+  found = prose.parse(rewritten) catch _ { return none }
+  if found == wanted { Amended { source: rewritten, text: found } } else { none }
 }
 
-fn rewrite(source: Str, tidied: Str, spans: [Span], word: Word, alternative: Str) -> Text {
+// One word has a new last alternative, and nothing else differs.
+pub spec fn gains_alternative(earlier: Prose, later: Prose, position: Size, added: Str) -> Bool {
+  later.tail == earlier.tail
+    and later.words.size == earlier.words.size
+    and every at, was in earlier.words {
+      now = later.words[at]
+      if at == position {
+        now == Word { ..was, alternatives: now.alternatives }
+          and now.alternatives.size == was.alternatives.size + 1
+          and now.alternatives.starts_with(was.alternatives)
+          and now.alternatives[was.alternatives.size] == added
+      } else {
+        now == was
+      }
+    }
+}
+
+fn rewrite(source: Str, position: Size, alternative: Str) -> Text {
+  tidied = prose.tidy(source)
+  var spans = List<Span>()
+  text = prose.parse_tidied(tidied, (at, span) => {
+    if at == position { spans.push(span) }
+  })
+
+  word = text.words[position]
   place = untidied(Span { start: spans[0].start, end: spans[spans.size - 1].end }, source, tidied)
   marked: Text = if spans.size == 1 {
     "\{{source[place.start..place.end].trim_prefix("\{").trim_suffix("}")}|{alternative}}"

@@ -1,5 +1,5 @@
 fn written(source: Str, position: Size, answer: Str) -> Text? {
-  add_alternative(source, position, answer)?.source
+  add_alternative(source, prose.parse(source), position, answer)?.source
 }
 
 test "an answer becomes its own word's last alternative" {

@@ -1,7 +1,7 @@
 // The class's wrong answers, gathered for the teacher to review, and what accepting one would do.
 import json { Json }
-import ./course { Course, Passage }
-import ./marking
+import ./course { Course, Passage, PassageId }
+import ./marking { Answer }
 import ./prose
 import ./report
 import ./student { Attempt, Student }
@@ -122,6 +122,12 @@ pub data Change { student: Text, test_number: Size, before: Text, after: Text }
 pub data Proposal { row: Row, passage: Passage, amended: Passage?, changes: List<Change> }
 
 pub fn propose(row: Row, records: [Student], course: Course) -> Proposal {
+  claim result.row == row and course.passage_in(row.file) == result.passage
+  claim result.amended == result.passage.with_alternative(row.position, row.answer)
+  claim if result.amended is some(amended) and course.with_passage(amended) returns later {
+    are_the_changes(result.changes, course, later, records)
+  }
+
   passage = course.passage_in(row.file) else panic("a row is in one of its course's passages")
   amended = passage.with_alternative(row.position, row.answer)
     else return Proposal { row, passage, amended: none, changes: [] }
@@ -134,11 +140,71 @@ pub fn propose(row: Row, records: [Student], course: Course) -> Proposal {
   }
 }
 
+// Every test whose result differs is listed, with both results, and no other is.
+pub spec fn are_the_changes(
+  changes: [Change],
+  earlier: Course,
+  later: Course,
+  records: [Student],
+) -> Bool {
+  are_all_real(changes, earlier, later, records) and every record in records {
+    has_all_of(changes, record, record.finished_tests, earlier, later)
+  }
+}
+
+spec fn are_all_real(
+  changes: [Change],
+  earlier: Course,
+  later: Course,
+  records: [Student],
+) -> Bool {
+  every change in changes {
+    change.before != change.after
+      and any record in records { describes(change, record, earlier, later) }
+  }
+}
+
+spec fn has_all_of(
+  changes: [Change],
+  record: Student,
+  test_count: Int,
+  earlier: Course,
+  later: Course,
+) -> Bool {
+  every number in 0..record.finished_tests {
+    number >= test_count
+      or report.verdict(record, number, earlier) == report.verdict(record, number, later)
+      or any change in changes {
+        describes(change, record, earlier, later) and change.test_number == number
+      }
+  }
+}
+
+spec fn describes(change: Change, record: Student, earlier: Course, later: Course) -> Bool {
+  change.student == record.name
+    and change.before == report.verdict(record, change.test_number, earlier)
+    and change.after == report.verdict(record, change.test_number, later)
+}
+
 // Every test is marked again, since an alternative can also make another answer right.
 fn changes_between(earlier: Course, later: Course, records: [Student]) -> List<Change> {
+  claim are_the_changes(result, earlier, later, records)
+
   var changes = List<Change>()
-  for record in records {
+  for at, record in records {
+    invariant are_all_real(changes, earlier, later, records)
+    invariant every done in records[..at] {
+      has_all_of(changes, done, done.finished_tests, earlier, later)
+    }
+
     for test_number in 0..record.finished_tests {
+      invariant are_all_real(changes, earlier, later, records)
+      invariant every done in records[..at] {
+        has_all_of(changes, done, done.finished_tests, earlier, later)
+      }
+
+      invariant has_all_of(changes, record, test_number, earlier, later)
+
       before = report.verdict(record, test_number, earlier)
       after = report.verdict(record, test_number, later)
       if before != after {
@@ -148,4 +214,27 @@ fn changes_between(earlier: Course, later: Course, records: [Student]) -> List<C
   }
 
   changes
+}
+
+// Whatever is accepted, no right answer becomes wrong.
+pub proof fn accepting_loses_no_mark(
+  row: Row,
+  course: Course,
+  passage: Passage,
+  answer: Answer,
+  answers: [Answer],
+  id: PassageId,
+) {
+  require row.position < passage.text.words.size
+  require every other in course.passages { other.id.file != passage.id.file or other == passage }
+
+  claim if passage.with_alternative(row.position, row.answer) is some(amended)
+      and marking.is_right(answer, answers, id, course) {
+    marking.is_right(answer, answers, id, course.with_passage(amended))
+  }
+
+  if passage.with_alternative(row.position, row.answer) returns some(amended)
+      and course.with_passage(amended) returns later {
+    marking.more_alternatives_lose_no_mark(answer, answers, id, course, later)
+  }
 }

@@ -99,6 +99,10 @@ fn Desk.list_answers(edit self) -> Frozen<List<Row>> {
 
 // Dismisses a row of the main list, or restores one of the other.
 fn Desk.move_answer(edit self, row: Row, place: Path) {
+  // Marks come from the course and the records, and this changes neither, here or on disk.
+  claim identical(@course, old @course) and identical(@roster, old @roster)
+  claim never uses files except [folder.update_dismissals]
+
   saved = folder.update_dismissals(place, (edit draft) => {
     if @shows_dismissed {
       draft.restore(row, dismissal.known_drafts(@roster.students, @course))
