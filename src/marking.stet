@@ -83,10 +83,6 @@ pub proof fn more_alternatives_lose_no_mark(
   claim if is_right(answer, answers, id, earlier) { is_right(answer, answers, id, later) }
 
   prove every at, passage in earlier.passages {
-    spellings_in(passage) == spellings_in(later.passages[at])
-  }
-
-  prove every at, passage in earlier.passages {
     find_word(passage, answer.gap, answers, id)
       == find_word(later.passages[at], answer.gap, answers, id)
   }

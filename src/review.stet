@@ -192,11 +192,6 @@ fn changes_between(earlier: Course, later: Course, records: [Student]) -> List<C
 
   var changes = List<Change>()
   for at, record in records {
-    invariant are_all_real(changes, earlier, later, records)
-    invariant every done in records[..at] {
-      has_all_of(changes, done, done.finished_tests, earlier, later)
-    }
-
     for test_number in 0..record.finished_tests {
       invariant are_all_real(changes, earlier, later, records)
       invariant every done in records[..at] {
