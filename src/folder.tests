@@ -1,3 +1,4 @@
+import file_details
 import system { FakeDisk, FakeLog }
 import tasks
 import ./report
@@ -333,6 +334,16 @@ test "an edit that comes just before the write is kept" {
   }
 
   expect io.read_text("c/passages/bag.txt") == "edited"
+}
+
+test "a passage that's read-only isn't replaced" {
+  start_with_bag(["ent", "", "", "", ""])
+  file_details.chmod("c/passages/bag.txt", 0o444)
+  expect accept("c", proposal_for("went")) fails Trouble {
+    message: "Not accepted, since the file can't be written. c/passages/bag.txt: access is denied",
+  }
+
+  expect io.read_text("c/passages/bag.txt") == "Level: A1\n{samples.bag}"
 }
 
 test "an answer isn't accepted while a record is being saved" {
