@@ -15,7 +15,7 @@ with each passage's scores for common words and for rarer ones.
 levels are only illustrative.
 
     tmp/main student example    # students take the test, one after another
-    tmp/main teacher example    # reports with wrong answers, and how each passage was cut
+    tmp/main teacher example    # reports, how each passage was cut, and wrong answers to review
     tmp/main report example     # prints every report
 
 Each screen lists its keys. In a passage, Tab, Space, Enter and the arrows move between gaps,
@@ -31,6 +31,7 @@ A course is a folder of UTF-8 text files.
 | passages/NAME.txt | One passage. Two at each level are enough for one test, and a retest needs more |
 | common-words.txt | Optional. The words that count as common, in every form, with spaces between them |
 | results/ | A file for each student, which the program writes |
+| dismissed.json | The answers that you've dismissed, which the program writes |
 
 In course.txt, only `Levels` is needed, easiest first:
 
@@ -57,6 +58,32 @@ A passage has its level and then its text, with no title. About 60 words give 25
 - For German, `Cut capitals: yes` lets nouns be cut. Then put each name in brackets, once in each
   passage, or under `Never cut`. Do that too in a script that has no capitals. Another form of a
   name, such as "Annas", needs its own brackets.
+
+## Reviewing wrong answers
+On your screen, Tab goes round Students, Passages and Answers. Answers has a row for each gap and
+each answer to it that's marked wrong today, with the most students first. Press `r` for new
+hand-ins. An answer follows its gap into a renamed or corrected passage, and goes to the first file
+by name that counts as that passage and has the word. Empty answers aren't listed, nor are those
+whose passage or word has gone.
+
+An answer is the letters that were shown and then those typed, in lower case, here and in reports.
+If what was typed begins with the letters shown, they aren't repeated. That's a guess: someone who
+types "mur" after `mur___` is right, but "murs" is listed as "murs", even if they meant "murmurs".
+
+| Key | Where | What it does |
+|-|-|-|
+| Enter | The list | Shows the answer in today's text, who gave it, and each result that it would change |
+| `a` | That page | Accepts it, so that `{grey\|gray}` in your file might become `{grey\|gray\|green}` |
+| `d` | Either | Dismisses it for that gap. It stays wrong, and stays off the list |
+| `s` | The list | Switches to the dismissed answers and back. There, `d` restores one |
+
+Accepting is the only time that the program changes a file of yours, and it changes only that word.
+To take it back, edit the file. Nothing is written, and you're told why, if the file has changed
+since your screen loaded it, can't be written or can't have that alternative, or if the course no
+longer loads. If other results would change by now, you get the new page, and press `a` again.
+
+If dismissed.json can't be read, your screen says so, and you can't dismiss anything until it's
+mended or removed. Everything else goes on as usual.
 
 ## Which passages a student has seen
 Two passages are the same if they have the same file name, or if adding, removing or replacing at
@@ -104,7 +131,7 @@ The numbers are those of the rules in NOTES.md.
     is the gap's if an edited text has that word several times.
 - **No repeats (4).** A passage is never added to a record that has the same one, and nothing
   removes one from it. A passage that's opened is also in none of the other records that were found
-  for the student, and goes on the screen only after a save has succeeded. The program writes files
+  for the student, and goes on the screen only after a save has succeeded. The program writes a record
   only to open a passage or to hand one in.
   - Only tested: telling whether two passages or two names are the same, which includes counting the
     changed words, and finding a student's records and the one to go on in.
@@ -131,6 +158,22 @@ The numbers are those of the rules in NOTES.md.
   is still at that test's number.
   - Only tested: that it otherwise shows the result and leaves the record as it was, and that it
     starts nothing if the record has been removed.
+- **Accepting (10).** The program writes a passage only to accept an answer. An accepted answer
+  makes no right answer wrong. That the new text reads as the old one, with just that alternative
+  added to that word, is checked on every call, before anything is written.
+  - Only tested: that a good answer isn't refused, that the bytes outside the word stay, that the
+    whole file loads with the same gaps, even after a crash, that a last-moment edit is kept, and
+    gathering the rows. An editor's save in the instant before the file is replaced can be lost.
+- **Changes of level (11).** An answer is written only if the changes that were worked out for its
+  page are just those that it makes to finished tests' results, in the course and the records as
+  they're read at `a`.
+  - Only tested: drawing them, that a test in two records is listed twice, that hand-ins wait
+    meanwhile, and that reports from the saved file agree.
+- **Dismissing (12).** Dismissing and restoring leave the loaded course and records as they were,
+  and save only through the dismissals' own function. Students' terminals and printed reports never
+  load the dismissals.
+  - Only tested: which rows a dismissal hides, and keeping dismissals from two terminals or in a
+    damaged file.
 
 The proofs are about calls that return, so they don't rule out a panic, and they trust Stet's
 libraries. They stop at the screen and at the disk. Drawing, keys, and that a saved record reads
