@@ -311,7 +311,7 @@ pub fn accept(folder: Path, shown: Proposal) -> Acceptance {
   // Nothing can be handed in, or accepted at another terminal, between the marking and the write.
   _lock = lock_results(folder) catch e { fail Trouble { message: "Not accepted. {e.unquoted()}" } }
   loaded = load_course(folder) catch e {
-    if not is_on_disk(folder, shown.passage) { fail has_changed(shown.passage) }
+    if is_on_disk(folder, shown.passage) == false { fail has_changed(shown.passage) }
     fail Trouble { message: "Not accepted, since the course doesn't load. {e.problems[0]}" }
   }
 
@@ -336,18 +336,22 @@ fn replace_passage(folder: Path, passage: Passage, amended: Passage) {
     copy amended.source.bytes
   }) catch io.Error(e) {
     // The disk can fail after the new file has taken the old one's place.
-    outcome = if is_on_disk(folder, amended) {
-      "Accepted, but the disk may not keep it. Go back and press r."
-    } else {
-      "Not accepted, since the file can't be written."
+    outcome = match is_on_disk(folder, amended) {
+      some(false) => "Not accepted, since the file can't be written."
+      some(true) => "Accepted, but the disk may not keep it. Go back and press r."
+      none => "The disk failed. Go back and press r, to see whether it was accepted."
     }
 
     fail Trouble { message: "{outcome} {e.unquoted()}" }
   }
 }
 
-fn is_on_disk(folder: Path, passage: Passage) -> Bool {
-  source = io.read_text("{folder}/{passage_folder}/{passage.id.file}") catch _ { return false }
+// Returns none if there's no telling.
+fn is_on_disk(folder: Path, passage: Passage) -> Bool? {
+  source = io.read_text("{folder}/{passage_folder}/{passage.id.file}") catch e {
+    return if e.reason is :missing | :not_utf8 { false } else { none }
+  }
+
   source == passage.source
 }
 

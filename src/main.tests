@@ -705,23 +705,41 @@ test "an answer is accepted for a word that has alternatives for one of its part
   })
 }
 
+fn open_anas_answer() -> HostProcess {
+  write_passage("bag", bag)
+  take_only_passage("Ana", "Maria lost", ana_keys)
+  desk = open_answers()
+  press(desk, "\r", "Given by")
+  desk
+}
+
+fn try_accepting(desk: HostProcess) {
+  desk.type_text("a")
+  wait(2s)
+}
+
 test "whatever fails, the passage is the old one or the new one, as the teacher was told"
     with scenarios {
   with_one_level(() => {
-    write_passage("bag", bag)
-    take_only_passage("Ana", "Maria lost", ana_keys)
-    desk = open_answers()
-    press(desk, "\r", "Given by")
-    simulate(() => {
-      desk.type_text("a")
-      wait(2s)
-    })
+    desk = open_anas_answer()
+    simulate(() => try_accepting(desk))
 
     told = screen(desk)
     if told.contains("Not accepted") { expect holds_bag(bag) }
     power_loss()
     expect holds_bag(with_passbook) or (holds_bag(bag) and not told.contains("This list is empty"))
     expect totals() == [if holds_bag(bag) { "2/5" } else { "3/5" }]
+  })
+}
+
+test "a write that fails late, and can't be read back, isn't called a refusal" with scenarios {
+  with_one_level(() => {
+    desk = open_anas_answer()
+    simulate(
+      replay: "error(Disk.close, 2, failed(other)), cancel(Fs.read, 7)",
+      () => try_accepting(desk),
+    )
+    expect screen(desk).contains("to see whether it was accepted") and holds_bag(with_passbook)
   })
 }
 
