@@ -1,7 +1,10 @@
 # Notes
 
 ## Open questions about the spec
-None.
+- With `Move on`, should a right answer have to fit its blanks? Moving on at the last blank would
+  break up "greyish" for `{grey|greyish}`, or a word typed in full, and mark it wrong. Rule 3 comes
+  first, so letters stay in a full gap while they begin a right answer. The price is a hint: a
+  student who tries extra letters and watches the highlight can tell which of them do.
 
 ## Rules that must always hold
 1. A name, a number or a one-letter word is never cut, and nor is the opening sentence.
@@ -21,6 +24,9 @@ None.
 11. The changes of level that the teacher is shown before she accepts are exactly those that her
     reports then have.
 12. Dismissing an answer never changes a mark.
+13. Every letter that I type goes into exactly one gap, in the order that I typed it.
+14. Moving on never changes an answer that I'd already put in a later gap.
+15. Without `Move on: yes`, neither a letter nor Backspace takes me to another gap.
 
 ## Other rules
 - No word with a capital is cut, even "Will" at the start of a sentence, unless `Cut capitals` is
@@ -41,6 +47,13 @@ None.
 - A gap shows a blank for each missing letter, and takes more or fewer. Case doesn't count, and
   accents do. Typing the whole word is right too. An alternative can't have a space in it.
 - An empty gap is right if an alternative is just the letters that are shown, as with `{into|in}`.
+- With `Move on`, whatever fills a blank counts as a letter, even a comma, and an overfull gap is full.
+- Letters that stayed in a full gap move on as soon as they can't be a right answer there, accents
+  aside. The gap keeps a right answer after which the rest could be right too: the shortest that
+  fills its blanks, or else a shorter one. Failing that, it keeps the longest right answer that
+  fills its blanks, or else a letter for each blank.
+- Only typing moves letters on. Leaving a gap or handing in takes them as they're shown, and what a
+  gap held when the student came to it, or last pasted into it, stays there.
 - Ligatures, full-width letters and the shape of an apostrophe or a hyphen don't count. A capital I
   is right for both i and Turkish ı.
 - A test starts at the middle level, and ends when the level that's due has had two passages handed
