@@ -72,6 +72,8 @@ pub data Course {
   // The easiest is first.
   levels: List<Text>,
   pass_mark: Percent,
+  // Whether students can type straight on from one gap to the next.
+  moves_on: Bool,
   passages: List<Passage>,
   common_words: Set<Text>,
   // If she gave no list, the common words were worked out from the passages.
@@ -83,7 +85,12 @@ pub data InvalidCourse { problems: List<Text> }
 
 type Problem { message: Text }
 
-type Settings { levels: List<Text> = [], pass_mark: Percent = 60, rules: Rules = Rules {} }
+type Settings {
+  levels: List<Text> = [],
+  pass_mark: Percent = 60,
+  moves_on: Bool = false,
+  rules: Rules = Rules {},
+}
 
 // `files` has each passage's file name and text. All of their problems are reported together.
 pub fn parse(settings_text: Str, word_list: Str?, files: [(Text, Text)]) -> Course {
@@ -135,6 +142,7 @@ pub fn parse(settings_text: Str, word_list: Str?, files: [(Text, Text)]) -> Cour
   Course {
     levels: settings.levels,
     pass_mark: settings.pass_mark,
+    moves_on: settings.moves_on,
     passages,
     common_words,
     has_word_list: word_list is not none,
@@ -209,13 +217,10 @@ fn parse_settings(text: Str) -> Settings {
       "pass mark" => settings.pass_mark = parse_percent(value)
         else fail Problem { message: "the pass mark has to be a whole number from 1 to 100" }
       "never cut" => settings.rules.never_cut.add_all(listed_words(value))
-      "cut capitals" => settings.rules.cuts_capitals = match value.lower_ascii() {
-        "yes" => true
-        "no" => false
-        else => fail Problem { message: "\"Cut capitals\" has to be yes or no" }
-      }
+      "cut capitals" => settings.rules.cuts_capitals = parse_yes_or_no("Cut capitals", value)
+      "move on" => settings.moves_on = parse_yes_or_no("Move on", value)
       else => fail Problem {
-        message: "\"{name}\" isn't one of Levels, Pass mark, Never cut and Cut capitals",
+        message: "\"{name}\" isn't one of Levels, Pass mark, Never cut, Cut capitals and Move on",
       }
     }
   }
@@ -241,6 +246,14 @@ fn add_level(edit levels: List<Text>, name: Str) {
 }
 
 fn parse_percent(text: Str) -> Percent? { Percent.of(try text.trim_suffix("%").trim().to_int()) }
+
+fn parse_yes_or_no(setting: Str, value: Str) -> Bool {
+  match value.lower_ascii() {
+    "yes" => true
+    "no" => false
+    else => fail Problem { message: "\"{setting}\" has to be yes or no" }
+  }
+}
 
 // Windows editors put a byte-order mark first.
 pub fn without_order_mark(text: Str) -> Str { text.trim_prefix("\u{feff}") }

@@ -35,6 +35,18 @@ test "capitals are cut only if the last such setting says yes" {
   expect course.passages[0].gaps.map(gap => gap.word) == ["bellen"]
 }
 
+test "typing moves on only if the last such setting says yes" {
+  (lines, moves_on) = each(
+    ("", false),
+    ("Move on: no", false),
+    ("Cut capitals: yes", false),
+    ("Move on: yes", true),
+    ("move ON :  Yes ", true),
+    ("Move on: yes\nMove on: No", false),
+  )
+  expect parse("Levels: A1\n{lines}", none, [("cat.txt", cat)]).moves_on == moves_on
+}
+
 test "a mistake in the settings is named" {
   expect problems("") == [`course.txt: list the levels, easiest first, as in "Levels: A1, A2, B1"`]
   expect problems("Levels: A1, a1") == ["course.txt: a1 is listed twice"]

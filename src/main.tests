@@ -119,6 +119,17 @@ test "a faulty course is refused before the screen opens" with scenarios {
   })
 }
 
+test "a setting that's neither yes nor no is refused" with scenarios {
+  with_course(() => {
+    setting = each("Move on", "Cut capitals")
+    write_file("c/course.txt", "{samples.settings}\n{setting}: {each("maybe", "")}")
+    expect run_command("student c") == CommandResult {
+      exit_code: 1,
+      stderr: "reading-level: course.txt: \"{setting}\" has to be yes or no\n",
+    }
+  })
+}
+
 test "it says so if there's no terminal" with scenarios {
   with_course(() => {
     ended = run_command("student c")
