@@ -85,7 +85,7 @@ pub fn Exam.open_passage(edit self, place: Path, edit course: Frozen<Course>) {
   }
 
   screen: Screen = if opened.passage is some(passage) {
-    :working(Sheet.new(passage))
+    :working(Sheet.new(passage, course.moves_on))
   } else {
     @result_in(opened.record, course) else :out_of_passages
   }

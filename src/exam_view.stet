@@ -19,11 +19,15 @@ pub fn show(edit exam: Exam, place: Path, edit course: Frozen<Course>) {
     })
 
     if exam.trouble is some(message) { ui.text(message, style: alarm) }
-    if exam.screen is :working(_) {
+    if exam.screen is :working(filled) {
       ui.text(
         "Type the missing letters. Tab, Space and the arrows move between gaps.",
         style: muted,
       )
+
+      if filled.moves_on {
+        ui.text("When a gap is full, keep typing to go on to the next.", style: muted)
+      }
     }
 
     ui.key_help()

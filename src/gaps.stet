@@ -91,6 +91,23 @@ pub fn Gap.missing_letters(self, typed: Str = "") -> Int {
   unicode.grapheme_count(@word) - unicode.grapheme_count(@stem + typed)
 }
 
+// Returns where the next gap's letters begin in what was typed, or none if it's all this gap's.
+// The first `settled` bytes are known to be this gap's.
+pub fn Gap.find_overflow(self, typed: Str, settled: Size) -> Size? {
+  @letter_breaks(typed).first_where(at => at >= settled and @missing_letters(typed[..at]) <= 0)
+}
+
+// Returns the offsets that are between one typed letter, with its accents, and the next.
+fn Gap.letter_breaks(self, typed: Str) -> List<Size> {
+  var breaks = List<Size>(), at = -@stem.size
+  for letter in unicode.graphemes(@stem + typed) {
+    if at > 0 { breaks.push(at) }
+    at += letter.size
+  }
+
+  breaks
+}
+
 // Returns the word that the student meant. It's a guess, since an ending can begin like its stem.
 pub fn Gap.whole_word(self, typed: Str) -> Text { prose.with_start(typed, @stem) }
 

@@ -805,3 +805,87 @@ test "dismissals that can't be read are left alone, and all else goes on" with s
     expect rows_on(desk) == class_rows[2..] and not screen(desk).contains("can't")
   })
 }
+
+const left = "\x1b[D"
+const end = "\x1b[F"
+const backspace = "\x7f"
+
+// Runs the story with a course that has `Move on: yes`, and this one passage.
+fn with_moving_on(text: Str, story: fn()) {
+  with_one_level(() => {
+    write_file("c/course.txt", "Levels: A1\nMove on: yes")
+    write_passage("bag", text)
+    story()
+  })
+}
+
+fn open_passage(name: Str) -> HostProcess {
+  app = sign_in(name)
+  press(app, "\r", "gap 1 of")
+  app
+}
+
+// Types the keys, and then checks which gap the student is at, and what the screen shows.
+fn fill(app: HostProcess, keys: Str, gap: Int, expected: Str) {
+  app.type_text(keys)
+  wait(1s)
+  expect screen(app).contains("gap {gap} of") and screen(app).contains(expected)
+}
+
+test "students type straight on, or still press a key between gaps" with scenarios {
+  with_moving_on(bag, () => {
+    ana = open_passage("Ana")
+    expect screen(ana).contains("keep typing")
+    fill(ana, "as", 1, "It was small a__")
+    fill(ana, "n", 2, "It was small an_")
+    fill(ana, "dndportide", 5, bag)
+    press(ana, "\x04y", "5/5")
+
+    take_only_passage("Ben", "Maria lost", "as nd\tnd\rportide")
+    take_only_passage("Cy", "Maria lost", "xxndndbookide")
+    expect totals() == ["5/5", "5/5", "3/5"]
+    printed = run_command("report c").stdout
+    expect printed.contains("was (wxx)") and printed.contains("passport (passbook)")
+  })
+}
+
+test "typing doesn't move into an answer, go round or offer to hand in" with scenarios {
+  with_moving_on(bag, () => {
+    di = open_passage("Di")
+    fill(di, "\tnd{left}xxx", 1, "It wxxx small and grey")
+    fill(di, "{end}xxxx", 5, "insxxxx ")
+    expect screen(di).contains("It wxxx small") and not screen(di).contains("Hand in this passage?")
+  })
+}
+
+test "an accent stays with its letter, and a paste in its gap" with scenarios {
+  with_moving_on("Tom came home. The café was very warm.", () => {
+    press(open_passage("Flo"), "fe\u{301}ry\x04y", "2/2")
+    fill(open_passage("Gus"), "\x1b[200~xxxx\x1b[201~", 1, "The caxxxx was ve__ warm.")
+  })
+}
+
+test "a passage goes by the setting that it was opened with" with scenarios {
+  with_one_level(() => {
+    write_file("c/course.txt", "Levels: A1\n{each("Move on: no", "")}")
+    write_passage("bag", bag)
+    app = open_passage("Hal")
+    fill(app, "asnd", 1, "It wasnd small a__")
+    fill(app, "\t{backspace}", 2, "It wasnd small a__")
+    write_file("c/course.txt", "Levels: A1\nMove on: yes")
+    fill(app, "xxx", 2, "small axxx grey, a__")
+
+    // A hand-in that fails has read the course again.
+    set_disk_fault(:full)
+    press(app, "\x04y", "Not saved")
+    set_disk_fault(:ok)
+    fill(app, "x", 2, "small axxxx grey, a__")
+    expect not screen(app).contains("keep typing")
+
+    press(app, "\x04y", "Likely level")
+    press(app, escape, "Type your full name")
+    press(app, "Ida\r\r", "keep typing")
+    write_file("c/course.txt", "Levels: A1")
+    fill(app, "asnd", 2, "It was small and grey")
+  })
+}

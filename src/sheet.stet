@@ -10,16 +10,24 @@ pub type Sheet {
   // What has been typed in each gap.
   pub readonly typed: List<Text>,
   pub readonly current: Size = 0,
+  // The course's setting when the passage was opened.
+  pub readonly moves_on: Bool,
+  // The bytes at the start of the current gap that can't move on. They were there when the student
+  // came to it, or last pasted into it.
+  settled: Size = 0,
 }
   claim @typed.size == @passage.gaps.size and @current < @typed.size
-  // A key changes only the gap that the student is in.
+  // A key changes only the gap that the student is in, and empty later ones if typing moves on.
   claim every method {
-    @passage == old @passage
-      and every at, ending in @typed { at == old @current or ending == (old @typed)[at] }
+    @passage == old @passage and @moves_on == old @moves_on and every at, ending in @typed {
+      at == old @current
+        or ending == (old @typed)[at]
+        or (@moves_on and at > old @current and (old @typed)[at].is_empty())
+    }
   }
 
-pub fn Sheet.new(passage: Passage) -> Sheet {
-  Sheet { passage, typed: List.filled(passage.gaps.size, Text()) }
+pub fn Sheet.new(passage: Passage, moves_on: Bool) -> Sheet {
+  Sheet { passage, typed: List.filled(passage.gaps.size, Text()), moves_on }
 }
 
 pub fn Sheet.blank_count(self) -> Size { @typed.count(ending => ending.is_empty()) }
@@ -30,15 +38,42 @@ fn Sheet.type_char(edit self, c: Char) {
   @typed[@current].push_char(c)
 }
 
-fn Sheet.erase_letter(edit self) {
-  edit ending = @typed[@current]
-  if not ending.is_empty() {
-    ending.truncate(unicode.grapheme_start(ending, ending.size - 1))
+fn Sheet.type_on(edit self, c: Char) {
+  @type_char(c)
+  while @moves_on and @current + 1 < @typed.size and @typed[@current + 1].is_empty() {
+    at = @passage.gaps[@current].find_overflow(@typed[@current], @settled) else break
+    @typed[@current + 1] = @typed[@current][at..]
+    @typed[@current].truncate(at)
+    @current += 1
+    @settled = 0
   }
 }
 
+// A student may have to paste a letter that their keyboard lacks.
+fn Sheet.paste(edit self, text: Str) {
+  for c in text.chars { @type_char(c) }
+  @settled = @typed[@current].size
+}
+
+fn Sheet.erase_letter(edit self) {
+  ending = @typed[@current]
+  if not ending.is_empty() { @erase_from(unicode.grapheme_start(ending, ending.size - 1)) }
+}
+
+fn Sheet.erase_from(edit self, at: Size) {
+  @typed[@current].truncate(at)
+  @settled = min(@settled, at)
+}
+
+fn Sheet.move_to(edit self, gap: Size) {
+  require gap < @typed.size
+
+  @current = gap
+  @settled = @typed[gap].size
+}
+
 // The first gap comes after the last.
-fn Sheet.move_by(edit self, step: Int) { @current = (@current + step).floor_mod(@typed.size) }
+fn Sheet.move_by(edit self, step: Int) { @move_to((@current + step).floor_mod(@typed.size)) }
 
 // Returns whether the event was one of the sheet's.
 fn Sheet.handle(edit self, event: tui.Event) -> Bool {
@@ -47,13 +82,12 @@ fn Sheet.handle(edit self, event: tui.Event) -> Bool {
     :key(:tab, :shift) | :key(:left | :up, :plain) => @move_by(-1)
     // At the last gap, Enter is left for the screen, which offers to hand in.
     :key(:enter, :plain) if @current + 1 < @typed.size => @move_by(1)
-    :key(:home, :plain) => @current = 0
-    :key(:end, :plain) => @current = @typed.size - 1
+    :key(:home, :plain) => @move_to(0)
+    :key(:end, :plain) => @move_to(@typed.size - 1)
     :key(:backspace, _) => @erase_letter()
-    :key(:delete, :plain) | :key(:char('u'), :ctrl) => @typed[@current].clear()
-    :key(:char(c), :plain) => @type_char(c)
-    // A student may have to paste a letter that their keyboard lacks.
-    :paste(text) => for c in text.chars { @type_char(c) }
+    :key(:delete, :plain) | :key(:char('u'), :ctrl) => @erase_from(0)
+    :key(:char(c), :plain) => @type_on(c)
+    :paste(text) => @paste(text)
     else => return false
   }
 

@@ -1,3 +1,5 @@
+import ./samples { bag }
+
 const left = "\x1b[D"
 const back_tab = "\x1b[Z"
 const home = "\x1b[H"
@@ -7,8 +9,8 @@ const page_up = "\x1b[5~"
 
 const text = "Look here. Her hat is \{grey|greyish} and warm.\n\nSo is Anna's café."
 
-fn sheet_of(source: Str) -> Sheet {
-  Sheet.new(course.parse("Levels: A1", none, [("a.txt", "Level: A1\n{source}")]).passages[0])
+fn sheet_of(source: Str, moves_on: Bool = false) -> Sheet {
+  Sheet.new(samples.one_level([("a.txt", source)]).passages[0], moves_on)
 }
 
 fn press(edit sheet: Sheet, edit session: ui.Session, keys: Str) -> tui.Frame {
@@ -136,10 +138,56 @@ test "from the file to the screen, the right words are cut, and take their answe
   }
 
   loaded = course.parse("Levels: A1\nNever cut: deux", none, [("a.txt", "Level: A1\n{source}")])
-  sheet = Sheet.new(loaded.passages[0])
+  sheet = Sheet.new(loaded.passages[0], loaded.moves_on)
   expect sheet.runs().map(run => run.text).join("") == shown
   for at, gap in sheet.passage.gaps {
     expect answers[at].words().all(ending => gap.accepts(ending))
     expect not gap.accepts("") and not gap.accepts("{answers[at]}x")
   }
+}
+
+// Its gaps are ca__ and ve__.
+const cafe = "Tom came home. The café was very warm."
+
+fn pasted(letters: Str) -> Text { "\x1b[200~{letters}\x1b[201~" }
+
+// Types with `Move on`. Returns what's in each gap, with a star after the current one.
+fn typed_on(keys: Str, source: Str = bag) -> Text {
+  var sheet = sheet_of(source, moves_on: true), session = ui.Session.new((40, 5))
+  _ = press(edit sheet, edit session, keys)
+  var endings = copy sheet.typed
+  endings[sheet.current].add("*")
+  endings.join("|")
+}
+
+test "a letter after a full gap goes into the next, whether it's right or wrong" {
+  expect typed_on("as") == "as*||||"
+  expect typed_on("asn") == "as|n*|||"
+  expect typed_on("xxndndbookide") == "xx|nd|nd|book|ide*"
+  expect typed_on("as{each(" ", "\t", "\r")}") == "as|*|||"
+}
+
+test "the highlight goes with the letter" {
+  var sheet = sheet_of(bag, moves_on: true), session = ui.Session.new((80, 5))
+  expect ui.highlighted_text(press(edit sheet, edit session, "as")).trim() == "as"
+  expect ui.highlighted_text(press(edit sheet, edit session, "n")).trim() == "n_"
+}
+
+test "typing moves on only into an empty gap, and never goes round" {
+  expect typed_on("\tnd{left}xxx") == "xxx*|nd|||"
+  expect typed_on("{end}xxxx") == "||||xxxx*"
+  expect typed_on("\tnd{left}xxx\t{delete}{left}y") == "xxx|y*|||"
+}
+
+test "only what would fill a blank moves on" {
+  mark = each("\u{301}", "\u{301}\u{323}", "\u{93e}", "\u{200c}")
+  expect typed_on("fe{mark}", cafe) == "fe{mark}*|"
+  expect typed_on("fe{mark}\u{200b}ry", cafe) == "fe{mark}|ry*"
+  expect typed_on("fé'", cafe) == "fé|'*"
+}
+
+test "a paste stays in its gap, and typing goes on after it" {
+  expect typed_on("fé{pasted("ry")}", cafe) == "féry*|"
+  expect typed_on("{pasted("xxxx")}\u{301}r", cafe) == "xxxx\u{301}|r*"
+  expect typed_on("{pasted("xxxx")}{each("\x7f\x7f\x7f", "{delete}x")}yr", cafe) == "xy|r*"
 }
