@@ -858,6 +858,17 @@ test "typing doesn't move into an answer, go round or offer to hand in" with sce
   })
 }
 
+test "Backspace goes back over a gap's start, to mend the one before" with scenarios {
+  with_moving_on(bag, () => {
+    ed = open_passage("Ed")
+    fill(ed, backspace, 1, screen(ed))
+    fill(ed, "axn{backspace}", 2, "It wax small a__")
+    fill(ed, backspace, 1, "It wax small a__")
+    fill(ed, backspace, 1, "It wa_ small a__")
+    fill(ed, "snd", 2, "It was small and grey")
+  })
+}
+
 test "an accent stays with its letter, and a paste in its gap" with scenarios {
   with_moving_on("Tom came home. The café was very warm.", () => {
     press(open_passage("Flo"), "fe\u{301}ry\x04y", "2/2")

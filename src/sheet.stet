@@ -84,6 +84,8 @@ fn Sheet.handle(edit self, event: tui.Event) -> Bool {
     :key(:enter, :plain) if @current + 1 < @typed.size => @move_by(1)
     :key(:home, :plain) => @move_to(0)
     :key(:end, :plain) => @move_to(@typed.size - 1)
+    :key(:backspace, _) if @moves_on and @current > 0 and @typed[@current].is_empty() =>
+      @move_by(-1)
     :key(:backspace, _) => @erase_letter()
     :key(:delete, :plain) | :key(:char('u'), :ctrl) => @erase_from(0)
     :key(:char(c), :plain) => @type_on(c)

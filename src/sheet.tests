@@ -191,3 +191,10 @@ test "a paste stays in its gap, and typing goes on after it" {
   expect typed_on("{pasted("xxxx")}\u{301}r", cafe) == "xxxx\u{301}|r*"
   expect typed_on("{pasted("xxxx")}{each("\x7f\x7f\x7f", "{delete}x")}yr", cafe) == "xy|r*"
 }
+
+test "Backspace in an empty gap goes back one, and erases nothing" {
+  expect typed_on("\x7f") == "*||||"
+  expect typed_on("as\t\t\x7f") == "as|*|||"
+  expect typed_on("as\t\t\x7f\x7f") == "as*||||"
+  expect typed_on("as\t{delete}") == "as|*|||"
+}
