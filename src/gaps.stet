@@ -91,10 +91,41 @@ pub fn Gap.missing_letters(self, typed: Str = "") -> Int {
   unicode.grapheme_count(@word) - unicode.grapheme_count(@stem + typed)
 }
 
-// Returns where the next gap's letters begin in what was typed, or none if it's all this gap's.
-// The first `settled` bytes are known to be this gap's.
-pub fn Gap.find_overflow(self, typed: Str, settled: Size) -> Size? {
-  @letter_breaks(typed).first_where(at => at >= settled and @missing_letters(typed[..at]) <= 0)
+// `typed` is in the first of `gaps`, and its first `settled` bytes have to stay there. Returns
+// where the next gap's letters begin, or none if there are none yet.
+pub fn find_overflow(gaps: [Gap], typed: Str, settled: Size) -> Size? {
+  require not gaps.is_empty()
+
+  gap = gaps[0]
+  breaks = gap.letter_breaks(typed).filter(at => at >= settled)
+  filled = try breaks.first_where(at => gap.missing_letters(typed[..at]) <= 0)
+
+  // An alternative or a whole word needn't fit the blanks, and mustn't be broken up (rule 3).
+  if gap.may_accept(typed) { return none }
+  full_answers = breaks.filter(at => at >= filled and gap.accepts(typed[..at]))
+  short_answers = breaks.filter(at => at < filled and gap.accepts(typed[..at]))
+
+  // With {cat|cats}, only the letters that follow can tell whose the s is.
+  answers = full_answers + short_answers
+  answers.first_where(at => may_all_accept(gaps[1..], typed[at..]))
+    else full_answers.last()
+    else filled
+}
+
+// Returns whether `typed` could be the start of right answers to these gaps, one after another.
+fn may_all_accept(gaps: [Gap], typed: Str) -> Bool {
+  gap = gaps.first() else return false
+  gap.may_accept(typed)
+    or gap.letter_breaks(typed)
+      .any(at => gap.accepts(typed[..at]) and may_all_accept(gaps[1..], typed[at..]))
+}
+
+// Returns whether `typed` could be a right answer, or the start of one.
+fn Gap.may_accept(self, typed: Str) -> Bool {
+  completed = @stem + typed
+  ([@word] + @alternatives).any(
+    answer => prose.may_begin(completed, answer) or prose.may_begin(typed, answer)
+  )
 }
 
 // Returns the offsets that are between one typed letter, with its accents, and the next.

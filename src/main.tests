@@ -876,6 +876,13 @@ test "an accent stays with its letter, and a paste in its gap" with scenarios {
   })
 }
 
+test "moving on costs no mark for an alternative or a whole word" with scenarios {
+  with_moving_on(
+    bag.replace("was small", `{was|went} small`).replace("passport", `{passport|passes}`),
+    () => { press(open_passage("Ana"), "entandndesinside\x04y", "5/5") },
+  )
+}
+
 test "a passage goes by the setting that it was opened with" with scenarios {
   with_one_level(() => {
     write_file("c/course.txt", "Levels: A1\n{each("Move on: no", "")}")

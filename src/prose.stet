@@ -230,6 +230,16 @@ fn turkish_key(spelling: Str) -> Text { key(with_turkish_i(spelling)) }
 
 pub fn with_turkish_i(spelling: Str) -> Text { spelling.replace("I", "ı").replace("İ", "i") }
 
+// Returns whether more typing could turn `start` into the word. Accents are left out, since they
+// can be typed after their letter, and in any order.
+pub fn may_begin(start: Str, word: Str) -> Bool { bare_key(word).starts_with(bare_key(start)) }
+
+fn bare_key(spelling: Str) -> Text {
+  // Folding makes a final ς the σ that it becomes when the word goes on.
+  chars = unicode.nfd(unicode.fold_simple(key(spelling))).replace("ı", "i").char_list()
+  Text.from_chars(chars.filter(c => unicode.category(c) is not :nonspacing_mark))
+}
+
 // Puts `start` before the spelling, unless it already begins with those letters.
 pub fn with_start(spelling: Str, start: Str) -> Text {
   if has_first_letters(key(spelling), key(start)) { return spelling }

@@ -3,6 +3,7 @@ import unicode
 import extra/term_ui as ui
 import extra/tui { Run, Style }
 import ./course { Passage }
+import ./gaps
 import ./prose
 
 pub type Sheet {
@@ -41,7 +42,7 @@ fn Sheet.type_char(edit self, c: Char) {
 fn Sheet.type_on(edit self, c: Char) {
   @type_char(c)
   while @moves_on and @current + 1 < @typed.size and @typed[@current + 1].is_empty() {
-    at = @passage.gaps[@current].find_overflow(@typed[@current], @settled) else break
+    at = gaps.find_overflow(@passage.gaps[@current..], @typed[@current], @settled) else break
     @typed[@current + 1] = @typed[@current][at..]
     @typed[@current].truncate(at)
     @current += 1

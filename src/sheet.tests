@@ -198,3 +198,137 @@ test "Backspace in an empty gap goes back one, and erases nothing" {
   expect typed_on("as\t\t\x7f\x7f") == "as*||||"
   expect typed_on("as\t{delete}") == "as|*|||"
 }
+
+test "a right answer that's longer than its blanks stays in its gap" {
+  (word, answer) = each(
+    (`{grey|greyish}`, "eyish"),
+    (`{grey|ashen}`, "ashen"),
+    ("was", "was"),
+    ("passport", "PASSPORT"),
+    ("murmur", "murmur"),
+    ("don’t", "don't"),
+    ("café", "cafe\u{301}"),
+    ("việt", "viê\u{323}t"),
+    ("ışıklı", "IŞIKLI"),
+    ("isimli", "İSİMLİ"),
+    ("θάλασσα", "ΘΆΛΑΣΣΑ"),
+    ("новый", "новыи\u{306}"),
+    ("नमस्ते", "नमस्ते"),
+    ("도서관", "도서관"),
+    ("কখনো", "কখন\u{9c7}\u{9be}"),
+    ("مسألة", "مسا\u{654}لة"),
+    ("می\u{200c}روم", "می\u{200c}روم"),
+  )
+  expect typed_on("{answer}{each("", "\t")}ry", "Look. So {word} and very") == "{answer}|ry*"
+}
+
+test "letters that only began a longer answer move on after all" {
+  source = `Look. So {grey|greyish} and inside`
+  expect typed_on("eyi", source) == "eyi*|"
+  expect typed_on("eyide", source) == "ey|ide*"
+  expect typed_on("eyi\u{301}x", source) == "ey|i\u{301}x*"
+  expect typed_on("eyis\x7fde", source) == "ey|ide*"
+  expect typed_on("eyishx", source) == "eyish|x*"
+  expect typed_on("grex", source) == "gr|ex*"
+}
+
+test "they stay if they were pasted, or the student has left the gap" {
+  source = `Look. So {grey|greyish} and inside`
+  expect typed_on(each("ey{pasted("i")}d", "eyi\td", "eyi\t{left}d"), source) == "eyi|d*"
+}
+
+test "what follows tells a longer alternative from the next gap's letters" {
+  source = `Look. The {cat|cats} here is now also here`
+  expect typed_on("atsso", source) == "at|s|so*"
+  expect typed_on("ats s so", source) == "ats|s|so*"
+  expect typed_on("atsnd", source.replace("also", "and")) == "at|s|nd*"
+  expect typed_on("atssnd", source.replace("also", "and")) == "ats|s|nd*"
+  expect typed_on("{end}x{home}atsso", source) == "at|sso*|x"
+}
+
+test "a shorter alternative is kept if the next gap's own letters follow it" {
+  source = `Look. The {colour|color} is very`
+  expect typed_on("orr", source) == "orr*|"
+  expect typed_on("orry", source) == "or|ry*"
+  expect typed_on("orxry", source) == "orx|ry*"
+  expect typed_on("or\txx", source) == "or|xx*"
+}
+
+// Each has its word, and then ways to answer it. The first is the text's own ending.
+table Tricky | written: Str       | answers: Str {
+  one_blank  | "is"               | "s is"
+  like_next  | "also"             | "so also"
+  doubled    | "soso"             | "so soso"
+  longer     | `{cat|cats|catso}` | "at ats atso cat cats"
+  shorter    | `{bass|bas}`       | "ss s bas bass"
+  other_stem | `{as|sass}`        | "s sass"
+  accented   | "osé"              | "se\u{301} sé OSÉ"
+}
+
+type TrickyWords = List<Tricky> where it.size <= 6
+
+// The last gap is ve__.
+fn tricky_sheet(words: [Tricky]) -> Sheet {
+  sheet_of("Look. So {words.map(word => Text("{word.written} so ")).join("")}very", moves_on: true)
+}
+
+fn Sheet.type_all(edit self, letters: Str) {
+  for c in letters.chars { _ = @handle(:key(:char(c), :plain)) }
+}
+
+test "the text's own endings can be typed straight on" (words: TrickyWords) {
+  var sheet = tricky_sheet(words)
+  endings = words.map(word => Text(word.answers.cut(' ').0)) + ["ry"]
+  sheet.type_all(endings.join(""))
+  expect sheet.typed == endings
+}
+
+test "any right answers can still be typed with Space between them" (
+  words: TrickyWords,
+  picks: [u8; 6],
+) {
+  var sheet = tricky_sheet(words), given = List<Text>()
+  for at, word in words {
+    answers = word.answers.words().list()
+    given.push(answers[Int(picks[at]) % answers.size])
+  }
+
+  given.push("very")
+  sheet.type_all(given.join(" "))
+  expect sheet.typed == given
+}
+
+table Letter | char: Char {
+  a          | 'a'
+  o          | 'o'
+  s          | 's'
+  t          | 't'
+  e_acute    | 'é'
+  acute      | '\u{301}'
+}
+
+type Action = letters(List<Letter>) | paste(Letter) | forward | back | erase | clear
+
+test "whatever came before, a letter is added after the rest, and later answers stay" (
+  words: TrickyWords,
+  actions: List<Action>,
+) {
+  var sheet = tricky_sheet(words)
+  for action in actions {
+    match action {
+      :letters(letters) => for letter in letters {
+        (before, from) = (sheet.typed, sheet.current)
+        sheet.type_all("{letter.char}")
+        to = sheet.current
+        expect sheet.typed[from..to + 1].join("") == "{before[from]}{letter.char}"
+        expect before[from + 1..to + 1].all(ending => ending.is_empty())
+        expect sheet.typed[..from] == before[..from] and sheet.typed[to + 1..] == before[to + 1..]
+      }
+      :paste(letter) => _ = sheet.handle(:paste("{letter.char}"))
+      :forward => _ = sheet.handle(:key(:tab, :plain))
+      :back => _ = sheet.handle(:key(:left, :plain))
+      :erase => _ = sheet.handle(:key(:backspace, :plain))
+      :clear => _ = sheet.handle(:key(:delete, :plain))
+    }
+  }
+}
