@@ -52,8 +52,9 @@
   aside. The gap keeps a right answer after which the rest could be right too: the shortest that
   fills its blanks, or else a shorter one. Failing that, it keeps the longest right answer that
   fills its blanks, or else a letter for each blank.
-- Only typing moves letters on. Leaving a gap or handing in takes them as they're shown, and what a
-  gap held when the student came to it, or last pasted into it, stays there.
+- If a student leaves a gap or hands in partway through a longer answer, the extra letters move on
+  first, but only if that leaves the gap right. The key then acts from the gap that they went to.
+- What a gap held when the student came to it, or last pasted into it, never moves on.
 - Ligatures, full-width letters and the shape of an apostrophe or a hyphen don't count. A capital I
   is right for both i and Turkish ı.
 - A test starts at the middle level, and ends when the level that's due has had two passages handed

@@ -92,8 +92,9 @@ pub fn Gap.missing_letters(self, typed: Str = "") -> Int {
 }
 
 // `typed` is in the first of `gaps`, and its first `settled` bytes have to stay there. Returns
-// where the next gap's letters begin, or none if there are none yet.
-pub fn find_overflow(gaps: [Gap], typed: Str, settled: Size) -> Size? {
+// where the next gap's letters begin, or none if there are none yet. `is_finished` says that no
+// more letters will follow.
+pub fn find_overflow(gaps: [Gap], typed: Str, settled: Size, is_finished: Bool) -> Size? {
   require not gaps.is_empty()
 
   gap = gaps[0]
@@ -101,9 +102,12 @@ pub fn find_overflow(gaps: [Gap], typed: Str, settled: Size) -> Size? {
   filled = try breaks.first_where(at => gap.missing_letters(typed[..at]) <= 0)
 
   // An alternative or a whole word needn't fit the blanks, and mustn't be broken up (rule 3).
-  if gap.may_accept(typed) { return none }
+  if gap.accepts(typed) or (not is_finished and gap.may_accept(typed)) { return none }
   full_answers = breaks.filter(at => at >= filled and gap.accepts(typed[..at]))
   short_answers = breaks.filter(at => at < filled and gap.accepts(typed[..at]))
+
+  // The student has seen where these letters are, so they move only to save a right answer.
+  if is_finished and full_answers.is_empty() { return none }
 
   // With {cat|cats}, only the letters that follow can tell whose the s is.
   answers = full_answers + short_answers

@@ -883,6 +883,15 @@ test "moving on costs no mark for an alternative or a whole word" with scenarios
   )
 }
 
+test "the last gap's letters reach it, even if they began a longer answer to the one before"
+    with scenarios {
+  with_moving_on(`Look. The {tea|teaspoon} here is`, () => {
+    ana = open_passage("Ana")
+    press(ana, "eas{each("\x04", "\r")}", "Every gap has an answer")
+    press(ana, "y", "2/2")
+  })
+}
+
 test "a passage goes by the setting that it was opened with" with scenarios {
   with_one_level(() => {
     write_file("c/course.txt", "Levels: A1\n{each("Move on: no", "")}")

@@ -41,8 +41,16 @@ fn Sheet.type_char(edit self, c: Char) {
 
 fn Sheet.type_on(edit self, c: Char) {
   @type_char(c)
+  @move_on(is_finished: false)
+}
+
+// Letters may be waiting in the current gap, for the rest of a longer answer that now won't come.
+pub fn Sheet.finish_gap(edit self) { @move_on(is_finished: true) }
+
+fn Sheet.move_on(edit self, is_finished: Bool) {
   while @moves_on and @current + 1 < @typed.size and @typed[@current + 1].is_empty() {
-    at = gaps.find_overflow(@passage.gaps[@current..], @typed[@current], @settled) else break
+    at = gaps.find_overflow(@passage.gaps[@current..], @typed[@current], @settled, is_finished)
+      else break
     @typed[@current + 1] = @typed[@current][at..]
     @typed[@current].truncate(at)
     @current += 1
@@ -78,6 +86,10 @@ fn Sheet.move_by(edit self, step: Int) { @move_to((@current + step).floor_mod(@t
 
 // Returns whether the event was one of the sheet's.
 fn Sheet.handle(edit self, event: tui.Event) -> Bool {
+  if event is :key(:tab | :enter | :char(' ') | :left | :right | :up | :down | :home | :end, _) {
+    @finish_gap()
+  }
+
   match event {
     :key(:tab | :right | :down | :char(' '), :plain) => @move_by(1)
     :key(:tab, :shift) | :key(:left | :up, :plain) => @move_by(-1)

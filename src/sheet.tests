@@ -232,9 +232,16 @@ test "letters that only began a longer answer move on after all" {
   expect typed_on("grex", source) == "gr|ex*"
 }
 
-test "they stay if they were pasted, or the student has left the gap" {
+test "they stay if they were pasted" {
   source = `Look. So {grey|greyish} and inside`
-  expect typed_on(each("ey{pasted("i")}d", "eyi\td", "eyi\t{left}d"), source) == "eyi|d*"
+  expect typed_on("ey{pasted("i")}{each("", "\t")}d", source) == "eyi|d*"
+}
+
+test "leaving the gap moves them on only if they'd spoil a right answer" {
+  source = `Look. So {grey|greyish} and inside and very`
+  expect typed_on("eyi{each("\t", " ", "\r", "\x1b[C", "\x1b[B", end)}", source) == "ey|i|*"
+  expect typed_on("eyi{each(left, back_tab, "\x1b[A", home)}", source) == "ey*|i|"
+  expect typed_on(each("gre\ti", "gre\t{left}i"), source) == "gre|i*|"
 }
 
 test "what follows tells a longer alternative from the next gap's letters" {
