@@ -64,7 +64,9 @@ pub fn Exam.open_passage(edit self, place: Path, edit course: Frozen<Course>) {
   claim every folder.open_next(_, name, _, _) returned opened {
     name == old @name
       and if opened.passage is some(passage) {
-        @screen is :working(filled) and filled.passage == passage
+        @screen is :working(filled)
+          and filled.passage == passage
+          and filled.moves_on == course.moves_on
       } else {
         @screen is not :working(_)
       }

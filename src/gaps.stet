@@ -97,6 +97,9 @@ pub fn Gap.missing_letters(self, typed: Str = "") -> Int {
 pub fn find_overflow(gaps: [Gap], typed: Str, settled: Size, is_finished: Bool) -> Size? {
   require not gaps.is_empty()
 
+  // A right answer is never broken up.
+  claim if gaps[0].accepts(typed) { result is none }
+
   gap = gaps[0]
   breaks = gap.letter_breaks(typed).filter(at => at >= settled)
   filled = try breaks.first_where(at => gap.missing_letters(typed[..at]) <= 0)

@@ -35,20 +35,47 @@ pub fn Sheet.blank_count(self) -> Size { @typed.count(ending => ending.is_empty(
 
 // A gap takes any number of letters, since an alternative may be longer than the text's own word.
 fn Sheet.type_char(edit self, c: Char) {
-  if c.is_space() or unicode.category(c) is :control or prose.is_stray(c) { return }
-  @typed[@current].push_char(c)
+  if not is_ignored(c) { @typed[@current].push_char(c) }
+}
+
+fn is_ignored(c: Char) -> Bool {
+  c.is_space() or unicode.category(c) is :control or prose.is_stray(c)
+}
+
+// All that's in the gaps from `first` to `last`, in order.
+spec fn letters(typed: [Text], first: Int, last: Int) -> [u8] {
+  if 0 <= first <= last < typed.size {
+    letters(typed[..last], first, last - 1) + typed[last].bytes
+  } else {
+    []
+  }
 }
 
 fn Sheet.type_on(edit self, c: Char) {
+  // The letter is added once, after those before it, which are all kept in their order.
+  claim letters(@typed, old @current, @current)
+    == (old @typed)[old @current].bytes + if is_ignored(c) { [] } else { "{c}".bytes }
+
+  // Typing never goes round, and changes nothing beyond the highlight.
+  claim @current == old @current or (@moves_on and @current > old @current)
+  claim every at in @current + 1..@typed.size { @typed[at] == (old @typed)[at] }
+
   @type_char(c)
   @move_on(is_finished: false)
 }
 
 // Letters may be waiting in the current gap, for the rest of a longer answer that now won't come.
-pub fn Sheet.finish_gap(edit self) { @move_on(is_finished: true) }
+pub fn Sheet.finish_gap(edit self) {
+  claim letters(@typed, old @current, @current) == (old @typed)[old @current].bytes
+  claim every at in @current + 1..@typed.size { @typed[at] == (old @typed)[at] }
+
+  @move_on(is_finished: true)
+}
 
 fn Sheet.move_on(edit self, is_finished: Bool) {
   while @moves_on and @current + 1 < @typed.size and @typed[@current + 1].is_empty() {
+    invariant letters(@typed, old @current, @current) == (old @typed)[old @current].bytes
+
     at = gaps.find_overflow(@passage.gaps[@current..], @typed[@current], @settled, is_finished)
       else break
     @typed[@current + 1] = @typed[@current][at..]
@@ -86,6 +113,15 @@ fn Sheet.move_by(edit self, step: Int) { @move_to((@current + step).floor_mod(@t
 
 // Returns whether the event was one of the sheet's.
 fn Sheet.handle(edit self, event: tui.Event) -> Bool {
+  // Backspace leaves only an empty gap, and then erases nothing.
+  claim if event is :key(:backspace, _) {
+    if @moves_on and (old @typed)[old @current].is_empty() {
+      @current == max(old @current - 1, 0) and @typed == old @typed
+    } else {
+      @current == old @current
+    }
+  }
+
   if event is :key(:tab | :enter | :char(' ') | :left | :right | :up | :down | :home | :end, _) {
     @finish_gap()
   }
