@@ -70,7 +70,7 @@ fn save_passage(name: Str, level: Str, word_count: Size, edit rng: random.Rng) {
 // This is far more than a school has: 2,000 passages, one of 10,000 words, and 1,000 students.
 fn large_course(program: Command) {
   io.make_folders("large/passages")
-  io.save("large/course.txt", "Levels: A1, A2, B1")
+  io.save("large/course.txt", "Levels: A1, A2, B1\nMove on: yes")
   var rng = random.new(1)
   for number in 0..2000 {
     save_passage("{number}", if number % 2 == 0 { "A1" } else { "B1" }, 100, edit rng)
@@ -83,7 +83,10 @@ fn large_course(program: Command) {
     ("\x1b[Dxyz", "xyz"),
     ("\x04y\r\x04y\r\x04y", "Likely level: below A1"),
     ("\x1b", "Type your full name"),
-    ("Ben\r\r\x03y", "Type your full name"),
+    ("Ben\r\r{"xyz".repeat(20)}", "gap 20 of 5000"),
+    ("\x1b[200~{"x".repeat(50_000)}\x1b[201~y", "gap 21 of 5000"),
+    ("\x7f\x7f", "gap 20 of 5000"),
+    ("\x03y", "Type your full name"),
     ("Ben\r\r\x04y\r\x04y", "Likely level: below A1"),
   ])
 
