@@ -39,6 +39,7 @@ In course.txt, only `Levels` is needed, easiest first:
     Pass mark: 60
     Never cut: deux, trois, quatre
     Cut capitals: no
+    Move on: no
 
 If you rename a level, the results at that level stop counting, until it has its old name again.
 
@@ -58,6 +59,26 @@ A passage has its level and then its text, with no title. About 60 words give 25
 - For German, `Cut capitals: yes` lets nouns be cut. Then put each name in brackets, once in each
   passage, or under `Never cut`. Do that too in a script that has no capitals. Another form of a
   name, such as "Annas", needs its own brackets.
+
+## Typing straight on
+With `Move on: yes` in course.txt, students needn't press Tab between gaps, and the help under the
+passage tells them so. It's `no` unless you set it. A passage goes by the setting that it was opened
+with.
+
+- Once a gap's blanks are filled, rightly or wrongly, the next letter goes into the next gap, and the
+  highlight goes with it. So Tab, Space or Enter after a full gap still moves just one gap.
+- Typing moves on only into an empty gap, and never past the last one.
+- An accent stays with its letter, and pasted text all goes into the current gap.
+- Backspace in an empty gap goes back to the gap before, and erases nothing.
+
+A wrong answer with too few or too many letters can put a student out of step, since the program
+can't know what they meant.
+
+A right answer that's too long for its blanks, such as "greyish" for `{grey|greyish}` or a word typed
+in full, isn't broken up. Its letters stay in the gap while they could still become that answer, and
+move on if they don't. A student who watches the highlight could take a hint from that. A shorter
+alternative, such as "color" for `{colour|color}`, is best followed by Tab. Without it, it's only
+recognized if the letters after it are right too, and run past the blanks.
 
 ## Reviewing wrong answers
 On your screen, Tab goes round Students, Passages and Answers. Answers has a row for each gap and
@@ -148,11 +169,10 @@ The numbers are those of the rules in NOTES.md.
   it.
   - Only tested: which test a screen reports on, laying the rows out as a table, its total, and the
     rest of the report's wording.
-- **Answers (7).** Typing changes only the current gap. Any passage that was opened can be handed
-  in. That stores what was typed, gap by gap, and leaves the answers to every other passage as they
-  were. If it can't be saved, the answers stay on the screen. Each answer counts once, as a common
-  word if it's among the course's common words and otherwise as a rarer one, and each of the two
-  scores counts its own right answers.
+- **Answers (7).** Any passage that was opened can be handed in. That stores what was typed, gap by
+  gap, and leaves the answers to every other passage as they were. If it can't be saved, the answers
+  stay on the screen. Each answer counts once, as a common word if it's among the course's common
+  words and otherwise as a rarer one, and each of the two scores counts its own right answers.
   - Only tested: reading or working out the common words.
 - **Going on (9).** A terminal that offered to go on with a test shows a passage only if the record
   is still at that test's number.
@@ -174,6 +194,15 @@ The numbers are those of the rules in NOTES.md.
   load the dismissals.
   - Only tested: which rows a dismissal hides, and keeping dismissals from two terminals or in a
     damaged file.
+- **Typing (13 to 15).** A key changes only the current gap and, with `Move on`, later ones that were
+  empty. A typed character is added once, after the current gap's letters, and they keep their order
+  if some move on. Typing never goes round, and nothing moves on from a gap whose letters, with the
+  new one, are a right answer. Backspace leaves only an empty gap, for the one before, and then
+  erases nothing. Without `Move on`, neither a letter nor Backspace leaves the gap. A passage keeps
+  the setting of the course that it was opened from.
+  - Only tested: reading the setting, which characters are ignored, that letters do move on and
+    which of them, that the start of a longer answer waits for the rest, and that accents and pasted
+    text aren't moved on by later typing.
 
 The proofs are about calls that return, so they don't rule out a panic, and they trust Stet's
 libraries. They stop at the screen and at the disk. Drawing, keys, and that a saved record reads
