@@ -198,6 +198,7 @@ fn changes_between(earlier: Course, later: Course, records: [Student]) -> List<C
         has_all_of(changes, done, done.finished_tests, earlier, later)
       }
 
+      // This record's tests so far are covered too.
       invariant has_all_of(changes, record, test_number, earlier, later)
 
       before = report.verdict(record, test_number, earlier)
