@@ -73,6 +73,11 @@ pub fn Sheet.finish_gap(edit self) {
 }
 
 fn Sheet.move_on(edit self, is_finished: Bool) {
+  // Nothing moves on from a right answer.
+  claim if (old @passage).gaps[old @current].accepts((old @typed)[old @current]) {
+    @current == old @current and @typed == old @typed
+  }
+
   while @moves_on and @current + 1 < @typed.size and @typed[@current + 1].is_empty() {
     invariant letters(@typed, old @current, @current) == (old @typed)[old @current].bytes
 
