@@ -129,25 +129,29 @@ passage counts as seen if it's in any readable record with the student's name. T
 in just one record, and each keeps its own tests and its own report.
 
 ## What's proved
-The numbers are those of the rules in NOTES.md.
+The numbers are those of the rules in NOTES.md. REVIEWS.md has the known bugs, which are in the parts
+that aren't proved.
 
 - **What stays whole (1).** In a loaded passage, no word is cut that has a digit, has one letter, is
   in brackets, or is on the `Never cut` list or the list of English numbers. Nor is a word with a
   capital, unless `Cut capitals` is on. Even then, it isn't cut if it's in brackets elsewhere in the
   passage. Nor is the opening sentence, which ends only at a stop or at the end of the text.
-  - Only tested: reading the words, brackets and settings from their files, what's on the list of
+  - Only tested: where a word begins and ends, reading brackets and settings, what's on the list of
     English numbers, which stops end a sentence, names such as "Leonardo da Vinci" and "bbc.co.uk",
     and that bracketed words in lower case stay whole elsewhere.
-- **What's cut (2).** Of the words that aren't protected, every second one is cut. A word is
-  protected only for one of the reasons above, or for a dot, an inner capital, being a particle such
-  as "van", or repeating what's in brackets. A gap shows the first half of its word's letters,
-  rounded down, and at least one.
-  - Only tested: that some letters are always hidden, and finding the repeats.
-- **Marking (3).** An answer is right if it spells the text's word or one of the teacher's
-  alternatives, and is wrong otherwise. Those are today's alternatives, and also the ones that the
-  gap had if its word has moved or gone. Opening or handing in a passage reads the teacher's files
-  again, and goes by them if they load. A passage is passed exactly when its right answers reach the
-  pass mark.
+- **What's cut (2).** After the opening sentence, one word is left, the next is cut, and so on. A cut
+  that falls on a protected word moves to the next word that can be cut. A word is protected only
+  for one of the reasons above, or because it has a dot or a capital, is a particle such as "van", or
+  repeats what's in brackets. A gap shows the first half of its word's letters, rounded down, and at
+  least one.
+  - Only tested: that `Cut capitals` does let nouns be cut, that some letters are always hidden, and
+    finding the repeats.
+- **Marking (3).** An answer is right if it spells the word that was cut or one of the teacher's
+  alternatives, and is wrong otherwise. Today's alternatives count only if today's text has that
+  word exactly as it was, down to its capitals and apostrophes. If the word has moved or gone, the
+  alternatives that it had when the passage was opened still count. Opening or handing in a passage
+  reads the teacher's files again, and goes by them if they load. A passage is passed exactly when
+  its right answers reach the pass mark.
   - Only tested: reading alternatives from a file, which spellings count as the same, and which word
     is the gap's if an edited text has that word several times.
 - **No repeats (4).** A passage is never added to a record that has the same one, and nothing
@@ -156,12 +160,12 @@ The numbers are those of the rules in NOTES.md.
   only to open a passage or to hand one in.
   - Only tested: telling whether two passages or two names are the same, which includes counting the
     changed words, and finding a student's records and the one to go on in.
-- **Climbing (5).** A passage is opened whenever a level is due, and is at that level. Within a
-  test, it's never easier if the passage handed in last was passed, nor harder if that was failed.
-  It's the next level up or down, if that has an unseen passage and fewer than two results. A test
-  can start as long as there's an unseen passage.
-  - Only tested: where a test starts, stepping over a level, and that a late hand-in from an earlier
-    test doesn't steer the next.
+- **Climbing (5).** Within a test, a pass never leads to an easier passage, nor a fail to a harder
+  one. The passage that was handed in last decides. The next is one level up or down, if that level
+  has an unseen passage and fewer than two results. A test can start as long as there's an unseen
+  passage.
+  - Only tested: where a test starts, whether it goes on or ends when the next level can't be tried,
+    and that a late hand-in from an earlier test doesn't steer the next.
 - **Conflicts (6).** A finished test's level or range comes from all of its own results, and no
   others. The range reaches every level that was passed, and starts below every level that was
   failed. Results that conflict give a range, and a sentence that names the hardest pass and the
@@ -169,37 +173,39 @@ The numbers are those of the rules in NOTES.md.
   it.
   - Only tested: which test a screen reports on, laying the rows out as a table, its total, and the
     rest of the report's wording.
-- **Answers (7).** Any passage that was opened can be handed in. That stores what was typed, gap by
-  gap, and leaves the answers to every other passage as they were. If it can't be saved, the answers
-  stay on the screen. Each answer counts once, as a common word if it's among the course's common
-  words and otherwise as a rarer one, and each of the two scores counts its own right answers.
-  - Only tested: reading or working out the common words.
-- **Going on (9).** A terminal that offered to go on with a test shows a passage only if the record
-  is still at that test's number.
-  - Only tested: that it otherwise shows the result and leaves the record as it was, and that it
-    starts nothing if the record has been removed.
+- **Answers (7).** Any passage that was opened can be handed in, so long as the record that it was
+  opened in is found and can be saved. Otherwise the answers stay on the screen. Handing in stores
+  what was typed, gap by gap, and leaves the answers to every other passage as they were. Each answer
+  counts once: in the score for common words if the word that was cut is common, and otherwise in
+  the score for rarer ones.
+  - Only tested: finding that record again, and reading or working out the common words.
+- **Going on (9).** A terminal that offered to go on with a test opens a passage only in that test.
+  - Only tested: that if the test has ended, it shows the result and leaves the record as it was,
+    and that it starts nothing if the record has been removed.
 - **Accepting (10).** The program writes a passage only to accept an answer. An accepted answer
   makes no right answer wrong. That the new text reads as the old one, with just that alternative
   added to that word, is checked on every call, before anything is written.
   - Only tested: that a good answer isn't refused, that the bytes outside the word stay, that the
     whole file loads with the same gaps, even after a crash, that a last-moment edit is kept, and
     gathering the rows. An editor's save in the instant before the file is replaced can be lost.
-- **Changes of level (11).** An answer is written only if the changes that were worked out for its
-  page are just those that it makes to finished tests' results, in the course and the records as
-  they're read at `a`.
+- **Changes of level (11).** An answer is accepted only if its page lists exactly the changes that
+  it makes to finished tests' results. That goes by the course and the readable records as they are
+  when you press `a`.
   - Only tested: drawing them, that a test in two records is listed twice, that hand-ins wait
     meanwhile, and that reports from the saved file agree.
-- **Dismissing (12).** Dismissing and restoring leave the loaded course and records as they were,
-  and save only through the dismissals' own function. Students' terminals and printed reports never
-  load the dismissals.
-  - Only tested: which rows a dismissal hides, and keeping dismissals from two terminals or in a
-    damaged file.
+- **Dismissing (12).** Dismissing or restoring an answer leaves the course and the records on your
+  screen as they were, so no mark changes. Students' terminals and printed reports never load the
+  dismissals.
+  - Only tested: saving a dismissal, which rows it hides, and keeping dismissals from two terminals
+    or in a damaged file.
 - **Typing (13 to 15).** A key changes only the current gap and, with `Move on`, later ones that were
   empty. A typed character is added once, after the current gap's letters, and they keep their order
-  if some move on. Typing never goes round, and nothing moves on from a gap whose letters, with the
-  new one, are a right answer. Backspace leaves only an empty gap, for the one before, and then
-  erases nothing. Without `Move on`, neither a letter nor Backspace leaves the gap. A passage keeps
-  the setting of the course that it was opened from.
+  if some move on. Typing never goes round to the first gap. A letter that makes its gap right moves
+  nothing on. Backspace changes gap only from an empty one, and then goes back one and erases
+  nothing. Without `Move on`, neither a letter nor Backspace leaves the gap. A passage keeps the
+  setting that it was opened with.
+  - It isn't proved that right answers typed straight on end up in their own gaps. Later letters can
+    still spoil a gap that was right.
   - Only tested: reading the setting, which characters are ignored, that letters do move on and
     which of them, that the start of a longer answer waits for the rest, and that accents and pasted
     text aren't moved on by later typing.
