@@ -82,3 +82,89 @@ README.md or NOTES.md allows each of these. I tried them, and they could hurt so
     `{colour|color}`, "very", "and" and "bright", `orxxndght` gives "colorx", "vexn", "adg" and "briht".
   - The last ending can stay in the gap before. In "His {dog|dogs} liked us.", `og` and `s` score
     1/2, though the student is told that a gap is empty.
+
+## 2027-01-07, a second review, at a33b779
+I looked where the review above didn't, again with the built program on a terminal. These gave no
+bug: odd, long and non-UTF-8 file names; odd and pasted student names; accepting into a file with
+CRLF and a byte-order mark, or one that was edited meanwhile; a dismissal in a renamed and corrected
+passage; lists that shrink under the selection; stray keys in a dialog; Greek capitals; an answer
+from 151 students; and reviewing 1,000 students' answers to 120 passages.
+
+### Bugs, worst first
+Each course has `Levels: A1` and just the passage given, unless it says otherwise.
+
+1. **Removing a passage from the course takes back its accepted answers, and lowers finished levels
+   without warning.**
+   - Input: "Maria looked up. Oh, grey clouds came." Ana hands in `ay` and `me`, and the teacher
+     accepts "gray". Ben then hands in the same, and both have 2/2 and A1. The teacher removes that
+     file, and adds an unrelated passage under another name.
+   - Right: both keep 2/2 and A1. She never withdrew "gray", and her alternatives are always accepted
+     (SPEC.md, rule 3). README.md promises only those that a gap had when it was opened, but no owner
+     would want retiring a text to fail a student.
+   - Seen: Ana has 1/2 and "below A1", with "grey (gray)" missed. Ben keeps A1 for the same answers.
+     Answers is empty, so it can't be accepted again.
+   - Ana loses the mark too if the alternative was added by hand, or if the file stays and the word
+     becomes "dark".
+
+2. **After an edit, an answer is marked against another use of its word, and is accepted into the
+   wrong gap.**
+   - Input: "Tom has pets. His grey dog likes his {grey|gray} cat." Ana hands in `ey`, `ves` and `ay`,
+     and has 2/3 and A1. The teacher edits the file to "Tom has pets in his small flat. His grey dog
+     likes his old {grey|gray} cat."
+   - Right: still 2/3 and A1. The word before "cat" has had that alternative all along (rule 3), and
+     NOTES.md says that it's found by the words around it.
+   - Seen: 1/3 and "below A1", without warning. Answers shows "His gray dog", "Given by Ana", though
+     she typed "grey" there. Accepting it writes `{grey|gray} dog` into the file (against rule 10).
+
+3. **A name is cut if a line break or an invisible character falls inside it,** as in text that's
+   copied from a PDF or a web page.
+   - Input: `We met today. In Bir<U+00AD>⏎mingham we saw Ban Ki-⏎moon again.`, where ⏎ is a line
+     break and U+00AD is a soft hyphen.
+   - Right: `In Birmingham w_ saw Ban Ki-moon ag___.`, as without the line breaks (SPEC.md, rule 1).
+   - Seen: `In Bir min____ we s__ Ban Ki- mo__ again.` Likewise `well-⏎known` became `we__- known`,
+     though NOTES.md says that it's one word.
+   - `We met today. In Man<U+200B>chester it rained.` gives `In Manche____ it rai___.` U+2060 splits
+     a name too.
+
+4. **A late hand-in from an earlier test can end the next test early, with a lower range.**
+   - Input: `Levels: A1, A2, B1`, with four, five and two passages. Ana opens a passage at one
+     terminal, and leaves it open. At another she fails A2, passes A1, fails A2 and passes A1, which
+     ends test 1. In test 2 she fails A2, passes A1, and opens the last A2 passage. The first
+     terminal's passage is now handed in. Then she passes the open one.
+   - Right: she climbs to B1, as she does without the late hand-in, and two passes there give "A1 to
+     B1". README.md says that a late hand-in from an earlier test doesn't steer the next.
+   - Seen: test 2 is over, with "A1 to A2". B1 is never tried, though both its passages are unseen.
+
+5. **A Greek question doesn't end the opening sentence.** Greek's question mark is ";".
+   - Input: "Πού είναι η Μαρία; Είναι στο σπίτι με τη μητέρα της."
+   - Right: the second sentence is cut, from "στο" on (SPEC.md, rule 2).
+   - Seen: the whole course is refused, with "it has no word to cut after its opening sentence". With
+     a third sentence it loads, and the second has no gaps.
+
+6. **The text's own ending is marked wrong if it ends in a zero-width joiner.** That's the older of
+   the two ways to write Malayalam's final letters, such as ൻ.
+   - Input: `ഇത് വീട്. ഇന്നലെ അവന്<U+200D> വന്നു.` Type `വന്<U+200D>`, and hand in.
+   - Right: 1/1, since that's the word just as the file has it (rule 3).
+   - Seen: 0/1 and "below A1". The newer spelling, `വൻ`, is wrong too. `വന്` without the joiner is
+     marked right, though it spells another form of the word.
+
+### For the owner to decide
+I tried these too. They're documented or could be meant, but could hurt someone.
+
+- **Namesakes who start together get no warning.** Nguyễn Thị Thúy and Nguyễn Thị Thủy, which are
+  different names, both signed in before either opened a passage. Both were welcomed as new. One
+  passed everything and the other nothing, and they got one result, "A1 to A2", under the first name.
+- **A withdrawn alternative comes back after an unrelated edit.** Taking "cat" out of `{café|cat}`
+  turned a pass into a fail. Adding a word to the opening sentence then made it a pass again.
+- **Correcting a passage's level doesn't correct its results.** A student who passed an A1 text that
+  was mislabeled B1 stays at B1, and the report doesn't say that the label has changed.
+- **Accepting "in" for "into" gives the mark to everyone who left that gap empty.** The page lists
+  their changes of level, but not why.
+- **Another word that's typed in full can't be reviewed as itself.** "huge" at `b__` is listed as
+  "bhuge".
+- **Persian's invisible half-space counts, but has no blank.** At `کتا___`, `بها` fills the blanks and
+  is wrong. In "می‌روم" it's in the part that's shown, so typing it before `روم` is wrong.
+- **Passages in a folder inside passages/ are left out,** and nothing says so.
+- **Many very long passages slow the teacher's screens.** With 60 texts of 2,500 words and 60
+  students, Answers took 15 s to open and `a` took 25 s. With 120 texts of 100 words and 1,000
+  students, each took under a second.
