@@ -916,3 +916,38 @@ test "a passage goes by the setting that it was opened with" with scenarios {
     fill(app, "asnd", 2, "It was small and grey")
   })
 }
+
+// Its gaps are gr__ and ca__.
+const sky = "Maria looked up. Oh, grey clouds came."
+
+// Accepts the first row of Answers, and returns the teacher's screen, which is still open.
+fn accept_first() -> HostProcess {
+  desk = open_answers()
+  press(desk, "\r", "Given by")
+  press(desk, "a", "tab next list")
+  desk
+}
+
+test "a word that's given a capital keeps its alternatives and its wrong answers" with scenarios {
+  with_one_level(() => {
+    write_passage("sky", sky)
+    take_only_passage("Ana", "Maria looked", "ay me")
+    take_only_passage("Cy", "Maria looked", "een me")
+    desk = accept_first()
+    write_passage("sky", `Maria looked up. Oh! {Grey|gray} clouds came.`)
+    expect totals() == ["2/2", "1/2"]
+    press(desk, "r", "Grey")
+    expect rows_on(desk) == ["sky.txt Grey green 1"]
+  })
+}
+
+test "a word whose apostrophe changes shape keeps its alternatives" with scenarios {
+  with_one_level(() => {
+    write_passage("tom", "Tom is at home. We don't see him.")
+    take_only_passage("Di", "Tom is", "nt im")
+    _ = accept_first()
+    expect totals() == ["2/2"]
+    write_passage("tom", `Tom is at home. We {don’t|dont} see him.`)
+    expect totals() == ["2/2"]
+  })
+}
