@@ -96,3 +96,53 @@ test "restoring one answer leaves the others dismissed" {
   dismissals.restore(chosen, known_drafts(records, loaded))
   expect dismissals.rows(records, loaded, false) == [chosen]
 }
+
+// Each row has the ways to write one word. Any that's in lower case can be cut.
+table Styled | ways: Str {
+  plain      | "grey Grey GREY"
+  apostrophe | "don't don’t don\u{2bc}t Don’t"
+  hyphen     | "well-known well‐known well‑known Well-Known"
+  accented   | "été Été ÉTÉ"
+  greek      | "λόγος Λόγος ΛΌΓΟΣ"
+  dotless    | "ışık Işık IŞIK"
+  dotted     | "için İçin İÇİN"
+}
+
+type StyledWords = List<(Styled, u8)> where 1 <= it.size <= 6
+
+// Every second word has the alternative zz. The words are written their first way, or as drawn.
+fn styled_text(words: [(Styled, u8)], opening: Str, is_restyled: Bool) -> Course {
+  var text = "{opening}. So"
+  for at, (word, pick) in words {
+    ways = word.ways.words().list()
+    way = ways[if is_restyled { Int(pick) % ways.size } else { 0 }]
+    text.add(if at % 2 == 0 { " \{{way}|zz} w{at}" } else { " {way} w{at}" })
+  }
+
+  only("{text} ends")
+}
+
+test "how a word is written changes no mark, no row of Answers and no dismissal" (
+  words: StyledWords,
+  is_moved: Bool,
+) {
+  seen = styled_text(words, "Look", false)
+  bare = only(seen.passages[0].source.cut('\n').1?.replace("|zz", "") else panic("no text"))
+  records = [typing("zz", bare), typing("yy", bare, "Ed")]
+  dismissals = dismissing(2, records, bare)
+
+  opening = if is_moved { "Look over here" } else { "Look" }
+  (plain, restyled) = (styled_text(words, opening, false), styled_text(words, opening, true))
+  for record in records {
+    expect record.attempts[0].marks(restyled) == record.attempts[0].marks(plain)
+  }
+
+  // The dismissal holds for someone who gives that answer later, too.
+  later = [typing("yy", plain, "Flo")]
+  for given in [records[..], later[..]] {
+    for is_dismissed in [false, true] {
+      expect labels(dismissals.rows(given, restyled, is_dismissed))
+        == labels(dismissals.rows(given, plain, is_dismissed))
+    }
+  }
+}
