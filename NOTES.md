@@ -80,6 +80,8 @@
   own gap, in any file that counts as that passage. If the text has been edited, the gap's word is
   found by the words around it, and if it was removed, the same word elsewhere stands in for it.
   Once it has moved, the alternatives that it had can't be withdrawn.
+- A word is still its gap's word, for alternatives, Answers and dismissals, if only its case or the
+  shape of an apostrophe or a hyphen has changed. So is one that differs by the dot on an i.
 - A passage keeps the level that it was taken at. If that level is renamed or removed, the result
   stops counting and shows "unknown level", until the level has its old name again.
 - Without common-words.txt, a word is common if it's in two passages or more, and in at least a

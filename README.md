@@ -148,7 +148,7 @@ that aren't proved.
     finding the repeats.
 - **Marking (3).** An answer is right if it spells the word that was cut or one of the teacher's
   alternatives, and is wrong otherwise. Today's alternatives count only if today's text has that
-  word exactly as it was, down to its capitals and apostrophes. If the word has moved or gone, the
+  word, in any case and with any shape of apostrophe or hyphen. If the word has moved or gone, the
   alternatives that it had when the passage was opened still count. Opening or handing in a passage
   reads the teacher's files again, and goes by them if they load. A passage is passed exactly when
   its right answers reach the pass mark.

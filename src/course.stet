@@ -32,8 +32,15 @@ pub fn PassageId.shares_file_or_text(self, other: PassageId) -> Bool {
 }
 
 // `level` is a position in the course's levels, and `source` is all that the file held.
-pub data Passage { id: PassageId, level: Size, text: Prose, gaps: List<Gap>, source: Text }
-  where not gaps.is_empty()
+pub data Passage {
+  id: PassageId,
+  level: Size,
+  text: Prose,
+  // Each word's `wording.identity`, which marking goes through for every gap.
+  identities: List<Text>,
+  gaps: List<Gap>,
+  source: Text,
+} where not gaps.is_empty() and identities.size == text.words.size
 
 // Returns none if the word at `position` can't have that alternative.
 pub fn Passage.with_alternative(self, position: Size, answer: Str) -> Passage? {
@@ -41,6 +48,7 @@ pub fn Passage.with_alternative(self, position: Size, answer: Str) -> Passage? {
   claim if result is some(later) {
     later.id == @id
       and later.level == @level
+      and later.identities == @identities
       and markup.gains_alternative(@text, later.text, position, prose.tidy(answer))
       and later.gaps.size == @gaps.size
       and every at, gap in @gaps {
@@ -111,6 +119,10 @@ pub fn parse(settings_text: Str, word_list: Str?, files: [(Text, Text)]) -> Cour
     every passage in result.passages { is_cut_by(passage, given.rules) }
   }
 
+  claim if succeeds {
+    every passage in result.passages { has_own_identities(passage) }
+  }
+
   settings = parse_settings(settings_text) catch e {
     fail InvalidCourse { problems: ["{settings_file}: {e.message}"] }
   }
@@ -123,6 +135,7 @@ pub fn parse(settings_text: Str, word_list: Str?, files: [(Text, Text)]) -> Cour
   for at, (file, text) in files {
     invariant every passage in passages { passage.level < settings.levels.size }
     invariant every passage in passages { is_cut_by(passage, settings.rules) }
+    invariant every passage in passages { has_own_identities(passage) }
     invariant if problems.is_empty() { passages.size == at }
 
     passages.push(parse_passage(file, text, settings) catch e {
@@ -167,6 +180,10 @@ spec fn is_cut_by(passage: Passage, rules: Rules) -> Bool {
     gaps.is_cut(passage.gaps, at)
       == (kinds[at] is :ordinary and not gaps.is_cut(passage.gaps, at - 1))
   }
+}
+
+spec fn has_own_identities(passage: Passage) -> Bool {
+  every at, word in passage.text.words { passage.identities[at] == wording.identity(word.text) }
 }
 
 pub fn Course.passage_in(self, file: Str) -> read Passage? {
@@ -266,7 +283,9 @@ fn split_source(source: Str) -> (Str, Str) {
 
 fn parse_passage(file: Str, source: Str, settings: Settings) -> Passage {
   claim if succeeds { result.level < settings.levels.size }
-  claim if succeeds { is_cut_by(result, settings.rules) }
+  claim if succeeds {
+    is_cut_by(result, settings.rules) and has_own_identities(result)
+  }
 
   (label, body) = split_source(source)
   some(("level", level_name)) = split_setting(label) else fail Problem {
@@ -289,7 +308,8 @@ fn parse_passage(file: Str, source: Str, settings: Settings) -> Passage {
   keys = text.words.map(word => prose.key(word.text))
   fingerprint = codec.hex(sha256.sha256(keys.join(" ")))
   id = PassageId { file, fingerprint, wording: Wording.new(keys) }
-  Passage { id, level, text, gaps: cuts, source }
+  identities = text.words.map(word => wording.identity(word.text))
+  Passage { id, level, text, identities, gaps: cuts, source }
 }
 
 fn listed_words(list: Str) -> Set<Text> {

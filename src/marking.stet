@@ -4,6 +4,7 @@ import json { Json }
 import ./course { Course, Passage, PassageId }
 import ./gaps { Gap, spells }
 import ./prose
+import ./wording { identity }
 
 // `gap` is as the student saw it, in case its passage is changed or removed.
 pub data Answer is Json { gap: Gap, typed: Text }
@@ -90,6 +91,7 @@ pub proof fn more_alternatives_lose_no_mark(
 
 pub spec fn only_gains(earlier: Passage, later: Passage) -> Bool {
   later.id == earlier.id
+    and later.identities == earlier.identities
     and later.text.words.size == earlier.text.words.size
     and every at, word in earlier.text.words {
       later.text.words[at].text == word.text
@@ -103,10 +105,9 @@ spec fn allows(passage: Passage, answer: Answer, answers: [Answer], id: PassageI
 }
 
 spec fn allows_everywhere(passage: Passage, answer: Answer) -> Bool {
-  (any word in passage.text.words { word.text == answer.gap.word })
-    and every word in passage.text.words {
-      if word.text == answer.gap.word { spells_any(answer, word.alternatives) }
-    }
+  passage.identities.has(identity(answer.gap.word)) and every at, word in passage.identities {
+    if word == identity(answer.gap.word) { spells_any(answer, passage.text.words[at].alternatives) }
+  }
 }
 
 spec fn spells_any(answer: Answer, alternatives: [Text]) -> Bool {
@@ -148,78 +149,81 @@ fn is_accepted(
 // How many words away another gap can be, and still help to tell where a word has moved to.
 const neighborhood = 8
 
-// Returns where the gap's word is in `passage`, which is today's version of the passage `id`. If
-// the text has been edited and has that word several times, it's the one around which most of the
-// nearby gaps still have their words.
+// Returns where the gap's word is in `passage`, which is today's version of the passage `id`.
 pub fn find_word(passage: Passage, gap: Gap, answers: [Answer], id: PassageId) -> Size? {
+  find_among(passage.identities, passage.id.fingerprint == id.fingerprint, gap, answers)
+}
+
+// `words` has the identities of a text's words. If the text has been edited and has the gap's word
+// several times, it's the one around which most of the nearby gaps still have their words.
+fn find_among(words: [Text], is_unedited: Bool, gap: Gap, answers: [Answer]) -> Size? {
   claim match result {
-    some(position) => has_word(passage, position, gap.word)
-    none => every word in passage.text.words { word.text != gap.word }
+    some(position) => words.get(position) == identity(gap.word)
+    none => not words.has(identity(gap.word))
   }
 
-  claim if passage.id.fingerprint == id.fingerprint and has_word(passage, gap.position, gap.word) {
-    result == gap.position
-  }
+  claim if is_unedited and words.get(gap.position) == identity(gap.word) { result == gap.position }
 
-  // Otherwise it's the first of the places that fit best, so alternatives play no part.
+  // Otherwise it's the first of the places that fit best.
   claim if result is some(position)
-      and not (passage.id.fingerprint == id.fingerprint
-        and has_word(passage, gap.position, gap.word)) {
-    every other in 0..passage.text.words.size {
-      if has_word(passage, other, gap.word) {
-        fits_as_well(spellings_in(passage), position, other, gap, answers)
+      and not (is_unedited and words.get(gap.position) == identity(gap.word)) {
+    every other, word in words {
+      if word == identity(gap.word) {
+        fits_as_well(words, position, other, gap, nearby_words(gap, answers))
       }
     }
   }
 
-  if passage.id.fingerprint == id.fingerprint and has_word(passage, gap.position, gap.word) {
-    return gap.position
-  }
+  wanted = identity(gap.word)
+  if is_unedited and words.get(gap.position) == wanted { return gap.position }
 
   var places = List<Size>()
-  for position, word in passage.text.words {
-    invariant every place in places { place < position and has_word(passage, place, gap.word) }
-    invariant every done in 0..position {
-      not has_word(passage, done, gap.word) or places.has(done)
-    }
-
+  for position, word in words {
+    invariant every place in places { place < position and words[place] == wanted }
+    invariant every done in 0..position { words[done] != wanted or places.has(done) }
     invariant every later in 0..places.size {
       every earlier in 0..later { places[earlier] < places[later] }
     }
 
-    if word.text == gap.word { places.push(position) }
+    if word == wanted { places.push(position) }
   }
 
-  nearby = answers.filter(other => (other.gap.position - gap.position).abs() <= neighborhood)
+  nearby = nearby_words(gap, answers)
   places.max_by(position => {
     shift = position - gap.position
-    (count_in_place(passage, nearby, shift), -shift.abs())
+    (count_in_place(words, nearby, shift), -shift.abs())
   })
 }
 
-fn count_in_place(passage: Passage, nearby: [Answer], shift: Int) -> Int {
-  claim result == agreement(spellings_in(passage), nearby, shift)
-
-  nearby.count(other => has_word(passage, other.gap.position + shift, other.gap.word))
+// Returns the position and the identity of each gap that's near this one.
+fn nearby_words(gap: Gap, answers: [Answer]) -> List<(Size, Text)> {
+  answers
+    .filter(other => (other.gap.position - gap.position).abs() <= neighborhood)
+    .map(other => (other.gap.position, identity(other.gap.word)))
 }
 
-spec fn spellings_in(passage: Passage) -> [Text] { passage.text.words.map(word => word.text) }
+fn count_in_place(words: [Text], nearby: [(Size, Text)], shift: Int) -> Int {
+  claim result == agreement(words, nearby, shift)
 
-spec fn agreement(words: [Text], nearby: [Answer], shift: Int) -> Int {
-  nearby.count(other => words.get(other.gap.position + shift) == other.gap.word)
+  nearby.count(((position, word)) => words.get(position + shift) == word)
 }
 
-spec fn fits_as_well(words: [Text], one: Int, other: Int, gap: Gap, answers: [Answer]) -> Bool {
-  nearby = answers.filter(near => (near.gap.position - gap.position).abs() <= neighborhood)
+spec fn agreement(words: [Text], nearby: [(Size, Text)], shift: Int) -> Int {
+  nearby.count(((position, word)) => words.get(position + shift) == word)
+}
+
+spec fn fits_as_well(
+  words: [Text],
+  one: Int,
+  other: Int,
+  gap: Gap,
+  nearby: [(Size, Text)],
+) -> Bool {
   (shift, other_shift) = (one - gap.position, other - gap.position)
   lead = agreement(words, nearby, shift) - agreement(words, nearby, other_shift)
   lead > 0
     or (lead == 0
       and (shift.abs() < other_shift.abs() or (shift.abs() == other_shift.abs() and one <= other)))
-}
-
-fn has_word(passage: Passage, position: Int, text: Str) -> Bool {
-  passage.text.words.get(position) is some(word) and word.text == text
 }
 
 pub fn score(marks: [Mark]) -> Score {

@@ -230,6 +230,9 @@ fn turkish_key(spelling: Str) -> Text { key(with_turkish_i(spelling)) }
 
 pub fn with_turkish_i(spelling: Str) -> Text { spelling.replace("I", "ı").replace("İ", "i") }
 
+// In Turkish, I is the capital of ı, and İ is the capital of i. This makes their keys all one.
+pub fn with_plain_i(key: Str) -> Text { key.replace("ı", "i").replace("i\u{307}", "i") }
+
 // Returns whether more typing could turn `start` into the word. Accents are left out, since they
 // can be typed after their letter, and in any order.
 pub fn may_begin(start: Str, word: Str) -> Bool { bare_key(word).starts_with(bare_key(start)) }

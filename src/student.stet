@@ -94,10 +94,7 @@ fn without_accents(text: Str) -> Text {
 // Names that differ only in case, in spacing or in how a keyboard writes them are one spelling.
 // Records' file names are made from this key, so it can't change.
 pub fn spelling_key(name: Str) -> Text {
-  key = unicode.name_key(unicode.words(prose.key(name)).join(" "))
-
-  // In Turkish, I is the capital of ı, and İ is the capital of i.
-  key.replace("ı", "i").replace("i\u{307}", "i")
+  prose.with_plain_i(unicode.name_key(unicode.words(prose.key(name)).join(" ")))
 }
 
 pub fn Student.has_seen(self, id: PassageId) -> Bool {

@@ -1,5 +1,6 @@
 // A passage's words, kept so that it's still known after a few of them have been corrected.
 import fnv
+import ./prose
 
 const words_per_change = 10
 const sketch_size = 16
@@ -13,9 +14,21 @@ pub type Wording {
   sketch: [u64; sketch_size],
 }
 
-// `keys` has each word's `prose.key`. That has spaces in it for a few signs, such as "ﷺ".
+// `keys` has each word's `prose.key`.
 pub fn Wording.new(keys: [Text]) -> Wording {
-  from_joined(keys.map(key => key.replace(" ", "_")).join(" "))
+  from_joined(keys.map(key => without_spaces(key)).join(" "))
+}
+
+// A key has spaces in it for a few signs, such as "ﷺ".
+fn without_spaces(key: Str) -> Text { key.replace(" ", "_") }
+
+// A word is followed from draft to draft by this, so its case and the shape of its apostrophes and
+// hyphens don't matter.
+pub fn identity(word: Str) -> Text { prose.with_plain_i(without_spaces(prose.key(word))) }
+
+// Returns each word's `identity`.
+pub fn Wording.identities(self) -> List<Text> {
+  prose.with_plain_i(@joined).split(' ').map(word => Text(word))
 }
 
 fn from_joined(take joined: Text) -> Wording {
@@ -78,7 +91,7 @@ fn are_within(a: [Str], b: [Str], allowed: Size) -> Bool {
 // Returns where the word at `position` is in another draft of the text. A word that has been
 // removed has no counterpart, even if it's used elsewhere, and nor has one in an unrelated text.
 pub fn Wording.counterpart(self, position: Size, other: Wording) -> Size? {
-  (these, those) = (@joined.split(' ').list(), other.joined.split(' ').list())
+  (these, those) = (@identities(), other.identities())
   found = try best_match(these, position, those)
   if best_match(those, found, these) != position { return none }
 
@@ -91,7 +104,7 @@ pub fn Wording.counterpart(self, position: Size, other: Wording) -> Size? {
 const neighborhood = 8
 
 // A nearer neighbor is within more of the distances, and so counts for more.
-fn best_match(these: [Str], position: Size, those: [Str]) -> Size? {
+fn best_match(these: [Text], position: Size, those: [Text]) -> Size? {
   word = try these.get(position)
   var places = List<Size>()
   for at, other in those {
@@ -110,7 +123,7 @@ fn best_match(these: [Str], position: Size, those: [Str]) -> Size? {
 
 // Counts the words within `distance` of `here` that are also that near to `there`, on the same
 // side.
-fn shared_neighbors(these: [Str], here: Size, those: [Str], there: Size, distance: Size) -> Int {
+fn shared_neighbors(these: [Text], here: Size, those: [Text], there: Size, distance: Size) -> Int {
   (before, after) = (those[..there].last_items(distance), those[there + 1..].first_items(distance))
   these[..here].last_items(distance).count(word => before.has(word))
     + these[here + 1..].first_items(distance).count(word => after.has(word))
