@@ -951,3 +951,63 @@ test "a word whose apostrophe changes shape keeps its alternatives" with scenari
     expect totals() == ["2/2"]
   })
 }
+
+const with_gray: Text = sky.replace("grey", `{grey|gray}`)
+
+fn open_desk() -> HostProcess {
+  desk = start_command("teacher c", has_terminal: true)
+  press(desk, "", "Latest test")
+  desk
+}
+
+fn close(desk: HostProcess) {
+  desk.type_text("q")
+  expect desk.wait_for_exit(1s) == 0
+}
+
+fn retire_sky() {
+  remove_file("c/passages/sky.txt")
+  write_passage("cat", cat)
+}
+
+test "an accepted answer outlasts its passage and its word" with scenarios {
+  with_one_level(() => {
+    write_passage("sky", sky)
+    take_only_passage("Ana", "Maria looked", "ay me")
+    desk = accept_first()
+    take_only_passage("Ben", "Maria looked", "ay me")
+    close(desk)
+    if each(true, false) { retire_sky() } else { write_passage("sky", sky.replace("grey", "dark")) }
+
+    expect totals() == ["2/2", "2/2"]
+    expect run_command("report c").stdout.count("Likely level: A1") == 2
+    reopened = open_desk()
+    expect not screen(reopened).contains("below A1")
+    press(reopened, "\r", "2/2")
+  })
+}
+
+test "an alternative that was written by hand outlasts its passage, once the screen has loaded it"
+    with scenarios {
+  with_one_level(() => {
+    write_passage("sky", sky)
+    take_only_passage("Ana", "Maria looked", "ay me")
+    write_passage("sky", with_gray)
+    close(open_desk())
+    retire_sky()
+    expect totals() == ["2/2"]
+  })
+}
+
+test "an alternative that was withdrawn doesn't come back when its passage goes" with scenarios {
+  with_one_level(() => {
+    write_passage("sky", sky)
+    take_only_passage("Ana", "Maria looked", "ay me")
+    desk = accept_first()
+    write_passage("sky", sky)
+    expect totals() == ["1/2"]
+    press(desk, "r", "gray")
+    retire_sky()
+    expect totals() == ["1/2"]
+  })
+}
