@@ -1011,3 +1011,53 @@ test "an alternative that was withdrawn doesn't come back when its passage goes"
     expect totals() == ["1/2"]
   })
 }
+
+// What the teacher leaves in a file. Those with no text aren't the sky, or have lost its word.
+table Edit     | text: Str? {
+  plain        | sky
+  with_gray    | with_gray
+  longer       | sky.replace("up.", "up high.")
+  longer_gray  | with_gray.replace("up.", "up high.")
+  capital_gray | with_gray.replace("grey", "Grey")
+  word_gone    | none
+  other_text   | none
+  file_gone    | none
+}
+
+// Each edit is to the passage's own file, or else to a copy of it.
+type Edits = List<(Edit, Bool)> where it.size <= 5
+
+test "whatever the teacher has done before, only withdrawing an alternative takes its mark away" (
+  edits: Edits,
+) with scenarios {
+  with_one_level(() => {
+    write_passage("sky", sky)
+    take_only_passage("Ana", "Maria looked", "ay me")
+    write_passage("sea", sea)
+    desk = open_desk()
+    var is_right = false, files_with_gray = Set<Text>()
+    for (change, is_copy) in edits {
+      name = if is_copy { "copy" } else { "sky" }
+      if change is :longer | :longer_gray and is_copy { continue }  // That would be a new passage.
+      write_passage(name, change.text else match change {
+        :word_gone => sky.replace("grey", "dark")
+        else => Text(cat)
+      })
+
+      if change is :file_gone { remove_file("c/passages/{name}.txt") }
+      unloaded = totals()
+      desk.type_text("r")
+      wait(1s)
+      was_right = replace(edit is_right, not screen(desk).contains("below A1"))
+      expect totals() == unloaded and unloaded == [if is_right { "2/2" } else { "1/2" }]
+      if change.text is none {
+        expect is_right == was_right
+      } else if change is :with_gray | :longer_gray | :capital_gray {
+        files_with_gray.add(name)
+        expect is_right
+      } else if files_with_gray.all(file => file == name) {
+        expect not is_right
+      }
+    }
+  })
+}
