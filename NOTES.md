@@ -27,6 +27,8 @@
 13. Every letter that I type goes into exactly one gap, in the order that I typed it.
 14. Moving on never changes an answer that I'd already put in a later gap.
 15. Without `Move on: yes`, neither a letter nor Backspace takes me to another gap.
+16. Removing a passage, or changing a word's case or apostrophe, never takes away a mark that the
+    teacher's screen last showed.
 
 ## Other rules
 - No word with a capital is cut, even "Will" at the start of a sentence, unless `Cut capitals` is
@@ -80,6 +82,11 @@
   own gap, in any file that counts as that passage. If the text has been edited, the gap's word is
   found by the words around it, and if it was removed, the same word elsewhere stands in for it.
   Once it has moved, the alternatives that it had can't be withdrawn.
+- A remembered alternative counts even if the same word elsewhere stands in for the one that has
+  gone. If the gap's word comes back without it, that withdraws it.
+- If a passage with an alternative is removed, and a copy without it stays, the alternative is kept
+  for those who opened either before the teacher's screen saw it go. To withdraw it, add it to an
+  exact copy, press `r`, and take it out again.
 - A word is still its gap's word, for alternatives, Answers and dismissals, if only its case or the
   shape of an apostrophe or a hyphen has changed. So is one that differs by the dot on an i.
 - A passage keeps the level that it was taken at. If that level is renamed or removed, the result

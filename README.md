@@ -32,6 +32,7 @@ A course is a folder of UTF-8 text files.
 | common-words.txt | Optional. The words that count as common, in every form, with spaces between them |
 | results/ | A file for each student, which the program writes |
 | dismissed.json | The answers that you've dismissed, which the program writes |
+| remembered.json | The alternatives that your screen has loaded or accepted, which the program writes |
 
 In course.txt, only `Levels` is needed, easiest first:
 
@@ -106,6 +107,18 @@ longer loads. If other results would change by now, you get the new page, and pr
 If dismissed.json can't be read, your screen says so, and you can't dismiss anything until it's
 mended or removed. Everything else goes on as usual.
 
+## Changing or removing a passage
+While a gap's word is in its passage, the alternatives in your file decide, so you can withdraw one
+by taking it out. Once the word or the passage has gone, the gap keeps the alternatives that your
+screen last loaded or accepted for it, besides those that it had when the student opened it.
+
+An edit that your screen never loaded can't be remembered. So if you add or withdraw an alternative
+by hand, open your screen or press `r` before you remove its word or its passage.
+
+If remembered.json can't be read or written, your screen says so, and everything else goes on. While
+it can't be read, nothing more is remembered, marks that rest on it are missing, and a printed report
+warns you. It's left as it is, for you to mend or remove.
+
 ## Which passages a student has seen
 Two passages are the same if they have the same file name, or if adding, removing or replacing at
 most one word in ten turns one into the other. Case, punctuation, brackets and alternatives don't
@@ -147,13 +160,14 @@ that aren't proved.
   - Only tested: that `Cut capitals` does let nouns be cut, that some letters are always hidden, and
     finding the repeats.
 - **Marking (3).** An answer is right if it spells the word that was cut or one of the teacher's
-  alternatives, and is wrong otherwise. Today's alternatives count only if today's text has that
+  alternatives, today's or remembered, and is wrong otherwise. Today's alternatives count only if today's text has that
   word, in any case and with any shape of apostrophe or hyphen. If the word has moved or gone, the
   alternatives that it had when the passage was opened still count. Opening or handing in a passage
   reads the teacher's files again, and goes by them if they load. A passage is passed exactly when
   its right answers reach the pass mark.
   - Only tested: reading alternatives from a file, which spellings count as the same, and which word
-    is the gap's if an edited text has that word several times.
+    is the gap's if an edited text has that word several times. So are which alternatives are
+    remembered, and that removing a passage or changing a word's case takes no mark away (16).
 - **No repeats (4).** A passage is never added to a record that has the same one, and nothing
   removes one from it. A passage that's opened is also in none of the other records that were found
   for the student, and goes on the screen only after a save has succeeded. The program writes a record

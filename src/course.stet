@@ -5,6 +5,7 @@ import json { Json }
 import sha256
 import unicode
 import ./gaps { Gap }
+import ./history { History }
 import ./markup
 import ./prose { Prose }
 import ./protection { Rules }
@@ -29,6 +30,12 @@ pub fn PassageId.is_same(self, other: PassageId) -> Bool {
 
 pub fn PassageId.shares_file_or_text(self, other: PassageId) -> Bool {
   @file == other.file or @fingerprint == other.fingerprint
+}
+
+// Returns where the word at `position` is in another draft, unless it has been removed.
+pub fn PassageId.follow(self, position: Size, draft: PassageId) -> Size? {
+  if @fingerprint == draft.fingerprint { return position }
+  (try @wording).counterpart(position, try draft.wording)
 }
 
 // `level` is a position in the course's levels, and `source` is all that the file held.
@@ -86,6 +93,9 @@ pub data Course {
   common_words: Set<Text>,
   // If she gave no list, the common words were worked out from the passages.
   has_word_list: Bool,
+  history: History = History {},
+  // Why the history couldn't be read or saved.
+  history_problem: Text? = none,
 }
 
 // Each problem starts with its file's name.

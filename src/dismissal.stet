@@ -76,7 +76,7 @@ fn Dismissal.spots(self, drafts: [PassageId]) -> List<Spot> {
   while done < reached.size {
     for draft in drafts {
       if reached.any(((id, _)) => id == draft) or not draft.is_same(reached[done].0) { continue }
-      position = follow(reached[done].0, reached[done].1, draft) else continue
+      position = reached[done].0.follow(reached[done].1, draft) else continue
       reached.push((draft, position))
     }
 
@@ -84,9 +84,4 @@ fn Dismissal.spots(self, drafts: [PassageId]) -> List<Spot> {
   }
 
   @given_at + reached.map(((id, position)) => Spot { fingerprint: id.fingerprint, position })
-}
-
-fn follow(origin: PassageId, position: Size, draft: PassageId) -> Size? {
-  if origin.fingerprint == draft.fingerprint { return position }
-  (try origin.wording).counterpart(position, try draft.wording)
 }

@@ -7,11 +7,13 @@ import sha256
 import unicode
 import ./course { Course, InvalidCourse, Passage, passage_folder, settings_file, word_list_file }
 import ./dismissal { Dismissals }
+import ./history { History }
 import ./review { Proposal }
 import ./student { Student, name_key, spelling_key }
 
 const results_folder = "results"
 const dismissal_file = "dismissed.json"
+const history_file = "remembered.json"
 
 // How long to wait for another terminal that's saving a record.
 const longest_wait = 10s
@@ -20,6 +22,16 @@ pub data Trouble { message: Text }
 
 // Fails with InvalidCourse.
 pub fn load_course(folder: Path) -> Course {
+  // This is read first, so that it's never newer than the passages.
+  history = load_history(folder) catch e {
+    problem = "Your earlier alternatives can't be read, and new ones aren't remembered. {e.message}"
+    return Course { ..load_teachers_files(folder), history_problem: problem }
+  }
+
+  Course { ..load_teachers_files(folder), history }
+}
+
+fn load_teachers_files(folder: Path) -> Course {
   {
     settings = read_text("{folder}/{settings_file}")
     word_list: Text? = read_text(
@@ -388,4 +400,53 @@ pub fn update_dismissals(folder: Path, change: readonly fn(edit Dismissals)) -> 
   }
 
   changed
+}
+
+fn load_history(folder: Path) -> History {
+  contents = io.read("{folder}/{history_file}") catch e {
+    if e.reason is :missing { return History {} }
+    fail Trouble { message: e.unquoted() }
+  }
+
+  decode_history(contents)
+}
+
+fn decode_history(contents: [u8]) -> History {
+  json.decode_saved<History>(contents) catch e {
+    fail Trouble { message: "{history_file} is damaged: {e}" }
+  }
+}
+
+// Saves the alternatives of a course that the teacher's screen has loaded. Returns the course to
+// show, which says why if they couldn't be saved.
+pub fn remember(folder: Path, take loaded: Course) -> Course {
+  if loaded.history_problem is not none { return loaded }
+  wanted = loaded.history.after(loaded.passages, Clock.now())
+  if wanted == loaded.history { return loaded }
+
+  var history = History {}
+  {
+    io.update("{folder}/{history_file}", wait: longest_wait, contents => {
+      saved = if contents is some(bytes) { decode_history(bytes) } else { History {} }
+
+      // Another terminal may have saved newer passages, which these mustn't replace.
+      history = if saved == loaded.history {
+        wanted
+      } else {
+        saved.after(load_teachers_files(folder).passages, Clock.now())
+      }
+
+      json.encode(history).into_bytes()
+    })
+  } catch e {
+    reason = match e {
+      Trouble(trouble) => trouble.message
+      InvalidCourse(invalid) => invalid.problems[0]
+      io.Error(error) => error.unquoted()
+    }
+
+    return Course { ..loaded, history_problem: "Your alternatives can't be remembered. {reason}" }
+  }
+
+  Course { ..loaded, history }
 }

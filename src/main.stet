@@ -26,19 +26,21 @@ type Command =
 Options is cli.Cli { command as "COMMAND" }
 
 // A record changes only by opening a passage or handing one in, a passage only when the teacher
-// accepts an answer, and nothing else is written but her dismissals.
+// accepts an answer, and nothing else is written but her dismissals and what her screen remembers.
 claim never uses files except [
   files.read,
   folder.lock_results,
   folder.update_student,
   folder.replace_passage,
   folder.update_dismissals,
+  folder.remember,
 ]
 
 claim never uses folder.update_student except [folder.open_next, folder.hand_in]
 claim never uses folder.replace_passage except [folder.accept]
 claim never uses folder.accept except [Desk.accept]
 claim never uses folder.update_dismissals except [Desk.move_answer]
+claim never uses folder.remember except [Desk.open, Desk.refresh]
 
 // Opening a passage, which saves it as seen, is the only way to put one in front of a student.
 claim never uses sheet.Sheet.new except [Exam.open_passage]
@@ -94,6 +96,7 @@ fn print_reports(place: Path, course: Course) -> u8 {
     }
   }
 
+  if course.history_problem is some(problem) { print_problems([problem]) }
   print_problems(roster.problems)
   if roster.problems.is_empty() { 0 } else { 1 }
 }

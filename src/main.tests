@@ -747,7 +747,7 @@ test "a write that fails late, and can't be read back, isn't called a refusal" w
   with_one_level(() => {
     desk = open_anas_answer()
     simulate(
-      replay: "error(Disk.close, 2, failed(other)), cancel(Fs.read, 7)",
+      replay: "error(Disk.close, 2, failed(other)), cancel(Fs.read, 8)",
       () => try_accepting(desk),
     )
     expect screen(desk).contains("to see whether it was accepted") and holds_bag(with_passbook)
@@ -1059,5 +1059,72 @@ test "whatever the teacher has done before, only withdrawing an alternative take
         expect not is_right
       }
     }
+  })
+}
+
+const history_file = "c/remembered.json"
+
+test "a history that can't be read is left alone, and all else goes on" with scenarios {
+  with_one_level(() => {
+    damaged = each("", "?", `{"drafts":[],"newer":1}`)
+    write_file(history_file, damaged)
+    write_passage("sky", sky)
+    take_only_passage("Ana", "Maria looked", "ay me")
+    desk = accept_first()
+    expect screen(desk).contains("can't be read") and read_file(history_file) == damaged
+
+    printed = run_command("report c")
+    expect printed.exit_code == 0 and printed.stderr.contains("remembered.json is damaged")
+    expect totals() == ["2/2"]
+
+    remove_file(history_file)
+    desk.type_text("r")
+    wait(1s)
+    expect not screen(desk).contains("can't")
+    retire_sky()
+    expect totals() == ["2/2"]
+  })
+}
+
+test "the teacher is told if her alternatives can't be remembered, and r tries again"
+    with scenarios {
+  with_one_level(() => {
+    write_passage("sky", sky)
+    take_only_passage("Ana", "Maria looked", "ay me")
+    write_passage("sky", with_gray)
+    set_disk_fault(:full)
+    desk = open_desk()
+    expect screen(desk).contains("Your alternatives can't be remembered")
+    press(desk, "\r", "2/2")
+
+    set_disk_fault(:ok)
+    press(desk, escape, "Latest test")
+    desk.type_text("r")
+    wait(1s)
+    expect not screen(desk).contains("can't")
+    retire_sky()
+    expect totals() == ["2/2"]
+  })
+}
+
+test "a terminal that reloads doesn't forget what another accepts at that moment" with scenarios {
+  with_one_level(() => {
+    write_passage("sky", sky)
+    take_only_passage("Ana", "Maria looked", "ay me")
+    (accepting, reloading) = (open_answers(), open_desk())
+    press(accepting, "\r", "Given by")
+
+    // This gives the terminal that reloads something of its own to save.
+    write_passage("sea", "Look. The \{sea|ocean} is calm.")
+    sim.set_max_delay(5ms)
+    simulate(only: [], () => {
+      reloading.type_text("r")
+      wait(each(0ms, 10ms, 30ms))
+      press(accepting, "a", "This list is empty")
+      wait(1s)
+    })
+
+    retire_sky()
+    expect totals() == ["2/2"]
   })
 }

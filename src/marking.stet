@@ -3,6 +3,7 @@
 import json { Json }
 import ./course { Course, Passage, PassageId }
 import ./gaps { Gap, spells }
+import ./history { Draft }
 import ./prose
 import ./wording { identity }
 
@@ -15,7 +16,8 @@ pub data Tally { right: Size, total: Size }
 
 pub data Score { all: Tally, common: Tally, rarer: Tally }
 
-pub fn mark(answers: [Answer], id: PassageId, course: Course) -> List<Mark> {
+// `id` is the passage as the student saw it, when they opened it.
+pub fn mark(answers: [Answer], id: PassageId, opened_at: Moment, course: Course) -> List<Mark> {
   claim result.size == answers.size
 
   // Each answer gets its own mark, and is common or rarer by the text's word.
@@ -26,7 +28,9 @@ pub fn mark(answers: [Answer], id: PassageId, course: Course) -> List<Mark> {
 
   // An answer is right if it spells the text's word or one of the teacher's alternatives, and is
   // wrong otherwise.
-  claim every at, answer in answers { result[at].is_right == is_right(answer, answers, id, course) }
+  claim every at, answer in answers {
+    result[at].is_right == is_right(answer, answers, id, opened_at, course)
+  }
 
   // However the text has been edited, an alternative counts if it's wherever the gap's word is.
   claim every at, answer in answers {
@@ -51,16 +55,24 @@ pub fn mark(answers: [Answer], id: PassageId, course: Course) -> List<Mark> {
     if passage.id.is_same(id) { versions.push(at) }
   }
 
+  drafts = course.history.drafts_of(id)
   answers.map(answer => Mark {
     answer,
-    is_right: is_accepted(answer, answers, id, course.passages, versions),
+    is_right: is_accepted(answer, answers, id, course.passages, versions)
+      or is_remembered(answer, answers, id, opened_at, drafts, course.passages),
     is_common: course.is_common(answer.gap.word),
   })
 }
 
-// The alternatives are today's. Those that the gap had count too, if its word has moved or gone.
-// `answers` has all that were handed in with this one.
-pub spec fn is_right(answer: Answer, answers: [Answer], id: PassageId, course: Course) -> Bool {
+// The alternatives are today's. Those that the gap had count too, if its word has moved or gone,
+// and so do those that are remembered. `answers` has all that were handed in with this one.
+pub spec fn is_right(
+  answer: Answer,
+  answers: [Answer],
+  id: PassageId,
+  opened_at: Moment,
+  course: Course,
+) -> Bool {
   spells(answer.gap, answer.typed, answer.gap.word)
     or (any passage in course.passages {
       passage.id.is_same(id) and allows(passage, answer, answers, id)
@@ -68,6 +80,7 @@ pub spec fn is_right(answer: Answer, answers: [Answer], id: PassageId, course: C
     or (spells_any(answer, answer.gap.alternatives) and not any passage in course.passages {
       passage.id.is_same(id) and find_word(passage, answer.gap, answers, id) == answer.gap.position
     })
+    or is_remembered(answer, answers, id, opened_at, course.history.drafts_of(id), course.passages)
 }
 
 // No right answer becomes wrong when a passage gains alternatives.
@@ -75,13 +88,17 @@ pub proof fn more_alternatives_lose_no_mark(
   answer: Answer,
   answers: [Answer],
   id: PassageId,
+  opened_at: Moment,
   earlier: Course,
   later: Course,
 ) {
+  require later.history == earlier.history
   require later.passages.size == earlier.passages.size
   require every at, passage in earlier.passages { only_gains(passage, later.passages[at]) }
 
-  claim if is_right(answer, answers, id, earlier) { is_right(answer, answers, id, later) }
+  claim if is_right(answer, answers, id, opened_at, earlier) {
+    is_right(answer, answers, id, opened_at, later)
+  }
 
   prove every at, passage in earlier.passages {
     find_word(passage, answer.gap, answers, id)
@@ -144,6 +161,64 @@ fn is_accepted(
   }
 
   not is_in_place and gap.accepts(answer.typed)
+}
+
+// Returns whether a draft had the answer as an alternative, and no later text has had its word.
+// One that has decides for itself, so that the teacher can withdraw an alternative.
+fn is_remembered(
+  answer: Answer,
+  answers: [Answer],
+  id: PassageId,
+  opened_at: Moment,
+  drafts: [Draft],
+  passages: [Passage],
+) -> Bool {
+  for at, draft in drafts {
+    position = find_allowed(draft, answer, answers, id) else continue
+    is_replaced = drafts[at + 1..].any(
+      later => draft.gives_way_to(later.id, opened_at)
+        and has_same_word(later.id, draft.id, position, answer.gap, answers, id)
+    )
+      or passages.any(
+        later => draft.gives_way_to(later.id, opened_at)
+          and has_same_word(later.id, draft.id, position, answer.gap, answers, id)
+      )
+    if not is_replaced { return true }
+  }
+
+  false
+}
+
+// Returns where the gap's word is in the draft, if it has this answer as an alternative.
+fn find_allowed(draft: Draft, answer: Answer, answers: [Answer], id: PassageId) -> Size? {
+  word = identity(answer.gap.word)
+  fitting = draft.choices.filter(
+    choice => choice.word == word
+      and Gap { ..answer.gap, alternatives: choice.alternatives }.accepts(answer.typed)
+  )
+  if fitting.is_empty() { return none }
+  position = try find_in_draft(draft.id, answer.gap, answers, id)
+  fitting.first_where(choice => choice.position == position)?.position
+}
+
+// Returns whether `later` has the gap's own word, or the one at `position` in `earlier`, which may
+// have stood in for it. The same word in another sentence doesn't count.
+fn has_same_word(
+  later: PassageId,
+  earlier: PassageId,
+  position: Size,
+  gap: Gap,
+  answers: [Answer],
+  id: PassageId,
+) -> Bool {
+  later.is_same(id)
+    and (id.follow(gap.position, later) is not none
+      or (earlier.follow(position, later) is some(found)
+        and find_in_draft(later, gap, answers, id) == found))
+}
+
+fn find_in_draft(draft: PassageId, gap: Gap, answers: [Answer], id: PassageId) -> Size? {
+  find_among((try draft.wording).identities(), draft.fingerprint == id.fingerprint, gap, answers)
 }
 
 // How many words away another gap can be, and still help to tell where a word has moved to.

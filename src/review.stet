@@ -74,7 +74,7 @@ fn wrong_answers(record: Size, attempt: Attempt, course: Course) -> List<Given> 
   }
 
   versions.sort_by(version => course.passages[version].id.file[..])
-  for mark in marking.mark(answers, attempt.passage, course) {
+  for mark in marking.mark(answers, attempt.passage, attempt.shown_at, course) {
     (gap, typed) = (mark.answer.gap, mark.answer.typed)
     if mark.is_right or typed.is_empty() { continue }
     for version in versions {
@@ -220,17 +220,18 @@ pub proof fn accepting_loses_no_mark(
   answer: Answer,
   answers: [Answer],
   id: PassageId,
+  opened_at: Moment,
 ) {
   require row.position < passage.text.words.size
   require every other in course.passages { other.id.file != passage.id.file or other == passage }
 
   claim if passage.with_alternative(row.position, row.answer) is some(amended)
-      and marking.is_right(answer, answers, id, course) {
-    marking.is_right(answer, answers, id, course.with_passage(amended))
+      and marking.is_right(answer, answers, id, opened_at, course) {
+    marking.is_right(answer, answers, id, opened_at, course.with_passage(amended))
   }
 
   if passage.with_alternative(row.position, row.answer) returns some(amended)
       and course.with_passage(amended) returns later {
-    marking.more_alternatives_lose_no_mark(answer, answers, id, course, later)
+    marking.more_alternatives_lose_no_mark(answer, answers, id, opened_at, course, later)
   }
 }

@@ -115,7 +115,7 @@ pub fn Student.is_mid_test(self) -> Bool {
 }
 
 pub fn Attempt.marks(self, course: Course) -> List<Mark>? {
-  marking.mark(try @answers, @passage, course)
+  marking.mark(try @answers, @passage, @shown_at, course)
 }
 
 // Returns none if the passage wasn't handed in, or if its level is no longer in the course.
@@ -125,7 +125,7 @@ pub fn Attempt.outcome(self, course: Course) -> Outcome? {
 
   // It's a pass, at the level that it was taken at, if enough of the answers are right.
   claim if result is some(outcome) and @answers is some(answers) {
-    right = answers.count(answer => marking.is_right(answer, answers, @passage, course))
+    right = answers.count(answer => marking.is_right(answer, answers, @passage, @shown_at, course))
     find_level(course.levels, @level) == outcome.level
       and outcome.passed == (answers.size > 0 and right * 100 >= course.pass_mark * answers.size)
   }
@@ -135,12 +135,12 @@ pub fn Attempt.outcome(self, course: Course) -> Outcome? {
   // Without this step, the next is only proved by a long search.
   prove if @answers is some(answers) {
     marks.map(mark => mark.is_right)
-      == answers.map(answer => marking.is_right(answer, answers, @passage, course))
+      == answers.map(answer => marking.is_right(answer, answers, @passage, @shown_at, course))
   }
 
   prove if @answers is some(answers) {
     marks.count(mark => mark.is_right)
-      == answers.count(answer => marking.is_right(answer, answers, @passage, course))
+      == answers.count(answer => marking.is_right(answer, answers, @passage, @shown_at, course))
   }
 
   @outcome_with(marking.score(marks), course)

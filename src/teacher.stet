@@ -47,7 +47,11 @@ pub type Desk {
 }
 
 pub fn Desk.open(place: Path, take loaded: Course) -> Desk {
-  var desk = Desk { course: by_level(loaded), roster: Frozen.of(folder.load_roster(place)) }
+  var desk = Desk {
+    course: by_level(folder.remember(place, loaded)),
+    roster: Frozen.of(folder.load_roster(place)),
+  }
+
   desk.load_dismissals(place)
   desk
 }
@@ -67,7 +71,8 @@ fn Desk.reload(edit self, place: Path) {
 }
 
 fn Desk.refresh(edit self, take loaded: Course, take roster: Roster, place: Path) {
-  (@course, @roster, @answers, @course_problems) = (by_level(loaded), Frozen.of(roster), none, [])
+  @course = by_level(folder.remember(place, loaded))
+  (@roster, @answers, @course_problems) = (Frozen.of(roster), none, [])
   @load_dismissals(place)
 }
 
@@ -179,6 +184,7 @@ fn show_problems(desk: Desk) {
     )
   }
 
+  if desk.course.history_problem is some(problem) { ui.text(problem, style: alarm) }
   if desk.dismissal_problem is some(problem) {
     ui.text("Your dismissals can't be read. {problem}", style: alarm)
   }

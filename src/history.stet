@@ -1,0 +1,97 @@
+// The alternatives that the teacher's screen has loaded, kept for when their words have gone.
+import json { Json }
+import ./course { Passage, PassageId }
+
+// `word` is the `wording.identity` of the word at `position`.
+pub data Choice { position: Size, word: Text, alternatives: List<Text> }
+
+// A passage's text in one file, with the alternatives that it had when it was last loaded.
+pub data Draft {
+  id: PassageId,
+  choices: List<Choice>,
+  // The other files that counted as this passage, and lacked some of those alternatives. That they
+  // still lack them isn't a withdrawal.
+  copies: List<Text> = [],
+  // When the screen first loaded a course that didn't have it.
+  left_at: Moment? = none,
+}
+
+// The drafts are in the order that they were last loaded.
+pub data History { drafts: List<Draft> = [] }
+
+pub History is Json { is_saved = true }
+
+fn draft_of(passage: Passage) -> Draft {
+  var choices = List<Choice>()
+  for position, word in passage.text.words {
+    if word.alternatives.is_empty() { continue }
+    choices.push(Choice {
+      position,
+      word: passage.identities[position],
+      alternatives: word.alternatives,
+    })
+  }
+
+  Draft { id: passage.id, choices }
+}
+
+// Returns the history as it is once the screen has loaded these passages.
+pub fn History.after(self, passages: [Passage], now: Moment) -> History {
+  today = passages.map(passage => draft_of(passage)).sorted_by(draft => draft.id.file)
+  present = Set.of(today.map(draft => (draft.id.file, draft.id.fingerprint)))
+  var drafts = List<Draft>()
+  for draft in @drafts {
+    if present.has((draft.id.file, draft.id.fingerprint)) or not draft.matters_after(drafts) {
+      continue
+    }
+
+    // Once a copy has had the same alternatives, they can be withdrawn in it.
+    copies = draft.copies.filter(
+      file => not today.any(other => other.id.file == file and other.has_all_of(draft))
+    )
+    drafts.push(Draft { ..draft, copies, left_at: draft.left_at else now })
+  }
+
+  earlier = drafts.size
+  for draft in today {
+    if not draft.matters_after(drafts[..earlier]) { continue }
+    drafts.push(Draft { ..draft, copies: draft.lesser_copies(today) })
+  }
+
+  History { drafts }
+}
+
+// A draft that has no alternatives is kept only to show that an earlier one's were withdrawn.
+fn Draft.matters_after(self, earlier: [Draft]) -> Bool {
+  not @choices.is_empty() or earlier.any(other => other.id.is_same(@id))
+}
+
+fn Draft.lesser_copies(self, today: [Draft]) -> List<Text> {
+  if @choices.is_empty() { return [] }
+  today.filter_map(other => if other.id.is_same(@id) and not other.has_all_of(self) {
+    some(other.id.file)
+  } else {
+    none
+  })
+}
+
+fn Draft.has_all_of(self, other: Draft) -> Bool {
+  @id.fingerprint == other.id.fingerprint
+    and other.choices.all(
+      wanted => @choices.any(
+        own => own.position == wanted.position
+          and wanted.alternatives.all(alternative => own.alternatives.has(alternative))
+      )
+    )
+}
+
+pub fn History.drafts_of(self, id: PassageId) -> List<Draft> {
+  @drafts.filter(draft => draft.id.is_same(id))
+}
+
+// Returns whether a later text has a say in this draft's alternatives, for a student who opened
+// the passage at that time. A copy that never had them has none, until the draft has gone.
+pub fn Draft.gives_way_to(self, later: PassageId, opened_at: Moment) -> Bool {
+  later.is_same(@id)
+    and (not @copies.has(later.file) or (@left_at is some(left) and left < opened_at))
+}

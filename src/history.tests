@@ -1,0 +1,151 @@
+import ./course { Course }
+import ./samples { handed_in, one_level }
+import ./student { Student }
+
+// The first "grey" is the gap gr__, and the last word is cut too.
+const text = "Maria looked up at noon. Oh, grey clouds came over the old grey roofs of her town."
+
+const gray = `{grey|gray}`
+const with_gray: Text = text.replace_first("grey", gray)
+const other_text = "Tom has a cat. It is grey and sleeps all day."
+
+fn day(number: Int) -> Moment { Moment.epoch() + number * 24h }
+
+fn gave_gray(seen: Course, opened_at: Moment = day(0)) -> Student {
+  var record = Student.new("Ana")
+  passage = record.open_next(seen, [], 0, opened_at) else panic("no passage")
+  record.hand_in(passage, passage.gaps.map(_ => Text("ay")), seen, [])
+  record
+}
+
+fn marks_of(record: Student, today: Course) -> List<Bool> {
+  (record.attempts[0].marks(today) else panic("not handed in")).map(mark => mark.is_right)
+}
+
+// The screen loads each set of files, a day apart, and this returns the last course.
+fn loaded(stages: [List<(Str, Str)>]) -> Course {
+  var today = one_level([("a.txt", text)])
+  for at, files in stages {
+    next = one_level(files)
+    today = Course { ..next, history: today.history.after(next.passages, day(at + 1)) }
+  }
+
+  today
+}
+
+const ana = gave_gray(one_level([("a.txt", text)]))
+
+test "a course that has no alternatives has nothing to remember" {
+  expect loaded([[("a.txt", text)], [("a.txt", other_text)]]).history == History {}
+}
+
+test "an alternative is kept when the same word elsewhere stands in for its own" {
+  later = each(text.replace_first("grey", "dark"), Text(other_text))
+  marks = marks_of(ana, loaded([[("a.txt", with_gray)], [("a.txt", later)]]))
+  expect marks[0] and marks.count(is_right => is_right) == 1
+}
+
+test "an alternative for the word that stands in is kept, unless it's withdrawn" {
+  without_own = text.replace_first("grey", "dark")
+  amended = without_own.replace("grey", gray)
+  expect marks_of(ana, loaded([[("a.txt", amended)], [("b.txt", other_text)]]))[0]
+  expect not marks_of(ana, loaded([[("a.txt", amended)], [("a.txt", "So " + without_own)]]))[0]
+}
+
+test "an alternative can be withdrawn as its passage is renamed and corrected" {
+  corrected = text.replace("old", "wet")
+  expect not marks_of(ana, loaded([[("a.txt", with_gray)], [("b.txt", corrected)]]))[0]
+  expect not marks_of(ana, loaded([
+    [("a.txt", with_gray)],
+    [("b.txt", corrected)],
+    [("c.txt", other_text)],
+  ]))[0]
+}
+
+test "a new passage doesn't get the alternatives of the one that had its file name" {
+  ben = gave_gray(one_level([("a.txt", "Tom has a cat. Its grey fur is soft.")]), day(3))
+  stages: List<List<(Str, Str)>> = [
+    [("a.txt", with_gray)],
+    [("a.txt", "Tom has a cat. Its grey fur is soft.")],
+    [("b.txt", other_text)],
+  ]
+  expect not marks_of(ben, loaded(stages[..each(2, 3)]))[0]
+}
+
+test "a copy that never had an alternative withdraws it only for those who come later" {
+  today = loaded([[("a.txt", with_gray), ("b.txt", text)], [("b.txt", text)]])
+  expect marks_of(ana, today)[0]
+  expect not marks_of(gave_gray(today, day(3)), today)[0]
+}
+
+test "a copy that has had an alternative can withdraw it" {
+  expect not marks_of(ana, loaded([
+    [("a.txt", with_gray), ("b.txt", each(Text(text), with_gray))],
+    [("b.txt", with_gray)],
+    [("b.txt", text)],
+  ]))[0]
+}
+
+table File | name_on_disk: Str {
+  a        | "a.txt"
+  b        | "b.txt"
+  c        | "c.txt"
+}
+
+type Fate = plain | with_gray | replaced
+
+// What's saved in a file: the fates of the two uses of "grey", and how many other words differ.
+data Save { file: File, first: Fate, second: Fate, changes: Int where 0 <= it <= 3 }
+
+type Saves = List<Save> where 1 <= it.size <= 6
+
+fn Save.text(self) -> Text {
+  var pieces = text.split_text("grey").map(piece => Text(piece))
+  for word in ["looked", "noon", "up"][..@changes] {
+    pieces[0] = pieces[0].replace(word, "x{word}")
+  }
+
+  word_for = [@first, @second].map(fate => match fate {
+    :plain => Text("grey")
+    :with_gray => Text(gray)
+    :replaced => Text("dark")
+  })
+
+  pieces[0] + word_for[0] + pieces[1] + word_for[1] + pieces[2]
+}
+
+test "neither loading the course nor removing any of its passages takes a mark away" (
+  saves: Saves,
+  removed: List<File>,
+) {
+  var files = Map.of_pairs([(Text("z.txt"), Text(other_text))]), history = History {}
+  var records: List<Student> = [copy ana], shown = List<List<Bool>>()
+  for at, save in saves {
+    files[save.file.name_on_disk] = save.text()
+    today = Course { ..course_of(files), history }
+    records.push(gave_gray(one_level([(save.file.name_on_disk, save.text())]), day(at)))
+    history = history.after(today.passages, day(at))
+    shown = records.map(record => marks_of(record, Course { ..today, history }))
+    expect shown == records.map(record => marks_of(record, today))
+  }
+
+  for file in removed.first_items(3) {
+    _ = files.swap_remove(file.name_on_disk)
+    today = Course { ..course_of(files), history }
+    history = history.after(today.passages, day(9))
+    for at, record in records {
+      marks = marks_of(record, today)
+      expect marks == marks_of(record, Course { ..today, history })
+      for gap, was_right in shown[at] { expect marks[gap] or not was_right }
+      shown[at] = marks
+    }
+  }
+}
+
+fn course_of(files: Map<Text, Text>) -> Course {
+  course.parse(
+    "Levels: A1",
+    none,
+    files.map((name, body) => (copy name, Text("Level: A1\n{body}"))),
+  )
+}
