@@ -130,3 +130,14 @@ test "whatever was typed is right once its whole word is an alternative" (typed:
   gap = Gap { position: 0, stem: each("pa", "kı", "İs", "I", "πόσ"), word: "" }
   expect Gap { ..gap, alternatives: [prose.lower(gap.whole_word(typed))] }.accepts(typed)
 }
+
+test "a name or a word is one word with ‘, ´ or · in it" {
+  source = "We flew west. On O‘ahu we met Ulug‘bek and Ka´ena. They don´t like rain."
+  expect shown(source) == "We flew west. On O‘ahu w_ met Ulug‘bek a__ Ka´ena. They do___ like ra__."
+  for at, gap in gaps_of(prose.parse(source).words) {
+    expect gap.accepts(["e", "nd", "n't", "in"][at])
+  }
+
+  catalan = prose.parse("Som a Barcelona. El Marcel·lí té una col·lecció al Paral·lel avui.")
+  expect gaps_of(catalan.words).map(gap => gap.word) == ["té", "col·lecció", "avui"]
+}
