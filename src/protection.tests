@@ -174,3 +174,34 @@ test "no month or reference ends it before a number, and a word that looks like 
   word = each("no", "mar", "fig", "art")
   expect opening("It is {word}. Then") == "It is {word}"
 }
+
+// A / is an apostrophe.
+table Phrase | text: Str {
+  capital    | "O/ahu"
+  possessive | "Anna/s"
+  elided     | "l/Italie"
+  ordinary   | "don/t"
+  numeral    | "R2D2/s"
+  listed     | "ka/ena"
+  quoted     | "/so/"
+  bracketed  | "[Anna] [o/neil]"
+  repeated   | "o/neil"
+}
+
+const apostrophes = ["'", "’", "‘", "´", "`", "＇", "\u{2bb}", "\u{2bc}"]
+
+type Phrases = List<(Phrase, u8)> where it.size <= 6
+
+fn kinds_of(source: Str, rules: Rules) -> List<Kind> { kinds(prose.parse(source).words, rules) }
+
+test "how apostrophes are written changes neither the words nor which stay whole" (
+  phrases: Phrases,
+  cuts_capitals: Bool,
+) {
+  rules = Rules { never_cut: Set.of([Text("ka'ena")]), cuts_capitals }
+  plain = phrases.map(((phrase, _)) => phrase.text.replace("/", "'")).join(" ")
+  styled = phrases
+    .map(((phrase, pick)) => phrase.text.replace("/", apostrophes[Int(pick) % apostrophes.size]))
+    .join(" ")
+  expect kinds_of(styled, rules) == kinds_of(plain, rules)
+}
