@@ -37,6 +37,8 @@
 - At a word that can't be cut, the cut moves on to the next word that can be, and the count starts
   again from there.
 - A word with an odd number of letters loses the larger half. "don't" and "well-known" are one word.
+- Inside a word, each of ' ’ ‘ ´ ` ＇ ʻ and ʼ is an apostrophe. Between two letters, · is part of
+  the word.
 - Words are found by spaces and punctuation, so Chinese, Japanese and Thai aren't supported.
 - Punctuation in `Never cut` or common-words.txt only separates words, so "St. Gallen" is two.
 - Ordinals, fractions and plurals such as "fifths" and "sixes" are numbers. "half", "quarter",

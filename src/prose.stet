@@ -81,8 +81,9 @@ pub fn parse_tidied(text: Str, on_span: fn(Size, Span)) -> Prose {
 
 // A mark may go around just a part of a word, as in "[York]-based" or "well-{known|read}".
 fn add_word(edit words: List<Word>, take word: Word) {
-  is_joined = word.before.char_count() == 1 and word.before.chars.all(c => is_joiner(c))
-  if words.is_empty() or not is_joined { return words.push(word) }
+  if not (words.last() is some(last) and joins(last.text, word.before, word.text)) {
+    return words.push(word)
+  }
 
   edit start = words[words.size - 1]
   var spellings = List<Text>()
@@ -123,18 +124,30 @@ fn read_spellings(rest: Str, is_attached: Bool) -> (List<Text>, Size) {
 // Returns the size of the word that `text` starts with. "don't", "well-known" and "3.5" are each
 // one word.
 fn word_size(text: Str) -> Size {
-  var size = 0, is_after_joiner = true
-  for (at, c) in unicode.char_indices(text) {
-    if is_word_char(c) {
-      (size, is_after_joiner) = (at + c.utf8_size(), false)
-    } else if is_joiner(c) and not is_after_joiner {
-      is_after_joiner = true
-    } else {
-      break
-    }
+  var size = unicode.split_prefix_where(text, c => is_word_char(c)).0.size
+  while size > 0 {
+    (between, rest) = unicode.split_prefix_where(text[size..], c => may_join(c))
+    next = unicode.split_prefix_where(rest, c => is_word_char(c)).0
+    if next.is_empty() or not joins(text[..size], between, next) { break }
+    size += between.size + next.size
   }
 
   size
+}
+
+// Returns whether `left` and `right` are one word, with this between them.
+fn joins(left: Str, between: Str, right: Str) -> Bool {
+  [joint] = between.char_list() else return false
+
+  // Catalan has it in "col·lecció".
+  if joint == '·' { return edges(left, right).all(c => unicode.is_letter(c)) }
+  is_joiner(joint)
+}
+
+// Returns the last character of `left` and the first of `right`, apart from accents.
+fn edges(left: Str, right: Str) -> List<Char> {
+  bare = unicode.split_suffix_where(left, c => is_accent(c)).0
+  bare.last_bytes(4).char_list().last_items(1) + right.first_chars(1).char_list()
 }
 
 // Returns the words of a list, found as they are in a passage. Marks mean nothing here.
@@ -152,20 +165,34 @@ pub fn words_in(list: Str) -> List<Text> {
 
 // Splits a word where it's joined, so "twenty-one" has two parts.
 pub fn parts(word: Str) -> List<Text> {
-  unicode.split_where(word, c => is_joiner(c)).map(part => Text(part))
+  unicode
+    .split_where(word, c => is_joiner(c) or is_apostrophe(c))
+    .filter(part => not part.is_empty())
+    .map(part => Text(part))
 }
 
 fn is_mark(c: Char) -> Bool { c is '[' | ']' | '{' | '}' }
 
+fn may_join(c: Char) -> Bool { is_joiner(c) or c == '·' }
+
 // Persian and the scripts of India have the last two, which are invisible, inside their words.
 fn is_joiner(c: Char) -> Bool {
-  c is '\'' | '’' | '-' | '‐' | '‑' | '.' | '\u{200c}' | '\u{200d}'
+  (is_apostrophe(c) and not unicode.is_letter(c))
+    or is_hyphen(c)
+    or c is '.' | '\u{200c}' | '\u{200d}'
 }
 
-fn is_word_char(c: Char) -> Bool {
-  unicode.is_letter(c)
-    or is_numeral(c)
-    or unicode.category(c) is :nonspacing_mark | :spacing_mark | :enclosing_mark
+// Unicode counts the last two as letters, so a word can begin or end with one.
+fn is_apostrophe(c: Char) -> Bool {
+  c is '\'' | '’' | '‘' | '´' | '`' | '＇' | '\u{2bb}' | '\u{2bc}'
+}
+
+fn is_hyphen(c: Char) -> Bool { c is '-' | '‐' | '‑' }
+
+fn is_word_char(c: Char) -> Bool { unicode.is_letter(c) or is_numeral(c) or is_accent(c) }
+
+fn is_accent(c: Char) -> Bool {
+  unicode.category(c) is :nonspacing_mark | :spacing_mark | :enclosing_mark
 }
 
 pub fn is_numeral(c: Char) -> Bool {
@@ -210,10 +237,12 @@ fn without_ligatures(text: Str) -> Text {
 pub fn key(spelling: Str) -> Text {
   var plain = ""
   for c in spelling.chars {
-    match c {
-      '’' | '‘' | '´' | '`' | '\u{2bb}' | '\u{2bc}' => plain.push('\'')
-      '‐' | '‑' => plain.push('-')
-      else => if not is_stray(c) { plain.push_char(c) }
+    if is_apostrophe(c) {
+      plain.push('\'')
+    } else if is_hyphen(c) {
+      plain.push('-')
+    } else if not is_stray(c) {
+      plain.push_char(c)
     }
   }
 

@@ -10,6 +10,11 @@ test "apostrophes, hyphens and dots join a word only from the inside" {
     == ["Don’t", "said", "the", "well-known", "man", "twice", "It's", "3.5", "m", "or", "so"]
 }
 
+test "a middle dot joins only letters" {
+  expect texts("col·lecció 3·5 a · b c·") == ["col·lecció", "3", "5", "a", "b", "c"]
+  expect texts("[col]·lecció") == ["col·lecció"] and parts("col·lecció") == ["col·lecció"]
+}
+
 test "words in other scripts keep their marks" {
   expect texts("cafe\u{301} привет हिन्दी") == ["café", "привет", "हिन्दी"]
 }
@@ -78,6 +83,8 @@ table Separator | text: Str {
   comma         | ", "
   hyphen        | "-"
   apostrophe    | "’"
+  turned        | "‘"
+  middle_dot    | "·"
   dot           | "."
   dash          | "--"
   quotation     | " '"
