@@ -141,3 +141,12 @@ test "a name or a word is one word with ‘, ´ or · in it" {
   catalan = prose.parse("Som a Barcelona. El Marcel·lí té una col·lecció al Paral·lel avui.")
   expect gaps_of(catalan.words).map(gap => gap.word) == ["té", "col·lecció", "avui"]
 }
+
+test "a word that was broken across lines, or has an invisible space in it, is one word" {
+  expect shown("We met today. In Bir\u{ad}\nmingham we saw Ban Ki-\nmoon again.")
+    == "We met today. In Birmingham w_ saw Ban Ki-moon ag___."
+  expect shown("We met today. In Man{each("\u{200b}", "\u{2060}")}chester it rained.")
+    == "We met today. In Manchester i_ rained."
+  expect shown("We met today. A well-\nknown man came in.")
+    == "We met today. A well-_____ man ca__ in."
+}
