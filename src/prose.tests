@@ -113,3 +113,50 @@ test "any text is read or refused" (source: Text) {
 
 expect key("L’E\u{301}TÉ") == key("l'été")
 expect key("ete") != key("été") and key("masse") != key("Maße")
+
+// A / is where a typesetter might break the word.
+table Breakable | text: Str {
+  name          | "Bir/ming/ham"
+  hyphenated    | "Ki-/moon"
+  typeset       | "Jean‐/Luc"
+  possessive    | "O’/Neil/’s"
+  greek         | "Αθή/να"
+  accented      | "Jose\u{301}/phi/ne"
+  catalan       | "Mar/cel·lí"
+  address       | "bbc./co./uk"
+  bracketed     | "[bell ho/oks]"
+  part_marked   | "[York]-/ba/sed"
+  braced        | `{co/lour|co/lor}`
+  part_braced   | `well-/{known|read}`
+  end           | "end."
+}
+
+table Break | text: Str {
+  unbroken  | ""
+  line      | "\n"
+  windows   | "\r\n"
+  padded    | " \n\t "
+  page      | "\n\u{c}"
+  separator | "\u{2028}"
+  space     | "\u{200b}"
+  no_break  | "\u{2060}"
+}
+
+type Broken = List<(Breakable, Break)> where it.size <= 6
+
+fn keys_of(text: Prose) -> List<Word> {
+  text.words.map(word => Word { ..word, alternatives: word.alternatives.map(other => key(other)) })
+}
+
+test "how its lines are broken changes nothing about a text" (pieces: Broken) {
+  plain = pieces.map(((word, _)) => word.text.replace("/", "")).join(" ")
+  broken = pieces.map(((word, way)) => {
+    soft = if way is :space | :no_break { "" } else { "\u{ad}" }
+    word.text
+      .replace("-/", "-{way.text}")
+      .replace("‐/", "‐{way.text}")
+      .replace("/", soft + way.text)
+  })
+
+  expect keys_of(parse(broken.join(" "))) == keys_of(parse(plain))
+}
