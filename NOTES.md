@@ -39,6 +39,8 @@
 - A word with an odd number of letters loses the larger half. "don't" and "well-known" are one word.
 - Inside a word, each of ' ’ ‘ ´ ` ＇ ʻ and ʼ is an apostrophe. Between two letters, · is part of
   the word.
+- U+200B and U+2060 are dropped from inside a word, except in a script that has no capitals, where
+  they separate words. Spaces around a line break don't stop it from joining a hyphenated word.
 - Words are found by spaces and punctuation, so Chinese, Japanese and Thai aren't supported.
 - Punctuation in `Never cut` or common-words.txt only separates words, so "St. Gallen" is two.
 - Ordinals, fractions and plurals such as "fifths" and "sixes" are numbers. "half", "quarter",

@@ -57,6 +57,10 @@ A passage has its level and then its text, with no title. About 60 words give 25
   under `Never cut`.
 - These need brackets: `[Am 3. Mai]`, or the opening sentence ends at "3.", and
   `[Alexander the Great]` and `[anna@school.org]`, or "the" and "anna" can be cut.
+- Text from a PDF can keep its line breaks. One after a soft hyphen joins the word, and so does one
+  after an ordinary hyphen, which stays. A blank line never joins. A typesetter's hyphen can't be
+  told from a word's own, so "Bir-" at the end of a line gives "Bir-mingham", which brackets or
+  `Never cut` don't know as "Birmingham". Take such hyphens out.
 - For German, `Cut capitals: yes` lets nouns be cut. Then put each name in brackets, once in each
   passage, or under `Never cut`. Do that too in a script that has no capitals. Another form of a
   name, such as "Annas", needs its own brackets.

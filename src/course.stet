@@ -323,7 +323,8 @@ fn parse_passage(file: Str, source: Str, settings: Settings) -> Passage {
 }
 
 fn listed_words(list: Str) -> Set<Text> {
-  Set.of(prose.words_in(list).map(word => prose.key(word)))
+  // A list's lines don't run on, even after a hyphen.
+  Set.of(list.lines().flat_map(line => prose.words_in(line)).map(word => prose.key(word)))
 }
 
 // Returns the words that are in at least two passages, and in at least a fifth of them.

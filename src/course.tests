@@ -156,3 +156,8 @@ test "a passage that's given an alternative is the one that its new source loads
   expect amended == only_passage(amended.source)
   expect amended.source.starts_with(start) and amended.source.contains("|zz}")
 }
+
+test "the lines of a word list don't join" {
+  loaded = parse("Levels: A1", "anti-\nthe", [("a.txt", "Level: A1\nLook. At the sea")])
+  expect loaded.is_common("the")
+}

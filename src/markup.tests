@@ -40,12 +40,15 @@ table Piece  | text: Str {
   decomposed | "α\u{301}e\u{323}\u{302}"
   jamo       | "\u{1112}\u{1161}\u{11ab}"
   processed  | "ﬁ\u{ad}ﬃ"
+  broken     | "a\u{ad} \r\nb\u{200b}c"
 }
 
 table Separator | text: Str {
   space         | " "
   hyphen        | "-"
   line          | " \r\n\t"
+  hyphen_line   | "-\n"
+  dash_line     | " -\n"
   paragraph     | ".\n \n\n"
   soft_hyphens  | "\u{ad} \u{ad} \u{ad}"
   unequal       | " =\u{338}"

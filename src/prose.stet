@@ -27,7 +27,7 @@ pub table Mistake     | message: Str {
 pub data InvalidMarkup { mistake: Mistake, near: Text }
 
 fn invalid(mistake: Mistake, rest: Str) -> InvalidMarkup {
-  InvalidMarkup { mistake, near: rest.cut('\n').0.first_chars(30) }
+  InvalidMarkup { mistake, near: with_spaces(rest.cut('\n').0.first_chars(30)) }
 }
 
 pub fn parse(source: Str) -> Prose {
@@ -62,8 +62,8 @@ pub fn parse_tidied(text: Str, on_span: fn(Size, Span)) -> Prose {
         (spellings, size) = read_spellings(rest, is_attached)
         add_word(edit words, Word {
           before: replace(edit before, ""),
-          text: spellings[0],
-          alternatives: copy spellings[1..],
+          text: without_breaks(spellings[0]),
+          alternatives: spellings[1..].map(other => other.replace(line_break, "")),
           bracket,
         })
 
@@ -76,19 +76,20 @@ pub fn parse_tidied(text: Str, on_span: fn(Size, Span)) -> Prose {
   }
 
   if bracket is not :outside { fail unclosed }
-  Prose { words, tail: before }
+  Prose { words, tail: with_spaces(before) }
 }
 
 // A mark may go around just a part of a word, as in "[York]-based" or "well-{known|read}".
 fn add_word(edit words: List<Word>, take word: Word) {
   if not (words.last() is some(last) and joins(last.text, word.before, word.text)) {
-    return words.push(word)
+    return words.push(Word { ..word, before: with_spaces(word.before) })
   }
 
   edit start = words[words.size - 1]
+  joint = without_breaks(word.before)
   var spellings = List<Text>()
   for left in start.spellings() {
-    for right in word.spellings() { spellings.push(left + word.before + right) }
+    for right in word.spellings() { spellings.push(left + joint + right) }
   }
 
   start.text = spellings.remove(0)
@@ -137,11 +138,28 @@ fn word_size(text: Str) -> Size {
 
 // Returns whether `left` and `right` are one word, with this between them.
 fn joins(left: Str, between: Str, right: Str) -> Bool {
-  [joint] = between.char_list() else return false
+  if between.is_empty() or not between.chars.all(c => may_join(c)) { return false }
 
-  // Catalan has it in "col·lecció".
-  if joint == '·' { return edges(left, right).all(c => unicode.is_letter(c)) }
-  is_joiner(joint)
+  // Thai and Khmer have zero-width spaces between their words.
+  sides = edges(left, right)
+  if between.chars.any(c => is_zero_width(c)) and sides.any(c => is_caseless(c)) { return false }
+
+  match between.char_list().filter(c => not is_invisible(c)) {
+    [] => true
+
+    // Catalan has it in "col·lecció".
+    ['·'] => sides.all(c => unicode.is_letter(c))
+
+    // An address goes on after a break, and a sentence ends at one.
+    ['.'] => between == "." or not right.first_chars(1).chars.any(c => unicode.is_upper(c))
+    [_] => true
+    else => false
+  }
+}
+
+// Unicode gives Georgian capitals, but its names don't have them.
+fn is_caseless(c: Char) -> Bool {
+  unicode.category(c) is :other_letter or unicode.script(c) is :georgian
 }
 
 // Returns the last character of `left` and the first of `right`, apart from accents.
@@ -158,7 +176,7 @@ pub fn words_in(list: Str) -> List<Text> {
     rest = unicode.split_prefix_where(rest, c => not is_word_char(c)).1
     if rest.is_empty() { return words }
     size = word_size(rest)
-    words.push(rest[..size])
+    words.push(without_breaks(rest[..size]))
     rest = rest[size..]
   }
 }
@@ -173,7 +191,7 @@ pub fn parts(word: Str) -> List<Text> {
 
 fn is_mark(c: Char) -> Bool { c is '[' | ']' | '{' | '}' }
 
-fn may_join(c: Char) -> Bool { is_joiner(c) or c == '·' }
+fn may_join(c: Char) -> Bool { is_joiner(c) or c == '·' or is_invisible(c) }
 
 // Persian and the scripts of India have the last two, which are invisible, inside their words.
 fn is_joiner(c: Char) -> Bool {
@@ -189,6 +207,10 @@ fn is_apostrophe(c: Char) -> Bool {
 
 fn is_hyphen(c: Char) -> Bool { c is '-' | '‐' | '‑' }
 
+fn is_invisible(c: Char) -> Bool { c == '\u{ad}' or is_zero_width(c) }
+
+fn is_zero_width(c: Char) -> Bool { c is '\u{200b}' | '\u{2060}' }
+
 fn is_word_char(c: Char) -> Bool { unicode.is_letter(c) or is_numeral(c) or is_accent(c) }
 
 fn is_accent(c: Char) -> Bool {
@@ -200,9 +222,10 @@ pub fn is_numeral(c: Char) -> Bool {
 }
 
 // Joins the lines of each paragraph, since the screen has its own width, and undoes the soft
-// hyphens and ligatures that come with text from a word processor.
+// hyphens and ligatures that come with text from a word processor. A line that ends in a hyphen of
+// either kind is joined by `line_break`, and not by a space.
 pub fn tidy(source: Str) -> Text {
-  text = unicode.nfc(without_ligatures(source.replace("\u{ad}", "")))
+  text = unicode.nfc(without_ligatures(with_marked_breaks(source)))
   var tidied = "", is_new_paragraph = false
   for line in text.lines() {
     pieces = unicode.words(line)
@@ -220,6 +243,49 @@ pub fn tidy(source: Str) -> Text {
   }
 
   tidied
+}
+
+// In a tidied text, this is a line break that may be inside a word. It's the only soft hyphen left.
+const line_break = "\u{ad}"
+
+fn with_marked_breaks(source: Str) -> Text {
+  var text = "", rest = source
+  while not rest.is_empty() {
+    (printed, after) = unicode.split_prefix_where(rest, c => not is_blank(c))
+    (blank, next) = unicode.split_prefix_where(after, c => is_blank(c))
+    text.add(printed)
+    if not next.is_empty() and is_hyphenated(printed, blank) {
+      text.add(Text.from_chars(blank.char_list().filter(c => is_zero_width(c))) + line_break)
+    } else {
+      text.add(blank.replace("\u{ad}", ""))
+    }
+
+    rest = next
+  }
+
+  text
+}
+
+fn is_blank(c: Char) -> Bool { c.is_space() or is_invisible(c) }
+
+// Returns whether `blank` has one line break, after a hyphen. Two would make a blank line.
+fn is_hyphenated(printed: Str, blank: Str) -> Bool {
+  has_hyphen = not unicode.split_suffix_where(printed, c => is_hyphen(c)).1.is_empty()
+    or unicode.split_prefix_where(blank, c => is_invisible(c)).0.contains("\u{ad}")
+  has_hyphen
+    and not printed.is_empty()
+    and not blank.contains("\u{2029}")
+    and blank.replace("\r\n", "\n").char_list().count(c => is_line_end(c)) == 1
+}
+
+fn is_line_end(c: Char) -> Bool { c is '\n' | '\r' | '\u{b}' | '\u{85}' | '\u{2028}' }
+
+// Between words, a line break is a space.
+fn with_spaces(between: Str) -> Text { between.replace(line_break, " ") }
+
+fn without_breaks(word: Str) -> Text {
+  if not word.chars.any(c => is_invisible(c)) { return word }
+  unicode.nfc(unicode.split_where(word, c => is_invisible(c)).join(""))
 }
 
 // Text from a PDF may have one character for "fi" or "ffl".

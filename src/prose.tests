@@ -23,6 +23,20 @@ test "lines are joined, and paragraphs are kept" {
   expect rejoined("\n One\r\n\ttwo,  th\u{ad}ree.\n \n\nFour!\n") == "One two, three.\n\nFour!"
 }
 
+test "a blank line never joins, and nor does a break that isn't inside a word" {
+  blank = each("\n\n", "\r\n \r\n", "\n\u{ad}\n")
+  expect rejoined("Bir\u{ad}{blank}ming Ki-{blank}moon") == "Bir\n\nming Ki-\n\nmoon"
+  expect texts("Ki-\n\u{200b}\nmoon Ki-\u{2029}\nmoon").size == 4
+  expect rejoined("a -\nb c--\nd e,\u{ad}\nf g \u{ad}\nh i-\n(j-\n)")
+    == "a - b c-- d e, f g h i- (j- )"
+  expect texts("It ends.{each("\u{200b}", "\u{ad}\n")}Then") == ["It", "ends", "Then"]
+}
+
+test "a zero-width space still separates words in a script that has no capitals" {
+  expect texts("ที่\u{200b}บ้าน\u{2060}TV ქა\u{200b}ლი") == ["ที่", "บ้าน", "TV", "ქა", "ლი"]
+  expect texts("कम\u{ad}\nरा") == ["कमरा"]
+}
+
 test "braces give alternatives, and brackets are noted on their words" {
   source = "a \{ colour | color|hue}, [van Gogh] [too]."
   expect parse(source).words == [
@@ -65,9 +79,14 @@ test "braces hold one whole word, and alternatives that can be typed" {
   }
 }
 
+fn printed(text: Str) -> Text {
+  unicode.nfc(unicode.split_where(text, c => is_blank(c)).join(""))
+}
+
 test "no text is lost or added" (source: Text) {
   plain = unicode.split_where(source, c => is_mark(c)).join("")
-  expect rejoined(plain) == tidy(plain)
+  expect printed(rejoined(plain)) == printed(tidy(plain))
+  if not tidy(plain).chars.any(c => is_invisible(c)) { expect rejoined(plain) == tidy(plain) }
 }
 
 test "a list has the same words as a passage of that text" (source: Text) {
