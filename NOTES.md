@@ -93,6 +93,8 @@
   exact copy, press `r`, and take it out again.
 - A word is still its gap's word, for alternatives, Answers and dismissals, if only its case or the
   shape of an apostrophe or a hyphen has changed. So is one that differs by the dot on an i.
+- A record from when a line break, a zero-width space, ‘, ´ or · split a word is marked by the words
+  as they were split then. Its wrong answers for a piece of what's now one word aren't in Answers.
 - A passage keeps the level that it was taken at. If that level is renamed or removed, the result
   stops counting and shows "unknown level", until the level has its old name again.
 - Without common-words.txt, a word is common if it's in two passages or more, and in at least a

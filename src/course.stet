@@ -5,7 +5,7 @@ import json { Json }
 import sha256
 import unicode
 import ./gaps { Gap }
-import ./history { History }
+import ./history { Draft, History }
 import ./markup
 import ./prose { Prose }
 import ./protection { Rules }
@@ -18,14 +18,34 @@ pub const passage_folder = "passages"
 pub type Percent = Int where 1 <= it <= 100
 
 // `fingerprint` is a hash of the words, without their case, punctuation or marks. `wording` is none
-// only in a record from before it was saved.
-pub data PassageId is Json { file: Text, fingerprint: Text, wording: Wording? = none }
+// only in a record from before it was saved. `former` is how an older record would have the same
+// text, if its words were split differently then.
+pub data PassageId is Json {
+  file: Text,
+  fingerprint: Text,
+  wording: Wording? = none,
+  former: Reading? = none,
+}
+
+pub data Reading { fingerprint: Text, wording: Wording }
 
 // A passage is still the same one after its file is renamed, or after its text is corrected. If
 // both were done, it's the same so long as few of its words changed.
 pub fn PassageId.is_same(self, other: PassageId) -> Bool {
   @shares_file_or_text(other)
     or (@wording is some(these) and other.wording is some(those) and these.is_close_to(those))
+    or (@former is some(reading) and other.is_close_to(reading))
+    or (other.former is some(reading) and @is_close_to(reading))
+}
+
+fn PassageId.is_close_to(self, reading: Reading) -> Bool {
+  @fingerprint == reading.fingerprint
+    or (@wording is some(own) and own.is_close_to(reading.wording))
+}
+
+// Returns whether `seen` is an older record's reading of this very text.
+pub fn PassageId.was_read_as(self, seen: PassageId) -> Bool {
+  @former?.fingerprint == seen.fingerprint
 }
 
 pub fn PassageId.shares_file_or_text(self, other: PassageId) -> Bool {
@@ -47,6 +67,8 @@ pub data Passage {
   identities: List<Text>,
   gaps: List<Gap>,
   source: Text,
+  // Its alternatives, by the words of `id.former`.
+  former_draft: Draft? = none,
 } where not gaps.is_empty() and identities.size == text.words.size
 
 // Returns none if the word at `position` can't have that alternative.
@@ -56,6 +78,7 @@ pub fn Passage.with_alternative(self, position: Size, answer: Str) -> Passage? {
     later.id == @id
       and later.level == @level
       and later.identities == @identities
+      and later.former_draft == @former_draft
       and markup.gains_alternative(@text, later.text, position, prose.tidy(answer))
       and later.gaps.size == @gaps.size
       and every at, gap in @gaps {
@@ -212,6 +235,19 @@ pub fn Course.with_passage(self, saved: Passage) -> Course {
   }
 }
 
+// Returns the drafts that count as this passage, oldest first. Today's texts aren't among them,
+// except as they'd formerly have been read.
+pub fn Course.drafts_of(self, id: PassageId) -> List<Draft> {
+  @history.drafts.filter(draft => draft.id.is_same(id))
+    + @passages.filter_map(
+      passage => if passage.former_draft is some(draft) and draft.id.is_same(id) {
+        some(draft)
+      } else {
+        none
+      }
+    )
+}
+
 pub fn Course.is_common(self, word: Str) -> Bool { @common_words.has(prose.key(word)) }
 
 pub fn find_level(levels: [Text], name: Str) -> Size? {
@@ -305,7 +341,8 @@ fn parse_passage(file: Str, source: Str, settings: Settings) -> Passage {
   level = find_level(settings.levels, level_name)
     else fail Problem { message: "\"{level_name}\" isn't one of the levels in {settings_file}" }
 
-  text = prose.parse(body) catch e {
+  tidied = prose.tidy(body)
+  text = prose.parse_tidied(tidied, (_, _) => {}) catch e {
     fail Problem { message: "{e.mistake.message}, at \"{e.near}\"" }
   }
 
@@ -315,11 +352,24 @@ fn parse_passage(file: Str, source: Str, settings: Settings) -> Passage {
     fail Problem { message: "it has no word to cut after its opening sentence" }
   }
 
-  keys = text.words.map(word => prose.key(word.text))
-  fingerprint = codec.hex(sha256.sha256(keys.join(" ")))
-  id = PassageId { file, fingerprint, wording: Wording.new(keys) }
+  var id = id_of(file, read_words(text)), former_draft: Draft? = none
+  if prose.parse_as_formerly(tidied) is some(former) and former.words.size != text.words.size {
+    reading = read_words(former)
+    former_draft = Draft.new(id_of(file, reading), former.words)
+    id.former = reading
+  }
+
   identities = text.words.map(word => wording.identity(word.text))
-  Passage { id, level, text, identities, gaps: cuts, source }
+  Passage { id, level, text, identities, gaps: cuts, source, former_draft }
+}
+
+fn read_words(text: Prose) -> Reading {
+  keys = text.words.map(word => prose.key(word.text))
+  Reading { fingerprint: codec.hex(sha256.sha256(keys.join(" "))), wording: Wording.new(keys) }
+}
+
+fn id_of(file: Str, take reading: Reading) -> PassageId {
+  PassageId { file, fingerprint: reading.fingerprint, wording: reading.wording }
 }
 
 fn listed_words(list: Str) -> Set<Text> {

@@ -1,6 +1,8 @@
 // The alternatives that the teacher's screen has loaded, kept for when their words have gone.
 import json { Json }
 import ./course { Passage, PassageId }
+import ./prose { Word }
+import ./wording { identity }
 
 // `word` is the `wording.identity` of the word at `position`.
 pub data Choice { position: Size, word: Text, alternatives: List<Text> }
@@ -21,23 +23,22 @@ pub data History { drafts: List<Draft> = [] }
 
 pub History is Json { is_saved = true }
 
-fn draft_of(passage: Passage) -> Draft {
+pub fn Draft.new(take id: PassageId, words: [Word]) -> Draft {
   var choices = List<Choice>()
-  for position, word in passage.text.words {
+  for position, word in words {
     if word.alternatives.is_empty() { continue }
-    choices.push(Choice {
-      position,
-      word: passage.identities[position],
-      alternatives: word.alternatives,
-    })
+    choices.push(Choice { position, word: identity(word.text), alternatives: word.alternatives })
   }
 
-  Draft { id: passage.id, choices }
+  Draft { id, choices }
 }
 
 // Returns the history as it is once the screen has loaded these passages.
 pub fn History.after(self, passages: [Passage], now: Moment) -> History {
-  today = passages.map(passage => draft_of(passage)).sorted_by(draft => draft.id.file)
+  var today = passages.filter_map(passage => passage.former_draft)
+  for passage in passages { today.push(Draft.new(passage.id, passage.text.words)) }
+  today.sort_by(draft => draft.id.file[..])
+
   present = Set.of(today.map(draft => (draft.id.file, draft.id.fingerprint)))
   var drafts = List<Draft>()
   for draft in @drafts {
@@ -68,11 +69,13 @@ fn Draft.matters_after(self, earlier: [Draft]) -> Bool {
 
 fn Draft.lesser_copies(self, today: [Draft]) -> List<Text> {
   if @choices.is_empty() { return [] }
-  today.filter_map(other => if other.id.is_same(@id) and not other.has_all_of(self) {
-    some(other.id.file)
-  } else {
-    none
-  })
+  today.filter_map(
+    other => if other.id.file != @id.file and other.id.is_same(@id) and not other.has_all_of(self) {
+      some(other.id.file)
+    } else {
+      none
+    }
+  )
 }
 
 fn Draft.has_all_of(self, other: Draft) -> Bool {
@@ -83,10 +86,6 @@ fn Draft.has_all_of(self, other: Draft) -> Bool {
           and wanted.alternatives.all(alternative => own.alternatives.has(alternative))
       )
     )
-}
-
-pub fn History.drafts_of(self, id: PassageId) -> List<Draft> {
-  @drafts.filter(draft => draft.id.is_same(id))
 }
 
 // Returns whether a later text has a say in this draft's alternatives, for a student who opened

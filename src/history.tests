@@ -149,3 +149,64 @@ fn course_of(files: Map<Text, Text>) -> Course {
     files.map((name, body) => (copy name, Text("Level: A1\n{body}"))),
   )
 }
+
+// A / is one of the joints that used to split a word, and a * is where an alternative can go.
+table Token | text: Str {
+  plain     | "ab*"
+  other     | "cd*"
+  joined    | "ab*/cd*"
+  name      | "Ef/ab*"
+}
+
+const joints = ["-\n", "\u{ad}\n", "\u{200b}", "‘", "´", "·"]
+
+// Each token has its joint, and says whether it had an alternative when opened, and has one now.
+type Tokens = List<(Token, u8, Bool, Bool)> where it.size <= 8
+
+fn written(tokens: Tokens, is_today: Bool, is_split: Bool) -> Text {
+  pieces = tokens.map(((token, pick, had_one, has_one)) => {
+    joint = if is_split { " " } else { joints[Int(pick) % joints.size] }
+    marked = if (if is_today { has_one } else { had_one }) {
+      token.text.replace("ab*", `{ab|ay}`).replace("cd*", `{cd|cay}`)
+    } else {
+      token.text.replace("*", "")
+    }
+
+    marked.replace("/", joint)
+  })
+
+  "Look. So {pieces.join(" ")} it ends"
+}
+
+test "a record from when words were split keeps every mark, and its passage is seen" (
+  tokens: Tokens,
+) {
+  // A space splits the words just as the joints did.
+  record = gave_gray(one_level([("a.txt", written(tokens, false, true))]))
+  earned = marks_of(record, one_level([("a.txt", written(tokens, true, true))]))
+
+  source = written(tokens, true, false)
+  today = one_level([(each("a.txt", "renamed.txt"), source)])
+  expect record.has_seen(today.passages[0].id)
+
+  retired = Course {
+    ..one_level([("z.txt", other_text)]),
+    history: History {}.after(today.passages, day(1)),
+  }
+
+  for later in [today, retired] {
+    marks = marks_of(record, later)
+    for gap, was_right in earned { expect marks[gap] or not was_right }
+  }
+}
+
+test "an alternative can be withdrawn from a record of when words were split" {
+  (before, after) = ("Look. On O‘ahu it was so ", " today.")
+  record =
+    gave_gray(one_level([("a.txt", "{before.replace("‘", " ")}{each("grey", gray)}{after}")]))
+  amended: Text = "{before}{gray}{after}"
+  plain: Text = "{before}grey{after}"
+  expect marks_of(record, loaded([[("a.txt", amended)]])) == [false, false, true]
+  expect marks_of(record, loaded([[("a.txt", amended)], [("a.txt", plain)]]))
+    == [false, false, false]
+}

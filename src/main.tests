@@ -1128,3 +1128,18 @@ test "a terminal that reloads doesn't forget what another accepts at that moment
     expect totals() == ["2/2"]
   })
 }
+
+// The program wrote this while a line break split "well-known". It has "ll", "an" and "n".
+const split_record: [u8] = embed "old_records/well-known.json"
+
+test "a record from when a line break split a word keeps its marks, and its passage is seen"
+    with scenarios {
+  with_one_level(() => {
+    write_file("c/results/ana.json", split_record)
+    write_passage(each("man", "renamed"), "We met today. A well-\nknown man came in.")
+    expect totals() == ["3/3"]
+    press(sign_in("Ana"), "\r", seen_all)
+    take_only_passage("Ben", "A well-_____ man ca__ in.", "known me")
+    expect totals() == ["3/3", "2/2"]
+  })
+}

@@ -55,7 +55,7 @@ pub fn mark(answers: [Answer], id: PassageId, opened_at: Moment, course: Course)
     if passage.id.is_same(id) { versions.push(at) }
   }
 
-  drafts = course.history.drafts_of(id)
+  drafts = course.drafts_of(id)
   answers.map(answer => Mark {
     answer,
     is_right: is_accepted(answer, answers, id, course.passages, versions)
@@ -78,9 +78,9 @@ pub spec fn is_right(
       passage.id.is_same(id) and allows(passage, answer, answers, id)
     })
     or (spells_any(answer, answer.gap.alternatives) and not any passage in course.passages {
-      passage.id.is_same(id) and find_word(passage, answer.gap, answers, id) == answer.gap.position
+      passage.id.is_same(id) and is_in_place(passage, answer.gap, answers, id)
     })
-    or is_remembered(answer, answers, id, opened_at, course.history.drafts_of(id), course.passages)
+    or is_remembered(answer, answers, id, opened_at, course.drafts_of(id), course.passages)
 }
 
 // No right answer becomes wrong when a passage gains alternatives.
@@ -109,6 +109,7 @@ pub proof fn more_alternatives_lose_no_mark(
 pub spec fn only_gains(earlier: Passage, later: Passage) -> Bool {
   later.id == earlier.id
     and later.identities == earlier.identities
+    and later.former_draft == earlier.former_draft
     and later.text.words.size == earlier.text.words.size
     and every at, word in earlier.text.words {
       later.text.words[at].text == word.text
@@ -119,6 +120,10 @@ pub spec fn only_gains(earlier: Passage, later: Passage) -> Bool {
 spec fn allows(passage: Passage, answer: Answer, answers: [Answer], id: PassageId) -> Bool {
   find_word(passage, answer.gap, answers, id) is some(position)
     and spells_any(answer, passage.text.words[position].alternatives)
+}
+
+spec fn is_in_place(passage: Passage, gap: Gap, answers: [Answer], id: PassageId) -> Bool {
+  passage.id.was_read_as(id) or find_word(passage, gap, answers, id) == gap.position
 }
 
 spec fn allows_everywhere(passage: Passage, answer: Answer) -> Bool {
@@ -145,22 +150,25 @@ fn is_accepted(
     == (spells(answer.gap, answer.typed, answer.gap.word)
       or (any version in versions { allows(passages[version], answer, answers, id) })
       or (spells_any(answer, answer.gap.alternatives) and not any version in versions {
-        find_word(passages[version], answer.gap, answers, id) == answer.gap.position
+        is_in_place(passages[version], answer.gap, answers, id)
       }))
 
   gap = answer.gap
-  var is_in_place = false
-  for at, version in versions {
-    invariant is_in_place
-      == any done in versions[..at] { find_word(passages[done], gap, answers, id) == gap.position }
+  if Gap { ..gap, alternatives: [] }.accepts(answer.typed) { return true }
 
+  var has_stayed = false
+  for at, version in versions {
+    invariant has_stayed
+      == any done in versions[..at] { is_in_place(passages[done], gap, answers, id) }
+
+    if passages[version].id.was_read_as(id) { has_stayed = true }
     position = find_word(passages[version], gap, answers, id) else continue
     alternatives = passages[version].text.words[position].alternatives
     if Gap { ..gap, alternatives }.accepts(answer.typed) { return true }
-    if position == gap.position { is_in_place = true }
+    if position == gap.position { has_stayed = true }
   }
 
-  not is_in_place and gap.accepts(answer.typed)
+  not has_stayed and gap.accepts(answer.typed)
 }
 
 // Returns whether a draft had the answer as an alternative, and no later text has had its word.
@@ -211,6 +219,8 @@ fn has_same_word(
   answers: [Answer],
   id: PassageId,
 ) -> Bool {
+  // Its former draft speaks for such a text, and knows just where the word is.
+  if later.was_read_as(id) { return false }
   later.is_same(id)
     and (id.follow(gap.position, later) is not none
       or (earlier.follow(position, later) is some(found)

@@ -74,9 +74,9 @@ test "any word can be given an alternative, and what's between the words stays" 
 }
 
 test "any answer is refused, or is added and changes nothing else" (source: Text, answer: Text) {
-  var expected = prose.parse("{source} was") catch _ { return }
+  var expected = prose.parse("{source}, was") catch _ { return }
   position = expected.words.size - 1
-  amended = written("{source} was", position, answer) else return
+  amended = written("{source}, was", position, answer) else return
   expected.words[position].alternatives.push(prose.tidy(answer))
-  expect prose.parse(amended) == expected and amended.starts_with("{source} \{was|")
+  expect prose.parse(amended) == expected and amended.starts_with("{source}, \{was|")
 }
