@@ -1143,3 +1143,23 @@ test "a record from when a line break split a word keeps its marks, and its pass
     expect totals() == ["3/3", "2/2"]
   })
 }
+
+test "a whole word has the same room whether it's right or wrong" with scenarios {
+  with_moving_on(bag, () => {
+    for (name, letter) in [("Ed", "x"), ("Di", "p")] {
+      fill(open_passage(name), "asndndpass{letter}", 4, "gap 4 of 5")
+    }
+
+    take_only_passage("Flo", "Maria lost", "asndndpassbookide")
+    take_only_passage("Gus", "Maria lost", "asndndpassportide")
+    take_only_passage("Hal", "Maria lost", "asndndportide")
+    expect totals() == ["-", "-", "4/5", "5/5", "5/5"]
+    expect run_command("report c").stdout.contains("passport (passbook)")
+  })
+}
+
+test "an ending that begins with the letters shown isn't taken for a whole word" with scenarios {
+  with_moving_on("Tom came home. The eel was very long.", () => {
+    press(open_passage("Ana"), "{each("elry", "eelvery")}\x04y", "2/2")
+  })
+}
