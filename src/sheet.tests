@@ -339,3 +339,44 @@ test "whatever came before, a letter is added after the rest, and later answers 
     }
   }
 }
+
+type LetterNumber = Int where 0 <= it <= 2
+type Spelling = List<LetterNumber> where 2 <= it.size <= 7
+type Spellings = List<Spelling> where 2 <= it.size <= 4
+
+// A letter, Tab, Backspace, or the letters that the current gap shows.
+type Pick = Int where 0 <= it <= 8
+type Picks = List<Pick> where it.size <= 24
+
+// Returns where the highlight is after each pick. The words' hidden letters are moved along by
+// `shift`, and no ending begins with the letters shown.
+fn highlights(words: Spellings, shift: Int, picks: Picks) -> List<Size> {
+  written = words.map(letters => {
+    half = letters.size / 2
+    Text.from_chars(List.filled_by(letters.size, at => {
+      own = if at < half { letters[at] } else { (letters[at] + shift) % 3 }
+      if at == half and own == letters[0] { 'x' } else { ['a', 'é', 'k'][own] }
+    }))
+  })
+
+  var sheet = sheet_of("Look. So {written.join(" so ")}", moves_on: true), trail = List<Size>()
+  for pick in picks {
+    match pick {
+      0..=3 => sheet.type_all(["a", "é", "k", "x"][pick])
+      4 => _ = sheet.handle(:key(:tab, :plain))
+      5 => _ = sheet.handle(:key(:backspace, :plain))
+      else => sheet.type_all(copy sheet.passage.gaps[sheet.current].stem)
+    }
+
+    trail.push(sheet.current)
+  }
+
+  trail
+}
+
+test "where the highlight goes doesn't depend on the letters that are hidden" (
+  words: Spellings,
+  picks: Picks,
+) {
+  expect highlights(words, 0, picks) == highlights(words, each(1, 2), picks)
+}
