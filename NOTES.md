@@ -1,10 +1,7 @@
 # Notes
 
 ## Open questions about the spec
-- With `Move on`, should a right answer have to fit its blanks? Moving on at the last blank would
-  break up "greyish" for `{grey|greyish}`, or a word typed in full, and mark it wrong. Rule 3 comes
-  first, so letters stay in a full gap while they begin a right answer. The price is a hint: a
-  student who tries extra letters and watches the highlight can tell which of them do.
+None.
 
 ## Rules that must always hold
 1. A name, a number or a one-letter word is never cut, and nor is the opening sentence.
@@ -57,7 +54,7 @@
 - Letters that stayed in a full gap move on as soon as they can't be a right answer there, accents
   aside. The gap keeps a right answer after which the rest could be right too: the shortest that
   fills its blanks, or else a shorter one. Failing that, it keeps the longest right answer that
-  fills its blanks, or else a letter for each blank.
+  fills its blanks, or else the letters that it has room for.
 - If a student leaves a gap or hands in partway through a longer answer, the extra letters move on
   first, but only if that leaves the gap right. The key then acts from the gap that they went to.
 - What a gap held when the student came to it, or last pasted into it, never moves on.

@@ -79,11 +79,18 @@ with.
 A wrong answer with too few or too many letters can put a student out of step, since the program
 can't know what they meant.
 
-A right answer that's too long for its blanks, such as "greyish" for `{grey|greyish}` or a word typed
-in full, isn't broken up. Its letters stay in the gap while they could still become that answer, and
-move on if they don't. A student who watches the highlight could take a hint from that. A shorter
-alternative, such as "color" for `{colour|color}`, is best followed by Tab. Without it, it's only
-recognized if the letters after it are right too, and run past the blanks.
+A right answer needn't fit its blanks. An answer that begins with the letters shown has room for as
+many letters as the whole word has, right or wrong, unless it's itself a right ending or alternative.
+So "passbook" at `pass____` stays in its gap just as "passport" does.
+
+A long alternative, such as "greyish" for `{grey|greyish}`, isn't broken up. Its letters stay in the
+gap while they could still become that answer, and move on if they don't. A shorter alternative, such
+as "color" for `{colour|color}`, is best followed by Tab. Without it, it's only recognized if the
+letters after it are right too, and run past the blanks.
+
+A student who watches the highlight can take a hint from an alternative, or from an ending that
+itself begins with the letters shown, as in "eel". So they can in a word with a letter that's typed
+as two, such as ĳ.
 
 ## Reviewing wrong answers
 On your screen, Tab goes round Students, Passages and Answers. Answers has a row for each gap and

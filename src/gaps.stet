@@ -104,19 +104,41 @@ pub fn find_overflow(gaps: [Gap], typed: Str, settled: Size, is_finished: Bool) 
   breaks = gap.letter_breaks(typed).filter(at => at >= settled)
   filled = try breaks.first_where(at => gap.missing_letters(typed[..at]) <= 0)
 
-  // An alternative or a whole word needn't fit the blanks, and mustn't be broken up (rule 3).
-  if gap.accepts(typed) or (not is_finished and gap.may_accept(typed)) { return none }
+  if gap.accepts(typed) { return none }
   full_answers = breaks.filter(at => at >= filled and gap.accepts(typed[..at]))
   short_answers = breaks.filter(at => at < filled and gap.accepts(typed[..at]))
 
-  // The student has seen where these letters are, so they move only to save a right answer.
-  if is_finished and full_answers.is_empty() { return none }
+  room = breaks.first_where(at => gap.room_left(typed, at) <= 0)
+  if full_answers.is_empty() {
+    // The student has seen where these letters are, so they move only to save a right answer.
+    if is_finished or room is none or gap.may_outgrow(typed) { return none }
+  } else if not is_finished and gap.may_accept(typed) {
+    return none
+  }
 
   // With {cat|cats}, only the letters that follow can tell whose the s is.
   answers = full_answers + short_answers
   answers.first_where(at => may_all_accept(gaps[1..], typed[at..]))
     else full_answers.last()
-    else filled
+    else room
+}
+
+// Returns how many more letters fit after the first `size` bytes of `typed`. An answer that begins
+// with the letters shown has room for the whole word, right or wrong, so the room is no hint.
+fn Gap.room_left(self, typed: Str, size: Size) -> Int {
+  if prose.begins_with(typed, @stem) {
+    unicode.grapheme_count(@word) - unicode.grapheme_count(typed[..size])
+  } else {
+    @missing_letters(typed[..size])
+  }
+}
+
+// Returns whether `typed` could begin a right answer that needs more room than that (rule 3). The
+// text's own word does only if it has a letter that's typed as two, such as ĳ.
+fn Gap.may_outgrow(self, typed: Str) -> Bool {
+  @alternatives.any(answer => @may_spell(typed, answer))
+    or (unicode.grapheme_count(prose.key(@word)) > unicode.grapheme_count(@word)
+      and @may_spell(typed, @word))
 }
 
 // Returns whether `typed` could be the start of right answers to these gaps, one after another.
@@ -129,10 +151,11 @@ fn may_all_accept(gaps: [Gap], typed: Str) -> Bool {
 
 // Returns whether `typed` could be a right answer, or the start of one.
 fn Gap.may_accept(self, typed: Str) -> Bool {
-  completed = @stem + typed
-  ([@word] + @alternatives).any(
-    answer => prose.may_begin(completed, answer) or prose.may_begin(typed, answer)
-  )
+  @may_spell(typed, @word) or @alternatives.any(answer => @may_spell(typed, answer))
+}
+
+fn Gap.may_spell(self, typed: Str, answer: Str) -> Bool {
+  prose.may_begin(@stem + typed, answer) or prose.may_begin(typed, answer)
 }
 
 // Returns the offsets that are between one typed letter, with its accents, and the next.

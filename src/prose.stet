@@ -356,8 +356,12 @@ fn bare_key(spelling: Str) -> Text {
 // Puts `start` before the spelling, unless it already begins with those letters.
 pub fn with_start(spelling: Str, start: Str) -> Text {
   if has_first_letters(key(spelling), key(start)) { return spelling }
-  turkish = with_turkish_i(spelling)
-  if has_first_letters(key(turkish), turkish_key(start)) { turkish } else { start + spelling }
+  if begins_with(spelling, start) { with_turkish_i(spelling) } else { start + spelling }
+}
+
+pub fn begins_with(spelling: Str, start: Str) -> Bool {
+  has_first_letters(key(spelling), key(start))
+    or has_first_letters(turkish_key(spelling), turkish_key(start))
 }
 
 fn has_first_letters(text: Str, letters: Str) -> Bool {

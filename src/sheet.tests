@@ -207,6 +207,7 @@ test "a right answer that's longer than its blanks stays in its gap" {
     ("passport", "PASSPORT"),
     ("murmur", "murmur"),
     ("don’t", "don't"),
+    ("vrĳ", each("rij", "vrij")),
     ("café", "cafe\u{301}"),
     ("việt", "viê\u{323}t"),
     ("ışıklı", "IŞIKLI"),
@@ -229,7 +230,7 @@ test "letters that only began a longer answer move on after all" {
   expect typed_on("eyi\u{301}x", source) == "ey|i\u{301}x*"
   expect typed_on("eyis\x7fde", source) == "ey|ide*"
   expect typed_on("eyishx", source) == "eyish|x*"
-  expect typed_on("grex", source) == "gr|ex*"
+  expect typed_on("grex", source) == "grex*|" and typed_on("grexi", source) == "grex|i*"
 }
 
 test "they stay if they were pasted" {
@@ -241,7 +242,8 @@ test "leaving the gap moves them on only if they'd spoil a right answer" {
   source = `Look. So {grey|greyish} and inside and very`
   expect typed_on("eyi{each("\t", " ", "\r", "\x1b[C", "\x1b[B", end)}", source) == "ey|i|*"
   expect typed_on("eyi{each(left, back_tab, "\x1b[A", home)}", source) == "ey*|i|"
-  expect typed_on(each("gre\ti", "gre\t{left}i"), source) == "gre|i*|"
+  expect typed_on("gre\ti", source) == "gre|i*|"
+  expect typed_on("gre\t{left}xi", source) == "grex|i*|"
 }
 
 test "what follows tells a longer alternative from the next gap's letters" {
