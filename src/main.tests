@@ -1163,3 +1163,28 @@ test "an ending that begins with the letters shown isn't taken for a whole word"
     press(open_passage("Ana"), "{each("elry", "eelvery")}\x04y", "2/2")
   })
 }
+
+test "right answers that are typed straight on get full marks" with scenarios {
+  farm = `Tom has a farm. His {dog|dogs} may seem very angry, but the children are never afraid.`
+  with_moving_on(farm, () => {
+    for at, keys in [
+      "ogsemgryhereaid",
+      "ogemgryhereaid",
+      "dogseemangrytheareafraid",
+      "dogsseemangrytheareafraid",
+    ] {
+      take_only_passage("Student {at}", "Tom has", keys)
+    }
+
+    expect totals() == ["6/6", "6/6", "6/6", "6/6"]
+  })
+}
+
+test "handing in gives the last gap its ending, though the one before could keep it"
+    with scenarios {
+  with_moving_on(`Tom has a farm. His {dog|dogs} liked us.`, () => {
+    ana = open_passage("Ana")
+    press(ana, "ogs\x04", "Every gap has an answer")
+    press(ana, "y", "2/2")
+  })
+}

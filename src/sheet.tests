@@ -382,3 +382,10 @@ test "where the highlight goes doesn't depend on the letters that are hidden" (
 ) {
   expect highlights(words, 0, picks) == highlights(words, each(1, 2), picks)
 }
+
+test "an ending that stops at a virama doesn't hold on to the next one's letters" {
+  malayalam = "ഇത് എന്റെ വീട്. അവൻ നല്ലവനാണ് എന്ന് അമ്മ ഇന്നലെ പറഞ്ഞു."
+  expect typed_on("വനാണ്മ്മറഞ്ഞു", malayalam) == "വനാണ്|മ്മ|റഞ്ഞു*"
+  hindi = "यह घर है। वह अर्थात् मेरा कमरा बहुत बड़ा है।"
+  expect typed_on("र्थात्मराड़ा", hindi) == "र्थात्|मरा|ड़ा*"
+}
