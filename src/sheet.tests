@@ -264,14 +264,19 @@ test "a shorter alternative is kept if the next gap's own letters follow it" {
 }
 
 // Each has its word, and then ways to answer it. The first is the text's own ending.
-table Tricky | written: Str       | answers: Str {
-  one_blank  | "is"               | "s is"
-  like_next  | "also"             | "so also"
-  doubled    | "soso"             | "so soso"
-  longer     | `{cat|cats|catso}` | "at ats atso cat cats"
-  shorter    | `{bass|bas}`       | "ss s bas bass"
-  other_stem | `{as|sass}`        | "s sass"
-  accented   | "osé"              | "se\u{301} sé OSÉ"
+table Tricky | written: Str         | answers: Str {
+  one_blank  | "is"                 | "s is"
+  like_next  | "also"               | "so also"
+  doubled    | "soso"               | "so soso"
+  longer     | `{cat|cats|catso}`   | "at ats atso cat cats"
+  shorter    | `{bass|bas}`         | "ss s bas bass"
+  other_stem | `{as|sass}`          | "s sass"
+  accented   | "osé"                | "se\u{301} sé OSÉ"
+  like_stem  | "sst"                | "st sst"
+  repeated   | `{ss|sss|ssss}`      | "s ss sss ssss"
+  virama     | "अर्थात्"              | "र्थात् अर्थात्"
+  conjunct   | "അമ്മ"                | "മ്മ അമ്മ"
+  vowel_sign | `{कमरा|किताब|कमरात्}` | "मरा िताब मरात् कमरा किताब"
 }
 
 type TrickyWords = List<Tricky> where it.size <= 6
@@ -305,6 +310,23 @@ test "any right answers can still be typed with Space between them" (
   given.push("very")
   sheet.type_all(given.join(" "))
   expect sheet.typed == given
+}
+
+test "right answers that fill their blanks are all right when they're typed straight on" (
+  words: TrickyWords,
+  picks: [u8; 6],
+  last: Tricky,
+) {
+  all = words.first_items(5) + [last]
+  var sheet = sheet_of("Look. So {all.map(word => word.written).join(" so ")}", moves_on: true)
+  gaps = sheet.passage.gaps
+  for at, word in all {
+    answers = word.answers.words().filter(answer => gaps[at].missing_letters(answer) <= 0)
+    sheet.type_all(answers[Int(picks[at]) % answers.size])
+  }
+
+  sheet.finish_gap()
+  for at, gap in gaps { expect gap.accepts(sheet.typed[at]) }
 }
 
 table Letter | char: Char {
