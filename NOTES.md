@@ -26,6 +26,9 @@ None.
 15. Without `Move on: yes`, neither a letter nor Backspace takes me to another gap.
 16. Removing a passage, or changing a word's case or apostrophe, never takes away a mark that the
     teacher's screen last showed.
+17. With `Move on`, right answers that fill their blanks score the same typed straight on as with Tab.
+18. A name that stays whole in plain text stays whole however its lines are broken or its
+    apostrophes are written.
 
 ## Other rules
 - No word with a capital is cut, even "Will" at the start of a sentence, unless `Cut capitals` is
@@ -51,12 +54,15 @@ None.
   accents do. Typing the whole word is right too. An alternative can't have a space in it.
 - An empty gap is right if an alternative is just the letters that are shown, as with `{into|in}`.
 - With `Move on`, whatever fills a blank counts as a letter, even a comma, and an overfull gap is full.
-- Letters that stayed in a full gap move on as soon as they can't be a right answer there, accents
-  aside. The gap keeps a right answer after which the rest could be right too: the shortest that
-  fills its blanks, or else a shorter one. Failing that, it keeps the longest right answer that
-  fills its blanks, or else the letters that it has room for.
-- If a student leaves a gap or hands in partway through a longer answer, the extra letters move on
-  first, but only if that leaves the gap right. The key then acts from the gap that they went to.
+- Letters after a right answer wait in its gap while they could begin a longer one, accents aside,
+  or while it matters where the answer ends and the next gaps could be right either way. If the rest
+  can't be right answers that fill their blanks, the gap keeps an answer after which it could be
+  right with shorter ones. Failing that, it keeps the right answer that lets the most letters be
+  right, or else the letters that it has room for.
+- If a student leaves a gap or hands in while letters are waiting, they move on first, but only if
+  that leaves the gap right. The key then acts from the gap that they went to.
+- Leaving a gap never splits a right answer. Handing in does, if that makes it right answers for
+  more gaps, as "ogs" is for `{dog|dogs}` and "us".
 - What a gap held when the student came to it, or last pasted into it, never moves on.
 - Ligatures, full-width letters and the shape of an apostrophe or a hyphen don't count. A capital I
   is right for both i and Turkish ı.

@@ -76,8 +76,10 @@ with.
 - An accent stays with its letter, and pasted text all goes into the current gap.
 - Backspace in an empty gap goes back to the gap before, and erases nothing.
 
-A wrong answer with too few or too many letters can put a student out of step, since the program
-can't know what they meant.
+If what's typed straight on can be read as a right answer for every gap, each at least filling its
+blanks, it gets full marks. Where it can be read in two ways, as after `{dog|dogs}`, the letters wait
+in their gap until later ones, or handing in, decide. A wrong answer with too few or too many letters
+can put a student out of step, since the program can't know what they meant.
 
 A right answer needn't fit its blanks. An answer that begins with the letters shown has room for as
 many letters as the whole word has, right or wrong, unless it's itself a right ending or alternative.
@@ -90,7 +92,7 @@ letters after it are right too, and run past the blanks.
 
 A student who watches the highlight can take a hint from an alternative, or from an ending that
 itself begins with the letters shown, as in "eel". So they can in a word with a letter that's typed
-as two, such as ĳ.
+as two, such as ĳ. After a virama, a consonant moves on only if the ending before it is right.
 
 ## Reviewing wrong answers
 On your screen, Tab goes round Students, Passages and Answers. Answers has a row for each gap and
@@ -162,7 +164,8 @@ that aren't proved.
   passage. Nor is the opening sentence, which ends only at a stop or at the end of the text.
   - Only tested: where a word begins and ends, reading brackets and settings, what's on the list of
     English numbers, which stops end a sentence, names such as "Leonardo da Vinci" and "bbc.co.uk",
-    and that bracketed words in lower case stay whole elsewhere.
+    that bracketed words in lower case stay whole elsewhere, and that line breaks and the shape of
+    an apostrophe change none of this (18).
 - **What's cut (2).** After the opening sentence, one word is left, the next is cut, and so on. A cut
   that falls on a protected word moves to the next word that can be cut. A word is protected only
   for one of the reasons above, or because it has a dot or a capital, is a particle such as "van", or
@@ -226,11 +229,11 @@ that aren't proved.
 - **Typing (13 to 15).** A key changes only the current gap and, with `Move on`, later ones that were
   empty. A typed character is added once, after the current gap's letters, and they keep their order
   if some move on. Typing never goes round to the first gap. A letter that makes its gap right moves
-  nothing on. Backspace changes gap only from an empty one, and then goes back one and erases
+  nothing on, and handing in leaves that gap right. Backspace changes gap only from an empty one, and then goes back one and erases
   nothing. Without `Move on`, neither a letter nor Backspace leaves the gap. A passage keeps the
   setting that it was opened with.
-  - It isn't proved that right answers typed straight on end up in their own gaps. Later letters can
-    still spoil a gap that was right.
+  - It's only tested that right answers typed straight on end up in their own gaps (17), and that
+    the highlight doesn't depend on the hidden letters.
   - Only tested: reading the setting, which characters are ignored, that letters do move on and
     which of them, that the start of a longer answer waits for the rest, and that accents and pasted
     text aren't moved on by later typing.

@@ -63,7 +63,7 @@ fn handle_keys(edit exam: Exam, place: Path, edit course: Frozen<Course>) {
     }
     :working(_) => {
       if ui.is_pressed(:enter) or ui.is_pressed(:char('d'), mods: :ctrl, help: "hand in") {
-        if edit exam.screen is :working(filled) { filled.finish_gap() }
+        if edit exam.screen is :working(filled) { filled.finish_gap(:handing_in) }
         exam.question = :hand_in
       }
 

@@ -3,7 +3,7 @@ import unicode
 import extra/term_ui as ui
 import extra/tui { Run, Style }
 import ./course { Passage }
-import ./gaps
+import ./gaps { Activity }
 import ./prose
 
 pub type Sheet {
@@ -61,27 +61,33 @@ fn Sheet.type_on(edit self, c: Char) {
   claim every at in @current + 1..@typed.size { @typed[at] == (old @typed)[at] }
 
   @type_char(c)
-  @move_on(is_finished: false)
+  @move_on(:typing)
 }
 
 // Letters may be waiting in the current gap, for the rest of a longer answer that now won't come.
-pub fn Sheet.finish_gap(edit self) {
+pub fn Sheet.finish_gap(edit self, activity: Activity) {
   claim letters(@typed, old @current, @current) == (old @typed)[old @current].bytes
   claim every at in @current + 1..@typed.size { @typed[at] == (old @typed)[at] }
 
-  @move_on(is_finished: true)
+  @move_on(activity)
 }
 
-fn Sheet.move_on(edit self, is_finished: Bool) {
-  // Nothing moves on from a right answer.
+fn Sheet.move_on(edit self, activity: Activity) {
+  // Nothing moves on from a right answer until it's handed in, and even then the gap stays right.
   claim if (old @passage).gaps[old @current].accepts((old @typed)[old @current]) {
-    @current == old @current and @typed == old @typed
+    if activity is :handing_in {
+      @passage.gaps[old @current].accepts(@typed[old @current])
+    } else {
+      @current == old @current and @typed == old @typed
+    }
   }
 
   while @moves_on and @current + 1 < @typed.size and @typed[@current + 1].is_empty() {
     invariant letters(@typed, old @current, @current) == (old @typed)[old @current].bytes
 
-    at = gaps.find_overflow(@passage.gaps[@current..], @typed[@current], @settled, is_finished)
+    later = @typed[@current + 2..]
+    end = @current + 2 + (later.find_where(ending => not ending.is_empty()) else later.size)
+    at = gaps.find_overflow(@passage.gaps[@current..end], @typed[@current], @settled, activity)
       else break
     @typed[@current + 1] = @typed[@current][at..]
     @typed[@current].truncate(at)
@@ -128,7 +134,7 @@ fn Sheet.handle(edit self, event: tui.Event) -> Bool {
   }
 
   if event is :key(:tab | :enter | :char(' ') | :left | :right | :up | :down | :home | :end, _) {
-    @finish_gap()
+    @finish_gap(:leaving)
   }
 
   match event {

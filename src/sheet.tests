@@ -252,7 +252,7 @@ test "what follows tells a longer alternative from the next gap's letters" {
   expect typed_on("ats s so", source) == "ats|s|so*"
   expect typed_on("atsnd", source.replace("also", "and")) == "at|s|nd*"
   expect typed_on("atssnd", source.replace("also", "and")) == "ats|s|nd*"
-  expect typed_on("{end}x{home}atsso", source) == "at|sso*|x"
+  expect typed_on("{end}x{home}atsso", source) == "ats|so*|x"
 }
 
 test "a shorter alternative is kept if the next gap's own letters follow it" {
@@ -325,7 +325,7 @@ test "right answers that fill their blanks are all right when they're typed stra
     sheet.type_all(answers[Int(picks[at]) % answers.size])
   }
 
-  sheet.finish_gap()
+  sheet.finish_gap(:handing_in)
   for at, gap in gaps { expect gap.accepts(sheet.typed[at]) }
 }
 
@@ -410,4 +410,13 @@ test "an ending that stops at a virama doesn't hold on to the next one's letters
   expect typed_on("വനാണ്മ്മറഞ്ഞു", malayalam) == "വനാണ്|മ്മ|റഞ്ഞു*"
   hindi = "यह घर है। वह अर्थात् मेरा कमरा बहुत बड़ा है।"
   expect typed_on("र्थात्मराड़ा", hindi) == "र्थात्|मरा|ड़ा*"
+}
+
+test "letters wait until it's clear where a right answer ends" {
+  source = `Look. His {dog|dogs} may seem very angry`
+  expect typed_on("ogse", source) == "ogse*||"
+  expect typed_on("ogsem", source) == "ogs|em*|"
+  expect typed_on("ogsee", source) == "og|see*|"
+  expect typed_on("ogsex", source) == "ogs|ex*|"
+  expect typed_on("ogs\t", source) == "ogs|*|"
 }
