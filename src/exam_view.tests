@@ -47,3 +47,20 @@ test "all of the welcome can be read in a small window" {
 test "the gap's number can be read in a small window" {
   expect can_read(screens((40, 12), "Ana", ["\r"]), "gap 1 of 5")
 }
+
+type Columns = Int where 30 <= it <= 100
+type Rows = Int where 10 <= it <= 30
+type NameLength = Int where 1 <= it <= 60
+
+test "in any usable window, and with any name, a student can read what to do and where they are" (
+  columns: Columns,
+  rows: Rows,
+  name_length: NameLength,
+) {
+  size = (Int(columns), Int(rows))
+  expect can_read_welcome(size)
+  expect can_read(screens(size, "", []), "Type your full name, and press Enter")
+
+  shown = screens(size, each("b", "李").repeat(name_length), ["\r", "\t"])
+  expect can_read(shown, "passage 1 · gap 1 of 5") and can_read(shown, "passage 1 · gap 2 of 5")
+}
