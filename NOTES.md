@@ -111,6 +111,7 @@ None.
   removed, or has been renamed too, they start afresh and can be given the same passages.
   A spelling that goes on in another of their records isn't stopped. A damaged file from when
   accents counted, for a name with an accent or a hyphen, stops only that spelling.
+- In a narrow window, the passage's and the gap's numbers come before the title and the name.
 - A student's report has scores only. Wrong answers are for the teacher. Dates are in UTC.
 - A row of Answers shows the first of its spellings by code point. A capital I is read as ı if its
   word has an ı or an İ, or in the list, if someone gave that gap the spelling with ı.

@@ -19,8 +19,8 @@ levels are only illustrative.
     tmp/main report example     # prints every report
 
 Each screen lists its keys. In a passage, Tab, Space, Enter and the arrows move between gaps,
-Backspace erases, Ctrl-D hands in, and Page Up and Page Down scroll. Several terminals can share one
-course.
+Backspace erases, Ctrl-D hands in, and Page Up and Page Down scroll. In a small window, Up and Down
+scroll the welcome. Several terminals can share one course.
 
 ## Making a course
 A course is a folder of UTF-8 text files.

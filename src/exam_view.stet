@@ -1,7 +1,8 @@
 // The student's screens, and their keys. None of them leads to the teacher's screens, or to another
 // student's report.
+import unicode
 import extra/term_ui as ui
-import extra/tui { Style }
+import extra/tui { Run, Style }
 import ./course { Course }
 import ./exam { Arrival, Exam, Question }
 import ./sheet
@@ -9,7 +10,7 @@ import ./widgets { alarm, muted }
 
 pub fn show(edit exam: Exam, place: Path, edit course: Frozen<Course>) {
   ui.column(height: :fill, padding: (1, 0), () => {
-    widgets.title_bar("Find Your Reading Level", status(exam))
+    top_bar(exam)
     ui.column(height: :fill, gap: 1, () => match edit exam.screen {
       :signing_in => ask_name(edit exam.name)
       :ready(arrival) => instructions(arrival)
@@ -37,13 +38,27 @@ pub fn show(edit exam: Exam, place: Path, edit course: Frozen<Course>) {
   if exam.question is some(question) { ask(question, edit exam, place, edit course) }
 }
 
-fn status(exam: Exam) -> Text {
-  match exam.screen {
-    :signing_in => ""
-    :working(filled) =>
-      "{exam.name} · passage {exam.passage_count} · gap {filled.current + 1} of {filled.typed.size}"
-    :ready(_) | :finished(_) | :out_of_passages => exam.name
-  }
+const title = "Find Your Reading Level"
+
+// If there isn't room for everything, the student's place in the passage comes first.
+fn top_bar(exam: Exam) {
+  :working(filled) = exam.screen
+    else return widgets.title_bar(title, if exam.screen is :signing_in { "" } else { exam.name })
+
+  progress = "passage {exam.passage_count} · gap {filled.current + 1} of {filled.typed.size}"
+  status = "{exam.name} · {progress}"
+  ui.with_size(height: :fit, (columns, _) => {
+    if unicode.display_width("{title}  {status}") <= columns {
+      return widgets.title_bar(title, status)
+    }
+
+    ui.row(gap: 2, () => {
+      ui.label(exam.name, width: :fill)
+      ui.label(progress)
+    })
+
+    ui.separator()
+  })
 }
 
 fn handle_keys(edit exam: Exam, place: Path, edit course: Frozen<Course>) {
@@ -77,10 +92,21 @@ fn handle_keys(edit exam: Exam, place: Path, edit course: Frozen<Course>) {
 }
 
 fn ask_name(edit name: Text) {
-  ui.text("This short test finds the level of text that you can read.")
-  ui.panel("Type your full name, and press Enter", width: :fixed(50), () => {
-    _ = ui.text_input("name", edit name)
-  })
+  prompt = "Type your full name, and press Enter"
+  ui.with_size((columns, rows) => ui.column(gap: 1, () => {
+    // A panel's title doesn't wrap, and its border takes four columns.
+    fits = prompt.size + 4 <= columns
+    if fits or rows >= 9 {
+      ui.text("This short test finds the level of text that you can read.")
+    }
+
+    ui.column(() => {
+      if not fits { ui.text(prompt) }
+      ui.panel(if fits { prompt } else { "" }, width: :fixed(50), () => {
+        _ = ui.text_input("name", edit name)
+      })
+    })
+  }))
 }
 
 table greeting(arrival: Arrival) -> Str {
@@ -91,27 +117,42 @@ table greeting(arrival: Arrival) -> Str {
 }
 
 fn instructions(arrival: Arrival) {
-  ui.text(greeting(arrival), style: Style { bold: true })
+  var paragraphs: List<Run> = [Run { text: greeting(arrival), style: Style { bold: true } }]
+  for text in advice(arrival) { paragraphs.push(Run { text }) }
+  ui.with_size((columns, rows) => {
+    ui.scroll("instructions", () => ui.column(gap: 1, () => {
+      for paragraph in paragraphs { ui.text(paragraph.text, style: paragraph.style) }
+    }))
+
+    needed = paragraphs.sum(paragraph => tui.wrap([paragraph], max(columns, 1)).size + 1) - 1
+    if needed > rows { ui.text("Up and Down scroll.", style: muted) }
+  })
+}
+
+fn advice(arrival: Arrival) -> List<Text> {
+  var texts = List<Text>()
   if arrival is :retaking | :resuming {
-    ui.text("If you've never been here, someone else has your name. Press Esc, and add to it.")
+    texts.push("If you've never been here, someone else has your name. Press Esc, and add to it.")
   }
 
   if arrival is not :handed_in {
-    ui.text("After the first sentence, every second word has lost its ending:")
-    ui.text("    It is raining. We st__ at ho__ and re__.")
-    ui.text("Type the missing letters:")
-    ui.text("    It is raining. We stay at home and read.")
-    ui.text("Accents count, and capitals don't. Leave a gap empty if you don't know.")
+    texts.append([
+      "After the first sentence, every second word has lost its ending:",
+      "    It is raining. We st__ at ho__ and re__.",
+      "Type the missing letters:",
+      "    It is raining. We stay at home and read.",
+      "Accents count, and capitals don't. Leave a gap empty if you don't know.",
+    ])
   }
 
-  ui.text("Each passage can be opened only once.")
+  texts + ["Each passage can be opened only once."]
 }
 
 fn ask(question: Question, edit exam: Exam, place: Path, edit course: Frozen<Course>) {
   :working(filled) = exam.screen else panic("questions are only asked about a passage")
   blanks = filled.blank_count()
-  title = if question is :hand_in { "Hand in this passage?" } else { "Leave this passage?" }
-  ui.dialog(question.name, title, gap: 1, () => {
+  heading = if question is :hand_in { "Hand in this passage?" } else { "Leave this passage?" }
+  ui.dialog(question.name, heading, gap: 1, () => {
     ui.text(match question {
       :hand_in if blanks == 0 => "Every gap has an answer."
       :hand_in => "You've left {blanks.with_noun("gap", "gaps")} empty."

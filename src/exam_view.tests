@@ -64,3 +64,10 @@ test "in any usable window, and with any name, a student can read what to do and
   shown = screens(size, each("b", "李").repeat(name_length), ["\r", "\t"])
   expect can_read(shown, "passage 1 · gap 1 of 5") and can_read(shown, "passage 1 · gap 2 of 5")
 }
+
+test "a student is told to scroll only if the welcome doesn't fit" {
+  (size, has_hint) = each(((80, 24), false), ((60, 19), false), ((60, 18), true), ((40, 12), true))
+  shown = screens(size, "Ana", [])
+  expect can_read(shown, "Up and Down scroll.") == has_hint
+  expect welcome.all(sentence => can_read(shown, sentence)) != has_hint
+}
