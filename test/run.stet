@@ -133,6 +133,11 @@ fn large_course(program: Command) {
   word = copy pieces[pieces.size - 2]  // The last word isn't cut.
   pieces[pieces.size - 2] = "\{{word}|{word.first_chars(2)}xyz}"
   if io.read_text("large/passages/renamed.txt") != pieces.join(" ") { panic("it wasn't accepted") }
+
+  // Her one right answer outlasts the passage.
+  io.remove("large/passages/renamed.txt")
+  later = exec.output("{program} report large", timeout: 60s)
+  if not later.contains(" 1/5000 ") { panic("the accepted answer was forgotten") }
 }
 
 fn main() {
