@@ -52,6 +52,9 @@ pub fn PassageId.shares_file_or_text(self, other: PassageId) -> Bool {
   @file == other.file or @fingerprint == other.fingerprint
 }
 
+// Two ids with the same key are of one text in one file.
+pub fn PassageId.key(self) -> (Text, Text) { (@file, @fingerprint) }
+
 // Returns where the word at `position` is in another draft, unless it has been removed.
 pub fn PassageId.follow(self, position: Size, draft: PassageId) -> Size? {
   if @fingerprint == draft.fingerprint { return position }
@@ -78,7 +81,6 @@ pub fn Passage.with_alternative(self, position: Size, answer: Str) -> Passage? {
     later.id == @id
       and later.level == @level
       and later.identities == @identities
-      and later.former_draft == @former_draft
       and markup.gains_alternative(@text, later.text, position, prose.tidy(answer))
       and later.gaps.size == @gaps.size
       and every at, gap in @gaps {
@@ -117,6 +119,8 @@ pub data Course {
   // If she gave no list, the common words were worked out from the passages.
   has_word_list: Bool,
   history: History = History {},
+  // The history's drafts that have gone, oldest first, and then the passages' former drafts.
+  other_drafts: List<Draft>,
   // Why the history couldn't be read or saved.
   history_problem: Text? = none,
 }
@@ -189,6 +193,7 @@ pub fn parse(settings_text: Str, word_list: Str?, files: [(Text, Text)]) -> Cour
     levels: settings.levels,
     pass_mark: settings.pass_mark,
     moves_on: settings.moves_on,
+    other_drafts: passages.filter_map(passage => passage.former_draft),
     passages,
     common_words,
     has_word_list: word_list is not none,
@@ -235,17 +240,17 @@ pub fn Course.with_passage(self, saved: Passage) -> Course {
   }
 }
 
-// Returns the drafts that count as this passage, oldest first. Today's texts aren't among them,
-// except as they'd formerly have been read.
+// Today's passages speak for themselves, so marking needs only the drafts that have gone.
+pub fn Course.with_history(take self, take history: History) -> Course {
+  formers = @passages.filter_map(passage => passage.former_draft)
+  present =
+    Set.of(@passages.map(passage => passage.id.key()) + formers.map(draft => draft.id.key()))
+  gone = history.drafts.filter(draft => not present.has(draft.id.key()))
+  Course { ..self, history, other_drafts: gone + formers }
+}
+
 pub fn Course.drafts_of(self, id: PassageId) -> List<Draft> {
-  @history.drafts.filter(draft => draft.id.is_same(id))
-    + @passages.filter_map(
-      passage => if passage.former_draft is some(draft) and draft.id.is_same(id) {
-        some(draft)
-      } else {
-        none
-      }
-    )
+  @other_drafts.filter(draft => draft.id.is_same(id))
 }
 
 pub fn Course.is_common(self, word: Str) -> Bool { @common_words.has(prose.key(word)) }

@@ -17,11 +17,11 @@ pub fn Dismissals.new() -> Dismissals { Dismissals { entries: [] } }
 // Returns each draft of a passage whose words are known, from today's course or from a record.
 pub fn known_drafts(records: [Student], course: Course) -> List<PassageId> {
   var drafts = course.passages.map(passage => passage.id)
-  var known = Set.of(drafts.map(id => (id.file, id.fingerprint)))
+  var known = Set.of(drafts.map(id => id.key()))
   for record in records {
     for attempt in record.attempts {
       id = attempt.passage
-      if id.wording is not none and known.add((id.file, id.fingerprint)) { drafts.push(id) }
+      if id.wording is not none and known.add(id.key()) { drafts.push(id) }
     }
   }
 

@@ -28,7 +28,7 @@ pub fn load_course(folder: Path) -> Course {
     return Course { ..load_teachers_files(folder), history_problem: problem }
   }
 
-  Course { ..load_teachers_files(folder), history }
+  load_teachers_files(folder).with_history(history)
 }
 
 fn load_teachers_files(folder: Path) -> Course {
@@ -448,5 +448,5 @@ pub fn remember(folder: Path, take loaded: Course) -> Course {
     return Course { ..loaded, history_problem: "Your alternatives can't be remembered. {reason}" }
   }
 
-  Course { ..loaded, history }
+  loaded.with_history(history)
 }

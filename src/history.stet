@@ -39,12 +39,10 @@ pub fn History.after(self, passages: [Passage], now: Moment) -> History {
   for passage in passages { today.push(Draft.new(passage.id, passage.text.words)) }
   today.sort_by(draft => draft.id.file[..])
 
-  present = Set.of(today.map(draft => (draft.id.file, draft.id.fingerprint)))
+  present = Set.of(today.map(draft => draft.id.key()))
   var drafts = List<Draft>()
   for draft in @drafts {
-    if present.has((draft.id.file, draft.id.fingerprint)) or not draft.matters_after(drafts) {
-      continue
-    }
+    if present.has(draft.id.key()) or not draft.matters_after(drafts) { continue }
 
     // Once a copy has had the same alternatives, they can be withdrawn in it.
     copies = draft.copies.filter(

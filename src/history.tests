@@ -27,7 +27,7 @@ fn loaded(stages: [List<(Str, Str)>]) -> Course {
   var today = one_level([("a.txt", text)])
   for at, files in stages {
     next = one_level(files)
-    today = Course { ..next, history: today.history.after(next.passages, day(at + 1)) }
+    today = next.with_history(today.history.after(next.passages, day(at + 1)))
   }
 
   today
@@ -122,20 +122,20 @@ test "neither loading the course nor removing any of its passages takes a mark a
   var records: List<Student> = [copy ana], shown = List<List<Bool>>()
   for at, save in saves {
     files[save.file.name_on_disk] = save.text()
-    today = Course { ..course_of(files), history }
+    today = course_of(files).with_history(history)
     records.push(gave_gray(one_level([(save.file.name_on_disk, save.text())]), day(at)))
     history = history.after(today.passages, day(at))
-    shown = records.map(record => marks_of(record, Course { ..today, history }))
+    shown = records.map(record => marks_of(record, today.with_history(history)))
     expect shown == records.map(record => marks_of(record, today))
   }
 
   for file in removed.first_items(3) {
     _ = files.swap_remove(file.name_on_disk)
-    today = Course { ..course_of(files), history }
+    today = course_of(files).with_history(history)
     history = history.after(today.passages, day(9))
     for at, record in records {
       marks = marks_of(record, today)
-      expect marks == marks_of(record, Course { ..today, history })
+      expect marks == marks_of(record, today.with_history(history))
       for gap, was_right in shown[at] { expect marks[gap] or not was_right }
       shown[at] = marks
     }
@@ -189,10 +189,8 @@ test "a record from when words were split keeps every mark, and its passage is s
   today = one_level([(each("a.txt", "renamed.txt"), source)])
   expect record.has_seen(today.passages[0].id)
 
-  retired = Course {
-    ..one_level([("z.txt", other_text)]),
-    history: History {}.after(today.passages, day(1)),
-  }
+  retired =
+    one_level([("z.txt", other_text)]).with_history(History {}.after(today.passages, day(1)))
 
   for later in [today, retired] {
     marks = marks_of(record, later)

@@ -92,7 +92,7 @@ pub proof fn more_alternatives_lose_no_mark(
   earlier: Course,
   later: Course,
 ) {
-  require later.history == earlier.history
+  require later.other_drafts == earlier.other_drafts
   require later.passages.size == earlier.passages.size
   require every at, passage in earlier.passages { only_gains(passage, later.passages[at]) }
 
@@ -109,7 +109,6 @@ pub proof fn more_alternatives_lose_no_mark(
 pub spec fn only_gains(earlier: Passage, later: Passage) -> Bool {
   later.id == earlier.id
     and later.identities == earlier.identities
-    and later.former_draft == earlier.former_draft
     and later.text.words.size == earlier.text.words.size
     and every at, word in earlier.text.words {
       later.text.words[at].text == word.text
