@@ -32,6 +32,8 @@ pub data Reading { fingerprint: Text, wording: Wording }
 // A passage is still the same one after its file is renamed, or after its text is corrected. If
 // both were done, it's the same so long as few of its words changed.
 pub fn PassageId.is_same(self, other: PassageId) -> Bool {
+  claim if @shares_file_or_text(other) { result }
+
   @shares_file_or_text(other)
     or (@wording is some(these) and other.wording is some(those) and these.is_close_to(those))
     or (@former is some(reading) and other.is_close_to(reading))
@@ -250,6 +252,8 @@ pub fn Course.with_history(take self, take history: History) -> Course {
 }
 
 pub fn Course.drafts_of(self, id: PassageId) -> List<Draft> {
+  claim every draft in @other_drafts { result.has(draft) == draft.id.is_same(id) }
+
   @other_drafts.filter(draft => draft.id.is_same(id))
 }
 

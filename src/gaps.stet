@@ -154,6 +154,8 @@ data Split {
 type Lengths = only_full | any
 
 fn Split.new(gaps: [Gap], typed: Str, at: Size, lengths: Lengths) -> Split {
+  claim result.at == at
+
   var split = Split { at, reach: at }, starts: List<Size> = [at]
   for number in 1..gaps.size {
     gap = gaps[number]

@@ -35,7 +35,11 @@ pub fn mark(answers: [Answer], id: PassageId, opened_at: Moment, course: Course)
   // However the text has been edited, an alternative counts if it's wherever the gap's word is.
   claim every at, answer in answers {
     every passage in course.passages {
-      if passage.id.is_same(id) and allows_everywhere(passage, answer) { result[at].is_right }
+      if passage.id.is_same(id)
+          and allows_everywhere(passage, answer)
+          and find_word(passage, answer.gap, answers, id) returns _ {
+        result[at].is_right
+      }
     }
   }
 
@@ -80,7 +84,7 @@ pub spec fn is_right(
     or (spells_any(answer, answer.gap.alternatives) and not any passage in course.passages {
       passage.id.is_same(id) and is_in_place(passage, answer.gap, answers, id)
     })
-    or is_remembered(answer, answers, id, opened_at, course.drafts_of(id), course.passages)
+    or any_allows(course.drafts_of(id), course.passages, answer, answers, id, opened_at)
 }
 
 // No right answer becomes wrong when a passage gains alternatives.
@@ -180,15 +184,19 @@ fn is_remembered(
   drafts: [Draft],
   passages: [Passage],
 ) -> Bool {
+  claim result == any_allows(drafts, passages, answer, answers, id, opened_at)
+
   for at, draft in drafts {
+    invariant not any done in 0..at {
+      still_allows(drafts, done, passages, answer, answers, id, opened_at)
+    }
+
     position = find_allowed(draft, answer, answers, id) else continue
     is_replaced = drafts[at + 1..].any(
-      later => draft.gives_way_to(later.id, opened_at)
-        and has_same_word(later.id, draft.id, position, answer.gap, answers, id)
+      later => replaces(later.id, draft, position, answer.gap, answers, id, opened_at)
     )
       or passages.any(
-        later => draft.gives_way_to(later.id, opened_at)
-          and has_same_word(later.id, draft.id, position, answer.gap, answers, id)
+        later => replaces(later.id, draft, position, answer.gap, answers, id, opened_at)
       )
     if not is_replaced { return true }
   }
@@ -196,8 +204,50 @@ fn is_remembered(
   false
 }
 
-// Returns where the gap's word is in the draft, if it has this answer as an alternative.
+spec fn any_allows(
+  drafts: [Draft],
+  passages: [Passage],
+  answer: Answer,
+  answers: [Answer],
+  id: PassageId,
+  opened_at: Moment,
+) -> Bool {
+  opaque
+
+  any at in 0..drafts.size {
+    still_allows(drafts, at, passages, answer, answers, id, opened_at)
+  }
+}
+
+spec fn still_allows(
+  drafts: [Draft],
+  at: Size,
+  passages: [Passage],
+  answer: Answer,
+  answers: [Answer],
+  id: PassageId,
+  opened_at: Moment,
+) -> Bool {
+  drafts.get(at) is some(draft)
+    and find_allowed(draft, answer, answers, id) is some(position)
+    and (every later in drafts[at + 1..] {
+      not replaces(later.id, draft, position, answer.gap, answers, id, opened_at)
+    })
+    and every later in passages {
+      not replaces(later.id, draft, position, answer.gap, answers, id, opened_at)
+    }
+}
+
+// Returns where the gap's word is in the draft, if this answer is right there.
 fn find_allowed(draft: Draft, answer: Answer, answers: [Answer], id: PassageId) -> Size? {
+  claim if result is some(position) {
+    any choice in draft.choices {
+      choice.position == position
+        and (spells_any(answer, choice.alternatives)
+          or spells(answer.gap, answer.typed, answer.gap.word))
+    }
+  }
+
   word = identity(answer.gap.word)
   fitting = draft.choices.filter(
     choice => choice.word == word
@@ -208,22 +258,26 @@ fn find_allowed(draft: Draft, answer: Answer, answers: [Answer], id: PassageId) 
   fitting.first_where(choice => choice.position == position)?.position
 }
 
-// Returns whether `later` has the gap's own word, or the one at `position` in `earlier`, which may
+// Returns whether `later` has the gap's own word, or the one at `position` in the draft, which may
 // have stood in for it. The same word in another sentence doesn't count.
-fn has_same_word(
+fn replaces(
   later: PassageId,
-  earlier: PassageId,
+  draft: Draft,
   position: Size,
   gap: Gap,
   answers: [Answer],
   id: PassageId,
+  opened_at: Moment,
 ) -> Bool {
+  // Another passage never withdraws an alternative.
+  claim if result { later.is_same(id) }
+
   // Its former draft speaks for such a text, and knows just where the word is.
   if later.was_read_as(id) { return false }
-  later.is_same(id)
-    and (id.follow(gap.position, later) is not none
-      or (earlier.follow(position, later) is some(found)
-        and find_in_draft(later, gap, answers, id) == found))
+  if not (later.is_same(id) and draft.gives_way_to(later, opened_at)) { return false }
+  id.follow(gap.position, later) is not none
+    or (draft.id.follow(position, later) is some(found)
+      and find_in_draft(later, gap, answers, id) == found)
 }
 
 fn find_in_draft(draft: PassageId, gap: Gap, answers: [Answer], id: PassageId) -> Size? {
