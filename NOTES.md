@@ -90,10 +90,12 @@ None.
   found by the words around it, and if it was removed, the same word elsewhere stands in for it.
   Once it has moved, the alternatives that it had can't be withdrawn.
 - A remembered alternative counts even if the same word elsewhere stands in for the one that has
-  gone. If the gap's word comes back without it, that withdraws it.
+  gone. A word has also gone if more than a tenth of its text has changed, with most of the eight
+  words on each side of it. If it comes back without the alternative, that withdraws it.
 - If a passage with an alternative is removed, and a copy without it stays, the alternative is kept
-  for those who opened either before the teacher's screen saw it go. To withdraw it, add it to an
-  exact copy, press `r`, and take it out again.
+  for those who opened either before the teacher's screen saw it go.
+- If the word is in a copy or a rewritten text, a remembered alternative can be withdrawn there,
+  once the teacher's screen has loaded that text with it.
 - A word is still its gap's word, for alternatives, Answers and dismissals, if only its case or the
   shape of an apostrophe or a hyphen has changed. So is one that differs by the dot on an i.
 - A record from when a line break, a zero-width space, ‘, ´ or · split a word is marked by the words

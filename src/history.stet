@@ -7,6 +7,9 @@ import ./wording { identity }
 // `word` is the `wording.identity` of the word at `position`.
 pub data Choice { position: Size, word: Text, alternatives: List<Text> }
 
+// A place in a later text that has had one of a draft's alternatives, for the same word.
+pub data Heir { file: Text, fingerprint: Text, position: Size, word: Text, alternative: Text }
+
 // A passage's text in one file, with the alternatives that it had when it was last loaded.
 pub data Draft {
   id: PassageId,
@@ -16,6 +19,8 @@ pub data Draft {
   copies: List<Text> = [],
   // When the screen first loaded a course that didn't have it.
   left_at: Moment? = none,
+  // An alternative can be withdrawn there, however different that text is.
+  heirs: List<Heir> = [],
 }
 
 // The drafts are in the order that they were last loaded.
@@ -43,12 +48,8 @@ pub fn History.after(self, passages: [Passage], now: Moment) -> History {
   var drafts = List<Draft>()
   for draft in @drafts {
     if present.has(draft.id.key()) or not draft.matters_after(drafts) { continue }
-
-    // Once a copy has had the same alternatives, they can be withdrawn in it.
-    copies = draft.copies.filter(
-      file => not today.any(other => other.id.file == file and other.has_all_of(draft))
-    )
-    drafts.push(Draft { ..draft, copies, left_at: draft.left_at else now })
+    heirs = draft.heirs + draft.new_heirs(today)
+    drafts.push(Draft { ..draft, heirs, left_at: draft.left_at else now })
   }
 
   earlier = drafts.size
@@ -63,6 +64,34 @@ pub fn History.after(self, passages: [Passage], now: Moment) -> History {
 // A draft that has no alternatives is kept only to show that an earlier one's were withdrawn.
 fn Draft.matters_after(self, earlier: [Draft]) -> Bool {
   not @choices.is_empty() or earlier.any(other => other.id.is_same(@id))
+}
+
+// Only those of its alternatives that have no heir yet are given one.
+fn Draft.new_heirs(self, today: [Draft]) -> List<Heir> {
+  var waiting = Set<(Text, Text)>(), heirs = List<Heir>()
+  for choice in @choices {
+    waiting.extend(choice.alternatives.map(alternative => (choice.word, alternative)))
+  }
+
+  for heir in @heirs { _ = waiting.swap_remove((heir.word, heir.alternative)) }
+  for later in today {
+    if waiting.is_empty() or not later.id.is_same(@id) { continue }
+    (file, fingerprint) = later.id.key()
+    for choice in later.choices {
+      for alternative in choice.alternatives {
+        if not waiting.has((choice.word, alternative)) { continue }
+        heirs.push(Heir {
+          file,
+          fingerprint,
+          position: choice.position,
+          word: choice.word,
+          alternative,
+        })
+      }
+    }
+  }
+
+  heirs
 }
 
 fn Draft.lesser_copies(self, today: [Draft]) -> List<Text> {

@@ -62,6 +62,25 @@ test "an alternative can be withdrawn as its passage is renamed and corrected" {
   ]))[0]
 }
 
+test "an alternative that was carried into a rewritten text can be withdrawn there" {
+  rewritten = "The sky changed. Soon big grey rain fell."
+  stages: List<List<(Str, Str)>> = [[("a.txt", with_gray)], [("a.txt", rewritten)]]
+  expect marks_of(ana, loaded(stages))[0]
+
+  carried = rewritten.replace("grey", gray)
+  expect marks_of(ana, loaded([stages[0], [("a.txt", carried)], [("b.txt", other_text)]]))[0]
+  expect not marks_of(ana, loaded([stages[0], [("a.txt", carried)], stages[1]]))[0]
+}
+
+test "withdrawing an alternative from another use of the word doesn't touch one that has gone" {
+  (both, without_own) = (text.replace("grey", gray), text.replace_first("grey", "dark"))
+  expect marks_of(ana, loaded([
+    [("a.txt", both)],
+    [("a.txt", without_own.replace("grey", gray))],
+    [("a.txt", without_own)],
+  ]))[0]
+}
+
 test "a new passage doesn't get the alternatives of the one that had its file name" {
   ben = gave_gray(one_level([("a.txt", "Tom has a cat. Its grey fur is soft.")]), day(3))
   stages: List<List<(Str, Str)>> = [

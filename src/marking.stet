@@ -193,11 +193,8 @@ fn is_remembered(
 
     position = find_allowed(draft, answer, answers, id) else continue
     is_replaced = drafts[at + 1..].any(
-      later => replaces(later.id, draft, position, answer.gap, answers, id, opened_at)
-    )
-      or passages.any(
-        later => replaces(later.id, draft, position, answer.gap, answers, id, opened_at)
-      )
+      later => replaces(later.id, draft, position, answer, answers, id, opened_at)
+    ) or passages.any(later => replaces(later.id, draft, position, answer, answers, id, opened_at))
     if not is_replaced { return true }
   }
 
@@ -231,10 +228,10 @@ spec fn still_allows(
   drafts.get(at) is some(draft)
     and find_allowed(draft, answer, answers, id) is some(position)
     and (every later in drafts[at + 1..] {
-      not replaces(later.id, draft, position, answer.gap, answers, id, opened_at)
+      not replaces(later.id, draft, position, answer, answers, id, opened_at)
     })
     and every later in passages {
-      not replaces(later.id, draft, position, answer.gap, answers, id, opened_at)
+      not replaces(later.id, draft, position, answer, answers, id, opened_at)
     }
 }
 
@@ -259,12 +256,13 @@ fn find_allowed(draft: Draft, answer: Answer, answers: [Answer], id: PassageId) 
 }
 
 // Returns whether `later` has the gap's own word, or the one at `position` in the draft, which may
-// have stood in for it. The same word in another sentence doesn't count.
+// have stood in for it. The same word in a new sentence counts only once it has had this answer as
+// an alternative, and one that was already in the draft never does.
 fn replaces(
   later: PassageId,
   draft: Draft,
   position: Size,
-  gap: Gap,
+  answer: Answer,
   answers: [Answer],
   id: PassageId,
   opened_at: Moment,
@@ -273,8 +271,18 @@ fn replaces(
   claim if result { later.is_same(id) }
 
   // Its former draft speaks for such a text, and knows just where the word is.
-  if later.was_read_as(id) { return false }
-  if not (later.is_same(id) and draft.gives_way_to(later, opened_at)) { return false }
+  if later.was_read_as(id) or not later.is_same(id) { return false }
+
+  gap = answer.gap
+  is_heir = draft.heirs.any(
+    heir => heir.file == later.file
+      and heir.fingerprint == later.fingerprint
+      and Gap { ..gap, alternatives: [heir.alternative] }.accepts(answer.typed)
+      and find_in_draft(later, gap, answers, id) == heir.position
+      and (later.follow(heir.position, draft.id) else position) == position
+  )
+  if is_heir { return true }
+  if not draft.gives_way_to(later, opened_at) { return false }
   id.follow(gap.position, later) is not none
     or (draft.id.follow(position, later) is some(found)
       and find_in_draft(later, gap, answers, id) == found)
