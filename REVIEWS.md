@@ -1,4 +1,7 @@
 # Reviews
+Bugs 1 to 4 of the first review, and 1 and 3 of the second, have since been fixed. So have the first
+review's points that the highlight gives a word away, and that the last ending can stay in the gap
+before. The rest still stand.
 
 ## 2027-01-07, at 7dd0b2a
 I read the code, and typed into the built program on a terminal. These gave no bug: 24 random
