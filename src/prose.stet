@@ -125,7 +125,8 @@ fn read_spellings(rest: Str, is_attached: Bool) -> (List<Text>, Size) {
   (inside, some(after)) = braced.cut('}') else fail invalid(:unclosed_brace, rest)
   if inside.has('{') { fail invalid(:unclosed_brace, rest) }
 
-  spellings: List<Text> = inside.split('|').map(spelling => Text(spelling.trim()))
+  spellings: List<Text> = inside.split('|')
+    .map(spelling => Text(unicode.trim_where(spelling, c => c.is_space() or c == '\u{ad}')))
   is_one_word = not spellings[0].is_empty() and word_size(spellings[0]) == spellings[0].size
   if not is_one_word or is_attached or word_size(after) > 0 { fail invalid(:not_whole_word, rest) }
 

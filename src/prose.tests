@@ -60,6 +60,11 @@ test "marks around a part of a word count for the whole word" {
   ]
 }
 
+test "a line can end in a soft hyphen at the edge of a word in braces" {
+  expect parse("\{\u{ad}\na\u{ad}\n|b\u{ad}\n}") == parse(`{a|b}`)
+  expect parse("\{a|\u{ad}\n}") fails InvalidMarkup { mistake: :invalid_alternative, .. }
+}
+
 test "a mistake in the marks is refused, with the text near it" {
   expect parse("a [b c") fails InvalidMarkup { mistake: :unclosed_bracket, near: "[b c" }
   expect parse("[a [b]") fails InvalidMarkup { mistake: :unclosed_bracket, near: "[a [b]" }
