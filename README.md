@@ -122,8 +122,9 @@ mended or removed. Everything else goes on as usual.
 
 ## Changing or removing a passage
 While a gap's word is in its passage, the alternatives in your file decide, so you can withdraw one
-by taking it out. Once the word or the passage has gone, the gap keeps the alternatives that your
-screen last loaded or accepted for it, besides those that it had when the student opened it.
+by taking it out. But once the word has moved, a student keeps those that it had when they opened it.
+Once the word or the passage has gone, the gap also keeps the alternatives that your screen last
+loaded or accepted for it.
 
 An edit that your screen never loaded can't be remembered. So if you add or withdraw an alternative
 by hand, open your screen or press `r` before you remove its word or its passage.
@@ -174,14 +175,15 @@ that aren't proved.
   - Only tested: that `Cut capitals` does let nouns be cut, that some letters are always hidden, and
     finding the repeats.
 - **Marking (3).** An answer is right if it spells the word that was cut or one of the teacher's
-  alternatives, today's or remembered, and is wrong otherwise. Today's alternatives count only if today's text has that
-  word, in any case and with any shape of apostrophe or hyphen. If the word has moved or gone, the
-  alternatives that it had when the passage was opened still count. Opening or handing in a passage
-  reads the teacher's files again, and goes by them if they load. A passage is passed exactly when
-  its right answers reach the pass mark.
-  - Only tested: reading alternatives from a file, which spellings count as the same, and which word
-    is the gap's if an edited text has that word several times. So are which alternatives are
-    remembered, and that removing a passage or changing a word's case takes no mark away (16).
+  alternatives, today's or remembered, and is wrong otherwise. Today's alternatives count if
+  today's text has that word, in any case and with any shape of apostrophe or hyphen. If an edit has
+  moved or removed the word, the alternatives that it had when the passage was opened still count.
+  Opening or handing in a passage reads the teacher's files again, and goes by them if they load. A
+  passage is passed exactly when its right answers reach the pass mark.
+  - Only tested: reading alternatives from a file, which spellings count as the same, which word is
+    the gap's if an edited text has that word several times, which alternatives are remembered, and
+    marking a record from when more words were split. So it's only tested that removing a passage or
+    changing a word's case takes no mark away (16).
 - **No repeats (4).** A passage is never added to a record that has the same one, and nothing
   removes one from it. A passage that's opened is also in none of the other records that were found
   for the student, and goes on the screen only after a save has succeeded. The program writes a record
@@ -229,9 +231,9 @@ that aren't proved.
 - **Typing (13 to 15).** A key changes only the current gap and, with `Move on`, later ones that were
   empty. A typed character is added once, after the current gap's letters, and they keep their order
   if some move on. Typing never goes round to the first gap. A letter that makes its gap right moves
-  nothing on, and handing in leaves that gap right. Backspace changes gap only from an empty one, and then goes back one and erases
-  nothing. Without `Move on`, neither a letter nor Backspace leaves the gap. A passage keeps the
-  setting that it was opened with.
+  nothing on, and if the current gap is right, it stays right when the student hands in. Backspace
+  changes gap only from an empty one, and then goes back one and erases nothing. Without `Move on`,
+  neither a letter nor Backspace leaves the gap. A passage keeps the setting that it was opened with.
   - It's only tested that right answers typed straight on end up in their own gaps (17), and that
     the highlight doesn't depend on the hidden letters.
   - Only tested: reading the setting, which characters are ignored, that letters do move on and
