@@ -1188,3 +1188,114 @@ test "handing in gives the last gap its ending, though the one before could keep
     press(ana, "y", "2/2")
   })
 }
+
+test "Passages lists the easiest first, with their common and rarer gaps" with scenarios {
+  with_one_level(() => {
+    write_file("c/course.txt", "Levels: A1, A2")
+    write_file("c/common-words.txt", "was and")
+    write_passage("z", bag)
+    write_file("c/passages/a.txt", "Level: A2\n{cat}")
+    desk = start_command("teacher c", has_terminal: true)
+    press(desk, "\t", "Common gaps")
+    expect rows_on(desk) == ["z.txt A1 3 2", "a.txt A2 0 4"]
+  })
+}
+
+test "the screen names the first damaged record, and the printed report names them all"
+    with scenarios {
+  with_one_level(() => {
+    write_passage("bag", bag)
+    take_only_passage("Ana", "Maria lost", "as nd nd port ide")
+    for name in ["x", "y"] { write_file("c/results/{name}.json", "?") }
+    shown = screen(open_desk())
+    expect shown.lines().any(line => line.words().list() is ["Ana", _, "A1"])
+    unwrapped = shown.words().list().join(" ")
+    expect unwrapped.contains("results/x.json is damaged") and unwrapped.contains("(and 1 more)")
+
+    printed = run_command("report c")
+    expect printed.exit_code == 1 and totals() == ["5/5"]
+    for name in ["x", "y"] {
+      expect printed.stderr.contains("results/{name}.json is damaged")
+    }
+  })
+}
+
+test "a new pass mark changes a finished test's level" with scenarios {
+  with_one_level(() => {
+    write_passage("bag", bag)
+    take_only_passage("Ana", "Maria lost", "as nd nd")
+    expect totals() == ["3/5"] and run_command("report c").stdout.contains("Likely level: A1")
+
+    write_file("c/course.txt", "Levels: A1\nPass mark: 61")
+    printed = run_command("report c").stdout
+    expect totals() == ["3/5"] and printed.contains("Likely level: below A1")
+    expect printed.contains("A passage is passed at 61% of all words.")
+  })
+}
+
+test "an answer can be accepted from the dismissed list" with scenarios {
+  with_one_level(() => {
+    write_passage("sky", sky)
+    take_only_passage("Ana", "Maria looked", "ay me")
+    desk = open_answers()
+    press(desk, "ds", "These answers are dismissed")
+    press(desk, "\r", "Given by Ana.")
+    press(desk, "a", "This list is empty. There are no dismissed answers.")
+    expect read_file("c/passages/sky.txt") == "Level: A1\n{with_gray}" and totals() == ["2/2"]
+  })
+}
+
+test "neither a printed report nor a student's terminal remembers an alternative" with scenarios {
+  with_one_level(() => {
+    write_passage("sky", sky)
+    take_only_passage("Ana", "Maria looked", "ay me")
+    write_passage("sky", with_gray)
+    expect totals() == ["2/2"]
+    take_only_passage("Ben", "Maria looked", "ay me")
+    retire_sky()
+    expect totals() == ["1/2", "2/2"] and read_file(history_file) is none
+  })
+}
+
+test "a word that comes back without its alternative withdraws it" with scenarios {
+  with_one_level(() => {
+    write_passage("sky", sky)
+    take_only_passage("Ana", "Maria looked", "ay me")
+    desk = accept_first()
+    write_passage("sky", sky.replace("grey", "dark"))
+    desk.type_text("r")
+    wait(1s)
+    expect totals() == ["2/2"]
+
+    write_passage("sky", sky)
+    press(desk, "r", "gray")
+    expect totals() == ["1/2"] and rows_on(desk) == ["sky.txt grey gray 1"]
+  })
+}
+
+test "a remembered mark is missing while the history is damaged, and returns with it"
+    with scenarios {
+  with_one_level(() => {
+    write_passage("sky", sky)
+    take_only_passage("Ana", "Maria looked", "ay me")
+    close(accept_first())
+    retire_sky()
+    saved = read_file(history_file) else panic("nothing was remembered")
+    write_file(history_file, "?")
+    printed = run_command("report c")
+    expect printed.exit_code == 0 and printed.stderr.contains("remembered.json is damaged")
+    expect totals() == ["1/2"]
+
+    write_file(history_file, saved)
+    expect totals() == ["2/2"]
+  })
+}
+
+// README.md gives this as a known limit.
+test "a wrong ending that begins with the letter shown puts a student out of step" with scenarios {
+  with_moving_on(bag, () => {
+    take_only_passage("Ana", "Maria lost", "as an nd port ide")
+    take_only_passage("Ben", "Maria lost", "asanndportide")
+    expect totals() == ["4/5", "1/5"]
+  })
+}
