@@ -1,12 +1,10 @@
 // A teacher's course: its levels, its passages and its common words, read from the text of her
 // files.
-import codec
-import json { Json }
-import sha256
 import unicode
 import ./gaps { Gap }
 import ./history { Draft, History }
 import ./markup
+import ./passage_id { PassageId }
 import ./prose { Prose }
 import ./protection { Rules }
 import ./wording { Wording }
@@ -16,52 +14,6 @@ pub const word_list_file = "common-words.txt"
 pub const passage_folder = "passages"
 
 pub type Percent = Int where 1 <= it <= 100
-
-// `fingerprint` is a hash of the words, without their case, punctuation or marks. `wording` is none
-// only in a record from before it was saved. `former` is how an older record would have the same
-// text, if its words were split differently then.
-pub data PassageId is Json {
-  file: Text,
-  fingerprint: Text,
-  wording: Wording? = none,
-  former: Reading? = none,
-}
-
-pub data Reading { fingerprint: Text, wording: Wording }
-
-// A passage is still the same one after its file is renamed, or after its text is corrected. If
-// both were done, it's the same so long as few of its words changed.
-pub fn PassageId.is_same(self, other: PassageId) -> Bool {
-  claim if @shares_file_or_text(other) { result }
-
-  @shares_file_or_text(other)
-    or (@wording is some(these) and other.wording is some(those) and these.is_close_to(those))
-    or (@former is some(reading) and other.is_close_to(reading))
-    or (other.former is some(reading) and @is_close_to(reading))
-}
-
-fn PassageId.is_close_to(self, reading: Reading) -> Bool {
-  @fingerprint == reading.fingerprint
-    or (@wording is some(own) and own.is_close_to(reading.wording))
-}
-
-// Returns whether `seen` is an older record's reading of this very text.
-pub fn PassageId.was_read_as(self, seen: PassageId) -> Bool {
-  @former?.fingerprint == seen.fingerprint
-}
-
-pub fn PassageId.shares_file_or_text(self, other: PassageId) -> Bool {
-  @file == other.file or @fingerprint == other.fingerprint
-}
-
-// Two ids with the same key are of one text in one file.
-pub fn PassageId.key(self) -> (Text, Text) { (@file, @fingerprint) }
-
-// Returns where the word at `position` is in another draft, unless it has been removed.
-pub fn PassageId.follow(self, position: Size, draft: PassageId) -> Size? {
-  if @fingerprint == draft.fingerprint { return position }
-  (try @wording).counterpart(position, try draft.wording)
-}
 
 // `level` is a position in the course's levels, and `source` is all that the file held.
 pub data Passage {
@@ -227,14 +179,14 @@ spec fn has_own_identities(passage: Passage) -> Bool {
 }
 
 pub fn Course.passage_in(self, file: Str) -> read Passage? {
-  @passages.first_where(passage => passage.id.file == file)
+  @passages.first_where(passage => passage.id.file() == file)
 }
 
 // Returns the course as it is once this passage has been saved in its file.
 pub fn Course.with_passage(self, saved: Passage) -> Course {
   Course {
     ..self,
-    passages: @passages.map(passage => if passage.id.file == saved.id.file {
+    passages: @passages.map(passage => if passage.id.file() == saved.id.file() {
       saved
     } else {
       passage
@@ -246,8 +198,8 @@ pub fn Course.with_passage(self, saved: Passage) -> Course {
 pub fn Course.with_history(take self, take history: History) -> Course {
   formers = @passages.filter_map(passage => passage.former_draft)
   present =
-    Set.of(@passages.map(passage => passage.id.key()) + formers.map(draft => draft.id.key()))
-  gone = history.drafts.filter(draft => not present.has(draft.id.key()))
+    Set.of(@passages.map(passage => passage.id.version) + formers.map(draft => draft.id.version))
+  gone = history.drafts.filter(draft => not present.has(draft.id.version))
   Course { ..self, history, other_drafts: gone + formers }
 }
 
@@ -361,24 +313,14 @@ fn parse_passage(file: Str, source: Str, settings: Settings) -> Passage {
     fail Problem { message: "it has no word to cut after its opening sentence" }
   }
 
-  var id = id_of(file, read_words(text)), former_draft: Draft? = none
+  var former_draft: Draft? = none
   if prose.parse_as_formerly(tidied) is some(former) and former.words.size != text.words.size {
-    reading = read_words(former)
-    former_draft = Draft.new(id_of(file, reading), former.words)
-    id.former = reading
+    former_draft = Draft.new(PassageId.new(file, former), former.words)
   }
 
+  id = PassageId.new(file, text, former_draft?.id)
   identities = text.words.map(word => wording.identity(word.text))
   Passage { id, level, text, identities, gaps: cuts, source, former_draft }
-}
-
-fn read_words(text: Prose) -> Reading {
-  keys = text.words.map(word => prose.key(word.text))
-  Reading { fingerprint: codec.hex(sha256.sha256(keys.join(" "))), wording: Wording.new(keys) }
-}
-
-fn id_of(file: Str, take reading: Reading) -> PassageId {
-  PassageId { file, fingerprint: reading.fingerprint, wording: reading.wording }
 }
 
 fn listed_words(list: Str) -> Set<Text> {
@@ -390,7 +332,7 @@ fn listed_words(list: Str) -> Set<Text> {
 fn widespread_words(passages: [Passage]) -> Set<Text> {
   var counts = Map<Text, Int>(), fingerprints = Set<Text>()
   for passage in passages {
-    if not fingerprints.add(passage.id.fingerprint) { continue }  // A copy doesn't count.
+    if not fingerprints.add(passage.id.fingerprint()) { continue }  // A copy doesn't count.
     for key in Set.of(passage.text.words.map(word => prose.key(word.text))) {
       counts.increment(key)
     }

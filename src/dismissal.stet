@@ -1,6 +1,7 @@
 // The wrong answers that the teacher has finished with, and the rows that this keeps off her list.
 import json { Json }
-import ./course { Course, PassageId }
+import ./course { Course }
+import ./passage_id { PassageId }
 import ./prose
 import ./review { Row, Spot }
 import ./student { Student }
@@ -17,11 +18,11 @@ pub fn Dismissals.new() -> Dismissals { Dismissals { entries: [] } }
 // Returns each draft of a passage whose words are known, from today's course or from a record.
 pub fn known_drafts(records: [Student], course: Course) -> List<PassageId> {
   var drafts = course.passages.map(passage => passage.id)
-  var known = Set.of(drafts.map(id => id.key()))
+  var known = Set.of(drafts.map(id => id.version))
   for record in records {
     for attempt in record.attempts {
       id = attempt.passage
-      if id.wording is not none and known.add(id.key()) { drafts.push(id) }
+      if id.wording is not none and known.add(id.version) { drafts.push(id) }
     }
   }
 
@@ -83,5 +84,5 @@ fn Dismissal.spots(self, drafts: [PassageId]) -> List<Spot> {
     done += 1
   }
 
-  @given_at + reached.map(((id, position)) => Spot { fingerprint: id.fingerprint, position })
+  @given_at + reached.map(((id, position)) => Spot { fingerprint: id.fingerprint(), position })
 }

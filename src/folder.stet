@@ -296,7 +296,7 @@ pub fn accept(folder: Path, shown: Proposal) -> Acceptance {
   // are just those that this makes, in the course and the records as they've now been read.
   claim before replace_passage(_, passage, amended) {
     passage.source == shown.passage.source
-      and passage.id.file == shown.row.file
+      and passage.id.file() == shown.row.file
       and passage.with_alternative(shown.row.position, shown.row.answer) == amended
       and any load_course(_) returned earlier {
         any load_roster(_) returned found {
@@ -343,7 +343,7 @@ pub fn accept(folder: Path, shown: Proposal) -> Acceptance {
 }
 
 fn replace_passage(folder: Path, passage: Passage, amended: Passage) {
-  io.update("{folder}/{passage_folder}/{passage.id.file}", wait: longest_wait, contents => {
+  io.update("{folder}/{passage_folder}/{passage.id.file()}", wait: longest_wait, contents => {
     if not (contents is some(saved) and saved == passage.source.bytes) { fail has_changed(passage) }
     copy amended.source.bytes
   }) catch io.Error(e) {
@@ -360,7 +360,7 @@ fn replace_passage(folder: Path, passage: Passage, amended: Passage) {
 
 // Returns none if there's no telling.
 fn is_on_disk(folder: Path, passage: Passage) -> Bool? {
-  source = io.read_text("{folder}/{passage_folder}/{passage.id.file}") catch e {
+  source = io.read_text("{folder}/{passage_folder}/{passage.id.file()}") catch e {
     return if e.reason is :missing | :not_utf8 { false } else { none }
   }
 
@@ -369,7 +369,7 @@ fn is_on_disk(folder: Path, passage: Passage) -> Bool? {
 
 fn has_changed(passage: Passage) -> Trouble {
   Trouble {
-    message: "Not accepted. {passage.id.file} has changed since it was loaded. Go back and press r.",
+    message: "Not accepted. {passage.id.file()} has changed since it was loaded. Go back and press r.",
   }
 }
 

@@ -199,7 +199,7 @@ test "a student is given just the passages that are in none of their records" (e
       :copy_damaged => Fs.files["c/results/{number}.json"] = []
       :copy_record(visitor, at) => {
         copy_in("{number}.json", visitors[visitor], at)
-        _ = seen[visitor / 3].add(small.passages[at].id.file)
+        _ = seen[visitor / 3].add(small.passages[at].id.file())
       }
       :visit(visitor) => {
         name = visitors[visitor]
@@ -208,7 +208,7 @@ test "a student is given just the passages that are in none of their records" (e
         var next = open_next("c", name, small).passage
         expect was_mid_test or (next is none) == (theirs.size == small.passages.size)
         while next is some(passage) {
-          expect theirs.add(passage.id.file)
+          expect theirs.add(passage.id.file())
           if not hand_in("c", name, passage, endings(passage, number % 6), small).is_mid_test() {
             break
           }
@@ -227,8 +227,8 @@ test "three terminals that open a passage at once, in three records, get differe
   for at, name in names { copy_in("{at}.json", name, at) }
   simulate(only: [], () => {
     given = tasks.map(names, name => open_next("c", name, small_course()).passage)
-    expect Set.of(given.filter_map(passage => passage?.id.file))
-      == Set.of(small_course().passages[3..].map(passage => passage.id.file))
+    expect Set.of(given.filter_map(passage => passage?.id.file()))
+      == Set.of(small_course().passages[3..].map(passage => passage.id.file()))
   })
 }
 

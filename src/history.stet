@@ -1,6 +1,8 @@
 // The alternatives that the teacher's screen has loaded, kept for when their words have gone.
+import format { Flat }
 import json { Json }
-import ./course { Passage, PassageId }
+import ./course { Passage }
+import ./passage_id { PassageId, Version }
 import ./prose { Word }
 import ./wording { identity }
 
@@ -8,7 +10,7 @@ import ./wording { identity }
 pub data Choice { position: Size, word: Text, alternatives: List<Text> }
 
 // A place in a later text that has had one of a draft's alternatives, for the same word.
-pub data Heir { file: Text, fingerprint: Text, position: Size, word: Text, alternative: Text }
+pub data Heir { version: Flat<Version>, position: Size, word: Text, alternative: Text }
 
 // A passage's text in one file, with the alternatives that it had when it was last loaded.
 pub data Draft {
@@ -42,12 +44,12 @@ pub fn Draft.new(take id: PassageId, words: [Word]) -> Draft {
 pub fn History.after(self, passages: [Passage], now: Moment) -> History {
   var today = passages.filter_map(passage => passage.former_draft)
   for passage in passages { today.push(Draft.new(passage.id, passage.text.words)) }
-  today.sort_by(draft => draft.id.file[..])
+  today.sort_by(draft => draft.id.file())
 
-  present = Set.of(today.map(draft => draft.id.key()))
+  present = Set.of(today.map(draft => draft.id.version))
   var drafts = List<Draft>()
   for draft in @drafts {
-    if present.has(draft.id.key()) or not draft.matters_after(drafts) { continue }
+    if present.has(draft.id.version) or not draft.matters_after(drafts) { continue }
     heirs = draft.heirs + draft.new_heirs(today)
     drafts.push(Draft { ..draft, heirs, left_at: draft.left_at else now })
   }
@@ -76,13 +78,11 @@ fn Draft.new_heirs(self, today: [Draft]) -> List<Heir> {
   for heir in @heirs { _ = waiting.swap_remove((heir.word, heir.alternative)) }
   for later in today {
     if waiting.is_empty() or not later.id.is_same(@id) { continue }
-    (file, fingerprint) = later.id.key()
     for choice in later.choices {
       for alternative in choice.alternatives {
         if not waiting.has((choice.word, alternative)) { continue }
         heirs.push(Heir {
-          file,
-          fingerprint,
+          version: later.id.version,
           position: choice.position,
           word: choice.word,
           alternative,
@@ -97,8 +97,10 @@ fn Draft.new_heirs(self, today: [Draft]) -> List<Heir> {
 fn Draft.lesser_copies(self, today: [Draft]) -> List<Text> {
   if @choices.is_empty() { return [] }
   today.filter_map(
-    other => if other.id.file != @id.file and other.id.is_same(@id) and not other.has_all_of(self) {
-      some(other.id.file)
+    other => if other.id.file() != @id.file()
+        and other.id.is_same(@id)
+        and not other.has_all_of(self) {
+      some(other.id.file())
     } else {
       none
     }
@@ -106,7 +108,7 @@ fn Draft.lesser_copies(self, today: [Draft]) -> List<Text> {
 }
 
 fn Draft.has_all_of(self, other: Draft) -> Bool {
-  @id.fingerprint == other.id.fingerprint
+  @id.shares_text(other.id)
     and other.choices.all(
       wanted => @choices.any(
         own => own.position == wanted.position
@@ -119,5 +121,5 @@ fn Draft.has_all_of(self, other: Draft) -> Bool {
 // the passage at that time. A copy that never had them has none, until the draft has gone.
 pub fn Draft.gives_way_to(self, later: PassageId, opened_at: Moment) -> Bool {
   later.is_same(@id)
-    and (not @copies.has(later.file) or (@left_at is some(left) and left < opened_at))
+    and (not @copies.has(later.file()) or (@left_at is some(left) and left < opened_at))
 }

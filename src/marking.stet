@@ -1,9 +1,10 @@
 // Scores the answers to a passage. Only what was typed is saved, and it's marked afresh each time,
 // so an alternative that the teacher adds later counts for earlier students too.
 import json { Json }
-import ./course { Course, Passage, PassageId }
+import ./course { Course, Passage }
 import ./gaps { Gap, spells }
 import ./history { Draft }
+import ./passage_id { PassageId }
 import ./prose
 import ./wording { identity }
 
@@ -275,8 +276,7 @@ fn replaces(
 
   gap = answer.gap
   is_heir = draft.heirs.any(
-    heir => heir.file == later.file
-      and heir.fingerprint == later.fingerprint
+    heir => heir.version == later.version
       and Gap { ..gap, alternatives: [heir.alternative] }.accepts(answer.typed)
       and find_in_draft(later, gap, answers, id) == heir.position
       and (later.follow(heir.position, draft.id) else position) == position
@@ -289,7 +289,7 @@ fn replaces(
 }
 
 fn find_in_draft(draft: PassageId, gap: Gap, answers: [Answer], id: PassageId) -> Size? {
-  find_among((try draft.wording).identities(), draft.fingerprint == id.fingerprint, gap, answers)
+  find_among((try draft.wording).identities(), draft.shares_text(id), gap, answers)
 }
 
 // How many words away another gap can be, and still help to tell where a word has moved to.
@@ -297,7 +297,7 @@ const neighborhood = 8
 
 // Returns where the gap's word is in `passage`, which is today's version of the passage `id`.
 pub fn find_word(passage: Passage, gap: Gap, answers: [Answer], id: PassageId) -> Size? {
-  find_among(passage.identities, passage.id.fingerprint == id.fingerprint, gap, answers)
+  find_among(passage.identities, passage.id.shares_text(id), gap, answers)
 }
 
 // `words` has the identities of a text's words. If the text has been edited and has the gap's word

@@ -39,14 +39,10 @@ pub fn runs(passage: Passage, course: Course) -> List<Run> {
 pub fn passage_advice(passage: Passage, course: Course) -> List<Text> {
   var advice = passage.gaps.flat_map(gap => stem_advice(gap))
   for other in course.passages {
-    if other.id.file != passage.id.file and other.id.is_same(passage.id) {
-      alike = if other.id.fingerprint == passage.id.fingerprint {
-        "the same"
-      } else {
-        "nearly the same"
-      }
+    if other.id.file() != passage.id.file() and other.id.is_same(passage.id) {
+      alike = if other.id.shares_text(passage.id) { "the same" } else { "nearly the same" }
 
-      advice.push("{other.id.file} has {alike} words, so a student gets only one of the two.")
+      advice.push("{other.id.file()} has {alike} words, so a student gets only one of the two.")
     }
   }
 

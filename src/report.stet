@@ -238,7 +238,10 @@ fn tally_text(tally: Tally) -> Text {
 }
 
 fn wrong_answers(number: Int, attempt: Attempt, course: Course) -> List<Line> {
-  var lines: List<Line> = [blank, Line { text: "{number}. {attempt.passage.file}", tone: :heading }]
+  var lines: List<Line> = [
+    blank,
+    Line { text: "{number}. {attempt.passage.file()}", tone: :heading },
+  ]
   marks = attempt.marks(course) else return lines + [Line { text: "Not handed in." }]
   for (title, is_common) in [("Common", true), ("Rarer", false)] {
     missed = marks.filter(mark => mark.is_common == is_common and not mark.is_right).map(mark => {

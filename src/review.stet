@@ -1,7 +1,8 @@
 // The class's wrong answers, gathered for the teacher to review, and what accepting one would do.
 import json { Json }
-import ./course { Course, Passage, PassageId }
+import ./course { Course, Passage }
 import ./marking { Answer }
+import ./passage_id { PassageId }
 import ./prose
 import ./report
 import ./student { Attempt, Student }
@@ -50,8 +51,8 @@ pub fn rows(records: [Student], course: Course) -> List<Row> {
       }
 
       found.push(Row {
-        file: course.passages[passage].id.file,
-        fingerprint: course.passages[passage].id.fingerprint,
+        file: course.passages[passage].id.file(),
+        fingerprint: course.passages[passage].id.fingerprint(),
         position,
         word: course.passages[passage].text.words[position].text,
         answer: alike.map(given => given.spelling).min() else panic("a group is never empty"),
@@ -73,14 +74,14 @@ fn wrong_answers(record: Size, attempt: Attempt, course: Course) -> List<Given> 
     if passage.id.is_same(attempt.passage) { versions.push(at) }
   }
 
-  versions.sort_by(version => course.passages[version].id.file[..])
+  versions.sort_by(version => course.passages[version].id.file())
   for mark in marking.mark(answers, attempt.passage, attempt.shown_at, course) {
     (gap, typed) = (mark.answer.gap, mark.answer.typed)
     if mark.is_right or typed.is_empty() { continue }
     for version in versions {
       position =
         marking.find_word(course.passages[version], gap, answers, attempt.passage) else continue
-      spot = Spot { fingerprint: attempt.passage.fingerprint, position: gap.position }
+      spot = Spot { fingerprint: attempt.passage.fingerprint(), position: gap.position }
       found.push(Given { home: (version, position), spot, record, spelling: gap.whole_word(typed) })
       break
     }
@@ -223,7 +224,9 @@ pub proof fn accepting_loses_no_mark(
   opened_at: Moment,
 ) {
   require row.position < passage.text.words.size
-  require every other in course.passages { other.id.file != passage.id.file or other == passage }
+  require every other in course.passages {
+    other.id.file() != passage.id.file() or other == passage
+  }
 
   claim if passage.with_alternative(row.position, row.answer) is some(amended)
       and marking.is_right(answer, answers, id, opened_at, course) {

@@ -1,10 +1,11 @@
 // A student's record: every passage that they've been shown, and what they typed.
 import json { Json }
 import unicode
-import ./course { Course, Passage, PassageId, find_level }
+import ./course { Course, Passage, find_level }
 import ./gaps { Gap }
 import ./ladder { Outcome }
 import ./marking { Answer, Mark, Score }
+import ./passage_id { PassageId }
 import ./prose
 
 pub data Attempt {

@@ -1,7 +1,7 @@
 import random
 import ./samples { endings, small_course, take_passages }
 
-fn Student.files(self) -> List<Text> { @attempts.map(attempt => attempt.passage.file) }
+fn Student.files(self) -> List<Text> { @attempts.map(attempt => attempt.passage.file()) }
 
 fn Student.open(edit self, from_course: Course = small_course(), luck: Size = 0) -> Passage? {
   @open_next(from_course, [], luck, Moment.epoch())
@@ -38,7 +38,7 @@ test "a test ends if its last passage is left" {
 
 test "luck picks among a level's passages" {
   var ana = Student.new("Ana")
-  expect ana.open(luck: 7)?.id.file == "A2-Friday.txt"
+  expect ana.open(luck: 7)?.id.file() == "A2-Friday.txt"
 }
 
 test "handing in twice is the same as once" {
@@ -162,7 +162,7 @@ fn check_turns(turns: [(Terminal, Right)]) {
   for (terminal, right) in turns {
     if open.swap_remove(terminal) is some((passage, test_number)) {
       ana.hand_in(passage, endings(passage, right), long, [])
-      stored[passage.id.file] = endings(passage, right)
+      stored[passage.id.file()] = endings(passage, right)
       latest[test_number] = Outcome { level: passage.level, passed: right >= 3 }
     } else if ana.open(long, right) is some(passage) {
       open[terminal] = (passage, ana.finished_tests)
@@ -174,7 +174,7 @@ fn check_turns(turns: [(Terminal, Right)]) {
     ana = json.decode_saved<Student>(json.encode(ana))
     for attempt in ana.attempts {
       typed = attempt.answers.map(answers => answers.map(answer => answer.typed))
-      expect typed == stored.get(attempt.passage.file)
+      expect typed == stored.get(attempt.passage.file())
     }
   }
 }

@@ -256,7 +256,7 @@ fn passage_list(edit desk: Desk) {
 
 fn passage_cell(passage: Passage, column: Size, course: Course) -> Text {
   match column {
-    0 => passage.id.file
+    0 => passage.id.file()
     1 => course.levels[passage.level]
     2 => "{passage.gaps.count(gap => course.is_common(gap.word))}"
     else => "{passage.gaps.count(gap => not course.is_common(gap.word))}"
@@ -264,7 +264,7 @@ fn passage_cell(passage: Passage, column: Size, course: Course) -> Text {
 }
 
 fn passage_page(passage: Passage, course: Course) {
-  widgets.title_bar(passage.id.file, course.levels[passage.level])
+  widgets.title_bar(passage.id.file(), course.levels[passage.level])
   ui.scroll("preview", () => ui.column(gap: 1, () => {
     ui.styled_text(preview.runs(passage, course))
     for advice in preview.passage_advice(passage, course) { ui.text(advice, style: alarm) }
