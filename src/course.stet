@@ -1,6 +1,7 @@
 // A teacher's course: its levels, its passages and its common words, read from the text of her
 // files.
 import unicode
+import ./former_split
 import ./gaps { Gap }
 import ./history { Draft, History }
 import ./markup
@@ -24,8 +25,6 @@ pub data Passage {
   identities: List<Text>,
   gaps: List<Gap>,
   source: Text,
-  // Its alternatives, by the words of `id.former`.
-  former_draft: Draft? = none,
 } where not gaps.is_empty() and identities.size == text.words.size
 
 // Returns none if the word at `position` can't have that alternative.
@@ -72,9 +71,11 @@ pub data Course {
   common_words: Set<Text>,
   // If she gave no list, the common words were worked out from the passages.
   has_word_list: Bool,
+  // Those of today's passages that an earlier release split differently, as it would read them.
+  former_drafts: List<Draft>,
   history: History = History {},
-  // The history's drafts that have gone, oldest first, and then the passages' former drafts.
-  other_drafts: List<Draft>,
+  // This is `history.retired_from` the course, kept because marking needs it for every record.
+  retired_drafts: List<Draft> = [],
   // Why the history couldn't be read or saved.
   history_problem: Text? = none,
 }
@@ -118,7 +119,7 @@ pub fn parse(settings_text: Str, word_list: Str?, files: [(Text, Text)]) -> Cour
     fail InvalidCourse { problems: ["{settings_file}: {e.message}"] }
   }
 
-  var passages = List<Passage>(), problems = List<Text>()
+  var passages = List<Passage>(), former_drafts = List<Draft>(), problems = List<Text>()
   if files.is_empty() {
     problems.push("{passage_folder}: there are no .txt files in it")
   }
@@ -129,10 +130,13 @@ pub fn parse(settings_text: Str, word_list: Str?, files: [(Text, Text)]) -> Cour
     invariant every passage in passages { has_own_identities(passage) }
     invariant if problems.is_empty() { passages.size == at }
 
-    passages.push(parse_passage(file, text, settings) catch e {
+    (parsed, former_draft) = parse_passage(file, text, settings) catch e {
       problems.push("{passage_folder}/{file}: {e.message}")
       continue
-    })
+    }
+
+    passages.push(parsed)
+    if take former_draft is some(draft) { former_drafts.push(draft) }
   }
 
   if not problems.is_empty() { fail InvalidCourse { problems } }
@@ -147,10 +151,10 @@ pub fn parse(settings_text: Str, word_list: Str?, files: [(Text, Text)]) -> Cour
     levels: settings.levels,
     pass_mark: settings.pass_mark,
     moves_on: settings.moves_on,
-    other_drafts: passages.filter_map(passage => passage.former_draft),
     passages,
     common_words,
     has_word_list: word_list is not none,
+    former_drafts,
   }
 }
 
@@ -194,19 +198,20 @@ pub fn Course.with_passage(self, saved: Passage) -> Course {
   }
 }
 
-// Today's passages speak for themselves, so marking needs only the drafts that have gone.
 pub fn Course.with_history(take self, take history: History) -> Course {
-  formers = @passages.filter_map(passage => passage.former_draft)
-  present =
-    Set.of(@passages.map(passage => passage.id.version) + formers.map(draft => draft.id.version))
-  gone = history.drafts.filter(draft => not present.has(draft.id.version))
-  Course { ..self, history, other_drafts: gone + formers }
+  retired_drafts = history.retired_from(self)
+  Course { ..self, history, retired_drafts }
 }
 
+// Returns the drafts that count as this passage, oldest first. Those of today's passages aren't
+// needed, since the passages speak for themselves.
 pub fn Course.drafts_of(self, id: PassageId) -> List<Draft> {
-  claim every draft in @other_drafts { result.has(draft) == draft.id.is_same(id) }
+  claim every draft in @retired_drafts + @former_drafts {
+    result.has(draft) == draft.id.is_same(id)
+  }
 
-  @other_drafts.filter(draft => draft.id.is_same(id))
+  @retired_drafts.filter(draft => draft.id.is_same(id))
+    + @former_drafts.filter(draft => draft.id.is_same(id))
 }
 
 pub fn Course.is_common(self, word: Str) -> Bool { @common_words.has(prose.key(word)) }
@@ -288,10 +293,11 @@ fn split_source(source: Str) -> (Str, Str) {
   (label, body else "")
 }
 
-fn parse_passage(file: Str, source: Str, settings: Settings) -> Passage {
-  claim if succeeds { result.level < settings.levels.size }
+// Returns the passage, and its former draft if it has one.
+fn parse_passage(file: Str, source: Str, settings: Settings) -> (Passage, Draft?) {
+  claim if succeeds { result.0.level < settings.levels.size }
   claim if succeeds {
-    is_cut_by(result, settings.rules) and has_own_identities(result)
+    is_cut_by(result.0, settings.rules) and has_own_identities(result.0)
   }
 
   (label, body) = split_source(source)
@@ -313,14 +319,10 @@ fn parse_passage(file: Str, source: Str, settings: Settings) -> Passage {
     fail Problem { message: "it has no word to cut after its opening sentence" }
   }
 
-  var former_draft: Draft? = none
-  if prose.parse_as_formerly(tidied) is some(former) and former.words.size != text.words.size {
-    former_draft = Draft.new(PassageId.new(file, former), former.words)
-  }
-
+  former_draft = former_split.draft_of(file, tidied, text)
   id = PassageId.new(file, text, former_draft?.id)
   identities = text.words.map(word => wording.identity(word.text))
-  Passage { id, level, text, identities, gaps: cuts, source, former_draft }
+  (Passage { id, level, text, identities, gaps: cuts, source }, former_draft)
 }
 
 fn listed_words(list: Str) -> Set<Text> {

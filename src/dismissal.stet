@@ -15,18 +15,18 @@ pub Dismissals is Json { is_saved = true }
 
 pub fn Dismissals.new() -> Dismissals { Dismissals { entries: [] } }
 
-// Returns each draft of a passage whose words are known, from today's course or from a record.
-pub fn known_drafts(records: [Student], course: Course) -> List<PassageId> {
-  var drafts = course.passages.map(passage => passage.id)
-  var known = Set.of(drafts.map(id => id.version))
+// Returns each version of a passage whose words are known, from today's course or from a record.
+pub fn known_versions(records: [Student], course: Course) -> List<PassageId> {
+  var versions = course.passages.map(passage => passage.id)
+  var known = Set.of(versions.map(id => id.version))
   for record in records {
     for attempt in record.attempts {
       id = attempt.passage
-      if id.wording is not none and known.add(id.version) { drafts.push(id) }
+      if id.wording is not none and known.add(id.version) { versions.push(id) }
     }
   }
 
-  drafts
+  versions
 }
 
 pub fn Dismissals.dismiss(edit self, row: Row, passage: PassageId) {
@@ -38,11 +38,11 @@ pub fn Dismissals.dismiss(edit self, row: Row, passage: PassageId) {
   })
 }
 
-pub fn Dismissals.restore(edit self, row: Row, drafts: [PassageId]) {
+pub fn Dismissals.restore(edit self, row: Row, versions: [PassageId]) {
   spots = row.given_at + [spot_of(row)]
   @entries.retain(
     entry => prose.key(entry.answer) != prose.key(row.answer)
-      or not entry.spots(drafts).any(spot => spots.has(spot))
+      or not entry.spots(versions).any(spot => spots.has(spot))
   )
 }
 
@@ -50,12 +50,12 @@ pub fn Dismissals.restore(edit self, row: Row, drafts: [PassageId]) {
 pub fn Dismissals.select(
   self,
   rows: [Row],
-  drafts: [PassageId],
+  versions: [PassageId],
   wants_dismissed: Bool,
 ) -> List<Row> {
   var by_answer = Map<Text, Set<Spot>>()
   for entry in @entries {
-    by_answer.get_or_insert(prose.key(entry.answer), Set()).extend(entry.spots(drafts))
+    by_answer.get_or_insert(prose.key(entry.answer), Set()).extend(entry.spots(versions))
   }
 
   // When a word is removed, its answers go to another gap. They stay dismissed there, but mustn't
@@ -71,14 +71,18 @@ fn spot_of(row: Row) -> Spot {
   Spot { fingerprint: row.fingerprint, position: row.position }
 }
 
-// Follows the gap from draft to draft, since corrections can add up to more than one step allows.
-fn Dismissal.spots(self, drafts: [PassageId]) -> List<Spot> {
+// Follows the gap from version to version, since corrections can add up to more than one step
+// allows.
+fn Dismissal.spots(self, versions: [PassageId]) -> List<Spot> {
   var reached: List<(PassageId, Size)> = [(@passage, @position)], done = 0
   while done < reached.size {
-    for draft in drafts {
-      if reached.any(((id, _)) => id == draft) or not draft.is_same(reached[done].0) { continue }
-      position = reached[done].0.follow(reached[done].1, draft) else continue
-      reached.push((draft, position))
+    for version in versions {
+      if reached.any(((id, _)) => id == version) or not version.is_same(reached[done].0) {
+        continue
+      }
+
+      position = reached[done].0.follow(reached[done].1, version) else continue
+      reached.push((version, position))
     }
 
     done += 1

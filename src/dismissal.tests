@@ -16,7 +16,7 @@ fn Dismissals.rows(
   loaded: Course,
   wants_dismissed: Bool = true,
 ) -> List<Row> {
-  @select(review.rows(records, loaded), known_drafts(records, loaded), wants_dismissed)
+  @select(review.rows(records, loaded), known_versions(records, loaded), wants_dismissed)
 }
 
 fn labels(rows: [Row]) -> List<Text> { rows.map(row => Text("{row.position} {row.answer}")) }
@@ -52,7 +52,7 @@ test "wherever words are added, a dismissal holds for later students at its own 
   found = dismissals.rows(records, later)
   expect found.map(row => row.position) == [if at <= position { position + 2 } else { position }]
 
-  dismissals.restore(found[0], known_drafts(records, later))
+  dismissals.restore(found[0], known_versions(records, later))
   expect dismissals == Dismissals.new()
 }
 
@@ -93,7 +93,7 @@ test "restoring one answer leaves the others dismissed" {
   var dismissals = Dismissals.new()
   for row in rows + rows { dismissals.dismiss(row, loaded.passages[0].id) }
   chosen = rows[each(0..rows.size)]
-  dismissals.restore(chosen, known_drafts(records, loaded))
+  dismissals.restore(chosen, known_versions(records, loaded))
   expect dismissals.rows(records, loaded, false) == [chosen]
 }
 

@@ -197,16 +197,16 @@ pub fn open_next(folder: Path, name: Str, from_course: Course, only_test: Size? 
 
   luck = Random.below(1 << 30)
   now = Clock.now()
-  (record, passage) = update_student(folder, name, (edit draft, others) => {
+  (record, passage) = update_student(folder, name, (edit own, others) => {
     if only_test is some(number) {
-      if draft.attempts_in(number).is_empty() {
+      if own.attempts_in(number).is_empty() {
         fail Trouble { message: "this test is no longer in your file in {results_folder}/" }
       }
 
-      if draft.finished_tests != number { return none }
+      if own.finished_tests != number { return none }
     }
 
-    draft.open_next(from_course, others, luck, now)
+    own.open_next(from_course, others, luck, now)
   })
 
   Opened { record, passage }
@@ -227,8 +227,8 @@ pub fn hand_in(
     }
   }
 
-  update_student(folder, name, (edit draft, others) => {
-    draft.hand_in(passage, typed, from_course, others) catch _ {
+  update_student(folder, name, (edit own, others) => {
+    own.hand_in(passage, typed, from_course, others) catch _ {
       fail Trouble { message: "this passage is no longer in your file in {results_folder}/" }
     }
   }).0
@@ -421,7 +421,7 @@ fn decode_history(contents: [u8]) -> History {
 // show, which says why if they couldn't be saved.
 pub fn remember(folder: Path, take loaded: Course) -> Course {
   if loaded.history_problem is not none { return loaded }
-  wanted = loaded.history.after(loaded.passages, Clock.now())
+  wanted = loaded.history.after(loaded, Clock.now())
   if wanted == loaded.history { return loaded }
 
   var history = History {}
@@ -433,7 +433,7 @@ pub fn remember(folder: Path, take loaded: Course) -> Course {
       history = if saved == loaded.history {
         wanted
       } else {
-        saved.after(load_teachers_files(folder).passages, Clock.now())
+        saved.after(load_teachers_files(folder), Clock.now())
       }
 
       json.encode(history).into_bytes()

@@ -1,7 +1,7 @@
 // The alternatives that the teacher's screen has loaded, kept for when their words have gone.
 import format { Flat }
 import json { Json }
-import ./course { Passage }
+import ./course { Course }
 import ./passage_id { PassageId, Version }
 import ./prose { Word }
 import ./wording { identity }
@@ -9,10 +9,10 @@ import ./wording { identity }
 // `word` is the `wording.identity` of the word at `position`.
 pub data Choice { position: Size, word: Text, alternatives: List<Text> }
 
-// A place in a later text that has had one of a draft's alternatives, for the same word.
+// A place in a later version that has had one of a draft's alternatives, for the same word.
 pub data Heir { version: Flat<Version>, position: Size, word: Text, alternative: Text }
 
-// A passage's text in one file, with the alternatives that it had when it was last loaded.
+// A version of a passage, with the alternatives that it had when it was last loaded.
 pub data Draft {
   id: PassageId,
   choices: List<Choice>,
@@ -40,16 +40,22 @@ pub fn Draft.new(take id: PassageId, words: [Word]) -> Draft {
   Draft { id, choices }
 }
 
-// Returns the history as it is once the screen has loaded these passages.
-pub fn History.after(self, passages: [Passage], now: Moment) -> History {
-  var today = passages.filter_map(passage => passage.former_draft)
-  for passage in passages { today.push(Draft.new(passage.id, passage.text.words)) }
+// Returns the drafts whose versions the course no longer has, oldest first.
+pub fn History.retired_from(self, course: Course) -> List<Draft> {
+  var present = Set.of(course.passages.map(passage => passage.id.version))
+  present.extend(course.former_drafts.map(draft => draft.id.version))
+  @drafts.filter(draft => not present.has(draft.id.version))
+}
+
+// Returns the history as it is once the screen has loaded this course.
+pub fn History.after(self, course: Course, now: Moment) -> History {
+  var today = copy course.former_drafts
+  for passage in course.passages { today.push(Draft.new(passage.id, passage.text.words)) }
   today.sort_by(draft => draft.id.file())
 
-  present = Set.of(today.map(draft => draft.id.version))
   var drafts = List<Draft>()
-  for draft in @drafts {
-    if present.has(draft.id.version) or not draft.matters_after(drafts) { continue }
+  for draft in @retired_from(course) {
+    if not draft.matters_after(drafts) { continue }
     heirs = draft.heirs + draft.new_heirs(today)
     drafts.push(Draft { ..draft, heirs, left_at: draft.left_at else now })
   }

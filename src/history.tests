@@ -27,7 +27,7 @@ fn loaded(stages: [List<(Str, Str)>]) -> Course {
   var today = one_level([("a.txt", text)])
   for at, files in stages {
     next = one_level(files)
-    today = next.with_history(today.history.after(next.passages, day(at + 1)))
+    today = next.with_history(today.history.after(next, day(at + 1)))
   }
 
   today
@@ -143,7 +143,7 @@ test "neither loading the course nor removing any of its passages takes a mark a
     files[save.file.name_on_disk] = save.text()
     today = course_of(files).with_history(history)
     records.push(gave_gray(one_level([(save.file.name_on_disk, save.text())]), day(at)))
-    history = history.after(today.passages, day(at))
+    history = history.after(today, day(at))
     shown = records.map(record => marks_of(record, today.with_history(history)))
     expect shown == records.map(record => marks_of(record, today))
   }
@@ -151,7 +151,7 @@ test "neither loading the course nor removing any of its passages takes a mark a
   for file in removed.first_items(3) {
     _ = files.swap_remove(file.name_on_disk)
     today = course_of(files).with_history(history)
-    history = history.after(today.passages, day(9))
+    history = history.after(today, day(9))
     for at, record in records {
       marks = marks_of(record, today)
       expect marks == marks_of(record, today.with_history(history))
@@ -208,8 +208,7 @@ test "a record from when words were split keeps every mark, and its passage is s
   today = one_level([(each("a.txt", "renamed.txt"), source)])
   expect record.has_seen(today.passages[0].id)
 
-  retired =
-    one_level([("z.txt", other_text)]).with_history(History {}.after(today.passages, day(1)))
+  retired = one_level([("z.txt", other_text)]).with_history(History {}.after(today, day(1)))
 
   for later in [today, retired] {
     marks = marks_of(record, later)

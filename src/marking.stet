@@ -97,7 +97,8 @@ pub proof fn more_alternatives_lose_no_mark(
   earlier: Course,
   later: Course,
 ) {
-  require later.other_drafts == earlier.other_drafts
+  require later.retired_drafts == earlier.retired_drafts
+  require later.former_drafts == earlier.former_drafts
   require later.passages.size == earlier.passages.size
   require every at, passage in earlier.passages { only_gains(passage, later.passages[at]) }
 
@@ -252,7 +253,7 @@ fn find_allowed(draft: Draft, answer: Answer, answers: [Answer], id: PassageId) 
       and Gap { ..answer.gap, alternatives: choice.alternatives }.accepts(answer.typed)
   )
   if fitting.is_empty() { return none }
-  position = try find_in_draft(draft.id, answer.gap, answers, id)
+  position = try find_in_version(draft.id, answer.gap, answers, id)
   fitting.first_where(choice => choice.position == position)?.position
 }
 
@@ -278,18 +279,18 @@ fn replaces(
   is_heir = draft.heirs.any(
     heir => heir.version == later.version
       and Gap { ..gap, alternatives: [heir.alternative] }.accepts(answer.typed)
-      and find_in_draft(later, gap, answers, id) == heir.position
+      and find_in_version(later, gap, answers, id) == heir.position
       and (later.follow(heir.position, draft.id) else position) == position
   )
   if is_heir { return true }
   if not draft.gives_way_to(later, opened_at) { return false }
   id.follow(gap.position, later) is not none
     or (draft.id.follow(position, later) is some(found)
-      and find_in_draft(later, gap, answers, id) == found)
+      and find_in_version(later, gap, answers, id) == found)
 }
 
-fn find_in_draft(draft: PassageId, gap: Gap, answers: [Answer], id: PassageId) -> Size? {
-  find_among((try draft.wording).identities(), draft.shares_text(id), gap, answers)
+fn find_in_version(version: PassageId, gap: Gap, answers: [Answer], id: PassageId) -> Size? {
+  find_among((try version.wording).identities(), version.shares_text(id), gap, answers)
 }
 
 // How many words away another gap can be, and still help to tell where a word has moved to.

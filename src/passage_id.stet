@@ -16,6 +16,7 @@ pub data PassageId is Json {
   // This is none only in a record from before it was saved.
   wording: Wording? = none,
   // How an older record would have the same text, if its words were split differently then.
+  // former_split.stet says when that is.
   former: FormerWords? = none,
 }
 

@@ -34,21 +34,6 @@ pub fn parse(source: Str) -> Prose {
   parse_tidied(tidy(source), (_, _) => {})
 }
 
-// Older records are of a time when a word ended at every line break, zero-width space, ‘, ´, `, ＇
-// and ·. Returns how the text read then, or none if it has none of those. They weren't allowed in
-// a word that had braces.
-pub fn parse_as_formerly(tidied: Str) -> Prose? {
-  var spaced = "", is_in_braces = false
-  for c in tidied.chars {
-    if c is '{' | '}' { is_in_braces = c == '{' }
-    was_space = not is_in_braces and (is_invisible(c) or c is '‘' | '´' | '`' | '＇' | '·')
-    spaced.push_char(if was_space { ' ' } else { c })
-  }
-
-  if spaced == tidied { return none }
-  parse_tidied(spaced, (_, _) => {}) catch _ { panic("spaces make no mistake in the marks") }
-}
-
 // Where a word is in a tidied text, with its braces. If it has marks inside, each part has a span.
 pub data Span { start: Size, end: Size }
 
@@ -223,7 +208,7 @@ fn is_apostrophe(c: Char) -> Bool {
 
 fn is_hyphen(c: Char) -> Bool { c is '-' | '‐' | '‑' }
 
-fn is_invisible(c: Char) -> Bool { c == '\u{ad}' or is_zero_width(c) }
+pub fn is_invisible(c: Char) -> Bool { c == '\u{ad}' or is_zero_width(c) }
 
 fn is_zero_width(c: Char) -> Bool { c is '\u{200b}' | '\u{2060}' }
 

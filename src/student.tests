@@ -116,7 +116,7 @@ fn changes_between(a: [Text], b: [Text]) -> Int {
 type WordCount = Int where 0 <= it <= 70
 type Vocabulary = Int where 2 <= it <= 50
 
-test "each draft of a text is given just if it's far enough from every draft that was seen" (
+test "each version of a text is given just if it's far enough from every version that was seen" (
   size: WordCount,
   vocabulary: Vocabulary,
   seed: u32,
@@ -124,7 +124,7 @@ test "each draft of a text is given just if it's far enough from every draft tha
   var rng = random.new(seed), ana = Student.new("Ana"), seen = List<List<Text>>()
   var rest = List.filled_by(size, _ => Text("w{rng.below(vocabulary)}"))
   opening: List<Text> = ["look", "then", "come"]
-  for draft in 0..8 {
+  for version in 0..8 {
     for _ in 0..rng.below(size / 10 + 3) {
       at = rng.below(rest.size + 1)
       if rng.below(3) > 0 and at < rest.size { _ = rest.remove(at) }
@@ -140,7 +140,7 @@ test "each draft of a text is given just if it's far enough from every draft tha
     })
 
     source: Text = "Level: A1\nLook. Then come {written.join(" ")}"
-    current = course.parse("Levels: A1", none, [(Text("{draft}.txt"), source)])
+    current = course.parse("Levels: A1", none, [(Text("{version}.txt"), source)])
     words = opening + rest
     is_new =
       seen.all(earlier => changes_between(earlier, words) * 10 > max(earlier.size, words.size))

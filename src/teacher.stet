@@ -96,8 +96,8 @@ fn Desk.gather_answers(edit self) -> Frozen<List<Row>> {
 fn Desk.list_answers(edit self) -> Frozen<List<Row>> {
   if @listed_answers is some(known) { return known }
   all = @gather_answers()
-  drafts = dismissal.known_drafts(@roster.students, @course)
-  rows = Frozen.of(@dismissals.select(all, drafts, @shows_dismissed))
+  versions = dismissal.known_versions(@roster.students, @course)
+  rows = Frozen.of(@dismissals.select(all, versions, @shows_dismissed))
   @listed_answers = rows
   rows
 }
@@ -108,11 +108,11 @@ fn Desk.move_answer(edit self, row: Row, place: Path) {
   claim identical(@course, old @course) and identical(@roster, old @roster)
   claim never uses files except [folder.update_dismissals]
 
-  saved = folder.update_dismissals(place, (edit draft) => {
+  saved = folder.update_dismissals(place, (edit dismissals) => {
     if @shows_dismissed {
-      draft.restore(row, dismissal.known_drafts(@roster.students, @course))
+      dismissals.restore(row, dismissal.known_versions(@roster.students, @course))
     } else {
-      draft.dismiss(row, @course.passage_in(row.file)?.id else panic("a row has a passage"))
+      dismissals.dismiss(row, @course.passage_in(row.file)?.id else panic("a row has a passage"))
     }
   }) catch e {
     @notice = "That can't be saved. {e.message}"

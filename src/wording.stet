@@ -22,8 +22,8 @@ pub fn Wording.new(keys: [Text]) -> Wording {
 // A key has spaces in it for a few signs, such as "ﷺ".
 fn without_spaces(key: Str) -> Text { key.replace(" ", "_") }
 
-// A word is followed from draft to draft by this, so its case and the shape of its apostrophes and
-// hyphens don't matter.
+// A word is followed from version to version by this, so its case and the shape of its apostrophes
+// and hyphens don't matter.
 pub fn identity(word: Str) -> Text { prose.with_plain_i(without_spaces(prose.key(word))) }
 
 // Returns each word's `identity`.
@@ -88,7 +88,7 @@ fn are_within(a: [Str], b: [Str], allowed: Size) -> Bool {
   false
 }
 
-// Returns where the word at `position` is in another draft of the text. A word that has been
+// Returns where the word at `position` is in another version of the text. A word that has been
 // removed has no counterpart, even if it's used elsewhere, and nor has one in an unrelated text.
 pub fn Wording.counterpart(self, position: Size, other: Wording) -> Size? {
   (these, those) = (@identities(), other.identities())
