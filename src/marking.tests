@@ -1,3 +1,5 @@
+import ./scoring { Score, Tally }
+
 const text = "Level: A1\nLook. Her hat is grey and the coat is grey too."
 
 fn course_with(file: Str, source: Str) -> Course {
@@ -16,11 +18,12 @@ fn is_gray_right(source: Str, later: Course) -> Bool {
 }
 
 test "common and rarer words are scored apart" {
-  expect score(marks(text, ["at", "ay", "he", "", "oo"], course_with("a.txt", text))) == Score {
-    all: Tally { right: 3, total: 5 },
-    common: Tally { right: 1, total: 2 },
-    rarer: Tally { right: 2, total: 3 },
-  }
+  expect scoring.score(marks(text, ["at", "ay", "he", "", "oo"], course_with("a.txt", text)))
+    == Score {
+      all: Tally { right: 3, total: 5 },
+      common: Tally { right: 1, total: 2 },
+      rarer: Tally { right: 2, total: 3 },
+    }
 }
 
 test "an alternative that's added later counts, even if the file was renamed" {
@@ -90,10 +93,4 @@ test "alternatives outlast their passage" {
   amended = text.replace_first("grey", `{grey|gray}`)
   other = each("Level: A1\nNew. Short text", "Level: A1\nNew. This text has other words in it.")
   expect is_gray_right(amended, course_with(each("a.txt", "b.txt"), other))
-}
-
-test "the pass mark itself passes, and nothing is rounded up to it" {
-  expect Tally { right: 3, total: 5 }.reaches(60)
-  expect not Tally { right: 599, total: 1000 }.reaches(60)
-  expect not Tally { right: 0, total: 0 }.reaches(1)
 }

@@ -3,8 +3,9 @@ import time
 import unicode
 import ./course { Course }
 import ./ladder { Outcome, Placement, below_easiest }
-import ./marking { Mark, Score, Tally }
+import ./marking { Mark }
 import ./prose
+import ./scoring { Score, Tally }
 import ./student { Attempt, Student }
 
 pub type Tone = plain | heading | conflict | aside
@@ -174,7 +175,7 @@ fn evidence_row(number: Int, attempt: Attempt, placement: Placement, course: Cou
   }
 
   // The scores are in the order of the table's headings.
-  claim if attempt.marks(course) is some(marks) and marking.score(marks) returns score {
+  claim if attempt.marks(course) is some(marks) and scoring.score(marks) returns score {
     result.cells[2] == tally_text(score.all)
       and result.cells[3] == tally_text(score.common)
       and result.cells[4] == tally_text(score.rarer)
@@ -184,7 +185,7 @@ fn evidence_row(number: Int, attempt: Attempt, placement: Placement, course: Cou
   marks = attempt.marks(course)
     else return Row { cells: label + ["", "", "", "not handed in"], tone: :plain }
 
-  score = marking.score(marks)
+  score = scoring.score(marks)
   scored = label + score_cells(score)
   outcome = attempt.outcome_with(score, course)
     else return Row { cells: scored + ["unknown level"], tone: :plain }
@@ -220,7 +221,7 @@ fn evidence(attempts: [Attempt], placement: Placement, course: Course) -> List<L
   }
 
   total: List<Text> = ["", "Total"]
-  rows.push(total + score_cells(marking.score(counted)) + [""])
+  rows.push(total + score_cells(scoring.score(counted)) + [""])
   tones.push(:heading)
 
   table_text = unicode.format_table(rows, [:right, :left, :right, :right, :right, :left])

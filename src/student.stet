@@ -4,9 +4,10 @@ import unicode
 import ./course { Course, Passage, find_level }
 import ./gaps { Gap }
 import ./ladder { Outcome }
-import ./marking { Answer, Mark, Score }
+import ./marking { Answer, Mark }
 import ./passage_id { PassageId }
 import ./prose
+import ./scoring { Score }
 
 pub data Attempt {
   // Which of the student's tests this was part of, from 0.
@@ -144,7 +145,7 @@ pub fn Attempt.outcome(self, course: Course) -> Outcome? {
       == answers.count(answer => marking.is_right(answer, answers, @passage, @shown_at, course))
   }
 
-  @outcome_with(marking.score(marks), course)
+  @outcome_with(scoring.score(marks), course)
 }
 
 // The same, for a caller that has already marked it.
