@@ -203,6 +203,27 @@ pub fn Course.with_history(take self, take history: History) -> Course {
   Course { ..self, history, retired_drafts }
 }
 
+// Returns the positions in `passages` of those that count as this one. There can be several, if it
+// was copied, or if another has taken its old file name.
+pub fn Course.versions_of(self, id: PassageId) -> List<Size> {
+  claim every at in result { at < @passages.size and @passages[at].id.is_same(id) }
+  claim every at, passage in @passages {
+    if passage.id.is_same(id) { result.has(at) }
+  }
+
+  var versions = List<Size>()
+  for at, passage in @passages {
+    invariant every version in versions { version < at and @passages[version].id.is_same(id) }
+    invariant every done in 0..at {
+      if @passages[done].id.is_same(id) { versions.has(done) }
+    }
+
+    if passage.id.is_same(id) { versions.push(at) }
+  }
+
+  versions
+}
+
 // Returns the drafts that count as this passage, oldest first. Those of today's passages aren't
 // needed, since the passages speak for themselves.
 pub fn Course.drafts_of(self, id: PassageId) -> List<Draft> {

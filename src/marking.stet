@@ -1,95 +1,71 @@
 // Scores the answers to a passage. Only what was typed is saved, and it's marked afresh each time,
 // so an alternative that the teacher adds later counts for earlier students too.
-import json { Json }
 import ./course { Course, Passage }
 import ./gaps { Gap, spells }
 import ./history { Draft }
+import ./paper { Answer, Paper, spells_any }
 import ./passage_id { PassageId }
 import ./prose
 import ./wording { identity }
 
-// `gap` is as the student saw it, in case its passage is changed or removed.
-pub data Answer is Json { gap: Gap, typed: Text }
-
 pub data Mark { answer: Answer, is_right: Bool, is_common: Bool }
 
-// `id` is the passage as the student saw it, when they opened it.
-pub fn mark(answers: [Answer], id: PassageId, opened_at: Moment, course: Course) -> List<Mark> {
-  claim result.size == answers.size
+pub fn mark(paper: Paper, course: Course) -> List<Mark> {
+  claim result.size == paper.answers.size
 
   // Each answer gets its own mark, and is common or rarer by the text's word.
-  claim every at, answer in answers {
+  claim every at, answer in paper.answers {
     result[at].answer == answer
       and result[at].is_common == course.common_words.has(prose.key(answer.gap.word))
   }
 
   // An answer is right if it spells the text's word or one of the teacher's alternatives, and is
   // wrong otherwise.
-  claim every at, answer in answers {
-    result[at].is_right == is_right(answer, answers, id, opened_at, course)
-  }
+  claim every at, answer in paper.answers { result[at].is_right == is_right(answer, paper, course) }
 
   // However the text has been edited, an alternative counts if it's wherever the gap's word is.
-  claim every at, answer in answers {
+  claim every at, answer in paper.answers {
     every passage in course.passages {
-      if passage.id.is_same(id)
+      if passage.id.is_same(paper.id)
           and allows_everywhere(passage, answer)
-          and find_word(passage, answer.gap, answers, id) returns _ {
+          and find_word(passage, answer.gap, paper) returns _ {
         result[at].is_right
       }
     }
   }
 
   // However spellings are compared, nobody loses a mark for restoring the text letter for letter.
-  claim every at, answer in answers {
+  claim every at, answer in paper.answers {
     if answer.gap.stem + answer.typed == answer.gap.word { result[at].is_right }
   }
 
-  // There can be several, if the passage was copied, or if another has taken its old file name.
-  var versions = List<Size>()
-  for at, passage in course.passages {
-    invariant every version in versions { version < at and course.passages[version].id.is_same(id) }
-    invariant every done in 0..at {
-      if course.passages[done].id.is_same(id) { versions.has(done) }
-    }
-
-    if passage.id.is_same(id) { versions.push(at) }
-  }
-
-  drafts = course.drafts_of(id)
-  answers.map(answer => Mark {
+  versions = course.versions_of(paper.id)
+  drafts = course.drafts_of(paper.id)
+  paper.answers.map(answer => Mark {
     answer,
-    is_right: is_accepted(answer, answers, id, course.passages, versions)
-      or is_remembered(answer, answers, id, opened_at, drafts, course.passages),
+    is_right: is_accepted(answer, paper, course.passages, versions)
+      or is_remembered(answer, paper, drafts, course.passages),
     is_common: course.is_common(answer.gap.word),
   })
 }
 
 // The alternatives are today's. Those that the gap had count too, if its word has moved or gone,
-// and so do those that are remembered. `answers` has all that were handed in with this one.
-pub spec fn is_right(
-  answer: Answer,
-  answers: [Answer],
-  id: PassageId,
-  opened_at: Moment,
-  course: Course,
-) -> Bool {
+// and so do those that are remembered.
+pub spec fn is_right(answer: Answer, paper: Paper, course: Course) -> Bool {
   spells(answer.gap, answer.typed, answer.gap.word)
     or (any passage in course.passages {
-      passage.id.is_same(id) and allows(passage, answer, answers, id)
+      passage.id.is_same(paper.id) and allows(passage, answer, paper)
     })
     or (spells_any(answer, answer.gap.alternatives) and not any passage in course.passages {
-      passage.id.is_same(id) and is_in_place(passage, answer.gap, answers, id)
+      passage.id.is_same(paper.id) and is_in_place(passage, answer.gap, paper)
     })
-    or any_allows(course.drafts_of(id), course.passages, answer, answers, id, opened_at)
+    or any_allows(course.drafts_of(paper.id), course.passages, answer, paper)
 }
 
 // No right answer becomes wrong when a passage gains alternatives.
 pub proof fn more_alternatives_lose_no_mark(
   answer: Answer,
-  answers: [Answer],
-  id: PassageId,
-  opened_at: Moment,
+  paper: Paper,
   earlier: Course,
   later: Course,
 ) {
@@ -98,13 +74,10 @@ pub proof fn more_alternatives_lose_no_mark(
   require later.passages.size == earlier.passages.size
   require every at, passage in earlier.passages { only_gains(passage, later.passages[at]) }
 
-  claim if is_right(answer, answers, id, opened_at, earlier) {
-    is_right(answer, answers, id, opened_at, later)
-  }
+  claim if is_right(answer, paper, earlier) { is_right(answer, paper, later) }
 
   prove every at, passage in earlier.passages {
-    find_word(passage, answer.gap, answers, id)
-      == find_word(later.passages[at], answer.gap, answers, id)
+    find_word(passage, answer.gap, paper) == find_word(later.passages[at], answer.gap, paper)
   }
 }
 
@@ -118,13 +91,13 @@ pub spec fn only_gains(earlier: Passage, later: Passage) -> Bool {
     }
 }
 
-spec fn allows(passage: Passage, answer: Answer, answers: [Answer], id: PassageId) -> Bool {
-  find_word(passage, answer.gap, answers, id) is some(position)
+spec fn allows(passage: Passage, answer: Answer, paper: Paper) -> Bool {
+  find_word(passage, answer.gap, paper) is some(position)
     and spells_any(answer, passage.text.words[position].alternatives)
 }
 
-spec fn is_in_place(passage: Passage, gap: Gap, answers: [Answer], id: PassageId) -> Bool {
-  passage.id.was_read_as(id) or find_word(passage, gap, answers, id) == gap.position
+spec fn is_in_place(passage: Passage, gap: Gap, paper: Paper) -> Bool {
+  passage.id.was_read_as(paper.id) or find_word(passage, gap, paper) == gap.position
 }
 
 spec fn allows_everywhere(passage: Passage, answer: Answer) -> Bool {
@@ -133,39 +106,27 @@ spec fn allows_everywhere(passage: Passage, answer: Answer) -> Bool {
   }
 }
 
-spec fn spells_any(answer: Answer, alternatives: [Text]) -> Bool {
-  any other in alternatives { spells(answer.gap, answer.typed, other) }
-}
-
 // An alternative may fit only one sentence, so it counts only for its own gap.
-fn is_accepted(
-  answer: Answer,
-  answers: [Answer],
-  id: PassageId,
-  passages: [Passage],
-  versions: [Size],
-) -> Bool {
+fn is_accepted(answer: Answer, paper: Paper, passages: [Passage], versions: [Size]) -> Bool {
   require versions.all(version => version < passages.size)
 
   claim result
     == (spells(answer.gap, answer.typed, answer.gap.word)
-      or (any version in versions { allows(passages[version], answer, answers, id) })
-      or (spells_any(answer, answer.gap.alternatives) and not any version in versions {
-        is_in_place(passages[version], answer.gap, answers, id)
-      }))
+      or (any version in versions { allows(passages[version], answer, paper) })
+      or (spells_any(answer, answer.gap.alternatives)
+        and not any version in versions { is_in_place(passages[version], answer.gap, paper) }))
 
   gap = answer.gap
-  if Gap { ..gap, alternatives: [] }.accepts(answer.typed) { return true }
+  if answer.is_right_with([]) { return true }
 
   var has_stayed = false
   for at, version in versions {
-    invariant has_stayed
-      == any done in versions[..at] { is_in_place(passages[done], gap, answers, id) }
+    invariant has_stayed == any done in versions[..at] { is_in_place(passages[done], gap, paper) }
 
-    if passages[version].id.was_read_as(id) { has_stayed = true }
-    position = find_word(passages[version], gap, answers, id) else continue
+    if passages[version].id.was_read_as(paper.id) { has_stayed = true }
+    position = find_word(passages[version], gap, paper) else continue
     alternatives = passages[version].text.words[position].alternatives
-    if Gap { ..gap, alternatives }.accepts(answer.typed) { return true }
+    if answer.is_right_with(alternatives) { return true }
     if position == gap.position { has_stayed = true }
   }
 
@@ -174,44 +135,25 @@ fn is_accepted(
 
 // Returns whether a draft had the answer as an alternative, and no later text has had its word.
 // One that has decides for itself, so that the teacher can withdraw an alternative.
-fn is_remembered(
-  answer: Answer,
-  answers: [Answer],
-  id: PassageId,
-  opened_at: Moment,
-  drafts: [Draft],
-  passages: [Passage],
-) -> Bool {
-  claim result == any_allows(drafts, passages, answer, answers, id, opened_at)
+fn is_remembered(answer: Answer, paper: Paper, drafts: [Draft], passages: [Passage]) -> Bool {
+  claim result == any_allows(drafts, passages, answer, paper)
 
   for at, draft in drafts {
-    invariant not any done in 0..at {
-      still_allows(drafts, done, passages, answer, answers, id, opened_at)
-    }
+    invariant not any done in 0..at { still_allows(drafts, done, passages, answer, paper) }
 
-    position = find_allowed(draft, answer, answers, id) else continue
-    is_replaced = drafts[at + 1..].any(
-      later => replaces(later.id, draft, position, answer, answers, id, opened_at)
-    ) or passages.any(later => replaces(later.id, draft, position, answer, answers, id, opened_at))
+    position = find_allowed(draft, answer, paper) else continue
+    is_replaced = drafts[at + 1..].any(later => replaces(later.id, draft, position, answer, paper))
+      or passages.any(later => replaces(later.id, draft, position, answer, paper))
     if not is_replaced { return true }
   }
 
   false
 }
 
-spec fn any_allows(
-  drafts: [Draft],
-  passages: [Passage],
-  answer: Answer,
-  answers: [Answer],
-  id: PassageId,
-  opened_at: Moment,
-) -> Bool {
+spec fn any_allows(drafts: [Draft], passages: [Passage], answer: Answer, paper: Paper) -> Bool {
   opaque
 
-  any at in 0..drafts.size {
-    still_allows(drafts, at, passages, answer, answers, id, opened_at)
-  }
+  any at in 0..drafts.size { still_allows(drafts, at, passages, answer, paper) }
 }
 
 spec fn still_allows(
@@ -219,22 +161,16 @@ spec fn still_allows(
   at: Size,
   passages: [Passage],
   answer: Answer,
-  answers: [Answer],
-  id: PassageId,
-  opened_at: Moment,
+  paper: Paper,
 ) -> Bool {
   drafts.get(at) is some(draft)
-    and find_allowed(draft, answer, answers, id) is some(position)
-    and (every later in drafts[at + 1..] {
-      not replaces(later.id, draft, position, answer, answers, id, opened_at)
-    })
-    and every later in passages {
-      not replaces(later.id, draft, position, answer, answers, id, opened_at)
-    }
+    and find_allowed(draft, answer, paper) is some(position)
+    and (every later in drafts[at + 1..] { not replaces(later.id, draft, position, answer, paper) })
+    and every later in passages { not replaces(later.id, draft, position, answer, paper) }
 }
 
 // Returns where the gap's word is in the draft, if this answer is right there.
-fn find_allowed(draft: Draft, answer: Answer, answers: [Answer], id: PassageId) -> Size? {
+fn find_allowed(draft: Draft, answer: Answer, paper: Paper) -> Size? {
   claim if result is some(position) {
     any choice in draft.choices {
       choice.position == position
@@ -245,56 +181,47 @@ fn find_allowed(draft: Draft, answer: Answer, answers: [Answer], id: PassageId) 
 
   word = identity(answer.gap.word)
   fitting = draft.choices.filter(
-    choice => choice.word == word
-      and Gap { ..answer.gap, alternatives: choice.alternatives }.accepts(answer.typed)
+    choice => choice.word == word and answer.is_right_with(choice.alternatives)
   )
   if fitting.is_empty() { return none }
-  position = try find_in_version(draft.id, answer.gap, answers, id)
+  position = try find_in_version(draft.id, answer.gap, paper)
   fitting.first_where(choice => choice.position == position)?.position
 }
 
 // Returns whether `later` has the gap's own word, or the one at `position` in the draft, which may
 // have stood in for it. The same word in a new sentence counts only once it has had this answer as
 // an alternative, and one that was already in the draft never does.
-fn replaces(
-  later: PassageId,
-  draft: Draft,
-  position: Size,
-  answer: Answer,
-  answers: [Answer],
-  id: PassageId,
-  opened_at: Moment,
-) -> Bool {
+fn replaces(later: PassageId, draft: Draft, position: Size, answer: Answer, paper: Paper) -> Bool {
   // Another passage never withdraws an alternative.
-  claim if result { later.is_same(id) }
+  claim if result { later.is_same(paper.id) }
 
   // Its former draft speaks for such a text, and knows just where the word is.
-  if later.was_read_as(id) or not later.is_same(id) { return false }
+  if later.was_read_as(paper.id) or not later.is_same(paper.id) { return false }
 
   gap = answer.gap
   is_heir = draft.heirs.any(
     heir => heir.version == later.version
-      and Gap { ..gap, alternatives: [heir.alternative] }.accepts(answer.typed)
-      and find_in_version(later, gap, answers, id) == heir.position
+      and answer.is_right_with([heir.alternative])
+      and find_in_version(later, gap, paper) == heir.position
       and (later.follow(heir.position, draft.id) else position) == position
   )
   if is_heir { return true }
-  if not draft.gives_way_to(later, opened_at) { return false }
-  id.follow(gap.position, later) is not none
+  if not draft.gives_way_to(later, paper.opened_at) { return false }
+  paper.id.follow(gap.position, later) is not none
     or (draft.id.follow(position, later) is some(found)
-      and find_in_version(later, gap, answers, id) == found)
+      and find_in_version(later, gap, paper) == found)
 }
 
-fn find_in_version(version: PassageId, gap: Gap, answers: [Answer], id: PassageId) -> Size? {
-  find_among((try version.wording).identities(), version.shares_text(id), gap, answers)
+fn find_in_version(version: PassageId, gap: Gap, paper: Paper) -> Size? {
+  find_among((try version.wording).identities(), version.shares_text(paper.id), gap, paper.answers)
 }
 
 // How many words away another gap can be, and still help to tell where a word has moved to.
 const neighborhood = 8
 
-// Returns where the gap's word is in `passage`, which is today's version of the passage `id`.
-pub fn find_word(passage: Passage, gap: Gap, answers: [Answer], id: PassageId) -> Size? {
-  find_among(passage.identities, passage.id.shares_text(id), gap, answers)
+// Returns where the gap's word is in `passage`, which is today's version of the passage `paper.id`.
+pub fn find_word(passage: Passage, gap: Gap, paper: Paper) -> Size? {
+  find_among(passage.identities, passage.id.shares_text(paper.id), gap, paper.answers)
 }
 
 // `words` has the identities of a text's words. If the text has been edited and has the gap's word

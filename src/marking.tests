@@ -10,7 +10,7 @@ fn course_with(file: Str, source: Str) -> Course {
 fn marks(source: Str, typed: [Str], later: Course) -> List<Mark> {
   passage = course_with("a.txt", source).passages[0]
   answers = List.filled_by(typed.size, at => Answer { gap: passage.gaps[at], typed: typed[at] })
-  mark(answers, passage.id, Moment.epoch(), later)
+  mark(Paper { id: passage.id, opened_at: Moment.epoch(), answers }, later)
 }
 
 fn is_gray_right(source: Str, later: Course) -> Bool {
@@ -76,7 +76,7 @@ test "wherever words are added or removed, an alternative counts for its own gap
   words[position] = "\{{passage.gaps[chosen].word}|zz}"
   edited = words[..at] + List.filled(added, Text("New")) + words[at + removed..]
   later = course_with("a.txt", "Level: A1\n{edited.join(" ")}")
-  for marked in mark(answers, passage.id, Moment.epoch(), later) {
+  for marked in mark(Paper { id: passage.id, opened_at: Moment.epoch(), answers }, later) {
     gap = marked.answer.gap
 
     // A word that was removed can't be told from one that moved to where the chosen word is.

@@ -1,8 +1,8 @@
 // The class's wrong answers, gathered for the teacher to review, and what accepting one would do.
 import json { Json }
 import ./course { Course, Passage }
-import ./marking { Answer }
-import ./passage_id { PassageId }
+import ./marking
+import ./paper { Answer, Paper }
 import ./prose
 import ./report
 import ./student { Attempt, Student }
@@ -68,20 +68,15 @@ pub fn rows(records: [Student], course: Course) -> List<Row> {
 
 // Each answer goes to the first file by name that counts as its passage and has its word.
 fn wrong_answers(record: Size, attempt: Attempt, course: Course) -> List<Given> {
-  answers = attempt.answers else return []
-  var versions = List<Size>(), found = List<Given>()
-  for at, passage in course.passages {
-    if passage.id.is_same(attempt.passage) { versions.push(at) }
-  }
-
+  paper = attempt.paper() else return []
+  var versions = course.versions_of(paper.id), found = List<Given>()
   versions.sort_by(version => course.passages[version].id.file())
-  for mark in marking.mark(answers, attempt.passage, attempt.shown_at, course) {
+  for mark in marking.mark(paper, course) {
     (gap, typed) = (mark.answer.gap, mark.answer.typed)
     if mark.is_right or typed.is_empty() { continue }
     for version in versions {
-      position =
-        marking.find_word(course.passages[version], gap, answers, attempt.passage) else continue
-      spot = Spot { fingerprint: attempt.passage.fingerprint(), position: gap.position }
+      position = marking.find_word(course.passages[version], gap, paper) else continue
+      spot = Spot { fingerprint: paper.id.fingerprint(), position: gap.position }
       found.push(Given { home: (version, position), spot, record, spelling: gap.whole_word(typed) })
       break
     }
@@ -219,9 +214,7 @@ pub proof fn accepting_loses_no_mark(
   course: Course,
   passage: Passage,
   answer: Answer,
-  answers: [Answer],
-  id: PassageId,
-  opened_at: Moment,
+  paper: Paper,
 ) {
   require row.position < passage.text.words.size
   require every other in course.passages {
@@ -229,12 +222,12 @@ pub proof fn accepting_loses_no_mark(
   }
 
   claim if passage.with_alternative(row.position, row.answer) is some(amended)
-      and marking.is_right(answer, answers, id, opened_at, course) {
-    marking.is_right(answer, answers, id, opened_at, course.with_passage(amended))
+      and marking.is_right(answer, paper, course) {
+    marking.is_right(answer, paper, course.with_passage(amended))
   }
 
   if passage.with_alternative(row.position, row.answer) returns some(amended)
       and course.with_passage(amended) returns later {
-    marking.more_alternatives_lose_no_mark(answer, answers, id, opened_at, course, later)
+    marking.more_alternatives_lose_no_mark(answer, paper, course, later)
   }
 }

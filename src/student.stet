@@ -4,7 +4,8 @@ import unicode
 import ./course { Course, Passage, find_level }
 import ./gaps { Gap }
 import ./ladder { Outcome }
-import ./marking { Answer, Mark }
+import ./marking { Mark }
+import ./paper { Answer, Paper }
 import ./passage_id { PassageId }
 import ./prose
 import ./scoring { Score }
@@ -116,9 +117,12 @@ pub fn Student.is_mid_test(self) -> Bool {
   @attempts.any(attempt => attempt.test_number == @finished_tests)
 }
 
-pub fn Attempt.marks(self, course: Course) -> List<Mark>? {
-  marking.mark(try @answers, @passage, @shown_at, course)
+// Returns none if the passage wasn't handed in.
+pub fn Attempt.paper(self) -> Paper? {
+  Paper { id: @passage, opened_at: @shown_at, answers: try @answers }
 }
+
+pub fn Attempt.marks(self, course: Course) -> List<Mark>? { marking.mark(try @paper(), course) }
 
 // Returns none if the passage wasn't handed in, or if its level is no longer in the course.
 pub fn Attempt.outcome(self, course: Course) -> Outcome? {
@@ -127,7 +131,8 @@ pub fn Attempt.outcome(self, course: Course) -> Outcome? {
 
   // It's a pass, at the level that it was taken at, if enough of the answers are right.
   claim if result is some(outcome) and @answers is some(answers) {
-    right = answers.count(answer => marking.is_right(answer, answers, @passage, @shown_at, course))
+    paper = Paper { id: @passage, opened_at: @shown_at, answers }
+    right = answers.count(answer => marking.is_right(answer, paper, course))
     find_level(course.levels, @level) == outcome.level
       and outcome.passed == (answers.size > 0 and right * 100 >= course.pass_mark * answers.size)
   }
@@ -135,14 +140,14 @@ pub fn Attempt.outcome(self, course: Course) -> Outcome? {
   marks = try @marks(course)
 
   // Without this step, the next is only proved by a long search.
-  prove if @answers is some(answers) {
+  prove if @paper() is some(paper) {
     marks.map(mark => mark.is_right)
-      == answers.map(answer => marking.is_right(answer, answers, @passage, @shown_at, course))
+      == paper.answers.map(answer => marking.is_right(answer, paper, course))
   }
 
-  prove if @answers is some(answers) {
+  prove if @paper() is some(paper) {
     marks.count(mark => mark.is_right)
-      == answers.count(answer => marking.is_right(answer, answers, @passage, @shown_at, course))
+      == paper.answers.count(answer => marking.is_right(answer, paper, course))
   }
 
   @outcome_with(scoring.score(marks), course)
