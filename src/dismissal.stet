@@ -5,6 +5,7 @@ import ./passage_id { PassageId }
 import ./prose
 import ./review { Row, Spot }
 import ./student { Student }
+import ./tracking
 
 // `passage` and `position` are as she saw them, and `given_at` is as her students did.
 data Dismissal { answer: Text, passage: PassageId, position: Size, given_at: List<Spot> }
@@ -81,7 +82,7 @@ fn Dismissal.spots(self, versions: [PassageId]) -> List<Spot> {
         continue
       }
 
-      position = reached[done].0.follow(reached[done].1, version) else continue
+      position = tracking.find_counterpart(reached[done].0, reached[done].1, version) else continue
       reached.push((version, position))
     }
 

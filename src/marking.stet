@@ -6,6 +6,7 @@ import ./history { Draft }
 import ./paper { Answer, Paper, spells_any }
 import ./passage_id { PassageId }
 import ./prose
+import ./tracking { find_counterpart, find_in_version, find_word }
 import ./wording { identity }
 
 pub data Mark { answer: Answer, is_right: Bool, is_common: Bool }
@@ -203,95 +204,11 @@ fn replaces(later: PassageId, draft: Draft, position: Size, answer: Answer, pape
     heir => heir.version == later.version
       and answer.is_right_with([heir.alternative])
       and find_in_version(later, gap, paper) == heir.position
-      and (later.follow(heir.position, draft.id) else position) == position
+      and (find_counterpart(later, heir.position, draft.id) else position) == position
   )
   if is_heir { return true }
   if not draft.gives_way_to(later, paper.opened_at) { return false }
-  paper.id.follow(gap.position, later) is not none
-    or (draft.id.follow(position, later) is some(found)
+  find_counterpart(paper.id, gap.position, later) is not none
+    or (find_counterpart(draft.id, position, later) is some(found)
       and find_in_version(later, gap, paper) == found)
-}
-
-fn find_in_version(version: PassageId, gap: Gap, paper: Paper) -> Size? {
-  find_among((try version.wording).identities(), version.shares_text(paper.id), gap, paper.answers)
-}
-
-// How many words away another gap can be, and still help to tell where a word has moved to.
-const neighborhood = 8
-
-// Returns where the gap's word is in `passage`, which is today's version of the passage `paper.id`.
-pub fn find_word(passage: Passage, gap: Gap, paper: Paper) -> Size? {
-  find_among(passage.identities, passage.id.shares_text(paper.id), gap, paper.answers)
-}
-
-// `words` has the identities of a text's words. If the text has been edited and has the gap's word
-// several times, it's the one around which most of the nearby gaps still have their words.
-fn find_among(words: [Text], is_unedited: Bool, gap: Gap, answers: [Answer]) -> Size? {
-  claim match result {
-    some(position) => words.get(position) == identity(gap.word)
-    none => not words.has(identity(gap.word))
-  }
-
-  claim if is_unedited and words.get(gap.position) == identity(gap.word) { result == gap.position }
-
-  // Otherwise it's the first of the places that fit best.
-  claim if result is some(position)
-      and not (is_unedited and words.get(gap.position) == identity(gap.word)) {
-    every other, word in words {
-      if word == identity(gap.word) {
-        fits_as_well(words, position, other, gap, nearby_words(gap, answers))
-      }
-    }
-  }
-
-  wanted = identity(gap.word)
-  if is_unedited and words.get(gap.position) == wanted { return gap.position }
-
-  var places = List<Size>()
-  for position, word in words {
-    invariant every place in places { place < position and words[place] == wanted }
-    invariant every done in 0..position { words[done] != wanted or places.has(done) }
-    invariant every later in 0..places.size {
-      every earlier in 0..later { places[earlier] < places[later] }
-    }
-
-    if word == wanted { places.push(position) }
-  }
-
-  nearby = nearby_words(gap, answers)
-  places.max_by(position => {
-    shift = position - gap.position
-    (count_in_place(words, nearby, shift), -shift.abs())
-  })
-}
-
-// Returns the position and the identity of each gap that's near this one.
-fn nearby_words(gap: Gap, answers: [Answer]) -> List<(Size, Text)> {
-  answers
-    .filter(other => (other.gap.position - gap.position).abs() <= neighborhood)
-    .map(other => (other.gap.position, identity(other.gap.word)))
-}
-
-fn count_in_place(words: [Text], nearby: [(Size, Text)], shift: Int) -> Int {
-  claim result == agreement(words, nearby, shift)
-
-  nearby.count(((position, word)) => words.get(position + shift) == word)
-}
-
-spec fn agreement(words: [Text], nearby: [(Size, Text)], shift: Int) -> Int {
-  nearby.count(((position, word)) => words.get(position + shift) == word)
-}
-
-spec fn fits_as_well(
-  words: [Text],
-  one: Int,
-  other: Int,
-  gap: Gap,
-  nearby: [(Size, Text)],
-) -> Bool {
-  (shift, other_shift) = (one - gap.position, other - gap.position)
-  lead = agreement(words, nearby, shift) - agreement(words, nearby, other_shift)
-  lead > 0
-    or (lead == 0
-      and (shift.abs() < other_shift.abs() or (shift.abs() == other_shift.abs() and one <= other)))
 }

@@ -71,9 +71,3 @@ fn PassageId.was_close_to(self, other: PassageId) -> Bool {
 pub fn PassageId.was_read_as(self, seen: PassageId) -> Bool {
   @former is some(former) and former.fingerprint == seen.fingerprint()
 }
-
-// Returns where the word at `position` is in another version, unless it has been removed.
-pub fn PassageId.follow(self, position: Size, other: PassageId) -> Size? {
-  if @shares_text(other) { return position }
-  (try @wording).counterpart(position, try other.wording)
-}

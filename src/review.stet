@@ -6,6 +6,7 @@ import ./paper { Answer, Paper }
 import ./prose
 import ./report
 import ./student { Attempt, Student }
+import ./tracking
 
 // A word's position in the text that has this fingerprint.
 pub data Spot is Json { fingerprint: Text, position: Size }
@@ -75,7 +76,7 @@ fn wrong_answers(record: Size, attempt: Attempt, course: Course) -> List<Given> 
     (gap, typed) = (mark.answer.gap, mark.answer.typed)
     if mark.is_right or typed.is_empty() { continue }
     for version in versions {
-      position = marking.find_word(course.passages[version], gap, paper) else continue
+      position = tracking.find_word(course.passages[version], gap, paper) else continue
       spot = Spot { fingerprint: paper.id.fingerprint(), position: gap.position }
       found.push(Given { home: (version, position), spot, record, spelling: gap.whole_word(typed) })
       break

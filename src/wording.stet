@@ -87,44 +87,3 @@ fn are_within(a: [Str], b: [Str], allowed: Size) -> Bool {
 
   false
 }
-
-// Returns where the word at `position` is in another version of the text. A word that has been
-// removed has no counterpart, even if it's used elsewhere, and nor has one in an unrelated text.
-pub fn Wording.counterpart(self, position: Size, other: Wording) -> Size? {
-  (these, those) = (@identities(), other.identities())
-  found = try best_match(these, position, those)
-  if best_match(those, found, these) != position { return none }
-
-  is_setting_kept = 2 * shared_neighbors(these, position, those, found, neighborhood)
-    >= shared_neighbors(these, position, these, position, neighborhood)
-  if is_setting_kept or @is_close_to(other) { found } else { none }
-}
-
-// How many words on each side help to tell one use of a word from another.
-const neighborhood = 8
-
-// A nearer neighbor is within more of the distances, and so counts for more.
-fn best_match(these: [Text], position: Size, those: [Text]) -> Size? {
-  word = try these.get(position)
-  var places = List<Size>()
-  for at, other in those {
-    if other == word { places.push(at) }
-  }
-
-  places.max_by(at => {
-    var likeness = 0
-    for distance in 1..=neighborhood {
-      likeness += shared_neighbors(these, position, those, at, distance)
-    }
-
-    (likeness, -(at - position).abs())
-  })
-}
-
-// Counts the words within `distance` of `here` that are also that near to `there`, on the same
-// side.
-fn shared_neighbors(these: [Text], here: Size, those: [Text], there: Size, distance: Size) -> Int {
-  (before, after) = (those[..there].last_items(distance), those[there + 1..].first_items(distance))
-  these[..here].last_items(distance).count(word => before.has(word))
-    + these[here + 1..].first_items(distance).count(word => after.has(word))
-}
