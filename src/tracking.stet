@@ -1,5 +1,4 @@
-// Follows a word through an edit to its text. There are two questions, and their answers can
-// differ.
+// Follows a word through an edit. There are two questions, and their answers can differ.
 //
 // `find_word` and `find_in_version` ask which word an answer is marked against, and listed under.
 // They're generous to the student: if the gap's own word was removed, the same word anywhere else
@@ -25,6 +24,12 @@ pub fn find_word(passage: Passage, gap: Gap, paper: Paper) -> Size? {
 // The same, for a version that may no longer be in the course.
 pub fn find_in_version(version: PassageId, gap: Gap, paper: Paper) -> Size? {
   find_among((try version.wording).identities(), version.shares_text(paper.id), gap, paper.answers)
+}
+
+// Returns whether the gap's word is where the student saw it. A text that's only split differently
+// today hasn't been edited, so none of its words has moved.
+pub fn has_stayed(passage: Passage, gap: Gap, paper: Paper) -> Bool {
+  passage.id.was_read_as(paper.id) or find_word(passage, gap, paper) == gap.position
 }
 
 // `words` has the identities of a text's words. If the text has been edited and has the gap's word
