@@ -144,16 +144,13 @@ test "the example course has two passages of a useful length at each level" {
   expect example.passages.all(passage => 20 <= passage.gaps.size <= 30)
 }
 
-fn only_passage(source: Str) -> Passage {
-  parse("Levels: A1\nCut capitals: yes", none, [("a.txt", Text(source))]).passages[0]
-}
-
 test "a passage that's given an alternative is the one that its new source loads as" {
   start = each("Level: A1\n", "\u{feff}\r\n Level: A1\r\n\r\n")
-  passage =
-    only_passage(start + `Level A1. [Anna] sah {den|einen} Hund, Anna-{Lena|Marie} sah 2 Hunde`)
+  text = `Level A1. [Anna] sah {den|einen} Hund, Anna-{Lena|Marie} sah 2 Hunde`
+  settings = "Levels: A1\nCut capitals: yes"
+  passage = parse(settings, none, [("a.txt", start + text)]).passages[0]
   amended = passage.with_alternative(each(0..passage.text.words.size), "zz") else panic("refused")
-  expect amended == only_passage(amended.source)
+  expect amended == parse(settings, none, [("a.txt", amended.source)]).passages[0]
   expect amended.source.starts_with(start) and amended.source.contains("|zz}")
 }
 

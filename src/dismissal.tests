@@ -1,4 +1,4 @@
-import ./samples { bag, bag_class, handed_in, one_level }
+import ./samples { bag, bag_class, handed_in, one_level, story, typing }
 
 fn only(text: Str, file: Str = "bag.txt") -> Course { one_level([(file, text)]) }
 
@@ -21,11 +21,6 @@ fn Dismissals.rows(
 
 fn labels(rows: [Row]) -> List<Text> { rows.map(row => Text("{row.position} {row.answer}")) }
 
-// This student types the same in every gap.
-fn typing(typed: Str, loaded: Course, name: Str = "Di") -> Student {
-  handed_in(name, loaded.passages[0].gaps.map(_ => Text(typed)), loaded)
-}
-
 test "a dismissal takes one answer to one gap off the list" {
   dismissals = dismissing(7, bag_class())
   records = bag_class()
@@ -34,11 +29,6 @@ test "a dismissal takes one answer to one gap off the list" {
   expect labels(dismissals.rows(records, only(bag), false))
     == ["11 passbook", "5 went", "7 ant", "9 all", "13 insect"]
 }
-
-const story = """
-  Look. Her hat is grey and the coat is grey too, but the scarf that she wore to the station was
-  brown and the gloves in her pocket were grey as well
-  """
 
 test "wherever words are added, a dismissal holds for later students at its own gap and no other" {
   earlier = only(story)

@@ -1,4 +1,5 @@
 import system { FakeDisk, FakeLog }
+import ./key_codes { down }
 import ./samples { bag }
 
 with Fs, Disk, FileInfo, FileControl = FakeDisk.new(), Log = FakeLog.new()
@@ -18,8 +19,6 @@ fn screens(size: (Int, Int), name: Str, keys: [Str]) -> List<Text> {
 
   shown
 }
-
-const down = "\x1b[B"
 
 const welcome = [
   "Welcome. You'll get a few passages, chosen by how well you do.",

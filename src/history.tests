@@ -1,5 +1,5 @@
 import ./course { Course }
-import ./samples { handed_in, one_level }
+import ./samples { one_level, typing }
 import ./student { Student }
 
 // The first "grey" is the gap gr__, and the last word is cut too.
@@ -10,13 +10,6 @@ const with_gray: Text = text.replace_first("grey", gray)
 const other_text = "Tom has a cat. It is grey and sleeps all day."
 
 fn day(number: Int) -> Moment { Moment.epoch() + number * 24h }
-
-fn gave_gray(seen: Course, opened_at: Moment = day(0)) -> Student {
-  var record = Student.new("Ana")
-  passage = record.open_next(seen, [], 0, opened_at) else panic("no passage")
-  record.hand_in(passage, passage.gaps.map(_ => Text("ay")), seen, [])
-  record
-}
 
 fn marks_of(record: Student, today: Course) -> List<Bool> {
   (record.attempts[0].marks(today) else panic("not handed in")).map(mark => mark.is_right)
@@ -33,7 +26,7 @@ fn loaded(stages: [List<(Str, Str)>]) -> Course {
   today
 }
 
-const ana = gave_gray(one_level([("a.txt", text)]))
+const ana = typing("ay", one_level([("a.txt", text)]))
 
 test "a course that has no alternatives has nothing to remember" {
   expect loaded([[("a.txt", text)], [("a.txt", other_text)]]).history == History {}
@@ -82,7 +75,11 @@ test "withdrawing an alternative from another use of the word doesn't touch one 
 }
 
 test "a new passage doesn't get the alternatives of the one that had its file name" {
-  ben = gave_gray(one_level([("a.txt", "Tom has a cat. Its grey fur is soft.")]), day(3))
+  ben = typing(
+    "ay",
+    one_level([("a.txt", "Tom has a cat. Its grey fur is soft.")]),
+    opened_at: day(3),
+  )
   stages: List<List<(Str, Str)>> = [
     [("a.txt", with_gray)],
     [("a.txt", "Tom has a cat. Its grey fur is soft.")],
@@ -94,7 +91,7 @@ test "a new passage doesn't get the alternatives of the one that had its file na
 test "a copy that never had an alternative withdraws it only for those who come later" {
   today = loaded([[("a.txt", with_gray), ("b.txt", text)], [("b.txt", text)]])
   expect marks_of(ana, today)[0]
-  expect not marks_of(gave_gray(today, day(3)), today)[0]
+  expect not marks_of(typing("ay", today, opened_at: day(3)), today)[0]
 }
 
 test "a copy that has had an alternative can withdraw it" {
@@ -141,8 +138,10 @@ test "neither loading the course nor removing any of its passages takes a mark a
   var records: List<Student> = [copy ana], shown = List<List<Bool>>()
   for at, save in saves {
     files[save.file.name_on_disk] = save.text()
-    today = course_of(files).with_history(history)
-    records.push(gave_gray(one_level([(save.file.name_on_disk, save.text())]), day(at)))
+    today = one_level(files.map((name, body) => (name[..], body[..]))).with_history(history)
+    records.push(
+      typing("ay", one_level([(save.file.name_on_disk, save.text())]), opened_at: day(at))
+    )
     history = history.after(today, day(at))
     shown = records.map(record => marks_of(record, today.with_history(history)))
     expect shown == records.map(record => marks_of(record, today))
@@ -150,7 +149,7 @@ test "neither loading the course nor removing any of its passages takes a mark a
 
   for file in removed.first_items(3) {
     _ = files.swap_remove(file.name_on_disk)
-    today = course_of(files).with_history(history)
+    today = one_level(files.map((name, body) => (name[..], body[..]))).with_history(history)
     history = history.after(today, day(9))
     for at, record in records {
       marks = marks_of(record, today)
@@ -159,14 +158,6 @@ test "neither loading the course nor removing any of its passages takes a mark a
       shown[at] = marks
     }
   }
-}
-
-fn course_of(files: Map<Text, Text>) -> Course {
-  course.parse(
-    "Levels: A1",
-    none,
-    files.map((name, body) => (copy name, Text("Level: A1\n{body}"))),
-  )
 }
 
 // A / is one of the joints that used to split a word, and a * is where an alternative can go.
@@ -201,7 +192,7 @@ test "a record from when words were split keeps every mark, and its passage is s
   tokens: Tokens,
 ) {
   // A space splits the words just as the joints did.
-  record = gave_gray(one_level([("a.txt", written(tokens, false, true))]))
+  record = typing("ay", one_level([("a.txt", written(tokens, false, true))]))
   earned = marks_of(record, one_level([("a.txt", written(tokens, true, true))]))
 
   source = written(tokens, true, false)
@@ -219,7 +210,7 @@ test "a record from when words were split keeps every mark, and its passage is s
 test "an alternative can be withdrawn from a record of when words were split" {
   (before, after) = ("Look. On O‘ahu it was so ", " today.")
   record =
-    gave_gray(one_level([("a.txt", "{before.replace("‘", " ")}{each("grey", gray)}{after}")]))
+    typing("ay", one_level([("a.txt", "{before.replace("‘", " ")}{each("grey", gray)}{after}")]))
   amended: Text = "{before}{gray}{after}"
   plain: Text = "{before}grey{after}"
   expect marks_of(record, loaded([[("a.txt", amended)]])) == [false, false, true]

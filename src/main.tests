@@ -5,9 +5,9 @@ import server/scenarios {
   CommandResult, HostProcess, becomes_true, power_loss, read_file, remove_file, run_command,
   set_disk_fault, start_command, wait, write_file,
 }
-import ./samples { bag }
+import ./key_codes { backspace, down, end, escape, left, pasted }
+import ./samples { bag, cat, sea, sky }
 
-const escape = "\x1b"
 const all_right = "ts he den n mer"
 
 // Runs the story with the sample course in the folder c.
@@ -297,7 +297,7 @@ test "the teacher previews her passages, and a faulty edit is named" with scenar
     write_file("c/passages/z.txt", "Level: A1\nLook. The \{big|large} dog.")
     desk = start_command("teacher c", has_terminal: true)
     press(desk, "\t", "z.txt")
-    press(desk, "\x1b[B\x1b[B\r", "Look. The big (or large) dog.")
+    press(desk, "{down}{down}\r", "Look. The big (or large) dog.")
     expect screen(desk).contains(`"large" doesn't begin with "b", so it has to be typed in full.`)
 
     write_file("c/passages/z.txt", "Level: A1\nLook. The [big dog.")
@@ -326,8 +326,6 @@ test "the reports can be printed, and a damaged one is named" with scenarios {
   })
 }
 
-const cat = "Tom has a cat. It likes warm milk and sleeps all day."
-const sea = "We live by the sea. The water is cold but we swim there."
 const seen_all = "You've seen every passage"
 
 // Runs the story with a course in the folder c, which has the one level A1 and no passages yet.
@@ -528,7 +526,7 @@ test "the teacher's third list has the class's wrong answers" with scenarios {
 
     write_file("c/results/ana-laptop.json", read_file(ana_file) else panic("no record"))
     press(desk, "r\t", "Latest test")
-    press(desk, "\x1b[B\x1b[B\r", "Ben, test 1")
+    press(desk, "{down}{down}\r", "Ben, test 1")
     expect screen(desk).contains("passport (passbook)")
     press(desk, escape, "Latest test")
     press(desk, "\t\t", "Word")
@@ -572,8 +570,6 @@ test "the page has a change for a student whose empty gap would become right" wi
     expect changes_on(desk) == now_at_a1(["Ana", "Ben"])
   })
 }
-
-const down = "\x1b[B"
 
 fn holds_bag(text: Str) -> Bool { read_file(bag_file) == "Level: A1\n{text}" }
 
@@ -806,10 +802,6 @@ test "dismissals that can't be read are left alone, and all else goes on" with s
   })
 }
 
-const left = "\x1b[D"
-const end = "\x1b[F"
-const backspace = "\x7f"
-
 // Runs the story with a course that has `Move on: yes`, and this one passage.
 fn with_moving_on(text: Str, story: fn()) {
   with_one_level(() => {
@@ -872,7 +864,7 @@ test "Backspace goes back over a gap's start, to mend the one before" with scena
 test "an accent stays with its letter, and a paste in its gap" with scenarios {
   with_moving_on("Tom came home. The café was very warm.", () => {
     press(open_passage("Flo"), "fe\u{301}ry\x04y", "2/2")
-    fill(open_passage("Gus"), "\x1b[200~xxxx\x1b[201~", 1, "The caxxxx was ve__ warm.")
+    fill(open_passage("Gus"), pasted("xxxx"), 1, "The caxxxx was ve__ warm.")
   })
 }
 
@@ -916,9 +908,6 @@ test "a passage goes by the setting that it was opened with" with scenarios {
     fill(app, "asnd", 2, "It was small and grey")
   })
 }
-
-// Its gaps are gr__ and ca__.
-const sky = "Maria looked up. Oh, grey clouds came."
 
 // Accepts the first row of Answers, and returns the teacher's screen, which is still open.
 fn accept_first() -> HostProcess {

@@ -51,10 +51,22 @@ pub fn take_passages(edit student: Student, scores: [Int?], from_course: Course 
 // Its gaps are w__, a__, a__, pass____ and ins___.
 pub const bag = "Maria lost her bag. It was small and grey, and her passport was inside it."
 
+pub const cat = "Tom has a cat. It likes warm milk and sleeps all day."
+pub const sea = "We live by the sea. The water is cold but we swim there."
+
+// Its gaps are gr__ and ca__.
+pub const sky = "Maria looked up. Oh, grey clouds came."
+
+// Several of its gaps have the same word.
+pub const story = """
+  Look. Her hat is grey and the coat is grey too, but the scarf that she wore to the station was
+  brown and the gloves in her pocket were grey as well
+  """
+
 // A course that has the one level A1, from each passage's file name and text.
-pub fn one_level(files: [(Str, Str)]) -> Course {
+pub fn one_level(files: [(Str, Str)], common_words: Str? = none) -> Course {
   sources = files.map(((name, text)) => (Text(name), Text("Level: A1\n{text}")))
-  course.parse("Levels: A1", none, sources)
+  course.parse("Levels: A1", common_words, sources)
 }
 
 // Returns the record of a new student who has handed in one passage.
@@ -62,11 +74,22 @@ pub fn handed_in(
   name: Str,
   typed: [Text],
   from_course: Course = one_level([("bag.txt", bag)]),
+  opened_at: Moment = Moment.epoch(),
 ) -> Student {
   var record = Student.new(name)
-  passage = record.open_next(from_course, [], 0, Moment.epoch()) else panic("no passage")
+  passage = record.open_next(from_course, [], 0, opened_at) else panic("no passage")
   record.hand_in(passage, typed, from_course, [])
   record
+}
+
+// The same, for a student who types one ending in every gap of a course's only passage.
+pub fn typing(
+  ending: Str,
+  from_course: Course,
+  name: Str = "Di",
+  opened_at: Moment = Moment.epoch(),
+) -> Student {
+  handed_in(name, from_course.passages[0].gaps.map(_ => Text(ending)), from_course, opened_at)
 }
 
 pub fn bag_class() -> List<Student> {

@@ -1,11 +1,5 @@
+import ./key_codes { back_tab, delete, down, end, home, left, page_up, pasted, right, up }
 import ./samples { bag }
-
-const left = "\x1b[D"
-const back_tab = "\x1b[Z"
-const home = "\x1b[H"
-const end = "\x1b[F"
-const delete = "\x1b[3~"
-const page_up = "\x1b[5~"
 
 const text = "Look here. Her hat is \{grey|greyish} and warm.\n\nSo is Anna's café."
 
@@ -38,7 +32,7 @@ test "a gap grows for a longer answer" {
 }
 
 test "keys move among the gaps, and round the ends" {
-  expect typed("a b\tc\rd\x1b[Ce\tf") == ["af", "b", "c", "d", "e"]
+  expect typed("a b\tc\rd{right}e\tf") == ["af", "b", "c", "d", "e"]
   expect typed("{left}a{back_tab}b{home}c{end}d\re") == ["c", "", "", "b", "ade"]
 }
 
@@ -47,9 +41,7 @@ test "Backspace erases a letter with its accent, and Delete clears a gap" {
   expect after_keys("a\tb").0.blank_count() == 3
 }
 
-test "a paste goes into one gap, without its spaces" {
-  expect typed("\x1b[200~é \r\n\x1b[201~")[0] == "é"
-}
+test "a paste goes into one gap, without its spaces" { expect typed(pasted("é \r\n"))[0] == "é" }
 
 test "a gap doesn't vanish when an accent or an invisible character is typed in it" {
   expect after_keys("\t\t\t{each("\u{301}", "\u{200b}")}").1.text().contains("_ Anna's")
@@ -149,8 +141,6 @@ test "from the file to the screen, the right words are cut, and take their answe
 // Its gaps are ca__ and ve__.
 const cafe = "Tom came home. The café was very warm."
 
-fn pasted(letters: Str) -> Text { "\x1b[200~{letters}\x1b[201~" }
-
 // Types with `Move on`. Returns what's in each gap, with a star after the current one.
 fn typed_on(keys: Str, source: Str = bag) -> Text {
   var sheet = sheet_of(source, moves_on: true), session = ui.Session.new((40, 5))
@@ -240,8 +230,8 @@ test "they stay if they were pasted" {
 
 test "leaving the gap moves them on only if they'd spoil a right answer" {
   source = `Look. So {grey|greyish} and inside and very`
-  expect typed_on("eyi{each("\t", " ", "\r", "\x1b[C", "\x1b[B", end)}", source) == "ey|i|*"
-  expect typed_on("eyi{each(left, back_tab, "\x1b[A", home)}", source) == "ey*|i|"
+  expect typed_on("eyi{each("\t", " ", "\r", right, down, end)}", source) == "ey|i|*"
+  expect typed_on("eyi{each(left, back_tab, up, home)}", source) == "ey*|i|"
   expect typed_on("gre\ti", source) == "gre|i*|"
   expect typed_on("gre\t{left}xi", source) == "grex|i*|"
 }
