@@ -1,50 +1,20 @@
 // These tests run the real main on a simulated machine, and type into it.
 import sim
-import extra/tui
 import server/scenarios {
   CommandResult, HostProcess, becomes_true, power_loss, read_file, remove_file, run_command,
   set_disk_fault, start_command, wait, write_file,
 }
 import ./key_codes { backspace, down, end, escape, left, pasted }
 import ./samples { bag, cat, sea, sky }
+import ./end_to_end/driver {
+  accept_first, all_right, answer, bag_file, close, open_answers, open_desk, press, press_all,
+  reload, rename_bag, rows_on, screen, seen_all, sign_in, take_only_passage, totals, with_course,
+  with_gray, with_gray_given, with_one_level, write_passage,
+}
 
-const all_right = "ts he den n mer"
-
-// Runs the story with the sample course in the folder c.
-fn with_course(story: fn()) {
-  passages = samples.passage_files().map(((name, text)) => (Text("c/passages/{name}"), text))
-  var files: List<(Str, [u8])> = [
-    ("c/course.txt", samples.settings),
-    ("c/common-words.txt", samples.word_list),
-  ]
-  for (path, text) in passages { files.push((path, text)) }
+// Runs the story on a simulated machine that has these files, where it can start the program.
+pub fn with_files(files: [(Str, [u8])], story: fn()) {
   scenarios.run(main, autostart: false, files: files, story)
-}
-
-fn screen(app: HostProcess) -> Text {
-  var pane = tui.Pane.new(80, 24, 0)
-  _ = pane.push(app.terminal_output().bytes)
-  pane.frame(0).text()
-}
-
-// Types the keys, and waits for the screen to show the text.
-fn press(app: HostProcess, keys: Str, expected: Str) {
-  app.type_text(keys)
-  _ = becomes_true(2s, () => screen(app).contains(expected))
-  expect screen(app).contains(expected)
-}
-
-fn sign_in(name: Str, greeting: Str = "Welcome") -> HostProcess {
-  app = start_command("student c", has_terminal: true)
-  press(app, "", "Type your full name")
-  press(app, "{name}\r", greeting)
-  app
-}
-
-// Opens the next passage, checks its level, and hands in these answers.
-fn answer(app: HostProcess, level: Str, keys: Str, expected: Str = "Your answers are saved") {
-  press(app, "\r", "in {level}.")
-  press(app, "{keys}\x04y", expected)
 }
 
 test "a student climbs, descends and gets a level, and then the next one can start" with scenarios {
@@ -145,12 +115,6 @@ fn passage_on(app: HostProcess) -> Text? {
   if sentence == "raining" { none } else { sentence }
 }
 
-// Types into every terminal at the same moment.
-fn press_all(apps: [HostProcess], keys: Str, expected: Str) {
-  for app in apps { app.type_text(keys) }
-  for app in apps { press(app, "", expected) }
-}
-
 test "three terminals that open a passage at once, under one name, get different ones"
     with scenarios {
   with_course(() => {
@@ -239,8 +203,7 @@ test "a signal stops the program, and the open passage stays used" with scenario
 
 test "the teacher sees a wrong answer, accepts it, and the level changes" with scenarios {
   with_course(() => {
-    desk = start_command("teacher c", has_terminal: true)
-    press(desk, "", "Nobody has taken the test yet")
+    desk = open_desk(expected: "Nobody has taken the test yet")
 
     app = sign_in("Ana")
     answer(app, "A2", all_right)
@@ -256,8 +219,7 @@ test "the teacher sees a wrong answer, accepts it, and the level changes" with s
 
     press(desk, escape, "Latest test")
     press(desk, "r\r", "Likely level: B1")
-    desk.type_text("q")
-    expect desk.wait_for_exit(1s) == 0
+    close(desk)
   })
 }
 
@@ -295,8 +257,7 @@ test "a student carries on with the last course that loaded, while a file is fau
 test "the teacher previews her passages, and a faulty edit is named" with scenarios {
   with_course(() => {
     write_file("c/passages/z.txt", "Level: A1\nLook. The \{big|large} dog.")
-    desk = start_command("teacher c", has_terminal: true)
-    press(desk, "\t", "z.txt")
+    desk = open_desk("\t", "z.txt")
     press(desk, "{down}{down}\r", "Look. The big (or large) dog.")
     expect screen(desk).contains(`"large" doesn't begin with "b", so it has to be typed in full.`)
 
@@ -324,27 +285,6 @@ test "the reports can be printed, and a damaged one is named" with scenarios {
     expect again.exit_code == 1 and again.stdout == printed.stdout
     expect again.stderr.starts_with("reading-level: results/x.json is damaged")
   })
-}
-
-const seen_all = "You've seen every passage"
-
-// Runs the story with a course in the folder c, which has the one level A1 and no passages yet.
-fn with_one_level(story: fn()) {
-  scenarios.run(main, autostart: false, files: [("c/course.txt", "Levels: A1")], story)
-}
-
-fn write_passage(name: Str, text: Str) { write_file("c/passages/{name}.txt", "Level: A1\n{text}") }
-
-fn rename_bag(text: Str) {
-  remove_file("c/passages/bag.txt")
-  write_passage("lost-bag", text)
-}
-
-// Takes a test that has just one passage, which starts with `opening`.
-fn take_only_passage(name: Str, opening: Str, keys: Str = "") {
-  app = sign_in(name)
-  press(app, "\r", opening)
-  press(app, "{keys}\x04y", "Likely level")
 }
 
 test "a passage that's renamed and corrected doesn't come back" with scenarios {
@@ -477,12 +417,11 @@ test "Enter shows the result of a test that has ended at another terminal" with 
     expect printed.stdout.count(".txt") == 2
     press_all([first, resuming], "\r", "Likely level: below A1")
     expect run_command("report c") == printed
-    press(start_command("teacher c", has_terminal: true), "", "below A1")
+    _ = open_desk(expected: "below A1")
     press(sign_in("Ana", "This is a new test"), "\r", "passage 1 · gap 1")
   })
 }
 
-const bag_file = "c/passages/bag.txt"
 const ana_file = "c/results/ana_24d4b96f58da6d4a.json"
 const ana_keys = "as nd  book"
 
@@ -503,20 +442,6 @@ fn with_class(story: fn()) {
     take_only_passage("Cy", "Maria lost", "ent ll ll port ect")
     story()
   })
-}
-
-fn open_answers() -> HostProcess {
-  desk = start_command("teacher c", has_terminal: true)
-  press(desk, "\t\t", "Word")
-  desk
-}
-
-// Returns the rows of the list that's on the screen, with one space between their cells.
-fn rows_on(desk: HostProcess) -> List<Text> {
-  screen(desk)
-    .lines()
-    .filter(line => line.contains(".txt  "))
-    .map(line => line.words().list().join(" "))
 }
 
 test "the teacher's third list has the class's wrong answers" with scenarios {
@@ -574,16 +499,6 @@ test "the page has a change for a student whose empty gap would become right" wi
 fn holds_bag(text: Str) -> Bool { read_file(bag_file) == "Level: A1\n{text}" }
 
 const with_passbook: Text = bag.replace("passport", `{passport|passbook}`)
-
-// Returns each report's total, such as "4/5".
-fn totals() -> List<Text> {
-  printed = run_command("report c").stdout
-  printed.lines().filter_map(line => if line.words().list() is ["Total", all, ..] {
-    some(Text(all))
-  } else {
-    none
-  })
-}
 
 test "an accepted answer is in the file, the lists, the reports and later tests" with scenarios {
   with_class(() => {
@@ -756,8 +671,8 @@ test "a dismissal outlasts a restart, another student and a corrected passage, a
     printed = run_command("report c")
     first = open_answers()
     press(first, "{down}{each("", "\r")}d\r", "small all grey")
-    first.type_text("q")
-    expect first.wait_for_exit(1s) == 0 and run_command("report c") == printed and holds_bag(bag)
+    close(first)
+    expect run_command("report c") == printed and holds_bag(bag)
 
     take_only_passage("Di", "Maria lost", "ent")
     rename_bag(bag.replace("grey", "green"))
@@ -806,7 +721,7 @@ test "dismissals that can't be read are left alone, and all else goes on" with s
 fn with_moving_on(text: Str, story: fn()) {
   with_one_level(() => {
     write_file("c/course.txt", "Levels: A1\nMove on: yes")
-    write_passage("bag", text)
+    write_passage("passage", text)
     story()
   })
 }
@@ -909,18 +824,8 @@ test "a passage goes by the setting that it was opened with" with scenarios {
   })
 }
 
-// Accepts the first row of Answers, and returns the teacher's screen, which is still open.
-fn accept_first() -> HostProcess {
-  desk = open_answers()
-  press(desk, "\r", "Given by")
-  press(desk, "a", "tab next list")
-  desk
-}
-
 test "a word that's given a capital keeps its alternatives and its wrong answers" with scenarios {
-  with_one_level(() => {
-    write_passage("sky", sky)
-    take_only_passage("Ana", "Maria looked", "ay me")
+  with_gray_given(() => {
     take_only_passage("Cy", "Maria looked", "een me")
     desk = accept_first()
     write_passage("sky", `Maria looked up. Oh! {Grey|gray} clouds came.`)
@@ -941,28 +846,13 @@ test "a word whose apostrophe changes shape keeps its alternatives" with scenari
   })
 }
 
-const with_gray: Text = sky.replace("grey", `{grey|gray}`)
-
-fn open_desk() -> HostProcess {
-  desk = start_command("teacher c", has_terminal: true)
-  press(desk, "", "Latest test")
-  desk
-}
-
-fn close(desk: HostProcess) {
-  desk.type_text("q")
-  expect desk.wait_for_exit(1s) == 0
-}
-
 fn retire_sky() {
   remove_file("c/passages/sky.txt")
   write_passage("cat", cat)
 }
 
 test "an accepted answer outlasts its passage and its word" with scenarios {
-  with_one_level(() => {
-    write_passage("sky", sky)
-    take_only_passage("Ana", "Maria looked", "ay me")
+  with_gray_given(() => {
     desk = accept_first()
     take_only_passage("Ben", "Maria looked", "ay me")
     close(desk)
@@ -978,9 +868,7 @@ test "an accepted answer outlasts its passage and its word" with scenarios {
 
 test "an alternative that was written by hand outlasts its passage, once the screen has loaded it"
     with scenarios {
-  with_one_level(() => {
-    write_passage("sky", sky)
-    take_only_passage("Ana", "Maria looked", "ay me")
+  with_gray_given(() => {
     write_passage("sky", with_gray)
     close(open_desk())
     retire_sky()
@@ -989,9 +877,7 @@ test "an alternative that was written by hand outlasts its passage, once the scr
 }
 
 test "an alternative that was withdrawn doesn't come back when its passage goes" with scenarios {
-  with_one_level(() => {
-    write_passage("sky", sky)
-    take_only_passage("Ana", "Maria looked", "ay me")
+  with_gray_given(() => {
     desk = accept_first()
     write_passage("sky", sky)
     expect totals() == ["1/2"]
@@ -1019,9 +905,7 @@ type Edits = List<(Edit, Bool)> where it.size <= 5
 test "whatever the teacher has done before, only withdrawing an alternative takes its mark away" (
   edits: Edits,
 ) with scenarios {
-  with_one_level(() => {
-    write_passage("sky", sky)
-    take_only_passage("Ana", "Maria looked", "ay me")
+  with_gray_given(() => {
     write_passage("sea", sea)
     desk = open_desk()
     var is_right = false, files_with_gray = Set<Text>()
@@ -1035,8 +919,7 @@ test "whatever the teacher has done before, only withdrawing an alternative take
 
       if change is :file_gone { remove_file("c/passages/{name}.txt") }
       unloaded = totals()
-      desk.type_text("r")
-      wait(1s)
+      reload(desk)
       was_right = replace(edit is_right, not screen(desk).contains("below A1"))
       expect totals() == unloaded and unloaded == [if is_right { "2/2" } else { "1/2" }]
       if change.text is none {
@@ -1067,8 +950,7 @@ test "a history that can't be read is left alone, and all else goes on" with sce
     expect totals() == ["2/2"]
 
     remove_file(history_file)
-    desk.type_text("r")
-    wait(1s)
+    reload(desk)
     expect not screen(desk).contains("can't")
     retire_sky()
     expect totals() == ["2/2"]
@@ -1077,9 +959,7 @@ test "a history that can't be read is left alone, and all else goes on" with sce
 
 test "the teacher is told if her alternatives can't be remembered, and r tries again"
     with scenarios {
-  with_one_level(() => {
-    write_passage("sky", sky)
-    take_only_passage("Ana", "Maria looked", "ay me")
+  with_gray_given(() => {
     write_passage("sky", with_gray)
     set_disk_fault(:full)
     desk = open_desk()
@@ -1088,8 +968,7 @@ test "the teacher is told if her alternatives can't be remembered, and r tries a
 
     set_disk_fault(:ok)
     press(desk, escape, "Latest test")
-    desk.type_text("r")
-    wait(1s)
+    reload(desk)
     expect not screen(desk).contains("can't")
     retire_sky()
     expect totals() == ["2/2"]
@@ -1097,9 +976,7 @@ test "the teacher is told if her alternatives can't be remembered, and r tries a
 }
 
 test "a terminal that reloads doesn't forget what another accepts at that moment" with scenarios {
-  with_one_level(() => {
-    write_passage("sky", sky)
-    take_only_passage("Ana", "Maria looked", "ay me")
+  with_gray_given(() => {
     (accepting, reloading) = (open_answers(), open_desk())
     press(accepting, "\r", "Given by")
 
@@ -1184,8 +1061,7 @@ test "Passages lists the easiest first, with their common and rarer gaps" with s
     write_file("c/common-words.txt", "was and")
     write_passage("z", bag)
     write_file("c/passages/a.txt", "Level: A2\n{cat}")
-    desk = start_command("teacher c", has_terminal: true)
-    press(desk, "\t", "Common gaps")
+    desk = open_desk("\t", "Common gaps")
     expect rows_on(desk) == ["z.txt A1 3 2", "a.txt A2 0 4"]
   })
 }
@@ -1223,9 +1099,7 @@ test "a new pass mark changes a finished test's level" with scenarios {
 }
 
 test "an answer can be accepted from the dismissed list" with scenarios {
-  with_one_level(() => {
-    write_passage("sky", sky)
-    take_only_passage("Ana", "Maria looked", "ay me")
+  with_gray_given(() => {
     desk = open_answers()
     press(desk, "ds", "These answers are dismissed")
     press(desk, "\r", "Given by Ana.")
@@ -1235,9 +1109,7 @@ test "an answer can be accepted from the dismissed list" with scenarios {
 }
 
 test "neither a printed report nor a student's terminal remembers an alternative" with scenarios {
-  with_one_level(() => {
-    write_passage("sky", sky)
-    take_only_passage("Ana", "Maria looked", "ay me")
+  with_gray_given(() => {
     write_passage("sky", with_gray)
     expect totals() == ["2/2"]
     take_only_passage("Ben", "Maria looked", "ay me")
@@ -1247,13 +1119,10 @@ test "neither a printed report nor a student's terminal remembers an alternative
 }
 
 test "a word that comes back without its alternative withdraws it" with scenarios {
-  with_one_level(() => {
-    write_passage("sky", sky)
-    take_only_passage("Ana", "Maria looked", "ay me")
+  with_gray_given(() => {
     desk = accept_first()
     write_passage("sky", sky.replace("grey", "dark"))
-    desk.type_text("r")
-    wait(1s)
+    reload(desk)
     expect totals() == ["2/2"]
 
     write_passage("sky", sky)
@@ -1264,9 +1133,7 @@ test "a word that comes back without its alternative withdraws it" with scenario
 
 test "a remembered mark is missing while the history is damaged, and returns with it"
     with scenarios {
-  with_one_level(() => {
-    write_passage("sky", sky)
-    take_only_passage("Ana", "Maria looked", "ay me")
+  with_gray_given(() => {
     close(accept_first())
     retire_sky()
     saved = read_file(history_file) else panic("nothing was remembered")
