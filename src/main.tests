@@ -1,82 +1,20 @@
-// These tests run the real main on a simulated machine, and type into it.
+// These tests are of starting the program. Those of using it are in end_to_end/.
 import sim
 import server/scenarios {
-  CommandResult, HostProcess, becomes_true, power_loss, read_file, remove_file, run_command,
-  set_disk_fault, start_command, wait, write_file,
+  CommandResult, HostProcess, power_loss, read_file, remove_file, run_command, set_disk_fault, wait,
+  write_file,
 }
-import ./key_codes { backspace, down, end, escape, left, pasted }
-import ./samples { bag, cat, sea, sky }
 import ./end_to_end/driver {
   accept_first, all_right, answer, bag_file, close, open_answers, open_desk, press, press_all,
   reload, rename_bag, rows_on, screen, seen_all, sign_in, take_only_passage, totals, with_course,
   with_gray, with_gray_given, with_one_level, write_passage,
 }
+import ./key_codes { down, escape }
+import ./samples { bag, cat, sea, sky }
 
 // Runs the story on a simulated machine that has these files, where it can start the program.
 pub fn with_files(files: [(Str, [u8])], story: fn()) {
   scenarios.run(main, autostart: false, files: files, story)
-}
-
-test "a student climbs, descends and gets a level, and then the next one can start" with scenarios {
-  with_course(() => {
-    app = sign_in("Ana", "Welcome. ")
-    answer(app, "A2", all_right)
-    answer(app, "B1", "ts")
-    answer(app, "A2", "ts he x x er")  // "sumer" is the teacher's alternative.
-    answer(app, "B1", "", "Likely level: A2")
-    expect screen(app).contains("Total  9/20  45%      3/8  37%    6/12  50%")
-
-    press(app, escape, "Type your full name")
-    expect not screen(app).contains("Ana")
-    press(app, " \rBen\r", "Welcome. ")
-    press(app, escape, "Type your full name")
-    app.type_text(escape)
-    expect app.wait_for_exit(1s) == 0
-  })
-}
-
-test "handing in and leaving both ask first" with scenarios {
-  with_course(() => {
-    app = sign_in("Ana")
-    press(app, "\r", "Our ca__ like t__ sunny gar___, especially i_ late\n sum___.")
-    press(app, "ts\r\r\r\r\r", "You've left 4 gaps empty.")
-    press(app, "n{escape}", "Leave this passage?")
-    press(app, "nmer\x03", "Leave this passage?")
-    press(app, "n", "Our cats like t__ sunny gar___, especially i_ late\n summer.")
-    press(app, "\x03y", "Type your full name")
-    press(app, "ana\r", "Your test goes on")
-    app.type_text("\x03")
-    expect app.wait_for_exit(1s) == 130
-  })
-}
-
-test "both questions can be answered either way with Caps Lock on" with scenarios {
-  with_course(() => {
-    app = sign_in("Ana")
-    press(app, "\r", "sunny")
-    (key, question, after_yes) = each(
-      ("\x04", "Hand in this passage?", "Your answers are saved"),
-      ("\x03", "Leave this passage?", "Type your full name"),
-    )
-    press(app, key, question)
-    press(app, "NTS", "Our caTS like")
-    press(app, "{key}Y", after_yes)
-  })
-}
-
-test "a student who has seen everything is told so" with scenarios {
-  with_course(() => {
-    app = sign_in("Ana")
-    for level in ["A2", "A2", "A1", "A1", "B1", "B1"] {
-      press(app, "\r", "in {level}.")
-      press(app, "\x03yAna\r", "Welcome back")
-    }
-
-    press(app, "\r", "No level can be given")
-    press(app, escape, "Type your full name")
-    press(app, "Ana\r", "This is a new test")
-    press(app, "\r", "You've seen every passage")
-  })
 }
 
 test "a faulty course is refused before the screen opens" with scenarios {
@@ -107,100 +45,6 @@ test "it says so if there's no terminal" with scenarios {
   })
 }
 
-// Returns the opening sentence on the screen, which tells the sample's passages apart.
-fn passage_on(app: HostProcess) -> Text? {
-  shown = screen(app)
-  (_, rest) = shown.cut_text("It is ")
-  sentence = (try rest).cut('.').0
-  if sentence == "raining" { none } else { sentence }
-}
-
-test "three terminals that open a passage at once, under one name, get different ones"
-    with scenarios {
-  with_course(() => {
-    // The simulator's own delays could otherwise add up to more than `press` waits for.
-    sim.set_max_delay(5ms)
-    apps = [sign_in("Ana"), sign_in("ANA"), sign_in("ana")]
-    simulate(only: [], () => press_all(apps, "\r", "gap 1 of 5"))
-    expect Set.of(apps.filter_map(app => passage_on(app))).size == 3
-
-    simulate(only: [], () => press_all(apps, "{all_right}\x04y", "Your answers are saved"))
-    app = sign_in("Ana")
-    answer(app, "B1", all_right)
-    answer(app, "B1", all_right, "25/25 100%")
-  })
-}
-
-test "a pass at one terminal climbs, after a fail at another" with scenarios {
-  with_course(() => {
-    first = sign_in("Ana")
-    press(first, "\r", "in A2.")
-    answer(sign_in("Ana"), "A2", "")
-    press(first, "{all_right}\x04y", "Your answers are saved")
-    press(first, "\r", "in B1.")
-  })
-}
-
-test "a passage isn't shown until it's saved as seen" with scenarios {
-  with_course(() => {
-    app = sign_in("Ana")
-    set_disk_fault(:full)
-    press(app, "\r", "The passage can't be opened")
-    expect not app.terminal_output().contains("sunny")
-    set_disk_fault(:ok)
-    press(app, "\r", "sunny")
-  })
-}
-
-test "answers that can't be saved stay on the screen, to be handed in again" with scenarios {
-  with_course(() => {
-    app = sign_in("Ana")
-    press(app, "\r", "sunny")
-    set_disk_fault(:full)
-    press(app, "{all_right}\x04y", "Not saved")
-    expect screen(app).contains("Our cats like the sunny garden")
-    set_disk_fault(:ok)
-    press(app, "\x04y", "Your answers are saved")
-    press(app, "\r", "in B1.")
-  })
-}
-
-test "whatever fails, a passage that was shown and answers that were saved are remembered"
-    with scenarios {
-  with_course(() => {
-    first = sign_in("Ana")
-    var shown: Text? = none
-    simulate(() => {
-      first.type_text("\r")
-      if becomes_true(2s, () => passage_on(first) is not none) {
-        shown = passage_on(first)
-        first.type_text("{all_right}\x04y")
-        wait(2s)
-      }
-    })
-
-    was_saved = screen(first).contains("Your answers are saved")
-    power_loss()
-    second = sign_in("Ana")
-    press(second, "\r", if was_saved { "in B1." } else { "gap 1 of 5" })
-    expect passage_on(second) != shown
-  })
-}
-
-test "a signal stops the program, and the open passage stays used" with scenarios {
-  with_course(() => {
-    first = sign_in("Ana")
-    press(first, "\r", "sunny")
-    shown = passage_on(first)
-    first.signal(:term)
-    expect first.wait_for_exit(6s) == 143
-
-    second = sign_in("Ana", "Your test goes on")
-    press(second, "\r", "in A2.")
-    expect passage_on(second) != shown
-  })
-}
-
 test "the teacher sees a wrong answer, accepts it, and the level changes" with scenarios {
   with_course(() => {
     desk = open_desk(expected: "Nobody has taken the test yet")
@@ -220,37 +64,6 @@ test "the teacher sees a wrong answer, accepts it, and the level changes" with s
     press(desk, escape, "Latest test")
     press(desk, "r\r", "Likely level: B1")
     close(desk)
-  })
-}
-
-test "an alternative that's added while a student's terminal is running counts there"
-    with scenarios {
-  with_course(() => {
-    app = sign_in("Ana")
-    press(app, "\r", "in A2.")
-    for (name, text) in samples.passage_files() {
-      write_file("c/passages/{name}", text.replace("garden", `{garden|garlic}`))
-    }
-
-    press(app, "ts he lic\x04y", "Your answers are saved")
-    answer(app, "B1", "")
-    answer(app, "A2", "ts he lic")
-    answer(app, "B1", "", "Likely level: A2")
-  })
-}
-
-test "a student carries on with the last course that loaded, while a file is faulty"
-    with scenarios {
-  with_course(() => {
-    app = sign_in("Ana")
-    for (name, text) in samples.passage_files() {
-      write_file("c/passages/{name}", text.replace("garden", `{garden|garlic}`))
-    }
-
-    press(app, "\r", "in A2.")
-    write_file("c/passages/z.txt", "Level: A1\nLook. The [big dog.")
-    press(app, "ts he lic\x04y", "Your answers are saved")
-    press(app, "\r", "in B1.")
   })
 }
 
@@ -287,57 +100,6 @@ test "the reports can be printed, and a damaged one is named" with scenarios {
   })
 }
 
-test "a passage that's renamed and corrected doesn't come back" with scenarios {
-  with_one_level(() => {
-    write_passage("bag", bag)
-    take_only_passage("Ana", "Maria lost")
-    (was, now) = each(("grey", "green"), ("her bag", "her old bag"), (" it.", "."))
-    rename_bag(bag.replace(was, now))
-    press(sign_in("Ana"), "\r", seen_all)
-    press(sign_in("Ben"), "\r", "Maria lost")
-  })
-}
-
-test "a passage is new if it's renamed, and more than one word in ten is changed" with scenarios {
-  with_one_level(() => {
-    write_passage("bag", bag)
-    take_only_passage("Ana", "Maria lost")
-    rename_bag(
-      each(
-        bag.replace("grey", "green").replace("small", "large"),
-        Text(
-          "Maria lost her bag. Having retraced every step, she reluctantly informed the police."
-        ),
-      )
-    )
-    press(sign_in("Ana"), "\r", "Maria lost")
-  })
-}
-
-test "a student gets only one of a passage and its corrected copy" with scenarios {
-  with_one_level(() => {
-    write_passage("bag", bag)
-    write_passage("bag-v2", bag.replace("grey", "green"))
-    take_only_passage("Ana", "Maria lost")
-  })
-}
-
-// The program wrote this before records had their passages' words.
-const two_bags: [u8] = embed "old_records/two-bags.json"
-
-test "an older record keeps both a passage and its corrected copy" with scenarios {
-  with_one_level(() => {
-    write_passage("bag", bag)
-    write_passage("renamed", bag.replace("grey", "green"))
-    write_file("c/results/ana.json", two_bags)
-    press(sign_in("Ana"), "\r", seen_all)
-    printed = run_command("report c")
-    expect printed.exit_code == 0
-    expect printed.stdout.contains("1  A1      4/5  80%")
-    expect printed.stdout.contains("2  A1      5/5 100%")
-  })
-}
-
 test "a later alternative counts in a passage that's renamed and corrected" with scenarios {
   with_one_level(() => {
     write_passage("bag", bag)
@@ -345,80 +107,6 @@ test "a later alternative counts in a passage that's renamed and corrected" with
     expect run_command("report c").stdout.contains("Total   4/5")
     rename_bag(bag.replace("grey", "green").replace("passport", `{passport|passbook}`))
     expect run_command("report c").stdout.contains("Total   5/5")
-  })
-}
-
-test "a name without its accents or its hyphen is the same student" with scenarios {
-  with_one_level(() => {
-    (first, later) =
-      each(("José García", "Jose Garcia"), ("Νίκος", "ΝΙΚΟΣ"), ("Anne-Marie Roy", "Anne Marie Roy"))
-    write_passage("bag", bag)
-    take_only_passage(first, "Maria lost")
-    printed = run_command("report c")
-    app = sign_in(later, "Welcome back")
-    expect screen(app).contains(first)
-    press(app, "\r", seen_all)
-    expect run_command("report c") == printed
-  })
-}
-
-test "a passage in a student's second record isn't given again" with scenarios {
-  with_one_level(() => {
-    write_passage("bag", bag)
-    take_only_passage("Ana", "Maria lost")
-
-    write_file("laptop/course.txt", "Levels: A1")
-    write_file("laptop/passages/cat.txt", "Level: A1\n{cat}")
-    laptop = start_command("student laptop", has_terminal: true)
-    press(laptop, "", "Type your full name")
-    press(laptop, "Ana\r\r\x04y", "Likely level")
-    copied = read_file("laptop/results/ana_24d4b96f58da6d4a.json") else panic("no record")
-
-    write_passage("cat", cat)
-    write_file("c/results/ana-laptop.json", copied)
-    press(sign_in("Ana"), "\r", seen_all)
-    write_passage("sea", sea)
-    take_only_passage("Ana", "We live")
-    expect read_file("c/results/ana-laptop.json") == copied
-    expect run_command("report c").stdout.count("Ana, test 1, ") == 2
-  })
-}
-
-// The program wrote these while accents counted. The first has `bag`, and the second has `cat`.
-const accented_jose: [u8] = embed "old_records/jose-garcia_067d473adf5ff8d0.json"
-const plain_jose: [u8] = embed "old_records/jose-garcia_9296e1d84b951e31.json"
-
-test "two spellings keep their older records, and share what they've seen" with scenarios {
-  with_one_level(() => {
-    accented = "c/results/jose-garcia_067d473adf5ff8d0.json"
-    plain = "c/results/jose-garcia_9296e1d84b951e31.json"
-    write_file(accented, accented_jose)
-    write_file(plain, plain_jose)
-    for (name, text) in [("bag", bag), ("cat", cat), ("sea", sea)] { write_passage(name, text) }
-
-    take_only_passage("Jose Garcia", "We live")
-    expect read_file(plain) is some(saved)
-      and saved.contains("cat.txt")
-      and saved.contains("sea.txt")
-    press(sign_in("José García"), "\r", seen_all)
-    expect read_file(accented) == accented_jose.utf8()
-  })
-}
-
-test "Enter shows the result of a test that has ended at another terminal" with scenarios {
-  with_one_level(() => {
-    for (name, text) in [("bag", bag), ("cat", cat), ("sea", sea)] { write_passage(name, text) }
-    first = sign_in("Ana")
-    press(first, "\r\x04y", "There's another passage when you're ready")
-    resuming = sign_in("Ana", "Your test goes on")
-    press(sign_in("Ana"), "\r\x04y", "Likely level: below A1")
-
-    printed = run_command("report c")
-    expect printed.stdout.count(".txt") == 2
-    press_all([first, resuming], "\r", "Likely level: below A1")
-    expect run_command("report c") == printed
-    _ = open_desk(expected: "below A1")
-    press(sign_in("Ana", "This is a new test"), "\r", "passage 1 · gap 1")
   })
 }
 
@@ -717,113 +405,6 @@ test "dismissals that can't be read are left alone, and all else goes on" with s
   })
 }
 
-// Runs the story with a course that has `Move on: yes`, and this one passage.
-fn with_moving_on(text: Str, story: fn()) {
-  with_one_level(() => {
-    write_file("c/course.txt", "Levels: A1\nMove on: yes")
-    write_passage("passage", text)
-    story()
-  })
-}
-
-fn open_passage(name: Str) -> HostProcess {
-  app = sign_in(name)
-  press(app, "\r", "gap 1 of")
-  app
-}
-
-// Types the keys, and then checks which gap the student is at, and what the screen shows.
-fn fill(app: HostProcess, keys: Str, gap: Int, expected: Str) {
-  app.type_text(keys)
-  wait(1s)
-  expect screen(app).contains("gap {gap} of") and screen(app).contains(expected)
-}
-
-test "students type straight on, or still press a key between gaps" with scenarios {
-  with_moving_on(bag, () => {
-    ana = open_passage("Ana")
-    expect screen(ana).contains("keep typing")
-    fill(ana, "as", 1, "It was small a__")
-    fill(ana, "n", 2, "It was small an_")
-    fill(ana, "dndportide", 5, bag)
-    press(ana, "\x04y", "5/5")
-
-    take_only_passage("Ben", "Maria lost", "as nd\tnd\rportide")
-    take_only_passage("Cy", "Maria lost", "xxndndbookide")
-    expect totals() == ["5/5", "5/5", "3/5"]
-    printed = run_command("report c").stdout
-    expect printed.contains("was (wxx)") and printed.contains("passport (passbook)")
-  })
-}
-
-test "typing doesn't move into an answer, go round or offer to hand in" with scenarios {
-  with_moving_on(bag, () => {
-    di = open_passage("Di")
-    fill(di, "\tnd{left}xxx", 1, "It wxxx small and grey")
-    fill(di, "{end}xxxx", 5, "insxxxx ")
-    expect screen(di).contains("It wxxx small") and not screen(di).contains("Hand in this passage?")
-  })
-}
-
-test "Backspace goes back over a gap's start, to mend the one before" with scenarios {
-  with_moving_on(bag, () => {
-    ed = open_passage("Ed")
-    fill(ed, backspace, 1, screen(ed))
-    fill(ed, "axn{backspace}", 2, "It wax small a__")
-    fill(ed, backspace, 1, "It wax small a__")
-    fill(ed, backspace, 1, "It wa_ small a__")
-    fill(ed, "snd", 2, "It was small and grey")
-  })
-}
-
-test "an accent stays with its letter, and a paste in its gap" with scenarios {
-  with_moving_on("Tom came home. The café was very warm.", () => {
-    press(open_passage("Flo"), "fe\u{301}ry\x04y", "2/2")
-    fill(open_passage("Gus"), pasted("xxxx"), 1, "The caxxxx was ve__ warm.")
-  })
-}
-
-test "moving on costs no mark for an alternative or a whole word" with scenarios {
-  with_moving_on(
-    bag.replace("was small", `{was|went} small`).replace("passport", `{passport|passes}`),
-    () => { press(open_passage("Ana"), "entandndesinside\x04y", "5/5") },
-  )
-}
-
-test "the last gap's letters reach it, even if they began a longer answer to the one before"
-    with scenarios {
-  with_moving_on(`Look. The {tea|teaspoon} here is`, () => {
-    ana = open_passage("Ana")
-    press(ana, "eas{each("\x04", "\r")}", "Every gap has an answer")
-    press(ana, "y", "2/2")
-  })
-}
-
-test "a passage goes by the setting that it was opened with" with scenarios {
-  with_one_level(() => {
-    write_file("c/course.txt", "Levels: A1\n{each("Move on: no", "")}")
-    write_passage("bag", bag)
-    app = open_passage("Hal")
-    fill(app, "asnd", 1, "It wasnd small a__")
-    fill(app, "\t{backspace}", 2, "It wasnd small a__")
-    write_file("c/course.txt", "Levels: A1\nMove on: yes")
-    fill(app, "xxx", 2, "small axxx grey, a__")
-
-    // A hand-in that fails has read the course again.
-    set_disk_fault(:full)
-    press(app, "\x04y", "Not saved")
-    set_disk_fault(:ok)
-    fill(app, "x", 2, "small axxxx grey, a__")
-    expect not screen(app).contains("keep typing")
-
-    press(app, "\x04y", "Likely level")
-    press(app, escape, "Type your full name")
-    press(app, "Ida\r\r", "keep typing")
-    write_file("c/course.txt", "Levels: A1")
-    fill(app, "asnd", 2, "It was small and grey")
-  })
-}
-
 test "a word that's given a capital keeps its alternatives and its wrong answers" with scenarios {
   with_gray_given(() => {
     take_only_passage("Cy", "Maria looked", "een me")
@@ -995,66 +576,6 @@ test "a terminal that reloads doesn't forget what another accepts at that moment
   })
 }
 
-// The program wrote this while a line break split "well-known". It has "ll", "an" and "n".
-const split_record: [u8] = embed "old_records/well-known.json"
-
-test "a record from when a line break split a word keeps its marks, and its passage is seen"
-    with scenarios {
-  with_one_level(() => {
-    write_file("c/results/ana.json", split_record)
-    write_passage(each("man", "renamed"), "We met today. A well-\nknown man came in.")
-    expect totals() == ["3/3"]
-    press(sign_in("Ana"), "\r", seen_all)
-    take_only_passage("Ben", "A well-_____ man ca__ in.", "known me")
-    expect totals() == ["3/3", "2/2"]
-  })
-}
-
-test "a whole word has the same room whether it's right or wrong" with scenarios {
-  with_moving_on(bag, () => {
-    for (name, letter) in [("Ed", "x"), ("Di", "p")] {
-      fill(open_passage(name), "asndndpass{letter}", 4, "gap 4 of 5")
-    }
-
-    take_only_passage("Flo", "Maria lost", "asndndpassbookide")
-    take_only_passage("Gus", "Maria lost", "asndndpassportide")
-    take_only_passage("Hal", "Maria lost", "asndndportide")
-    expect totals() == ["-", "-", "4/5", "5/5", "5/5"]
-    expect run_command("report c").stdout.contains("passport (passbook)")
-  })
-}
-
-test "an ending that begins with the letters shown isn't taken for a whole word" with scenarios {
-  with_moving_on("Tom came home. The eel was very long.", () => {
-    press(open_passage("Ana"), "{each("elry", "eelvery")}\x04y", "2/2")
-  })
-}
-
-test "right answers that are typed straight on get full marks" with scenarios {
-  farm = `Tom has a farm. His {dog|dogs} may seem very angry, but the children are never afraid.`
-  with_moving_on(farm, () => {
-    for at, keys in [
-      "ogsemgryhereaid",
-      "ogemgryhereaid",
-      "dogseemangrytheareafraid",
-      "dogsseemangrytheareafraid",
-    ] {
-      take_only_passage("Student {at}", "Tom has", keys)
-    }
-
-    expect totals() == ["6/6", "6/6", "6/6", "6/6"]
-  })
-}
-
-test "handing in gives the last gap its ending, though the one before could keep it"
-    with scenarios {
-  with_moving_on(`Tom has a farm. His {dog|dogs} liked us.`, () => {
-    ana = open_passage("Ana")
-    press(ana, "ogs\x04", "Every gap has an answer")
-    press(ana, "y", "2/2")
-  })
-}
-
 test "Passages lists the easiest first, with their common and rarer gaps" with scenarios {
   with_one_level(() => {
     write_file("c/course.txt", "Levels: A1, A2")
@@ -1144,14 +665,5 @@ test "a remembered mark is missing while the history is damaged, and returns wit
 
     write_file(history_file, saved)
     expect totals() == ["2/2"]
-  })
-}
-
-// README.md gives this as a known limit.
-test "a wrong ending that begins with the letter shown puts a student out of step" with scenarios {
-  with_moving_on(bag, () => {
-    take_only_passage("Ana", "Maria lost", "as an nd port ide")
-    take_only_passage("Ben", "Maria lost", "asanndportide")
-    expect totals() == ["4/5", "1/5"]
   })
 }
