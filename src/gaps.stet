@@ -1,4 +1,4 @@
-// Cuts the ending off every second word, and marks what a student types in its place.
+// Cuts the ending off every second word, and says which endings are right in its place.
 import json { Json }
 import unicode
 import ./prose { Word }
@@ -89,162 +89,6 @@ fn first_half(word: Str) -> Text {
 // An accent that's typed first joins the stem's last letter, so the two are counted together.
 pub fn Gap.missing_letters(self, typed: Str = "") -> Int {
   unicode.grapheme_count(@word) - unicode.grapheme_count(@stem + typed)
-}
-
-// What the student is doing in a gap. Unless they're typing, no more letters will follow.
-pub type Activity = typing | leaving | handing_in
-
-// `typed` is in the first of `gaps`, and its first `settled` bytes have to stay there. The others
-// are empty. Returns where the next gap's letters begin, or none if there are none yet.
-pub fn find_overflow(gaps: [Gap], typed: Str, settled: Size, activity: Activity) -> Size? {
-  require gaps.size >= 2
-
-  // A right answer is broken up only at handing in, and only to leave another.
-  claim if gaps[0].accepts(typed) and result is some(at) {
-    activity is :handing_in and gaps[0].accepts(typed[..at])
-  }
-
-  gap = gaps[0]
-  ends = find_ends(gaps, typed, settled)
-  splits = ends
-    .filter(at => gap.is_filled_by(typed[..at]))
-    .map(at => Split.new(gaps, typed, at, :only_full))
-  if gap.accepts(typed) {
-    if activity is not :handing_in { return none }
-    return splits.filter(split => split.right_answers > 0).max_by(split => split.right_answers)?.at
-  }
-
-  room = gap.letter_breaks(typed).first_where(at => at >= settled and gap.room_left(typed, at) <= 0)
-  if splits.is_empty() {
-    // The student has seen where these letters are, so they move only to save a right answer.
-    if activity is not :typing or room is none or gap.may_outgrow(typed) { return none }
-  } else if activity is :typing and gap.may_accept(typed) {
-    return none
-  }
-
-  // With {cat|cats}, only the letters that follow can tell whose the s is. So they all wait, until
-  // one split leaves open every reading that the others do.
-  hopeful = splits.filter(split => not split.open.is_empty())
-  if not hopeful.is_empty() {
-    if activity is not :typing {
-      return hopeful.max_by(split => (split.right_answers, split.reach))?.at
-    }
-
-    return hopeful.first_where(split => hopeful.all(other => split.open.has_all(other.open)))?.at
-  }
-
-  // Either an answer is shorter than its blanks, or one is wrong.
-  longer_first = ends.sorted_by(at => not gap.is_filled_by(typed[..at]))
-  longer_first.first_where(at => not Split.new(gaps, typed, at, :any).open.is_empty())
-    else splits.max_by(split => (split.reach, split.at))?.at
-    else room
-}
-
-// What comes of ending the first gap's answer at `at`, and reading the rest as right answers.
-data Split {
-  at: Size,
-  // Each gap that the last letter could be in, with the offset at which its answer would begin.
-  open: Set<(Size, Size)> = Set(),
-  // The most gaps that can have right answers, with no letter left over.
-  right_answers: Size = 0,
-  // The furthest offset at which a right answer ends.
-  reach: Size,
-}
-
-type Lengths = only_full | any
-
-fn Split.new(gaps: [Gap], typed: Str, at: Size, lengths: Lengths) -> Split {
-  claim result.at == at
-
-  var split = Split { at, reach: at }, starts: List<Size> = [at]
-  for number in 1..gaps.size {
-    gap = gaps[number]
-    for start in replace(edit starts, []) {
-      rest = typed[start..]
-      if gap.may_accept(rest) { split.open.add((number, start)) }
-      if gap.accepts(rest) {
-        (split.right_answers, split.reach) = (number + 1, typed.size)
-      }
-
-      for end in find_ends(gaps[number..], rest, 0) {
-        if lengths is :only_full and not gap.is_filled_by(rest[..end]) { continue }
-        starts.push_unique(start + end)
-        split.reach = max(split.reach, start + end)
-      }
-    }
-
-    if starts.is_empty() { break }
-  }
-
-  split
-}
-
-// Returns the offsets, from `settled` on, at which a right answer to the first gap could end and
-// the second gap's answer begin. That can be inside what looks like one letter, since a consonant
-// joins on to a virama.
-fn find_ends(gaps: [Gap], typed: Str, settled: Size) -> List<Size> {
-  claim every at in result { at < typed.size and gaps[0].accepts(typed[..at]) }
-
-  var ends = List<Size>()
-  next = gaps.get(1) else return ends
-  for (at, c) in unicode.char_indices(typed) {
-    if at == 0 or at < settled or not next.may_start_with(c) { continue }
-    if gaps[0].accepts(typed[..at]) {
-      ends.push(at)
-    } else if not gaps[0].may_accept(typed[..at]) {
-      break
-    }
-  }
-
-  ends
-}
-
-// An accent stays with its letter, unless an alternative has it on the last letter that's shown.
-fn Gap.may_start_with(self, c: Char) -> Bool {
-  unicode.grapheme_count("a{c}") == 2
-    or @alternatives.any(
-      answer => unicode.nfd(prose.key(answer)).starts_with(unicode.nfd(prose.key("{@stem}{c}")))
-    )
-}
-
-fn Gap.is_filled_by(self, typed: Str) -> Bool { @missing_letters(typed) <= 0 }
-
-// Returns how many more letters fit after the first `size` bytes of `typed`. An answer that begins
-// with the letters shown has room for the whole word, right or wrong, so the room is no hint.
-fn Gap.room_left(self, typed: Str, size: Size) -> Int {
-  if prose.begins_with(typed, @stem) {
-    unicode.grapheme_count(@word) - unicode.grapheme_count(typed[..size])
-  } else {
-    @missing_letters(typed[..size])
-  }
-}
-
-// Returns whether `typed` could begin a right answer that needs more room than that (rule 3). The
-// text's own word does only if it has a letter that's typed as two, such as ĳ.
-fn Gap.may_outgrow(self, typed: Str) -> Bool {
-  @alternatives.any(answer => @may_spell(typed, answer))
-    or (unicode.grapheme_count(prose.key(@word)) > unicode.grapheme_count(@word)
-      and @may_spell(typed, @word))
-}
-
-// Returns whether `typed` could be a right answer, or the start of one.
-fn Gap.may_accept(self, typed: Str) -> Bool {
-  @may_spell(typed, @word) or @alternatives.any(answer => @may_spell(typed, answer))
-}
-
-fn Gap.may_spell(self, typed: Str, answer: Str) -> Bool {
-  prose.may_begin(@stem + typed, answer) or prose.may_begin(typed, answer)
-}
-
-// Returns the offsets that are between one typed letter, with its accents, and the next.
-fn Gap.letter_breaks(self, typed: Str) -> List<Size> {
-  var breaks = List<Size>(), at = -@stem.size
-  for letter in unicode.graphemes(@stem + typed) {
-    if at > 0 { breaks.push(at) }
-    at += letter.size
-  }
-
-  breaks
 }
 
 // Returns the word that the student meant. It's a guess, since an ending can begin like its stem.

@@ -3,7 +3,7 @@ import unicode
 import extra/term_ui as ui
 import extra/tui { Run, Style }
 import ./course { Passage }
-import ./gaps { Activity }
+import ./moving_on { Activity }
 import ./prose
 
 pub type Sheet {
@@ -87,7 +87,7 @@ fn Sheet.move_on(edit self, activity: Activity) {
 
     later = @typed[@current + 2..]
     end = @current + 2 + (later.find_where(ending => not ending.is_empty()) else later.size)
-    at = gaps.find_overflow(@passage.gaps[@current..end], @typed[@current], @settled, activity)
+    at = moving_on.find_overflow(@passage.gaps[@current..end], @typed[@current], @settled, activity)
       else break
     @typed[@current + 1] = @typed[@current][at..]
     @typed[@current].truncate(at)
