@@ -76,8 +76,6 @@ pub data Course {
   history: History = History {},
   // This is `history.retired_from` the course, kept because marking needs it for every record.
   retired_drafts: List<Draft> = [],
-  // Why the history couldn't be read or saved.
-  history_problem: Text? = none,
 }
 
 // Each problem starts with its file's name.

@@ -50,12 +50,13 @@ pub fn Exam.sign_in(edit self, place: Path) {
 // The teacher may have added an alternative since the last step. If she's halfway through an edit,
 // the student carries on with the course that last loaded.
 fn reload(edit course: Frozen<Course>, place: Path) {
-  course = Frozen.of(folder.load_course(place) catch _ { return })
+  loaded = folder.load_course(place) catch _ { return }
+  course = Frozen.of(loaded.value)
 }
 
 // A step that marks answers reads the teacher's files first, and goes by them if they load.
 spec fn is_up_to_date(used: Course) -> Bool {
-  folder.load_course called and every folder.load_course(_) returned loaded { used == loaded }
+  folder.load_course called and every folder.load_course(_) returned loaded { used == loaded.value }
 }
 
 pub fn Exam.open_passage(edit self, place: Path, edit course: Frozen<Course>) {

@@ -2,7 +2,7 @@
 // Each student has a file in results/, so several terminals can share a folder.
 import codec
 import io
-import json
+import json { Json }
 import sha256
 import unicode
 import ./course { Course, InvalidCourse, Passage, passage_folder, settings_file, word_list_file }
@@ -20,15 +20,31 @@ const longest_wait = 10s
 
 pub data Trouble { message: Text }
 
-// Fails with InvalidCourse.
-pub fn load_course(folder: Path) -> Course {
-  // This is read first, so that it's never newer than the passages.
-  history = load_history(folder) catch e {
-    problem = "Your earlier alternatives can't be read, and new ones aren't remembered. {e.message}"
-    return Course { ..load_teachers_files(folder), history_problem: problem }
+// Work goes on without the history or the dismissals, if their file gives trouble. `value` is what
+// there is to go on with, and `problem` is what to tell the teacher.
+pub data Loaded<T> { value: T, problem: Text? = none }
+
+// Reads a file that the program saves. Returns none only if it's missing, so that a damaged one is
+// never taken for a fresh start. `name` is what to call it in a message.
+fn read_saved<T: Json + Owned>(path: Path, name: Str) -> T? {
+  contents = io.read(path) catch e {
+    if e.reason is :missing { return none }
+    fail Trouble { message: e.unquoted() }
   }
 
-  load_teachers_files(folder).with_history(history)
+  decode<T>(name, contents)
+}
+
+// `contents` is none for a file that's missing.
+fn decode<T: Json + Owned>(name: Str, contents: [u8]?) -> T? {
+  json.decode_saved<T>(try contents) catch e { fail Trouble { message: "{name} is damaged: {e}" } }
+}
+
+// Fails with InvalidCourse.
+pub fn load_course(folder: Path) -> Loaded<Course> {
+  // This is read first, so that it's never newer than the passages.
+  Loaded { value: history, problem } = load_history(folder)
+  Loaded { value: load_teachers_files(folder).with_history(history), problem }
 }
 
 fn load_teachers_files(folder: Path) -> Course {
@@ -96,20 +112,8 @@ fn hint(key: Str) -> Text {
 
 fn hash(key: Str) -> Text { codec.hex(sha256.sha256(key)[..8]) }
 
-// A damaged file is never taken for a new student, who could then be shown a passage again.
-fn decode(file: Str, contents: [u8]) -> Student {
-  json.decode_saved<Student>(contents) catch e {
-    fail Trouble { message: "{results_folder}/{file} is damaged: {e}" }
-  }
-}
-
 fn read_student(folder: Path, file: Str) -> Student? {
-  contents = io.read("{folder}/{results_folder}/{file}") catch e {
-    if e.reason is :missing { return none }
-    fail Trouble { message: e.unquoted() }
-  }
-
-  decode(file, contents)
+  read_saved<Student>("{folder}/{results_folder}/{file}", "{results_folder}/{file}")
 }
 
 data Filed { file: Text, record: Student }
@@ -249,7 +253,7 @@ fn update_student<R: Owned>(
     file = find_file(folder, name)
     others = other_records(folder, name, file)
     io.update("{folder}/{results_folder}/{file}", wait: longest_wait, contents => {
-      var record = if contents is some(saved) { decode(file, saved) } else { Student.new(name) }
+      var record = decode<Student>("{results_folder}/{file}", contents) else Student.new(name)
       returned = change(edit record, others)
       encoded = json.encode(record)
       changed = (record, returned)
@@ -289,7 +293,7 @@ pub fn load_roster(folder: Path) -> Roster {
 
 // `course` and `roster` are as they now are on disk. If there's a `revised` proposal, it has other
 // changes than the one that was shown, and nothing was written.
-pub data Acceptance { course: Course, roster: Roster, revised: Proposal? }
+pub data Acceptance { course: Loaded<Course>, roster: Roster, revised: Proposal? }
 
 pub fn accept(folder: Path, shown: Proposal) -> Acceptance {
   // A file is written only with the answer that was shown, and only if the changes that were shown
@@ -302,8 +306,8 @@ pub fn accept(folder: Path, shown: Proposal) -> Acceptance {
         any load_roster(_) returned found {
           review.are_the_changes(
             shown.changes,
-            earlier,
-            earlier.with_passage(amended),
+            earlier.value,
+            earlier.value.with_passage(amended),
             found.students,
           )
         }
@@ -316,7 +320,9 @@ pub fn accept(folder: Path, shown: Proposal) -> Acceptance {
   claim if succeeds {
     (every load_roster(_) returned found { result.roster == found })
       and every replace_passage(_, _, amended) returned _ {
-        every load_course(_) returned earlier { result.course == earlier.with_passage(amended) }
+        every load_course(_) returned earlier {
+          result.course == Loaded { ..earlier, value: earlier.value.with_passage(amended) }
+        }
       }
   }
 
@@ -327,19 +333,24 @@ pub fn accept(folder: Path, shown: Proposal) -> Acceptance {
     fail Trouble { message: "Not accepted, since the course doesn't load. {e.problems[0]}" }
   }
 
-  if not (loaded.passage_in(shown.row.file) is some(now) and now.source == shown.passage.source) {
+  if not (loaded.value.passage_in(shown.row.file) is some(now)
+      and now.source == shown.passage.source) {
     fail has_changed(shown.passage)
   }
 
   roster = load_roster(folder)
-  fresh = review.propose(shown.row, roster.students, loaded)
+  fresh = review.propose(shown.row, roster.students, loaded.value)
   amended = fresh.amended else fail Trouble {
     message: "Not accepted. An alternative can't have | or a brace in it, or be for a word that touches another.",
   }
 
   if fresh.changes != shown.changes { return Acceptance { course: loaded, roster, revised: fresh } }
   replace_passage(folder, fresh.passage, amended)
-  Acceptance { course: loaded.with_passage(amended), roster, revised: none }
+  Acceptance {
+    course: Loaded { value: loaded.value.with_passage(amended), problem: loaded.problem },
+    roster,
+    revised: none,
+  }
 }
 
 fn replace_passage(folder: Path, passage: Passage, amended: Passage) {
@@ -373,26 +384,19 @@ fn has_changed(passage: Passage) -> Trouble {
   }
 }
 
-pub fn load_dismissals(folder: Path) -> Dismissals {
-  contents = io.read("{folder}/{dismissal_file}") catch e {
-    if e.reason is :missing { return Dismissals.new() }
-    fail Trouble { message: e.unquoted() }
+pub fn load_dismissals(folder: Path) -> Loaded<Dismissals> {
+  saved = read_saved<Dismissals>("{folder}/{dismissal_file}", dismissal_file) catch e {
+    return Loaded { value: Dismissals.new(), problem: "Your dismissals can't be read. {e.message}" }
   }
 
-  decode_dismissals(contents)
-}
-
-fn decode_dismissals(contents: [u8]) -> Dismissals {
-  json.decode_saved<Dismissals>(contents) catch e {
-    fail Trouble { message: "{dismissal_file} is damaged: {e}" }
-  }
+  Loaded { value: saved else Dismissals.new() }
 }
 
 // Changes the dismissals as they are on disk now, since another terminal may have changed them.
 pub fn update_dismissals(folder: Path, change: readonly fn(edit Dismissals)) -> Dismissals {
   var changed = Dismissals.new()
   io.update("{folder}/{dismissal_file}", wait: longest_wait, contents => {
-    changed = if contents is some(saved) { decode_dismissals(saved) } else { Dismissals.new() }
+    changed = decode<Dismissals>(dismissal_file, contents) else Dismissals.new()
     change(edit changed)
     json.encode(changed).into_bytes()
   }) catch io.Error(e) {
@@ -402,35 +406,30 @@ pub fn update_dismissals(folder: Path, change: readonly fn(edit Dismissals)) -> 
   changed
 }
 
-fn load_history(folder: Path) -> History {
-  contents = io.read("{folder}/{history_file}") catch e {
-    if e.reason is :missing { return History {} }
-    fail Trouble { message: e.unquoted() }
+fn load_history(folder: Path) -> Loaded<History> {
+  saved = read_saved<History>("{folder}/{history_file}", history_file) catch e {
+    problem = "Your earlier alternatives can't be read, and new ones aren't remembered. {e.message}"
+    return Loaded { value: History {}, problem }
   }
 
-  decode_history(contents)
-}
-
-fn decode_history(contents: [u8]) -> History {
-  json.decode_saved<History>(contents) catch e {
-    fail Trouble { message: "{history_file} is damaged: {e}" }
-  }
+  Loaded { value: saved else History {} }
 }
 
 // Saves the alternatives of a course that the teacher's screen has loaded. Returns the course to
-// show, which says why if they couldn't be saved.
-pub fn remember(folder: Path, take loaded: Course) -> Course {
-  if loaded.history_problem is not none { return loaded }
-  wanted = loaded.history.after(loaded, Clock.now())
-  if wanted == loaded.history { return loaded }
+// show, with the reason if they couldn't be saved.
+pub fn remember(folder: Path, take loaded: Loaded<Course>) -> Loaded<Course> {
+  if loaded.problem is not none { return loaded }
+  course = take loaded.value
+  wanted = course.history.after(course, Clock.now())
+  if wanted == course.history { return Loaded { value: course } }
 
   var history = History {}
   {
     io.update("{folder}/{history_file}", wait: longest_wait, contents => {
-      saved = if contents is some(bytes) { decode_history(bytes) } else { History {} }
+      saved = decode<History>(history_file, contents) else History {}
 
       // Another terminal may have saved newer passages, which these mustn't replace.
-      history = if saved == loaded.history {
+      history = if saved == course.history {
         wanted
       } else {
         saved.after(load_teachers_files(folder), Clock.now())
@@ -445,8 +444,8 @@ pub fn remember(folder: Path, take loaded: Course) -> Course {
       io.Error(error) => error.unquoted()
     }
 
-    return Course { ..loaded, history_problem: "Your alternatives can't be remembered. {reason}" }
+    return Loaded { value: course, problem: "Your alternatives can't be remembered. {reason}" }
   }
 
-  loaded.with_history(history)
+  Loaded { value: course.with_history(history) }
 }

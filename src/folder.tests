@@ -21,10 +21,10 @@ fn open_one(name: Str) -> Student { open_next("c", name, small_course()).record 
 test "a course is read from its folder, and other files are left out" {
   Fs.files["c/passages/._A1-Monday.txt"] = [0xff]
   Fs.files["c/passages/picture.png"] = [0xff]
-  expect load_course("c").passages.size == 6 and not load_course("c").has_word_list
+  expect load_course("c").value.passages.size == 6 and not load_course("c").value.has_word_list
 
   Fs.files["c/common-words.txt"] = concat(["\u{feff}sunny"])
-  expect load_course("c").common_words == Set.of(["sunny"])
+  expect load_course("c").value.common_words == Set.of(["sunny"])
 }
 
 test "a file that can't be read is named" {
@@ -296,7 +296,7 @@ test "results that can't be listed aren't taken for an empty class" {
 }
 
 fn proposal_for(answer: Str) -> Proposal {
-  (loaded, records) = (load_course("c"), load_roster("c").students)
+  (loaded, records) = (load_course("c").value, load_roster("c").students)
   row = review.rows(records, loaded).first_where(row => row.answer == answer) else panic("no row")
   review.propose(row, records, loaded)
 }
@@ -307,8 +307,8 @@ fn start_with_bag(typed: [Text]) {
   io.make_folders("c/passages")
   io.save("c/course.txt", "Levels: A1")
   io.save("c/passages/bag.txt", "Level: A1\n{samples.bag}")
-  passage = open_next("c", "Ana", load_course("c")).passage else panic("no passage")
-  _ = hand_in("c", "Ana", passage, typed, load_course("c"))
+  passage = open_next("c", "Ana", load_course("c").value).passage else panic("no passage")
+  _ = hand_in("c", "Ana", passage, typed, load_course("c").value)
 }
 
 fn is_accepted(shown: Proposal) -> Bool {
@@ -321,7 +321,7 @@ test "of two terminals that accept into one file at once, one is refused and nei
   accepted = simulate(only: [], () => tasks.map(proposals, shown => is_accepted(shown)))
   expect accepted.count(is_done => is_done) == 1
   for at, shown in proposals {
-    expect (shown.amended == load_course("c").passages[0]) == accepted[at]
+    expect (shown.amended == load_course("c").value.passages[0]) == accepted[at]
   }
 }
 
@@ -358,7 +358,7 @@ type Classmate = ana | ben
 type Sittings = List<Sitting> where it.size <= 8
 
 fn sit(sitting: Sitting) {
-  loaded = load_course("c")
+  loaded = load_course("c").value
   passage = open_next("c", sitting.student.name, loaded).passage else return
   typed: List<Text> = List.filled_by(5, at => match sitting.typings[at] {
     :right => passage.gaps[at].word
@@ -372,7 +372,7 @@ fn sit(sitting: Sitting) {
 }
 
 fn marks_on_disk() -> List<Bool> {
-  loaded = load_course("c")
+  loaded = load_course("c").value
   attempts = load_roster("c").students.flat_map(record => record.attempts)
   attempts.flat_map(attempt => attempt.marks(loaded) else []).map(mark => mark.is_right)
 }
@@ -380,7 +380,7 @@ fn marks_on_disk() -> List<Bool> {
 // Returns each test's student, its number and the result that its report is headed with.
 fn headings_on_disk() -> List<(Text, Size, Text)> {
   var headings = List<(Text, Size, Text)>()
-  loaded = load_course("c")
+  loaded = load_course("c").value
   for record in load_roster("c").students {
     for number in 0..=record.finished_tests {
       heading = report.summary(record, number, loaded)[0].text
@@ -401,11 +401,11 @@ test "in any class, accepting makes just the changes shown, and no right answer 
   text = io.read_text("c/passages/A2-Monday.txt")
   io.save("c/passages/A2-Copy.txt", text.replace("Our", "Our old"))
 
-  rows = review.rows(load_roster("c").students, load_course("c"))
+  rows = review.rows(load_roster("c").students, load_course("c").value)
   if rows.is_empty() { return }
   row = rows[pick % rows.size]
   (marks, headings) = (marks_on_disk(), headings_on_disk())
-  shown = review.propose(row, load_roster("c").students, load_course("c"))
+  shown = review.propose(row, load_roster("c").students, load_course("c").value)
   done = accept("c", shown)
   expect done == Acceptance { course: load_course("c"), roster: load_roster("c"), revised: none }
 
@@ -419,5 +419,5 @@ test "in any class, accepting makes just the changes shown, and no right answer 
 
   expect shown.changes == changes
   for at, is_right in marks_on_disk() { expect is_right or not marks[at] }
-  expect review.rows(done.roster.students, done.course) == rows.filter(other => other != row)
+  expect review.rows(done.roster.students, done.course.value) == rows.filter(other => other != row)
 }

@@ -10,7 +10,7 @@ import extra/term_ui as ui
 import ./course { Course }
 import ./exam { Exam }
 import ./exam_view
-import ./folder
+import ./folder { Loaded }
 import ./report
 import ./sheet
 import ./teacher { Desk }
@@ -78,25 +78,25 @@ fn test_students(place: Path, course: Course) -> u8 {
   })
 }
 
-fn browse(place: Path, take course: Course) -> u8 {
+fn browse(place: Path, take loaded: Loaded<Course>) -> u8 {
   run_on_screen(
-    Desk.open(place, course),
+    Desk.open(place, loaded),
     (edit desk, edit provider) => with ui.View = edit provider { teacher.show(edit desk, place) },
   )
 }
 
-fn print_reports(place: Path, course: Course) -> u8 {
+fn print_reports(place: Path, loaded: Loaded<Course>) -> u8 {
   claim never uses folder.load_dismissals
 
   roster = folder.load_roster(place)
   for at, record in roster.students {
     if at > 0 { Console.print("\n{"=".repeat(72)}\n") }
-    for line in report.full(record, course) {
+    for line in report.full(record, loaded.value) {
       Console.print(printf.replace_control_chars(line.text))
     }
   }
 
-  if course.history_problem is some(problem) { print_problems([problem]) }
+  if loaded.problem is some(problem) { print_problems([problem]) }
   print_problems(roster.problems)
   if roster.problems.is_empty() { 0 } else { 1 }
 }
@@ -113,14 +113,14 @@ fn main() -> u8 {
     :student(file) | :teacher(file) | :report(file) => file.path()
   }
 
-  course = folder.load_course(place) catch e {
+  loaded = folder.load_course(place) catch e {
     print_problems(e.problems)
     return 1
   }
 
   match options.command {
-    :student(_) => test_students(place, course)
-    :teacher(_) => browse(place, course)
-    :report(_) => print_reports(place, course)
+    :student(_) => test_students(place, loaded.value)
+    :teacher(_) => browse(place, loaded)
+    :report(_) => print_reports(place, loaded)
   }
 }

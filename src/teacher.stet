@@ -3,7 +3,7 @@ import time
 import extra/term_ui as ui
 import ./course { Course, Passage }
 import ./dismissal { Dismissals }
-import ./folder { Roster }
+import ./folder { Loaded, Roster }
 import ./preview
 import ./report { Line }
 import ./review { Proposal, Row }
@@ -28,13 +28,15 @@ pub type Desk {
   // These take a marking of every record, so they aren't gathered until she asks for them.
   answers: Frozen<List<Row>>? = none,
   dismissals: Frozen<Dismissals> = Frozen.of(Dismissals.new()),
-  // Why the dismissals couldn't be read. There are then none.
-  dismissal_problem: Text? = none,
   shows_dismissed: Bool = false,
   // Those of `answers` that are on the screen, once they've been worked out.
   listed_answers: Frozen<List<Row>>? = none,
   // Why the last reload didn't give a new course.
   course_problems: List<Text> = [],
+  // Why the history couldn't be read or saved.
+  history_problem: Text?,
+  // Why the dismissals couldn't be read. There are then none.
+  dismissal_problem: Text? = none,
   // Why the last key didn't do what she asked.
   notice: Text? = none,
   page: Page = :lists,
@@ -46,13 +48,15 @@ pub type Desk {
   other_selected_answer: Size = 0,
 }
 
-pub fn Desk.open(place: Path, take loaded: Course) -> Desk {
+pub fn Desk.open(place: Path, take loaded: Loaded<Course>) -> Desk {
+  Loaded { value: course, problem } = folder.remember(place, loaded)
   var desk = Desk {
-    course: by_level(folder.remember(place, loaded)),
+    course: by_level(course),
     roster: Frozen.of(folder.load_roster(place)),
+    history_problem: problem,
   }
 
-  desk.load_dismissals(place)
+  desk.use_dismissals(folder.load_dismissals(place))
   desk
 }
 
@@ -70,21 +74,16 @@ fn Desk.reload(edit self, place: Path) {
   @refresh(loaded, folder.load_roster(place), place)
 }
 
-fn Desk.refresh(edit self, take loaded: Course, take roster: Roster, place: Path) {
-  @course = by_level(folder.remember(place, loaded))
+fn Desk.refresh(edit self, take loaded: Loaded<Course>, take roster: Roster, place: Path) {
+  Loaded { value: course, problem } = folder.remember(place, loaded)
+  (@course, @history_problem) = (by_level(course), problem)
   (@roster, @answers, @course_problems) = (Frozen.of(roster), none, [])
-  @load_dismissals(place)
+  @use_dismissals(folder.load_dismissals(place))
 }
 
-fn Desk.load_dismissals(edit self, place: Path) {
-  @use_dismissals(folder.load_dismissals(place)) catch e {
-    @use_dismissals(Dismissals.new())
-    @dismissal_problem = e.message
-  }
-}
-
-fn Desk.use_dismissals(edit self, take found: Dismissals) {
-  (@dismissals, @dismissal_problem, @listed_answers, @notice) = (Frozen.of(found), none, none, none)
+fn Desk.use_dismissals(edit self, take loaded: Loaded<Dismissals>) {
+  (@dismissals, @dismissal_problem) = (Frozen.of(loaded.value), loaded.problem)
+  (@listed_answers, @notice) = (none, none)
 }
 
 fn Desk.gather_answers(edit self) -> Frozen<List<Row>> {
@@ -119,7 +118,7 @@ fn Desk.move_answer(edit self, row: Row, place: Path) {
     return
   }
 
-  @use_dismissals(saved)
+  @use_dismissals(Loaded { value: saved })
   @go_to(:lists)
 }
 
@@ -184,11 +183,8 @@ fn show_problems(desk: Desk) {
     )
   }
 
-  if desk.course.history_problem is some(problem) { ui.text(problem, style: alarm) }
-  if desk.dismissal_problem is some(problem) {
-    ui.text("Your dismissals can't be read. {problem}", style: alarm)
-  }
-
+  if desk.history_problem is some(problem) { ui.text(problem, style: alarm) }
+  if desk.dismissal_problem is some(problem) { ui.text(problem, style: alarm) }
   if desk.notice is some(notice) { ui.text(notice, style: alarm) }
 }
 
