@@ -1,6 +1,7 @@
 // Where a student is in their test, and the steps from one screen to the next.
 import ./course { Course }
-import ./folder
+import ./folder/course_files
+import ./folder/results
 import ./report { Line }
 import ./sheet { Sheet }
 import ./student { Student }
@@ -30,7 +31,7 @@ pub data Exam {
 
 pub fn Exam.sign_in(edit self, place: Path) {
   if student.spelling_key(@name).is_empty() { return }
-  found = folder.find_student(place, @name) catch e {
+  found = results.find_student(place, @name) catch e {
     @trouble = "Your record can't be read: {e.message}"
     return
   }
@@ -50,19 +51,20 @@ pub fn Exam.sign_in(edit self, place: Path) {
 // The teacher may have added an alternative since the last step. If she's halfway through an edit,
 // the student carries on with the course that last loaded.
 fn reload(edit course: Frozen<Course>, place: Path) {
-  loaded = folder.load_course(place) catch _ { return }
+  loaded = course_files.load_course(place) catch _ { return }
   course = Frozen.of(loaded.value)
 }
 
 // A step that marks answers reads the teacher's files first, and goes by them if they load.
 spec fn is_up_to_date(used: Course) -> Bool {
-  folder.load_course called and every folder.load_course(_) returned loaded { used == loaded.value }
+  course_files.load_course called
+    and every course_files.load_course(_) returned loaded { used == loaded.value }
 }
 
 pub fn Exam.open_passage(edit self, place: Path, edit course: Frozen<Course>) {
   // A passage goes on the screen only once it's saved as seen, and then it always does.
-  claim @screen == old @screen or folder.open_next returned _
-  claim every folder.open_next(_, name, _, _) returned opened {
+  claim @screen == old @screen or results.open_next returned _
+  claim every results.open_next(_, name, _, _) returned opened {
     name == old @name
       and if opened.passage is some(passage) {
         @screen is :working(filled)
@@ -78,11 +80,11 @@ pub fn Exam.open_passage(edit self, place: Path, edit course: Frozen<Course>) {
     @test_number == old @test_number
   }
 
-  claim before folder.open_next(_, _, used, _) { is_up_to_date(used) }
+  claim before results.open_next(_, _, used, _) { is_up_to_date(used) }
 
   reload(edit course, place)
   only_test: Size? = if @screen is :ready(:resuming | :handed_in) { @test_number } else { none }
-  opened = folder.open_next(place, @name, course, only_test) catch e {
+  opened = results.open_next(place, @name, course, only_test) catch e {
     @trouble = "The passage can't be opened, since your record can't be saved: {e.message}"
     return
   }
@@ -98,20 +100,20 @@ pub fn Exam.open_passage(edit self, place: Path, edit course: Frozen<Course>) {
 
 // If the answers can't be saved, they stay on the screen.
 pub fn Exam.hand_in(edit self, place: Path, edit course: Frozen<Course>) {
-  claim before folder.hand_in(_, name, passage, typed, _) {
+  claim before results.hand_in(_, name, passage, typed, _) {
     old @screen is :working(filled)
       and name == old @name
       and passage == filled.passage
       and typed == filled.typed
   }
 
-  claim before folder.hand_in(_, _, _, _, used) { is_up_to_date(used) }
-  claim folder.hand_in returned _ or (@screen == old @screen and @trouble is not none)
+  claim before results.hand_in(_, _, _, _, used) { is_up_to_date(used) }
+  claim results.hand_in returned _ or (@screen == old @screen and @trouble is not none)
 
   @question = none
   :working(filled) = @screen else panic("only a passage can be handed in")
   reload(edit course, place)
-  record = folder.hand_in(place, @name, filled.passage, filled.typed, course) catch e {
+  record = results.hand_in(place, @name, filled.passage, filled.typed, course) catch e {
     @trouble = "Not saved. Call your teacher, and then hand in again: {e.message}"
     return
   }

@@ -6,7 +6,7 @@ import ./samples
 // The course's files aren't on this disk, so each terminal keeps the course that it's given.
 with Fs, Disk, FileInfo, FileControl = FakeDisk.new(), Log = FakeLog.new()
 
-fn saved_record() -> Student { folder.find_student("c", "Ana") else Student.new("Ana") }
+fn saved_record() -> Student { results.find_student("c", "Ana") else Student.new("Ana") }
 
 // Takes Ana to her next screen. She hands in every passage empty.
 fn Exam.advance(edit self, long: Frozen<Course>) {
@@ -80,7 +80,7 @@ test "Enter starts no test after the record has been removed" {
   io.remove_tree("c/results")
   exam.advance(long)
   expect exam.trouble is some(message) and message.contains("this test is no longer in your file")
-  expect folder.find_student("c", "Ana") is none
+  expect results.find_student("c", "Ana") is none
 }
 
 test "a terminal that offered a new test starts one, even if another was taken meanwhile" {

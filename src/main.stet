@@ -10,7 +10,12 @@ import extra/term_ui as ui
 import ./course { Course }
 import ./exam { Exam }
 import ./exam_view
-import ./folder { Loaded }
+import ./folder/accepting
+import ./folder/course_files
+import ./folder/dismissal_file
+import ./folder/history_file
+import ./folder/results
+import ./folder/storage { Loaded }
 import ./report
 import ./sheet
 import ./teacher { Desk }
@@ -29,18 +34,18 @@ Options is cli.Cli { command as "COMMAND" }
 // accepts an answer, and nothing else is written but her dismissals and what her screen remembers.
 claim never uses files except [
   files.read,
-  folder.lock_results,
-  folder.update_student,
-  folder.replace_passage,
-  folder.update_dismissals,
-  folder.remember,
+  results.lock_results,
+  results.update_student,
+  accepting.replace_passage,
+  dismissal_file.update_dismissals,
+  history_file.remember,
 ]
 
-claim never uses folder.update_student except [folder.open_next, folder.hand_in]
-claim never uses folder.replace_passage except [folder.accept]
-claim never uses folder.accept except [Desk.accept]
-claim never uses folder.update_dismissals except [Desk.move_answer]
-claim never uses folder.remember except [Desk.open, Desk.refresh]
+claim never uses results.update_student except [results.open_next, results.hand_in]
+claim never uses accepting.replace_passage except [accepting.accept]
+claim never uses accepting.accept except [Desk.accept]
+claim never uses dismissal_file.update_dismissals except [Desk.move_answer]
+claim never uses history_file.remember except [Desk.open, Desk.refresh]
 
 // Opening a passage, which saves it as seen, is the only way to put one in front of a student.
 claim never uses sheet.Sheet.new except [Exam.open_passage]
@@ -69,8 +74,8 @@ fn run_on_screen<S: Copy + Owned>(
 }
 
 fn test_students(place: Path, course: Course) -> u8 {
-  claim never uses folder.accept
-  claim never uses folder.load_dismissals
+  claim never uses accepting.accept
+  claim never uses dismissal_file.load_dismissals
 
   initial = (Exam {}, Frozen.of(course))
   run_on_screen(initial, (edit state, edit provider) => with ui.View = edit provider {
@@ -86,9 +91,9 @@ fn browse(place: Path, take loaded: Loaded<Course>) -> u8 {
 }
 
 fn print_reports(place: Path, loaded: Loaded<Course>) -> u8 {
-  claim never uses folder.load_dismissals
+  claim never uses dismissal_file.load_dismissals
 
-  roster = folder.load_roster(place)
+  roster = results.load_roster(place)
   for at, record in roster.students {
     if at > 0 { Console.print("\n{"=".repeat(72)}\n") }
     for line in report.full(record, loaded.value) {
@@ -113,7 +118,7 @@ fn main() -> u8 {
     :student(file) | :teacher(file) | :report(file) => file.path()
   }
 
-  loaded = folder.load_course(place) catch e {
+  loaded = course_files.load_course(place) catch e {
     print_problems(e.problems)
     return 1
   }

@@ -1,4 +1,5 @@
 // A small course, and students who take it, for the tests of other modules.
+import system { FakeDisk }
 import ./course { Course, Passage }
 import ./student { Student }
 
@@ -20,6 +21,17 @@ pub fn passage_files() -> List<(Text, Text)> {
 }
 
 pub fn small_course() -> Course { course.parse(settings, word_list, passage_files()) }
+
+// Returns a disk that has the small course in the folder c, without its word list.
+pub fn sample_disk() -> FakeDisk {
+  var disk = FakeDisk.new()
+  disk.files["c/course.txt"] = concat(["\u{feff}", settings])
+  for (name, text) in passage_files() {
+    disk.files["c/passages/{name}"] = concat(["\u{feff}", text])
+  }
+
+  disk
+}
 
 // This has six passages at each level, which is enough for three tests.
 pub fn long_course() -> Course {

@@ -3,7 +3,12 @@ import time
 import extra/term_ui as ui
 import ./course { Course, Passage }
 import ./dismissal { Dismissals }
-import ./folder { Loaded, Roster }
+import ./folder/accepting
+import ./folder/course_files
+import ./folder/dismissal_file
+import ./folder/history_file
+import ./folder/results { Roster }
+import ./folder/storage { Loaded }
 import ./preview
 import ./report { Line }
 import ./review { Proposal, Row }
@@ -49,14 +54,14 @@ pub type Desk {
 }
 
 pub fn Desk.open(place: Path, take loaded: Loaded<Course>) -> Desk {
-  Loaded { value: course, problem } = folder.remember(place, loaded)
+  Loaded { value: course, problem } = history_file.remember(place, loaded)
   var desk = Desk {
     course: by_level(course),
-    roster: Frozen.of(folder.load_roster(place)),
+    roster: Frozen.of(results.load_roster(place)),
     history_problem: problem,
   }
 
-  desk.use_dismissals(folder.load_dismissals(place))
+  desk.use_dismissals(dismissal_file.load_dismissals(place))
   desk
 }
 
@@ -66,19 +71,19 @@ fn by_level(take loaded: Course) -> Frozen<Course> {
 }
 
 fn Desk.reload(edit self, place: Path) {
-  loaded = folder.load_course(place) catch e {
+  loaded = course_files.load_course(place) catch e {
     @course_problems = e.problems
     return
   }
 
-  @refresh(loaded, folder.load_roster(place), place)
+  @refresh(loaded, results.load_roster(place), place)
 }
 
 fn Desk.refresh(edit self, take loaded: Loaded<Course>, take roster: Roster, place: Path) {
-  Loaded { value: course, problem } = folder.remember(place, loaded)
+  Loaded { value: course, problem } = history_file.remember(place, loaded)
   (@course, @history_problem) = (by_level(course), problem)
   (@roster, @answers, @course_problems) = (Frozen.of(roster), none, [])
-  @use_dismissals(folder.load_dismissals(place))
+  @use_dismissals(dismissal_file.load_dismissals(place))
 }
 
 fn Desk.use_dismissals(edit self, take loaded: Loaded<Dismissals>) {
@@ -105,9 +110,9 @@ fn Desk.list_answers(edit self) -> Frozen<List<Row>> {
 fn Desk.move_answer(edit self, row: Row, place: Path) {
   // Marks come from the course and the records, and this changes neither, here or on disk.
   claim identical(@course, old @course) and identical(@roster, old @roster)
-  claim never uses files except [folder.update_dismissals]
+  claim never uses files except [dismissal_file.update_dismissals]
 
-  saved = folder.update_dismissals(place, (edit dismissals) => {
+  saved = dismissal_file.update_dismissals(place, (edit dismissals) => {
     if @shows_dismissed {
       dismissals.restore(row, dismissal.known_versions(@roster.students, @course))
     } else {
@@ -123,7 +128,7 @@ fn Desk.move_answer(edit self, row: Row, place: Path) {
 }
 
 fn Desk.accept(edit self, shown: Proposal, place: Path) {
-  found = folder.accept(place, shown) catch e {
+  found = accepting.accept(place, shown) catch e {
     @notice = e.message
     return
   }

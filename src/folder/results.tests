@@ -1,75 +1,10 @@
-import file_details
-import system { FakeDisk, FakeLog }
+import system { FakeLog }
 import tasks
-import ./report
-import ./samples { endings, small_course }
-
-fn sample_disk() -> FakeDisk {
-  var disk = FakeDisk.new()
-  disk.files["c/course.txt"] = concat(["\u{feff}", samples.settings])
-  for (name, text) in samples.passage_files() {
-    disk.files["c/passages/{name}"] = concat(["\u{feff}", text])
-  }
-
-  disk
-}
+import ../samples { endings, sample_disk, small_course }
 
 with Fs, Disk, FileInfo, FileControl = sample_disk(), Log = FakeLog.new()
 
 fn open_one(name: Str) -> Student { open_next("c", name, small_course()).record }
-
-test "a course is read from its folder, and other files are left out" {
-  Fs.files["c/passages/._A1-Monday.txt"] = [0xff]
-  Fs.files["c/passages/picture.png"] = [0xff]
-  expect load_course("c").value.passages.size == 6 and not load_course("c").value.has_word_list
-
-  Fs.files["c/common-words.txt"] = concat(["\u{feff}sunny"])
-  expect load_course("c").value.common_words == Set.of(["sunny"])
-}
-
-test "a file that can't be read is named" {
-  expect load_course("d") fails InvalidCourse { problems: ["d/course.txt: no such file or folder"] }
-  name = each("common-words.txt", "passages/latin.txt")
-  Fs.files["c/{name}"] = [0xe9]
-  _ = load_course("c") catch e {
-    expect e.problems[0].starts_with("c/{name}: ")
-    return
-  }
-
-  panic("it was read")
-}
-
-test "a passage that isn't UTF-8 doesn't hide the next one" {
-  for name in ["a", "b"] { Fs.files["c/passages/{name}.txt"] = [0xe9] }
-  expect load_course("c") fails InvalidCourse {
-    problems: ["c/passages/a.txt: it isn't UTF-8 text", "c/passages/b.txt: it isn't UTF-8 text"],
-  }
-}
-
-type Fault = sound | not_utf8 | is_folder | no_level | bad_mark
-
-test "whatever is wrong with the passages, just the faulty ones are named, once each" {
-  faults = [each(Fault.all), each(Fault.all), each(Fault.all)]
-  io.remove_tree("c/passages")
-  io.make_folders("c/passages")
-  for at, fault in faults {
-    path: Path = "c/passages/{at}.txt"
-    match fault {
-      :sound => io.save(path, samples.passage_files()[at].1)
-      :not_utf8 => io.save(path, [0xe9])
-      :is_folder => io.make_folders(path)
-      :no_level => io.save(path, "Look. The dog ran.")
-      :bad_mark => io.save(path, "Level: A1\nLook. The [dog ran.")
-    }
-  }
-
-  var problems = List<Text>()
-  _ = load_course("c") catch e { problems = e.problems }
-  expect problems.size == faults.count(fault => fault is not :sound)
-  for at, fault in faults {
-    expect problems.any(problem => problem.contains("/{at}.txt: ")) == (fault is not :sound)
-  }
-}
 
 test "a student is found again by their name, however it's typed" {
   expect find_student("c", "Ana López") is none
@@ -293,131 +228,4 @@ test "a record that can't be read isn't taken for a new student" {
 test "results that can't be listed aren't taken for an empty class" {
   Fs.files["c/results"] = []
   expect load_roster("c").problems.size == 1
-}
-
-fn proposal_for(answer: Str) -> Proposal {
-  (loaded, records) = (load_course("c").value, load_roster("c").students)
-  row = review.rows(records, loaded).first_where(row => row.answer == answer) else panic("no row")
-  review.propose(row, records, loaded)
-}
-
-// Leaves bag.txt as the only passage, and has Ana hand these in.
-fn start_with_bag(typed: [Text]) {
-  io.remove_tree("c/passages")
-  io.make_folders("c/passages")
-  io.save("c/course.txt", "Levels: A1")
-  io.save("c/passages/bag.txt", "Level: A1\n{samples.bag}")
-  passage = open_next("c", "Ana", load_course("c").value).passage else panic("no passage")
-  _ = hand_in("c", "Ana", passage, typed, load_course("c").value)
-}
-
-fn is_accepted(shown: Proposal) -> Bool {
-  (accept("c", shown).revised is none) catch _ { false }
-}
-
-test "of two terminals that accept into one file at once, one is refused and neither is lost" {
-  start_with_bag(["ent", "", "", "book", ""])
-  proposals = [proposal_for("went"), proposal_for("passbook")]
-  accepted = simulate(only: [], () => tasks.map(proposals, shown => is_accepted(shown)))
-  expect accepted.count(is_done => is_done) == 1
-  for at, shown in proposals {
-    expect (shown.amended == load_course("c").value.passages[0]) == accepted[at]
-  }
-}
-
-test "an edit that comes just before the write is kept" {
-  start_with_bag(["ent", "", "", "", ""])
-  shown = proposal_for("went")
-  io.save("c/passages/bag.txt", "edited")
-  expect replace_passage("c", shown.passage, shown.amended else panic("refused")) fails Trouble {
-    ..,
-  }
-
-  expect io.read_text("c/passages/bag.txt") == "edited"
-}
-
-test "a passage that's read-only isn't replaced" {
-  start_with_bag(["ent", "", "", "", ""])
-  file_details.chmod("c/passages/bag.txt", 0o444)
-  expect accept("c", proposal_for("went")) fails Trouble {
-    message: "Not accepted, since the file can't be written. c/passages/bag.txt: access is denied",
-  }
-
-  expect io.read_text("c/passages/bag.txt") == "Level: A1\n{samples.bag}"
-}
-
-test "an answer isn't accepted while a record is being saved" {
-  start_with_bag(["ent", "", "", "", ""])
-  _lock = lock_results("c")
-  expect not is_accepted(proposal_for("went"))
-}
-
-type Typing = right | empty | stem | ending | whole_word
-type Sitting { student: Classmate, typings: [Typing; 5] }
-type Classmate = ana | ben
-type Sittings = List<Sitting> where it.size <= 8
-
-fn sit(sitting: Sitting) {
-  loaded = load_course("c").value
-  passage = open_next("c", sitting.student.name, loaded).passage else return
-  typed: List<Text> = List.filled_by(5, at => match sitting.typings[at] {
-    :right => passage.gaps[at].word
-    :empty => Text()
-    :stem => passage.gaps[at].stem
-    :ending => Text("x")
-    :whole_word => passage.gaps[at].stem + "X"
-  })
-
-  _ = hand_in("c", sitting.student.name, passage, typed, loaded)
-}
-
-fn marks_on_disk() -> List<Bool> {
-  loaded = load_course("c").value
-  attempts = load_roster("c").students.flat_map(record => record.attempts)
-  attempts.flat_map(attempt => attempt.marks(loaded) else []).map(mark => mark.is_right)
-}
-
-// Returns each test's student, its number and the result that its report is headed with.
-fn headings_on_disk() -> List<(Text, Size, Text)> {
-  var headings = List<(Text, Size, Text)>()
-  loaded = load_course("c").value
-  for record in load_roster("c").students {
-    for number in 0..=record.finished_tests {
-      heading = report.summary(record, number, loaded)[0].text
-      headings.push((record.name, number, heading.cut_text(": ").1 else heading))
-    }
-  }
-
-  headings
-}
-
-test "in any class, accepting makes just the changes shown, and no right answer wrong" (
-  sittings: Sittings,
-  pick: Size,
-) {
-  for sitting in sittings { sit(sitting) }
-
-  // Every gap in this passage moves, and the copy comes first by name.
-  text = io.read_text("c/passages/A2-Monday.txt")
-  io.save("c/passages/A2-Copy.txt", text.replace("Our", "Our old"))
-
-  rows = review.rows(load_roster("c").students, load_course("c").value)
-  if rows.is_empty() { return }
-  row = rows[pick % rows.size]
-  (marks, headings) = (marks_on_disk(), headings_on_disk())
-  shown = review.propose(row, load_roster("c").students, load_course("c").value)
-  done = accept("c", shown)
-  expect done == Acceptance { course: load_course("c"), roster: load_roster("c"), revised: none }
-
-  var changes = List<review.Change>()
-  for at, (name, test_number, after) in headings_on_disk() {
-    before = headings[at].2
-    if before != after {
-      changes.push(review.Change { student: name, test_number, before, after })
-    }
-  }
-
-  expect shown.changes == changes
-  for at, is_right in marks_on_disk() { expect is_right or not marks[at] }
-  expect review.rows(done.roster.students, done.course.value) == rows.filter(other => other != row)
 }
