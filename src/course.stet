@@ -8,6 +8,8 @@ import ./markup
 import ./passage_id { PassageId }
 import ./prose { Prose }
 import ./protection { Rules }
+import ./repair
+import ./spelling
 import ./wording { Wording }
 
 pub const settings_file = "course.txt"
@@ -34,7 +36,7 @@ pub fn Passage.with_alternative(self, position: Size, answer: Str) -> Passage? {
     later.id == @id
       and later.level == @level
       and later.identities == @identities
-      and markup.gains_alternative(@text, later.text, position, prose.tidy(answer))
+      and markup.gains_alternative(@text, later.text, position, repair.tidy(answer))
       and later.gaps.size == @gaps.size
       and every at, gap in @gaps {
         later.gaps[at]
@@ -233,7 +235,7 @@ pub fn Course.drafts_of(self, id: PassageId) -> List<Draft> {
     + @former_drafts.filter(draft => draft.id.is_same(id))
 }
 
-pub fn Course.is_common(self, word: Str) -> Bool { @common_words.has(prose.key(word)) }
+pub fn Course.is_common(self, word: Str) -> Bool { @common_words.has(spelling.key(word)) }
 
 pub fn find_level(levels: [Text], name: Str) -> Size? {
   levels.find_where(level => unicode.name_key(level) == unicode.name_key(name))
@@ -327,7 +329,7 @@ fn parse_passage(file: Str, source: Str, settings: Settings) -> (Passage, Draft?
   level = find_level(settings.levels, level_name)
     else fail Problem { message: "\"{level_name}\" isn't one of the levels in {settings_file}" }
 
-  tidied = prose.tidy(body)
+  tidied = repair.tidy(body)
   text = prose.parse_tidied(tidied, (_, _) => {}) catch e {
     fail Problem { message: "{e.mistake.message}, at \"{e.near}\"" }
   }
@@ -346,7 +348,7 @@ fn parse_passage(file: Str, source: Str, settings: Settings) -> (Passage, Draft?
 
 fn listed_words(list: Str) -> Set<Text> {
   // A list's lines don't run on, even after a hyphen.
-  Set.of(list.lines().flat_map(line => prose.words_in(line)).map(word => prose.key(word)))
+  Set.of(list.lines().flat_map(line => prose.words_in(line)).map(word => spelling.key(word)))
 }
 
 // Returns the words that are in at least two passages, and in at least a fifth of them.
@@ -354,7 +356,7 @@ fn widespread_words(passages: [Passage]) -> Set<Text> {
   var counts = Map<Text, Int>(), fingerprints = Set<Text>()
   for passage in passages {
     if not fingerprints.add(passage.id.fingerprint()) { continue }  // A copy doesn't count.
-    for key in Set.of(passage.text.words.map(word => prose.key(word.text))) {
+    for key in Set.of(passage.text.words.map(word => spelling.key(word.text))) {
       counts.increment(key)
     }
   }

@@ -2,8 +2,8 @@
 import json { Json }
 import ./course { Course }
 import ./passage_id { PassageId }
-import ./prose
 import ./review { Row, Spot }
+import ./spelling
 import ./student { Student }
 import ./tracking
 
@@ -42,7 +42,7 @@ pub fn Dismissals.dismiss(edit self, row: Row, passage: PassageId) {
 pub fn Dismissals.restore(edit self, row: Row, versions: [PassageId]) {
   spots = row.given_at + [spot_of(row)]
   @entries.retain(
-    entry => prose.key(entry.answer) != prose.key(row.answer)
+    entry => spelling.key(entry.answer) != spelling.key(row.answer)
       or not entry.spots(versions).any(spot => spots.has(spot))
   )
 }
@@ -56,13 +56,13 @@ pub fn Dismissals.select(
 ) -> List<Row> {
   var by_answer = Map<Text, Set<Spot>>()
   for entry in @entries {
-    by_answer.get_or_insert(prose.key(entry.answer), Set()).extend(entry.spots(versions))
+    by_answer.get_or_insert(spelling.key(entry.answer), Set()).extend(entry.spots(versions))
   }
 
   // When a word is removed, its answers go to another gap. They stay dismissed there, but mustn't
   // hide that gap's own.
   rows.filter(row => {
-    is_dismissed = by_answer.get(prose.key(row.answer)) is some(spots)
+    is_dismissed = by_answer.get(spelling.key(row.answer)) is some(spots)
       and (spots.has(spot_of(row)) or row.given_at.all(spot => spots.has(spot)))
     is_dismissed == wants_dismissed
   })

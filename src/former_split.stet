@@ -4,6 +4,7 @@
 import ./history { Draft }
 import ./passage_id { PassageId }
 import ./prose { Prose }
+import ./repair
 
 // `text` is how `tidied` reads today. Returns none if it had as many words then.
 pub fn draft_of(file: Str, tidied: Str, text: Prose) -> Draft? {
@@ -23,7 +24,7 @@ fn with_former_spaces(tidied: Str) -> Text {
   var spaced = "", is_in_braces = false
   for c in tidied.chars {
     if c is '{' | '}' { is_in_braces = c == '{' }
-    was_space = not is_in_braces and (prose.is_invisible(c) or c is '‘' | '´' | '`' | '＇' | '·')
+    was_space = not is_in_braces and (repair.is_break(c) or c is '‘' | '´' | '`' | '＇' | '·')
     spaced.push_char(if was_space { ' ' } else { c })
   }
 

@@ -3,6 +3,7 @@ import json { Json }
 import unicode
 import ./prose { Word }
 import ./protection { Kind }
+import ./spelling
 
 pub data Gap is Json {
   // Which word of the passage this is, from 0.
@@ -92,7 +93,7 @@ pub fn Gap.missing_letters(self, typed: Str = "") -> Int {
 }
 
 // Returns the word that the student meant. It's a guess, since an ending can begin like its stem.
-pub fn Gap.whole_word(self, typed: Str) -> Text { prose.with_start(typed, @stem) }
+pub fn Gap.whole_word(self, typed: Str) -> Text { spelling.with_start(typed, @stem) }
 
 // Typing the whole word counts too, since an alternative may not begin with the stem.
 pub fn Gap.accepts(self, typed: Str) -> Bool {
@@ -101,16 +102,16 @@ pub fn Gap.accepts(self, typed: Str) -> Bool {
     == (spells(self, typed, @word) or any other in @alternatives { spells(self, typed, other) })
 
   completed = @stem + typed
-  prose.is_same_word(completed, @word)
-    or prose.is_same_word(typed, @word)
+  spelling.is_same_word(completed, @word)
+    or spelling.is_same_word(typed, @word)
     or @alternatives.any(
-      other => prose.is_same_word(completed, other) or prose.is_same_word(typed, other)
+      other => spelling.is_same_word(completed, other) or spelling.is_same_word(typed, other)
     )
 }
 
 // The test of size is true of any text that a program can hold.
 pub spec fn spells(gap: Gap, typed: Str, answer: Str) -> Bool {
   completed = gap.stem + typed
-  (completed.size <= Size.max_items() and prose.is_same_word(completed, answer))
-    or prose.is_same_word(typed, answer)
+  (completed.size <= Size.max_items() and spelling.is_same_word(completed, answer))
+    or spelling.is_same_word(typed, answer)
 }

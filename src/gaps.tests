@@ -123,12 +123,12 @@ test "an answer is the letters shown and then those typed, unless they were type
     ("kı", "KIRIK", "kırık"),
     ("ke", "Dİ", "kedi"),
   )
-  expect prose.lower(Gap { position: 0, stem, word: "" }.whole_word(typed)) == expected
+  expect spelling.lower(Gap { position: 0, stem, word: "" }.whole_word(typed)) == expected
 }
 
 test "whatever was typed is right once its whole word is an alternative" (typed: Text) {
   gap = Gap { position: 0, stem: each("pa", "kı", "İs", "I", "πόσ"), word: "" }
-  expect Gap { ..gap, alternatives: [prose.lower(gap.whole_word(typed))] }.accepts(typed)
+  expect Gap { ..gap, alternatives: [spelling.lower(gap.whole_word(typed))] }.accepts(typed)
 }
 
 test "a name or a word is one word with ‘, ´ or · in it" {

@@ -3,8 +3,8 @@
 import ./course { Course, Passage }
 import ./gaps { Gap, spells }
 import ./paper { Answer, Paper, spells_any }
-import ./prose
 import ./remembered
+import ./spelling
 import ./tracking { find_word, has_stayed }
 import ./wording { identity }
 
@@ -16,7 +16,7 @@ pub fn mark(paper: Paper, course: Course) -> List<Mark> {
   // Each answer gets its own mark, and is common or rarer by the text's word.
   claim every at, answer in paper.answers {
     result[at].answer == answer
-      and result[at].is_common == course.common_words.has(prose.key(answer.gap.word))
+      and result[at].is_common == course.common_words.has(spelling.key(answer.gap.word))
   }
 
   // An answer is right if it spells the text's word or one of the teacher's alternatives, and is

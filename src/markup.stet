@@ -1,6 +1,7 @@
 // Writes an alternative into a teacher's text, and leaves every byte outside its word as it was.
 import unicode
 import ./prose { Prose, Span, Word }
+import ./repair
 
 // A text as it's written, and as it reads.
 pub data Amended { source: Text, text: Prose }
@@ -13,10 +14,10 @@ pub fn add_alternative(source: Str, text: Prose, position: Size, answer: Str) ->
   claim if result is some(amended) {
     prose.parse(amended.source) returns reread
       and reread == amended.text
-      and gains_alternative(text, amended.text, position, prose.tidy(answer))
+      and gains_alternative(text, amended.text, position, repair.tidy(answer))
   }
 
-  alternative = prose.tidy(answer)
+  alternative = repair.tidy(answer)
   var wanted = copy text
   wanted.words[position].alternatives.push(alternative)
 
@@ -44,7 +45,7 @@ pub spec fn gains_alternative(earlier: Prose, later: Prose, position: Size, adde
 }
 
 fn rewrite(source: Str, position: Size, alternative: Str) -> Text {
-  tidied = prose.tidy(source)
+  tidied = repair.tidy(source)
   var spans = List<Span>()
   text = prose.parse_tidied(tidied, (at, span) => {
     if at == position { spans.push(span) }
@@ -78,7 +79,7 @@ fn untidied(span: Span, source: Str, tidied: Str) -> Span {
   for (at, _) in unicode.char_indices(source) { cuts.push(at) }
   cuts.push(source.size)
 
-  after_start = cuts.partition_point(cut => prose.tidy(source[..cut]).size <= span.start)
-  end = cuts.partition_point(cut => not prose.tidy(source[..cut]).starts_with(tidied[..span.end]))
+  after_start = cuts.partition_point(cut => repair.tidy(source[..cut]).size <= span.start)
+  end = cuts.partition_point(cut => not repair.tidy(source[..cut]).starts_with(tidied[..span.end]))
   Span { start: cuts[after_start - 1], end: cuts[end] }
 }

@@ -77,6 +77,6 @@ test "any answer is refused, or is added and changes nothing else" (source: Text
   var expected = prose.parse("{source}, was") catch _ { return }
   position = expected.words.size - 1
   amended = written("{source}, was", position, answer) else return
-  expected.words[position].alternatives.push(prose.tidy(answer))
+  expected.words[position].alternatives.push(repair.tidy(answer))
   expect prose.parse(amended) == expected and amended.starts_with("{source}, \{was|")
 }

@@ -2,7 +2,7 @@
 // on. Letters wait in their gap while that's unclear, so that no right answer is broken up.
 import unicode
 import ./gaps { Gap }
-import ./prose
+import ./spelling
 
 // What the student is doing in a gap. Unless they're typing, no more letters will follow.
 pub type Activity = typing | leaving | handing_in
@@ -156,7 +156,8 @@ fn find_ends(gaps: [Gap], typed: Str, settled: Size) -> List<Size> {
 fn may_start_with(gap: Gap, c: Char) -> Bool {
   starts_new_letter(c)
     or gap.alternatives.any(
-      answer => unicode.nfd(prose.key(answer)).starts_with(unicode.nfd(prose.key("{gap.stem}{c}")))
+      answer => unicode.nfd(spelling.key(answer))
+        .starts_with(unicode.nfd(spelling.key("{gap.stem}{c}")))
     )
 }
 
@@ -169,7 +170,7 @@ fn is_filled_by(gap: Gap, typed: Str) -> Bool { gap.missing_letters(typed) <= 0 
 // Returns how many more letters fit after the first `size` bytes of `typed`. An answer that begins
 // with the letters shown has room for the whole word, right or wrong, so the room is no hint.
 fn room_left(gap: Gap, typed: Str, size: Size) -> Int {
-  if prose.begins_with(typed, gap.stem) {
+  if spelling.begins_with(typed, gap.stem) {
     unicode.grapheme_count(gap.word) - unicode.grapheme_count(typed[..size])
   } else {
     gap.missing_letters(typed[..size])
@@ -180,7 +181,7 @@ fn room_left(gap: Gap, typed: Str, size: Size) -> Int {
 // text's own word does only if it has a letter that's typed as two, such as ĳ.
 fn may_outgrow(gap: Gap, typed: Str) -> Bool {
   gap.alternatives.any(answer => may_spell(gap, typed, answer))
-    or (unicode.grapheme_count(prose.key(gap.word)) > unicode.grapheme_count(gap.word)
+    or (unicode.grapheme_count(spelling.key(gap.word)) > unicode.grapheme_count(gap.word)
       and may_spell(gap, typed, gap.word))
 }
 
@@ -190,7 +191,7 @@ fn may_accept(gap: Gap, typed: Str) -> Bool {
 }
 
 fn may_spell(gap: Gap, typed: Str, answer: Str) -> Bool {
-  prose.may_begin(gap.stem + typed, answer) or prose.may_begin(typed, answer)
+  spelling.may_begin(gap.stem + typed, answer) or spelling.may_begin(typed, answer)
 }
 
 // Returns the offsets that are between one typed letter, with its accents, and the next.

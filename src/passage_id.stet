@@ -4,6 +4,7 @@ import format { Flat }
 import json { Json }
 import sha256
 import ./prose { Prose }
+import ./spelling
 import ./wording { Wording }
 
 // One text in one file. `fingerprint` is a hash of its words, without their case, punctuation or
@@ -24,7 +25,7 @@ pub data PassageId is Json {
 pub data FormerWords { fingerprint: Text, wording: Wording }
 
 pub fn PassageId.new(file: Str, text: Prose, former: PassageId? = none) -> PassageId {
-  keys = text.words.map(word => prose.key(word.text))
+  keys = text.words.map(word => spelling.key(word.text))
   PassageId {
     version: Flat(Version { file, fingerprint: codec.hex(sha256.sha256(keys.join(" "))) }),
     wording: Wording.new(keys),

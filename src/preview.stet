@@ -2,7 +2,7 @@
 import extra/tui { Run, Style }
 import ./course { Course, Passage }
 import ./gaps { Gap }
-import ./prose
+import ./spelling
 
 const common_style = Style { color: :cyan, underline: true }
 const rarer_style = Style { color: :magenta, underline: true, bold: true }
@@ -51,7 +51,7 @@ pub fn passage_advice(passage: Passage, course: Course) -> List<Text> {
 
 fn stem_advice(gap: Gap) -> List<Text> {
   gap.alternatives
-    .filter(other => not prose.key(other).starts_with(prose.key(gap.stem)))
+    .filter(other => not spelling.key(other).starts_with(spelling.key(gap.stem)))
     .map(
       other => Text("\"{other}\" doesn't begin with \"{gap.stem}\", so it has to be typed in full.")
     )

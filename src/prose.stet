@@ -1,6 +1,10 @@
 // Splits a teacher's text into words, and reads her two kinds of mark: [square brackets] around
 // what must stay whole, and {word|alternative} for the other answers that she accepts.
 import unicode
+import ./characters { is_accent, is_apostrophe, is_caseless, is_joiner, is_word_char }
+import ./repair {
+  is_break, is_zero_width_space, line_break, line_break_text, tidy, with_spaces, without_breaks,
+}
 
 pub type Bracket = outside | first_word | later_word
 
@@ -63,7 +67,7 @@ pub fn parse_tidied(text: Str, on_span: fn(Size, Span)) -> Prose {
         add_word(edit words, Word {
           before: replace(edit before, ""),
           text: without_breaks(spellings[0]),
-          alternatives: spellings[1..].map(other => other.replace(line_break, "")),
+          alternatives: spellings[1..].map(other => other.replace(line_break_text, "")),
           bracket,
         })
 
@@ -111,7 +115,7 @@ fn read_spellings(rest: Str, is_attached: Bool) -> (List<Text>, Size) {
   if inside.has('{') { fail invalid(:unclosed_brace, rest) }
 
   spellings: List<Text> = inside.split('|')
-    .map(spelling => Text(unicode.trim_where(spelling, c => c.is_space() or c == '\u{ad}')))
+    .map(spelling => Text(unicode.trim_where(spelling, c => c.is_space() or c == line_break)))
   is_one_word = not spellings[0].is_empty() and word_size(spellings[0]) == spellings[0].size
   if not is_one_word or is_attached or word_size(after) > 0 { fail invalid(:not_whole_word, rest) }
 
@@ -143,9 +147,11 @@ fn joins(left: Str, between: Str, right: Str) -> Bool {
 
   // Thai and Khmer have zero-width spaces between their words.
   sides = edges(left, right)
-  if between.chars.any(c => is_zero_width(c)) and sides.any(c => is_caseless(c)) { return false }
+  if between.chars.any(c => is_zero_width_space(c)) and sides.any(c => is_caseless(c)) {
+    return false
+  }
 
-  match between.char_list().filter(c => not is_invisible(c)) {
+  match between.char_list().filter(c => not is_break(c)) {
     [] => true
 
     // Catalan has it in "col·lecció".
@@ -156,11 +162,6 @@ fn joins(left: Str, between: Str, right: Str) -> Bool {
     [_] => true
     else => false
   }
-}
-
-// Unicode gives Georgian capitals, but its names don't have them.
-fn is_caseless(c: Char) -> Bool {
-  unicode.category(c) is :other_letter or unicode.script(c) is :georgian
 }
 
 // Returns the last character of `left` and the first of `right`, apart from accents.
@@ -192,170 +193,4 @@ pub fn parts(word: Str) -> List<Text> {
 
 fn is_mark(c: Char) -> Bool { c is '[' | ']' | '{' | '}' }
 
-fn may_join(c: Char) -> Bool { is_joiner(c) or c == '·' or is_invisible(c) }
-
-// Persian and the scripts of India have the last two, which are invisible, inside their words.
-fn is_joiner(c: Char) -> Bool {
-  (is_apostrophe(c) and not unicode.is_letter(c))
-    or is_hyphen(c)
-    or c is '.' | '\u{200c}' | '\u{200d}'
-}
-
-// Unicode counts the last two as letters, so a word can begin or end with one.
-fn is_apostrophe(c: Char) -> Bool {
-  c is '\'' | '’' | '‘' | '´' | '`' | '＇' | '\u{2bb}' | '\u{2bc}'
-}
-
-fn is_hyphen(c: Char) -> Bool { c is '-' | '‐' | '‑' }
-
-pub fn is_invisible(c: Char) -> Bool { c == '\u{ad}' or is_zero_width(c) }
-
-fn is_zero_width(c: Char) -> Bool { c is '\u{200b}' | '\u{2060}' }
-
-fn is_word_char(c: Char) -> Bool { unicode.is_letter(c) or is_numeral(c) or is_accent(c) }
-
-fn is_accent(c: Char) -> Bool {
-  unicode.category(c) is :nonspacing_mark | :spacing_mark | :enclosing_mark
-}
-
-pub fn is_numeral(c: Char) -> Bool {
-  unicode.category(c) is :decimal_number | :letter_number | :other_number
-}
-
-// Joins the lines of each paragraph, since the screen has its own width, and undoes the soft
-// hyphens and ligatures that come with text from a word processor. A line that ends in a hyphen of
-// either kind is joined by `line_break`, and not by a space.
-pub fn tidy(source: Str) -> Text {
-  text = unicode.nfc(without_ligatures(with_marked_breaks(source)))
-  var tidied = "", is_new_paragraph = false
-  for line in text.lines() {
-    pieces = unicode.words(line)
-    if pieces.is_empty() {
-      is_new_paragraph = true
-      continue
-    }
-
-    if not tidied.is_empty() {
-      tidied.add(if is_new_paragraph { "\n\n" } else { " " })
-    }
-
-    tidied.add(pieces.join(" "))
-    is_new_paragraph = false
-  }
-
-  tidied
-}
-
-// In a tidied text, this is a line break that may be inside a word. It's the only soft hyphen left.
-const line_break = "\u{ad}"
-
-fn with_marked_breaks(source: Str) -> Text {
-  var text = "", rest = source
-  while not rest.is_empty() {
-    (printed, after) = unicode.split_prefix_where(rest, c => not is_blank(c))
-    (blank, next) = unicode.split_prefix_where(after, c => is_blank(c))
-    text.add(printed)
-    if not next.is_empty() and is_hyphenated(printed, blank) {
-      text.add(Text.from_chars(blank.char_list().filter(c => is_zero_width(c))) + line_break)
-    } else {
-      text.add(blank.replace("\u{ad}", ""))
-    }
-
-    rest = next
-  }
-
-  text
-}
-
-fn is_blank(c: Char) -> Bool { c.is_space() or is_invisible(c) }
-
-// Returns whether `blank` has one line break, after a hyphen. Two would make a blank line.
-fn is_hyphenated(printed: Str, blank: Str) -> Bool {
-  has_hyphen = not unicode.split_suffix_where(printed, c => is_hyphen(c)).1.is_empty()
-    or unicode.split_prefix_where(blank, c => is_invisible(c)).0.contains("\u{ad}")
-  has_hyphen
-    and not printed.is_empty()
-    and not blank.contains("\u{2029}")
-    and blank.replace("\r\n", "\n").char_list().count(c => is_line_end(c)) == 1
-}
-
-fn is_line_end(c: Char) -> Bool { c is '\n' | '\r' | '\u{b}' | '\u{85}' | '\u{2028}' }
-
-// Between words, a line break is a space.
-fn with_spaces(between: Str) -> Text { between.replace(line_break, " ") }
-
-fn without_breaks(word: Str) -> Text {
-  if not word.chars.any(c => is_invisible(c)) { return word }
-  unicode.nfc(unicode.split_where(word, c => is_invisible(c)).join(""))
-}
-
-// Text from a PDF may have one character for "fi" or "ffl".
-fn without_ligatures(text: Str) -> Text {
-  var plain = ""
-  for c in text.chars {
-    if c is '\u{fb00}'..='\u{fb06}' { plain.add(unicode.nfkc("{c}")) } else { plain.push_char(c) }
-  }
-
-  plain
-}
-
-// Two spellings are the same word if they have the same key. Case, width, stray invisible
-// characters and the shape of an apostrophe or a hyphen don't matter. Accents do.
-pub fn key(spelling: Str) -> Text {
-  var plain = ""
-  for c in spelling.chars {
-    if is_apostrophe(c) {
-      plain.push('\'')
-    } else if is_hyphen(c) {
-      plain.push('-')
-    } else if not is_stray(c) {
-      plain.push_char(c)
-    }
-  }
-
-  unicode.nfc(unicode.lower(unicode.nfkc(plain)))
-}
-
-// Such a character can't be seen and is no part of a spelling, but may come with a paste.
-pub fn is_stray(c: Char) -> Bool { unicode.is_default_ignorable(c) and not is_joiner(c) }
-
-// No key can do this alone, since I is the capital of i in English, and of ı in Turkish.
-pub fn is_same_word(a: Str, b: Str) -> Bool { key(a) == key(b) or turkish_key(a) == turkish_key(b) }
-
-fn turkish_key(spelling: Str) -> Text { key(with_turkish_i(spelling)) }
-
-pub fn with_turkish_i(spelling: Str) -> Text { spelling.replace("I", "ı").replace("İ", "i") }
-
-// In Turkish, I is the capital of ı, and İ is the capital of i. This makes their keys all one.
-pub fn with_plain_i(key: Str) -> Text { key.replace("ı", "i").replace("i\u{307}", "i") }
-
-// Returns whether more typing could turn `start` into the word. Accents are left out, since they
-// can be typed after their letter, and in any order.
-pub fn may_begin(start: Str, word: Str) -> Bool { bare_key(word).starts_with(bare_key(start)) }
-
-fn bare_key(spelling: Str) -> Text {
-  // Folding makes a final ς the σ that it becomes when the word goes on.
-  chars = unicode.nfd(unicode.fold_simple(key(spelling))).replace("ı", "i").char_list()
-  Text.from_chars(chars.filter(c => unicode.category(c) is not :nonspacing_mark))
-}
-
-// Puts `start` before the spelling, unless it already begins with those letters.
-pub fn with_start(spelling: Str, start: Str) -> Text {
-  if has_first_letters(key(spelling), key(start)) { return spelling }
-  if begins_with(spelling, start) { with_turkish_i(spelling) } else { start + spelling }
-}
-
-pub fn begins_with(spelling: Str, start: Str) -> Bool {
-  has_first_letters(key(spelling), key(start))
-    or has_first_letters(turkish_key(spelling), turkish_key(start))
-}
-
-fn has_first_letters(text: Str, letters: Str) -> Bool {
-  unicode.first_graphemes(text, unicode.grapheme_count(letters)) == letters
-}
-
-// Returns the same word, in lower case.
-pub fn lower(spelling: Str) -> Text {
-  is_turkish = spelling.chars.any(c => c is 'ı' | 'İ')
-  unicode.nfc(unicode.lower(if is_turkish { with_turkish_i(spelling) } else { Text(spelling) }))
-}
+fn may_join(c: Char) -> Bool { is_joiner(c) or c == '·' or is_break(c) }

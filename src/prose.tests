@@ -1,3 +1,5 @@
+import ./spelling
+
 fn texts(source: Str) -> List<Text> { parse(source).words.map(word => word.text) }
 
 fn rejoined(source: Str) -> Text {
@@ -85,13 +87,13 @@ test "braces hold one whole word, and alternatives that can be typed" {
 }
 
 fn printed(text: Str) -> Text {
-  unicode.nfc(unicode.split_where(text, c => is_blank(c)).join(""))
+  unicode.nfc(unicode.split_where(text, c => c.is_space() or is_break(c)).join(""))
 }
 
 test "no text is lost or added" (source: Text) {
   plain = unicode.split_where(source, c => is_mark(c)).join("")
   expect printed(rejoined(plain)) == printed(tidy(plain))
-  if not tidy(plain).chars.any(c => is_invisible(c)) { expect rejoined(plain) == tidy(plain) }
+  if not tidy(plain).chars.any(c => is_break(c)) { expect rejoined(plain) == tidy(plain) }
 }
 
 test "a list has the same words as a passage of that text" (source: Text) {
@@ -135,9 +137,6 @@ test "any text is read or refused" (source: Text) {
   expect parsed.words.all(word => not word.text.is_empty())
 }
 
-expect key("L’E\u{301}TÉ") == key("l'été")
-expect key("ete") != key("été") and key("masse") != key("Maße")
-
 // A / is where a typesetter might break the word.
 table Breakable | text: Str {
   name          | "Bir/ming/ham"
@@ -169,7 +168,10 @@ table Break | text: Str {
 type Broken = List<(Breakable, Break)> where it.size <= 6
 
 fn keys_of(text: Prose) -> List<Word> {
-  text.words.map(word => Word { ..word, alternatives: word.alternatives.map(other => key(other)) })
+  text.words.map(word => Word {
+    ..word,
+    alternatives: word.alternatives.map(other => spelling.key(other)),
+  })
 }
 
 test "how its lines are broken changes nothing about a text" (pieces: Broken) {

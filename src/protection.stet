@@ -1,7 +1,9 @@
 // Finds the words that must stay whole: names, numbers, one-letter words and the opening sentence.
 // Where it can't be sure, it protects the word.
 import unicode
+import ./characters
 import ./prose { Word }
+import ./spelling
 
 // Only an ordinary word may be cut. A marked one is in brackets, or on the course's list.
 pub type Kind = ordinary | one_letter | number | name | marked
@@ -85,10 +87,10 @@ pub fn kinds(words: [Word], rules: Rules) -> List<Kind> {
   List.filled_by(words.size, at => {
     word = words[at]
     parts = prose.parts(word.text)
-    keys = (parts + [word.text]).map(part => prose.key(part))
+    keys = (parts + [word.text]).map(part => spelling.key(part))
     if unicode.grapheme_count(word.text) < 2 {
       :one_letter
-    } else if word.text.chars.any(c => prose.is_numeral(c))
+    } else if word.text.chars.any(c => characters.is_numeral(c))
         or keys.any(key => number_words.has(key)) {
       :number
     } else if word.bracket is not :outside or keys.any(key => rules.never_cut.has(key)) {
@@ -122,7 +124,7 @@ spec fn is_capitalized(text: Str) -> Bool {
 }
 
 spec fn is_listed(text: Str, rules: Rules) -> Bool {
-  number_words.has(prose.key(text)) or rules.never_cut.has(prose.key(text))
+  number_words.has(spelling.key(text)) or rules.never_cut.has(spelling.key(text))
 }
 
 pub spec fn is_bracketed_name(text: Str, words: [Word]) -> Bool {
@@ -245,8 +247,8 @@ fn starts_sentence(word: Word, previous: Str) -> Bool {
   first_letter = word.text.first_chars(1)
   if first_letter.chars.any(c => is_small_letter(c)) and not has_capital(word.text) { return false }
 
-  is_reference = abbreviations_before_numbers.has(prose.key(previous))
-    and first_letter.chars.any(c => prose.is_numeral(c))
+  is_reference = abbreviations_before_numbers.has(spelling.key(previous))
+    and first_letter.chars.any(c => characters.is_numeral(c))
   not (word.before.starts_with(".") and (is_abbreviation(previous) or is_reference))
 }
 
@@ -258,6 +260,6 @@ fn is_abbreviation(text: Str) -> Bool {
   is_initial = text.char_count() == 1 and has_capital(text) and text != "I"
   has_dots = text.has('.') and text.split('.').all(part => part.char_count() <= 2)
   is_initial
-    or (has_dots and not text.chars.any(c => prose.is_numeral(c)))
-    or abbreviations.has(prose.key(text))
+    or (has_dots and not text.chars.any(c => characters.is_numeral(c)))
+    or abbreviations.has(spelling.key(text))
 }

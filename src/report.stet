@@ -4,8 +4,8 @@ import unicode
 import ./course { Course }
 import ./ladder { Outcome, Placement, below_easiest }
 import ./marking { Mark }
-import ./prose
 import ./scoring { Score, Tally }
+import ./spelling
 import ./student { Attempt, Student }
 
 pub type Tone = plain | heading | conflict | aside
@@ -250,7 +250,7 @@ fn wrong_answers(number: Int, attempt: Attempt, course: Course) -> List<Line> {
       if answer.typed.is_empty() {
         answer.gap.word
       } else {
-        "{answer.gap.word} ({prose.lower(answer.gap.whole_word(answer.typed))})"
+        "{answer.gap.word} ({spelling.lower(answer.gap.whole_word(answer.typed))})"
       }
     })
 

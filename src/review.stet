@@ -3,8 +3,8 @@ import json { Json }
 import ./course { Course, Passage }
 import ./marking
 import ./paper { Answer, Paper }
-import ./prose
 import ./report
+import ./spelling
 import ./student { Attempt, Student }
 import ./tracking
 
@@ -89,16 +89,18 @@ fn wrong_answers(record: Size, attempt: Attempt, course: Course) -> List<Given> 
 // Puts one gap's answers in lower case, and groups those that are marked alike. A capital I is
 // marked like both i and ı, so it goes with ı if anyone typed that.
 fn group_alike(answers: [Given]) -> Map<Text, List<Given>> {
-  keys = Set.of(answers.map(given => prose.key(given.spelling)))
+  keys = Set.of(answers.map(given => spelling.key(given.spelling)))
   lowered = answers.map(given => {
-    turkish = prose.with_turkish_i(given.spelling)
+    turkish = spelling.with_turkish_i(given.spelling)
     Given {
       ..given,
-      spelling: prose.lower(if keys.has(prose.key(turkish)) { turkish } else { given.spelling }),
+      spelling: spelling.lower(
+        if keys.has(spelling.key(turkish)) { turkish } else { given.spelling }
+      ),
     }
   })
 
-  lowered.group_by(given => prose.key(given.spelling))
+  lowered.group_by(given => spelling.key(given.spelling))
 }
 
 // Returns the row with the students that it has in `later`, if any.
@@ -106,7 +108,7 @@ pub fn Row.as_in(self, later: [Row]) -> Row {
   found = later.first_where(
     row => row.file == @file
       and row.position == @position
-      and prose.key(row.answer) == prose.key(@answer)
+      and spelling.key(row.answer) == spelling.key(@answer)
   ) else return Row { ..self, students: [] }
 
   Row { ..found, answer: @answer }

@@ -4,7 +4,7 @@ import extra/term_ui as ui
 import extra/tui { Run, Style }
 import ./course { Passage }
 import ./moving_on { Activity }
-import ./prose
+import ./spelling
 
 pub type Sheet {
   pub readonly passage: Passage,
@@ -39,7 +39,7 @@ fn Sheet.type_char(edit self, c: Char) {
 }
 
 fn is_ignored(c: Char) -> Bool {
-  c.is_space() or unicode.category(c) is :control or prose.is_stray(c)
+  c.is_space() or unicode.category(c) is :control or spelling.ignores(c)
 }
 
 // All that's in the gaps from `first` to `last`, in order.

@@ -7,8 +7,8 @@ import ./ladder { Outcome }
 import ./marking { Mark }
 import ./paper { Answer, Paper }
 import ./passage_id { PassageId }
-import ./prose
 import ./scoring { Score }
+import ./spelling
 
 pub data Attempt {
   // Which of the student's tests this was part of, from 0.
@@ -79,7 +79,7 @@ pub fn student_numbers(records: [Student]) -> List<Size> {
 
 // Spellings that differ only in their accents, or by a hyphen for a space, are one student.
 pub fn name_key(name: Str) -> Text {
-  spelling_key(without_accents(prose.key(name)).replace("-", " "))
+  spelling_key(without_accents(spelling.key(name)).replace("-", " "))
 }
 
 // In scripts other than Latin and Greek, a mark may be all that tells two names apart.
@@ -97,7 +97,7 @@ fn without_accents(text: Str) -> Text {
 // Names that differ only in case, in spacing or in how a keyboard writes them are one spelling.
 // Records' file names are made from this key, so it can't change.
 pub fn spelling_key(name: Str) -> Text {
-  prose.with_plain_i(unicode.name_key(unicode.words(prose.key(name)).join(" ")))
+  spelling.with_plain_i(unicode.name_key(unicode.words(spelling.key(name)).join(" ")))
 }
 
 pub fn Student.has_seen(self, id: PassageId) -> Bool {

@@ -1,6 +1,6 @@
 // A passage's words, kept so that it's still known after a few of them have been corrected.
 import fnv
-import ./prose
+import ./spelling
 
 const words_per_change = 10
 const sketch_size = 16
@@ -14,7 +14,7 @@ pub type Wording {
   sketch: [u64; sketch_size],
 }
 
-// `keys` has each word's `prose.key`.
+// `keys` has each word's `spelling.key`.
 pub fn Wording.new(keys: [Text]) -> Wording {
   from_joined(keys.map(key => without_spaces(key)).join(" "))
 }
@@ -24,11 +24,11 @@ fn without_spaces(key: Str) -> Text { key.replace(" ", "_") }
 
 // A word is followed from version to version by this, so its case and the shape of its apostrophes
 // and hyphens don't matter.
-pub fn identity(word: Str) -> Text { prose.with_plain_i(without_spaces(prose.key(word))) }
+pub fn identity(word: Str) -> Text { spelling.with_plain_i(without_spaces(spelling.key(word))) }
 
 // Returns each word's `identity`.
 pub fn Wording.identities(self) -> List<Text> {
-  prose.with_plain_i(@joined).split(' ').map(word => Text(word))
+  spelling.with_plain_i(@joined).split(' ').map(word => Text(word))
 }
 
 fn from_joined(take joined: Text) -> Wording {
