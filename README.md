@@ -1,7 +1,8 @@
 # Find Your Reading Level
 
-A placement test for the terminal, made from a teacher's own passages. After the opening sentence,
-every second word loses its second half, and the student types the missing letters:
+This program helps a language teacher to place new students, with a test that's made from her own
+passages. It runs in a terminal. After a passage's opening sentence, every second word loses its
+second half, and the student types the missing letters:
 
     More and more people are choosing to cycle to work. Although t__ journey
     some_____ takes lon___, it i_ cheaper th__ driving a__ much bet___ for yo__ health.
@@ -10,17 +11,79 @@ A pass leads to a harder passage, and a fail to an easier one. With six levels, 
 takes four to six passages. The report gives a likely level, or a range if the results conflict,
 with each passage's scores for common words and for rarer ones.
 
-## Running it
-`stet build` writes the program to tmp/main. example/ is a small English course to try it on. Its
-levels are only illustrative.
+## A first test
+From the project's folder, build the program, make a course with one passage, and start a test:
 
-    tmp/main student example    # students take the test, one after another
-    tmp/main teacher example    # reports, how each passage was cut, and wrong answers to review
-    tmp/main report example     # prints every report
+    stet build
+    mkdir -p tmp/demo/passages
+    echo "Levels: A1" > tmp/demo/course.txt
+    echo "was and" > tmp/demo/common-words.txt
+    echo "Level: A1
+    Maria lost her bag. It was small and grey, and her passport was inside it." > tmp/demo/passages/bag.txt
+    tmp/main student tmp/demo
 
+1. Type `Ana` and press Enter. Press Enter again to open the passage.
+2. Type `as nd nd book ide`. Each space moves to the next gap, and "book" is a mistake.
+3. Press Ctrl-D and then `y` to hand in.
+4. Press Esc to make way for the next student, and Esc again to quit.
+
+Now print the report:
+
+    tmp/main report tmp/demo
+
+It looks like this, with today's date:
+
+    Ana, test 1, 2027-01-08
+    Likely level: A1
+    The hardest level passed was A1. Nothing was failed. The course goes no higher.
+
+    #  Level  All words  Common words  Rarer words  Result
+    1  A1      4/5  80%      3/3 100%     1/2  50%  passed
+       Total   4/5  80%      3/3 100%     1/2  50%
+
+    A passage is passed at 60% of all words.
+
+    1. bag.txt
+    Common words missed: none
+    Rarer words missed: passport (passbook)
+
+`tmp/main teacher tmp/demo` opens your own screen, which has the reports, shows how each passage was
+cut, and lists wrong answers to review. To try a test with six levels, use `example` in place of
+`tmp/demo`. That course's levels are only illustrative.
+
+## What's proved, and what's only tested
+`stet prove` checks the first column for every input. `stet test --scripts` tries the second on
+examples. The numbers are those of the rules in NOTES.md.
+
+| What's proved | What's only tested |
+|-|-|
+| The opening sentence is never cut. Nor is a word that has one letter or a digit, is in brackets, or is listed as a number or under `Never cut`. Nor is one with a capital, unless `Cut capitals` is on (1). | Tests cover where words and sentences end, reading brackets and settings, the list of numbers, and other names, such as "Leonardo da Vinci". |
+| Every second word is cut, and a cut that falls on a protected word moves to the next that can be cut. A gap shows half of its word, rounded down (2). | Tests check that some letters are always hidden, and that `Cut capitals` does let nouns be cut. |
+| An answer is right just when it spells the word that was cut, or an alternative that was found for its gap. A passage is passed just when it reaches the pass mark (3). | Tests cover reading alternatives, comparing spellings, finding a word in an edited text, and which alternatives are remembered (15). |
+| A passage is shown only once it's saved as seen, and never if it counts as one in the records that were found for the student (4). | Tests cover finding those records, and telling whether two passages or two names are the same. |
+| Within a test, a pass never leads to an easier passage, nor a fail to a harder one (5). A terminal that offered to go on with a test opens a passage only in that test (9). | Tests cover where a test starts, and what happens when the next level can't be tried. |
+| A result comes from its own test's passages. If they conflict, it's a range that covers both sides, and their rows are marked (6). | Tests cover which test a screen reports on, and the report's layout and totals. |
+| Handing in stores what was typed, or else leaves it on the screen. Each answer counts once, as a common word or a rarer one (7). | Tests cover finding the record again, which words are common, and opening older records (8). |
+| A passage's file is written only to accept an answer. That makes no right answer wrong, and changes just the results that you were shown, going by the records that can be read (10, 11). | Tests check that a good answer isn't refused, that the rest of the file is kept even after a crash, and that reports from the saved file agree. |
+| Dismissing or restoring an answer changes no mark (12). | Tests cover saving a dismissal, and which rows it hides. |
+| A typed letter goes into one gap, in order, and changes no answer in a later gap. Without `Move on`, neither a letter nor Backspace leaves the gap (13). | Tests cover which characters are ignored, which letters move on, and that right answers typed straight on get full marks (14). |
+
+The proofs are about calls that return, so they don't rule out a crash, and they trust Stet's
+libraries. They stop at the screen and at the disk. Drawing, keys, loading a course and reading a
+record back are only tested, including on a full disk, after a power cut and from three terminals at
+once.
+
+Two rules are checked on every call. Before an accepted answer is written, the new text has to read
+as the old one with just that alternative added. A record is refused whenever it's read if it has a
+file name or the exact words of a passage twice.
+
+## Giving the test
 Each screen lists its keys. In a passage, Tab, Space, Enter and the arrows move between gaps,
 Backspace erases, Ctrl-D hands in, and Page Up and Page Down scroll. In a small window, Up and Down
-scroll the welcome. Several terminals can share one course.
+scroll the welcome.
+
+Several terminals can share one course. Computers that share or copy records need the same release
+of the program, since an earlier one may refuse a later one's record, or drop part of it.
 
 ## Making a course
 A course is a folder of UTF-8 text files.
@@ -154,96 +217,3 @@ them should add something to their name.
 You can copy a record from another computer into results/, under any name that ends in .json. A
 passage counts as seen if it's in any readable record with the student's name. The student goes on
 in just one record, and each keeps its own tests and its own report.
-
-## What's proved
-The numbers are those of the rules in NOTES.md. REVIEWS.md has the known bugs, which are in the parts
-that aren't proved.
-
-- **What stays whole (1).** In a loaded passage, no word is cut that has a digit, has one letter, is
-  in brackets, or is on the `Never cut` list or the list of English numbers. Nor is a word with a
-  capital, unless `Cut capitals` is on. Even then, it isn't cut if it's in brackets elsewhere in the
-  passage. Nor is the opening sentence, which ends only at a stop or at the end of the text.
-  - Only tested: where a word begins and ends, reading brackets and settings, what's on the list of
-    English numbers, which stops end a sentence, names such as "Leonardo da Vinci" and "bbc.co.uk",
-    that bracketed words in lower case stay whole elsewhere, and that line breaks and the shape of
-    an apostrophe change none of this (18).
-- **What's cut (2).** After the opening sentence, one word is left, the next is cut, and so on. A cut
-  that falls on a protected word moves to the next word that can be cut. A word is protected only
-  for one of the reasons above, or because it has a dot or a capital, is a particle such as "van", or
-  repeats what's in brackets. A gap shows the first half of its word's letters, rounded down, and at
-  least one.
-  - Only tested: that `Cut capitals` does let nouns be cut, that some letters are always hidden, and
-    finding the repeats.
-- **Marking (3).** An answer is right if it spells the word that was cut or one of the teacher's
-  alternatives, today's or remembered, and is wrong otherwise. Today's alternatives count if
-  today's text has that word, in any case and with any shape of apostrophe or hyphen. If an edit has
-  moved or removed the word, the alternatives that it had when the passage was opened still count.
-  Opening or handing in a passage reads the teacher's files again, and goes by them if they load. A
-  passage is passed exactly when its right answers reach the pass mark.
-  - Only tested: reading alternatives from a file, which spellings count as the same, which word is
-    the gap's if an edited text has that word several times, which alternatives are remembered, and
-    marking a record from when more words were split. So it's only tested that removing a passage or
-    changing a word's case takes no mark away (16).
-- **No repeats (4).** A passage is never added to a record that has the same one, and nothing
-  removes one from it. A passage that's opened is also in none of the other records that were found
-  for the student, and goes on the screen only after a save has succeeded. The program writes a record
-  only to open a passage or to hand one in.
-  - Only tested: telling whether two passages or two names are the same, which includes counting the
-    changed words, and finding a student's records and the one to go on in.
-- **Climbing (5).** Within a test, a pass never leads to an easier passage, nor a fail to a harder
-  one. The passage that was handed in last decides. The next is one level up or down, if that level
-  has an unseen passage and fewer than two results. A test can start as long as there's an unseen
-  passage.
-  - Only tested: where a test starts, whether it goes on or ends when the next level can't be tried,
-    and that a late hand-in from an earlier test doesn't steer the next.
-- **Conflicts (6).** A finished test's level or range comes from all of its own results, and no
-  others. The range reaches every level that was passed, and starts below every level that was
-  failed. Results that conflict give a range, and a sentence that names the hardest pass and the
-  easiest fail. A passage's row is marked as a conflict exactly when another result disagrees with
-  it.
-  - Only tested: which test a screen reports on, laying the rows out as a table, its total, and the
-    rest of the report's wording.
-- **Answers (7).** Any passage that was opened can be handed in, so long as the record that it was
-  opened in is found and can be saved. Otherwise the answers stay on the screen. Handing in stores
-  what was typed, gap by gap, and leaves the answers to every other passage as they were. Each answer
-  counts once: in the score for common words if the word that was cut is common, and otherwise in
-  the score for rarer ones.
-  - Only tested: finding that record again, and reading or working out the common words.
-- **Going on (9).** A terminal that offered to go on with a test opens a passage only in that test.
-  - Only tested: that if the test has ended, it shows the result and leaves the record as it was,
-    and that it starts nothing if the record has been removed.
-- **Accepting (10).** The program writes a passage only to accept an answer. An accepted answer
-  makes no right answer wrong. That the new text reads as the old one, with just that alternative
-  added to that word, is checked on every call, before anything is written.
-  - Only tested: that a good answer isn't refused, that the bytes outside the word stay, that the
-    whole file loads with the same gaps, even after a crash, that a last-moment edit is kept, and
-    gathering the rows. An editor's save in the instant before the file is replaced can be lost.
-- **Changes of level (11).** An answer is accepted only if its page lists exactly the changes that
-  it makes to finished tests' results. That goes by the course and the readable records as they are
-  when you press `a`.
-  - Only tested: drawing them, that a test in two records is listed twice, that hand-ins wait
-    meanwhile, and that reports from the saved file agree.
-- **Dismissing (12).** Dismissing or restoring an answer leaves the course and the records on your
-  screen as they were, so no mark changes. Students' terminals and printed reports never load the
-  dismissals.
-  - Only tested: saving a dismissal, which rows it hides, and keeping dismissals from two terminals
-    or in a damaged file.
-- **Typing (13 to 15).** A key changes only the current gap and, with `Move on`, later ones that were
-  empty. A typed character is added once, after the current gap's letters, and they keep their order
-  if some move on. Typing never goes round to the first gap. A letter that makes its gap right moves
-  nothing on, and if the current gap is right, it stays right when the student hands in. Backspace
-  changes gap only from an empty one, and then goes back one and erases nothing. Without `Move on`,
-  neither a letter nor Backspace leaves the gap. A passage keeps the setting that it was opened with.
-  - It's only tested that right answers typed straight on end up in their own gaps (17), and that
-    the highlight doesn't depend on the hidden letters.
-  - Only tested: reading the setting, which characters are ignored, that letters do move on and
-    which of them, that the start of a longer answer waits for the rest, and that accents and pasted
-    text aren't moved on by later typing.
-
-The proofs are about calls that return, so they don't rule out a panic, and they trust Stet's
-libraries. They stop at the screen and at the disk. Drawing, keys, and that a saved record reads
-back the same are only tested, including on a full disk, after a power cut and from three terminals
-at once. It's also only tested that a valid course loads, and that older records open (8).
-
-Checked at run time: a saved record is refused if it has a file name or the exact words of a passage
-twice, each time that it's read.

@@ -7,6 +7,19 @@ import ./driver {
   take_only_passage, totals, with_course, with_one_level, write_passage,
 }
 
+const readme: [u8] = embed "../../README.md"
+
+test "README.md's first test gives the report that it shows" with scenarios {
+  with_one_level(() => {
+    write_file("c/common-words.txt", "was and")
+    write_passage("bag", bag)
+    take_only_passage("Ana", "Maria lost", "as nd nd book ide")
+    (heading, some(rest)) = run_command("report c").stdout.cut('\n') else panic("no report")
+    indented = rest.lines().map(line => Text("    {line}".trim_end())).join("\n")
+    expect heading.starts_with("Ana, test 1, ") and readme.contains("2027-01-08\n{indented}\n\n`")
+  })
+}
+
 test "the reports can be printed, and a damaged one is named" with scenarios {
   with_course(() => {
     expect run_command("report c") == CommandResult {}
