@@ -53,7 +53,8 @@ cut, and lists wrong answers to review. To try a test with six levels, use `exam
 
 ## What's proved, and what's only tested
 `stet prove` checks the first column for every input. `stet test --scripts` tries the second on
-examples. The numbers are those of the rules in NOTES.md.
+examples, and the [known limits](#known-limits) below still apply. The numbers are those of the rules
+in NOTES.md.
 
 | What's proved | What's only tested |
 |-|-|
@@ -105,8 +106,6 @@ In course.txt, only `Levels` is needed, easiest first:
     Cut capitals: no
     Move on: no
 
-If you rename a level, the results at that level stop counting, until it has its old name again.
-
 A passage has its level and then its text, with no title. About 60 words give 25 gaps.
 
     Level: A2
@@ -117,9 +116,7 @@ A passage has its level and then its text, with no title. About 60 words give 25
   a test, and the reports are marked again. `well-{known|read}` works too.
 - `[bell hooks]` is never cut, here or elsewhere in the passage. Nor is a word with a capital or a
   digit, a one-letter word, or a number in English words. List another language's number words
-  under `Never cut`.
-- These need brackets: `[Am 3. Mai]`, or the opening sentence ends at "3.", and
-  `[Alexander the Great]` and `[anna@school.org]`, or "the" and "anna" can be cut.
+  under `Never cut`. [Known limits](#known-limits) has some texts that need brackets.
 - Text from a PDF can keep its line breaks. One after a soft hyphen joins the word, and so does one
   after an ordinary hyphen, which stays. A blank line never joins. A typesetter's hyphen can't be
   told from a word's own, so "Bir-" at the end of a line gives "Bir-mingham", which brackets or
@@ -141,8 +138,8 @@ with.
 
 If what's typed straight on can be read as a right answer for every gap, each at least filling its
 blanks, it gets full marks. Where it can be read in two ways, as after `{dog|dogs}`, the letters wait
-in their gap until later ones, or handing in, decide. A wrong answer with too few or too many letters
-can put a student out of step, since the program can't know what they meant.
+in their gap until later ones, or handing in, decide. A wrong answer can put a student out of step
+(see [Known limits](#known-limits)).
 
 A right answer needn't fit its blanks. An answer that begins with the letters shown has room for as
 many letters as the whole word has, right or wrong, unless it's itself a right ending or alternative.
@@ -214,6 +211,71 @@ own, and marks in other scripts count. Accents still count in answers.
 Two people whose names differ only in those ways are namesakes. Namesakes share a record, so one of
 them should add something to their name.
 
-You can copy a record from another computer into results/, under any name that ends in .json. A
-passage counts as seen if it's in any readable record with the student's name. The student goes on
-in just one record, and each keeps its own tests and its own report.
+You can copy a record from another computer into results/, under any name that ends in .json, while
+that student has no passage open. A passage counts as seen if it's in any readable record with the
+student's name. The student goes on in just one record, and each keeps its own tests and its own
+report.
+
+## Known limits
+### While students take the test
+- A passage that's handed in late, after its test has ended at another terminal, can end the
+  student's next test early, with too low a range. Have them leave such a passage with Esc instead.
+- Copying in a student's record while they have a passage open can stop them from handing it in.
+  Take the copy out of results/, and have them hand in again.
+- There are no accounts, so anyone who types a student's name can go on with their test and see its
+  result. Namesakes who start at the same time get no warning. Watch the sign-ins, and give
+  namesakes different names to type.
+- A student can leave a hard passage and get another at that level, without lowering their result.
+  Look for "not handed in" in the report.
+- A record that's both renamed and damaged is skipped at sign-in, so its student starts afresh and
+  can get the same passages. Mend any record that your screen calls damaged before they come back.
+- With `Move on`, one wrong answer can put the later ones out of step. That can happen if it has too
+  few or too many letters, follows a shorter alternative, or begins with the letters shown, and so
+  gets room for the whole word. In the first test above, `as an nd port ide` scores 4/5, but 1/5
+  without the spaces. Tell students to watch the highlight, or to press Space after each gap.
+
+### When you edit the course
+- Correcting a word doesn't mend the marks for it. "receive" stays wrong for a student whose text had
+  "recieve", and so does "gray" if you change "grey" to `{gray|grey}`. Accept the answer first, and
+  then correct the text.
+- If a text has a word twice, an edit nearby can make an answer be marked, listed and accepted at the
+  wrong one of the two. Check the sentence on the answer's page before you accept. If a mark is lost,
+  undo the edit, or give both words the alternative.
+- Once an edit has moved a word, an alternative that you withdrew counts again for those who opened
+  the passage while it was there. To keep it withdrawn, add and remove no words before it.
+- A new passage that reuses an old file name counts as the old one. Students who saw that one don't
+  get it, and its alternatives can change their marks. Give each new passage a new name.
+- A passage that's inside a longer one counts as new, if the longer adds more than a tenth. Use only
+  one of the two, or lengthen the text under its old file name.
+- A result keeps the level that its passage had at the time, even if you correct the label. Look for
+  that file in the reports, and retest those students.
+- If you rename or remove a level, its results show "unknown level" and stop counting, until it has
+  its old name again.
+- Passages in a folder inside passages/ are left out with no warning, so keep them at the top.
+
+### When you review answers
+- Accepting just the letters shown, such as "in" for "into", gives the mark to everyone who left that
+  gap empty. Dismiss such an answer instead.
+- Another word that's typed in full is listed after the letters shown, so "huge" at `b__` is "bhuge".
+  To allow it, write `{big|huge}` in the file.
+- If you save a passage in an editor at the instant that an answer is accepted, your edit can be
+  lost. Save first, and press `r`.
+- Many very long passages make your screen slow. With 60 texts of 2,500 words and 60 students, Answers
+  took 15 seconds to open, and accepting took 25. Keep passages short.
+
+### In some texts and languages
+- Without brackets, "the" in "Alexander the Great", "van" in "van Gogh" and "anna" in
+  "anna@school.org" can be cut. Brackets don't carry over to another case, so `[bell hooks]` doesn't
+  protect "Bell hooks". Put each form in brackets.
+- The opening sentence ends too early in `"Stop!" Tom said.` and "Am 3. Mai". Put brackets around
+  the words on both sides of the stop, as in `[Am 3. Mai]`.
+- The Greek question mark (;) doesn't end the opening sentence, so the next sentence has no gaps, and
+  the passage may be refused. Begin with a sentence that ends in a full stop.
+- A word that ends in a zero-width joiner, as in the older way to write Malayalam's ൻ, is marked
+  wrong when it's typed so. Use the newer single letters in your text.
+- Persian's half-space counts in an answer, but has no blank. Accept the answers that differ only by
+  it.
+- Words are found by spaces and punctuation, so Chinese, Japanese and Thai aren't supported.
+
+## Changing the program
+AGENTS.md says which module does what, and NOTES.md has the rules that a change must keep.
