@@ -10,7 +10,7 @@ import ./prose { Prose }
 import ./protection { Rules }
 import ./repair
 import ./spelling
-import ./wording { Wording }
+import ./wording
 
 pub const settings_file = "course.txt"
 pub const word_list_file = "common-words.txt"
