@@ -69,7 +69,8 @@ README.md's known limits say where the program falls short of these.
   in, or has no unseen one. A pass or a fail moves one level. A level that can't be tried is stepped
   over, unless the student was already turned back there. At the top or the bottom, the same level
   comes again.
-- A passage is used up once it's opened. If it isn't handed in, what was typed in it is lost.
+- A passage is used up once it's opened. If it isn't handed in, it isn't scored, and what was typed
+  in it is lost.
 - A student who stops carries on with the same test next time. One who finished starts a new test.
 - If a student has passages open at two terminals, the one that's handed in last decides which comes
   next. One that's handed in after its test has ended is scored in that test.
