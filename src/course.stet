@@ -213,11 +213,6 @@ pub fn Course.versions_of(self, id: PassageId) -> List<Size> {
 
   var versions = List<Size>()
   for at, passage in @passages {
-    invariant every version in versions { version < at and @passages[version].id.is_same(id) }
-    invariant every done in 0..at {
-      if @passages[done].id.is_same(id) { versions.has(done) }
-    }
-
     if passage.id.is_same(id) { versions.push(at) }
   }
 

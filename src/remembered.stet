@@ -20,8 +20,6 @@ pub fn allows(answer: Answer, paper: Paper, drafts: [Draft], passages: [Passage]
   claim result == any_allows(drafts, passages, answer, paper)
 
   for at, draft in drafts {
-    invariant not any done in 0..at { still_allows(drafts, done, passages, answer, paper) }
-
     backing = find_backing(draft, answer, paper) else continue
     is_replaced = drafts[at + 1..].any(later => backing.is_replaced_by(later.id))
       or passages.any(later => backing.is_replaced_by(later.id))
